@@ -1,0 +1,27 @@
+# Notes
+
+## Open questions
+- **Should small totals be hidden?** A total of 1 tells a manager that some attempt met exactly those obstacles. In a small network, someone who knows the case, or who watches the totals change, could recognize it. Hiding small totals in the chart wouldn't help, since exact what-if answers give them back, and the brief asks for those. So totals are exact, and instead they leave out the author and the day, and never pair a party's size with its obstacles.
+- **What if an obstacle isn't on the list?** The brief wants every obstacle and no notes. A report that left one out would be counted as resolved too easily, so the form also has "Something else". Nobody can tick that as removed, so such an attempt is never resolved.
+
+## Rules that must always hold
+| | Outreach worker | Shelter manager | Coordinator |
+|-|-|-|-|
+| See totals, and try changes | yes | yes | yes |
+| File a report | yes | no | yes |
+| Open or delete a report | their own | only one that they filed in another role | all |
+| Correct a report | their own | only one that they filed in another role | their own |
+| Change the list of obstacles | no | no | yes |
+| Invite people, give roles, disable accounts | no | no | yes |
+
+1. Nobody sees anything until the coordinator has invited them.
+2. A report is open only to its author and the coordinator.
+3. A report holds a date, a party's size and obstacles. It has no place for a client's name or a note.
+4. Nobody files a report in someone else's name, or changes what someone else reported.
+5. A report has at least one obstacle, has none twice, and has only ones from the list.
+6. No report is dated in the future.
+7. Only the coordinator changes the list of obstacles, and no obstacle ever leaves the reports that have it.
+8. A failed placement counts as resolved only when all of its obstacles are removed.
+9. No single change resolves more than the best single change, and no pair more than the best pair.
+10. Every total is labeled as attempts, and never as people. A report is one attempt, whatever the party's size.
+11. No total depends on who filed a report, on its day of the month, or on which party's size went with which obstacles.
