@@ -1,0 +1,33 @@
+// An obstacle to getting a bed, as the server saves it and the page shows it.
+import unicode
+
+// A form shows the message that follows each `where`.
+pub type ObstacleName = Text
+  where not unicode.trim(it).is_empty() and it.char_count() <= 40,
+    "Enter a name of up to 40 characters."
+
+pub type Hint = Text where it.char_count() <= 160, "Keep the hint to 160 characters."
+
+// The picture that helps a worker to find an obstacle at a glance.
+pub type Symbol =
+  | barrier
+  | paw
+  | clock
+  | wheelchair
+  | heart
+  | id_card
+  | bottle
+  | luggage
+  | child
+  | bus
+  | pill
+  | speech
+  | shield
+  | bed
+  | money
+  | person
+
+// What the coordinator says about an obstacle. The hint tells workers when it applies.
+pub data Wording { name: ObstacleName, hint: Hint = "", symbol: Symbol = :barrier }
+
+pub data Obstacle { key id: Int, wording: Wording }

@@ -1,0 +1,47 @@
+// The frame around every screen that needs an account.
+import avatar { Avatar }
+import icons { Icon }
+import router
+import ../../src/account
+import ./layout { Layout }
+
+pub view Shell(children: view()) in Layout {
+  live me = await Server.account.me()
+
+  // Shows what other people have done meanwhile.
+  task live { await Server.follow_changes() }
+
+  <div class="shell">
+    <header>
+      <a class="brand" href="/"><Icon name={icons.bed_single}/>"Opened a Bed"</a>
+      <nav>
+        <NavLink screen="obstacles" icon={icons.construction} label="Obstacles"/>
+        if @me.permissions.may_coordinate {
+          <NavLink screen="people" icon={icons.users} label="People"/>
+        }
+      </nav>
+      <div class="row">
+        <a class="button ghost" href="/account" aria-label="Your account">
+          <Avatar name={@me.name}/>
+          <span class="wide-only">{@me.name}</span>
+        </a>
+        <button
+          class="ghost icon"
+          aria-label="Sign out"
+          title="Sign out"
+          on.click={Server.sign_out("/")}
+        >
+          <Icon name={icons.log_out}/>
+        </button>
+      </div>
+    </header>
+    <main class="flow">children()</main>
+  </div>
+}
+
+view NavLink(screen: Str, icon: icons.Drawing, label: Str) {
+  <a href="/{screen}" aria-current={if router.segments().first() == screen { "page" }}>
+    <Icon name={icon}/>
+    {label}
+  </a>
+}

@@ -1,0 +1,24 @@
+// The picture for each of an obstacle's symbols.
+import icons { Icon }
+import ../../share/obstacle { Symbol }
+
+pub view SymbolIcon(symbol: Symbol) { <Icon name={drawing(symbol)}/> }
+
+table drawing(symbol: Symbol) -> icons.Drawing {
+  :barrier    => icons.construction
+  :paw        => icons.paw_print
+  :clock      => icons.clock
+  :wheelchair => icons.accessibility
+  :heart      => icons.heart_crack
+  :id_card    => icons.id_card
+  :bottle     => icons.wine_off
+  :luggage    => icons.luggage
+  :child      => icons.baby
+  :bus        => icons.bus
+  :pill       => icons.pill
+  :speech     => icons.languages
+  :shield     => icons.shield_alert
+  :bed        => icons.bed
+  :money      => icons.banknote
+  :person     => icons.user_x
+}
