@@ -30,4 +30,5 @@ pub type Symbol =
 // What the coordinator says about an obstacle. The hint tells workers when it applies.
 pub data Wording { name: ObstacleName, hint: Hint = "", symbol: Symbol = :barrier }
 
-pub data Obstacle { key id: Int, wording: Wording }
+// A retired obstacle is no longer offered to workers, but stays in the reports that have it.
+pub data Obstacle { key id: Int, wording: Wording, is_retired: Bool = false }

@@ -10,3 +10,15 @@
 .sign-in-again > .row { order: -1 }
 .sign-in-again::backdrop { background: var(--background) }
 fieldset[name=code] { display: contents }
+
+.symbol {
+  display: inline-grid;
+  flex: none;
+  place-items: center;
+  width: 2.5rem;
+  height: 2.5rem;
+  border-radius: var(--radius);
+  background: color-mix(in oklab, var(--primary) 11%, transparent);
+  color: var(--primary-text);
+}
+.symbol svg { width: 1.35rem; height: 1.35rem }

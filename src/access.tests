@@ -4,6 +4,7 @@ import server/two_worlds
 import ./account { joined, signed_in }
 import ./main { play }
 import ./people { invited }
+import ./obstacles
 
 // This finds each export by itself, and fails if a user can see or change what's another's, or use
 // what's only for a coordinator.
@@ -35,12 +36,13 @@ test "only a coordinator can tell what a member's email address is" with scenari
 fn set_up_users(name: Str) -> Customer {
   (worker, signed_out, admin) = (joined(name), joined("old-{name}"), signed_in("admin"))
   expect signed_out.post("/_calls/sign_out", "").status() == 204
+  admin.send(Server.obstacles.add_usual())
   (manager, _) = invited("manager-{name}", :manager)
   (leaver, leaver_id) = invited("left-{name}", :coordinator)
   Customer {
     people: [worker, manager],
     staff: [copy admin],  // They may see every user's data.
-    staff_only: ["/_calls/people/*", "/_calls/obstacles/add"],
+    staff_only: ["/_calls/people/*", "/_calls/obstacles/* except /_calls/obstacles/list"],
     refused: [(signed_out, "/_calls/account/me")],
     leavers: [(leaver, admin.new_call(Server.people.set_disabled(leaver_id, true)))],
   }

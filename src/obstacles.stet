@@ -1,24 +1,78 @@
 // The network's list of obstacles. Everyone reads it, and only a coordinator changes it.
-import calls
+import calls { Edit }
 import unicode
 import server/backend { Staff, User }
-import ../share/obstacle { Obstacle, ObstacleName, Wording }
+import ../share/obstacle { Obstacle, Wording }
 import ./state { SavedObstacle, State }
+import ./usual_obstacles
 
-export query list(_user: User, db: State) -> List<Obstacle> {
-  db.obstacles.all().map(row => Obstacle { id: row.key(), wording: row.value().wording })
+pub fn in_order(db: State) -> List<Obstacle> {
+  db.obstacles.all()
+    .to_list()
+    .sorted_by(((_, saved)) => saved.position)
+    .map(((id, saved)) => Obstacle { id, wording: saved.wording, is_retired: saved.is_retired })
 }
 
-export mutation add(_: Staff, edit db: State, wording: Wording) {
-  id = db.obstacles.size() + 1  // None is ever deleted, so this id is new.
+export query list(_user: User, db: State) -> List<Obstacle> { in_order(db) }
+
+pub data Checklist { offered: List<Obstacle>, retired: List<Obstacle> }
+
+export query checklist(_: Staff, db: State) -> Checklist {
+  all = in_order(db)
+  Checklist {
+    offered: all.filter(it => not it.is_retired),
+    retired: all.filter(it => it.is_retired),
+  }
+}
+
+export mutation add(_: Staff, edit db: State, wording: Wording) { append(edit db, wording) }
+
+// Gives a new network somewhere to start. It skips any name that's already taken.
+export mutation add_usual(_: Staff, edit db: State) {
+  for wording in usual_obstacles.all {
+    if id_named(db, wording.name) is none { append(edit db, wording) }
+  }
+}
+
+export mutation reword(_: Staff, edit db: State, id: Int, change: Edit<Wording>) -> Wording {
+  saved = find(db, id)
+  wording = trimmed(change.over(saved.wording))
   check_name_is_free(db, id, wording.name)
-  db.obstacles.insert(id, SavedObstacle { wording: trimmed(wording) })
+  db.obstacles.put(id, SavedObstacle { ..saved, wording })
+  wording
+}
+
+export mutation set_retired(_: Staff, edit db: State, id: Int, is_retired: Bool) {
+  db.obstacles.put(id, SavedObstacle { ..find(db, id), is_retired })
+}
+
+// Puts an obstacle just before another, or last if that's none.
+export mutation move(_: Staff, edit db: State, id: Int, before: Int?) {
+  var ids = in_order(db).map(it => it.id).filter(other => other != id)
+  ids.insert(ids.find_where(other => other == before) else ids.size, id)
+  for index, moved_id in ids {
+    db.obstacles.put(moved_id, SavedObstacle { ..find(db, moved_id), position: index + 1 })
+  }
+}
+
+fn append(edit db: State, wording: Wording) {
+  // None is ever deleted, so the next number is a new id, and is also the last position.
+  next = db.obstacles.size() + 1
+  check_name_is_free(db, next, wording.name)
+  db.obstacles.insert(next, SavedObstacle { wording: trimmed(wording), position: next })
+}
+
+fn find(db: State, id: Int) -> SavedObstacle {
+  db.obstacles.get(id) else fail calls.not_found("That obstacle isn't on the list.")
+}
+
+fn id_named(db: State, name: Str) -> Int? {
+  db.obstacles.find(it => it.name, unicode.name_key(name))?.0
 }
 
 // Two obstacles with one name would split the attempts that belong together.
 fn check_name_is_free(db: State, id: Int, name: Str) {
-  if db.obstacles.find(it => it.name, unicode.name_key(name)) is some((other_id, _))
-      and other_id != id {
+  if id_named(db, name) is some(other_id) and other_id != id {
     fail calls.invalid("There's already an obstacle with that name.", field: "name")
   }
 }

@@ -1,5 +1,5 @@
 import test_tabs { css }
-import server/scenarios { anonymous }
+import server/scenarios { TestClient, anonymous }
 import ./account { joined, signed_in }
 import ./main { play }
 import ./people { invited }
@@ -7,14 +7,80 @@ import ./roles { Role }
 
 with scenarios
 
-test "a coordinator adds an obstacle, and everyone can read it" with test_tabs {
+fn names(reader: TestClient) -> List<Text> {
+  reader.send(Server.obstacles.list()).map(it => it.wording.name)
+}
+
+// The coordinator, who has listed Pets, Curfew and Stairs. Their ids are 1, 2 and 3.
+pub fn coordinator_with_list() -> TestClient {
+  admin = signed_in("admin")
+  for name in ["Pets", "Curfew", "Stairs"] { admin.send(Server.obstacles.add(Wording { name })) }
+  admin
+}
+
+test "a coordinator adds an obstacle, and everyone who's signed in can read it" with test_tabs {
   play(() => {
-    tab = signed_in("admin").open_tab("/")
+    tab = signed_in("admin").open_tab("/obstacles")
+    tab.click("Add an obstacle")
     tab.type("Name", " Pets ")
+    tab.type("When to tick it", "No animals")
+    tab.click("paw")
     tab.click("Add")
-    expect tab.texts(css("li b")) == ["Pets"]
-    expect joined("ann").send(Server.obstacles.list()).map(it => it.wording.name) == ["Pets"]
+    expect tab.texts(css(".offered b")) == ["Pets"]
+
+    wording = Wording { name: "Pets", hint: "No animals", symbol: :paw }
+    expect joined("ann").send(Server.obstacles.list()) == [Obstacle { id: 1, wording }]
     expect anonymous().send(Server.obstacles.list()) fails e and e.kind is :signed_out
+  })
+}
+
+test "a coordinator rewords an obstacle, retires it and brings it back" with test_tabs {
+  play(() => {
+    tab = coordinator_with_list().open_tab("/obstacles")
+    tab.click("Edit Curfew")
+    tab.type("Name", "stairs")
+    tab.click("Save")
+    expect tab.is_visible("There's already an obstacle with that name.")
+    tab.type("Name", "Early curfew")
+    tab.click("Save")
+    tab.click("Retire Early curfew")
+    expect tab.texts(css(".offered b")) == ["Pets", "Stairs"]
+    expect tab.texts(css(".retired b")) == ["Early curfew"]
+    tab.click("Bring back Early curfew")
+    expect tab.texts(css(".offered b")) == ["Pets", "Early curfew", "Stairs"]
+  })
+}
+
+test "a rewording doesn't overwrite another coordinator's" {
+  play(() => {
+    (admin, (ann, _)) = (coordinator_with_list(), invited("ann", :coordinator))
+    seen = Wording { name: "Pets" }
+    _ = ann.send(Server.obstacles.reword(1, Edit.of(seen, Wording { name: "Animals" })))
+    expect admin.send(Server.obstacles.reword(1, Edit.of(seen, Wording { name: "Dogs" }))) fails _
+    expect names(admin) == ["Animals", "Curfew", "Stairs"]
+  })
+}
+
+test "the list stays in the order that it's given, and a new obstacle goes last" {
+  play(() => {
+    admin = coordinator_with_list()
+    admin.send(Server.obstacles.move(3, 1))
+    expect names(admin) == ["Stairs", "Pets", "Curfew"]
+    admin.send(Server.obstacles.move(1, none))
+    admin.send(Server.obstacles.add(Wording { name: "No ID" }))
+    expect names(admin) == ["Stairs", "Curfew", "Pets", "No ID"]
+    expect admin.send(Server.obstacles.move(9, 1)) fails e and e.kind is :not_found
+  })
+}
+
+test "a new network starts with the usual obstacles, which are only added once" with test_tabs {
+  play(() => {
+    admin = signed_in("admin")
+    tab = admin.open_tab("/obstacles")
+    tab.click("Start with the usual ones")
+    admin.send(Server.obstacles.add_usual())
+    expect tab.texts(css(".offered b"))[..4] == ["Pets", "Curfew", "Stairs", "Couples separated"]
+    expect names(admin).size == usual_obstacles.all.size
   })
 }
 
@@ -29,7 +95,18 @@ test "no two obstacles have the same name, however it's typed" {
 
 test "a worker or a manager can't change the list" {
   play(() => {
-    (ann, _) = invited("ann", each(Role.worker, Role.manager))
-    expect ann.send(Server.obstacles.add(Wording { name: "Pets" })) fails e and e.kind is :forbidden
+    (admin, (ann, _)) = (coordinator_with_list(), invited("ann", each(Role.worker, Role.manager)))
+    for call in [
+      Server.obstacles.add(Wording { name: "No ID" }),
+      Server.obstacles.add_usual(),
+      Server.obstacles.set_retired(1, true),
+      Server.obstacles.move(1, none),
+    ] {
+      expect ann.send(call) fails e and e.kind is :forbidden
+    }
+
+    rewording = Edit.of(Wording { name: "Pets" }, Wording { name: "Dogs" })
+    expect ann.send(Server.obstacles.reword(1, rewording)) fails e and e.kind is :forbidden
+    expect names(admin) == ["Pets", "Curfew", "Stairs"]
   })
 }

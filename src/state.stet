@@ -11,7 +11,8 @@ import ./roles { Role }
 pub type UserName = Text
   where not it.is_blank() and it.char_count() <= 100, "Enter a name of up to 100 characters."
 
-pub data SavedObstacle { wording: Wording }
+// The list is shown in the order of `position`.
+pub data SavedObstacle { wording: Wording, position: Int, is_retired: Bool = false }
 
 pub data ObstacleIndexes { name: store.Index<Text> }
 

@@ -11,7 +11,7 @@ fn is_allowed(user_id: Str, role: Role, make_edit: fn(edit State)) -> Bool {
   tx.broken_rule is none
 }
 
-fn named(name: Str) -> SavedObstacle { SavedObstacle { wording: Wording { name } } }
+fn named(name: Str) -> SavedObstacle { SavedObstacle { wording: Wording { name }, position: 1 } }
 
 test "only a coordinator sets someone else's name" {
   expect is_allowed("ann", :worker, db => db.names.put("ann", "Ann"))

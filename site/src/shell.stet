@@ -15,8 +15,8 @@ pub view Shell(children: view()) in Layout {
     <header>
       <a class="brand" href="/"><Icon name={icons.bed_single}/>"Opened a Bed"</a>
       <nav>
-        <NavLink screen="obstacles" icon={icons.construction} label="Obstacles"/>
         if @me.permissions.may_coordinate {
+          <NavLink screen="obstacles" icon={icons.construction} label="Obstacles"/>
           <NavLink screen="people" icon={icons.users} label="People"/>
         }
       </nav>
@@ -37,6 +37,12 @@ pub view Shell(children: view()) in Layout {
     </header>
     <main class="flow">children()</main>
   </div>
+}
+
+view Home() at "/" in Shell {
+  live me = await Server.account.me()
+
+  <h1>"Welcome, {@me.name}"</h1>
 }
 
 view NavLink(screen: Str, icon: icons.Drawing, label: Str) {

@@ -4,6 +4,9 @@ import ../../share/obstacle { Symbol }
 
 pub view SymbolIcon(symbol: Symbol) { <Icon name={drawing(symbol)}/> }
 
+// An obstacle's picture in a tinted square, to begin a row or a tile.
+pub view SymbolBadge(symbol: Symbol) { <span class="symbol"><SymbolIcon symbol={symbol}/></span> }
+
 table drawing(symbol: Symbol) -> icons.Drawing {
   :barrier    => icons.construction
   :paw        => icons.paw_print
