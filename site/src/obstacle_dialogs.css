@@ -4,7 +4,9 @@
   position: relative;
   display: grid;
   grid-template-columns: 1fr;
+  place-content: center;
   place-items: center;
+  font-size: 1.2rem;
   aspect-ratio: 1;
   border: 1px solid var(--border);
   border-radius: var(--radius);

@@ -1,4 +1,4 @@
-.obstacle { display: flex; flex: 1; align-items: center; gap: 0.75rem; min-width: 0 }
+.obstacle { display: flex; flex: 1; align-items: center; gap: 0.75rem; min-width: 0; padding-block: 0.25rem }
 .words { display: grid; flex: 1; min-width: 0; overflow-wrap: anywhere }
 .words b { font-weight: 600 }
 .retired :global(.symbol) { filter: grayscale(1) }

@@ -9,6 +9,8 @@ import ./symbols { SymbolBadge }
 
 view ObstaclesScreen() at "/obstacles" in Shell {
   live checklist = await Server.obstacles.checklist()
+  live edited = (@checklist.offered + @checklist.retired).first_where(it => it.id == @edited_id)
+  var edited_id: Int? = none
   var is_adding = false
 
   <title>"Obstacles"</title>
@@ -24,6 +26,9 @@ view ObstaclesScreen() at "/obstacles" in Shell {
     </button>
   </header>
   if @is_adding { <NewObstacle on.close={@is_adding = false}/> }
+  if @edited is some(obstacle) {
+    <EditObstacle obstacle={obstacle} on.close={@edited_id = none}/>
+  }
 
   if @checklist.offered.is_empty() and @checklist.retired.is_empty() {
     <div class="empty">
@@ -32,7 +37,7 @@ view ObstaclesScreen() at "/obstacles" in Shell {
       <button on.click={await Server.obstacles.add_usual()}>"Start with the usual ones"</button>
     </div>
   } else {
-    <OfferedObstacles saved={@checklist.offered}/>
+    <OfferedObstacles saved={@checklist.offered} on.edit={@edited_id = value}/>
   }
 
   if not @checklist.retired.is_empty() {
@@ -40,13 +45,15 @@ view ObstaclesScreen() at "/obstacles" in Shell {
       <h2>"Retired"</h2>
       <p class="muted">"These are off the form, but still count in the reports that have them."</p>
       <ul class="list">
-        for obstacle in @checklist.retired { <li><ObstacleRow obstacle={obstacle}/></li> }
+        for obstacle in @checklist.retired {
+          <li><ObstacleRow obstacle={obstacle} on.edit={@edited_id = obstacle.id}/></li>
+        }
       </ul>
     </section>
   }
 }
 
-view OfferedObstacles(saved: List<Obstacle>) {
+view OfferedObstacles(saved: List<Obstacle>, on.edit: Int) {
   // A row stays where it was dropped while its move is being saved.
   live shown = {
     var rows = copy saved
@@ -65,7 +72,9 @@ view OfferedObstacles(saved: List<Obstacle>) {
       label="Obstacles on the form"
       on.move={Server.obstacles.move(value.id, value.before)}
     >
-      view row(obstacle) { <ObstacleRow obstacle={obstacle}/> }
+      view row(obstacle) {
+        <ObstacleRow obstacle={obstacle} on.edit={on.edit(obstacle.id)}/>
+      }
     </Sortable>
   </div>
 }
@@ -75,17 +84,14 @@ fn move_row(edit rows: List<Obstacle>, id: Int, before: Int?) {
   rows.insert(rows.find_where(row => row.id == before) else rows.size, moved)
 }
 
-view ObstacleRow(obstacle: Obstacle) {
+view ObstacleRow(obstacle: Obstacle, on.edit) {
   live name = obstacle.wording.name
   live verb = if obstacle.is_retired { "Bring back" } else { "Retire" }
-  var is_editing = false
 
   <div class="obstacle">
     <SymbolBadge symbol={obstacle.wording.symbol}/>
     <div class="words"><b>{@name}</b><small class="muted">{obstacle.wording.hint}</small></div>
-    <button class="ghost small" aria-label="Edit {@name}" on.click={@is_editing = true}>
-      "Edit"
-    </button>
+    <button class="ghost small" aria-label="Edit {@name}" on.click={on.edit()}>"Edit"</button>
     <button
       class="ghost small"
       aria-label="{@verb} {@name}"
@@ -94,7 +100,4 @@ view ObstacleRow(obstacle: Obstacle) {
       {@verb}
     </button>
   </div>
-  if @is_editing {
-    <EditObstacle obstacle={obstacle} on.close={@is_editing = false}/>
-  }
 }
