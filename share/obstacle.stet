@@ -32,3 +32,10 @@ pub data Wording { name: ObstacleName, hint: Hint = "", symbol: Symbol = :barrie
 
 // A retired obstacle is no longer offered to workers, but stays in the reports that have it.
 pub data Obstacle { key id: Int, wording: Wording, is_retired: Bool = false }
+
+// Stands for any obstacle that isn't on the list. It's always on the form, and it can't be removed,
+// so an attempt that met an unlisted obstacle is never counted as resolved.
+pub const something_else: Obstacle = Obstacle {
+  id: 0,
+  wording: Wording { name: "Something else", hint: "An obstacle that isn't on this list." },
+}

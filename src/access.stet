@@ -1,11 +1,50 @@
-// Who may see and do what. Queries and mutations ask these functions, and don't test the user
-// themselves.
-import server/backend { User }
+// Who may see and do what. Queries and mutations get reports from these functions, and don't test
+// the user themselves.
+import calls
+import server/backend { Tx, User }
+import server/private_rows { Private }
 import ./roles
+import ./roles { Role }
+import ./state { SavedReport, State }
+
+// Who is asking. Only this module can make one, so an export can't ask as someone else.
+pub check Caller { pub readonly id: Text, role: Role }
+
+pub fn reader(user: User) -> Caller { Caller { id: user.id, role: roles.with_rank(user.role) } }
+
+// A change goes by its `tx`, as `State.rules` does, so that a proof can tell that the two agree.
+pub fn writer(tx: Tx) -> Caller { Caller { id: tx.user_id, role: roles.with_rank(tx.role) } }
 
 // The page gets these too, so that it offers only what the server would allow.
-pub data Permissions { may_coordinate: Bool }
+pub data Permissions { may_report: Bool, may_coordinate: Bool }
 
-pub fn permissions(user: User) -> Permissions {
-  Permissions { may_coordinate: roles.with_rank(user.role) is :coordinator }
+pub fn Caller.permissions(self) -> Permissions {
+  Permissions { may_report: @role is not :manager, may_coordinate: @role is :coordinator }
+}
+
+pub fn Caller.check_may_report(self) {
+  if not @permissions().may_report {
+    fail calls.forbidden("Only outreach workers and coordinators can file reports.")
+  }
+}
+
+// Looks inside a report, if it's open to the caller.
+pub fn Caller.open(self, stored: Private<SavedReport>) -> SavedReport? {
+  claim (result is not none) == (stored.owner == @id or @role is :coordinator)
+
+  owner = if @role is :coordinator { stored.owner } else { @id }
+  stored.read(private_rows.read_as(owner))
+}
+
+pub data OpenedReport { id: Text, author_id: Text, saved: SavedReport }
+
+// The caller's own reports, with the one that was filed last at the front.
+pub fn Caller.own_reports(self, db: State, limit: Size) -> List<OpenedReport> {
+  ids = db.reports.all_with_key(it => it.author, @id).reversed().limit(limit).keys()
+  ids.filter_map(id => @find(db, id))
+}
+
+fn Caller.find(self, db: State, id: Str) -> OpenedReport? {
+  stored = try db.reports.get(id)
+  OpenedReport { id, author_id: stored.owner, saved: try @open(stored) }
 }

@@ -4,6 +4,7 @@ import server/two_worlds
 import ./account { joined, signed_in }
 import ./main { play }
 import ./people { invited }
+import ./reports { file_report, report_of }
 import ./obstacles
 
 // This finds each export by itself, and fails if a user can see or change what's another's, or use
@@ -39,11 +40,12 @@ fn set_up_users(name: Str) -> Customer {
   admin.send(Server.obstacles.add_usual())
   (manager, _) = invited("manager-{name}", :manager)
   (leaver, leaver_id) = invited("left-{name}", :coordinator)
+  for author in [copy worker, copy leaver] { _ = file_report(author, report_of([1, 2])) }
   Customer {
     people: [worker, manager],
     staff: [copy admin],  // They may see every user's data.
     staff_only: ["/_calls/people/*", "/_calls/obstacles/* except /_calls/obstacles/list"],
-    refused: [(signed_out, "/_calls/account/me")],
+    refused: [(signed_out, "/_calls/account/me"), (manager, "/_calls/reports/file")],
     leavers: [(leaver, admin.new_call(Server.people.set_disabled(leaver_id, true)))],
   }
 }

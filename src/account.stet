@@ -17,7 +17,7 @@ export query me(user: User, db: State) -> Me {
   Me {
     name: name_of(db, user.id),
     role: roles.with_rank(user.role),
-    permissions: access.permissions(user),
+    permissions: access.reader(user).permissions(),
   }
 }
 

@@ -2,7 +2,7 @@
 import calls { Edit }
 import unicode
 import server/backend { Staff, User }
-import ../share/obstacle { Obstacle, Wording }
+import ../share/obstacle { Obstacle, Wording, something_else }
 import ./state { SavedObstacle, State }
 import ./usual_obstacles
 
@@ -72,6 +72,10 @@ fn id_named(db: State, name: Str) -> Int? {
 
 // Two obstacles with one name would split the attempts that belong together.
 fn check_name_is_free(db: State, id: Int, name: Str) {
+  if unicode.name_key(name) == unicode.name_key(something_else.wording.name) {
+    fail calls.invalid("The form always has that one.", field: "name")
+  }
+
   if id_named(db, name) is some(other_id) and other_id != id {
     fail calls.invalid("There's already an obstacle with that name.", field: "name")
   }

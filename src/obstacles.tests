@@ -90,6 +90,8 @@ test "no two obstacles have the same name, however it's typed" {
     admin.send(Server.obstacles.add(Wording { name: "Pets" }))
     expect admin.send(Server.obstacles.add(Wording { name: " PETS" })) fails e
       and e.message == "There's already an obstacle with that name."
+    expect admin.send(Server.obstacles.add(Wording { name: "something else" })) fails e
+      and e.message == "The form always has that one."
   })
 }
 

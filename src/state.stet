@@ -2,9 +2,11 @@
 // synced to a log on disk before the reply is sent.
 import unicode
 import server/members
+import server/private_rows { Private }
 import server/saved_state
 import server/store
-import ../share/obstacle { Wording }
+import ../share/obstacle { Wording, something_else }
+import ../share/report { ObstacleSet, PartySize, ReportDate, latest_today }
 import ./roles { Role }
 
 // A form shows the message that follows each `where`.
@@ -22,12 +24,24 @@ pub ObstacleIndexes is store.Indexes<Int, SavedObstacle> {
   }
 }
 
+pub data SavedReport { date: ReportDate, party_size: PartySize, obstacles: ObstacleSet }
+
+pub data ReportIndexes { author: store.Index<Text> }
+
+pub ReportIndexes is store.Indexes<Text, Private<SavedReport>> {
+  fn add_keys(edit self, _id: Text, report: Private<SavedReport>) { @author.add(report.owner) }
+}
+
 pub type State {
   // By user id. Show these to others, and not email addresses.
   pub names: store.Table<Text, UserName> = store.Table(),
 
   // By id, counting from 1.
   pub obstacles: store.Table<Int, SavedObstacle, store.InMemory, ObstacleIndexes> = store.Table(),
+
+  // By id, in the order that they were filed. Each one's owner is its author.
+  pub reports: store.Table<Text, Private<SavedReport>, store.InMemory, ReportIndexes> =
+    store.Table(),
 }
 
 pub State is store.Tables
@@ -52,7 +66,7 @@ pub State is saved_state.Stored {
   // This runs after every change, whichever mutation, job or sign-up made it. If a rule is broken,
   // nothing is saved. Each `proved require` has `stet prove` show that no mutation breaks one.
   fn rules(before: State, after: State, edit tx: saved_state.Tx) {
-    State { names, obstacles } = after
+    State { names, obstacles, reports } = after
     is_coordinator = tx.role >= Role.coordinator.rank()
 
     only_own_name = names.all_changes(before.names, (member_id, _, _) => member_id == tx.user_id)
@@ -65,5 +79,40 @@ pub State is saved_state.Stored {
     none_deleted = obstacles.all_changes(before.obstacles, (_, _, now) => now is not none)
     kept_none_deleted = tx.keeps_rule("an obstacle is never deleted", none_deleted)
     proved require kept_none_deleted
+
+    only_authors_write = reports.all_changes(before.reports, (_, was, now) => match (was, now) {
+      (none, some(filed)) => filed.owner == tx.user_id and roles.with_rank(tx.role) is not :manager
+      (some(earlier), some(corrected)) =>
+        earlier.owner == tx.user_id and corrected.owner == tx.user_id
+      (some(deleted), none) => deleted.owner == tx.user_id or is_coordinator
+      (none, none) => true
+    })
+
+    kept_only_authors_write = tx.keeps_rule(
+      "only its author writes a report, and only they or a coordinator delete it",
+      only_authors_write,
+    )
+    proved require kept_only_authors_write
+
+    not_in_future = reports.all_new_values(
+      before.reports,
+      report => report.read(private_rows.read_as(report.owner))?.date,
+      date => date is some(day) and day <= latest_today(tx.now),
+    )
+    kept_not_in_future = tx.keeps_rule("no report is dated in the future", not_in_future)
+    proved require kept_not_in_future
+  }
+
+  // A release also tests this on the rows that it starts with. No obstacle is ever deleted, so only
+  // a change to a report could break it.
+  fn invariants(before: State, after: State, edit checks: saved_state.Checks) {
+    State { obstacles, reports, .. } = after
+    are_listed = reports.all_new_values(
+      before.reports,
+      report => report.read(private_rows.read_as(report.owner))?.obstacles,
+      ticked => ticked is some(ids) and ids.all(id => id == something_else.id or obstacles.has(id)),
+    )
+    kept_are_listed = checks.keeps_rule("a report's obstacles are on the list", are_listed)
+    proved require kept_are_listed
   }
 }

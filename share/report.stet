@@ -1,0 +1,28 @@
+// What a worker says about one failed placement. None of it is text, so it has no place for a name
+// or a note.
+import time
+
+pub const max_party_size = 30
+
+pub type PartySize = Int where 1 <= it <= max_party_size, "Enter a number from 1 to 30."
+
+// This catches a slip such as 0027 for 2027.
+pub type ReportDate = time.Date where it.year >= 2000, "Check the year."
+
+// `obstacles` has the ids of the ones that are ticked.
+pub data Report { date: ReportDate, party_size: PartySize = 1, obstacles: List<Int> = [] }
+
+// Obstacles' ids in ascending order, so that two reports with the same obstacles have equal lists.
+pub type ObstacleSet = List<Int> where not it.is_empty() and is_ascending(it)
+
+pub fn is_ascending(ids: [Int]) -> Bool {
+  for i in 1..ids.size {
+    if ids[i - 1] >= ids[i] { return false }
+  }
+
+  true
+}
+
+// Today's date wherever it's latest. The server doesn't know a worker's time zone, so this is the
+// last date that it accepts.
+pub fn latest_today(now: Moment) -> time.Date { time.date(now + 14h) }

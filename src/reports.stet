@@ -1,0 +1,61 @@
+// Reports of failed placements, one at a time. access.stet says who may open each.
+import calls
+import server/backend { Tx, User }
+import server/private_rows { Private }
+import ../share/obstacle { something_else }
+import ../share/report { ObstacleSet, Report, latest_today }
+import ./access
+import ./access { OpenedReport }
+import ./state { SavedReport, State }
+
+pub data FiledReport { key id: Text, report: Report }
+
+const latest_count = 5
+
+// These are shown beside the form, so that a worker can see what they've already reported.
+export query my_latest(user: User, db: State) -> List<FiledReport> {
+  access.reader(user).own_reports(db, latest_count).map(shown)
+}
+
+export mutation file(edit db: State, edit tx: Tx, report: Report) -> Text {
+  access.writer(tx).check_may_report()
+  saved = checked(db, tx.now, report)
+  id = tx.new_id()
+  db.reports.insert(id, Private(tx.user_id, saved))
+  id
+}
+
+pub fn shown(opened: OpenedReport) -> FiledReport {
+  SavedReport { date, party_size, obstacles } = opened.saved
+  FiledReport { id: opened.id, report: Report { date, party_size, obstacles } }
+}
+
+// Turns what was entered into a report to save, or says what's wrong with it.
+fn checked(db: State, now: Moment, report: Report) -> SavedReport {
+  if report.date > latest_today(now) {
+    fail calls.invalid("That date hasn't come yet.", field: "date")
+  }
+
+  obstacles = ObstacleSet.of(without_repeats(report.obstacles).sorted())
+    else fail calls.invalid("Tick at least one obstacle.", field: "obstacles")
+  for id in obstacles { check_is_offered(db, id) }
+  SavedReport { date: report.date, party_size: report.party_size, obstacles }
+}
+
+fn without_repeats(ids: [Int]) -> List<Int> {
+  var distinct = List<Int>()
+  for id in Set.of(ids) { distinct.push(id) }
+  distinct
+}
+
+fn check_is_offered(db: State, id: Int) {
+  if id == something_else.id { return }
+  obstacle = db.obstacles.get(id)
+    else fail calls.invalid("One of those obstacles isn't on the list.", field: "obstacles")
+  if obstacle.is_retired {
+    fail calls.invalid(
+      "“{obstacle.wording.name}” has been retired. Untick it, and tick what fits best.",
+      field: "obstacles",
+    )
+  }
+}

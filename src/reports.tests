@@ -1,0 +1,106 @@
+import tasks
+import time
+import server/scenarios { TestClient, anonymous, kill, start, wait }
+import ./account { joined }
+import ./main { play }
+import ./obstacles { coordinator_with_list }
+import ./people { invited }
+
+with scenarios
+
+// A scene starts on 2027-03-01, just after 09:00 UTC.
+pub fn report_of(obstacles: [Int], on: Str = "2027-03-01", party_size: Int = 1) -> Report {
+  Report { date: time.Date.parse(on) else panic("not a date"), party_size, obstacles }
+}
+
+pub fn file_report(worker: TestClient, report: Report) -> Text {
+  worker.send(Server.reports.file(report))
+}
+
+pub fn latest_of(worker: TestClient) -> List<Report> {
+  worker.send(Server.reports.my_latest()).map(it => it.report)
+}
+
+test "a report keeps each obstacle once, whatever order they were ticked in" {
+  play(() => {
+    (_, ann) = (coordinator_with_list(), joined("ann"))
+    _ = file_report(ann, report_of([3, 1, 3, 0], party_size: 2))
+    expect latest_of(ann) == [report_of([0, 1, 3], party_size: 2)]
+  })
+}
+
+test "a worker's latest reports are their own last five" {
+  play(() => {
+    (_, ann, bo) = (coordinator_with_list(), joined("ann"), joined("bo"))
+    for size in 1..=6 { _ = file_report(ann, report_of([1], party_size: size)) }
+    _ = file_report(bo, report_of([2], party_size: 9))
+    expect latest_of(ann).map(it => it.party_size) == [6, 5, 4, 3, 2]
+  })
+}
+
+test "a report needs an obstacle, and only ones that are on the form" {
+  play(() => {
+    (admin, ann) = (coordinator_with_list(), joined("ann"))
+    admin.send(Server.obstacles.set_retired(2, true))
+    expect file_report(ann, report_of([])) fails e and e.message == "Tick at least one obstacle."
+    expect file_report(ann, report_of([1, each(4, -1)])) fails e
+      and e.message == "One of those obstacles isn't on the list."
+    expect file_report(ann, report_of([1, 2])) fails e
+      and e.message.starts_with("“Curfew” has been retired.")
+    expect latest_of(ann).is_empty()
+  })
+}
+
+test "a date is refused until it has come somewhere, and an old one is accepted" {
+  play(() => {
+    (_, ann) = (coordinator_with_list(), joined("ann"))
+    expect file_report(ann, report_of([1], on: each("2027-03-02", "9999-12-31"))) fails e
+      and e.message == "That date hasn't come yet."
+    wait(1h)  // It's now just after midnight in Kiribati.
+    _ = file_report(ann, report_of([1], on: "2027-03-02"))
+    _ = file_report(ann, report_of([1], on: "2019-12-31"))
+  })
+}
+
+test "a manager or a stranger can't file a report, and a coordinator can" {
+  play(() => {
+    (admin, (mo, _)) = (coordinator_with_list(), invited("mo", :manager))
+    expect file_report(mo, report_of([1])) fails e and e.kind is :forbidden
+    expect file_report(anonymous(), report_of([1])) fails e and e.kind is :signed_out
+    _ = file_report(admin, report_of([1]))
+  })
+}
+
+test "a report is filed once, even if it's sent again after the server is killed" {
+  play(() => {
+    (_, ann) = (coordinator_with_list(), joined("ann"))
+    same_call = ann.with_header("idempotency-key", "k1")
+    _ = file_report(same_call, report_of([1]))
+    kill()
+    start([])
+    _ = file_report(same_call, report_of([1]))
+    expect latest_of(ann) == [report_of([1])]
+  })
+}
+
+test "a report is filed once, even if the server crashes or its disk fails" {
+  play(() => {
+    (_, ann) = (coordinator_with_list(), joined("ann"))
+    same_call = ann.with_header("idempotency-key", "k1")
+    _ = simulate(() => same_call.post_call(Server.reports.file(report_of([1]))))
+    _ = file_report(same_call, report_of([1]))
+    expect latest_of(ann) == [report_of([1])]
+  })
+}
+
+test "workers who file at the same moment each keep their own report" {
+  play(() => {
+    _ = coordinator_with_list()
+    workers = ["ann", "bo", "cy"].map(name => joined(name))
+    simulate(only: [], () => {
+      _ = tasks.map_index(3, i => file_report(workers[i], report_of([i + 1])))
+    })
+
+    for i, worker in workers { expect latest_of(worker) == [report_of([i + 1])] }
+  })
+}
