@@ -39,3 +39,10 @@ pub const something_else: Obstacle = Obstacle {
   id: 0,
   wording: Wording { name: "Something else", hint: "An obstacle that isn't on this list." },
 }
+
+// The obstacles that have these ids, in the list's order.
+pub fn with_ids(listed: [Obstacle], ids: [Int]) -> List<Obstacle> {
+  var found = listed.filter(it => ids.has(it.id))
+  if ids.has(something_else.id) { found.push(something_else) }
+  found
+}

@@ -6,7 +6,7 @@ pub const max_party_size = 30
 
 pub type PartySize = Int where 1 <= it <= max_party_size, "Enter a number from 1 to 30."
 
-// This catches a slip such as 0027 for 2027.
+// This catches a slip such as 1027 for 2027.
 pub type ReportDate = time.Date where it.year >= 2000, "Check the year."
 
 // `obstacles` has the ids of the ones that are ticked.

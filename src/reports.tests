@@ -1,7 +1,8 @@
 import tasks
+import test_tabs { css, open_blank_tab }
 import time
 import server/scenarios { TestClient, anonymous, kill, start, wait }
-import ./account { joined }
+import ./account { joined, sign_in_by_form }
 import ./main { play }
 import ./obstacles { coordinator_with_list }
 import ./people { invited }
@@ -102,5 +103,94 @@ test "workers who file at the same moment each keep their own report" {
     })
 
     for i, worker in workers { expect latest_of(worker) == [report_of([i + 1])] }
+  })
+}
+
+// ## The form
+
+test "a worker files a report, and the form is ready for the next" with test_tabs {
+  play(() => {
+    (_, ann) = (coordinator_with_list(), joined("ann"))
+    tab = ann.open_tab("/report")
+    for control in [
+      "Yesterday", "One more", "One more", "One fewer", "Something else", "Stairs", "Pets",
+    ] {
+      tab.click(control)
+    }
+
+    tab.click("File report")
+    expect latest_of(ann) == [report_of([0, 1, 3], on: "2027-02-28", party_size: 2)]
+    expect tab.texts(css(".latest .chips")) == ["Pets + Stairs + Something else"]
+    expect tab.texts(css(".latest small")) == ["Feb 28, 2027 · Party of 2"]
+    expect tab.value("Date") == "2027-03-01" and tab.value("Party size") == "1"
+    expect not tab.is_checked("Pets")
+  })
+}
+
+test "a mistake on the form is explained, and the ticks stay" with test_tabs {
+  play(() => {
+    (_, ann) = (coordinator_with_list(), joined("ann"))
+    tab = ann.open_tab("/report")
+    tab.click("File report")
+    expect tab.is_visible("Tick at least one obstacle.")
+
+    tab.click("Pets")
+    tab.type("Party size", each("0", "31"))
+    tab.type("Date", "1027-03-01")
+    tab.click("File report")
+    expect tab.is_visible("Enter a number from 1 to 30.") and tab.is_visible("Check the year.")
+    expect tab.is_checked("Pets") and latest_of(ann).is_empty()
+  })
+}
+
+test "a report is filed once, whatever the network does" with test_tabs {
+  play(() => {
+    (_, ann) = (coordinator_with_list(), joined("ann"))
+    tab = ann.open_tab("/report")
+    tab.click("Pets")
+    tab.set_network(each(:lost_request(1), :lost_reply(1), :repeat(5s)))
+    tab.click("File report")
+    wait(45s)
+    expect latest_of(ann) == [report_of([1])] and not tab.is_checked("Pets")
+  })
+}
+
+test "an obstacle that's retired while it's ticked has to be unticked" with test_tabs {
+  play(() => {
+    (admin, ann) = (coordinator_with_list(), joined("ann"))
+    tab = ann.open_tab("/report")
+    for name in ["Pets", "Curfew"] { tab.click(name) }
+    for id in [2, 3] { admin.send(Server.obstacles.set_retired(id, true)) }
+    tab.click("File report")
+    expect tab.has_text(css("form"), "“Curfew” has been retired.")
+
+    wait(15s)
+    tab.click("Curfew")
+    expect tab.texts(css(".tile b")) == ["Pets", "Something else"]
+    tab.click("File report")
+    expect latest_of(ann) == [report_of([1])]
+  })
+}
+
+test "the form's date is the worker's own, even on a page that's left open overnight"
+    with test_tabs {
+  play(() => {
+    (_, _, tab) = (coordinator_with_list(), joined("ann"), open_blank_tab())
+    tab.set_time_zone("Pacific/Honolulu")  // It's 23:00 on February 28 there.
+    tab.visit("/report")
+    sign_in_by_form(tab, "ann", "a-password")
+    expect tab.value("Date") == "2027-02-28"
+    wait(62m)
+    expect tab.value("Date") == "2027-03-01"
+  })
+}
+
+test "there's no form for a manager, or before there are obstacles" with test_tabs {
+  play(() => {
+    (worker, manager) =
+      (joined("ann").open_tab("/report"), invited("mo", :manager).0.open_tab("/report"))
+    expect worker.is_visible("Reporting can begin once the coordinator has listed the obstacles.")
+    expect manager.is_visible("Only outreach workers and coordinators can file reports.")
+    expect not manager.is_visible("New report")
   })
 }

@@ -15,6 +15,9 @@ pub view Shell(children: view()) in Layout {
     <header>
       <a class="brand" href="/"><Icon name={icons.bed_single}/>"Opened a Bed"</a>
       <nav>
+        if @me.permissions.may_report {
+          <NavLink screen="report" icon={icons.circle_plus} label="New report"/>
+        }
         if @me.permissions.may_coordinate {
           <NavLink screen="obstacles" icon={icons.construction} label="Obstacles"/>
           <NavLink screen="people" icon={icons.users} label="People"/>

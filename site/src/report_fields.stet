@@ -1,0 +1,66 @@
+// A report's fields, which filing one and correcting one share.
+import editing { Draft }
+import icons { Icon }
+import ../../share/obstacle { Obstacle, something_else }
+import ../../share/report { PartySize, Report, ReportDate }
+import ./obstacle_views { ObstacleTile }
+import ./today
+
+pub view ReportFields(edit draft: Draft<Report>, obstacles: List<Obstacle>) {
+  // A retired obstacle is shown while it's ticked, so that it's never sent or dropped unseen.
+  live ticked = @draft.obstacles.value() else []
+  live offered = obstacles.filter(it => not it.is_retired or @ticked.has(it.id)) + [something_else]
+
+  <div class="basics">
+    <DateField date={edit @draft.date}/>
+    <PartySizeField size={edit @draft.party_size}/>
+  </div>
+  <fieldset name="obstacles">
+    <legend>"What stood in the way?"</legend>
+    <p class="muted">"Tick every obstacle that applied, and not just the main one."</p>
+    <div class="tiles">
+      for obstacle in @offered {
+        <ObstacleTile shown={obstacle} note={obstacle.wording.hint}>
+          <input
+            type="checkbox"
+            aria-label={obstacle.wording.name}
+            value={obstacle.id}
+            checked={edit @draft.obstacles}
+          />
+        </ObstacleTile>
+      }
+    </div>
+  </fieldset>
+}
+
+view DateField(edit date: Draft<ReportDate>) {
+  <div class="field-with-buttons">
+    <div>
+      <label>"Date" <input type="date" value={edit @date} max={today.date} required/></label>
+    </div>
+    <div class="segmented">
+      for days_ago, label in ["Today", "Yesterday"] key days_ago {
+        day = ReportDate.of(today.date.plus_days(-days_ago) else continue) else continue
+        <button type="button" aria-pressed={@date.value() == day} on.click={@date.set(day)}>
+          {label}
+        </button>
+      }
+    </div>
+  </div>
+}
+
+view PartySizeField(edit size: Draft<PartySize>) {
+  fn step(change: Int) {
+    if PartySize.of((@size.value() else 0) + change) is some(next) { @size.set(next) }
+  }
+
+  <div class="field-with-buttons party">
+    <div><label>"Party size" <input inputmode="numeric" value={edit @size} required/></label></div>
+    <button type="button" class="icon" aria-label="One fewer" on.click={step(-1)}>
+      <Icon name={icons.minus}/>
+    </button>
+    <button type="button" class="icon" aria-label="One more" on.click={step(1)}>
+      <Icon name={icons.plus}/>
+    </button>
+  </div>
+}

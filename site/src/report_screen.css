@@ -1,0 +1,6 @@
+.file { justify-self: start; min-height: 2.9rem; padding-inline: 2rem; font-size: 1.05rem }
+.latest small { margin-top: 0.3rem }
+
+@media (width < 40rem) {
+  .file { justify-self: stretch; width: 100% }
+}

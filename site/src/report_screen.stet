@@ -1,0 +1,72 @@
+// Where a worker reports a failed placement, often on a phone and in a hurry.
+import editing { Draft }
+import icons { Icon }
+import locale
+import widgets/toasts
+import ../../share/obstacle { Obstacle }
+import ../../share/report { Report }
+import ../../src/account
+import ../../src/obstacles
+import ../../src/reports
+import ./obstacle_views { ObstacleChips }
+import ./report_fields { ReportFields }
+import ./shell { Shell }
+import ./today
+
+view ReportScreen() at "/report" in Shell {
+  live me = await Server.account.me()
+  live all_obstacles = await Server.obstacles.list()
+  live latest = await Server.reports.my_latest()
+
+  <title>"Report a failed placement"</title>
+  <hgroup>
+    <h1>"Report a failed placement"</h1>
+    <p>"No names and no notes. Only you and the coordinator can open a report."</p>
+  </hgroup>
+  if not @me.permissions.may_report {
+    <p class="empty">"Only outreach workers and coordinators can file reports."</p>
+  } else if @all_obstacles.is_empty() {
+    <p class="empty">"Reporting can begin once the coordinator has listed the obstacles."</p>
+  } else {
+    <div class="with-aside">
+      <ReportForm obstacles={@all_obstacles}/>
+      <LatestReports latest={@latest} obstacles={@all_obstacles}/>
+    </div>
+  }
+}
+
+view ReportForm(obstacles: List<Obstacle>) {
+  var draft = Draft<Report>.blank().preset((edit new) => new.date.set(today.date))
+
+  <form
+    edits={edit @draft}
+    key={0}
+    on.submit={
+      _ = await Server.reports.file(form)
+      form.reset()
+      toasts.show("Your report has been filed.", kind: :success)
+    }
+  >
+    <ReportFields draft={edit @draft} obstacles={obstacles}/>
+    <button class="primary file"><Icon name={icons.check}/>"File report"</button>
+  </form>
+}
+
+view LatestReports(latest: List<reports.FiledReport>, obstacles: List<Obstacle>) {
+  <aside class="card stack">
+    <h2>"Your latest reports"</h2>
+    if latest.is_empty() {
+      <p class="muted">"The reports that you file will be listed here."</p>
+    }
+    <ul class="list latest">
+      for filed in latest {
+        <li>
+          <div>
+            <ObstacleChips ids={filed.report.obstacles} obstacles={obstacles}/>
+            <small>"{locale.date(filed.report.date)} · Party of {filed.report.party_size}"</small>
+          </div>
+        </li>
+      }
+    </ul>
+  </aside>
+}
