@@ -44,6 +44,23 @@ pub fn Caller.own_reports(self, db: State, limit: Size) -> List<OpenedReport> {
   ids.filter_map(id => @find(db, id))
 }
 
+// Someone who may not open a report is told the same as if there were none.
+pub fn Caller.report(self, db: State, id: Str) -> OpenedReport {
+  @find(db, id) else fail calls.not_found("That report has been deleted, or isn't open to you.")
+}
+
+// Whoever can open a report can delete it, but only its author knows what happened.
+pub fn Caller.may_correct(self, opened: OpenedReport) -> Bool { opened.author_id == @id }
+
+pub fn Caller.report_to_correct(self, db: State, id: Str) -> OpenedReport {
+  opened = @report(db, id)
+  if not @may_correct(opened) {
+    fail calls.forbidden("Only its author can correct a report.")
+  }
+
+  opened
+}
+
 fn Caller.find(self, db: State, id: Str) -> OpenedReport? {
   stored = try db.reports.get(id)
   OpenedReport { id, author_id: stored.owner, saved: try @open(stored) }

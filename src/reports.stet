@@ -1,5 +1,5 @@
 // Reports of failed placements, one at a time. access.stet says who may open each.
-import calls
+import calls { Edit, Seen }
 import server/backend { Tx, User }
 import server/private_rows { Private }
 import ../share/obstacle { something_else }
@@ -25,20 +25,41 @@ export mutation file(edit db: State, edit tx: Tx, report: Report) -> Text {
   id
 }
 
+export query to_correct(user: User, db: State, id: Text) -> FiledReport {
+  shown(access.reader(user).report_to_correct(db, id))
+}
+
+export mutation correct(edit db: State, edit tx: Tx, id: Text, change: Edit<Report>) -> Report {
+  earlier = access.writer(tx).report_to_correct(db, id)
+  saved = checked(db, tx.now, change.over(shown(earlier).report), kept: earlier.saved.obstacles)
+  db.reports.put(id, Private(tx.user_id, saved))
+  shown(OpenedReport { ..earlier, saved }).report
+}
+
+export mutation delete(edit db: State, edit tx: Tx, seen: Seen<FiledReport>) {
+  id = seen.value.id
+  seen.check_unchanged(shown(access.writer(tx).report(db, id)))
+  db.reports.remove(id)
+}
+
 pub fn shown(opened: OpenedReport) -> FiledReport {
   SavedReport { date, party_size, obstacles } = opened.saved
   FiledReport { id: opened.id, report: Report { date, party_size, obstacles } }
 }
 
-// Turns what was entered into a report to save, or says what's wrong with it.
-fn checked(db: State, now: Moment, report: Report) -> SavedReport {
+// Turns what was entered into a report to save, or says what's wrong with it. The obstacles in
+// `kept` were already in the report, so they may stay even if they've been retired.
+fn checked(db: State, now: Moment, report: Report, kept: [Int] = []) -> SavedReport {
   if report.date > latest_today(now) {
     fail calls.invalid("That date hasn't come yet.", field: "date")
   }
 
   obstacles = ObstacleSet.of(without_repeats(report.obstacles).sorted())
     else fail calls.invalid("Tick at least one obstacle.", field: "obstacles")
-  for id in obstacles { check_is_offered(db, id) }
+  for id in obstacles {
+    if not kept.has(id) { check_is_offered(db, id) }
+  }
+
   SavedReport { date: report.date, party_size: report.party_size, obstacles }
 }
 

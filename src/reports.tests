@@ -6,6 +6,7 @@ import ./account { joined, sign_in_by_form }
 import ./main { play }
 import ./obstacles { coordinator_with_list }
 import ./people { invited }
+import ./roles { Role }
 
 with scenarios
 
@@ -103,6 +104,69 @@ test "workers who file at the same moment each keep their own report" {
     })
 
     for i, worker in workers { expect latest_of(worker) == [report_of([i + 1])] }
+  })
+}
+
+// ## Correcting and deleting
+
+test "nobody but its author can correct a report, and only a coordinator is told that it exists" {
+  play(() => {
+    (admin, ann) = (coordinator_with_list(), joined("ann"))
+    (other, _) = invited("bo", each(Role.worker, Role.manager))
+    id = file_report(ann, report_of([1]))
+    correction = Server.reports.correct(id, Edit.of(report_of([1]), report_of([2])))
+    deletion = Server.reports.delete(Seen.of(FiledReport { id, report: report_of([1]) }))
+
+    expect other.send(Server.reports.to_correct(id)) fails e and e.kind is :not_found
+    expect other.send(correction) fails e and e.kind is :not_found
+    expect other.send(deletion) fails e and e.kind is :not_found
+    expect admin.send(correction) fails e and e.message == "Only its author can correct a report."
+    expect latest_of(ann) == [report_of([1])]
+    ann.send(deletion)
+    expect latest_of(ann).is_empty()
+  })
+}
+
+test "a correction is checked as a new report is, but can keep a retired obstacle" {
+  play(() => {
+    (admin, ann, was) = (coordinator_with_list(), joined("ann"), report_of([1]))
+    id = file_report(ann, was)
+    for retired in [1, 2] { admin.send(Server.obstacles.set_retired(retired, true)) }
+    for wrong in [report_of([]), report_of([1, 2]), report_of([1], on: "2027-03-05")] {
+      expect ann.send(Server.reports.correct(id, Edit.of(was, wrong))) fails e
+        and e.kind is :invalid
+    }
+
+    expect ann.send(Server.reports.correct(id, Edit.of(was, report_of([3, 1]))))
+      == report_of([1, 3])
+  })
+}
+
+test "a screen that's out of date can't overwrite a correction, or delete or bring back a report" {
+  play(() => {
+    (admin, ann, was) = (coordinator_with_list(), joined("ann"), report_of([1]))
+    id = file_report(ann, was)
+    report = ann.send(Server.reports.correct(id, Edit.of(was, report_of([2]))))
+    expect ann.send(Server.reports.correct(id, Edit.of(was, report_of([3])))) fails e
+      and e.code == "changed_elsewhere"
+    expect admin.send(Server.reports.delete(Seen.of(FiledReport { id, report: was }))) fails e
+      and e.code == "changed_elsewhere"
+
+    admin.send(Server.reports.delete(Seen.of(FiledReport { id, report })))
+    expect ann.send(Server.reports.correct(id, Edit.of(report, was))) fails e
+      and e.kind is :not_found
+  })
+}
+
+test "a worker corrects the report that they've just filed" with test_tabs {
+  play(() => {
+    (_, ann) = (coordinator_with_list(), joined("ann"))
+    _ = file_report(ann, report_of([2], party_size: 2))
+    tab = ann.open_tab("/report")
+    tab.click("Correct")
+    expect tab.is_checked("Curfew") and tab.value("Party size") == "2"
+    for control in ["Pets", "Save"] { tab.click(control) }
+    expect latest_of(ann) == [report_of([1, 2], party_size: 2)]
   })
 }
 

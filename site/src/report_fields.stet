@@ -6,9 +6,11 @@ import ../../share/report { PartySize, Report, ReportDate }
 import ./obstacle_views { ObstacleTile }
 import ./today
 
-pub view ReportFields(edit draft: Draft<Report>, obstacles: List<Obstacle>) {
-  // A retired obstacle is shown while it's ticked, so that it's never sent or dropped unseen.
-  live ticked = @draft.obstacles.value() else []
+// `saved` has the obstacles that the report already has, if it's being corrected.
+pub view ReportFields(edit draft: Draft<Report>, obstacles: List<Obstacle>, saved: List<Int> = []) {
+  // A retired obstacle is shown while it's ticked or saved, so that it's never sent or dropped
+  // unseen.
+  live ticked = (@draft.obstacles.value() else []) + saved
   live offered = obstacles.filter(it => not it.is_retired or @ticked.has(it.id)) + [something_else]
 
   <div class="basics">

@@ -65,6 +65,7 @@ view LatestReports(latest: List<reports.FiledReport>, obstacles: List<Obstacle>)
             <ObstacleChips ids={filed.report.obstacles} obstacles={obstacles}/>
             <small>"{locale.date(filed.report.date)} · Party of {filed.report.party_size}"</small>
           </div>
+          <a class="button ghost small" href="/reports/{filed.id}">"Correct"</a>
         </li>
       }
     </ul>
