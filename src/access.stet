@@ -44,6 +44,17 @@ pub fn Caller.own_reports(self, db: State, limit: Size) -> List<OpenedReport> {
   ids.filter_map(id => @find(db, id))
 }
 
+// Every report that's open to the caller, in the order that they were filed.
+pub fn Caller.open_reports(self, db: State) -> List<OpenedReport> {
+  ids = if @role is :coordinator {
+    db.reports.all().keys()
+  } else {
+    db.reports.all_with_key(it => it.author, @id).keys()
+  }
+
+  ids.filter_map(id => @find(db, id))
+}
+
 // Someone who may not open a report is told the same as if there were none.
 pub fn Caller.report(self, db: State, id: Str) -> OpenedReport {
   @find(db, id) else fail calls.not_found("That report has been deleted, or isn't open to you.")

@@ -8,6 +8,7 @@ import ./correction_screen
 import ./obstacles_screen
 import ./people_screen
 import ./report_screen
+import ./reports_screen
 import ./reset_screens
 import ./sign_in { SignInForm }
 

@@ -9,12 +9,12 @@
   cursor: pointer;
 }
 .tile:hover { border-color: var(--primary) }
-.tile:has(:checked) {
+.tile:has(:global(:checked)) {
   border-color: var(--primary);
   background: color-mix(in oklab, var(--primary) 8%, var(--card));
   box-shadow: inset 0 0 0 1px var(--primary);
 }
-.tile:has(:checked) :global(.symbol) { background: var(--primary); color: var(--primary-foreground) }
+.tile:has(:global(:checked)) :global(.symbol) { background: var(--primary); color: var(--primary-foreground) }
 .tile :global(input) { flex: none; align-self: center; margin: 0 }
 
 .words { flex: 1; min-width: 0; overflow-wrap: anywhere }

@@ -17,6 +17,7 @@ pub view Shell(children: view()) in Layout {
       <nav>
         if @me.permissions.may_report {
           <NavLink screen="report" icon={icons.circle_plus} label="New report"/>
+          <NavLink screen="reports" icon={icons.clipboard_list} label="Reports"/>
         }
         if @me.permissions.may_coordinate {
           <NavLink screen="obstacles" icon={icons.construction} label="Obstacles"/>

@@ -1,0 +1,63 @@
+// The reports that are open to someone, a page at a time.
+import fields
+import extra/data_table { Query, ServerPage }
+import server/backend { User }
+import ./access
+import ./access { OpenedReport }
+import ./account
+import ./reports
+import ./reports { FiledReport }
+import ./state { State }
+
+pub data ListedReport { filed: FiledReport, author: Text, may_correct: Bool }
+
+pub ListedReport is fields.Fields
+
+pub data Author { id: Text, name: Text }
+
+// `authors` has everyone who filed one of the reports that are open to the user, on any page.
+pub data ReportPage { page: ServerPage<ListedReport>, authors: List<Author> }
+
+export query page(user: User, db: State, query: Query) -> ReportPage {
+  caller = access.reader(user)
+  all = caller.open_reports(db)
+  found = query.page_of(sorted(filtered(all, query), query))
+  rows = found.rows.map(opened => ListedReport {
+    filed: reports.shown(opened),
+    author: account.name_of(db, opened.author_id),
+    may_correct: caller.may_correct(opened),
+  })
+
+  ReportPage { page: ServerPage { rows, total: found.total, query }, authors: authors_of(db, all) }
+}
+
+// A report has to match each filter that's in use, by any of the values that are ticked in it.
+fn filtered(all: [OpenedReport], query: Query) -> List<OpenedReport> {
+  obstacle_ids = query.filter_values("obstacles").filter_map(text => text.to_int())
+  author_ids = query.filter_values("author")
+  all.filter(it => {
+    (obstacle_ids.is_empty() or it.saved.obstacles.any(id => obstacle_ids.has(id)))
+      and (author_ids.is_empty() or author_ids.has(it.author_id))
+  })
+}
+
+// The sorts are stable, so reports that tie stay in the order that they were filed, or its reverse.
+fn sorted(take rows: List<OpenedReport>, query: Query) -> List<OpenedReport> {
+  order = query.order("-date")
+  match order.field {
+    "party_size" => rows.sort_by(it => (it.saved.party_size, it.saved.date))
+    else => rows.sort_by(it => it.saved.date)
+  }
+
+  if order.is_descending { rows.reverse() }
+  rows
+}
+
+fn authors_of(db: State, all: [OpenedReport]) -> List<Author> {
+  var authors = List<Author>()
+  for id in Set.of(all.map(it => it.author_id)) {
+    authors.push(Author { id, name: account.name_of(db, id) })
+  }
+
+  authors.sorted_by(it => it.name.lower_ascii())
+}

@@ -1,0 +1,81 @@
+import test_tabs { BrowserTab, css }
+import server/scenarios { TestClient }
+import ./account { joined }
+import ./main { play }
+import ./obstacles { coordinator_with_list }
+import ./people { invited }
+import ./reports { file_report, latest_of, report_of }
+
+with scenarios
+
+// Returns the coordinator and Ann. The reports aren't filed in the order of their dates or sizes.
+fn with_three_reports() -> (TestClient, TestClient) {
+  (admin, ann, bo) = (coordinator_with_list(), joined("ann"), joined("bo"))
+  _ = file_report(ann, report_of([1, 2], on: "2027-02-10", party_size: 3))
+  _ = file_report(bo, report_of([2], on: "2027-02-20", party_size: 2))
+  _ = file_report(ann, report_of([3], on: "2027-01-05", party_size: 4))
+  (admin, ann)
+}
+
+fn column(tab: BrowserTab, number: Int) -> List<Text> {
+  tab.texts(css("tbody tr > :nth-child({number})"))
+}
+
+test "a coordinator sees every report and its author, newest first" with test_tabs {
+  play(() => {
+    tab = with_three_reports().0.open_tab("/reports")
+    expect column(tab, 1) == ["Feb 20, 2027", "Feb 10, 2027", "Jan 5, 2027"]
+    expect column(tab, 2) == ["Curfew", "Pets + Curfew", "Stairs"]
+    expect column(tab, 3) == ["2", "3", "4"]
+    expect column(tab, 4) == ["bo", "ann", "ann"]
+    expect not tab.is_visible("Correct the report of Feb 20, 2027")
+  })
+}
+
+test "a worker sees only their own reports, and a manager sees none" with test_tabs {
+  play(() => {
+    (_, ann) = with_three_reports()
+    expect column(ann.open_tab("/reports"), 1) == ["Feb 10, 2027", "Jan 5, 2027"]
+    expect ann.send(Server.report_list.page(Query {})).authors.map(it => it.name) == ["ann"]
+    for_manager = invited("mo", :manager).0.send(Server.report_list.page(Query {}))
+    expect for_manager.page.total == 0 and for_manager.authors.is_empty()
+  })
+}
+
+test "reports are filtered by obstacle and by author, sorted, and paged" with test_tabs {
+  play(() => {
+    (admin, _) = with_three_reports()
+    ann_id = admin.send(Server.report_list.page(Query {})).authors[0].id
+    tab = admin.open_tab("/reports?filter=obstacles:2")
+    expect column(tab, 3) == ["2", "3"]
+    tab.visit("/reports?filter=obstacles:2,author:{ann_id}")
+    expect column(tab, 3) == ["3"]
+    tab.visit("/reports?sort=-party_size")
+    expect column(tab, 3) == ["4", "3", "2"]
+
+    last = admin.send(Server.report_list.page(Query { page: 2, page_size: 2 })).page
+    expect last.total == 3 and last.rows.map(it => it.filed.report.party_size) == [4]
+  })
+}
+
+test "a coordinator deletes a worker's report, once they've confirmed it" with test_tabs {
+  play(() => {
+    (admin, ann) = with_three_reports()
+    tab = admin.open_tab("/reports")
+    tab.click("Delete the report of Feb 10, 2027")
+    tab.click("Cancel")
+    expect latest_of(ann).size == 2
+    tab.click("Delete the report of Feb 10, 2027")
+    tab.click(css("dialog button", text: "Delete"))
+    expect column(tab, 1) == ["Feb 20, 2027", "Jan 5, 2027"] and latest_of(ann).size == 1
+  })
+}
+
+test "a worker opens a report from the list, and corrects it" with test_tabs {
+  play(() => {
+    tab = with_three_reports().1.open_tab("/reports")
+    tab.click("Correct the report of Feb 10, 2027")
+    for control in ["Pets", "Stairs", "One fewer", "Save"] { tab.click(control) }
+    expect column(tab, 2) == ["Curfew + Stairs", "Stairs"] and column(tab, 3) == ["2", "4"]
+  })
+}
