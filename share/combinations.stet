@@ -1,0 +1,60 @@
+// Counting attempts by their combination of obstacles, and what a set of changes would resolve. The
+// server does the first, and the page does the second as a manager ticks boxes.
+import ./obstacle { something_else }
+
+// How many attempts met exactly these obstacles.
+pub data Combination { obstacles: List<Int>, attempts: Size }
+
+// The brief's rule, which the claims below hold the code to.
+pub spec fn all_are_removed(obstacles: [Int], removed: [Int]) -> Bool {
+  not obstacles.has(something_else.id) and every id in obstacles { removed.has(id) }
+}
+
+pub fn is_resolved(obstacles: [Int], removed: [Int]) -> Bool {
+  claim result == all_are_removed(obstacles, removed)
+
+  obstacles.all(id => id != something_else.id and removed.has(id))
+}
+
+// How many of the attempts would have been resolved if these obstacles had been removed.
+pub fn resolved(combinations: [Combination], removed: [Int]) -> Int {
+  claim result == resolved_among(combinations, removed)
+
+  combinations.sum(it => if is_resolved(it.obstacles, removed) { it.attempts } else { 0 })
+}
+
+pub spec fn resolved_among(combinations: [Combination], removed: [Int]) -> Int {
+  combinations.sum(it => if all_are_removed(it.obstacles, removed) { it.attempts } else { 0 })
+}
+
+pub fn total(combinations: [Combination]) -> Int { combinations.sum(it => it.attempts) }
+
+// Takes each attempt's obstacles, and gives the combinations with the commonest first. Ties go by
+// the obstacles' ids, so the order says nothing about when a report was filed.
+pub fn tally(attempts: [List<Int>]) -> List<Combination> {
+  // No attempt is lost or counted twice.
+  claim result.sum(it => it.attempts) == attempts.size
+
+  // Whatever is removed, the totals give the same answer as the reports would, one by one.
+  claim every removed: List<Int> {
+    resolved_among(result, removed) == attempts.count(ids => all_are_removed(ids, removed))
+  }
+
+  claim every i in 1..result.size { result[i - 1].attempts >= result[i].attempts }
+
+  var combinations = List<Combination>()
+  for obstacles in attempts {
+    match combinations.find_where(it => it.obstacles == obstacles) {
+      some(at) => combinations[at].attempts += 1
+      none => combinations.push(Combination { obstacles, attempts: 1 })
+    }
+  }
+
+  combinations.sort_by(it => (-it.attempts, it.obstacles[..]))
+  combinations
+}
+
+// Removing one more obstacle never makes an attempt fail that would have been resolved.
+pub proof fn removing_more_never_hurts(combinations: [Combination], removed: [Int], another: Int) {
+  claim resolved_among(combinations, removed) <= resolved_among(combinations, removed + [another])
+}
