@@ -1,8 +1,11 @@
+import calls { Edit }
 import server/access_test { Customer }
-import server/scenarios { anonymous }
+import server/scenarios { Reply, TestClient, anonymous }
 import server/two_worlds
+import ../share/report { Report }
 import ./account { joined, signed_in }
 import ./main { play }
+import ./obstacles { coordinator_with_list }
 import ./people { invited }
 import ./reports { file_report, report_of }
 import ./obstacles
@@ -15,6 +18,7 @@ test "each route keeps users apart" with scenarios {
     :shared("/_calls/account/join"),
     :shared("/_calls/reset/*"),
     :shared("/_calls/obstacles/list"),
+    :shared_reply("/_calls/totals/*"),
   ])
 }
 
@@ -23,14 +27,80 @@ test "each route keeps users apart" with scenarios {
 test "only a coordinator can tell what a member's email address is" with scenarios {
   set_time_limit(5m)
   two_worlds.run(play, worlds => {
-    (admin, (bo, _)) = (signed_in("admin"), invited("bo"))
+    (admin, outsiders) = (coordinator_with_list(), everyone_else())
     _ = worlds.secretly_either(
       owner: admin,
-      outsiders: [bo, anonymous()],
+      outsiders: outsiders,
       () => admin.post_call(Server.people.invite("Ann", "ann@example.com", :worker)),
       () => admin.post_call(Server.people.invite("Ann", "amy@example.com", :worker)),
     )
+    file_and_correct(outsiders)
   })
+}
+
+test "only its author and a coordinator can tell which day a report is from" with scenarios {
+  set_time_limit(5m)
+  two_worlds.run(play, worlds => {
+    (_, ann, outsiders) = (coordinator_with_list(), joined("ann"), everyone_else())
+    _ = worlds.secretly_either(
+      owner: ann,
+      outsiders: outsiders,
+      () => post_report(ann, report_of([1], on: "2027-02-01")),
+      () => post_report(ann, report_of([1], on: "2027-02-28")),
+    )
+    file_and_correct(outsiders)
+  })
+}
+
+test "only its author and a coordinator can tell who filed a report" with scenarios {
+  set_time_limit(5m)
+  two_worlds.run(play, worlds => {
+    (admin, outsiders) = (coordinator_with_list(), everyone_else())
+    (ann, amy) = (joined("ann"), joined("amy"))
+    _ = worlds.secretly_either(
+      owner: admin,
+      outsiders: outsiders,
+      () => post_report(ann, report_of([1])),
+      () => post_report(amy, report_of([1])),
+    )
+    file_and_correct(outsiders)
+  })
+}
+
+test "nobody else can tell which party met which obstacles, or which came first" with scenarios {
+  set_time_limit(5m)
+  two_worlds.run(play, worlds => {
+    (_, ann, outsiders) = (coordinator_with_list(), joined("ann"), everyone_else())
+    _ = worlds.secretly_either(
+      owner: ann,
+      outsiders: outsiders,
+      () => {
+        _ = post_report(ann, report_of([1], party_size: 1))
+        post_report(ann, report_of([2], party_size: 4))
+      },
+      () => {
+        _ = post_report(ann, report_of([2], party_size: 1))
+        post_report(ann, report_of([1], party_size: 4))
+      },
+    )
+    file_and_correct(outsiders)
+  })
+}
+
+// Another worker, a manager and a stranger.
+fn everyone_else() -> List<TestClient> { [joined("bo"), invited("mo", :manager).0, anonymous()] }
+
+fn post_report(client: TestClient, report: Report) -> Reply {
+  client.post_call(Server.reports.file(report))
+}
+
+// The test can't make up the arguments for these two writes, so each scene has outsiders send them.
+fn file_and_correct(outsiders: [TestClient]) {
+  id = file_report(outsiders[0], report_of([1]))
+  for outsider in outsiders {
+    _ = post_report(outsider, report_of([1]))
+    _ = outsider.post_call(Server.reports.correct(id, Edit.of(report_of([1]), report_of([2]))))
+  }
 }
 
 // This is called for each of two users, on one server.

@@ -16,10 +16,13 @@ import ./access
 import ./people
 import ./routes
 import ./state { database }
+import ./totals
 
-// Only these can look inside a saved report. The State's two use it to accept or refuse a change.
+// Only these can look inside a saved report. The first is for its author or a coordinator, the
+// second gives only counts, and the State's two accept or refuse a change.
 claim never uses private_rows.read_as except [
   access.Caller.open,
+  totals.count,
   state.State.rules,
   state.State.invariants,
 ]
