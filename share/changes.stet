@@ -1,0 +1,133 @@
+// Which changes would help the most, and which help only if they're made together. A change is the
+// removal of one obstacle, and goes by that obstacle's id.
+import ./combinations { Combination, is_resolved, resolved, resolved_among, total }
+
+// The most attempts that any of some options resolves, and each option that resolves that many.
+pub data Best { attempts: Int, options: List<List<Int>> }
+
+pub fn best_single(counted: [Combination], ids: [Int]) -> Best {
+  claim every id in ids { resolved_among(counted, [id]) <= result.attempts }
+  claim every option in result.options {
+    option.size == 1 and ids.has(option[0]) and resolved_among(counted, option) == result.attempts
+  }
+
+  claim result.options.is_empty() == (result.attempts == 0)
+
+  best_of(counted, ids.map(id => [id]))
+}
+
+// This tries every pair, since the best one needn't include the best single change.
+pub fn best_pair(counted: [Combination], ids: [Int]) -> Best {
+  claim every a in ids {
+    every b in ids {
+      if a < b { resolved_among(counted, [a, b]) <= result.attempts }
+    }
+  }
+
+  claim every option in result.options {
+    is_pair_from(ids, option) and resolved_among(counted, option) == result.attempts
+  }
+
+  claim result.options.is_empty() == (result.attempts == 0)
+
+  best_of(counted, pairs_of(ids))
+}
+
+// An option that resolves nothing is never called the best.
+fn best_of(counted: [Combination], options: [List<Int>]) -> Best {
+  claim every option in options { resolved_among(counted, option) <= result.attempts }
+  claim every option in result.options {
+    options.has(option) and resolved_among(counted, option) == result.attempts
+  }
+
+  claim result.options.is_empty() == (result.attempts == 0)
+
+  var best = Best { attempts: 0, options: [] }
+  for option in options {
+    attempts = resolved(counted, option)
+    if attempts > best.attempts {
+      best = Best { attempts, options: [option] }
+    } else if attempts == best.attempts and attempts > 0 {
+      best.options.push(option)
+    }
+  }
+
+  best
+}
+
+spec fn is_pair_from(ids: [Int], pair: [Int]) -> Bool {
+  pair.size == 2 and pair[0] < pair[1] and ids.has(pair[0]) and ids.has(pair[1])
+}
+
+fn pairs_of(ids: [Int]) -> List<List<Int>> {
+  claim every a in ids {
+    every b in ids {
+      if a < b { result.has([a, b]) }
+    }
+  }
+
+  claim every pair in result { is_pair_from(ids, pair) }
+
+  var pairs = List<List<Int>>()
+  for a in ids {
+    for b in ids {
+      if a < b { pairs.push([a, b]) }
+    }
+  }
+
+  pairs
+}
+
+// What would have become of every attempt, if some obstacles had been removed.
+pub data Outcome {
+  by_one_change: Int = 0,  // Resolved, and had one obstacle.
+  only_together: Int = 0,  // Resolved, and had several.
+  still_blocked: Int = 0,  // Lost an obstacle, but kept another.
+  unaffected: Int = 0,
+}
+
+pub fn Outcome.resolved(self) -> Int { @by_one_change + @only_together }
+
+pub fn outcome(counted: [Combination], removed: [Int]) -> Outcome {
+  claim result.resolved() == resolved_among(counted, removed)
+  claim result.resolved() + result.still_blocked + result.unaffected == total(counted)
+
+  var sums = Outcome {}
+  for at, Combination { obstacles, attempts } in counted {
+    invariant sums.resolved() + sums.still_blocked + sums.unaffected == total(counted[..at])
+
+    if is_resolved(obstacles, removed) {
+      if obstacles.size == 1 {
+        sums.by_one_change += attempts
+      } else {
+        sums.only_together += attempts
+      }
+    } else if obstacles.any(id => removed.has(id)) {
+      sums.still_blocked += attempts
+    } else {
+      sums.unaffected += attempts
+    }
+  }
+
+  sums
+}
+
+// How many more attempts are resolved with this change than without it, beside the other ones.
+pub fn difference_made(counted: [Combination], removed: [Int], id: Int) -> Int {
+  others = removed.filter(other => other != id)
+  resolved(counted, others + [id]) - resolved(counted, others)
+}
+
+// Two changes, with what they resolve if each is made alone, and what only both resolve.
+pub data Partnership { ids: List<Int>, apart: Int, only_together: Int }
+
+// The pairs that do more together than apart, with the greatest gain first.
+pub fn partnerships(counted: [Combination], ids: [Int]) -> List<Partnership> {
+  pairs_of(ids)
+    .map(pair => {
+      sums = outcome(counted, pair)
+      Partnership { ids: pair, apart: sums.by_one_change, only_together: sums.only_together }
+    })
+    .filter(it => it.only_together > 0)
+    .sorted_by(it => (-it.only_together, -it.apart))
+}
