@@ -94,7 +94,8 @@ pub fn outcome(counted: [Combination], removed: [Int]) -> Outcome {
 
   var sums = Outcome {}
   for at, Combination { obstacles, attempts } in counted {
-    invariant sums.resolved() + sums.still_blocked + sums.unaffected == total(counted[..at])
+    invariant sums.resolved() + sums.still_blocked + sums.unaffected
+      == counted[..at].sum(it => it.attempts)
 
     if is_resolved(obstacles, removed) {
       if obstacles.size == 1 {

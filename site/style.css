@@ -32,3 +32,35 @@ fieldset[name=code] { display: contents }
 @media (width < 60rem) {
   .with-aside { grid-template-columns: minmax(0, 1fr) }
 }
+
+/* Charts. figures.stet says what each tone means. */
+:root {
+  --alone: light-dark(#4353b0, #8f9df0);
+  --together: light-dark(#d9821a, #f2ae55);
+  --blocked: light-dark(#8d8981, #8a867e);
+  --rest: light-dark(#e2dfd8, #3a3833);
+  --plain: light-dark(#5f7f8c, #88a9b6);
+}
+.tone-alone { background: var(--alone) }
+.tone-together { background: var(--together) }
+.tone-blocked { background: var(--blocked) }
+.tone-rest { background: var(--rest) }
+.tone-plain { background: var(--plain) }
+
+.chart { display: grid; align-content: start; gap: 1rem; print-color-adjust: exact }
+.chart > * { margin: 0 }
+.chart > header { display: flex; flex-wrap: wrap; align-items: start; justify-content: space-between; gap: 0.5rem 1.5rem }
+.chart > button { justify-self: start }
+.keys { display: flex; flex-wrap: wrap; gap: 0.25rem 1rem; color: var(--muted-foreground); font-size: 0.875rem }
+
+/* Each row has a label, a bar and a count, and the rows share their columns. */
+.bars { display: grid; grid-template-columns: fit-content(45%) minmax(0, 1fr) auto; gap: 0.65rem 1rem; padding: 0; list-style: none }
+.bars > li { display: grid; grid-column: 1 / -1; grid-template-columns: subgrid; align-items: center; margin: 0 }
+.count { font-variant-numeric: tabular-nums; font-weight: 500; line-height: 1.2; text-align: end; white-space: nowrap }
+.count small { display: block; color: var(--muted-foreground); font-weight: 400 }
+
+@media (width < 40rem) {
+  .bars { grid-template-columns: minmax(0, 1fr) auto; row-gap: 1rem }
+  .bars > li { row-gap: 0.4rem }
+  .bars > li > .bar { grid-area: 2 / 1 / auto / -1 }
+}

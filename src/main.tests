@@ -1,6 +1,7 @@
 // Scenes run the real main on a simulated network, disk and clock.
 import server/scenarios
-import ./account { joined, signed_in }  // so that stet eval has them
+
+// These are imported so that `stet eval src/main.stet` has them.
 
 // Starts the server and runs a scene. Its first coordinator is `signed_in("admin")`.
 pub fn play(scene: fn()) {

@@ -1,6 +1,7 @@
 import calls { Edit, Seen }
-import server/scenarios { anonymous, wait }
-import ./account { joined }
+import test_tabs { BrowserTab, css }
+import server/scenarios { TestClient, anonymous, becomes_true }
+import ./account { joined, signed_in }
 import ./main { play }
 import ./obstacles { coordinator_with_list }
 import ./people { invited }
@@ -58,5 +59,95 @@ test "the totals follow corrections and deletions, and keep retired obstacles an
     admin.send(Server.people.set_disabled(ann_id, true))
     expect admin.send(Server.totals.of_period(:all_time)).combinations
       == [Combination { obstacles: [2], attempts: 1 }]
+  })
+}
+
+// ## The screens
+
+// Returns the coordinator and a manager, in a network that has these 14 attempts:
+//   5  Curfew + Stairs        2 by parties of two
+//   4  Pets                   all in 2026
+//   2  Pets + Curfew          both by parties of five
+//   2  Stairs + Something else
+//   1  Curfew
+fn busy_network() -> (TestClient, TestClient) {
+  admin = coordinator_with_list()
+  for (times, report) in [
+    (1, report_of([2])),
+    (2, report_of([0, 3], on: "2027-02-01")),
+    (2, report_of([1, 2], on: "2027-02-01", party_size: 5)),
+    (4, report_of([1], on: "2026-12-31")),
+    (3, report_of([2, 3], on: "2027-02-28")),
+    (2, report_of([2, 3], on: "2027-02-28", party_size: 2)),
+  ] {
+    for _ in 0..times { _ = file_report(admin, report) }
+  }
+
+  (admin, invited("mo", :manager).0)
+}
+
+// The tone and the length of each part of a bar.
+fn bar_in(tab: BrowserTab, place: Str) -> List<Text> {
+  List.filled_by(tab.count(css("{place} .bar span")), i => {
+    part = css("{place} .bar span:nth-child({i + 1})")
+    "{tab.attribute(part, "class") else ""} {tab.attribute(part, "style") else ""}"
+  })
+}
+
+test "the overview charts the commonest combinations" with test_tabs {
+  play(() => {
+    tab = busy_network().1.open_tab("/overview")
+    expect tab.texts(css(".stats dd"))
+      == ["14 attempts", "9 attempts", "64% of attempts", "2 attempts", "14% of attempts"]
+    expect tab.texts(css(".combinations .chips"))
+      == ["Curfew + Stairs", "Pets", "Stairs + Something else", "Pets + Curfew", "Curfew"]
+    expect tab.texts(css(".combinations .count"))
+      == ["5 attempts", "4 attempts", "2 attempts", "2 attempts", "1 attempt"]
+    expect bar_in(tab, ".combinations li:nth-child(1)") == ["tone-together width: 100%;"]
+    expect bar_in(tab, ".combinations li:nth-child(2)") == ["tone-alone width: 80%;"]
+  })
+}
+
+test "the overview counts attempts by obstacle, by month and by party size" with test_tabs {
+  play(() => {
+    tab = busy_network().1.open_tab("/overview")
+    expect tab.texts(css(".each-obstacle .chips")) == ["Curfew", "Stairs", "Pets", "Something else"]
+    expect tab.texts(css(".each-obstacle .count"))
+      == ["8 attempts 1 alone", "7 attempts 0 alone", "6 attempts 4 alone", "2 attempts 0 alone"]
+    expect bar_in(tab, ".each-obstacle li:nth-child(3)")
+      == ["tone-alone width: 50%;", "tone-together width: 25%;"]
+
+    expect tab.texts(css(".months small"))[8..] == ["Dec", "Jan", "Feb", "Mar"]
+    expect tab.texts(css(".months b"))[8..] == ["4", "0", "9", "1"]
+    expect tab.attribute(css(".months li:nth-child(9) .column"), "style") == "height: 44.4%;"
+    expect tab.texts(css(".parties .count")) == ["10 attempts", "2 attempts", "2 attempts"]
+    expect bar_in(tab, ".parties li:nth-child(2)") == ["tone-plain width: 20%;"]
+  })
+}
+
+test "the overview follows the period, and new reports" with test_tabs {
+  play(() => {
+    (admin, mo) = busy_network()
+    tab = mo.open_tab("/overview")
+    tab.click("3 months")
+    expect tab.has_text(css("main"), "Since the start of January 2027.")
+    expect tab.is_visible("10 attempts") and tab.count(css(".months .outside")) == 9
+    _ = file_report(admin, report_of([1]))
+    expect becomes_true(15s, () => tab.is_visible("11 attempts"))
+  })
+}
+
+test "a long chart shows its first rows, and an empty one says why" with test_tabs {
+  play(() => {
+    admin = signed_in("admin")
+    tab = admin.open_tab("/overview")
+    expect tab.is_visible("No attempts in this period")
+
+    admin.send(Server.obstacles.add_usual())
+    for id in 1..=9 { _ = file_report(admin, report_of([id])) }
+    tab.reload()
+    expect tab.count(css(".combinations li")) == 8
+    tab.click("Show all 9 combinations")
+    expect tab.count(css(".combinations li")) == 9
   })
 }

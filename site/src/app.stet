@@ -6,6 +6,7 @@ import ./layout { Layout }
 import ./account_screen
 import ./correction_screen
 import ./obstacles_screen
+import ./overview_screen
 import ./people_screen
 import ./report_screen
 import ./reports_screen

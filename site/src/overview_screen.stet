@@ -1,0 +1,47 @@
+// What has stood in the way, across the whole network.
+import ../../share/combinations { total }
+import ../../share/obstacle { something_else }
+import ../../share/period { Period }
+import ../../src/obstacles
+import ../../src/totals
+import ./figures { NoAttempts, TotalsHeader, attempts, share_of }
+import ./obstacle_charts { CombinationChart, ObstacleChart }
+import ./shell { Shell }
+import ./volume_charts { MonthChart, PartyChart }
+
+view OverviewScreen(edit period: Period = :twelve_months) at "/overview" in Shell {
+  live counts = await Server.totals.of_period(@period)
+  live all_obstacles = await Server.obstacles.list()
+  live counted = @counts.combinations
+
+  <TotalsHeader title="What stood in the way" since={@counts.since} period={edit @period}/>
+  if @counted.is_empty() {
+    <NoAttempts/>
+  } else {
+    all = total(@counted)
+    several = total(@counted.filter(it => it.obstacles.size > 1))
+    unlisted = total(@counted.filter(it => it.obstacles.has(something_else.id)))
+
+    <dl class="stats">
+      <div><dt>"Failed placements"</dt><dd>{attempts(all)}</dd></div>
+      <div>
+        <dt>"Met more than one obstacle"</dt>
+        <dd>{attempts(several)}</dd>
+        <dd class="muted">"{share_of(several, all)} of attempts"</dd>
+      </div>
+      <div>
+        <dt>"Met an obstacle that isn't listed"</dt>
+        <dd>{attempts(unlisted)}</dd>
+        <dd class="muted">"{share_of(unlisted, all)} of attempts"</dd>
+      </div>
+    </dl>
+    <CombinationChart counted={@counted} obstacles={@all_obstacles}/>
+    <div class="columns">
+      <ObstacleChart counted={@counted} obstacles={@all_obstacles}/>
+      <div class="side-charts">
+        <MonthChart months={@counts.last_year} since={@counts.since}/>
+        <PartyChart parties={@counts.parties}/>
+      </div>
+    </div>
+  }
+}
