@@ -1,6 +1,7 @@
 import calls { Edit, Seen }
 import test_tabs { BrowserTab, css }
 import server/scenarios { TestClient, anonymous, becomes_true }
+import ../share/obstacle { Wording }
 import ./account { joined, signed_in }
 import ./main { play }
 import ./obstacles { coordinator_with_list }
@@ -62,7 +63,7 @@ test "the totals follow corrections and deletions, and keep retired obstacles an
   })
 }
 
-// ## The screens
+// ## The overview
 
 // Returns the coordinator and a manager, in a network that has these 14 attempts:
 //   5  Curfew + Stairs        2 by parties of two
@@ -149,5 +150,64 @@ test "a long chart shows its first rows, and an empty one says why" with test_ta
     expect tab.count(css(".combinations li")) == 8
     tab.click("Show all 9 combinations")
     expect tab.count(css(".combinations li")) == 9
+  })
+}
+
+// ## What if
+
+test "a manager ticks obstacles, and sees what they'd have resolved" with test_tabs {
+  play(() => {
+    tab = busy_network().1.open_tab("/what-if")
+    expect tab.texts(css(".tile b")) == ["Pets", "Curfew", "Stairs"]
+    expect tab.texts(css(".headline")) == ["0 of 14 attempts"]
+    expect tab.texts(css(".tile small"))
+      == ["Would add 4 attempts", "Would add 1 attempt", "No help without other changes"]
+
+    tab.click("Stairs")
+    expect tab.texts(css(".headline")) == ["0 of 14 attempts"]
+    tab.click("Curfew")
+    expect tab.texts(css(".headline")) == ["6 of 14 attempts"]
+    expect tab.is_visible("would have been resolved (43%)")
+    expect tab.texts(css(".outcome dd")) == ["1 attempt", "5 attempts", "4 attempts", "4 attempts"]
+    expect bar_in(tab, ".outcome") == [
+      "tone-alone width: 7.1%;",
+      "tone-together width: 35.7%;",
+      "tone-blocked width: 28.6%;",
+      "tone-rest width: 28.6%;",
+    ]
+    expect tab.texts(css(".tile small"))
+      == ["Would add 6 attempts", "Needed for 6 attempts", "Needed for 5 attempts"]
+
+    // The two that met something else stay blocked, even with every box ticked.
+    tab.click("Pets")
+    expect tab.texts(css(".outcome dd")) == ["5 attempts", "7 attempts", "2 attempts", "0 attempts"]
+    tab.click("Curfew")
+    expect tab.texts(css(".headline")) == ["4 of 14 attempts"]
+    tab.resize(390, 800)
+    expect tab.has_text(css(".running-total"), "4 of 14 attempts resolved")
+    tab.click("Clear")
+    expect tab.texts(css(".headline")) == ["0 of 14 attempts"] and not tab.is_checked("Pets")
+  })
+}
+
+test "a plan is kept in the address, which can't remove what isn't on the list" with test_tabs {
+  play(() => {
+    tab = busy_network().1.open_tab("/what-if")
+    for control in ["Curfew", "Pets", "3 months"] { tab.click(control) }
+    tab.reload()
+    expect tab.is_checked("Pets") and tab.texts(css(".headline")) == ["3 of 10 attempts"]
+    tab.visit("/what-if?without=0.3.99.x")
+    expect tab.is_checked("Stairs") and tab.texts(css(".headline")) == ["0 of 14 attempts"]
+  })
+}
+
+test "a retired obstacle can be ticked only if an attempt met it" with test_tabs {
+  play(() => {
+    (admin, mo) = busy_network()
+    for name in ["ID required", "Transport"] { admin.send(Server.obstacles.add(Wording { name })) }
+    for id in [1, 4] { admin.send(Server.obstacles.set_retired(id, true)) }
+    tab = mo.open_tab("/what-if")
+    expect tab.texts(css(".tile b")) == ["Pets", "Curfew", "Stairs", "Transport"]
+    expect tab.texts(css(".tile small"))[3] == "No attempt met this"
   })
 }

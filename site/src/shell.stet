@@ -19,6 +19,7 @@ pub view Shell(children: view()) in Layout {
           <NavLink screen="report" icon={icons.circle_plus} label="New report"/>
           <NavLink screen="reports" icon={icons.clipboard_list} label="Reports"/>
         }
+        <NavLink screen="what-if" icon={icons.door_open} label="What if"/>
         <NavLink screen="overview" icon={icons.chart_bar} label="Overview"/>
         if @me.permissions.may_coordinate {
           <NavLink screen="obstacles" icon={icons.construction} label="Obstacles"/>

@@ -1,0 +1,86 @@
+// Where a manager ticks the obstacles that they might remove. The ticks are kept in the address, so
+// a plan can be bookmarked or sent to a colleague.
+import ../../share/changes
+import ../../share/combinations { Combination }
+import ../../share/obstacle { Obstacle }
+import ../../share/period { Period }
+import ../../src/obstacles
+import ../../src/totals
+import ./figures { NoAttempts, TotalsHeader, attempts }
+import ./obstacle_views { ObstacleTile }
+import ./outcome_card { OutcomeCard }
+import ./shell { Shell }
+
+view WhatIfScreen(
+  edit period: Period = :twelve_months,
+  edit without: Text = "",
+) at "/what-if" in Shell {
+  live counts = await Server.totals.of_period(@period)
+  live all_obstacles = await Server.obstacles.list()
+  live counted = @counts.combinations
+
+  // A retired obstacle still blocks the attempts that met it, so it can be ticked while any did.
+  live removable =
+    @all_obstacles.filter(it => not it.is_retired or @counted.any(met => met.obstacles.has(it.id)))
+  live ids = @removable.map(it => it.id)
+  live ticked = @ids.filter(id => @without.split('.').list().has("{id}"))
+
+  fn tick(chosen: List<Int>) { @without = chosen.sorted().map(id => "{id}").join(".") }
+
+  <TotalsHeader title="What would have opened a bed?" since={@counts.since} period={edit @period}/>
+  if @counted.is_empty() {
+    <NoAttempts/>
+  } else {
+    <div class="with-aside">
+      <Choices counted={@counted} removable={@removable} ticked={@ticked} on.change={tick(value)}/>
+      <OutcomeCard outcome={changes.outcome(@counted, @ticked)} has_ticks={not @ticked.is_empty()}/>
+    </div>
+  }
+}
+
+view Choices(
+  counted: List<Combination>,
+  removable: List<Obstacle>,
+  ticked: List<Int>,
+  on.change: List<Int>,
+) {
+  <div class="stack" role="group" aria-labelledby="choices">
+    <div class="row">
+      <h2 id="choices">"Tick the obstacles that you might remove"</h2>
+      <button class="ghost small end" disabled={ticked.is_empty()} on.click={on.change([])}>
+        "Clear"
+      </button>
+    </div>
+    <div class="tiles">
+      for obstacle in removable {
+        others = ticked.filter(id => id != obstacle.id)
+        <ObstacleTile shown={obstacle} note={effect_of(counted, ticked, obstacle.id)}>
+          <input
+            type="checkbox"
+            aria-label={obstacle.wording.name}
+            checked={ticked.has(obstacle.id)}
+            on.change={on.change(if checked { others + [obstacle.id] } else { others })}
+          />
+        </ObstacleTile>
+      }
+    </div>
+  </div>
+}
+
+// Says what removing an obstacle does, beside the others that are ticked.
+fn effect_of(counted: [Combination], ticked: [Int], id: Int) -> Text {
+  difference = changes.difference_made(counted, ticked, id)
+  if difference > 0 {
+    return if ticked.has(id) {
+      "Needed for {attempts(difference)}"
+    } else {
+      "Would add {attempts(difference)}"
+    }
+  }
+
+  if counted.any(it => it.obstacles.has(id)) {
+    "No help without other changes"
+  } else {
+    "No attempt met this"
+  }
+}
