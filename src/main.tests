@@ -1,7 +1,8 @@
 // Scenes run the real main on a simulated network, disk and clock.
 import server/scenarios
-
-// These are imported so that `stet eval src/main.stet` has them.
+import ./account { joined, signed_in }       // so that stet eval has them
+import ./people { invited }                  // so that stet eval has it
+import ./reports { file_report, report_of }  // so that stet eval has them
 
 // Starts the server and runs a scene. Its first coordinator is `signed_in("admin")`.
 pub fn play(scene: fn()) {

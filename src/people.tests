@@ -1,4 +1,4 @@
-import test_tabs { open_tab }
+import test_tabs { css }
 import server/scenarios { TestClient, anonymous, checkpoint }
 import ./account { mailed_code, signed_in }
 import ./main { play }
@@ -57,5 +57,18 @@ test "a coordinator can disable another, even the first, but not themselves" wit
     ann.send(Server.people.set_disabled(id_of(ann, "admin"), true))
     expect first.send(Server.people.list()) fails e and e.kind is :signed_out
     expect ann.send(Server.people.set_disabled(ann_id, true)) fails e and e.kind is :forbidden
+  })
+}
+
+test "each role starts on its own screen, and is offered only what it may use"
+    with scenarios, test_tabs {
+  play(() => {
+    tabs = Role.all.map(role => invited(role.name, role).0.open_tab("/"))
+    expect tabs.map(tab => tab.address()) == ["/report", "/what-if", "/overview"]
+    expect tabs.map(tab => tab.texts(css("header nav a")).join(", ")) == [
+      "New report, Reports, What if, Overview",
+      "What if, Overview",
+      "New report, Reports, What if, Overview, Obstacles, People",
+    ]
   })
 }

@@ -142,9 +142,11 @@ test "a long chart shows its first rows, and an empty one says why" with test_ta
   play(() => {
     admin = signed_in("admin")
     tab = admin.open_tab("/overview")
+    expect tab.is_visible("Set up your network")
+    admin.send(Server.obstacles.add_usual())
+    tab.reload()
     expect tab.is_visible("No attempts in this period")
 
-    admin.send(Server.obstacles.add_usual())
     for id in 1..=9 { _ = file_report(admin, report_of([id])) }
     tab.reload()
     expect tab.count(css(".combinations li")) == 8
@@ -209,5 +211,54 @@ test "a retired obstacle can be ticked only if an attempt met it" with test_tabs
     tab = mo.open_tab("/what-if")
     expect tab.texts(css(".tile b")) == ["Pets", "Curfew", "Stairs", "Transport"]
     expect tab.texts(css(".tile small"))[3] == "No attempt met this"
+  })
+}
+
+test "the best single change and the best pair are shown, and can be tried" with test_tabs {
+  play(() => {
+    tab = busy_network().1.open_tab("/what-if")
+    expect tab.texts(css(".best .score")) == ["Resolves 4 attempts", "Resolves 7 attempts"]
+    expect tab.texts(css(".best .chips")) == ["Pets", "Pets + Curfew"]
+    tab.click("Stairs")
+    tab.click(css(".best-pair button"))
+    expect tab.texts(css(".headline")) == ["7 of 14 attempts"] and not tab.is_checked("Stairs")
+
+    tab.click("3 months")
+    expect tab.texts(css(".best .score")) == ["Resolves 1 attempt", "Resolves 6 attempts"]
+    expect tab.texts(css(".best .chips")) == ["Curfew", "Curfew + Stairs"]
+  })
+}
+
+test "the pairs that need each other are listed by what they gain" with test_tabs {
+  play(() => {
+    tab = busy_network().1.open_tab("/what-if")
+    expect tab.texts(css(".partnerships .chips")) == ["Curfew + Stairs", "Pets + Curfew"]
+    expect tab.texts(css(".partnerships .count"))
+      == ["5 attempts only by both 6 attempts in all", "2 attempts only by both 7 attempts in all"]
+    expect bar_in(tab, ".partnerships li:nth-child(1)")
+      == ["tone-together width: 71.4%;", "tone-alone width: 14.3%;"]
+    tab.click("Try Curfew and Stairs")
+    expect tab.texts(css(".headline")) == ["6 of 14 attempts"]
+  })
+}
+
+test "a change that doesn't help isn't recommended, and a tie is shown" with test_tabs {
+  play(() => {
+    admin = coordinator_with_list()
+    _ = file_report(admin, report_of([1, 2, 3]))
+    tab = admin.open_tab("/what-if")
+    expect tab.is_visible("No single change would have resolved any attempt.")
+    expect tab.is_visible("No pair of changes would have resolved any attempt.")
+    expect tab.is_visible("No two changes would do more together than apart.")
+
+    _ = file_report(admin, report_of([1]))
+    tab.reload()
+    expect tab.is_visible("No pair would have done better than the best single change.")
+
+    _ = file_report(admin, report_of([3]))
+    tab.reload()
+    expect tab.texts(css(".best .score"))
+      == ["Resolves 1 attempt, in a tie of 2", "Resolves 2 attempts"]
+    expect tab.texts(css(".best .chips")) == ["Pets", "Stairs", "Pets + Stairs"]
   })
 }

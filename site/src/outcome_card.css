@@ -1,4 +1,4 @@
-.outcome { position: sticky; top: 4.5rem; --bar-height: 1.4rem }
+.outcome { position: sticky; top: 4.5rem; outline: none; scroll-margin-block: 5rem; --bar-height: 1.4rem }
 .outcome p { margin: 0 }
 .headline { font-size: 1.25rem; font-weight: 500 }
 .headline b { color: var(--primary-text); font-size: 3.25rem; letter-spacing: -0.03em; line-height: 1 }

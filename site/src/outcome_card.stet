@@ -11,7 +11,7 @@ pub view OutcomeCard(outcome: Outcome, has_ticks: Bool) {
     Part { tone: :rest, count: outcome.unaffected },
   ]
 
-  <aside class="card chart outcome" aria-label="Result">
+  <aside class="card chart outcome" id="result" tabindex="-1" aria-label="Result">
     <div role="status">
       <p class="headline"><b>{outcome.resolved().with_commas()}</b> " of {attempts(@all)}"</p>
       <p class="muted verdict">

@@ -2,6 +2,7 @@
 import ../../share/combinations { total }
 import ../../share/obstacle { something_else }
 import ../../share/period { Period }
+import ../../src/account
 import ../../src/obstacles
 import ../../src/totals
 import ./figures { NoAttempts, TotalsHeader, attempts, share_of }
@@ -10,12 +11,15 @@ import ./shell { Shell }
 import ./volume_charts { MonthChart, PartyChart }
 
 view OverviewScreen(edit period: Period = :twelve_months) at "/overview" in Shell {
+  live me = await Server.account.me()
   live counts = await Server.totals.of_period(@period)
   live all_obstacles = await Server.obstacles.list()
   live counted = @counts.combinations
 
   <TotalsHeader title="What stood in the way" since={@counts.since} period={edit @period}/>
-  if @counted.is_empty() {
+  if @all_obstacles.is_empty() and @me.permissions.may_coordinate {
+    <FirstSteps/>
+  } else if @counted.is_empty() {
     <NoAttempts/>
   } else {
     all = total(@counted)
@@ -44,4 +48,14 @@ view OverviewScreen(edit period: Period = :twelve_months) at "/overview" in Shel
       </div>
     </div>
   }
+}
+
+view FirstSteps() {
+  <div class="empty">
+    <h2>"Set up your network"</h2>
+    <p>
+      "List the obstacles to getting a bed, and then invite your outreach workers and shelter managers."
+    </p>
+    <a class="button primary" href="/obstacles">"List the obstacles"</a>
+  </div>
 }

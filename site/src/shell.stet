@@ -45,10 +45,17 @@ pub view Shell(children: view()) in Layout {
   </div>
 }
 
+// Sends each person to the screen that they use the most.
 view Home() at "/" in Shell {
   live me = await Server.account.me()
 
-  <h1>"Welcome, {@me.name}"</h1>
+  task go_on {
+    router.replace(match @me.role {
+      :worker => "/report"
+      :manager => "/what-if"
+      :coordinator => "/overview"
+    })
+  }
 }
 
 view NavLink(screen: Str, icon: icons.Drawing, label: Str) {

@@ -10,6 +10,7 @@ import ./figures { NoAttempts, TotalsHeader, attempts }
 import ./obstacle_views { ObstacleTile }
 import ./outcome_card { OutcomeCard }
 import ./shell { Shell }
+import ./suggestions { BestChanges, Partnerships }
 
 view WhatIfScreen(
   edit period: Period = :twelve_months,
@@ -31,10 +32,19 @@ view WhatIfScreen(
   if @counted.is_empty() {
     <NoAttempts/>
   } else {
+    <BestChanges counted={@counted} removable={@removable} on.pick={tick(value)}/>
     <div class="with-aside">
       <Choices counted={@counted} removable={@removable} ticked={@ticked} on.change={tick(value)}/>
       <OutcomeCard outcome={changes.outcome(@counted, @ticked)} has_ticks={not @ticked.is_empty()}/>
     </div>
+    <Partnerships
+      counted={@counted}
+      removable={@removable}
+      on.pick={
+        tick(value)
+        Window.focus("result")  // This brings the answer into view.
+      }
+    />
   }
 }
 
