@@ -64,3 +64,6 @@ fieldset[name=code] { display: contents }
   .bars > li { row-gap: 0.4rem }
   .bars > li > .bar { grid-area: 2 / 1 / auto / -1 }
 }
+
+/* On a phone a report is a card, whose obstacles need a line of their own. */
+td:has(> .chips) { flex-basis: 100%; grid-column: 1 / -1 }

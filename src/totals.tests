@@ -163,7 +163,7 @@ test "a manager ticks obstacles, and sees what they'd have resolved" with test_t
     expect tab.texts(css(".tile b")) == ["Pets", "Curfew", "Stairs"]
     expect tab.texts(css(".headline")) == ["0 of 14 attempts"]
     expect tab.texts(css(".tile small"))
-      == ["Would add 4 attempts", "Would add 1 attempt", "No help without other changes"]
+      == ["Would resolve 4 attempts", "Would resolve 1 attempt", "No help without other changes"]
 
     tab.click("Stairs")
     expect tab.texts(css(".headline")) == ["0 of 14 attempts"]
@@ -177,8 +177,11 @@ test "a manager ticks obstacles, and sees what they'd have resolved" with test_t
       "tone-blocked width: 28.6%;",
       "tone-rest width: 28.6%;",
     ]
-    expect tab.texts(css(".tile small"))
-      == ["Would add 6 attempts", "Needed for 6 attempts", "Needed for 5 attempts"]
+    expect tab.texts(css(".tile small")) == [
+      "Would resolve another 6 attempts",
+      "Needed to resolve 6 attempts",
+      "Needed to resolve 5 attempts",
+    ]
 
     // The two that met something else stay blocked, even with every box ticked.
     tab.click("Pets")

@@ -1,10 +1,11 @@
-.best-changes { display: grid; grid-template-columns: repeat(auto-fit, minmax(min(20rem, 100%), 1fr)); gap: 1rem }
+.best-changes { display: grid; grid-template-columns: repeat(auto-fit, minmax(min(20rem, 100%), 1fr)); gap: 1rem; margin-bottom: 1rem }
 
 .best { display: grid; align-content: start; gap: 0.5rem }
 .best > * { margin: 0 }
 .best h2 { color: var(--muted-foreground); font-size: 0.95rem; font-weight: 500 }
-.best-single { border-inline-start: 4px solid var(--alone) }
-.best-pair { border-inline-start: 4px solid var(--together) }
+.best-single { background: color-mix(in oklab, var(--alone) 7%, var(--card)) }
+.best-pair { background: color-mix(in oklab, var(--together) 9%, var(--card)) }
+.best button { border: 1px solid var(--border); background: var(--card) }
 .score { font-size: 1.3rem }
 
 .option { display: flex; align-items: center; justify-content: space-between; gap: 1rem }

@@ -55,9 +55,9 @@ view Choices(
   on.change: List<Int>,
 ) {
   <div class="stack" role="group" aria-labelledby="choices">
-    <div class="row">
+    <div class="heading">
       <h2 id="choices">"Tick the obstacles that you might remove"</h2>
-      <button class="ghost small end" disabled={ticked.is_empty()} on.click={on.change([])}>
+      <button class="ghost small" disabled={ticked.is_empty()} on.click={on.change([])}>
         "Clear"
       </button>
     </div>
@@ -80,17 +80,12 @@ view Choices(
 // Says what removing an obstacle does, beside the others that are ticked.
 fn effect_of(counted: [Combination], ticked: [Int], id: Int) -> Text {
   difference = changes.difference_made(counted, ticked, id)
-  if difference > 0 {
-    return if ticked.has(id) {
-      "Needed for {attempts(difference)}"
-    } else {
-      "Would add {attempts(difference)}"
-    }
+  if difference == 0 {
+    was_met = counted.any(it => it.obstacles.has(id))
+    return if was_met { "No help without other changes" } else { "No attempt met this" }
   }
 
-  if counted.any(it => it.obstacles.has(id)) {
-    "No help without other changes"
-  } else {
-    "No attempt met this"
-  }
+  if ticked.has(id) { return "Needed to resolve {attempts(difference)}" }
+  if ticked.is_empty() { return "Would resolve {attempts(difference)}" }
+  "Would resolve another {attempts(difference)}"
 }
