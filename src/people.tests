@@ -23,18 +23,35 @@ test "a coordinator invites another, demotes them, and disables them" with scena
   play(() => {
     (office, since) = (signed_in("admin").open_tab("/account"), checkpoint())
     office.click("People")
+    office.click("Invite someone")
     office.type("Their name", "ann")
     office.type("Their email", "ann@example.com")
-    office.type("Their role", "coordinator")
+    office.click(css("input[value=coordinator]"))
     office.click("Invite")
     anonymous().send(Server.reset.set_password(mailed_code("ann", since), "a-password"))
 
     ann = signed_in("ann")
     expect ann.send(Server.people.list()).size == 2
-    office.click("Make ann@example.com worker")
+    for control in ["Change ann@example.com", "Make an outreach worker", "Change role"] {
+      office.click(control)
+    }
+
     expect ann.send(Server.people.list()) fails e and e.kind is :forbidden
-    office.click("Disable ann@example.com")
+    for control in ["Change ann@example.com", "Disable"] { office.click(control) }
     expect ann.send(Server.people.list()) fails e and e.kind is :signed_out
+    expect office.texts(css("tbody tr:nth-child(1) > *"))[..4]
+      == ["ann", "ann@example.com", "Outreach worker", "Disabled"]
+  })
+}
+
+test "an invitation that's withdrawn no longer works" with scenarios, test_tabs {
+  play(() => {
+    (admin, since) = (signed_in("admin"), checkpoint())
+    admin.send(Server.people.invite("ann", "ann@example.com", :manager))
+    (code, office) = (mailed_code("ann", since), admin.open_tab("/people"))
+    expect office.is_visible("Invited") and not office.is_visible("Change admin@example.com")
+    for control in ["Change ann@example.com", "Withdraw the invitation"] { office.click(control) }
+    expect anonymous().send(Server.reset.set_password(code, "a-password")) fails _
   })
 }
 

@@ -1,5 +1,5 @@
 import test_tabs { BrowserTab, css }
-import server/scenarios { TestClient }
+import server/scenarios { TestClient, becomes_true }
 import ./account { joined }
 import ./main { play }
 import ./obstacles { coordinator_with_list }
@@ -77,5 +77,17 @@ test "a worker opens a report from the list, and corrects it" with test_tabs {
     tab.click("Correct the report of Feb 10, 2027")
     for control in ["Pets", "Stairs", "One fewer", "Save"] { tab.click(control) }
     expect column(tab, 2) == ["Curfew + Stairs", "Stairs"] and column(tab, 3) == ["2", "4"]
+  })
+}
+
+test "a coordinator who becomes a manager keeps only their own reports" with test_tabs {
+  play(() => {
+    ((admin, _), (cy, cy_id)) = (with_three_reports(), invited("cy", :coordinator))
+    _ = file_report(cy, report_of([1]))
+    tab = cy.open_tab("/reports")
+    expect column(tab, 1).size == 4
+    admin.send(Server.people.set_role(cy_id, :manager))
+    expect cy.send(Server.report_list.page(Query {})).page.total == 1
+    expect becomes_true(15s, () => column(tab, 1) == ["Mar 1, 2027"])
   })
 }
