@@ -50,7 +50,6 @@ fieldset[name=code] { display: contents }
 .chart { display: grid; align-content: start; gap: 1rem; print-color-adjust: exact }
 .chart > * { margin: 0 }
 .chart > header { display: flex; flex-wrap: wrap; align-items: start; justify-content: space-between; gap: 0.5rem 1.5rem }
-.chart > button { justify-self: start }
 .keys { display: flex; flex-wrap: wrap; gap: 0.25rem 1rem; color: var(--muted-foreground); font-size: 0.875rem }
 
 /* Each row has a label, a bar and a count, and the rows share their columns. */

@@ -19,6 +19,7 @@ test "each route keeps users apart" with scenarios {
     :shared("/_calls/reset/*"),
     :shared("/_calls/obstacles/list"),
     :shared_reply("/_calls/totals/*"),
+    :shared_reply("GET /attempts.csv"),
   ])
 }
 

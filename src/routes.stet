@@ -8,6 +8,7 @@ import ./people
 import ./report_list
 import ./reports
 import ./reset
+import ./spreadsheet
 import ./state { database }
 import ./totals
 
@@ -26,6 +27,7 @@ pub fn add(edit router: backend.Router) {
   report_list.add_routes(edit router)
   reports.add_routes(edit router)
   reset.add_routes(edit router)
+  spreadsheet.add_routes(edit router)
   totals.add_routes(edit router)
   backend.add_sign_out(edit router, database)
   router.background(() => account_mail.send_codes(database))

@@ -71,7 +71,7 @@ test "the totals follow corrections and deletions, and keep retired obstacles an
 //   2  Pets + Curfew          both by parties of five
 //   2  Stairs + Something else
 //   1  Curfew
-fn busy_network() -> (TestClient, TestClient) {
+pub fn busy_network() -> (TestClient, TestClient) {
   admin = coordinator_with_list()
   for (times, report) in [
     (1, report_of([2])),

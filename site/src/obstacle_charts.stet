@@ -6,7 +6,8 @@ import ./obstacle_views { ObstacleChips }
 
 const rows_at_first = 8
 
-pub view CombinationChart(counted: List<Combination>, obstacles: List<Obstacle>) {
+// `children` goes at the foot of the chart.
+pub view CombinationChart(counted: List<Combination>, obstacles: List<Obstacle>, children: view()) {
   var shows_all = false
   live shown =
     counted[..if @shows_all { counted.size } else { min(counted.size, rows_at_first) }].list()
@@ -35,11 +36,14 @@ pub view CombinationChart(counted: List<Combination>, obstacles: List<Obstacle>)
         </li>
       }
     </ol>
-    if counted.size > rows_at_first {
-      <button class="link" on.click={@shows_all = not @shows_all}>
-        if @shows_all { "Show fewer" } else { "Show all {counted.size} combinations" }
-      </button>
-    }
+    <div class="row">
+      if counted.size > rows_at_first {
+        <button class="link" on.click={@shows_all = not @shows_all}>
+          if @shows_all { "Show fewer" } else { "Show all {counted.size} combinations" }
+        </button>
+      }
+      <span class="end">children()</span>
+    </div>
   </section>
 }
 

@@ -39,7 +39,11 @@ view OverviewScreen(edit period: Period = :twelve_months) at "/overview" in Shel
         <dd class="muted">"{share_of(unlisted, all)} of attempts"</dd>
       </div>
     </dl>
-    <CombinationChart counted={@counted} obstacles={@all_obstacles}/>
+    <CombinationChart counted={@counted} obstacles={@all_obstacles}>
+      <a href="/attempts.csv?period={@period.name}" download="attempts.csv">
+        "Download as a spreadsheet"
+      </a>
+    </CombinationChart>
     <div class="columns">
       <ObstacleChart counted={@counted} obstacles={@all_obstacles}/>
       <div class="side-charts">
