@@ -64,5 +64,5 @@ fieldset[name=code] { display: contents }
   .bars > li > .bar { grid-area: 2 / 1 / auto / -1 }
 }
 
-/* On a phone a report is a card, whose obstacles need a line of their own. */
-td:has(> .chips) { flex-basis: 100%; grid-column: 1 / -1 }
+/* On a phone a table's rows are cards, and a cell that wraps needs a line of its own. */
+td.wrap { flex-basis: 100%; grid-column: 1 / -1 }

@@ -73,6 +73,17 @@ test "the list stays in the order that it's given, and a new obstacle goes last"
   })
 }
 
+test "a coordinator moves an obstacle on the page" with test_tabs {
+  play(() => {
+    admin = coordinator_with_list()
+    tab = admin.open_tab("/obstacles")
+    tab.focus("Move Pets")
+    for key in ["space", "arrowdown", "space"] { tab.press(key) }
+    expect tab.texts(css(".offered b")) == ["Curfew", "Pets", "Stairs"]
+    expect names(admin) == ["Curfew", "Pets", "Stairs"]
+  })
+}
+
 test "a new network starts with the usual obstacles, which are only added once" with test_tabs {
   play(() => {
     admin = signed_in("admin")

@@ -89,3 +89,14 @@ test "each role starts on its own screen, and is offered only what it may use"
     ]
   })
 }
+
+test "a coordinator's bar fits a phone, a tablet and a laptop" with scenarios, test_tabs {
+  play(() => {
+    tab = signed_in("admin").open_tab("/overview")
+    for width in [360, 770, 1030, 1280] {
+      tab.resize(width, 800)
+      expect not tab.bounding_box("People").overlaps(tab.bounding_box("Your account"))
+      expect not tab.overflows_horizontally(css("body"))
+    }
+  })
+}

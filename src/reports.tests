@@ -163,7 +163,7 @@ test "a worker corrects the report that they've just filed" with test_tabs {
     (_, ann) = (coordinator_with_list(), joined("ann"))
     _ = file_report(ann, report_of([2], party_size: 2))
     tab = ann.open_tab("/report")
-    tab.click("Correct")
+    tab.click("Correct the report of Mar 1, 2027")
     expect tab.is_checked("Curfew") and tab.value("Party size") == "2"
     for control in ["Pets", "Save"] { tab.click(control) }
     expect latest_of(ann) == [report_of([1, 2], party_size: 2)]
@@ -216,6 +216,30 @@ test "a report is filed once, whatever the network does" with test_tabs {
     tab.click("File report")
     wait(45s)
     expect latest_of(ann) == [report_of([1])] and not tab.is_checked("Pets")
+  })
+}
+
+test "a report that's sent again by hand after a long outage is filed once" with test_tabs {
+  play(() => {
+    (_, ann) = (coordinator_with_list(), joined("ann"))
+    tab = ann.open_tab("/report")
+    tab.click("Pets")
+    tab.set_network(each(:offline, :lost_reply(1_000)))
+    tab.click("File report")
+    wait(2m)
+    expect tab.is_checked("Pets") and not tab.is_visible("Your report has been filed.")
+    tab.set_network(:ok)
+    tab.click("File report")
+    expect latest_of(ann) == [report_of([1])] and not tab.is_checked("Pets")
+  })
+}
+
+test "two failed placements that look the same are two reports" with test_tabs {
+  play(() => {
+    (_, ann) = (coordinator_with_list(), joined("ann"))
+    tab = ann.open_tab("/report")
+    for control in ["Pets", "File report", "Pets", "File report"] { tab.click(control) }
+    expect latest_of(ann) == [report_of([1]), report_of([1])]
   })
 }
 

@@ -25,6 +25,7 @@ dd { margin: 0 }
     color: var(--primary-foreground);
     font-weight: 600;
     white-space: nowrap;
+    pointer-events: none;
     translate: -50%;
   }
 }

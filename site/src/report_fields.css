@@ -6,4 +6,4 @@
 .party > :first-child { width: 6rem }
 
 legend { font-size: 1.1rem; font-weight: 600 }
-legend + p { margin-top: -0.5rem }
+legend + p { margin-block: -0.5rem 0 }

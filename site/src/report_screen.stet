@@ -65,7 +65,14 @@ view LatestReports(latest: List<reports.FiledReport>, obstacles: List<Obstacle>)
             <ObstacleChips ids={filed.report.obstacles} obstacles={obstacles}/>
             <small>"{locale.date(filed.report.date)} · Party of {filed.report.party_size}"</small>
           </div>
-          <a class="button ghost small" href="/reports/{filed.id}">"Correct"</a>
+          <a
+            class="button ghost icon small"
+            href="/reports/{filed.id}"
+            aria-label="Correct the report of {locale.date(filed.report.date)}"
+            title="Correct"
+          >
+            <Icon name={icons.pencil}/>
+          </a>
         </li>
       }
     </ul>

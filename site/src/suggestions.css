@@ -1,4 +1,4 @@
-.best-changes { display: grid; grid-template-columns: repeat(auto-fit, minmax(min(20rem, 100%), 1fr)); gap: 1rem; margin-bottom: 1rem }
+.best-changes { display: grid; grid-template-columns: repeat(auto-fit, minmax(min(20rem, 100%), 1fr)); gap: 1rem; margin-bottom: 2rem }
 
 .best { display: grid; align-content: start; gap: 0.5rem }
 .best > * { margin: 0 }

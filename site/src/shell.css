@@ -1,0 +1,13 @@
+.brand { white-space: nowrap }
+.name { max-width: 11rem; overflow: hidden; text-overflow: ellipsis }
+
+/* A coordinator has six screens, which fit a tablet's bar only without their icons. */
+@media (width < 74rem) {
+  .name { display: none }
+}
+@media (48rem <= width < 64rem) {
+  nav :global(svg) { display: none }
+  nav a { padding-inline: 0.4rem; font-size: 0.93rem }
+  .row { gap: 0 }
+  .row a { padding-inline: 0.25rem }
+}
