@@ -42,16 +42,35 @@ pub fn tally(attempts: [List<Int>]) -> List<Combination> {
 
   claim every i in 1..result.size { result[i - 1].attempts >= result[i].attempts }
 
-  var combinations = List<Combination>()
+  // Sorting puts the attempts that met the same obstacles next to each other.
+  commonest_first(count_runs(attempts.sorted()))
+}
+
+fn count_runs(attempts: [List<Int>]) -> List<Combination> {
+  claim result.sum(it => it.attempts) == attempts.size
+  claim every removed: List<Int> {
+    resolved_among(result, removed) == attempts.count(ids => all_are_removed(ids, removed))
+  }
+
+  var runs = List<Combination>()
   for obstacles in attempts {
-    match combinations.find_where(it => it.obstacles == obstacles) {
-      some(at) => combinations[at].attempts += 1
-      none => combinations.push(Combination { obstacles, attempts: 1 })
+    last = runs.size - 1
+    if last >= 0 and runs[last].obstacles == obstacles {
+      runs[last].attempts += 1
+    } else {
+      runs.push(Combination { obstacles, attempts: 1 })
     }
   }
 
-  combinations.sort_by(it => (-it.attempts, it.obstacles[..]))
-  combinations
+  runs
+}
+
+// The sort is stable, so ties stay in the order of their obstacles.
+fn commonest_first(combinations: [Combination]) -> List<Combination> {
+  claim is_permutation(result, combinations)
+  claim every i in 1..result.size { result[i - 1].attempts >= result[i].attempts }
+
+  combinations.sorted_by(it => -it.attempts)
 }
 
 // Removing one more obstacle never makes an attempt fail that would have been resolved.

@@ -10,10 +10,16 @@ import ./state { SavedReport, State }
 // Who is asking. Only this module can make one, so an export can't ask as someone else.
 pub check Caller { pub readonly id: Text, role: Role }
 
-pub fn reader(user: User) -> Caller { Caller { id: user.id, role: roles.with_rank(user.role) } }
+pub fn reader(user: User) -> Caller { caller(user.id, user.role) }
 
 // A change goes by its `tx`, as `State.rules` does, so that a proof can tell that the two agree.
-pub fn writer(tx: Tx) -> Caller { Caller { id: tx.user_id, role: roles.with_rank(tx.role) } }
+pub fn writer(tx: Tx) -> Caller { caller(tx.user_id, tx.role) }
+
+fn caller(id: Str, rank: Int) -> Caller {
+  claim result.id == id and (result.role is :coordinator) == (rank >= Role.coordinator.rank())
+
+  Caller { id, role: roles.with_rank(rank) }
+}
 
 // The page gets these too, so that it offers only what the server would allow.
 pub data Permissions { may_report: Bool, may_coordinate: Bool }

@@ -56,10 +56,7 @@ fn checked(db: State, now: Moment, report: Report, kept: [Int] = []) -> SavedRep
 
   obstacles = ObstacleSet.of(without_repeats(report.obstacles).sorted())
     else fail calls.invalid("Tick at least one obstacle.", field: "obstacles")
-  for id in obstacles {
-    if not kept.has(id) { check_is_offered(db, id) }
-  }
-
+  for id in obstacles { check_is_offered(db, id, may_be_retired: kept.has(id)) }
   SavedReport { date: report.date, party_size: report.party_size, obstacles }
 }
 
@@ -69,11 +66,11 @@ fn without_repeats(ids: [Int]) -> List<Int> {
   distinct
 }
 
-fn check_is_offered(db: State, id: Int) {
+fn check_is_offered(db: State, id: Int, may_be_retired: Bool) {
   if id == something_else.id { return }
   obstacle = db.obstacles.get(id)
     else fail calls.invalid("One of those obstacles isn't on the list.", field: "obstacles")
-  if obstacle.is_retired {
+  if obstacle.is_retired and not may_be_retired {
     fail calls.invalid(
       "“{obstacle.wording.name}” has been retired. Untick it, and tick what fits best.",
       field: "obstacles",

@@ -1,7 +1,7 @@
 import tasks
 import test_tabs { css, open_blank_tab }
 import time
-import server/scenarios { TestClient, anonymous, kill, start, wait }
+import server/scenarios { Reply, TestClient, anonymous, kill, start, wait }
 import ./account { joined, sign_in_by_form }
 import ./main { play }
 import ./obstacles { coordinator_with_list }
@@ -51,6 +51,27 @@ test "a report needs an obstacle, and only ones that are on the form" {
       and e.message.starts_with("“Curfew” has been retired.")
     expect latest_of(ann).is_empty()
   })
+}
+
+test "the server refuses a note, and any party or year that the form would" {
+  play(() => {
+    (_, ann) = (coordinator_with_list(), joined("ann"))
+    for fields in [
+      `"date":"2027-03-01","party_size":0`,
+      `"date":"2027-03-01","party_size":31`,
+      `"date":"1027-03-01","party_size":1`,
+      `"date":"2027-03-01","party_size":1,"note":"Jo"`,
+    ] {
+      expect post_raw(ann, fields).status() == 400
+    }
+
+    expect post_raw(ann, `"date":"2027-03-01","party_size":30`).status() == 200
+    expect latest_of(ann) == [report_of([1], party_size: 30)]
+  })
+}
+
+fn post_raw(client: TestClient, fields: Str) -> Reply {
+  client.post("/_calls/reports/file", "\{\"report\":\{\"obstacles\":[1],{fields}}}")
 }
 
 test "a date is refused until it has come somewhere, and an old one is accepted" {

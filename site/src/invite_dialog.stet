@@ -9,6 +9,7 @@ import ./role_words { role_summary, role_title }
 pub view InviteDialog(on.close) {
   <dialog.Dialog aria-label="Invite someone" on.close={on.close()}>
     <h2>"Invite someone"</h2>
+    // allow(unchecked-edit): The form only suggests a role, and shows nothing that's saved.
     <form
       on.submit={
         await Server.people.invite(form)

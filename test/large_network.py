@@ -1,0 +1,93 @@
+#!/usr/bin/env python3
+"""Files several years of a large network's reports with the built server, restarts it, and compares
+its totals with ones that are counted here."""
+import collections
+import concurrent.futures
+import contextlib
+import datetime
+import http.cookiejar
+import json
+import os
+import random
+import subprocess
+import tempfile
+import time
+import urllib.request
+import uuid
+
+REPORTS = int(os.environ.get("REPORTS", 10_000))
+OBSTACLES = 30
+LOGIN = {"email": "admin@example.com", "password": "a-long-password"}
+
+browser = urllib.request.build_opener(
+    urllib.request.ProxyHandler({}), urllib.request.HTTPCookieProcessor(http.cookiejar.CookieJar())
+)
+
+
+def call(name, **arguments):
+    headers = {"content-type": "application/json", "idempotency-key": str(uuid.uuid4())}
+    address = f"{os.environ['URL']}/_calls/{name}"
+    request = urllib.request.Request(address, json.dumps(arguments).encode(), headers)
+    with browser.open(request, timeout=60) as reply:
+        return json.loads(reply.read() or "null")
+
+
+def timed(name, **arguments):
+    started = time.monotonic()
+    result = call(name, **arguments)
+    print(f"{name}: {(time.monotonic() - started) * 1000:.0f} ms")
+    return result
+
+
+@contextlib.contextmanager
+def server(folder):
+    settings = {"DATA": folder, "ADMIN_EMAIL": LOGIN["email"], "ADMIN_PASSWORD": LOGIN["password"]}
+    process = subprocess.Popen(
+        [os.environ["PROGRAM"]], env=os.environ | settings, stderr=subprocess.DEVNULL
+    )
+    try:
+        wait_until_up()
+        call("account/sign_in", **LOGIN)
+        yield
+    finally:
+        process.terminate()
+        process.wait()
+
+
+def wait_until_up():
+    for _ in range(600):
+        with contextlib.suppress(OSError):
+            return browser.open(f"{os.environ['URL']}/healthz", timeout=5).close()
+        time.sleep(0.1)
+    raise SystemExit("The server didn't start.")
+
+
+def made_up_report(chance):
+    day = datetime.date.today() - datetime.timedelta(days=chance.randrange(1, 1500))
+    obstacles = chance.sample(range(OBSTACLES + 1), chance.randint(1, 4))
+    return {"date": str(day), "party_size": chance.randint(1, 4), "obstacles": obstacles}
+
+
+def main():
+    chance = random.Random(1)
+    reports = [made_up_report(chance) for _ in range(REPORTS)]
+    with tempfile.TemporaryDirectory() as parent:
+        folder = os.path.join(parent, "data")
+        with server(folder):
+            for number in range(OBSTACLES):
+                call("obstacles/add", wording={"name": f"Obstacle {number}"})
+            with concurrent.futures.ThreadPoolExecutor(16) as workers:
+                list(workers.map(lambda report: call("reports/file", report=report), reports))
+
+        with server(folder):
+            totals = timed("totals/of_period", period="all_time")
+            page = timed("report_list/page", query={})["page"]
+
+    expected = collections.Counter(tuple(sorted(report["obstacles"])) for report in reports)
+    assert {tuple(it["obstacles"]): it["attempts"] for it in totals["combinations"]} == expected
+    assert totals["parties"]["two"] == sum(report["party_size"] == 2 for report in reports)
+    assert page["total"] == REPORTS
+    assert page["rows"][0]["filed"]["report"]["date"] == max(report["date"] for report in reports)
+
+
+main()
