@@ -25,3 +25,15 @@
 9. No single change resolves more than the best single change, and no pair more than the best pair.
 10. Every total is labeled as attempts, and never as people. A report is one attempt, whatever the party's size.
 11. No total depends on who filed a report, on its day of the month, or on which party's size went with which obstacles.
+
+## Other rules
+- A party has 1 to 30 people, and a report is from the year 2000 or later. Those limits catch slips of the finger.
+- The form offers dates up to the device's today. The server doesn't know the worker's time zone, so it accepts a date once that has come anywhere.
+- Totals cover the last 3 or 12 calendar months, including this one by UTC, or all time. There's no custom range, since two ranges a day apart would give away that day's reports.
+- Totals are for the whole network, since a report doesn't name a shelter.
+- A retired obstacle can't be added to a report, but a correction can keep it. It still blocks the attempts that met it, and can be ticked in any period that has one.
+- Renaming an obstacle renames it in earlier reports. No two have the same name, whatever their capitals.
+- A change that resolves nothing is never called the best, and nor is a pair that does no better than the best single change. In a tie, the first three are shown, with how many tied.
+- A manager's ticks aren't saved, but are kept in the page's address, to bookmark or send.
+- Deleting a report can't be undone. Disabling an account leaves its reports in the totals.
+- A manager who filed reports in an earlier role finds them at /reports, which isn't in their menu.
