@@ -18,7 +18,7 @@ NOTES.md has the rules and the open questions. In the code, start with src/state
 ## What's proved
 - **Resolved means that every obstacle is removed.** For any reports and any ticks, the count from the totals is the one that you'd get by going through the reports one by one. No attempt is lost or counted twice, one that met "Something else" is never resolved, and another tick never lowers the count.
 - **The best are the best.** Of the obstacles that it's given, no single change or pair resolves more than the one that's named, and that one resolves just what's stated.
-- **No mutation can** file a report in someone else's name or as a manager, change another person's report, or delete it unless they're a coordinator. Nor can one save an obstacle that isn't on the list, or a date later than the latest one that it is anywhere on Earth. Only a coordinator changes the list, and no obstacle is ever deleted.
+- **No mutation can** file a report in someone else's name or as a manager, change another person's report, or delete it unless they're a coordinator. Nor can one save an obstacle that isn't on the list, or a date after today. Working out today's date, and that the allowed changes go through, are only tested. Only a coordinator changes the list, and no obstacle is ever deleted.
 - **The function that opens a report** does so for its author and for a coordinator, and for nobody else. The compiler checks that the only other code that can look inside one is the State's rules and the function that counts the totals.
 
 These rest on Stet's store and its sign-in.

@@ -191,6 +191,29 @@ test "a worker corrects the report that they've just filed" with test_tabs {
   })
 }
 
+test "a retired obstacle that's unticked by mistake in a correction can be ticked again"
+    with test_tabs {
+  play(() => {
+    (admin, ann) = (coordinator_with_list(), joined("ann"))
+    id = file_report(ann, report_of([2]))
+    admin.send(Server.obstacles.set_retired(2, true))
+    tab = ann.open_tab("/reports/{id}")
+    for control in ["Curfew", "Curfew", "One more", "Save"] { tab.click(control) }
+    expect latest_of(ann) == [report_of([2], party_size: 2)]
+  })
+}
+
+test "a link to someone else's report, or to a coordinator's screen, is refused in words"
+    with test_tabs {
+  play(() => {
+    id = file_report(coordinator_with_list(), report_of([1]))
+    tab = invited("mo", :manager).0.open_tab("/reports/{id}")
+    expect tab.texts(css("h1")) == ["That report has been deleted, or isn't open to you."]
+    tab.visit(each("/obstacles", "/people"))
+    expect tab.texts(css("h1")) == ["You don't have permission to do that."]
+  })
+}
+
 // ## The form
 
 test "a worker files a report, and the form is ready for the next" with test_tabs {

@@ -81,7 +81,7 @@ pub State is saved_state.Stored {
     proved require kept_none_deleted
 
     only_authors_write = reports.all_changes(before.reports, (_, was, now) => match (was, now) {
-      (none, some(filed)) => filed.owner == tx.user_id and roles.with_rank(tx.role) is not :manager
+      (none, some(filed)) => filed.owner == tx.user_id and tx.role != Role.manager.rank()
       (some(earlier), some(corrected)) =>
         earlier.owner == tx.user_id and corrected.owner == tx.user_id
       (some(deleted), none) => deleted.owner == tx.user_id or is_coordinator
