@@ -110,6 +110,11 @@ fn file_and_correct(outsiders: [TestClient]) {
   }
 }
 
+// A call that's added later has to refuse a stranger, unless it's listed here. `join` refuses
+// everyone, so the test has no working request to try on it.
+const open_to_strangers =
+  "/_calls/account/sign_in /_calls/account/join /_calls/reset/* /_calls/session /_calls/sign_out"
+
 // This is called for each of two users, on one server.
 fn set_up_users(name: Str) -> Customer {
   (worker, signed_out, admin) = (joined(name), joined("old-{name}"), signed_in("admin"))
@@ -122,7 +127,11 @@ fn set_up_users(name: Str) -> Customer {
     people: [worker, manager],
     staff: [copy admin],  // They may see every user's data.
     staff_only: ["/_calls/people/*", "/_calls/obstacles/* except /_calls/obstacles/list"],
-    refused: [(signed_out, "/_calls/account/me"), (manager, "/_calls/reports/file")],
+    refused: [
+      (anonymous(), "/_calls/* GET /attempts.csv except {open_to_strangers}"),
+      (signed_out, "/_calls/* GET /attempts.csv except {open_to_strangers}"),
+      (manager, "/_calls/reports/file"),
+    ],
     leavers: [(leaver, admin.new_call(Server.people.set_disabled(leaver_id, true)))],
   }
 }

@@ -1,23 +1,16 @@
-// Scenes get their users from `joined`, `signed_in` and `join_by_form`, and from people.tests.
-import test_tabs { BrowserTab, open_tab }
+// Scenes get their users from `joined` and `signed_in`, and from people.tests.
+import test_tabs { BrowserTab, css, open_tab }
 import server/scenarios {
-  Checkpoint, Reply, TestClient, anonymous, as_user, becomes_true, checkpoint, last_as_reply,
+  Checkpoint, TestClient, anonymous, as_user, becomes_true, checkpoint, last_as_reply, wait,
 }
 import ./main { play }
+import ./obstacles { coordinator_with_list }
 import ./people { invited }
+import ./reports { file_report, report_of }
+import ./reset
 
-// `Server.FILE.NAME(…)` makes the call that the page would. A client's `send` sends it and returns
-// the result, or fails as it would on the page. `post_call` returns the whole reply.
-pub fn joined(name: Str) -> TestClient {
-  if not anyone_may_join { return invited(name).0 }
-  since = checkpoint()
-  _ = post_join(name, none)
-  as_user(name).with_login(post_join(name, mailed_code(name, since)))
-}
-
-fn post_join(name: Str, code: Text?) -> Reply {
-  anonymous().post_call(Server.account.join(name, "{name}@example.com", "a-password", code))
-}
+// A worker who has accepted their invitation.
+pub fn joined(name: Str) -> TestClient { invited(name).0 }
 
 // Returns the code in the newest mail to them, which starts with that or with a link that ends in
 // it.
@@ -32,22 +25,6 @@ pub fn mailed_code(name: Str, since: Checkpoint) -> Text {
 pub fn signed_in(name: Str) -> TestClient {
   signing_in = Server.account.sign_in("{name}@example.com", "a-password")
   as_user(name).with_login(anonymous().post_call(signing_in))
-}
-
-pub fn join_by_form(tab: BrowserTab, name: Str) {
-  if not anyone_may_join {
-    _ = invited(name)
-    return sign_in_by_form(tab, name, "a-password")
-  }
-
-  tab.click("Create an account")
-  tab.type("Email", "{name}@example.com")
-  tab.type("Name", name)
-  tab.type("Password", "a-password")
-  since = checkpoint()
-  tab.click("Join")
-  tab.type("Code", mailed_code(name, since))
-  tab.click("Join")
 }
 
 pub fn sign_in_by_form(tab: BrowserTab, name: Str, password: Str) {
@@ -70,14 +47,58 @@ test "signing in takes the right password, which its owner can change" with scen
   })
 }
 
-test "nobody joins without the code that was mailed to their address" with scenarios {
+// These don't read `anyone_may_join`, so that they fail if it's ever turned on.
+test "a stranger can't join, or get a code or a link by mail" with scenarios {
   play(() => {
-    since = checkpoint()
-    _ = post_join("ann", none)
-    code = if anyone_may_join { mailed_code("ann", since) } else { "" }
-    refusal = if anyone_may_join { "That code is wrong" } else { "You need an invitation" }
-    expect post_join("bo", code).contains(refusal)
-    expect anonymous().send(Server.account.sign_in("bo@example.com", "a-password")) fails _
+    (stranger, since) = (anonymous(), checkpoint())
+    codes: List<Text?> = [none, "123456"]
+    for code in codes {
+      expect stranger.send(
+        Server.account.join("Eve", "eve@example.com", "a-password", code)
+      ) fails e and e.message == "You need an invitation to join."
+    }
+
+    stranger.send(Server.reset.send_link("eve@example.com"))
+    wait(1m)
+    expect since.outgoing_calls("MAIL eve@example.com").is_empty()
+    expect stranger.send(Server.account.sign_in("eve@example.com", "a-password")) fails _
+    expect signed_in("admin").send(Server.people.list()).map(it => it.email)
+      == ["admin@example.com"]
+  })
+}
+
+test "an invitation lets nobody in without its link" with scenarios {
+  play(() => {
+    (stranger, since) = (anonymous(), checkpoint())
+    signed_in("admin").send(Server.people.invite("Ann", "ann@example.com", :worker))
+    code = mailed_code("ann", since)
+    expect stranger.send(Server.reset.set_password(each("", "{code}0"), "a-password")) fails _
+    expect stranger.send(Server.account.sign_in("ann@example.com", each("", "a-password"))) fails _
+
+    stranger.send(Server.reset.set_password(code, "a-password"))
+    expect signed_in("ann").send(Server.account.me()).name == "Ann"
+  })
+}
+
+test "every screen asks a stranger to sign in, and offers no way to join"
+    with scenarios, test_tabs {
+  play(() => {
+    id = file_report(coordinator_with_list(), report_of([1]))
+    tab = open_tab("/")
+    for screen in [
+      "overview",
+      "what-if",
+      "report",
+      "reports",
+      "reports/{id}",
+      "obstacles",
+      "people",
+      "account",
+    ] {
+      tab.visit("/{screen}")
+      expect tab.texts(css("button")) == ["Sign in"]
+      expect not tab.received_text().contains("Pets")
+    }
   })
 }
 

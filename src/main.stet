@@ -13,6 +13,7 @@ import server/http
 import server/private_rows
 import server/saved_state
 import ./access
+import ./account
 import ./people
 import ./routes
 import ./state { database }
@@ -26,6 +27,10 @@ claim never uses private_rows.read_as except [
   state.State.rules,
   state.State.invariants,
 ]
+
+// No export signs someone up. `account.join` has the code to, and is proved never to reach it.
+claim never uses backend.sign_up_with_code except [account.join]
+claim never uses backend.sign_up
 
 fn main() {
   system.private_file_modes()  // so that this machine's other users can't read what it saves
