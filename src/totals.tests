@@ -265,3 +265,79 @@ test "a change that doesn't help isn't recommended, and a tie is shown" with tes
     expect tab.texts(css(".best .chips")) == ["Pets", "Stairs", "Pets + Stairs"]
   })
 }
+
+// ## Attempts, and never people
+
+const caution = "Totals are attempts, and not people, since one person may appear repeatedly."
+
+const words_for_people: List<Text> = [
+  "people", "person", "client", "guest", "individual", "household", "famil", "resident", "adult",
+]
+
+// This reads the whole screen, so it also covers a chart or a sentence that's added later.
+fn words_for_people_in(tab: BrowserTab) -> List<Text> {
+  shown = tab.screen().replace(caution, "").lower_ascii()
+  words_for_people.filter(word => shown.contains(word))
+}
+
+test "each screen of totals says that they're attempts, and never calls them people"
+    with test_tabs {
+  play(() => {
+    (_, mo) = busy_network()
+    tab = mo.open_tab("/")
+    for (address, covered) in [
+      ("/overview", "Since the start of April 2026."),
+      ("/overview?period=all_time", "Since reporting began."),
+      ("/what-if", "Since the start of April 2026."),
+      ("/what-if?without=2.3&period=three_months", "Since the start of January 2027."),
+    ] {
+      tab.visit(address)
+      for width in [1280, 390] {
+        tab.resize(width, 800)
+        expect tab.texts(css("h1 + p")) == ["{covered} {caution}"]
+        expect words_for_people_in(tab) == []
+        expect tab.texts(css(".count, .score, .headline, .stats dd, .running-total"))
+          .all(figure => figure.contains("attempt"))
+      }
+    }
+  })
+}
+
+test "a screen with no totals doesn't call them people either" with test_tabs {
+  play(() => {
+    _ = coordinator_with_list()
+    tab = invited("mo", :manager).0.open_tab(each("/overview", "/what-if"))
+    expect tab.texts(css("h2")) == ["No attempts in this period"]
+    expect tab.has_text(css("main"), caution) and words_for_people_in(tab) == []
+  })
+}
+
+test "the charts' headings say what they count, and so does each month to a screen reader"
+    with test_tabs {
+  play(() => {
+    tab = busy_network().1.open_tab("/overview")
+    expect tab.texts(css("h2"))
+      == ["Commonest combinations", "Each obstacle", "Attempts by month", "Attempts by party size"]
+    expect tab.name_of(css(".months li:nth-child(9)")) == "December 2026: 4 attempts"
+    expect tab.name_of(css(".months li:nth-child(12)")) == "March 2027: 1 attempt"
+  })
+}
+
+test "each figure stands beside the words that say what it is" with test_tabs {
+  play(() => {
+    tab = busy_network().1.open_tab("/overview")
+    expect tab.texts(css(".stats dt"))
+      == ["Failed placements", "Met more than one obstacle", "Met an obstacle that isn't listed"]
+    expect tab.texts(css(".parties li > :first-child")) == ["Party of 1", "Party of 2", "3 or more"]
+
+    tab.visit("/what-if?without=1.2")
+    expect tab.texts(css(".best h2")) == ["Best single change", "Best pair"]
+    expect tab.texts(css(".outcome dt")) == [
+      "Resolved by one change",
+      "Only by changes together",
+      "Still blocked by another",
+      "Not affected",
+    ]
+    expect tab.texts(css(".outcome dd")) == ["5 attempts", "2 attempts", "5 attempts", "2 attempts"]
+  })
+}
