@@ -13,6 +13,13 @@ pub fn best_single(counted: [Combination], ids: [Int]) -> Best {
 
   claim result.options.is_empty() == (result.attempts == 0)
 
+  // Every change that ties is given, and none twice, so the options' number is the size of the tie.
+  claim every id in ids {
+    if resolved_among(counted, [id]) == result.attempts > 0 { result.options.has([id]) }
+  }
+
+  claim if has_no_repeats(ids) { has_no_repeats(result.options) }
+
   best_of(counted, ids.map(id => [id]))
 }
 
@@ -30,6 +37,17 @@ pub fn best_pair(counted: [Combination], ids: [Int]) -> Best {
 
   claim result.options.is_empty() == (result.attempts == 0)
 
+  // Every pair that ties is given, and none twice.
+  claim every a in ids {
+    every b in ids {
+      if a < b and resolved_among(counted, [a, b]) == result.attempts > 0 {
+        result.options.has([a, b])
+      }
+    }
+  }
+
+  claim if has_no_repeats(ids) { has_no_repeats(result.options) }
+
   best_of(counted, pairs_of(ids))
 }
 
@@ -41,6 +59,11 @@ fn best_of(counted: [Combination], options: [List<Int>]) -> Best {
   }
 
   claim result.options.is_empty() == (result.attempts == 0)
+  claim every option in options {
+    if resolved_among(counted, option) == result.attempts > 0 { result.options.has(option) }
+  }
+
+  claim if has_no_repeats(options) { has_no_repeats(result.options) }
 
   var best = Best { attempts: 0, options: [] }
   for option in options {
@@ -55,6 +78,12 @@ fn best_of(counted: [Combination], options: [List<Int>]) -> Best {
   best
 }
 
+spec fn has_no_repeats<T: Equal>(items: [T]) -> Bool {
+  every j in 0..items.size {
+    every i in 0..j { items[i] != items[j] }
+  }
+}
+
 spec fn is_pair_from(ids: [Int], pair: [Int]) -> Bool {
   pair.size == 2 and pair[0] < pair[1] and ids.has(pair[0]) and ids.has(pair[1])
 }
@@ -67,10 +96,19 @@ fn pairs_of(ids: [Int]) -> List<List<Int>> {
   }
 
   claim every pair in result { is_pair_from(ids, pair) }
+  claim if has_no_repeats(ids) { has_no_repeats(result) }
 
   var pairs = List<List<Int>>()
-  for a in ids {
-    for b in ids {
+  for i, a in ids {
+    invariant if has_no_repeats(ids) { has_no_repeats(pairs) }
+    invariant every pair in pairs { ids[..i].has(pair[0]) }
+
+    for j, b in ids {
+      invariant if has_no_repeats(ids) { has_no_repeats(pairs) }
+      invariant every pair in pairs {
+        ids[..i].has(pair[0]) or (pair[0] == a and ids[..j].has(pair[1]))
+      }
+
       if a < b { pairs.push([a, b]) }
     }
   }

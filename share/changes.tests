@@ -22,6 +22,13 @@ test "options that tie are all given, and ones that resolve nothing aren't" {
   expect best_pair([met([1], 4)], [1]) == nothing and best_pair([], []) == nothing
 }
 
+test "a tie of any size is given whole, and leaves out what was ahead earlier" {
+  tied = [met([1], 1), met([2], 2), met([3], 2), met([4], 2), met([5], 2)]
+  expect best_single(tied, [1, 2, 3, 4, 5]).options == [[2], [3], [4], [5]]
+  expect best_pair(tied, [1, 2, 3, 4, 5])
+    == Best { attempts: 4, options: [[2, 3], [2, 4], [2, 5], [3, 4], [3, 5], [4, 5]] }
+}
+
 test "an outcome accounts for every attempt" {
   expect outcome(example(), [2, 3])
     == Outcome { by_one_change: 1, only_together: 7, still_blocked: 3, unaffected: 27 }

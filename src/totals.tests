@@ -266,6 +266,20 @@ test "a change that doesn't help isn't recommended, and a tie is shown" with tes
   })
 }
 
+test "a large tie shows its first three options, and says how many there are" with test_tabs {
+  play(() => {
+    admin = coordinator_with_list()
+    admin.send(Server.obstacles.add(Wording { name: "Transport" }))
+    for id in 1..=4 { _ = file_report(admin, report_of([id])) }
+    tab = admin.open_tab("/what-if")
+    expect tab.texts(css(".best .score"))
+      == ["Resolves 1 attempt, in a tie of 4", "Resolves 2 attempts, in a tie of 6"]
+    expect tab.texts(css(".best-single .chips")) == ["Pets", "Curfew", "Stairs"]
+    expect tab.texts(css(".best-pair .chips"))
+      == ["Pets + Curfew", "Pets + Stairs", "Pets + Transport"]
+  })
+}
+
 // ## Attempts, and never people
 
 const caution = "Totals are attempts, and not people, since one person may appear repeatedly."
