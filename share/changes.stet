@@ -1,6 +1,9 @@
 // Which changes would help the most, and which help only if they're made together. A change is the
 // removal of one obstacle, and goes by that obstacle's id.
-import ./combinations { Combination, is_resolved, resolved, resolved_among, total }
+import ./combinations {
+  Combination, all_are_removed, are_sets, attempts_where, is_resolved, resolved, resolved_among,
+  total,
+}
 
 // The most attempts that any of some options resolves, and each option that resolves that many.
 pub data Best { attempts: Int, options: List<List<Int>> }
@@ -130,6 +133,23 @@ pub fn outcome(counted: [Combination], removed: [Int]) -> Outcome {
   claim result.resolved() == resolved_among(counted, removed)
   claim result.resolved() + result.still_blocked + result.unaffected == total(counted)
 
+  // What one change resolves would have been resolved by one of them alone, and the rest wouldn't.
+  claim if are_sets(counted) {
+    result.by_one_change == attempts_where(counted, met => one_is_enough(met, removed))
+      and result.only_together == attempts_where(
+        counted,
+        met => all_are_removed(met, removed) and not one_is_enough(met, removed),
+      )
+  }
+
+  claim result.still_blocked == attempts_where(
+    counted,
+    met => any_is_removed(met, removed) and not all_are_removed(met, removed),
+  )
+  claim if are_sets(counted) {
+    result.unaffected == attempts_where(counted, met => not any_is_removed(met, removed))
+  }
+
   var sums = Outcome {}
   for at, Combination { obstacles, attempts } in counted {
     invariant sums.resolved() + sums.still_blocked + sums.unaffected
@@ -151,8 +171,20 @@ pub fn outcome(counted: [Combination], removed: [Int]) -> Outcome {
   sums
 }
 
+spec fn one_is_enough(obstacles: [Int], removed: [Int]) -> Bool {
+  any id in removed { all_are_removed(obstacles, [id]) }
+}
+
+spec fn any_is_removed(obstacles: [Int], removed: [Int]) -> Bool {
+  any id in obstacles { removed.has(id) }
+}
+
 // How many more attempts are resolved with this change than without it, beside the other ones.
 pub fn difference_made(counted: [Combination], removed: [Int], id: Int) -> Int {
+  // Those are the attempts that met this obstacle, and no other that would still be there.
+  claim result
+    == attempts_where(counted, met => met.has(id) and all_are_removed(met, removed + [id]))
+
   others = removed.filter(other => other != id)
   resolved(counted, others + [id]) - resolved(counted, others)
 }
@@ -162,11 +194,53 @@ pub data Partnership { ids: List<Int>, apart: Int, only_together: Int }
 
 // The pairs that do more together than apart, with the greatest gain first.
 pub fn partnerships(counted: [Combination], ids: [Int]) -> List<Partnership> {
-  pairs_of(ids)
-    .map(pair => {
-      sums = outcome(counted, pair)
-      Partnership { ids: pair, apart: sums.by_one_change, only_together: sums.only_together }
-    })
-    .filter(it => it.only_together > 0)
-    .sorted_by(it => (-it.only_together, -it.apart))
+  claim every listed in result { is_pair_from(ids, listed.ids) and listed.only_together > 0 }
+  claim if are_sets(counted) {
+    every listed in result {
+      listed.apart == resolved_apart(counted, listed.ids[0], listed.ids[1])
+        and listed.apart + listed.only_together == resolved_among(counted, listed.ids)
+    }
+  }
+
+  // No pair that gains is left out, and none is listed twice.
+  claim if are_sets(counted) {
+    every a in ids {
+      every b in ids {
+        if a < b and resolved_among(counted, [a, b]) > resolved_apart(counted, a, b) {
+          any listed in result { listed.ids == [a, b] }
+        }
+      }
+    }
+  }
+
+  claim if has_no_repeats(ids) { result.all_distinct(listed => listed.ids) }
+  claim every i in 1..result.size { result[i - 1].only_together >= result[i].only_together }
+
+  all = pairs_of(ids).map(pair => partnership_of(counted, pair))
+  gaining = all.filter(it => it.only_together > 0)
+  prove every a in ids {
+    every b in ids {
+      if a < b {
+        any it in all { it.ids == [a, b] }
+      }
+    }
+  }
+
+  gaining.sorted_by(it => (-it.only_together, -it.apart))
+}
+
+fn partnership_of(counted: [Combination], pair: [Int]) -> Partnership {
+  claim result.ids == pair
+  claim result.apart + result.only_together == resolved_among(counted, pair)
+  claim if are_sets(counted) and pair.size == 2 and pair[0] != pair[1] {
+    result.apart == resolved_apart(counted, pair[0], pair[1])
+  }
+
+  sums = outcome(counted, pair)
+  Partnership { ids: pair, apart: sums.by_one_change, only_together: sums.only_together }
+}
+
+// What two changes resolve if each is made with no other.
+spec fn resolved_apart(counted: [Combination], a: Int, b: Int) -> Int {
+  resolved_among(counted, [a]) + resolved_among(counted, [b])
 }

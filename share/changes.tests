@@ -65,3 +65,27 @@ test "what a pair gains is what counting the attempts one by one gives" (masks: 
     expect listed.has(expected) == (expected.only_together > 0)
   }
 }
+
+type Ticks = Int where 0 <= it < 16  // Of the obstacles from 1 to 4, since 0 can't be ticked.
+
+test "an outcome and a difference are what counting the attempts one by one gives" (
+  masks: List<Mask>,
+  ticks: Ticks,
+) {
+  (counted, removed) = (tally(masks.map(mask => ids_in(mask))), Int(ticks) << 1)
+  cleared = masks.filter(mask => (mask | removed) == removed)
+  alone = cleared.count(mask => [2, 4, 8, 16].has(mask))
+  untouched = masks.count(mask => (mask & removed) == 0)
+  expect outcome(counted, ids_in(removed)) == Outcome {
+    by_one_change: alone,
+    only_together: cleared.size - alone,
+    still_blocked: masks.size - cleared.size - untouched,
+    unaffected: untouched,
+  }
+
+  for id in 1..=4 {
+    with_it = removed | (1 << id)
+    expect difference_made(counted, ids_in(removed), id)
+      == masks.count(mask => (mask | with_it) == with_it and ids_in(mask).has(id))
+  }
+}

@@ -27,6 +27,19 @@ pub spec fn resolved_among(combinations: [Combination], removed: [Int]) -> Int {
   combinations.sum(it => if all_are_removed(it.obstacles, removed) { it.attempts } else { 0 })
 }
 
+pub spec fn attempts_where(combinations: [Combination], test: fn([Int]) -> Bool) -> Int {
+  combinations.sum(it => if test(it.obstacles) { it.attempts } else { 0 })
+}
+
+// Whether each combination has at least one obstacle and none twice, as a saved report does.
+pub spec fn are_sets(combinations: [Combination]) -> Bool {
+  every it in combinations { is_set(it.obstacles) }
+}
+
+pub spec fn is_set(ids: [Int]) -> Bool {
+  ids.size > 0 and every i in 1..ids.size { ids[i - 1] < ids[i] }
+}
+
 pub fn total(combinations: [Combination]) -> Int { combinations.sum(it => it.attempts) }
 
 // Takes each attempt's obstacles, and gives the combinations with the commonest first. Ties go by
