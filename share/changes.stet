@@ -4,6 +4,23 @@ import ./combinations {
   Combination, all_are_removed, are_sets, attempts_where, is_resolved, resolved, resolved_among,
   total,
 }
+import ./obstacle { Obstacle }
+
+// The obstacles that a manager may tick. A retired one still blocks the attempts that met it, so
+// it's offered while any did.
+pub fn removable(listed: [Obstacle], counted: [Combination]) -> List<Obstacle> {
+  claim every it in result { listed.has(it) }
+  claim every it in listed { it.is_retired or result.has(it) }
+
+  // Removing one that's left out would make no difference, so the best of these is the best of all.
+  claim every it in listed {
+    result.has(it) or every removed: List<Int> {
+      resolved_among(counted, removed + [it.id]) == resolved_among(counted, removed)
+    }
+  }
+
+  listed.filter(it => not it.is_retired or counted.any(met => met.obstacles.has(it.id)))
+}
 
 // The most attempts that any of some options resolves, and each option that resolves that many.
 pub data Best { attempts: Int, options: List<List<Int>> }

@@ -19,10 +19,7 @@ view WhatIfScreen(
   live counts = await Server.totals.of_period(@period)
   live all_obstacles = await Server.obstacles.list()
   live counted = @counts.combinations
-
-  // A retired obstacle still blocks the attempts that met it, so it can be ticked while any did.
-  live removable =
-    @all_obstacles.filter(it => not it.is_retired or @counted.any(met => met.obstacles.has(it.id)))
+  live removable = changes.removable(@all_obstacles, @counted)
   live ids = @removable.map(it => it.id)
   live ticked = @ids.filter(id => @without.split('.').list().has("{id}"))
 
