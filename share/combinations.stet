@@ -53,6 +53,12 @@ pub fn tally(attempts: [List<Int>]) -> List<Combination> {
     resolved_among(result, removed) == attempts.count(ids => all_are_removed(ids, removed))
   }
 
+  // Each combination has all the attempts that met exactly its obstacles, and no others.
+  claim every it in result {
+    it.attempts == attempts.count(ids => ids == it.obstacles) > 0
+  }
+
+  claim if every ids in attempts { is_set(ids) } { are_sets(result) }
   claim every i in 1..result.size { result[i - 1].attempts >= result[i].attempts }
 
   // Sorting puts the attempts that met the same obstacles next to each other.
@@ -60,13 +66,29 @@ pub fn tally(attempts: [List<Int>]) -> List<Combination> {
 }
 
 fn count_runs(attempts: [List<Int>]) -> List<Combination> {
+  proved require every j in 0..attempts.size {
+    every i in 0..j { attempts[i] <= attempts[j] }
+  }
+
+  claim every it in result {
+    it.attempts == attempts.count(ids => ids == it.obstacles) > 0
+  }
+
+  claim every it in result { attempts.has(it.obstacles) }
   claim result.sum(it => it.attempts) == attempts.size
   claim every removed: List<Int> {
     resolved_among(result, removed) == attempts.count(ids => all_are_removed(ids, removed))
   }
 
   var runs = List<Combination>()
-  for obstacles in attempts {
+  for at, obstacles in attempts {
+    invariant (runs.size == 0) == (at == 0)
+    invariant if at > 0 { runs[runs.size - 1].obstacles == attempts[at - 1] }
+    invariant every i in 0..runs.size - 1 { runs[i].obstacles < runs[runs.size - 1].obstacles }
+    invariant every it in runs {
+      it.attempts == attempts[..at].count(ids => ids == it.obstacles) > 0
+    }
+
     last = runs.size - 1
     if last >= 0 and runs[last].obstacles == obstacles {
       runs[last].attempts += 1

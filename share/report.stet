@@ -16,6 +16,8 @@ pub data Report { date: ReportDate, party_size: PartySize = 1, obstacles: List<I
 pub type ObstacleSet = List<Int> where not it.is_empty() and is_ascending(it)
 
 pub fn is_ascending(ids: [Int]) -> Bool {
+  claim result == every i in 1..ids.size { ids[i - 1] < ids[i] }
+
   for i in 1..ids.size {
     if ids[i - 1] >= ids[i] { return false }
   }
