@@ -4,7 +4,8 @@
 import time
 import server/backend { Now, User }
 import server/private_rows
-import ../share/combinations { Combination, tally }
+import server/private_rows { Private }
+import ../share/combinations { Combination, all_are_removed, are_sets, resolved_among, tally }
 import ../share/period { Period }
 import ./state { SavedReport, State }
 
@@ -21,17 +22,62 @@ pub data Totals {
 }
 
 export query of_period(_user: User, db: State, now: Now, period: Period) -> Totals {
+  claim succeeds and result == count(db, now, period)
+
   count(db, now, period)
 }
 
 pub fn count(db: State, now: Moment, period: Period) -> Totals {
-  var all = List<SavedReport>()
-  for row in db.reports.all() {
-    stored = row.value()
-    all.push(stored.read(private_rows.read_as(stored.owner)) else panic("that's its owner"))
+  spec this_month = time.date(now).year_month()
+  spec reports = reports_in(db).filter(it => period.covers(it.date.year_month(), this_month))
+
+  // Each of the period's reports is one attempt, in the combination of just its obstacles.
+  claim result.combinations.sum(it => it.attempts) == reports.size
+  claim every it in result.combinations {
+    it.attempts == reports.count(report => report.obstacles == it.obstacles) > 0
   }
 
-  this_month = time.date(now).year_month()
+  claim are_sets(result.combinations)
+  claim every i in 1..result.combinations.size {
+    result.combinations[i - 1].attempts >= result.combinations[i].attempts
+  }
+
+  // Whatever is ticked, the totals resolve what going through those reports one by one would.
+  claim every removed: List<Int> {
+    resolved_among(result.combinations, removed)
+      == reports.count(it => all_are_removed(it.obstacles, removed))
+  }
+
+  claim result.parties.one == reports.count(it => it.party_size == 1)
+  claim result.parties.two == reports.count(it => it.party_size == 2)
+  claim result.parties.one + result.parties.two + result.parties.three_or_more == reports.size
+  claim every total in result.last_year {
+    total.attempts == reports_in(db).count(it => it.date.year_month() == total.month)
+  }
+
+  claim every month: time.YearMonth {
+    (result.since is not some(first) or month >= first) == period.covers(month, this_month)
+  }
+
+  totals_of(read_all(db), time.date(now).year_month(), period)
+}
+
+// Every saved report, without its id or its author.
+pub spec fn reports_in(db: State) -> [SavedReport] {
+  db.reports.entries().map(((_, stored)) => inside(stored))
+}
+
+fn read_all(db: State) -> List<SavedReport> {
+  claim result == reports_in(db)
+
+  db.reports.all().values().map(stored => inside(stored))
+}
+
+fn inside(stored: Private<SavedReport>) -> SavedReport {
+  stored.read(private_rows.read_as(stored.owner)) else panic("that's its owner")
+}
+
+fn totals_of(all: [SavedReport], this_month: time.YearMonth, period: Period) -> Totals {
   since = period.first_month(this_month)
   included = all.filter(it => since is not some(first) or it.date.year_month() >= first)
   Totals {
