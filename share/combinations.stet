@@ -112,3 +112,21 @@ fn commonest_first(combinations: [Combination]) -> List<Combination> {
 pub proof fn removing_more_never_hurts(combinations: [Combination], removed: [Int], another: Int) {
   claim resolved_among(combinations, removed) <= resolved_among(combinations, removed + [another])
 }
+
+// The totals don't show which attempt was reported first.
+pub proof fn tally_ignores_order(one: [List<Int>], other: [List<Int>]) {
+  require is_permutation(one, other)
+
+  claim tally(one) == tally(other)
+
+  spec in_order = other.sorted()
+  prove every i in 1..in_order.size {
+    in_order[i - 1] < in_order[i] or in_order[i - 1] == in_order[i]
+  } by {
+    only_equal_lists_tie(in_order[i - 1], in_order[i])
+  }
+
+  permutation_sorted(one.sorted(), in_order, (a, b) => a < b)
+}
+
+proof fn only_equal_lists_tie(a: List<Int>, b: List<Int>) { claim a < b or b < a or a == b }

@@ -5,10 +5,12 @@ import server/http { Request, SignedIn }
 import server/sheets
 import server/verbs { Verbs }
 import ../share/obstacle
+import ../share/obstacle { Obstacle }
 import ../share/period { Period }
 import ./obstacles
-import ./state { database, State }
+import ./state { database }
 import ./totals
+import ./totals { Totals }
 
 pub fn add_routes(edit router: backend.Router) { router.read("GET /attempts.csv", download) }
 
@@ -18,11 +20,14 @@ Wanted is http.Query
 
 fn download(_caller: SignedIn<Text>, request: Request, wanted: Wanted) -> http.Response {
   now = Clock.now()
-  database.read(request, db => sheets.download("attempts.csv", sheet_of(db, now, wanted.period)))
+  database.read(request, db => {
+    sheet = sheet_of(totals.count(db, now, wanted.period), obstacles.in_order(db))
+    sheets.download("attempts.csv", sheet)
+  })
 }
 
-fn sheet_of(db: State, now: Moment, period: Period) -> csv.Writer {
-  (counts, listed) = (totals.count(db, now, period), obstacles.in_order(db))
+// This isn't given the State, so the sheet can't say more about a report than the totals do.
+fn sheet_of(counts: Totals, listed: [Obstacle]) -> csv.Writer {
   covered = if counts.since is some(month) { "since {month.first_day()}" } else { "in all" }
 
   var sheet = csv.Writer.for_people(',', [:words])

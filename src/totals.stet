@@ -1,10 +1,13 @@
 // The totals that everyone in the network may see. This is the only place where reports are read
-// for someone who can't open them, so what leaves here is only counts. No count depends on an
-// author or on a day of the month, and parties' sizes are counted apart from obstacles.
+// for someone who can't open them, so what leaves here is only counts. totals_privacy.stet
+// proves that they don't depend on an author, a day of the month or which party met what.
+part totals_privacy
+
 import time
 import server/backend { Now, User }
 import server/private_rows
 import server/private_rows { Private }
+import ../share/combinations
 import ../share/combinations { Combination, all_are_removed, are_sets, resolved_among, tally }
 import ../share/period { Period }
 import ./state { SavedReport, State }
@@ -63,7 +66,7 @@ pub fn count(db: State, now: Moment, period: Period) -> Totals {
 }
 
 // Every saved report, without its id or its author.
-pub spec fn reports_in(db: State) -> [SavedReport] {
+spec fn reports_in(db: State) -> [SavedReport] {
   db.reports.entries().map(((_, stored)) => inside(stored))
 }
 
@@ -79,13 +82,17 @@ fn inside(stored: Private<SavedReport>) -> SavedReport {
 
 fn totals_of(all: [SavedReport], this_month: time.YearMonth, period: Period) -> Totals {
   since = period.first_month(this_month)
-  included = all.filter(it => since is not some(first) or it.date.year_month() >= first)
+  included = dated_since(all, since)
   Totals {
     since,
     combinations: tally(included.map(it => it.obstacles)),
     parties: by_party_size(included),
     last_year: by_month(all, this_month),
   }
+}
+
+fn dated_since(reports: [SavedReport], since: time.YearMonth?) -> List<SavedReport> {
+  reports.filter(it => since is not some(first) or it.date.year_month() >= first)
 }
 
 fn by_party_size(reports: [SavedReport]) -> PartyTotals {

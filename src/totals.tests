@@ -2,6 +2,7 @@ import calls { Edit, Seen }
 import test_tabs { BrowserTab, css }
 import server/scenarios { TestClient, anonymous, becomes_true }
 import ../share/obstacle { Wording }
+import ../share/report { PartySize }
 import ./account { joined, signed_in }
 import ./main { play }
 import ./obstacles { coordinator_with_list }
@@ -48,6 +49,55 @@ test "a report from where next month has already begun is counted" {
   totals = count(db, now, :three_months)
   expect totals.combinations.size == 1
   expect totals.last_year.last() == MonthTotal { month: early.date.year_month(), attempts: 1 }
+}
+
+// A report as a few small choices, so that generated ones often share a month or a combination.
+data Drawn { months_ago: MonthsAgo, mask: Mask, party_size: PartySize, day: Day, author: Bool }
+type MonthsAgo = Int where 0 <= it <= 13
+type Mask = Int where 1 <= it <= 7
+type Day = Int where 1 <= it <= 28
+
+fn network_of(drawn: [Drawn]) -> State {
+  var db = State {}
+  for i, it in drawn {
+    months = 2027 * 12 + 2 - it.months_ago
+    date = time.Date.of(months / 12, months % 12 + 1, it.day) else panic("not a day")
+    obstacles = [0, 1, 2].filter(id => ((it.mask >> id) & 1) == 1)
+    saved = SavedReport { date, party_size: it.party_size, obstacles }
+    db.reports.insert(i.zero_pad(6), Private(if it.author { "ann" } else { "bo" }, saved))
+  }
+
+  db
+}
+
+fn end_of_march() -> Moment { time.parse("2027-03-31T09:00:00Z") else panic("not a time") }
+
+test "the month chart has each of the last twelve months, with its attempts" (
+  drawn: List<Drawn>,
+  period: Period,
+) {
+  months = count(network_of(drawn), end_of_march(), period).last_year
+  expect months.map(it => it.month.month) == [4, 5, 6, 7, 8, 9, 10, 11, 12, 1, 2, 3]
+  expect months.map(it => it.attempts)
+    == List.filled_by(12, i => drawn.count(it => it.months_ago == 11 - i))
+}
+
+// This states rule 11 without `look_alike`, which the proof relies on.
+test "no total changes if every report has another author and day, and another's party" (
+  drawn: List<Drawn>,
+  period: Period,
+) {
+  var disguised = List<Drawn>()
+  for months_ago in 0..=13 {
+    month = drawn.filter(it => it.months_ago == months_ago)
+    for i, it in month {
+      party_size = month[(i + 1) % month.size].party_size
+      disguised.push(Drawn { ..it, party_size, day: 29 - it.day, author: i % 3 == 0 })
+    }
+  }
+
+  expect count(network_of(drawn), end_of_march(), period)
+    == count(network_of(disguised.reversed()), end_of_march(), period)
 }
 
 test "the totals follow corrections and deletions, and keep retired obstacles and those who've left" {
