@@ -46,19 +46,17 @@ pub data OpenedReport { id: Text, author_id: Text, saved: SavedReport }
 
 // The caller's own reports, with the one that was filed last at the front.
 pub fn Caller.own_reports(self, db: State, limit: Size) -> List<OpenedReport> {
-  ids = db.reports.all_with_key(it => it.author, @id).reversed().limit(limit).keys()
-  ids.filter_map(id => @find(db, id))
+  @find_each(db, latest_ids_by(db, @id, limit))
 }
 
 // Every report that's open to the caller, in the order that they were filed.
 pub fn Caller.open_reports(self, db: State) -> List<OpenedReport> {
-  ids = if @role is :coordinator {
-    db.reports.all().keys()
-  } else {
-    db.reports.all_with_key(it => it.author, @id).keys()
+  claim every id: Text {
+    result.any(it => it.id == id)
+      == (is_by(db, @id, id) or (@role is :coordinator and db.reports.row(id) is not none))
   }
 
-  ids.filter_map(id => @find(db, id))
+  @find_each(db, if @role is :coordinator { db.reports.all().keys() } else { ids_by(db, @id) })
 }
 
 // Someone who may not open a report is told the same as if there were none.
@@ -78,7 +76,43 @@ pub fn Caller.report_to_correct(self, db: State, id: Str) -> OpenedReport {
   opened
 }
 
+// Skips any report that isn't open to the caller.
+pub fn Caller.find_each(self, db: State, ids: [Text]) -> List<OpenedReport> {
+  ids.filter_map(id => @find(db, id))
+}
+
 fn Caller.find(self, db: State, id: Str) -> OpenedReport? {
   stored = try db.reports.get(id)
   OpenedReport { id, author_id: stored.owner, saved: try @open(stored) }
+}
+
+// ## Finding someone's reports
+
+pub spec fn is_by(db: State, author_id: Str, id: Str) -> Bool {
+  db.reports.row(id) is some(stored) and stored.owner == author_id
+}
+
+pub fn ids_by(db: State, author_id: Str) -> List<Text> {
+  claim every id: Text { result.has(id) == is_by(db, author_id, id) }
+  claim result.strictly_sorted((a, b) => a < b)
+
+  db.reports.all_with_key(it => it.author, author_id).keys()
+}
+
+pub fn latest_ids_by(db: State, author_id: Str, limit: Size) -> List<Text> {
+  claim are_latest_by(db, author_id, limit, result)
+
+  db.reports.all_with_key(it => it.author, author_id).reversed().limit(limit).keys()
+}
+
+// A report is left out only if the list is full of later ones.
+pub spec fn are_latest_by(db: State, author_id: Str, limit: Size, ids: [Text]) -> Bool {
+  ids.size <= limit
+    and ids.strictly_sorted((a, b) => a > b)
+    and ids.all(id => is_by(db, author_id, id))
+    and every id: Text {
+      if is_by(db, author_id, id) and not ids.has(id) {
+        ids.size == limit and ids.all(it => id < it)
+      }
+    }
 }

@@ -15,6 +15,7 @@ import server/saved_state
 import ./access
 import ./account
 import ./people
+import ./report_privacy  // so that it's proved
 import ./routes
 import ./state { database }
 import ./totals

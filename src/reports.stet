@@ -10,7 +10,7 @@ import ./state { SavedReport, State }
 
 pub data FiledReport { key id: Text, report: Report }
 
-const latest_count = 5
+pub const latest_count = 5
 
 // These are shown beside the form, so that a worker can see what they've already reported.
 export query my_latest(user: User, db: State) -> List<FiledReport> {
