@@ -1,11 +1,13 @@
 // Reports of failed placements, one at a time. access.stet says who may open each.
 import calls { Edit, Seen }
 import server/backend { Tx, User }
+import server/private_rows
 import server/private_rows { Private }
 import ../share/obstacle { something_else }
 import ../share/report { ObstacleSet, Report, latest_today }
 import ./access
 import ./access { OpenedReport }
+import ./roles { Role }
 import ./state { SavedReport, State }
 
 pub data FiledReport { key id: Text, report: Report }
@@ -18,6 +20,15 @@ export query my_latest(user: User, db: State) -> List<FiledReport> {
 }
 
 export mutation file(edit db: State, edit tx: Tx, report: Report) -> Text {
+  // A valid report is never refused, unless it's a manager's.
+  claim if old tx.role == Role.worker.rank() or old tx.role == Role.coordinator.rank() {
+    succeeds == is_valid(old db, old tx.now, report, [])
+  }
+
+  claim if succeeds {
+    is_saved_as(db, result, old tx.user_id, report) and changes_only(db, old db, result)
+  }
+
   access.writer(tx).check_may_report()
   saved = checked(db, tx.now, report)
   id = tx.new_id()
@@ -30,6 +41,10 @@ export query to_correct(user: User, db: State, id: Text) -> FiledReport {
 }
 
 export mutation correct(edit db: State, edit tx: Tx, id: Text, change: Edit<Report>) -> Report {
+  claim if succeeds {
+    is_saved_as(db, id, old tx.user_id, result) and changes_only(db, old db, id)
+  }
+
   earlier = access.writer(tx).report_to_correct(db, id)
   saved = checked(db, tx.now, change.over(shown(earlier).report), kept: earlier.saved.obstacles)
   db.reports.put(id, Private(tx.user_id, saved))
@@ -37,6 +52,10 @@ export mutation correct(edit db: State, edit tx: Tx, id: Text, change: Edit<Repo
 }
 
 export mutation delete(edit db: State, edit tx: Tx, seen: Seen<FiledReport>) {
+  claim if succeeds {
+    db.reports.row(seen.value.id) is none and changes_only(db, old db, seen.value.id)
+  }
+
   id = seen.value.id
   seen.check_unchanged(shown(access.writer(tx).report(db, id)))
   db.reports.remove(id)
@@ -50,6 +69,9 @@ pub fn shown(opened: OpenedReport) -> FiledReport {
 // Turns what was entered into a report to save, or says what's wrong with it. The obstacles in
 // `kept` were already in the report, so they may stay even if they've been retired.
 fn checked(db: State, now: Moment, report: Report, kept: [Int] = []) -> SavedReport {
+  claim succeeds == is_valid(db, now, report, kept)
+  claim if succeeds { says_the_same(result, report) }
+
   if report.date > latest_today(now) {
     fail calls.invalid("That date hasn't come yet.", field: "date")
   }
@@ -61,6 +83,9 @@ fn checked(db: State, now: Moment, report: Report, kept: [Int] = []) -> SavedRep
 }
 
 fn without_repeats(ids: [Int]) -> List<Int> {
+  claim every id: Int { result.has(id) == ids.has(id) }
+  claim result.all_distinct(id => id)
+
   var distinct = List<Int>()
   for id in Set.of(ids) { distinct.push(id) }
   distinct
@@ -76,4 +101,38 @@ fn check_is_offered(db: State, id: Int, may_be_retired: Bool) {
       field: "obstacles",
     )
   }
+}
+
+// ## What the claims mean
+
+spec fn is_valid(db: State, now: Moment, report: Report, kept: [Int]) -> Bool {
+  report.date <= latest_today(now) and report.obstacles.size > 0 and every id in report.obstacles {
+    id == something_else.id
+      or (db.obstacles.row(id) is some(listed) and (not listed.is_retired or kept.has(id)))
+  }
+}
+
+// An obstacle that went missing would make the attempt look easier to resolve than it was.
+spec fn says_the_same(saved: SavedReport, report: Report) -> Bool {
+  saved.date == report.date
+    and saved.party_size == report.party_size
+    and every id: Int { saved.obstacles.has(id) == report.obstacles.has(id) }
+}
+
+spec fn is_saved_as(db: State, id: Str, author_id: Str, report: Report) -> Bool {
+  db.reports.row(id) is some(stored)
+    and stored.read(private_rows.read_as(author_id)) is some(saved)
+    and says_the_same(saved, report)
+}
+
+spec fn changes_only(after: State, before: State, report_id: Str) -> Bool {
+  after.reports.differs_only_at(before.reports, report_id)
+    and identical(after, State { ..before, reports: after.reports })
+}
+
+// A report has no place for a name or a note, since there's nothing to it but these three fields.
+pub proof fn holds_nothing_else(sent: Report, saved: SavedReport) {
+  claim sent == Report { date: sent.date, party_size: sent.party_size, obstacles: sent.obstacles }
+  claim saved
+    == SavedReport { date: saved.date, party_size: saved.party_size, obstacles: saved.obstacles }
 }
