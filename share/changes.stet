@@ -11,6 +11,7 @@ import ./obstacle { Obstacle }
 pub fn removable(listed: [Obstacle], counted: [Combination]) -> List<Obstacle> {
   claim every it in result { listed.has(it) }
   claim every it in listed { it.is_retired or result.has(it) }
+  claim if listed.all_distinct(it => it.id) { result.all_distinct(it => it.id) }
 
   // Removing one that's left out would make no difference, so the best of these is the best of all.
   claim every it in listed {

@@ -42,6 +42,11 @@ pub const something_else: Obstacle = Obstacle {
 
 // The obstacles that have these ids, in the list's order.
 pub fn with_ids(listed: [Obstacle], ids: [Int]) -> List<Obstacle> {
+  claim every it in result { ids.has(it.id) }
+  claim every it in listed + [something_else] {
+    if ids.has(it.id) { result.has(it) }
+  }
+
   var found = listed.filter(it => ids.has(it.id))
   if ids.has(something_else.id) { found.push(something_else) }
   found

@@ -27,4 +27,11 @@ pub fn is_ascending(ids: [Int]) -> Bool {
 
 // Today's date wherever it's latest. The server doesn't know a worker's time zone, so this is the
 // last date that it accepts.
-pub fn latest_today(now: Moment) -> time.Date { time.date(now + 14h) }
+pub fn latest_today(now: Moment) -> time.Date {
+  // No clock is more than 14 hours ahead of UTC. `time.date` stops at the year 9999.
+  claim if 2000 <= time.date(now).year < 9999 {
+    every day: time.Date { (day <= result) == (day.start_of_day() - 14h <= now) }
+  }
+
+  time.date(now + 14h)
+}

@@ -7,6 +7,20 @@ import ./state { SavedObstacle, State }
 import ./usual_obstacles
 
 pub fn in_order(db: State) -> List<Obstacle> {
+  // The screens name a report's obstacles from this list, so it has every one, even if it's
+  // retired.
+  claim every id: Int {
+    result.any(it => it.id == id) == (db.obstacles.row(id) is not none)
+  }
+
+  claim every it in result {
+    db.obstacles.row(it.id) is some(saved)
+      and it.wording == saved.wording
+      and it.is_retired == saved.is_retired
+  }
+
+  claim result.all_distinct(it => it.id)
+
   db.obstacles.all()
     .to_list()
     .sorted_by(((_, saved)) => saved.position)

@@ -70,7 +70,9 @@ pub State is saved_state.Stored {
     is_coordinator = tx.role >= Role.coordinator.rank()
 
     only_own_name = names.all_changes(before.names, (member_id, _, _) => member_id == tx.user_id)
-    tx.guard_rule("only a coordinator sets someone else's name", only_own_name or is_coordinator)
+    kept_only_own_name =
+      tx.keeps_rule("only a coordinator sets someone else's name", only_own_name or is_coordinator)
+    proved require kept_only_own_name
 
     by_coordinator = obstacles.all_changes(before.obstacles, (_, _, _) => is_coordinator)
     kept_by_coordinator = tx.keeps_rule("only a coordinator changes the obstacles", by_coordinator)
