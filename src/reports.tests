@@ -7,6 +7,7 @@ import ./main { play }
 import ./obstacles { coordinator_with_list }
 import ./people { invited }
 import ./roles { Role }
+import ./totals
 
 with scenarios
 
@@ -176,6 +177,27 @@ test "a screen that's out of date can't overwrite a correction, or delete or bri
     admin.send(Server.reports.delete(Seen.of(FiledReport { id, report })))
     expect ann.send(Server.reports.correct(id, Edit.of(report, was))) fails e
       and e.kind is :not_found
+  })
+}
+
+test "if a correction and a deletion arrive together, one is saved and the other is refused" {
+  play(() => {
+    (admin, ann, was) = (coordinator_with_list(), joined("ann"), report_of([1]))
+    id = file_report(ann, was)
+    correction = Server.reports.correct(id, Edit.of(was, report_of([2])))
+    deletion = Server.reports.delete(Seen.of(FiledReport { id, report: was }))
+    replies = simulate(only: [], () => {
+      tasks.map_index(2, i => {
+        if i == 0 { ann.post_call(correction) } else { admin.post_call(deletion) }
+      })
+    })
+
+    is_corrected = replies[0].status() == 200
+    expect replies.map(it => it.status()) == if is_corrected { [200, 400] } else { [404, 200] }
+    expect replies[1].contains("changed_elsewhere") == is_corrected
+    expect latest_of(ann) == if is_corrected { [report_of([2])] } else { [] }
+    expect admin.send(Server.totals.of_period(:all_time)).combinations.map(it => it.obstacles)
+      == latest_of(ann).map(it => it.obstacles)
   })
 }
 
