@@ -122,10 +122,8 @@ fn pairs_of(ids: [Int]) -> List<List<Int>> {
   var pairs = List<List<Int>>()
   for i, a in ids {
     invariant if has_no_repeats(ids) { has_no_repeats(pairs) }
-    invariant every pair in pairs { ids[..i].has(pair[0]) }
 
     for j, b in ids {
-      invariant if has_no_repeats(ids) { has_no_repeats(pairs) }
       invariant every pair in pairs {
         ids[..i].has(pair[0]) or (pair[0] == a and ids[..j].has(pair[1]))
       }
@@ -234,17 +232,10 @@ pub fn partnerships(counted: [Combination], ids: [Int]) -> List<Partnership> {
   claim if has_no_repeats(ids) { result.all_distinct(listed => listed.ids) }
   claim every i in 1..result.size { result[i - 1].only_together >= result[i].only_together }
 
-  all = pairs_of(ids).map(pair => partnership_of(counted, pair))
-  gaining = all.filter(it => it.only_together > 0)
-  prove every a in ids {
-    every b in ids {
-      if a < b {
-        any it in all { it.ids == [a, b] }
-      }
-    }
-  }
-
-  gaining.sorted_by(it => (-it.only_together, -it.apart))
+  pairs_of(ids)
+    .map(pair => partnership_of(counted, pair))
+    .filter(it => it.only_together > 0)
+    .sorted_by(it => (-it.only_together, -it.apart))
 }
 
 fn partnership_of(counted: [Combination], pair: [Int]) -> Partnership {

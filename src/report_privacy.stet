@@ -155,8 +155,9 @@ proof fn same_latest(one: State, other: State, user: User, limit: Size) {
 
   spec ids = access.latest_ids_by(one, user.id, limit)
   spec other_ids = access.latest_ids_by(other, user.id, limit)
-  prove are_latest_by(one, user.id, limit, other_ids)
   latest_agree(one, user.id, limit, ids, other_ids, min(ids.size, other_ids.size))
+
+  // If one list were shorter, it would have left out a report without being full.
   prove if ids.size < other_ids.size {
     is_by(one, user.id, other_ids[ids.size]) and not ids.has(other_ids[ids.size])
   }
@@ -165,7 +166,6 @@ proof fn same_latest(one: State, other: State, user: User, limit: Size) {
     is_by(one, user.id, ids[other_ids.size]) and not other_ids.has(ids[other_ids.size])
   }
 
-  prove ids == other_ids
   same_found(one, other, user, ids)
 }
 
@@ -190,10 +190,5 @@ proof fn latest_agree(db: State, user_id: Str, limit: Size, a: [Text], b: [Text]
 
   claim every i in 0..count { a[i] == b[i] }
 
-  if count > 0 {
-    latest_agree(db, user_id, limit, a, b, count - 1)
-    prove is_by(db, user_id, a[count - 1]) and is_by(db, user_id, b[count - 1])
-    prove if a[count - 1] > b[count - 1] { not b.has(a[count - 1]) }
-    prove if b[count - 1] > a[count - 1] { not a.has(b[count - 1]) }
-  }
+  if count > 0 { latest_agree(db, user_id, limit, a, b, count - 1) }
 }

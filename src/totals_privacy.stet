@@ -57,12 +57,6 @@ proof fn still_alike(one: [SavedReport], other: [SavedReport], since: time.YearM
 
   claim look_alike(dated_since(one, since), dated_since(other, since))
 
-  permutation_filter(
-    months_and_obstacles(one),
-    months_and_obstacles(other),
-    it => is_since(it.0, since),
-  )
-  permutation_filter(months_and_sizes(one), months_and_sizes(other), it => is_since(it.0, since))
   only_months_matter(one, since)
   only_months_matter(other, since)
 }
@@ -85,6 +79,8 @@ proof fn same_combinations(one: [SavedReport], other: [SavedReport]) {
 
   permutation_map(months_and_obstacles(one), months_and_obstacles(other), it => it.1)
   prove months_and_obstacles(one).map(it => it.1) == one.map(it => it.obstacles)
+
+  // The prover can do without this one, but the argument is the same for both lists.
   prove months_and_obstacles(other).map(it => it.1) == other.map(it => it.obstacles)
   combinations.tally_ignores_order(one.map(it => it.obstacles), other.map(it => it.obstacles))
 }
@@ -110,5 +106,4 @@ proof fn same_months(one: [SavedReport], other: [SavedReport], this_month: time.
   permutation_map(months_and_sizes(one), months_and_sizes(other), it => it.0)
   prove months_and_sizes(one).map(it => it.0) == one.map(it => it.date.year_month())
   prove months_and_sizes(other).map(it => it.0) == other.map(it => it.date.year_month())
-  prove one.map(it => it.date.year_month()).max() == other.map(it => it.date.year_month()).max()
 }
