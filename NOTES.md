@@ -1,7 +1,7 @@
 # Notes
 
 ## Open questions
-- **Should small totals be hidden?** A total of 1 tells a manager that some attempt met exactly those obstacles. In a small network, someone who knows the case, or who watches the totals change, could recognize it. Hiding small totals in the chart wouldn't help, since exact what-if answers give them back, and the brief asks for those. So totals are exact, and instead they leave out the author and the day, and never pair a party's size with its obstacles.
+- **Should small totals be hidden?** A total of 1 tells a manager that some attempt met exactly those obstacles. In a small network, someone who knows the case, or who watches the totals change, could recognize it. Hiding small totals in the chart wouldn't help, since exact what-if answers give them back, and the brief asks for those. So totals are exact, and instead they leave out the author and the day, and don't pair a party's size with its obstacles. That holds of the totals at any one moment. They follow new reports within seconds, so a manager who keeps the overview open can still see when a report was filed, with its month, its obstacles and whether its party was of 1, 2 or more. Updating them once a day or a week would hide most of that, but then they'd lag the reports.
 - **What if an obstacle isn't on the list?** The brief wants every obstacle and no notes. A report that left one out would be counted as resolved too easily, so the form also has "Something else". Nobody can tick that as removed, so such an attempt is never resolved.
 
 ## Rules that must always hold

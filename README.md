@@ -16,18 +16,40 @@ Open http://127.0.0.1:8081 and sign in with those, as the coordinator. List the 
 NOTES.md has the rules and the open questions. In the code, start with src/state.stet (what's saved), src/access.stet (who may open it) and share/combinations.stet (the counting). The screens are in site/src/.
 
 ## What's proved
-- **Resolved means that every obstacle is removed.** For any reports and any ticks, the count from the totals is the one that you'd get by going through the reports one by one. No attempt is lost or counted twice, one that met "Something else" is never resolved, and another tick never lowers the count.
-- **The best are the best.** Of the obstacles that it's given, no single change or pair resolves more than the one that's named, and that one resolves just what's stated.
-- **No mutation can** file a report in someone else's name or as a manager, change another person's report, or delete it unless they're a coordinator. Nor can one save an obstacle that isn't on the list, or a date after today. Working out today's date, and that the allowed changes go through, are only tested. Only a coordinator changes the list, and no obstacle is ever deleted.
-- **The function that opens a report** does so for its author and for a coordinator, and for nobody else. The compiler checks that the only other code that can look inside one is the State's rules and the function that counts the totals.
+**The totals agree with the saved reports** (src/totals.stet). Each report in the period is one attempt, in the combination of exactly its obstacles, and the commonest is first. For any ticks, the number resolved is the one that you'd get by going through those reports one by one, where resolved means that every obstacle is removed. One that met "Something else" is never resolved, and another tick never lowers the count. Which months a period has is proved too, and so are the counts by party size and the count of each month that's charted. Which months are charted is only tested.
 
-These rest on Stet's store and its sign-in.
+**The suggestions are right for the totals** (share/changes.stet).
+- No single change or pair resolves more than the one that's named, and that one resolves just what's stated. Every option that ties is given, and none twice. An obstacle that isn't offered to tick would have made no difference.
+- Each attempt is in the right one of an outcome's four parts. "Only by changes together" has just the resolved attempts that none of the ticked changes resolves alone.
+- A change's difference is the attempts that met that obstacle, and no other that's left.
+- The pairs that need each other are exactly those that resolve more together than apart, with the right figures and the greatest gain first.
+
+These stop at the functions that the page calls. That the screens pass them the right values and show their answers is only tested.
+
+**A worker or a manager learns nothing about anyone else's report, apart from the totals** (src/report_privacy.stet). Add, change or remove any of other people's reports, and they get the same answer or refusal when they list, open, file, correct or delete reports, or ask for their account or the obstacles. An author's list has all of their reports, and a coordinator's has everyone's, before it's filtered and paged. The proof names each of those calls, so it doesn't cover one that's added later. The compiler checks, of all code, that a report can be looked inside only by the function that opens it for its author or a coordinator, the one that counts the totals, and the State's rules. That check doesn't hide who filed a report.
+
+**The totals give no more away** (src/totals_privacy.stet). Two networks get the same totals if each month has the same combinations and the same sizes of party, whoever filed the reports, in whatever order, on whichever days, and whichever party met which obstacles. That's about the totals at one moment. Small totals aren't hidden, and someone who watches them change can see what a new report added (see NOTES.md).
+
+Neither privacy proof covers how long a reply takes, or a panic.
+
+**A report is saved as it was entered** (src/reports.stet). A worker's or a coordinator's new report is accepted if and only if it's valid, and is saved with its date, its party's size and every obstacle that was ticked. It has no other fields. Filing, correcting or deleting one changes no other. That a correction saves what was typed, and that allowed corrections and deletions go through, are only tested.
+
+**No mutation can** (src/state.stet) file a report in someone else's name or as a manager, change another person's report, or delete it unless they're a coordinator. Nor can one save an obstacle that isn't on the list, or a date that hasn't begun anywhere by the server's clock. Only a coordinator changes the list or someone else's name, and no obstacle is ever deleted. These cover mutations that are added later, and none may skip the proof. They don't cover rows that another release saved.
+
+**Nobody joins by themselves** (src/account.stet). The call to join refuses everyone, and the compiler checks that nothing else uses server/backend's two ways to sign up.
+
+All of this rests on Stet's store and its sign-in, including that an export is told the real caller and their role.
+
+## What's checked as it runs
+- A report has at least one obstacle and none twice, a party of 1 to 30, and a year from 2000. Those are in its types.
+- No two obstacles have the same name, by a unique index.
+- The State's rules are also checked at every change. A new release checks that the saved reports' obstacles are on the list.
 
 ## What's only tested
-- That the totals and the other replies give nothing more away. Tests play a scene twice, changing a report's author, its day, or which party met which obstacles, and compare all that an outsider is sent. Small totals aren't hidden (see NOTES.md).
-- Which reports a period includes, which obstacles are offered to tick, the counts by month, obstacle and party size, ties, the pairs that need each other, and the spreadsheet.
-- Everything on the screens, including that totals are labeled as attempts.
-- Accounts and roles, screens that are out of date, lost replies and crashes. test/large_network.py runs the built server with 10,000 reports.
+- That every call refuses a stranger, apart from signing in or out and choosing a password by a mailed link, and that only a coordinator manages people. The test finds each call by itself.
+- That the bytes which are sent give nothing more away, on every route, including the spreadsheet. Tests play a scene twice, changing a report's author, its day, or which party met which obstacles, and compare all that an outsider is sent.
+- Everything on the screens and in the spreadsheet, including the counts by obstacle and the list's filters, order and pages. A test reads the whole of both screens of totals, and fails if they're called people or a figure isn't labeled as attempts.
+- Invitations and roles, screens that are out of date, people who act at once, lost replies and crashes. test/large_network.py runs the built server with 10,000 reports.
 
 ## Stet's parts
 The page uses the starter's look, data_table, sortable, dialog, toasts, menus, avatar and icons. Obstacles are checkboxes and not a combobox's MultiSelect, so that a worker sees every one and misses none. The period is a row of buttons and not tabs, since it filters one screen. The charts are lists of bars, since there's no part for charts.
