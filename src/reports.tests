@@ -1,7 +1,7 @@
 import tasks
-import test_tabs { css, open_blank_tab }
+import test_tabs { BrowserTab, css, open_blank_tab }
 import time
-import server/scenarios { Reply, TestClient, anonymous, kill, start, wait }
+import server/scenarios { Reply, TestClient, anonymous, kill, move_clock, start, wait }
 import ./account { joined, sign_in_by_form }
 import ./main { play }
 import ./obstacles { coordinator_with_list }
@@ -336,6 +336,35 @@ test "the form's date is the worker's own, even on a page that's left open overn
     expect tab.value("Date") == "2027-02-28"
     wait(62m)
     expect tab.value("Date") == "2027-03-01"
+  })
+}
+
+// The date moves on, but no timer runs.
+fn sleep_for(days: Int, tab: BrowserTab) {
+  tab.hide()
+  move_clock(24h * days)
+  tab.show()
+}
+
+test "a report is dated today on a phone that has just woken" with test_tabs {
+  play(() => {
+    (_, ann) = (coordinator_with_list(), joined("ann"))
+    tab = ann.open_tab("/report")
+    sleep_for(3, tab)
+    for control in ["Today", "Pets", "File report"] { tab.click(control) }
+    expect latest_of(ann) == [report_of([1], on: "2027-03-04")]
+  })
+}
+
+test "a tick that was taken back doesn't keep the form on an earlier day" with test_tabs {
+  play(() => {
+    (_, ann) = (coordinator_with_list(), joined("ann"))
+    tab = ann.open_tab("/report")
+    for control in ["Pets", "Pets"] { tab.click(control) }
+    sleep_for(3, tab)
+    wait(2m)
+    for control in ["Curfew", "File report"] { tab.click(control) }
+    expect latest_of(ann) == [report_of([2], on: "2027-03-04")]
   })
 }
 
