@@ -368,6 +368,67 @@ test "a tick that was taken back doesn't keep the form on an earlier day" with t
   })
 }
 
+type FormStep =
+  | toggle_pets
+  | toggle_curfew
+  | one_more
+  | yesterday
+  | file_it
+  | sleep_hidden
+  | sleep_showing  // A laptop's lid is closed, and the tab is never told.
+
+type FormSteps = List<FormStep> where it.size <= 12
+
+fn on_form(tab: BrowserTab) -> Report {
+  ticked = [(1, "Pets"), (2, "Curfew")].filter(it => tab.is_checked(it.1)).map(it => it.0)
+  report_of(ticked, on: tab.value("Date"), party_size: tab.value("Party size").to_int() else 0)
+}
+
+test "a blank form is today's, and one that's begun holds what was entered until it's filed" (
+  steps: FormSteps,
+) with test_tabs {
+  set_time_limit(5m)
+  play(() => {
+    (_, ann) = (coordinator_with_list(), joined("ann"))
+    tab = ann.open_tab("/report")
+    var today = report_of([]).date, begun_on = today, entered = Report { date: today }
+    for step in steps {
+      match step {
+        :toggle_pets | :toggle_curfew => {
+          (name, id) = if step is :toggle_pets { ("Pets", 1) } else { ("Curfew", 2) }
+          tab.click(name)
+          entered.obstacles = [1, 2].filter(it => entered.obstacles.has(it) != (it == id))
+        }
+        :one_more => {
+          tab.click("One more")
+          entered.party_size += 1
+        }
+        :yesterday => {
+          tab.click("Yesterday")
+          entered.date = today.plus_days(-1) else panic("not a date")
+        }
+        :file_it => {
+          if entered.obstacles.is_empty() { continue }
+          tab.click("File report")
+          expect latest_of(ann)[0] == entered
+          entered = Report { date: begun_on }
+        }
+        :sleep_hidden | :sleep_showing => {
+          if step is :sleep_hidden { sleep_for(2, tab) } else { move_clock(48h) }
+          today = today.plus_days(2) else panic("not a date")
+        }
+      }
+
+      if entered == Report { date: begun_on } {
+        (begun_on, entered) = (today, Report { date: today })
+      }
+
+      wait(1s)
+      expect on_form(tab) == entered
+    }
+  })
+}
+
 test "there's no form for a manager, or before there are obstacles" with test_tabs {
   play(() => {
     (worker, manager) =
