@@ -28,6 +28,7 @@
 
 ## Other rules
 - A party has 1 to 30 people, and a report is from the year 2000 or later. Those limits catch slips of the finger.
+- A blank form is dated today, however long it has been open. One that's begun keeps its date until it's filed or is blank again.
 - The form offers dates up to the device's today. The server doesn't know the worker's time zone, so it accepts a date once that has come anywhere.
 - Totals cover the last 3 or 12 calendar months, including this one by UTC, or all time. There's no custom range, since two ranges a day apart would give away that day's reports.
 - Totals are for the whole network, since a report doesn't name a shelter.

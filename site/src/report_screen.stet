@@ -36,11 +36,21 @@ view ReportScreen() at "/report" in Shell {
 }
 
 view ReportForm(obstacles: List<Obstacle>) {
-  var draft = Draft<Report>.blank().preset((edit new) => new.date.set(today.date))
+  var begun_on = today.date
+  var draft = Draft<Report>.blank().preset((edit new) => new.date.set(@begun_on))
+  live is_blank = @draft.value() == Report { date: @begun_on }
+
+  // A form that has been touched ignores a new preset, even if it's blank again. So each day's form
+  // has a key of its own.
+  task keep_a_blank_form_on_today {
+    restart on today.date, @is_blank
+
+    if @is_blank { @begun_on = today.date }
+  }
 
   <form
     edits={edit @draft}
-    key={0}
+    key="{@begun_on}"
     on.submit={
       _ = await Server.reports.file(form)
       form.reset()

@@ -1,13 +1,17 @@
 // Today's date on this device. It follows the clock, since a page may be left open overnight.
 import locale
+import tab
 import time
 
 pub var date = local_date()
 
+// A timer stands still while the device is asleep, so a long one would leave the date behind.
 task follow_the_clock {
+  run while tab.visible
+
   loop {
-    await sleep(1m)
     @date = local_date()
+    await sleep(1s)
   }
 }
 
