@@ -213,6 +213,20 @@ test "a worker corrects the report that they've just filed" with test_tabs {
   })
 }
 
+test "a correction is still there after a reload, until it's canceled" with test_tabs {
+  play(() => {
+    (_, ann) = (coordinator_with_list(), joined("ann"))
+    id = file_report(ann, report_of([2]))
+    tab = ann.open_tab("/reports/{id}")
+    for control in ["One more", "Pets"] { tab.click(control) }
+    tab.reload()
+    expect on_form(tab) == report_of([1, 2], party_size: 2)
+    tab.click("Cancel")
+    tab.visit("/reports/{id}")
+    expect on_form(tab) == report_of([2])
+  })
+}
+
 test "a retired obstacle that's unticked by mistake in a correction can be ticked again"
     with test_tabs {
   play(() => {
@@ -365,6 +379,31 @@ test "a tick that was taken back doesn't keep the form on an earlier day" with t
     wait(2m)
     for control in ["Curfew", "File report"] { tab.click(control) }
     expect latest_of(ann) == [report_of([2], on: "2027-03-04")]
+  })
+}
+
+test "a report that's half filled in is still there after a reload" with test_tabs {
+  play(() => {
+    (_, ann) = (coordinator_with_list(), joined("ann"))
+    tab = ann.open_tab("/report")
+    for control in ["One more", "Pets", "Stairs"] { tab.click(control) }
+    tab.reload()
+    expect tab.is_checked("Pets") and tab.value("Party size") == "2"
+    tab.click("File report")
+    expect latest_of(ann) == [report_of([1, 3], party_size: 2)]
+  })
+}
+
+test "ticks from yesterday don't come back under today's date" with test_tabs {
+  play(() => {
+    (_, ann) = (coordinator_with_list(), joined("ann"))
+    tab = ann.open_tab("/report")
+    tab.click("Pets")
+    move_clock(20h)
+    tab.reload()
+    expect on_form(tab) == report_of([], on: "2027-03-02")
+    for control in ["Continue here", "File report"] { tab.click(control) }
+    expect latest_of(ann) == [report_of([1], on: "2027-03-01")]
   })
 }
 
