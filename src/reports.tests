@@ -413,6 +413,8 @@ type FormStep =
   | one_more
   | yesterday
   | file_it
+  | reload
+  | leave_and_go_back
   | sleep_hidden
   | sleep_showing  // A laptop's lid is closed, and the tab is never told.
 
@@ -451,6 +453,17 @@ test "a blank form is today's, and one that's begun holds what was entered until
           tab.click("File report")
           expect latest_of(ann)[0] == entered
           entered = Report { date: begun_on }
+        }
+        :reload | :leave_and_go_back => {
+          if step is :reload {
+            tab.reload()
+          } else {
+            tab.click("Overview")
+            tab.back()
+          }
+
+          // One that was begun on an earlier day waits to be asked for.
+          if begun_on != today { tab.click("Continue here") }
         }
         :sleep_hidden | :sleep_showing => {
           if step is :sleep_hidden { sleep_for(2, tab) } else { move_clock(48h) }
