@@ -66,3 +66,6 @@ fieldset[name=code] { display: contents }
 
 /* On a phone a table's rows are cards, and a cell that wraps needs a line of its own. */
 td.wrap { flex-basis: 100%; grid-column: 1 / -1 }
+
+/* The notice of an unfinished report. */
+.draft button + button { margin-inline-start: 0.5rem }

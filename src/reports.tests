@@ -227,6 +227,16 @@ test "a correction is still there after a reload, until it's canceled" with test
   })
 }
 
+test "a correction that's been saved isn't offered again" with test_tabs {
+  play(() => {
+    (_, ann) = (coordinator_with_list(), joined("ann"))
+    id = file_report(ann, report_of([2]))
+    tab = ann.open_tab("/reports/{id}")
+    for control in ["Pets", "Save"] { tab.click(control) }
+    expect tab.stored_keys(:unsent).is_empty()
+  })
+}
+
 test "a retired obstacle that's unticked by mistake in a correction can be ticked again"
     with test_tabs {
   play(() => {
@@ -407,6 +417,17 @@ test "ticks from yesterday don't come back under today's date" with test_tabs {
   })
 }
 
+test "signing out takes an unfiled report off the device" with test_tabs {
+  play(() => {
+    (_, ann) = (coordinator_with_list(), joined("ann"))
+    tab = ann.open_tab("/report")
+    tab.click("Pets")
+    expect tab.stored_keys(:unsent).size == 1
+    tab.click("Sign out")
+    expect tab.stored_keys(:unsent).is_empty()
+  })
+}
+
 type FormStep =
   | toggle_pets
   | toggle_curfew
@@ -462,8 +483,9 @@ test "a blank form is today's, and one that's begun holds what was entered until
             tab.back()
           }
 
-          // One that was begun on an earlier day waits to be asked for.
+          // A report from an earlier day is taken up with its date, which then counts as chosen.
           if begun_on != today { tab.click("Continue here") }
+          begun_on = today
         }
         :sleep_hidden | :sleep_showing => {
           if step is :sleep_hidden { sleep_for(2, tab) } else { move_clock(48h) }

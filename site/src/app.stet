@@ -14,8 +14,8 @@ import ./reset_screens
 import ./welcome { Welcome }
 import ./what_if_screen
 
-// The page's settings, which an ordinary app leaves as they are.
-const config = site.Config {}
+// A team may share a device, so an unfiled report doesn't stay there for the next person to find.
+const config = site.Config { erase_unsent_at_sign_out: true }
 
 // This takes a screen's place if there's no such address, or if a query that the screen awaits is
 // refused.

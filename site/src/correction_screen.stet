@@ -1,4 +1,5 @@
 // Where a report's author corrects it.
+import drafts
 import editing { Draft }
 import router
 import widgets/toasts
@@ -23,9 +24,18 @@ view CorrectionScreen(id: Text) at "/reports/{id}" in Shell {
       router.return_to("/reports")
     }
   >
+    <drafts.Autosave name="correction"/>
     <ReportFields draft={edit @draft} obstacles={@all_obstacles} saved={@filed.report.obstacles}/>
     <footer>
-      <button type="button" on.click={router.return_to("/reports")}>"Cancel"</button>
+      <button
+        type="button"
+        on.click={
+          form.reset()
+          router.return_to("/reports")
+        }
+      >
+        "Cancel"
+      </button>
       <button class="primary">"Save"</button>
     </footer>
   </form>

@@ -1,7 +1,9 @@
 // Where a worker reports a failed placement, often on a phone and in a hurry.
+import drafts
 import editing { Draft }
 import icons { Icon }
 import locale
+import time
 import widgets/toasts
 import ../../share/obstacle { Obstacle }
 import ../../share/report { Report }
@@ -17,6 +19,7 @@ view ReportScreen() at "/report" in Shell {
   live me = await Server.account.me()
   live all_obstacles = await Server.obstacles.list()
   live latest = await Server.reports.my_latest()
+  var begun_on = today.date
 
   <title>"Report a failed placement"</title>
   <hgroup>
@@ -29,19 +32,18 @@ view ReportScreen() at "/report" in Shell {
     <p class="empty">"Reporting can begin once the coordinator has listed the obstacles."</p>
   } else {
     <div class="with-aside">
-      <ReportForm obstacles={@all_obstacles}/>
+      <ReportForm key="{@begun_on}" obstacles={@all_obstacles} begun_on={edit @begun_on}/>
       <LatestReports latest={@latest} obstacles={@all_obstacles}/>
     </div>
   }
 }
 
-view ReportForm(obstacles: List<Obstacle>) {
-  var begun_on = today.date
+// A form that has been touched ignores a new preset, even if it's blank again, so each day has a
+// ReportForm of its own. The <form> keeps its key, or an earlier day's draft couldn't go back in it.
+view ReportForm(obstacles: List<Obstacle>, edit begun_on: time.Date) {
   var draft = Draft<Report>.blank().preset((edit new) => new.date.set(@begun_on))
   live is_blank = @draft.value() == Report { date: @begun_on }
 
-  // A form that has been touched ignores a new preset, even if it's blank again. So each day's form
-  // has a key of its own.
   task keep_a_blank_form_on_today {
     restart on today.date, @is_blank
 
@@ -50,13 +52,14 @@ view ReportForm(obstacles: List<Obstacle>) {
 
   <form
     edits={edit @draft}
-    key="{@begun_on}"
+    key={0}
     on.submit={
       _ = await Server.reports.file(form)
       form.reset()
       toasts.show("Your report has been filed.", kind: :success)
     }
   >
+    <drafts.Autosave name="report"/>
     <ReportFields draft={edit @draft} obstacles={obstacles}/>
     <button class="primary file"><Icon name={icons.check}/>"File report"</button>
   </form>
