@@ -1,3 +1,4 @@
+import calls { Edit }
 import test_tabs { BrowserTab, css }
 import server/scenarios { TestClient, becomes_true }
 import ./account { joined }
@@ -29,6 +30,15 @@ test "a coordinator sees every report and its author, newest first" with test_ta
     expect column(tab, 3) == ["2", "3", "4"]
     expect column(tab, 4) == ["bo", "ann", "ann"]
     expect not tab.is_visible("Correct the report of Feb 20, 2027")
+  })
+}
+
+test "a worker who takes another's name can't pass a report off as theirs" with test_tabs {
+  play(() => {
+    (admin, ann) = with_three_reports()
+    _ = ann.send(Server.account.rename(Edit.of("ann", "bo")))
+    filed_by = column(admin.open_tab("/reports"), 4)
+    expect filed_by[0] != filed_by[1] and filed_by[1] == filed_by[2]
   })
 }
 
