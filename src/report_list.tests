@@ -1,7 +1,7 @@
 import calls { Edit }
 import test_tabs { BrowserTab, css }
 import server/scenarios { TestClient, becomes_true }
-import ./account { joined }
+import ./account { UserName, joined, signed_in }
 import ./main { play }
 import ./obstacles { coordinator_with_list }
 import ./people { invited }
@@ -39,6 +39,26 @@ test "a worker who takes another's name can't pass a report off as theirs" with 
     _ = ann.send(Server.account.rename(Edit.of("ann", "bo")))
     filed_by = column(admin.open_tab("/reports"), 4)
     expect filed_by[0] != filed_by[1] and filed_by[1] == filed_by[2]
+  })
+}
+
+// Nobody can change their address, and no two accounts have the same one.
+test "whatever authors call themselves, a coordinator sees each one's address" (
+  name: UserName,
+  other_name: UserName?,
+) with test_tabs {
+  set_time_limit(5m)
+  play(() => {
+    (admin, ann) = with_three_reports()
+    _ = ann.send(Server.account.rename(Edit.of("ann", name)))
+    _ = signed_in("bo").send(Server.account.rename(Edit.of("bo", other_name else name)))
+    tab = admin.open_tab("/reports")
+    expect tab.texts(css("tbody .address")) == ["bo", "ann", "ann"].map(it => "{it}@example.com")
+
+    // A name can look like an address, so the real one comes first.
+    tab.click("Filter by Filed by")
+    choices = tab.texts(css("label:has([type=checkbox])"))
+    expect choices.map(it => Text(it.cut(' ').0)).sorted() == ["ann@example.com", "bo@example.com"]
   })
 }
 
