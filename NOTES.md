@@ -38,4 +38,5 @@
 - A change that resolves nothing is never called the best, and nor is a pair that does no better than the best single change. In a tie, the first three are shown, with how many tied.
 - A manager's ticks aren't saved, but are kept in the page's address, to bookmark or send.
 - Deleting a report can't be undone. Disabling an account leaves its reports in the totals.
+- People choose their own names, and two may have the same one. So a coordinator's list of reports also shows each author's email address, which can't be changed.
 - A manager who filed reports in an earlier role finds them at /reports, which isn't in their menu.

@@ -7,13 +7,13 @@ import ./access { OpenedReport }
 import ./account
 import ./reports
 import ./reports { FiledReport }
-import ./state { State }
-
-pub data ListedReport { filed: FiledReport, author: Text, may_correct: Bool }
-
-pub ListedReport is fields.Fields
+import ./state { State, database }
 
 pub data Author { id: Text, name: Text }
+
+pub data ListedReport { filed: FiledReport, author: Author, may_correct: Bool }
+
+pub ListedReport is fields.Fields
 
 // `authors` has everyone who filed one of the reports that are open to the user, on any page.
 pub data ReportPage { page: ServerPage<ListedReport>, authors: List<Author> }
@@ -24,11 +24,22 @@ export query page(user: User, db: State, query: Query) -> ReportPage {
   found = query.page_of(sorted(filtered(all, query), query))
   rows = found.rows.map(opened => ListedReport {
     filed: reports.shown(opened),
-    author: account.name_of(db, opened.author_id),
+    author: author_of(db, opened.author_id),
     may_correct: caller.may_correct(opened),
   })
 
   ReportPage { page: ServerPage { rows, total: found.total, query }, authors: authors_of(db, all) }
+}
+
+pub data Address { account_id: Text, email: Text }
+
+// People choose their own names, so a coordinator is also told whose account filed each report.
+// This isn't part of `page`, since a query that takes `db` can't read the accounts.
+export query addresses(user: User) -> List<Address> {
+  if not access.reader(user).permissions().may_coordinate { return [] }
+  database.members()
+    .list().items
+    .map(member => Address { account_id: member.id, email: member.name })
 }
 
 // A report has to match each filter that's in use, by any of the values that are ticked in it.
@@ -55,9 +66,8 @@ fn sorted(take rows: List<OpenedReport>, query: Query) -> List<OpenedReport> {
 
 fn authors_of(db: State, all: [OpenedReport]) -> List<Author> {
   var authors = List<Author>()
-  for id in Set.of(all.map(it => it.author_id)) {
-    authors.push(Author { id, name: account.name_of(db, id) })
-  }
-
+  for id in Set.of(all.map(it => it.author_id)) { authors.push(author_of(db, id)) }
   authors.sorted_by(it => it.name.lower_ascii())
 }
+
+fn author_of(db: State, id: Str) -> Author { Author { id, name: account.name_of(db, id) } }

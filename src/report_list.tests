@@ -28,7 +28,7 @@ test "a coordinator sees every report and its author, newest first" with test_ta
     expect column(tab, 1) == ["Feb 20, 2027", "Feb 10, 2027", "Jan 5, 2027"]
     expect column(tab, 2) == ["Curfew", "Pets + Curfew", "Stairs"]
     expect column(tab, 3) == ["2", "3", "4"]
-    expect column(tab, 4) == ["bo", "ann", "ann"]
+    expect column(tab, 4) == ["bo bo@example.com", "ann ann@example.com", "ann ann@example.com"]
     expect not tab.is_visible("Correct the report of Feb 20, 2027")
   })
 }
@@ -67,6 +67,7 @@ test "a worker sees only their own reports, and a manager sees none" with test_t
     (_, ann) = with_three_reports()
     expect column(ann.open_tab("/reports"), 1) == ["Feb 10, 2027", "Jan 5, 2027"]
     expect ann.send(Server.report_list.page(Query {})).authors.map(it => it.name) == ["ann"]
+    expect ann.send(Server.report_list.addresses()).is_empty()
     for_manager = invited("mo", :manager).0.send(Server.report_list.page(Query {}))
     expect for_manager.page.total == 0 and for_manager.authors.is_empty()
   })

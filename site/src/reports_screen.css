@@ -1,1 +1,2 @@
 .buttons { display: flex; justify-content: end; gap: 0.25rem }
+.address { display: block }

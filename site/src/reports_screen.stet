@@ -8,7 +8,7 @@ import widgets/toasts
 import ../../share/obstacle { Obstacle, something_else }
 import ../../src/account
 import ../../src/obstacles
-import ../../src/report_list { Author, ListedReport }
+import ../../src/report_list { Address, Author, ListedReport }
 import ../../src/reports
 import ./obstacle_views { ObstacleChips }
 import ./shell { Shell }
@@ -21,6 +21,7 @@ view ReportsScreen(
 ) at "/reports" in Shell {
   live me = await Server.account.me()
   live all_obstacles = await Server.obstacles.list()
+  live addresses = await Server.report_list.addresses()
   live found = await Server.report_list.page(Query {
     filter: @filter,
     sort: @sort,
@@ -30,7 +31,7 @@ view ReportsScreen(
 
   live sees_all = @me.permissions.may_coordinate
   live title = if @sees_all { "All reports" } else { "Your reports" }
-  live columns = columns_for(@all_obstacles, @found.authors, @sees_all)
+  live columns = columns_for(@all_obstacles, @found.authors, @addresses, @sees_all)
   live query = Query { filter: @filter, sort: @sort, page: @page, page_size: @page_size }
   live table = data_table.table(
     @found.page.rows,
@@ -60,7 +61,10 @@ view ReportsScreen(
         "date" => "{locale.date(row.filed.report.date)}"
         "obstacles" => <ObstacleChips ids={row.filed.report.obstacles} obstacles={@all_obstacles}/>
         "party_size" => "{row.filed.report.party_size}"
-        "author" => "{row.author}"
+        "author" => <span>
+          {row.author.name} " "
+          <small class="address muted">{address_of(row.author, @addresses)}</small>
+        </span>
         else => <ReportButtons listed={row}/>
       }
     }
@@ -68,10 +72,24 @@ view ReportsScreen(
   <data_table.Footer table={@table}/>
 }
 
-fn columns_for(listed: [Obstacle], authors: [Author], has_author: Bool) -> List<Column> {
+// An account that has only just been added may not be listed yet.
+fn address_of(author: Author, addresses: [Address]) -> Text {
+  addresses.first_where(it => it.account_id == author.id)?.email else ""
+}
+
+fn columns_for(
+  listed: [Obstacle],
+  authors: [Author],
+  addresses: [Address],
+  has_author: Bool,
+) -> List<Column> {
   obstacle_options =
     (listed + [something_else]).map(it => FilterOption { value: "{it.id}", label: it.wording.name })
-  author_options = authors.map(it => FilterOption { value: it.id, label: it.name })
+  author_options = authors.map(it => FilterOption {
+    value: it.id,
+    label: "{address_of(it, addresses)} ({it.name})",
+  })
+
   var columns: List<Column> = [
     data_table.column("date", "Date"),
     data_table.column(
