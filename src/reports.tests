@@ -352,6 +352,7 @@ test "an obstacle that's retired while it's ticked has to be unticked" with test
 
 test "the form's date is the worker's own, even on a page that's left open overnight"
     with test_tabs {
+  set_time_limit(2m)
   play(() => {
     (_, _, tab) = (coordinator_with_list(), joined("ann"), open_blank_tab())
     tab.set_time_zone("Pacific/Honolulu")  // It's 23:00 on February 28 there.

@@ -38,8 +38,8 @@ view ReportScreen() at "/report" in Shell {
   }
 }
 
-// A form that has been touched ignores a new preset, even if it's blank again, so each day has a
-// ReportForm of its own. The <form> keeps its key, or an earlier day's draft couldn't go back in it.
+// A form that has been touched ignores a new preset, even if it's blank again, so each day has its
+// own ReportForm. The <form> keeps its key, so that an earlier day's draft can go back in it.
 view ReportForm(obstacles: List<Obstacle>, edit begun_on: time.Date) {
   var draft = Draft<Report>.blank().preset((edit new) => new.date.set(@begun_on))
   live is_blank = @draft.value() == Report { date: @begun_on }
