@@ -106,6 +106,22 @@ test "no two obstacles have the same name, however it's typed" {
   })
 }
 
+test "a second space or a pasted one doesn't make a name new" {
+  play(() => {
+    admin = signed_in("admin")
+    admin.send(Server.obstacles.add(Wording { name: "ID required" }))
+    for name in ["ID  required", "ID\u{a0}required", "ID required\u{200b}"] {
+      expect admin.send(Server.obstacles.add(Wording { name })) fails e
+        and e.message == "There's already an obstacle with that name."
+    }
+
+    expect admin.send(Server.obstacles.add(Wording { name: "Something  else" })) fails e
+      and e.message == "The form always has that one."
+    expect admin.send(Server.obstacles.add(Wording { name: "\u{200b}" })) fails e
+      and e.message == "Enter a name of up to 40 characters."
+  })
+}
+
 test "a worker or a manager can't change the list" {
   play(() => {
     (admin, (ann, _)) = (coordinator_with_list(), invited("ann", each(Role.worker, Role.manager)))
