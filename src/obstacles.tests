@@ -1,5 +1,6 @@
 import test_tabs { css }
 import server/scenarios { TestClient, anonymous }
+import ../share/obstacle { ObstacleName }
 import ./account { joined, signed_in }
 import ./main { play }
 import ./people { invited }
@@ -120,6 +121,50 @@ test "a second space or a pasted one doesn't make a name new" {
     expect admin.send(Server.obstacles.add(Wording { name: "\u{200b}" })) fails e
       and e.message == "Enter a name of up to 40 characters."
   })
+}
+
+// A name, and a way of typing it that doesn't change how it reads.
+data Typed { words: Words, gap: Gap, edge: Edge, is_shouted: Bool }
+
+table Words      | text: Str {
+  id_required    | "ID required"
+  run_together   | "IDrequired"
+  late_bus       | "Late bus"
+  something_else | "Something else"
+  blank          | ""
+}
+
+table Gap     | text: Str {
+  space       | " "
+  two_spaces  | "  "
+  no_break    | "\u{a0}"
+  tab_or_line | "\t\n"
+  zero_width  | " \u{200b} "
+}
+
+table Edge    | text: Str {
+  bare        | ""
+  space       | " "
+  soft_hyphen | "\u{ad}"
+  mark        | "\u{200e} "
+}
+
+test "a name is accepted just when it reads differently from each one on the form" (
+  names: List<Typed>,
+) {
+  var db = State {}, taken: List<Words> = [:something_else, :blank]
+  for typed in names {
+    text = typed.edge.text + typed.words.text.replace(" ", typed.gap.text) + typed.edge.text
+    name = ObstacleName.of(if typed.is_shouted { unicode.upper(text) } else { text }) else continue
+    if taken.has(typed.words) {
+      expect append(edit db, Wording { name }) fails e and e.kind is :invalid
+    } else {
+      append(edit db, Wording { name })
+      taken.push(typed.words)
+    }
+  }
+
+  expect in_order(db).size == taken.size - 2
 }
 
 test "a worker or a manager can't change the list" {
