@@ -34,7 +34,7 @@
 - Totals cover the last 3 or 12 calendar months, including this one by UTC, or all time. There's no custom range, since two ranges a day apart would give away that day's reports.
 - Totals are for the whole network, since a report doesn't name a shelter.
 - A retired obstacle can't be added to a report, but a correction can keep it. It still blocks the attempts that met it, and can be ticked in any period that has one.
-- Renaming an obstacle renames it in earlier reports. No two have the same name, whatever their capitals.
+- Renaming an obstacle renames it in earlier reports. No two have the same name, whatever their capitals, extra spaces or invisible characters.
 - A change that resolves nothing is never called the best, and nor is a pair that does no better than the best single change. In a tie, the first three are shown, with how many tied.
 - A manager's ticks aren't saved, but are kept in the page's address, to bookmark or send.
 - Deleting a report can't be undone. Disabling an account leaves its reports in the totals.

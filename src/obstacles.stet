@@ -44,7 +44,7 @@ export mutation add(_: Staff, edit db: State, wording: Wording) { append(edit db
 // Gives a new network somewhere to start. It skips any name that's already taken.
 export mutation add_usual(_: Staff, edit db: State) {
   for wording in usual_obstacles.all {
-    if id_named(db, wording.name) is none { append(edit db, wording) }
+    if ids_named(db, wording.name).is_empty() { append(edit db, wording) }
   }
 }
 
@@ -80,17 +80,37 @@ fn find(db: State, id: Int) -> SavedObstacle {
   db.obstacles.get(id) else fail calls.not_found("That obstacle isn't on the list.")
 }
 
-fn id_named(db: State, name: Str) -> Int? {
-  db.obstacles.find(it => it.name, unicode.name_key(name))?.0
+// What a reader sees of a name, leaving out its capitals, extra spaces and invisible characters.
+fn as_read(name: Str) -> Text {
+  var visible = ""
+  for character in name.chars {
+    if character.is_space() {
+      visible.push(' ')
+    } else if not unicode.is_default_ignorable(character) {
+      visible.push_char(character)
+    }
+  }
+
+  unicode.name_key(visible.split(' ').list().filter(word => not word.is_empty()).join(" "))
+}
+
+// The State's index of names is less strict, so that rows which it has accepted always load.
+fn ids_named(db: State, name: Str) -> List<Int> {
+  wanted = as_read(name)
+  in_order(db).filter(it => as_read(it.wording.name) == wanted).map(it => it.id)
 }
 
 // Two obstacles with one name would split the attempts that belong together.
 fn check_name_is_free(db: State, id: Int, name: Str) {
-  if unicode.name_key(name) == unicode.name_key(something_else.wording.name) {
+  if as_read(name).is_empty() {
+    fail calls.invalid("Enter a name of up to 40 characters.", field: "name")
+  }
+
+  if as_read(name) == as_read(something_else.wording.name) {
     fail calls.invalid("The form always has that one.", field: "name")
   }
 
-  if id_named(db, name) is some(other_id) and other_id != id {
+  if ids_named(db, name).any(other_id => other_id != id) {
     fail calls.invalid("There's already an obstacle with that name.", field: "name")
   }
 }
