@@ -89,6 +89,22 @@ test "reports are filtered by obstacle and by author, sorted, and paged" with te
   })
 }
 
+test "a filter or an order far longer than the page would send is refused" {
+  play(() => {
+    (admin, _) = with_three_reports()
+    flood = List.filled_by(3_000, i => "obstacles:{i}").join(",")
+    for part in ["filter", "sort"] {
+      body = "\{\"query\":\{\"{part}\":\"{flood}\"}}"
+      expect admin.post("/_calls/report_list/page", body).status() == 400
+    }
+
+    // A large network's coordinator may tick hundreds of authors.
+    ann_id = admin.send(Server.report_list.page(Query {})).authors[0].id
+    filter = List.filled(400, "author:{ann_id}").join(",")
+    expect admin.send(Server.report_list.page(Query { filter })).page.total == 2
+  })
+}
+
 test "a coordinator deletes a worker's report, once they've confirmed it" with test_tabs {
   play(() => {
     (admin, ann) = with_three_reports()
