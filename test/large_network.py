@@ -1,6 +1,6 @@
 #!/usr/bin/env python3
 """Files several years of a large network's reports with the built server, restarts it, and compares
-its totals with ones that are counted here."""
+its totals with ones that are counted here. Then it sends the largest arguments that fit."""
 import collections
 import concurrent.futures
 import contextlib
@@ -12,6 +12,7 @@ import random
 import subprocess
 import tempfile
 import time
+import urllib.error
 import urllib.request
 import uuid
 
@@ -68,6 +69,32 @@ def made_up_report(chance):
     return {"date": str(day), "party_size": chance.randint(1, 4), "obstacles": obstacles}
 
 
+def oversized_calls(filed):
+    """Each call whose lists or texts have no small limit, with those filled to a megabyte or so."""
+    for part in ["search", "filter", "sort"]:
+        for item in ["obstacles:{}", "author:{}", "f{}:1", "-f{}", "f{} "]:
+            for count in [1_200, 100_000]:
+                text = ",".join(item.format(number) for number in range(count))
+                yield "report_list/page", {"query": {part: text}}
+
+    for ids in [list(range(100_000)), [1] * 100_000]:
+        report = filed["report"] | {"obstacles": ids}
+        yield "reports/correct", {"id": filed["id"], "change": {"was": report, "now": report}}
+        yield "reports/delete", {"seen": filed | {"report": report}}
+        yield "reports/file", {"report": report}
+
+
+def check_none_is_slow(calls):
+    for name, arguments in calls:
+        started, status = time.monotonic(), 200
+        try:
+            call(name, **arguments)
+        except urllib.error.HTTPError as refusal:
+            status = refusal.code
+        seconds = time.monotonic() - started
+        assert status in (200, 400) and seconds < 5, f"{name} gave {status} after {seconds:.0f} s"
+
+
 def main():
     chance = random.Random(1)
     reports = [made_up_report(chance) for _ in range(REPORTS)]
@@ -82,6 +109,7 @@ def main():
         with server(folder):
             totals = timed("totals/of_period", period="all_time")
             page = timed("report_list/page", query={})["page"]
+            check_none_is_slow(oversized_calls(page["rows"][0]["filed"]))
 
     expected = collections.Counter(tuple(sorted(report["obstacles"])) for report in reports)
     assert {tuple(it["obstacles"]): it["attempts"] for it in totals["combinations"]} == expected
