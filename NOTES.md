@@ -39,4 +39,5 @@
 - A manager's ticks aren't saved, but are kept in the page's address, to bookmark or send.
 - Deleting a report can't be undone. Disabling an account leaves its reports in the totals.
 - People choose their own names, and two may have the same one. So a coordinator's list of reports also shows each author's email address, which can't be changed.
+- The list of reports refuses a filter of more than about 480 authors.
 - A manager who filed reports in an earlier role finds them at /reports, which isn't in their menu.

@@ -1,4 +1,5 @@
 // The reports that are open to someone, a page at a time.
+import calls
 import fields
 import extra/data_table { Query, ServerPage }
 import server/backend { User }
@@ -18,7 +19,15 @@ pub ListedReport is fields.Fields
 // `authors` has everyone who filed one of the reports that are open to the user, on any page.
 pub data ReportPage { page: ServerPage<ListedReport>, authors: List<Author> }
 
+// Reading a filter or an order takes time by the square of its length. This has room for some 480
+// authors to be ticked at once.
+const max_query_bytes = 20_000
+
 export query page(user: User, db: State, query: Query) -> ReportPage {
+  if query.filter.size + query.sort.size > max_query_bytes {
+    fail calls.invalid("That's too many filters at once.")
+  }
+
   caller = access.reader(user)
   all = caller.open_reports(db)
   found = query.page_of(sorted(filtered(all, query), query))
