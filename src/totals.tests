@@ -205,6 +205,17 @@ test "a long chart shows its first rows, and an empty one says why" with test_ta
   })
 }
 
+test "a long word in an obstacle's name doesn't push its count out of the chart" with test_tabs {
+  play(() => {
+    admin = signed_in("admin")
+    admin.send(Server.obstacles.add(Wording { name: "W".repeat(40) }))
+    _ = file_report(admin, report_of([1]))
+    tab = admin.open_tab("/overview")
+    tab.resize(1280, 800)
+    expect not tab.overflows_horizontally(css(".each-obstacle"))
+  })
+}
+
 // ## What if
 
 test "a manager ticks obstacles, and sees what they'd have resolved" with test_tabs {
