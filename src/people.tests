@@ -1,10 +1,14 @@
+import calls { Edit }
 import test_tabs { css }
 import server/scenarios { TestClient, anonymous, checkpoint }
+import ../share/obstacle { Wording }
 import ./account { mailed_code, signed_in }
 import ./main { play }
 import ./people
+import ./reports { file_report, report_of }
 import ./reset
 import ./roles { Role }
+import ./obstacles
 
 // Returns someone whom the coordinator has invited, and their account's id.
 pub fn invited(name: Str, role: Role = :worker) -> (TestClient, Text) {
@@ -98,5 +102,42 @@ test "a coordinator's bar fits a phone, a tablet and a laptop" with scenarios, t
       expect not tab.bounding_box("People").overlaps(tab.bounding_box("Your account"))
       expect not tab.overflows_horizontally(css("body"))
     }
+  })
+}
+
+test "every screen fits a phone and a laptop, with the widest names that are allowed"
+    with scenarios, test_tabs {
+  set_time_limit(2m)
+  play(() => {
+    admin = signed_in("admin")
+    _ = admin.send(Server.account.rename(Edit.of("Coordinator", "W".repeat(100))))
+    for letter in ["W", "M"] {
+      admin.send(Server.obstacles.add(Wording {
+        name: letter.repeat(40),
+        hint: letter.repeat(160),
+      }))
+    }
+
+    _ = file_report(admin, report_of([1]))
+    id = file_report(admin, report_of([1, 2]))
+    tab = admin.open_tab("/")
+    var too_wide = List<Text>()
+    for screen in [
+      "overview",
+      "what-if",
+      "report",
+      "reports",
+      "reports/{id}",
+      "obstacles",
+      "people",
+    ] {
+      tab.visit("/{screen}")
+      for width in [360, 1280] {
+        tab.resize(width, 800)
+        if tab.overflows_horizontally(css("main")) { too_wide.push("{screen} at {width}") }
+      }
+    }
+
+    expect too_wide == []
   })
 }
