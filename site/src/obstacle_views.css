@@ -33,5 +33,6 @@
   color: var(--foreground);
   font-size: 0.93em;
   font-weight: 500;
+  overflow-wrap: anywhere;
 }
 .obstacle-chip :global(svg) { flex: none; color: var(--primary-text) }
