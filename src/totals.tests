@@ -176,6 +176,17 @@ test "the overview counts attempts by obstacle, by month and by party size" with
   })
 }
 
+test "the month chart says that it leaves out what's older than a year" with test_tabs {
+  play(() => {
+    admin = coordinator_with_list()
+    _ = file_report(admin, report_of([1], on: "2024-05-05"))
+    tab = admin.open_tab("/overview?period=all_time")
+    expect tab.texts(css(".stats dd"))[0] == "1 attempt"
+    expect tab.texts(css(".months b")).all(count => count == "0")
+    expect tab.has_text(css(".by-month"), "The past year, whichever period is chosen.")
+  })
+}
+
 test "the overview follows the period, and new reports" with test_tabs {
   play(() => {
     (admin, mo) = busy_network()

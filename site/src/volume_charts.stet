@@ -8,7 +8,10 @@ pub view MonthChart(months: List<MonthTotal>, since: time.YearMonth?) {
   live busiest = months.map(it => it.attempts).max() else 0
 
   <section class="card chart by-month">
-    <h2>"Attempts by month"</h2>
+    <hgroup>
+      <h2>"Attempts by month"</h2>
+      <p>"The past year, whichever period is chosen."</p>
+    </hgroup>
     <ol class="months">
       for MonthTotal { month, attempts: count } in months key "{month}" {
         <li
