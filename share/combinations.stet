@@ -58,6 +58,9 @@ pub fn tally(attempts: [List<Int>]) -> List<Combination> {
     it.attempts == attempts.count(ids => ids == it.obstacles) > 0
   }
 
+  // None is listed twice, so with the sum above, none is left out.
+  claim result.all_distinct(it => it.obstacles)
+
   claim if every ids in attempts { is_set(ids) } { are_sets(result) }
   claim every i in 1..result.size { result[i - 1].attempts >= result[i].attempts }
 
@@ -75,6 +78,7 @@ fn count_runs(attempts: [List<Int>]) -> List<Combination> {
   }
 
   claim every it in result { attempts.has(it.obstacles) }
+  claim result.all_distinct(it => it.obstacles)
   claim result.sum(it => it.attempts) == attempts.size
   claim every removed: List<Int> {
     resolved_among(result, removed) == attempts.count(ids => all_are_removed(ids, removed))

@@ -40,6 +40,7 @@ pub fn count(db: State, now: Moment, period: Period) -> Totals {
     it.attempts == reports.count(report => report.obstacles == it.obstacles) > 0
   }
 
+  claim result.combinations.all_distinct(it => it.obstacles)
   claim are_sets(result.combinations)
   claim every i in 1..result.combinations.size {
     result.combinations[i - 1].attempts >= result.combinations[i].attempts
