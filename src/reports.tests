@@ -164,6 +164,15 @@ test "a correction is checked as a new report is, but can keep a retired obstacl
   })
 }
 
+test "a correction saves its date, its party's size and its obstacles" {
+  play(() => {
+    (_, ann, was) = (coordinator_with_list(), joined("ann"), report_of([1]))
+    now = report_of([0, 2], on: "2026-12-31", party_size: 3)
+    expect ann.send(Server.reports.correct(file_report(ann, was), Edit.of(was, now))) == now
+    expect latest_of(ann) == [now]
+  })
+}
+
 test "a screen that's out of date can't overwrite a correction, or delete or bring back a report" {
   play(() => {
     (admin, ann, was) = (coordinator_with_list(), joined("ann"), report_of([1]))
