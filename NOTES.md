@@ -1,7 +1,8 @@
 # Notes
 
 ## Open questions
-- **Should small totals be hidden?** A total of 1 tells a manager that some attempt met exactly those obstacles. In a small network, someone who knows the case, or who watches the totals change, could recognize it. Hiding small totals in the chart wouldn't help, since exact what-if answers give them back, and the brief asks for those. So totals are exact, and instead they leave out the author and the day, and don't pair a party's size with its obstacles. That holds of the totals at any one moment. They follow new reports within seconds, so a manager who keeps the overview open can still see when a report was filed, with its month, its obstacles and whether its party was of 1, 2 or more. Updating them once a day or a week would hide most of that, but then they'd lag the reports.
+- **Should the totals lag, so that a report can't be read off them?** The brief keeps a report from managers, but the totals follow new reports within seconds. A manager who keeps the overview open sees each one arrive: when it was filed, which is usually its date, with its month, its obstacles and whether its party was of 1, 2 or more. Only its author stays hidden. Updating the totals once a day or a week would hide most of that in a busy network, but a worker's report wouldn't show in them until then.
+- **Should small totals be hidden?** A total of 1 tells a manager that some attempt met exactly those obstacles. If a period has only one report, or just one more than a shorter period, the totals also give its party's size and often its month, with no need to watch them. Someone who knows the case could recognize it. Hiding small totals in the chart wouldn't hide the obstacles, since exact what-if answers give them back, and the brief asks for those. Dropping the chart of party sizes, which the brief doesn't ask for, would hide the sizes.
 - **What if an obstacle isn't on the list?** The brief wants every obstacle and no notes. A report that left one out would be counted as resolved too easily, so the form also has "Something else". Nobody can tick that as removed, so such an attempt is never resolved.
 
 ## Rules that must always hold
@@ -24,7 +25,7 @@
 8. A failed placement counts as resolved only when all of its obstacles are removed.
 9. No single change resolves more than the best single change, and no pair more than the best pair.
 10. Every total is labeled as attempts, and never as people. A report is one attempt, whatever the party's size.
-11. No total depends on who filed a report, on its day of the month, or on which party's size went with which obstacles.
+11. No total depends on who filed a report, on its day of the month, or on which party's size went with which obstacles. The first two open questions say what can still be worked out.
 
 ## Other rules
 - A party has 1 to 30 people, and a report is from the year 2000 or later. Those limits catch slips of the finger.
@@ -32,6 +33,7 @@
 - An unfinished report or correction is kept on the device until it's saved, canceled or discarded, or its author signs out. It's erased if their session runs out, too. After a reload, a report from an earlier day waits for "Continue here".
 - The form offers dates up to the device's today. The server doesn't know the worker's time zone, so it accepts a date once that has come anywhere.
 - Totals cover the last 3 or 12 calendar months, including this one by UTC, or all time. There's no custom range, since two ranges a day apart would give away that day's reports.
+- The chart by month always covers the past year, whichever period is chosen.
 - Totals are for the whole network, since a report doesn't name a shelter.
 - A retired obstacle can't be added to a report, but a correction can keep it. It still blocks the attempts that met it, and can be ticked in any period that has one.
 - Renaming an obstacle renames it in earlier reports. No two have the same name, whatever their capitals, extra spaces or invisible characters.

@@ -28,13 +28,13 @@ These stop at the functions that the page calls. That the screens pass them the 
 
 **A worker or a manager learns nothing about anyone else's report, apart from the totals** (src/report_privacy.stet). Add, change or remove any of other people's reports, and they get the same answer or refusal when they list, open, file, correct or delete reports, or ask for their account or the obstacles. An author's list has all of their reports, and a coordinator's has everyone's, before it's filtered and paged. The proof names each of those calls, so it doesn't cover one that's added later. The compiler checks, of all code, that a report can be looked inside only by the function that opens it for its author or a coordinator, the one that counts the totals, and the State's rules. That check doesn't hide who filed a report.
 
-**The totals give no more away** (src/totals_privacy.stet). Two networks get the same totals if each month has the same combinations and the same sizes of party, whoever filed the reports, in whatever order, on whichever days, and whichever party met which obstacles. That's about the totals at one moment. Small totals aren't hidden, and someone who watches them change can see what a new report added (see NOTES.md).
+**The totals leave out authors and days** (src/totals_privacy.stet). Two networks get the same totals if each month has the same combinations and the same sizes of party, whoever filed the reports, in whatever order, on whichever days, and whichever party met which obstacles. That hides a report only among others. If it's alone in its period, the totals show its obstacles and roughly its party's size, and someone who watches them change can see those of any new report, and when it was filed (see NOTES.md).
 
 Neither privacy proof covers how long a reply takes, or a panic.
 
 **A report is saved as it was entered** (src/reports.stet). A worker's or a coordinator's new report is accepted if and only if it's valid, and is saved with its date, its party's size and every obstacle that was ticked. It has no other fields. Filing, correcting or deleting one changes no other. That a correction saves what was typed, and that allowed corrections and deletions go through, are only tested.
 
-**No mutation can** (src/state.stet) file a report in someone else's name or as a manager, change another person's report, or delete it unless they're a coordinator. Nor can one save an obstacle that isn't on the list, or a date that hasn't begun anywhere by the server's clock. Only a coordinator changes the list or someone else's name, and no obstacle is ever deleted. These cover mutations that are added later, and none may skip the proof. They don't cover rows that another release saved.
+**No mutation can** (src/state.stet) file a report under someone else's account or as a manager, change another person's report, or delete it unless they're a coordinator. Nor can one save an obstacle that isn't on the list, or a date that hasn't begun anywhere by the server's clock. Only a coordinator changes the list or someone else's name, and no obstacle is ever deleted. These cover mutations that are added later, and none may skip the proof. They don't cover rows that another release saved.
 
 **Nobody joins by themselves** (src/account.stet). The call to join refuses everyone, and the compiler checks that nothing else uses server/backend's two ways to sign up.
 
@@ -42,17 +42,19 @@ All of this rests on Stet's store and its sign-in, including that an export is t
 
 ## What's checked as it runs
 - A report has at least one obstacle and none twice, a party of 1 to 30, and a year from 2000. Those are in its types.
-- No two obstacles have the same name, by a unique index.
+- No two obstacles have the same name, by a unique index. That extra spaces or invisible characters don't make a name new is only tested.
 - The State's rules are also checked at every change. A new release checks that the saved reports' obstacles are on the list.
 
 ## What's only tested
 - That every call refuses a stranger, apart from signing in or out and choosing a password by a mailed link, and that only a coordinator manages people. The test finds each call by itself.
 - That the bytes which are sent give nothing more away, on every route, including the spreadsheet. Tests play a scene twice, changing a report's author, its day, or which party met which obstacles, and compare all that an outsider is sent.
 - Everything on the screens and in the spreadsheet, including the counts by obstacle and the list's filters, order and pages. A test reads the whole of both screens of totals, and fails if they're called people or a figure isn't labeled as attempts.
-- Invitations and roles, screens that are out of date, people who act at once, lost replies and crashes. test/large_network.py runs the built server with 10,000 reports.
+- That the report form keeps what was entered, and starts on today's date, through reloads and a device's sleep. A test draws those steps and compares the form with a model.
+- That a coordinator is shown each author's address, whatever they call themselves.
+- Invitations and roles, screens that are out of date, people who act at once, lost replies and crashes. test/large_network.py runs the built server with 10,000 reports, and times it on the largest requests.
 
 ## Stet's parts
-The page uses the starter's look, data_table, sortable, dialog, toasts, menus, avatar and icons. Obstacles are checkboxes and not a combobox's MultiSelect, so that a worker sees every one and misses none. The period is a row of buttons and not tabs, since it filters one screen. The charts are lists of bars, since there's no part for charts.
+The page uses the starter's look, data_table, sortable, drafts, dialog, toasts, menus, avatar and icons. Obstacles are checkboxes and not a combobox's MultiSelect, so that a worker sees every one and misses none. The period is a row of buttons and not tabs, since it filters one screen. The charts are lists of bars, since there's no part for charts.
 
 ## Putting it online
 Stet's pages are experimental.
