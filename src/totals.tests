@@ -176,6 +176,18 @@ test "the overview counts attempts by obstacle, by month and by party size" with
   })
 }
 
+test "a report that's alone in its period doesn't give away its party's size" with test_tabs {
+  play(() => {
+    (_, ann, (mo, _)) = (coordinator_with_list(), joined("ann"), invited("mo", :manager))
+    _ = file_report(ann, report_of([1, 2, 3], party_size: 2))
+    for _ in 0..9 { _ = file_report(ann, report_of([1], on: "2026-06-01")) }
+    tab = mo.open_tab("/overview?period=three_months")
+    expect tab.texts(css(".stats dd"))[0] == "1 attempt"
+    expect tab.texts(css(".parties .count")) == []
+    expect not mo.post_call(Server.totals.of_period(:three_months)).contains("three_or_more")
+  })
+}
+
 test "the month chart says that it leaves out what's older than a year" with test_tabs {
   play(() => {
     admin = coordinator_with_list()
