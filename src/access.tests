@@ -94,6 +94,21 @@ test "nobody else can tell which party met which obstacles, or which came first"
   })
 }
 
+test "only its author and a coordinator can tell a party's size" with scenarios {
+  set_time_limit(5m)
+  size = each(2, 30)
+  two_worlds.run(play, worlds => {
+    (_, ann, outsiders) = (coordinator_with_list(), joined("ann"), everyone_else())
+    _ = worlds.secretly_either(
+      owner: ann,
+      outsiders: outsiders,
+      () => post_report(ann, report_of([1], party_size: 1)),
+      () => post_report(ann, report_of([1], party_size: size)),
+    )
+    file_and_correct(outsiders)
+  })
+}
+
 // Another worker, a manager and a stranger.
 fn everyone_else() -> List<TestClient> { [joined("bo"), invited("mo", :manager).0, anonymous()] }
 

@@ -3,6 +3,7 @@
 part of totals
 
 import ../share/report
+import ./roles { Role }
 
 spec fn months_and_obstacles(reports: [SavedReport]) -> [(time.YearMonth, report.ObstacleSet)] {
   reports.map(it => (it.date.year_month(), it.obstacles))
@@ -33,6 +34,21 @@ pub fn totals_tell_no_more(
   (first, second) = (of_period(user, one, now, period), of_period(user, other, now, period))
   proof same_totals(read_all(one), read_all(other), time.date(now).year_month(), period)
   proof_only(first == second)
+}
+
+// A worker or a manager is sent the same totals whatever size any party was.
+pub fn totals_tell_no_size(
+  one: State,
+  other: State,
+  user: User,
+  now: Now,
+  period: Period,
+) -> ProofOnly<Bool> {
+  proved require user.role < Role.coordinator.rank()
+  proved require months_and_obstacles(reports_in(one)) == months_and_obstacles(reports_in(other))
+  claim succeeds and result
+
+  proof_only(of_period(user, one, now, period) == of_period(user, other, now, period))
 }
 
 proof fn same_totals(
