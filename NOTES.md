@@ -1,14 +1,15 @@
 # Notes
 
 ## Open questions
-- **Should the totals lag, so that a report can't be read off them?** The brief keeps a report from managers, but the totals follow new reports within seconds. A manager who keeps the overview open sees each one arrive: when it was filed, which is usually its date, with its month, its obstacles and whether its party was of 1, 2 or more. Only its author stays hidden. Updating the totals once a day or a week would hide most of that in a busy network, but a worker's report wouldn't show in them until then.
-- **Should small totals be hidden?** A total of 1 tells a manager that some attempt met exactly those obstacles. If a period has only one report, or just one more than a shorter period, the totals also give its party's size and often its month, with no need to watch them. Someone who knows the case could recognize it. Hiding small totals in the chart wouldn't hide the obstacles, since exact what-if answers give them back, and the brief asks for those. Dropping the chart of party sizes, which the brief doesn't ask for, would hide the sizes.
+- **Should the totals lag, so that a report can't be read off them?** The brief keeps a report from managers, but the totals follow new reports within seconds. A manager who keeps the overview open sees each one arrive: when it was filed, which is usually its date, with its month and its obstacles. Updating the totals once a day or a week would hide most of that in a busy network, but a worker's report wouldn't show in them until then.
+- **Should small totals be hidden?** A total of 1 tells a manager that some attempt met exactly those obstacles. If a period has only one report, or just one more than a shorter period, the totals often give its month too, with no need to watch them. Someone who knows the case could recognize it. Hiding small totals in the chart wouldn't hide the obstacles, since exact what-if answers give them back, and the brief asks for those.
 - **What if an obstacle isn't on the list?** The brief wants every obstacle and no notes. A report that left one out would be counted as resolved too easily, so the form also has "Something else". Nobody can tick that as removed, so such an attempt is never resolved.
 
 ## Rules that must always hold
 | | Outreach worker | Shelter manager | Coordinator |
 |-|-|-|-|
 | See totals, and try changes | yes | yes | yes |
+| See the chart of party sizes | no | no | yes |
 | File a report | yes | no | yes |
 | Open or delete a report | their own | only one that they filed in another role | all |
 | Correct a report | their own | only one that they filed in another role | their own |
@@ -25,7 +26,7 @@
 8. A failed placement counts as resolved only when all of its obstacles are removed.
 9. No single change resolves more than the best single change, and no pair more than the best pair.
 10. Every total is labeled as attempts, and never as people. A report is one attempt, whatever the party's size.
-11. No total depends on who filed a report, on its day of the month, or on which party's size went with which obstacles. The first two open questions say what can still be worked out.
+11. No total depends on who filed a report, on its day of the month, or on which party's size went with which obstacles. A worker's or a manager's totals don't depend on any party's size. The first two open questions say what can still be worked out.
 
 ## Other rules
 - A party has 1 to 30 people, and a report is from the year 2000 or later. Those limits catch slips of the finger.

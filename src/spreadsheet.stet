@@ -1,12 +1,14 @@
 // The totals as a file, for a board paper or a grant application.
 import csv
 import server/backend
-import server/http { Request, SignedIn }
+import server/backend { User }
+import server/http { Request }
 import server/sheets
 import server/verbs { Verbs }
 import ../share/obstacle
 import ../share/obstacle { Obstacle }
 import ../share/period { Period }
+import ./access
 import ./obstacles
 import ./state { database }
 import ./totals
@@ -18,11 +20,11 @@ data Wanted { period: Period = :all_time }
 
 Wanted is http.Query
 
-fn download(_caller: SignedIn<Text>, request: Request, wanted: Wanted) -> http.Response {
+fn download(user: User, request: Request, wanted: Wanted) -> http.Response {
   now = Clock.now()
   database.read(request, db => {
-    sheet = sheet_of(totals.count(db, now, wanted.period), obstacles.in_order(db))
-    sheets.download("attempts.csv", sheet)
+    counts = totals.count(db, access.reader(user), now, wanted.period)
+    sheets.download("attempts.csv", sheet_of(counts, obstacles.in_order(db)))
   })
 }
 

@@ -1,5 +1,6 @@
 // What the server saves, and the rules that it follows. Rows are held in memory, and each change is
 // synced to a log on disk before the reply is sent.
+import time
 import unicode
 import server/members
 import server/private_rows { Private }
@@ -25,6 +26,13 @@ pub ObstacleIndexes is store.Indexes<Int, SavedObstacle> {
 }
 
 pub data SavedReport { date: ReportDate, party_size: PartySize, obstacles: ObstacleSet }
+
+// All that a worker's or a manager's totals know of a report.
+pub data Attempt { month: time.YearMonth, obstacles: ObstacleSet }
+
+pub fn SavedReport.attempt(self) -> Attempt {
+  Attempt { month: @date.year_month(), obstacles: @obstacles }
+}
 
 pub data ReportIndexes { author: store.Index<Text> }
 

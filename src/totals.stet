@@ -1,6 +1,7 @@
 // The totals that everyone in the network may see. This is the only place where reports are read
 // for someone who can't open them, so what leaves here is only counts. totals_privacy.stet
-// proves that they don't depend on an author, a day of the month or which party met what.
+// proves that they don't depend on an author or a day of the month, and that only a coordinator's
+// depend on a party's size.
 part totals_privacy
 
 import time
@@ -10,7 +11,9 @@ import server/private_rows { Private }
 import ../share/combinations
 import ../share/combinations { Combination, all_are_removed, are_sets, resolved_among, tally }
 import ../share/period { Period }
-import ./state { SavedReport, State }
+import ./access
+import ./access { Caller }
+import ./state { Attempt, SavedReport, State }
 
 pub data MonthTotal { month: time.YearMonth, attempts: Int }
 
@@ -20,19 +23,20 @@ pub data PartyTotals { one: Int, two: Int, three_or_more: Int }
 pub data Totals {
   since: time.YearMonth?,  // The period's first month, or none for all time.
   combinations: List<Combination>,
-  parties: PartyTotals,
+  parties: PartyTotals?,        // Only for a coordinator.
   last_year: List<MonthTotal>,  // The last twelve months, whatever the period is.
 }
 
-export query of_period(_user: User, db: State, now: Now, period: Period) -> Totals {
-  claim succeeds and result == count(db, now, period)
+export query of_period(user: User, db: State, now: Now, period: Period) -> Totals {
+  claim succeeds and result == count(db, access.reader(user), now, period)
 
-  count(db, now, period)
+  count(db, access.reader(user), now, period)
 }
 
-pub fn count(db: State, now: Moment, period: Period) -> Totals {
+pub fn count(db: State, caller: Caller, now: Moment, period: Period) -> Totals {
   spec this_month = time.date(now).year_month()
-  spec reports = reports_in(db).filter(it => period.covers(it.date.year_month(), this_month))
+  spec counted = attempts_in(db)
+  spec reports = counted.filter(it => period.covers(it.month, this_month))
 
   // Each of the period's reports is one attempt, in the combination of just its obstacles.
   claim result.combinations.sum(it => it.attempts) == reports.size
@@ -52,19 +56,29 @@ pub fn count(db: State, now: Moment, period: Period) -> Totals {
       == reports.count(it => all_are_removed(it.obstacles, removed))
   }
 
-  claim result.parties.one == reports.count(it => it.party_size == 1)
-  claim result.parties.two == reports.count(it => it.party_size == 2)
-  claim result.parties.one + result.parties.two + result.parties.three_or_more == reports.size
+  claim (result.parties is not none) == caller.permissions().may_coordinate
+  claim if result.parties is some(parties) {
+    sized = reports_in(db).filter(it => period.covers(it.date.year_month(), this_month))
+    parties.one == sized.count(it => it.party_size == 1)
+      and parties.two == sized.count(it => it.party_size == 2)
+      and parties.one + parties.two + parties.three_or_more == reports.size
+  }
+
   claim every total in result.last_year {
-    total.attempts == reports_in(db).count(it => it.date.year_month() == total.month)
+    total.attempts == counted.count(it => it.month == total.month)
   }
 
   claim every month: time.YearMonth {
     (result.since is not some(first) or month >= first) == period.covers(month, this_month)
   }
 
-  totals_of(read_all(db), time.date(now).year_month(), period)
+  all = read_all(db)
+  totals = totals_of(all.map(it => it.attempt()), time.date(now).year_month(), period)
+  if not caller.permissions().may_coordinate { return totals }
+  Totals { ..totals, parties: by_party_size(dated_since(all, totals.since)) }
 }
+
+spec fn attempts_in(db: State) -> [Attempt] { reports_in(db).map(it => it.attempt()) }
 
 // Every saved report, without its id or its author.
 spec fn reports_in(db: State) -> [SavedReport] {
@@ -81,15 +95,18 @@ fn inside(stored: Private<SavedReport>) -> SavedReport {
   stored.read(private_rows.read_as(stored.owner)) else panic("that's its owner")
 }
 
-fn totals_of(all: [SavedReport], this_month: time.YearMonth, period: Period) -> Totals {
+fn totals_of(all: [Attempt], this_month: time.YearMonth, period: Period) -> Totals {
   since = period.first_month(this_month)
-  included = dated_since(all, since)
   Totals {
     since,
-    combinations: tally(included.map(it => it.obstacles)),
-    parties: by_party_size(included),
+    combinations: tally(made_since(all, since).map(it => it.obstacles)),
+    parties: none,
     last_year: by_month(all, this_month),
   }
+}
+
+fn made_since(attempts: [Attempt], since: time.YearMonth?) -> List<Attempt> {
+  attempts.filter(it => since is not some(first) or it.month >= first)
 }
 
 fn dated_since(reports: [SavedReport], since: time.YearMonth?) -> List<SavedReport> {
@@ -106,8 +123,8 @@ fn by_party_size(reports: [SavedReport]) -> PartyTotals {
   }
 }
 
-fn by_month(reports: [SavedReport], this_month: time.YearMonth) -> List<MonthTotal> {
-  months = reports.map(it => it.date.year_month())
+fn by_month(attempts: [Attempt], this_month: time.YearMonth) -> List<MonthTotal> {
+  months = attempts.map(it => it.month)
   first = Period.twelve_months.first_month(this_month) else this_month
 
   // East of UTC, a new month has reports a few hours before the server reaches it.

@@ -1,5 +1,6 @@
 import calls { Edit, Seen }
 import test_tabs { BrowserTab, css }
+import server/saved_state
 import server/scenarios { TestClient, anonymous, becomes_true }
 import ../share/obstacle { Wording }
 import ../share/report { PartySize }
@@ -22,7 +23,9 @@ test "a report is one attempt, whatever its party's size and whoever filed it" {
       Combination { obstacles: [1, 2], attempts: 4 },
       Combination { obstacles: [3], attempts: 1 },
     ]
-    expect totals.parties == PartyTotals { one: 1, two: 2, three_or_more: 2 }
+    expect totals.parties is none
+    expect admin.send(Server.totals.of_period(:all_time)).parties
+      == PartyTotals { one: 1, two: 2, three_or_more: 2 }
     expect anonymous().send(Server.totals.of_period(:all_time)) fails e and e.kind is :signed_out
   })
 }
@@ -36,9 +39,13 @@ test "a period is whole months, up to and including this one" {
 
     all = Period.all.map(period => admin.send(Server.totals.of_period(period)))
     expect all.map(it => it.combinations[0].attempts) == [2, 4, 5]
-    expect all.map(it => it.parties.one) == [2, 4, 5]
+    expect all.map(it => it.parties?.one else 0) == [2, 4, 5]
     expect all[0].last_year.map(it => it.attempts) == [1, 0, 0, 0, 0, 0, 0, 0, 1, 1, 0, 1]
   })
+}
+
+fn coordinator() -> Caller {
+  access.writer(saved_state.fake_tx("admin", Moment.epoch(), Role.coordinator.rank()))
 }
 
 test "a report from where next month has already begun is counted" {
@@ -46,7 +53,7 @@ test "a report from where next month has already begun is counted" {
   var db = State {}
   early = SavedReport { date: report_of([], on: "2027-04-01").date, party_size: 1, obstacles: [1] }
   db.reports.insert("early", private_rows.Private("ann", early))
-  totals = count(db, now, :three_months)
+  totals = count(db, coordinator(), now, :three_months)
   expect totals.combinations.size == 1
   expect totals.last_year.last() == MonthTotal { month: early.date.year_month(), attempts: 1 }
 }
@@ -76,7 +83,7 @@ test "the month chart has each of the last twelve months, with its attempts" (
   drawn: List<Drawn>,
   period: Period,
 ) {
-  months = count(network_of(drawn), end_of_march(), period).last_year
+  months = count(network_of(drawn), coordinator(), end_of_march(), period).last_year
   expect months.map(it => it.month.month) == [4, 5, 6, 7, 8, 9, 10, 11, 12, 1, 2, 3]
   expect months.map(it => it.attempts)
     == List.filled_by(12, i => drawn.count(it => it.months_ago == 11 - i))
@@ -96,8 +103,8 @@ test "no total changes if every report has another author and day, and another's
     }
   }
 
-  expect count(network_of(drawn), end_of_march(), period)
-    == count(network_of(disguised.reversed()), end_of_march(), period)
+  expect count(network_of(drawn), coordinator(), end_of_march(), period)
+    == count(network_of(disguised.reversed()), coordinator(), end_of_march(), period)
 }
 
 test "the totals follow corrections and deletions, and keep retired obstacles and those who've left" {
@@ -159,7 +166,7 @@ test "the overview charts the commonest combinations" with test_tabs {
   })
 }
 
-test "the overview counts attempts by obstacle, by month and by party size" with test_tabs {
+test "the overview counts attempts by obstacle and by month" with test_tabs {
   play(() => {
     tab = busy_network().1.open_tab("/overview")
     expect tab.texts(css(".each-obstacle .chips")) == ["Curfew", "Stairs", "Pets", "Something else"]
@@ -171,6 +178,12 @@ test "the overview counts attempts by obstacle, by month and by party size" with
     expect tab.texts(css(".months small"))[8..] == ["Dec", "Jan", "Feb", "Mar"]
     expect tab.texts(css(".months b"))[8..] == ["4", "0", "9", "1"]
     expect tab.attribute(css(".months li:nth-child(9) .column"), "style") == "height: 44.4%;"
+  })
+}
+
+test "a coordinator's overview also counts attempts by party size" with test_tabs {
+  play(() => {
+    tab = busy_network().0.open_tab("/overview")
     expect tab.texts(css(".parties .count")) == ["10 attempts", "2 attempts", "2 attempts"]
     expect bar_in(tab, ".parties li:nth-child(2)") == ["tone-plain width: 20%;"]
   })
@@ -374,15 +387,16 @@ const words_for_people: List<Text> = [
 
 // This reads the whole screen, so it also covers a chart or a sentence that's added later.
 fn words_for_people_in(tab: BrowserTab) -> List<Text> {
-  shown = tab.screen().replace(caution, "").lower_ascii()
+  menu_link = "[People]"
+  shown = tab.screen().replace(caution, "").replace(menu_link, "").lower_ascii()
   words_for_people.filter(word => shown.contains(word))
 }
 
 test "each screen of totals says that they're attempts, and never calls them people"
     with test_tabs {
   play(() => {
-    (_, mo) = busy_network()
-    tab = mo.open_tab("/")
+    (admin, mo) = busy_network()
+    tab = (if each(true, false) { admin } else { mo }).open_tab("/")
     for (address, covered) in [
       ("/overview", "Since the start of April 2026."),
       ("/overview?period=all_time", "Since reporting began."),
@@ -413,7 +427,7 @@ test "a screen with no totals doesn't call them people either" with test_tabs {
 test "the charts' headings say what they count, and so does each month to a screen reader"
     with test_tabs {
   play(() => {
-    tab = busy_network().1.open_tab("/overview")
+    tab = busy_network().0.open_tab("/overview")
     expect tab.texts(css("h2"))
       == ["Commonest combinations", "Each obstacle", "Attempts by month", "Attempts by party size"]
     expect tab.name_of(css(".months li:nth-child(9)")) == "December 2026: 4 attempts"
@@ -423,7 +437,7 @@ test "the charts' headings say what they count, and so does each month to a scre
 
 test "each figure stands beside the words that say what it is" with test_tabs {
   play(() => {
-    tab = busy_network().1.open_tab("/overview")
+    tab = busy_network().0.open_tab("/overview")
     expect tab.texts(css(".stats dt"))
       == ["Failed placements", "Met more than one obstacle", "Met an obstacle that isn't listed"]
     expect tab.texts(css(".parties li > :first-child")) == ["Party of 1", "Party of 2", "3 or more"]

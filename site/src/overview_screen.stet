@@ -48,7 +48,7 @@ view OverviewScreen(edit period: Period = :twelve_months) at "/overview" in Shel
       <ObstacleChart counted={@counted} obstacles={@all_obstacles}/>
       <div class="side-charts">
         <MonthChart months={@counts.last_year} since={@counts.since}/>
-        <PartyChart parties={@counts.parties}/>
+        if @counts.parties is some(parties) { <PartyChart parties={parties}/> }
       </div>
     </div>
   }
