@@ -12,6 +12,16 @@ import ./reports { FiledReport, file_report, report_of }
 
 with scenarios
 
+test "a new report can't be read off a manager's totals" {
+  play(() => {
+    (_, ann, (mo, _)) = (coordinator_with_list(), joined("ann"), invited("mo", :manager))
+    before = mo.send(Server.totals.of_period(:all_time))
+    _ = file_report(ann, report_of([1, 2, 3]))
+    expect mo.send(Server.totals.of_period(:all_time)) == before
+    expect not mo.get("/attempts.csv").contains("Pets")
+  })
+}
+
 test "a report is one attempt, whatever its party's size and whoever filed it" {
   play(() => {
     (admin, ann, (mo, _)) = (coordinator_with_list(), joined("ann"), invited("mo", :manager))
