@@ -1,4 +1,4 @@
-import calls { Edit }
+import calls { Edit, Seen }
 import server/access_test { Customer }
 import server/request_search
 import server/scenarios { Reply, TestClient, anonymous }
@@ -8,7 +8,7 @@ import ./account { joined, signed_in }
 import ./main { play }
 import ./obstacles { coordinator_with_list }
 import ./people { invited }
-import ./reports { file_report, report_of }
+import ./reports { FiledReport, file_report, report_of }
 import ./obstacles
 
 // This finds each export by itself, and fails if a user can see or change what's another's, or use
@@ -105,6 +105,28 @@ test "only its author and a coordinator can tell a party's size" with scenarios 
       () => post_report(ann, report_of([1], party_size: 1)),
       () => post_report(ann, report_of([1], party_size: size)),
     )
+    file_and_correct(outsiders)
+  })
+}
+
+type Deed = files | corrects | deletes
+
+// With 1 report there has been no update. With 10, the one that's corrected or deleted has been
+// shared, and with 11 it hasn't.
+test "between updates, nobody else can tell that a report was filed, corrected or deleted"
+    with scenarios {
+  set_time_limit(5m)
+  (deed, earlier_count) = (each(Deed.all), each(1, 10, 11))
+  two_worlds.run(play, worlds => {
+    (_, ann, outsiders) = (coordinator_with_list(), joined("ann"), everyone_else())
+    (report, other) = (report_of([1]), report_of([2, 3], on: "2027-01-15"))
+    id = List.filled_by(earlier_count, _ => file_report(ann, report))[earlier_count - 1]
+    _ = worlds.secretly(owner: ann, outsiders: outsiders, () => match deed {
+      :files => post_report(ann, other)
+      :corrects => ann.post_call(Server.reports.correct(id, Edit.of(report, other)))
+      :deletes => ann.post_call(Server.reports.delete(Seen.of(FiledReport { id, report })))
+    })
+
     file_and_correct(outsiders)
   })
 }

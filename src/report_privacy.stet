@@ -4,8 +4,9 @@
 // The totals are meant to tell something, and totals_privacy.stet proves how little.
 import calls { Edit, Seen }
 import extra/data_table { Query }
-import server/backend { Tx, User }
+import server/backend { Now, Tx, User }
 import server/private_rows { Private }
+import ../share/period { Period }
 import ../share/report { Report }
 import ./access
 import ./access { are_latest_by, is_by }
@@ -16,6 +17,7 @@ import ./reports
 import ./reports { FiledReport }
 import ./roles { Role }
 import ./state { SavedReport, State }
+import ./totals
 
 // Whether two States differ only in reports that aren't this user's. There may be any number of
 // those in each, by anyone and about anything.
@@ -69,6 +71,21 @@ pub fn the_list_tells_nothing(one: State, other: State, user: User, query: Query
   proof same_open(one, other, user)
   first = reply_of(() => report_list.page(user, one, query))
   second = reply_of(() => report_list.page(user, other, query))
+  proof_only(identical(first, second))
+}
+
+pub fn the_totals_tell_nothing(
+  one: State,
+  other: State,
+  user: User,
+  now: Now,
+  period: Period,
+) -> ProofOnly<Bool> fails nothing {
+  proved require is_outsider(user.role) and agree_for(user.id, one, other)
+  claim result
+
+  first = reply_of(() => totals.of_period(user, one, now, period))
+  second = reply_of(() => totals.of_period(user, other, now, period))
   proof_only(identical(first, second))
 }
 
