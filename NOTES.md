@@ -1,14 +1,13 @@
 # Notes
 
 ## Open questions
-- **Should the totals lag, so that a report can't be read off them?** The brief keeps a report from managers, but the totals follow new reports within seconds. A manager who keeps the overview open sees each one arrive: when it was filed, which is usually its date, with its month and its obstacles. Updating the totals once a day or a week would hide most of that in a busy network, but a worker's report wouldn't show in them until then.
-- **Should small totals be hidden?** A total of 1 tells a manager that some attempt met exactly those obstacles. If a period has only one report, or just one more than a shorter period, the totals often give its month too, with no need to watch them. Someone who knows the case could recognize it. Hiding small totals in the chart wouldn't hide the obstacles, since exact what-if answers give them back, and the brief asks for those.
-- **What if an obstacle isn't on the list?** The brief wants every obstacle and no notes. A report that left one out would be counted as resolved too easily, so the form also has "Something else". Nobody can tick that as removed, so such an attempt is never resolved.
+None.
 
 ## Rules that must always hold
 | | Outreach worker | Shelter manager | Coordinator |
 |-|-|-|-|
-| See totals, and try changes | yes | yes | yes |
+| See totals, and try changes | shared totals | shared totals | current totals |
+| Update the shared totals at will | no | no | yes |
 | See the chart of party sizes | no | no | yes |
 | File a report | yes | no | yes |
 | Open or delete a report | their own | only one that they filed in another role | all |
@@ -26,13 +25,20 @@
 8. A failed placement counts as resolved only when all of its obstacles are removed.
 9. No single change resolves more than the best single change, and no pair more than the best pair.
 10. Every total is labeled as attempts, and never as people. A report is one attempt, whatever the party's size.
-11. No total depends on who filed a report, on its day of the month, or on which party's size went with which obstacles. A worker's or a manager's totals don't depend on any party's size. The first two open questions say what can still be worked out.
+11. No total depends on who filed a report, on its day of the month, or on which party's size went with which obstacles. A worker's or a manager's totals don't depend on any party's size.
+12. Between two updates, nothing that a worker or a manager can see or ask for depends on what has happened to other people's reports in that time. README.md says what an update can give away.
+13. Shared totals are exactly the totals of the reports as they stood at the last update.
+14. Unless a coordinator asks for it, no update takes in fewer than ten new reports.
 
 ## Other rules
 - A party has 1 to 30 people, and a report is from the year 2000 or later. Those limits catch slips of the finger.
 - A blank form is dated today, however long it has been open. One that's begun keeps its date until it's filed or is blank again.
 - An unfinished report or correction is kept on the device until it's saved, canceled or discarded, or its author signs out. It's erased if their session runs out, too. After a reload, a report from an earlier day waits for "Continue here".
 - The form offers dates up to the device's today. The server doesn't know the worker's time zone, so it accepts a date once that has come anywhere.
+- The shared totals are updated as soon as ten reports that were filed since the last update are on file, whoever filed them and whatever their dates. Corrections and deletions never cause an update, and are taken in by the next. Any update starts the count to ten again, and a restart changes nothing.
+- The spreadsheet has the same totals as its reader's screens. Before the first update, a worker's or a manager's has only its headings.
+- The periods move with the calendar, and changes to the list of obstacles show at once, in shared totals too. Small totals are exact.
+- The form always has "Something else", for an obstacle that isn't on the list. Nobody can tick that as removed, so such an attempt is never resolved.
 - Totals cover the last 3 or 12 calendar months, including this one by UTC, or all time. There's no custom range, since two ranges a day apart would give away that day's reports.
 - The chart by month always covers the past year, whichever period is chosen.
 - Totals are for the whole network, since a report doesn't name a shelter.
@@ -40,7 +46,7 @@
 - Renaming an obstacle renames it in earlier reports. No two have the same name, whatever their capitals, extra spaces or invisible characters.
 - A change that resolves nothing is never called the best, and nor is a pair that does no better than the best single change. In a tie, the first three are shown, with how many tied.
 - A manager's ticks aren't saved, but are kept in the page's address, to bookmark or send.
-- Deleting a report can't be undone. Disabling an account leaves its reports in the totals.
+- Deleting a report can't be undone. If it was shared, its month and obstacles stay in the shared totals until the next update. Disabling an account leaves its reports in the totals.
 - People choose their own names, and two may have the same one. So a coordinator's list of reports also shows each author's email address, which can't be changed.
 - The list of reports refuses a filter of more than about 480 authors.
 - A manager who filed reports in an earlier role finds them at /reports, which isn't in their menu.

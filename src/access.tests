@@ -10,6 +10,7 @@ import ./obstacles { coordinator_with_list }
 import ./people { invited }
 import ./reports { FiledReport, file_report, report_of }
 import ./obstacles
+import ./sharing
 
 // This finds each export by itself, and fails if a user can see or change what's another's, or use
 // what's only for a coordinator.
@@ -48,13 +49,14 @@ test "only a coordinator can tell what a member's email address is" with scenari
 test "only its author and a coordinator can tell which day a report is from" with scenarios {
   set_time_limit(5m)
   two_worlds.run(play, worlds => {
-    (_, ann, outsiders) = (coordinator_with_list(), joined("ann"), everyone_else())
+    (admin, ann, outsiders) = (coordinator_with_list(), joined("ann"), everyone_else())
     _ = worlds.secretly_either(
       owner: ann,
       outsiders: outsiders,
       () => post_report(ann, report_of([1], on: "2027-02-01")),
       () => post_report(ann, report_of([1], on: "2027-02-28")),
     )
+    admin.send(Server.sharing.update_now())
     file_and_correct(outsiders)
   })
 }
@@ -70,6 +72,7 @@ test "only its author and a coordinator can tell who filed a report" with scenar
       () => post_report(ann, report_of([1])),
       () => post_report(amy, report_of([1])),
     )
+    admin.send(Server.sharing.update_now())
     file_and_correct(outsiders)
   })
 }
@@ -77,7 +80,7 @@ test "only its author and a coordinator can tell who filed a report" with scenar
 test "nobody else can tell which party met which obstacles, or which came first" with scenarios {
   set_time_limit(5m)
   two_worlds.run(play, worlds => {
-    (_, ann, outsiders) = (coordinator_with_list(), joined("ann"), everyone_else())
+    (admin, ann, outsiders) = (coordinator_with_list(), joined("ann"), everyone_else())
     _ = worlds.secretly_either(
       owner: ann,
       outsiders: outsiders,
@@ -90,6 +93,7 @@ test "nobody else can tell which party met which obstacles, or which came first"
         post_report(ann, report_of([1], party_size: 4))
       },
     )
+    admin.send(Server.sharing.update_now())
     file_and_correct(outsiders)
   })
 }
@@ -98,13 +102,14 @@ test "only its author and a coordinator can tell a party's size" with scenarios 
   set_time_limit(5m)
   size = each(2, 30)
   two_worlds.run(play, worlds => {
-    (_, ann, outsiders) = (coordinator_with_list(), joined("ann"), everyone_else())
+    (admin, ann, outsiders) = (coordinator_with_list(), joined("ann"), everyone_else())
     _ = worlds.secretly_either(
       owner: ann,
       outsiders: outsiders,
       () => post_report(ann, report_of([1], party_size: 1)),
       () => post_report(ann, report_of([1], party_size: size)),
     )
+    admin.send(Server.sharing.update_now())
     file_and_correct(outsiders)
   })
 }
@@ -112,23 +117,28 @@ test "only its author and a coordinator can tell a party's size" with scenarios 
 type Deed = files | corrects | deletes
 
 // With 1 report there has been no update. With 10, the one that's corrected or deleted has been
-// shared, and with 11 it hasn't.
+// shared, and with 11 it hasn't. Left to itself, the test would file enough to cause an update, so
+// outsiders file only the reports in `file_and_correct`.
 test "between updates, nobody else can tell that a report was filed, corrected or deleted"
     with scenarios {
   set_time_limit(5m)
   (deed, earlier_count) = (each(Deed.all), each(1, 10, 11))
-  two_worlds.run(play, worlds => {
-    (_, ann, outsiders) = (coordinator_with_list(), joined("ann"), everyone_else())
-    (report, other) = (report_of([1]), report_of([2, 3], on: "2027-01-15"))
-    id = List.filled_by(earlier_count, _ => file_report(ann, report))[earlier_count - 1]
-    _ = worlds.secretly(owner: ann, outsiders: outsiders, () => match deed {
-      :files => post_report(ann, other)
-      :corrects => ann.post_call(Server.reports.correct(id, Edit.of(report, other)))
-      :deletes => ann.post_call(Server.reports.delete(Seen.of(FiledReport { id, report })))
-    })
+  two_worlds.run(
+    play,
+    worlds => {
+      (_, ann, outsiders) = (coordinator_with_list(), joined("ann"), everyone_else())
+      (report, other) = (report_of([1]), report_of([2, 3], on: "2027-01-15"))
+      id = List.filled_by(earlier_count, _ => file_report(ann, report))[earlier_count - 1]
+      _ = worlds.secretly(owner: ann, outsiders: outsiders, () => match deed {
+        :files => post_report(ann, other)
+        :corrects => ann.post_call(Server.reports.correct(id, Edit.of(report, other)))
+        :deletes => ann.post_call(Server.reports.delete(Seen.of(FiledReport { id, report })))
+      })
 
-    file_and_correct(outsiders)
-  })
+      file_and_correct(outsiders)
+    },
+    except: ["POST /_calls/reports/file"],
+  )
 }
 
 // Another worker, a manager and a stranger.
@@ -160,10 +170,15 @@ fn set_up_users(name: Str) -> Customer {
   (manager, _) = invited("manager-{name}", :manager)
   (leaver, leaver_id) = invited("left-{name}", :coordinator)
   for author in [copy worker, copy leaver] { _ = file_report(author, report_of([1, 2])) }
+  admin.send(Server.sharing.update_now())
   Customer {
     people: [worker, manager],
     staff: [copy admin],  // They may see every user's data.
-    staff_only: ["/_calls/people/*", "/_calls/obstacles/* except /_calls/obstacles/list"],
+    staff_only: [
+      "/_calls/people/*",
+      "/_calls/sharing/*",
+      "/_calls/obstacles/* except /_calls/obstacles/list",
+    ],
     refused: [
       (anonymous(), "/_calls/* GET /attempts.csv except {open_to_strangers}"),
       (signed_out, "/_calls/* GET /attempts.csv except {open_to_strangers}"),

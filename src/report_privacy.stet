@@ -1,7 +1,8 @@
 // Proves that a worker's or a manager's calls tell them nothing about anyone else's reports, even
 // by a count, an order or a refusal. Each function makes one call on two States, and compares the
 // replies. Nothing calls this code, so add a function here for each new export that reads reports.
-// The totals are meant to tell something, and totals_privacy.stet proves how little.
+// An update of the shared totals is meant to tell something, and totals_privacy.stet proves how
+// little.
 import calls { Edit, Seen }
 import extra/data_table { Query }
 import server/backend { Now, Tx, User }
@@ -19,12 +20,14 @@ import ./roles { Role }
 import ./state { SavedReport, State }
 import ./totals
 
-// Whether two States differ only in reports that aren't this user's. There may be any number of
-// those in each, by anyone and about anything.
+// Whether two States have the same names, obstacles and reports by this user. There may be any
+// number of other reports in each, by anyone and about anything, shared or waiting.
 spec fn agree_for(user_id: Str, one: State, other: State) -> Bool {
-  identical(other, State { ..one, reports: other.reports }) and every id: Text {
-    identical(own_row(one, user_id, id), own_row(other, user_id, id))
-  }
+  identical(one.names, other.names)
+    and identical(one.obstacles, other.obstacles)
+    and every id: Text {
+      identical(own_row(one, user_id, id), own_row(other, user_id, id))
+    }
 }
 
 spec fn own_row(db: State, user_id: Str, id: Str) -> Private<SavedReport>? {
@@ -74,6 +77,7 @@ pub fn the_list_tells_nothing(one: State, other: State, user: User, query: Query
   proof_only(identical(first, second))
 }
 
+// Only an update changes `shared` or `updated_on`, and the totals depend on nothing else.
 pub fn the_totals_tell_nothing(
   one: State,
   other: State,
@@ -81,7 +85,8 @@ pub fn the_totals_tell_nothing(
   now: Now,
   period: Period,
 ) -> ProofOnly<Bool> fails nothing {
-  proved require is_outsider(user.role) and agree_for(user.id, one, other)
+  proved require is_outsider(user.role)
+  proved require identical(one.shared, other.shared) and one.updated_on == other.updated_on
   claim result
 
   first = reply_of(() => totals.of_period(user, one, now, period))

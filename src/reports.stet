@@ -8,6 +8,7 @@ import ../share/report { ObstacleSet, Report, latest_today }
 import ./access
 import ./access { OpenedReport }
 import ./roles { Role }
+import ./sharing
 import ./state { SavedReport, State }
 
 pub data FiledReport { key id: Text, report: Report }
@@ -33,6 +34,7 @@ export mutation file(edit db: State, edit tx: Tx, report: Report) -> Text {
   saved = checked(db, tx.now, report)
   id = tx.new_id()
   db.reports.insert(id, Private(tx.user_id, saved))
+  sharing.note_filed(edit db, id, tx.now)
   id
 }
 
@@ -48,6 +50,7 @@ export mutation correct(edit db: State, edit tx: Tx, id: Text, change: Edit<Repo
   earlier = access.writer(tx).report_to_correct(db, id)
   saved = checked(db, tx.now, change.over(shown(earlier).report), kept: earlier.saved.obstacles)
   db.reports.put(id, Private(tx.user_id, saved))
+  sharing.note_corrected(edit db, id)
   shown(OpenedReport { ..earlier, saved }).report
 }
 
@@ -59,6 +62,7 @@ export mutation delete(edit db: State, edit tx: Tx, seen: Seen<FiledReport>) {
   id = seen.value.id
   seen.check_unchanged(shown(access.writer(tx).report(db, id)))
   db.reports.remove(id)
+  sharing.note_deleted(edit db, id)
 }
 
 pub fn shown(opened: OpenedReport) -> FiledReport {
@@ -127,7 +131,8 @@ spec fn is_saved_as(db: State, id: Str, author_id: Str, report: Report) -> Bool 
 
 spec fn changes_only(after: State, before: State, report_id: Str) -> Bool {
   after.reports.differs_only_at(before.reports, report_id)
-    and identical(after, State { ..before, reports: after.reports })
+    and identical(after.names, before.names)
+    and identical(after.obstacles, before.obstacles)
 }
 
 // A report has no place for a name or a note, since there's nothing to it but these three fields.

@@ -8,6 +8,7 @@ import ./people
 import ./report_list
 import ./reports
 import ./reset
+import ./sharing
 import ./spreadsheet
 import ./state { database }
 import ./totals
@@ -27,6 +28,7 @@ pub fn add(edit router: backend.Router) {
   report_list.add_routes(edit router)
   reports.add_routes(edit router)
   reset.add_routes(edit router)
+  sharing.add_routes(edit router)
   spreadsheet.add_routes(edit router)
   totals.add_routes(edit router)
   backend.add_sign_out(edit router, database)

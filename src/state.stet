@@ -34,6 +34,14 @@ pub fn SavedReport.attempt(self) -> Attempt {
   Attempt { month: @date.year_month(), obstacles: @obstacles }
 }
 
+// The copy has no owner, and is private so that only the totals can look inside it.
+pub fn shared_copy(stored: Private<SavedReport>) -> Private<Attempt> {
+  report = stored.read(private_rows.read_as(stored.owner)) else panic("that's its owner")
+  Private("", report.attempt())
+}
+
+pub const reports_per_update = 10
+
 pub data ReportIndexes { author: store.Index<Text> }
 
 pub ReportIndexes is store.Indexes<Text, Private<SavedReport>> {
@@ -50,6 +58,19 @@ pub type State {
   // By id, in the order that they were filed. Each one's owner is its author.
   pub reports: store.Table<Text, Private<SavedReport>, store.InMemory, ReportIndexes> =
     store.Table(),
+
+  // What the shared totals count: each report as it stood at the last update, by its id.
+  pub shared: store.Table<Text, Private<Attempt>> = store.Table(),
+
+  // The day of that update by UTC, or none before the first.
+  pub updated_on: time.Date? = none,
+
+  // The ids of the reports that have been filed, corrected or deleted since then, so that the next
+  // update needn't go through the rest.
+  pub changed: store.Table<Text, ()> = store.Table(),
+
+  // The ids of those that have been filed since then, and are still on file.
+  pub waiting: store.Table<Text, ()> = store.Table(),
 }
 
 pub State is store.Tables
@@ -74,7 +95,7 @@ pub State is saved_state.Stored {
   // This runs after every change, whichever mutation, job or sign-up made it. If a rule is broken,
   // nothing is saved. Each `proved require` has `stet prove` show that no mutation breaks one.
   fn rules(before: State, after: State, edit tx: saved_state.Tx) {
-    State { names, obstacles, reports } = after
+    State { names, obstacles, reports, .. } = after
     is_coordinator = tx.role >= Role.coordinator.rank()
 
     only_own_name = names.all_changes(before.names, (member_id, _, _) => member_id == tx.user_id)

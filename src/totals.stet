@@ -1,7 +1,8 @@
-// The totals that everyone in the network may see. This is the only place where reports are read
-// for someone who can't open them, so what leaves here is only counts. totals_privacy.stet
-// proves that they don't depend on an author or a day of the month, and that only a coordinator's
-// depend on a party's size.
+// The totals. A coordinator's are current, and everyone else's count the reports as they stood at
+// the last update (sharing.stet). This is the only place where reports are read for someone who
+// can't open them, so what leaves here is only counts. totals_privacy.stet proves that they don't
+// depend on an author or a day of the month, and that only a coordinator's depend on a party's
+// size.
 part totals_privacy
 
 import time
@@ -20,7 +21,12 @@ pub data MonthTotal { month: time.YearMonth, attempts: Int }
 // Attempts, by how many people were in the party.
 pub data PartyTotals { one: Int, two: Int, three_or_more: Int }
 
+pub type Freshness =
+  | current(unshared: Int)          // With how many new attempts the shared totals don't yet have.
+  | shared(updated_on: time.Date?)  // This is none before the first update.
+
 pub data Totals {
+  freshness: Freshness,
   since: time.YearMonth?,  // The period's first month, or none for all time.
   combinations: List<Combination>,
   parties: PartyTotals?,        // Only for a coordinator.
@@ -35,7 +41,7 @@ export query of_period(user: User, db: State, now: Now, period: Period) -> Total
 
 pub fn count(db: State, caller: Caller, now: Moment, period: Period) -> Totals {
   spec this_month = time.date(now).year_month()
-  spec counted = attempts_in(db)
+  spec counted = if caller.permissions().may_coordinate { attempts_in(db) } else { shared_in(db) }
   spec reports = counted.filter(it => period.covers(it.month, this_month))
 
   // Each of the period's reports is one attempt, in the combination of just its obstacles.
@@ -72,9 +78,13 @@ pub fn count(db: State, caller: Caller, now: Moment, period: Period) -> Totals {
     (result.since is not some(first) or month >= first) == period.covers(month, this_month)
   }
 
+  month = time.date(now).year_month()
+  if not caller.permissions().may_coordinate {
+    return totals_of(read_shared(db), :shared(db.updated_on), month, period)
+  }
+
   all = read_all(db)
-  totals = totals_of(all.map(it => it.attempt()), time.date(now).year_month(), period)
-  if not caller.permissions().may_coordinate { return totals }
+  totals = totals_of(all.map(it => it.attempt()), :current(db.waiting.size()), month, period)
   Totals { ..totals, parties: by_party_size(dated_since(all, totals.since)) }
 }
 
@@ -91,13 +101,29 @@ fn read_all(db: State) -> List<SavedReport> {
   db.reports.all().values().map(stored => inside(stored))
 }
 
-fn inside(stored: Private<SavedReport>) -> SavedReport {
+spec fn shared_in(db: State) -> [Attempt] {
+  db.shared.entries().map(((_, stored)) => inside(stored))
+}
+
+fn read_shared(db: State) -> List<Attempt> {
+  claim result == shared_in(db)
+
+  db.shared.all().values().map(stored => inside(stored))
+}
+
+fn inside<T: Copy>(stored: Private<T>) -> T {
   stored.read(private_rows.read_as(stored.owner)) else panic("that's its owner")
 }
 
-fn totals_of(all: [Attempt], this_month: time.YearMonth, period: Period) -> Totals {
+fn totals_of(
+  all: [Attempt],
+  freshness: Freshness,
+  this_month: time.YearMonth,
+  period: Period,
+) -> Totals {
   since = period.first_month(this_month)
   Totals {
+    freshness,
     since,
     combinations: tally(made_since(all, since).map(it => it.obstacles)),
     parties: none,

@@ -9,6 +9,7 @@ import ./main { play }
 import ./obstacles { coordinator_with_list }
 import ./people { invited }
 import ./reports { FiledReport, file_report, report_of }
+import ./sharing
 
 with scenarios
 
@@ -27,6 +28,7 @@ test "a report is one attempt, whatever its party's size and whoever filed it" {
     (admin, ann, (mo, _)) = (coordinator_with_list(), joined("ann"), invited("mo", :manager))
     for size in [1, 2, 2, 3] { _ = file_report(ann, report_of([2, 1], party_size: size)) }
     _ = file_report(admin, report_of([3], party_size: 30))
+    admin.send(Server.sharing.update_now())
 
     totals = mo.send(Server.totals.of_period(:all_time))
     expect totals.combinations == [
@@ -151,6 +153,7 @@ pub fn busy_network() -> (TestClient, TestClient) {
     for _ in 0..times { _ = file_report(admin, report) }
   }
 
+  admin.send(Server.sharing.update_now())
   (admin, invited("mo", :manager).0)
 }
 
@@ -222,14 +225,16 @@ test "the month chart says that it leaves out what's older than a year" with tes
   })
 }
 
-test "the overview follows the period, and new reports" with test_tabs {
+test "the overview follows the period, and new reports once they're shared" with test_tabs {
   play(() => {
     (admin, mo) = busy_network()
-    tab = mo.open_tab("/overview")
+    (tab, admins_tab) = (mo.open_tab("/overview"), admin.open_tab("/overview"))
     tab.click("3 months")
     expect tab.has_text(css("main"), "Since the start of January 2027.")
     expect tab.is_visible("10 attempts") and tab.count(css(".months .outside")) == 9
     _ = file_report(admin, report_of([1]))
+    expect becomes_true(15s, () => admins_tab.is_visible("15 attempts"))
+    admin.send(Server.sharing.update_now())
     expect becomes_true(15s, () => tab.is_visible("11 attempts"))
   })
 }

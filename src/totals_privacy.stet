@@ -10,29 +10,49 @@ spec fn months_and_sizes(reports: [SavedReport]) -> [(time.YearMonth, report.Par
   reports.map(it => (it.date.year_month(), it.party_size))
 }
 
-// Whether each month has the same combinations in both networks. They may differ in anything else,
-// including their order.
-spec fn look_alike(one: State, other: State) -> Bool {
-  is_permutation(attempts_in(one), attempts_in(other))
-}
-
 // Whether each month has the same sizes of party in both lists.
 spec fn have_same_sizes(one: [SavedReport], other: [SavedReport]) -> Bool {
   is_permutation(months_and_sizes(one), months_and_sizes(other))
 }
 
-// Two networks whose reports look alike send a worker or a manager the same totals, whoever filed
-// those reports and whatever size each party was.
-pub fn totals_tell_no_more(
+// Two networks send a worker or a manager the same totals if they were updated on the same day, and
+// each month then had the same combinations in both. They may differ in anything else, including
+// the reports' authors, order and sizes of party.
+pub fn shared_totals_tell_no_more(
   one: State,
   other: State,
   user: User,
   now: Now,
   period: Period,
 ) -> ProofOnly<Bool> {
-  proved require look_alike(one, other)
   proved require user.role < Role.coordinator.rank()
-    or have_same_sizes(reports_in(one), reports_in(other))
+  proved require is_permutation(shared_in(one), shared_in(other))
+  proved require one.updated_on == other.updated_on
+  claim succeeds and result
+
+  (first, second) = (of_period(user, one, now, period), of_period(user, other, now, period))
+  proof same_totals(
+    read_shared(one),
+    read_shared(other),
+    first.freshness,
+    time.date(now).year_month(),
+    period,
+  )
+  proof_only(first == second)
+}
+
+// A coordinator's also have each month's sizes of party, and how many reports are waiting.
+pub fn current_totals_tell_no_more(
+  one: State,
+  other: State,
+  user: User,
+  now: Now,
+  period: Period,
+) -> ProofOnly<Bool> {
+  proved require user.role >= Role.coordinator.rank()
+  proved require is_permutation(attempts_in(one), attempts_in(other))
+  proved require have_same_sizes(reports_in(one), reports_in(other))
+  proved require one.waiting.size() == other.waiting.size()
   claim succeeds and result
 
   (first, second) = (of_period(user, one, now, period), of_period(user, other, now, period))
@@ -40,20 +60,25 @@ pub fn totals_tell_no_more(
   proof same_totals(
     read_all(one).map(it => it.attempt()),
     read_all(other).map(it => it.attempt()),
+    first.freshness,
     this_month,
     period,
   )
-  if user.role >= Role.coordinator.rank() {
-    proof same_parties(read_all(one), read_all(other), period.first_month(this_month))
-  }
-
+  proof same_parties(read_all(one), read_all(other), period.first_month(this_month))
   proof_only(first == second)
 }
 
-proof fn same_totals(one: [Attempt], other: [Attempt], this_month: time.YearMonth, period: Period) {
+proof fn same_totals(
+  one: [Attempt],
+  other: [Attempt],
+  freshness: Freshness,
+  this_month: time.YearMonth,
+  period: Period,
+) {
   require is_permutation(one, other)
 
-  claim totals_of(one, this_month, period) == totals_of(other, this_month, period)
+  claim totals_of(one, freshness, this_month, period)
+    == totals_of(other, freshness, this_month, period)
 
   spec since = period.first_month(this_month)
   same_combinations(made_since(one, since), made_since(other, since))
