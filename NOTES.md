@@ -36,6 +36,7 @@ None.
 - An unfinished report or correction is kept on the device until it's saved, canceled or discarded, or its author signs out. It's erased if their session runs out, too. After a reload, a report from an earlier day waits for "Continue here".
 - The form offers dates up to the device's today. The server doesn't know the worker's time zone, so it accepts a date once that has come anywhere.
 - The shared totals are updated as soon as ten reports that were filed since the last update are on file, whoever filed them and whatever their dates. Corrections and deletions never cause an update, and are taken in by the next. Any update starts the count to ten again, and a restart changes nothing.
+- A network whose reports were saved before there were shared totals has them all shared when it next starts, which counts as that day's update.
 - The spreadsheet has the same totals as its reader's screens. Before the first update, a worker's or a manager's has only its headings.
 - The periods move with the calendar, and changes to the list of obstacles show at once, in shared totals too. Small totals are exact.
 - The form always has "Something else", for an obstacle that isn't on the list. Nobody can tick that as removed, so such an attempt is never resolved.

@@ -17,6 +17,7 @@ import ./account
 import ./people
 import ./report_privacy  // so that it's proved
 import ./routes
+import ./sharing
 import ./state { database }
 import ./totals
 
@@ -45,6 +46,7 @@ fn main() {
     // After a deploy, a returning visitor then downloads only what has changed in the scripts.
     earlier_pages.remember(edit page, database.upload_folder().path)
     people.add_first_coordinator()
+    sharing.share_earlier_reports()
 
     // Up to four cores serve requests. They share what's provided above, and each has its own
     // copy of anything that's created inside this call (stet doc SERVICE.cores).

@@ -5,14 +5,14 @@ import ./people { invited }                  // so that stet eval has it
 import ./reports { file_report, report_of }  // so that stet eval has them
 
 // Starts the server and runs a scene. Its first coordinator is `signed_in("admin")`.
-pub fn play(scene: fn()) {
-  settings: [Str] = [
+pub fn play(scene: fn()) { scenarios.run(main, settings: usual_settings(), scene) }
+
+pub fn usual_settings() -> List<Text> {
+  [
     "ADMIN_EMAIL=admin@example.com",
     "ADMIN_PASSWORD=a-password",
     "SMTP={scenarios.mail_relay_address("smtp")}",
     "MAIL_FROM=app@example.com",
     "SITE_URL=https://app.example",
   ]
-
-  scenarios.run(main, settings: settings, scene)
 }

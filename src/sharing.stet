@@ -2,10 +2,23 @@
 // since totals that followed each report would give it away.
 import time
 import server/backend { Staff, Tx }
-import ./state { State, reports_per_update, shared_copy }
+import server/rules
+import ./state { State, database, reports_per_update, shared_copy }
 
 // For a meeting, or after a mistake.
 export mutation update_now(_: Staff, edit db: State, edit tx: Tx) { update(edit db, tx.now) }
+
+// Run at each start. Reports from a release that had no shared totals were already in everyone's.
+pub fn share_earlier_reports() {
+  database.change(rules.no_caller(), (db, tx) => {
+    if db.predates_sharing() { update_all(edit db, tx.now) }
+  })
+}
+
+fn update_all(edit db: State, now: Moment) {
+  for id in db.reports.all().keys() { db.changed.put(id, ()) }
+  update(edit db, now)
+}
 
 pub fn note_filed(edit db: State, id: Str, now: Moment) {
   db.changed.insert(id, ())

@@ -75,6 +75,12 @@ pub type State {
 
 pub State is store.Tables
 
+// Until the first update, every report is waiting, unless it was saved by a release that had no
+// shared totals.
+pub fn State.predates_sharing(self) -> Bool {
+  @updated_on is none and @waiting.size() == 0 and @reports.size() > 0
+}
+
 pub const database = saved_state.Database<State>.new()
 
 // Users sign in with an email address that they've shown is theirs. Their session is in a cookie.
