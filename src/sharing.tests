@@ -1,15 +1,17 @@
+import test_tabs { css, open_blank_tab }
 import server/private_rows { Private }
 import server/saved_state
-import server/scenarios { TestClient, kill, start, wait }
+import server/scenarios { TestClient, kill, move_clock, start, wait }
 import server/store
 import ../share/combinations { total }
 import ../share/obstacle { Wording }
-import ./account { joined, signed_in }
+import ./account { joined, sign_in_by_form, signed_in }
 import ./main
 import ./main { play, usual_settings }
 import ./obstacles { coordinator_with_list }
 import ./people { invited }
 import ./reports { file_report, report_of }
+import ./roles { Role }
 import ./state { SavedObstacle, SavedReport, UserName }
 import ./totals { Totals }
 
@@ -31,6 +33,53 @@ test "a restart before the first update shares nothing" {
     restart()
     expect attempts_for(mo) == 0 and totals_for(mo).freshness == :shared(none)
     expect totals_for(admin).freshness == :current(3)
+  })
+}
+
+// ## What the screens say
+
+const why = "Totals move ten attempts at a time, to keep reports private."
+
+test "before the first update both screens say why they have no figures, however many are waiting"
+    with test_tabs {
+  play(() => {
+    (_, ann) = (coordinator_with_list(), joined("ann"))
+    (reader, _) = invited("mo", each(Role.worker, Role.manager))
+    tab = reader.open_tab(each("/overview", "/what-if"))
+    expect tab.texts(css("header ~ *"))
+      .has("No totals yet {why} They'll appear here at the first update.")
+    expect tab.count(css(".stats, .chart, .best, .tile")) == 0
+
+    at_first = tab.screen()
+    for _ in 0..9 { _ = file_report(ann, report_of([1])) }
+    tab.reload()
+    expect tab.screen() == at_first
+  })
+}
+
+test "both screens give the day of the last update, even for a period with no attempts"
+    with test_tabs {
+  play(() => {
+    (admin, ann, (mo, _)) = (coordinator_with_list(), joined("ann"), invited("mo", :manager))
+    (screen, date) = (each("/overview", "/what-if"), each("2027-02-01", "2020-02-01"))
+    for _ in 0..10 { _ = file_report(ann, report_of([1], on: date)) }
+    expect mo.open_tab(screen).texts(css(".last-update")) == ["Last updated today. {why}"]
+    expect admin.open_tab(screen).count(css(".last-update")) == 0
+
+    move_clock(48h)
+    _ = file_report(ann, report_of([1]))
+    expect ann.open_tab(screen).texts(css(".last-update")) == ["Last updated on Mar 1, 2027. {why}"]
+  })
+}
+
+test "an update is never said to be tomorrow's" with test_tabs {
+  play(() => {
+    (admin, _, tab) = (coordinator_with_list(), joined("ann"), open_blank_tab())
+    admin.send(Server.sharing.update_now())
+    tab.set_time_zone("Pacific/Honolulu")  // It's 23:00 on February 28 there.
+    tab.visit("/overview")
+    sign_in_by_form(tab, "ann", "a-password")
+    expect tab.texts(css(".last-update")) == ["Last updated today. {why}"]
   })
 }
 

@@ -432,8 +432,13 @@ test "each screen of totals says that they're attempts, and never calls them peo
 
 test "a screen with no totals doesn't call them people either" with test_tabs {
   play(() => {
-    _ = coordinator_with_list()
+    admin = coordinator_with_list()
     tab = invited("mo", :manager).0.open_tab(each("/overview", "/what-if"))
+    expect tab.texts(css("h2")) == ["No totals yet"]
+    expect tab.has_text(css("main"), caution) and words_for_people_in(tab) == []
+
+    admin.send(Server.sharing.update_now())
+    tab.reload()
     expect tab.texts(css("h2")) == ["No attempts in this period"]
     expect tab.has_text(css("main"), caution) and words_for_people_in(tab) == []
   })

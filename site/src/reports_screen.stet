@@ -129,7 +129,7 @@ view ReportButtons(listed: ListedReport) {
       aria-label="Delete {@which}"
       title="Delete"
       on.click={
-        detail = "It will be taken out of every total, and can't be brought back."
+        detail = "It can't be brought back. If it's in the shared totals, the next update takes it out."
         if await dialog.confirm(
           "Delete {@which}?",
           detail: detail,

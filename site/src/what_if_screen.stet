@@ -9,6 +9,7 @@ import ../../src/totals
 import ./figures { NoAttempts, TotalsHeader, attempts }
 import ./obstacle_views { ObstacleTile }
 import ./outcome_card { OutcomeCard }
+import ./sharing_notices { LastUpdate, NotYetUpdated }
 import ./shell { Shell }
 import ./suggestions { BestChanges, Partnerships }
 
@@ -26,7 +27,10 @@ view WhatIfScreen(
   fn tick(chosen: List<Int>) { @without = chosen.sorted().map(id => "{id}").join(".") }
 
   <TotalsHeader title="What would have opened a bed?" since={@counts.since} period={edit @period}/>
-  if @counted.is_empty() {
+  if @counts.freshness is :shared(some(day)) { <LastUpdate day={day}/> }
+  if @counts.freshness is :shared(none) {
+    <NotYetUpdated/>
+  } else if @counted.is_empty() {
     <NoAttempts/>
   } else {
     <BestChanges counted={@counted} removable={@removable} on.pick={tick(value)}/>
