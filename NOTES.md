@@ -38,6 +38,7 @@ None.
 - The shared totals are updated as soon as ten reports that were filed since the last update are on file, whoever filed them and whatever their dates. Corrections and deletions never cause an update, and are taken in by the next. Any update starts the count to ten again, and a restart changes nothing.
 - A network whose reports were saved before there were shared totals has them all shared when it next starts, which counts as that day's update.
 - Both screens give workers and managers the day of the last update, and say that totals move ten attempts at a time. Before the first update they show no figures. They never say how many reports are waiting.
+- A coordinator's overview says how many new attempts the others don't yet see. Its button updates the shared totals, even if none is new, after a warning that a small update can make a report recognizable.
 - The day of an update is by UTC, so it can be a day off the reader's own. Its time isn't kept, since that's when a report was filed.
 - The spreadsheet has the same totals as its reader's screens. Before the first update, a worker's or a manager's has only its headings.
 - The periods move with the calendar, and changes to the list of obstacles show at once, in shared totals too. Small totals are exact.

@@ -1,7 +1,8 @@
-import test_tabs { css, open_blank_tab }
+import calls { Edit, Seen }
+import test_tabs { BrowserTab, css, open_blank_tab }
 import server/private_rows { Private }
 import server/saved_state
-import server/scenarios { TestClient, kill, move_clock, start, wait }
+import server/scenarios { TestClient, becomes_true, kill, move_clock, start, wait }
 import server/store
 import ../share/combinations { total }
 import ../share/obstacle { Wording }
@@ -10,7 +11,7 @@ import ./main
 import ./main { play, usual_settings }
 import ./obstacles { coordinator_with_list }
 import ./people { invited }
-import ./reports { file_report, report_of }
+import ./reports { FiledReport, file_report, latest_of, report_of }
 import ./roles { Role }
 import ./state { SavedObstacle, SavedReport, UserName }
 import ./totals { Totals }
@@ -80,6 +81,101 @@ test "an update is never said to be tomorrow's" with test_tabs {
     tab.visit("/overview")
     sign_in_by_form(tab, "ann", "a-password")
     expect tab.texts(css(".last-update")) == ["Last updated today. {why}"]
+  })
+}
+
+fn unshared_on(overview: BrowserTab) -> Text { overview.texts(css(".unshared b")).join("") }
+
+// What a fresh page says that ticking Pets resolves.
+fn without_pets(reader: TestClient) -> Text {
+  tab = reader.open_tab("/what-if?without=1")
+  headline = tab.texts(css(".headline")).join("")
+  tab.close()
+  headline
+}
+
+fn file_several(worker: TestClient, count: Size, obstacle_ids: [Int]) -> List<FiledReport> {
+  report = report_of(obstacle_ids)
+  List.filled_by(count, _ => FiledReport { id: file_report(worker, report), report })
+}
+
+test "a new network's shared totals move by tens, or when the coordinator asks" with test_tabs {
+  set_time_limit(2m)
+  play(() => {
+    (admin, ann, (mo, _)) = (signed_in("admin"), joined("ann"), invited("mo", :manager))
+    admin.send(Server.obstacles.add_usual())
+    (pets, curfew, stairs, sobriety, belongings, children, transport) = (1, 2, 3, 6, 7, 8, 9)
+
+    // The first report shows only to its author and the coordinator.
+    first = report_of([pets, sobriety, belongings], party_size: 2)
+    _ = file_report(ann, first)
+    expect latest_of(ann) == [first]
+    (overview, what_if, anns) =
+      (admin.open_tab("/overview"), mo.open_tab("/what-if"), ann.open_tab("/overview"))
+    expect overview.texts(css(".stats dd"))[0] == "1 attempt"
+    expect unshared_on(overview) == "Workers and managers don't yet see 1 new attempt."
+    expect what_if.is_visible("No totals yet") and anns.is_visible("No totals yet")
+
+    // The tenth causes an update, which open pages follow.
+    only_pets = file_several(ann, 4, [pets])
+    _ = file_several(ann, 3, [pets, curfew])
+    only_stairs = file_several(ann, 1, [stairs])
+    wait(5s)
+    expect what_if.is_visible("No totals yet")
+    _ = file_several(ann, 1, [stairs])
+    expect becomes_true(5s, () => what_if.texts(css(".headline")) == ["0 of 10 attempts"])
+    expect what_if.has_text(css(".last-update"), "Last updated today.")
+    wait(1s)
+    what_if.click("Pets")
+    expect what_if.texts(css(".headline")) == ["4 of 10 attempts"]
+    expect what_if.texts(css(".best-pair .chips")) == ["Pets + Curfew"]
+    expect what_if.texts(css(".best-pair .score")) == ["Resolves 7 attempts"]
+
+    // A correction and a deletion wait for the next.
+    correction = Edit.of(only_pets[0].report, report_of([curfew]))
+    _ = ann.send(Server.reports.correct(only_pets[0].id, correction))
+    ann.send(Server.reports.delete(Seen.of(only_stairs[0])))
+    expect without_pets(admin) == "3 of 9 attempts"
+    expect without_pets(mo) == "4 of 10 attempts" and without_pets(ann) == "4 of 10 attempts"
+
+    // A new report that's deleted again doesn't count, and a restart changes nothing.
+    ann.send(Server.reports.delete(Seen.of(file_several(ann, 9, [transport])[0])))
+    _ = file_several(ann, 1, [transport])
+    restart()
+    expect without_pets(mo) == "4 of 10 attempts"
+    overview.reload()
+    expect unshared_on(overview) == "Workers and managers don't yet see 9 new attempts."
+    _ = file_several(ann, 1, [transport])
+    what_if.reload()
+    expect what_if.texts(css(".headline")) == ["3 of 19 attempts"]
+    expect what_if.texts(css(".best-single .chips")) == ["Transport"]
+    expect what_if.texts(css(".best-single .score")) == ["Resolves 10 attempts"]
+
+    // Only the coordinator can update sooner, and is warned first.
+    _ = file_several(ann, 1, [children])
+    for other in [copy mo, copy ann] {
+      expect other.send(Server.sharing.update_now()) fails e and e.kind is :forbidden
+    }
+
+    overview.reload()
+    overview.click("Update shared totals")
+    expect overview.has_text(css("dialog"), "A small update can make a report recognizable")
+    overview.click("Cancel")
+    expect without_pets(mo) == "3 of 19 attempts"
+    for control in ["Update shared totals", "Update"] { overview.click(control) }
+    expect without_pets(mo) == "3 of 20 attempts"
+    expect unshared_on(overview) == "No new attempts are waiting to be shared."
+
+    // A new name shows at once, and only the coordinator gets the sizes of party.
+    was = admin.send(Server.obstacles.list())[0].wording
+    _ = admin.send(Server.obstacles.reword(pets, Edit.of(was, Wording { ..was, name: "Animals" })))
+    expect becomes_true(15s, () => what_if.texts(css(".tile b"))[0] == "Animals")
+    expect what_if.texts(css(".headline")) == ["3 of 20 attempts"]
+    expect overview.texts(css(".parties .count")) == ["19 attempts", "1 attempt", "0 attempts"]
+    for other in [copy mo, copy ann] {
+      expect other.open_tab("/overview").count(css(".parties, .unshared")) == 0
+      expect totals_for(other).parties is none
+    }
   })
 }
 

@@ -7,7 +7,7 @@ import ../../src/obstacles
 import ../../src/totals
 import ./figures { NoAttempts, TotalsHeader, attempts, share_of }
 import ./obstacle_charts { CombinationChart, ObstacleChart }
-import ./sharing_notices { LastUpdate, NotYetUpdated }
+import ./sharing_notices { LastUpdate, NotYetUpdated, Unshared }
 import ./shell { Shell }
 import ./volume_charts { MonthChart, PartyChart }
 
@@ -19,6 +19,7 @@ view OverviewScreen(edit period: Period = :twelve_months) at "/overview" in Shel
 
   <TotalsHeader title="What stood in the way" since={@counts.since} period={edit @period}/>
   if @counts.freshness is :shared(some(day)) { <LastUpdate day={day}/> }
+  if @counts.freshness is :current(count) { <Unshared count={count}/> }
   if @all_obstacles.is_empty() and @me.permissions.may_coordinate {
     <FirstSteps/>
   } else if @counts.freshness is :shared(none) {

@@ -1,0 +1,2 @@
+.unshared { display: flex; flex-wrap: wrap; align-items: center; justify-content: space-between; gap: 0.5rem 1.5rem }
+.unshared p { flex: 1 1 20rem; margin: 0 }
