@@ -1,4 +1,5 @@
 import calls { Edit, Seen }
+import tasks
 import test_tabs { BrowserTab, css, open_blank_tab }
 import server/private_rows { Private }
 import server/saved_state
@@ -6,6 +7,8 @@ import server/scenarios { TestClient, becomes_true, kill, move_clock, start, wai
 import server/store
 import ../share/combinations { total }
 import ../share/obstacle { Wording }
+import ../share/period { Period }
+import ../share/report { Report }
 import ./account { joined, sign_in_by_form, signed_in }
 import ./main
 import ./main { play, usual_settings }
@@ -35,6 +38,109 @@ test "a restart before the first update shares nothing" {
     expect attempts_for(mo) == 0 and totals_for(mo).freshness == :shared(none)
     expect totals_for(admin).freshness == :current(3)
   })
+}
+
+test "workers who file at the same moment cause one update, of exactly ten" {
+  play(() => {
+    (admin, (mo, _)) = (coordinator_with_list(), invited("mo", :manager))
+    workers = ["ann", "bo", "cy"].map(name => joined(name))
+    _ = file_several(admin, 8, [1])
+    simulate(only: [], () => {
+      _ = tasks.map_index(3, i => file_report(workers[i], report_of([2])))
+    })
+
+    expect attempts_for(mo) == 10 and totals_for(admin).freshness == :current(1)
+  })
+}
+
+test "the tenth report and its update are saved together, whatever fails" {
+  play(() => {
+    (admin, ann, (mo, _)) = (coordinator_with_list(), joined("ann"), invited("mo", :manager))
+    _ = file_several(ann, 9, [1])
+    _ = simulate(() => ann.post_call(Server.reports.file(report_of([1]))))
+    seen = (attempts_for(admin), attempts_for(mo))
+    expect seen == (9, 0) or seen == (10, 10)
+  })
+}
+
+test "the periods of shared totals move with the calendar, with no update" {
+  play(() => {
+    (_, ann, (mo, _)) = (coordinator_with_list(), joined("ann"), invited("mo", :manager))
+    for day in ["2026-04-30", "2027-01-31"] {
+      for _ in 0..5 { _ = file_report(ann, report_of([1], on: day)) }
+    }
+
+    expect by_period(mo) == [5, 10, 10]
+    move_clock(24h * 31)
+    expect by_period(signed_in("mo")) == [0, 5, 10]
+  })
+}
+
+fn by_period(reader: TestClient) -> List<Int> {
+  Period.all.map(period => total(reader.send(Server.totals.of_period(period)).combinations))
+}
+
+// `nth` counts back from the latest report, so that new and shared ones are both picked.
+type Step =
+  | file(count: Few, obstacle: ObstacleId, is_old: Bool)
+  | correct(nth: Few, obstacle: ObstacleId, is_old: Bool)
+  | delete(nth: Few)
+  | ask_for_update
+  | restart_tomorrow
+
+type Few = Int where 1 <= it <= 9
+type ObstacleId = Int where 0 <= it <= 3
+type Steps = List<Step> where it.size <= 12
+
+fn drawn_report(obstacle: ObstacleId, is_old: Bool) -> Report {
+  report_of([obstacle], on: if is_old { "2026-06-01" } else { "2027-03-01" })
+}
+
+// The model remembers the coordinator's totals at each update, and which reports came after it.
+test "shared totals are the coordinator's as they were at the last update" (steps: Steps) {
+  set_time_limit(5m)
+  play(() => {
+    (admin, ann, (mo, _)) = (coordinator_with_list(), joined("ann"), invited("mo", :manager))
+    var on_file = List<FiledReport>(), new_ids = List<Text>(), today = report_of([]).date
+    var expected = as_shared(admin, none)
+    for step in steps {
+      match step {
+        :file(count, obstacle, is_old) => for _ in 0..count {
+          report = drawn_report(obstacle, is_old)
+          id = file_report(ann, report)
+          on_file.insert(0, FiledReport { id, report })
+          new_ids.push(id)
+          if new_ids.size == 10 { (expected, new_ids) = (as_shared(admin, today), []) }
+        }
+        :correct(nth, obstacle, is_old) => if nth <= on_file.size {
+          edit filed = on_file[nth - 1]
+          change = Edit.of(filed.report, drawn_report(obstacle, is_old))
+          filed.report = ann.send(Server.reports.correct(filed.id, change))
+        }
+        :delete(nth) => if nth <= on_file.size {
+          filed = on_file.remove(nth - 1)
+          admin.send(Server.reports.delete(Seen.of(filed)))
+          new_ids.retain(id => id != filed.id)
+        }
+        :ask_for_update => {
+          admin.send(Server.sharing.update_now())
+          (expected, new_ids) = (as_shared(admin, today), [])
+        }
+        :restart_tomorrow => {
+          move_clock(24h)
+          today = today.plus_days(1) else panic("not a date")
+          restart()
+        }
+      }
+
+      expect totals_for(mo) == expected and totals_for(ann) == expected
+      expect totals_for(admin).freshness == :current(new_ids.size)
+    }
+  })
+}
+
+fn as_shared(admin: TestClient, updated_on: time.Date?) -> Totals {
+  Totals { ..totals_for(admin), freshness: :shared(updated_on), parties: none }
 }
 
 // ## What the screens say
