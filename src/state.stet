@@ -81,6 +81,19 @@ pub fn State.predates_sharing(self) -> Bool {
   @updated_on is none and @waiting.size() == 0 and @reports.size() > 0
 }
 
+// Whether the next update would bring this report's shared copy up to date, and whether the report
+// counts toward that update exactly if it's new.
+fn State.is_tracked(self, id: Str) -> Bool {
+  (@changed.has(id) or @shared.get(id) == @reports.get(id).map(shared_copy))
+    and @waiting.has(id) == (@reports.has(id) and not @shared.has(id))
+}
+
+pub spec fn State.all_are_tracked(self) -> Bool {
+  every id: Text { @is_tracked(id) }
+}
+
+pub proof fn a_new_network_is_tracked() { claim State {}.all_are_tracked() }
+
 pub const database = saved_state.Database<State>.new()
 
 // Users sign in with an email address that they've shown is theirs. Their session is in a cookie.
@@ -101,7 +114,7 @@ pub State is saved_state.Stored {
   // This runs after every change, whichever mutation, job or sign-up made it. If a rule is broken,
   // nothing is saved. Each `proved require` has `stet prove` show that no mutation breaks one.
   fn rules(before: State, after: State, edit tx: saved_state.Tx) {
-    State { names, obstacles, reports, .. } = after
+    State { names, obstacles, reports, shared, updated_on, changed, waiting } = after
     is_coordinator = tx.role >= Role.coordinator.rank()
 
     only_own_name = names.all_changes(before.names, (member_id, _, _) => member_id == tx.user_id)
@@ -138,6 +151,32 @@ pub State is saved_state.Stored {
     )
     kept_not_in_future = tx.keeps_rule("no report is dated in the future", not_in_future)
     proved require kept_not_in_future
+
+    are_tracked = reports.all_changes(before.reports, (id, _, _) => after.is_tracked(id))
+      and shared.all_changes(before.shared, (id, _, _) => after.is_tracked(id))
+      and changed.all_changes(before.changed, (id, _, _) => after.is_tracked(id))
+      and waiting.all_changes(before.waiting, (id, _, _) => after.is_tracked(id))
+    tx.guard_rule("each change to a report is kept for the next update", are_tracked)
+    if not tx.skips_proof {
+      proved require if before.all_are_tracked() { after.all_are_tracked() }
+    }
+
+    is_update =
+      updated_on != before.updated_on or not shared.all_changes(before.shared, (_, _, _) => false)
+    is_whole = changed.size() == 0 and updated_on == time.date(tx.now)
+    kept_is_whole =
+      tx.keeps_rule("an update takes in every change, and is dated", not is_update or is_whole)
+    proved require kept_is_whole
+
+    // A coordinator who files, corrects or deletes a report isn't asking for an update.
+    has_enough = before.waiting.size() + reports.size() - before.reports.size() >= 10
+    is_asked_for = (is_coordinator or before.predates_sharing())
+      and reports.all_changes(before.reports, (_, _, _) => false)
+    kept_has_enough = tx.keeps_rule(
+      "an update takes in ten new reports, unless a coordinator asks for it",
+      not is_update or has_enough or is_asked_for,
+    )
+    proved require kept_has_enough
   }
 
   // A release also tests this on the rows that it starts with. No obstacle is ever deleted, so only

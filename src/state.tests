@@ -3,16 +3,48 @@
 
 import time
 
-// Returns whether the rules let this user make this edit. It starts from a State with one obstacle
-// and one report of Ann's, as 2027-03-01 begins in UTC.
-fn is_allowed(user_id: Str, role: Role, make_edit: fn(edit State)) -> Bool {
-  var before = State {}
-  before.obstacles.insert(1, named("Pets"))
-  before.reports.insert("first", report_by("ann"))
+// Returns whether the rules let this user make this edit, as 2027-03-01 begins in UTC.
+fn may_edit(before: State, user_id: Str, role: Role, make_edit: fn(edit State)) -> Bool {
   var after = copy before, tx = saved_state.fake_tx(user_id, march(1).start_of_day(), role.rank())
   make_edit(edit after)
   saved_state.run_rules(before, after, edit tx)
   tx.broken_rule is none
+}
+
+// A State with one obstacle and Ann's report "first", which is shared, and then some that aren't.
+fn network(waiting_count: Int = 0) -> State {
+  var db = State {}
+  db.obstacles.insert(1, named("Pets"))
+  file(edit db, "first")
+  update(edit db)
+  for i in 0..waiting_count { file(edit db, "{i}") }
+  db
+}
+
+// For the rules that aren't about sharing. It tracks whatever the edit does to the reports.
+fn is_allowed(user_id: Str, role: Role, make_edit: fn(edit State)) -> Bool {
+  may_edit(network(), user_id, role, db => {
+    make_edit(edit db)
+    db.changed.put("first", ())
+    if db.reports.has("new") { track_new(edit db, "new") }
+  })
+}
+
+fn track_new(edit db: State, id: Str) {
+  db.changed.put(id, ())
+  db.waiting.put(id, ())
+}
+
+fn file(edit db: State, id: Str) {
+  db.reports.insert(id, report_by("ann"))
+  track_new(edit db, id)
+}
+
+fn update(edit db: State) {
+  for (id, report) in db.reports.all().to_list() { db.shared.put(id, shared_copy(report)) }
+  db.changed.clear()
+  db.waiting.clear()
+  db.updated_on = march(1)
 }
 
 fn named(name: Str) -> SavedObstacle { SavedObstacle { wording: Wording { name }, position: 1 } }
@@ -70,4 +102,69 @@ test "no report is dated in the future" {
 test "a report's obstacles are on the list" {
   id = each("first", "new")
   expect not is_allowed("ann", :worker, db => db.reports.put(id, report_by("ann", obstacle: 2)))
+}
+
+// ## Sharing
+
+test "each change to a report is kept for the next update" {
+  db = network(waiting_count: 1)
+  expect may_edit(db, "ann", :worker, it => file(edit it, "new"))
+  expect not may_edit(db, "ann", :worker, it => it.reports.put("new", report_by("ann")))
+  expect not may_edit(
+    db,
+    "ann",
+    :worker,
+    it => it.reports.put("first", report_by("ann", obstacle: 0)),
+  )
+  expect not may_edit(db, "ann", :worker, it => it.reports.remove(each("first", "0")))
+  expect not may_edit(db, "ann", :coordinator, it => it.changed.remove("0"))
+}
+
+test "only the new reports that are on file count toward an update" {
+  db = network(waiting_count: 1)
+  expect not may_edit(db, "ann", :coordinator, it => track_new(edit it, each("first", "missing")))
+  expect not may_edit(db, "ann", :coordinator, it => it.waiting.remove("0"))
+}
+
+test "an update takes in every change as it is, and is dated" {
+  slip = each(0..4)
+  is_accepted = may_edit(network(waiting_count: 2), "cy", :coordinator, db => {
+    update(edit db)
+    match slip {
+      1 => {
+        db.shared.remove("1")
+        track_new(edit db, "1")
+      }
+      2 => db.shared.put("first", shared_copy(report_by("ann", obstacle: 0)))
+      3 => db.updated_on = march(2)
+      else => {}
+    }
+  })
+
+  expect is_accepted == (slip == 0)
+}
+
+test "a new report causes an update only if it's the tenth, even if a coordinator files it" {
+  (waiting_count, role) = (each(0, 8, 9), each(Role.worker, Role.coordinator))
+  is_accepted = may_edit(network(waiting_count), "ann", role, db => {
+    file(edit db, "new")
+    update(edit db)
+  })
+
+  expect is_accepted == (waiting_count == 9)
+}
+
+test "only a coordinator can ask for an update, even one that only changes its day" {
+  var db = network(waiting_count: each(0, 9))
+  db.updated_on = march(1).plus_days(-1)
+  expect may_edit(db, "cy", :coordinator, it => update(edit it))
+  expect not may_edit(db, each("ann", ""), each(Role.worker, Role.manager), it => update(edit it))
+}
+
+test "a start shares an earlier release's reports, but not those that are waiting" {
+  var db = State {}
+  db.reports.insert("first", report_by("ann"))
+  expect may_edit(db, "", :worker, it => update(edit it))
+  track_new(edit db, "first")
+  expect not may_edit(db, "", :worker, it => update(edit it))
 }
