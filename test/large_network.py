@@ -1,6 +1,7 @@
 #!/usr/bin/env python3
 """Files several years of a large network's reports with the built server, restarts it, and compares
-its totals with ones that are counted here. Then it sends the largest arguments that fit."""
+its current and shared totals with ones that are counted here. It also sends the largest arguments
+that fit."""
 import collections
 import concurrent.futures
 import contextlib
@@ -18,7 +19,7 @@ import uuid
 
 REPORTS = int(os.environ.get("REPORTS", 10_000))
 OBSTACLES = 30
-LOGIN = {"email": "admin@example.com", "password": "a-long-password"}
+PASSWORD = "a-long-password"
 
 browser = urllib.request.build_opener(
     urllib.request.ProxyHandler({}), urllib.request.HTTPCookieProcessor(http.cookiejar.CookieJar())
@@ -41,14 +42,14 @@ def timed(name, **arguments):
 
 
 @contextlib.contextmanager
-def server(folder):
-    settings = {"DATA": folder, "ADMIN_EMAIL": LOGIN["email"], "ADMIN_PASSWORD": LOGIN["password"]}
+def server(folder, coordinator):
+    settings = {"DATA": folder, "ADMIN_EMAIL": coordinator, "ADMIN_PASSWORD": PASSWORD}
     process = subprocess.Popen(
         [os.environ["PROGRAM"]], env=os.environ | settings, stderr=subprocess.DEVNULL
     )
     try:
         wait_until_up()
-        call("account/sign_in", **LOGIN)
+        call("account/sign_in", email=coordinator, password=PASSWORD)
         yield
     finally:
         process.terminate()
@@ -95,25 +96,38 @@ def check_none_is_slow(calls):
         assert status in (200, 400) and seconds < 5, f"{name} gave {status} after {seconds:.0f} s"
 
 
+def sign_in_as_manager(email):
+    """Takes an account that's already there, since an invitation would need mail."""
+    [account] = [it for it in call("people/list") if it["email"] == email]
+    call("people/set_role", id=account["id"], role="manager")
+    call("account/sign_in", email=email, password=PASSWORD)
+
+
 def main():
     chance = random.Random(1)
     reports = [made_up_report(chance) for _ in range(REPORTS)]
     with tempfile.TemporaryDirectory() as parent:
         folder = os.path.join(parent, "data")
-        with server(folder):
+        with server(folder, "first@example.com"):
             for number in range(OBSTACLES):
                 call("obstacles/add", wording={"name": f"Obstacle {number}"})
+
+        with server(folder, "second@example.com"):
             with concurrent.futures.ThreadPoolExecutor(16) as workers:
                 list(workers.map(lambda report: call("reports/file", report=report), reports))
 
-        with server(folder):
+        with server(folder, "second@example.com"):
             totals = timed("totals/of_period", period="all_time")
             page = timed("report_list/page", query={})["page"]
+            timed("sharing/update_now")
             check_none_is_slow(oversized_calls(page["rows"][0]["filed"]))
+            sign_in_as_manager("first@example.com")
+            shared = timed("totals/of_period", period="all_time")
 
     expected = collections.Counter(tuple(sorted(report["obstacles"])) for report in reports)
     assert {tuple(it["obstacles"]): it["attempts"] for it in totals["combinations"]} == expected
     assert totals["parties"]["two"] == sum(report["party_size"] == 2 for report in reports)
+    assert shared["combinations"] == totals["combinations"] and "parties" not in shared
     assert page["total"] == REPORTS
     assert page["rows"][0]["filed"]["report"]["date"] == max(report["date"] for report in reports)
 
