@@ -17,6 +17,7 @@ import ./report_list
 import ./reports
 import ./reports { FiledReport }
 import ./roles { Role }
+import ./sharing { share_the_same }
 import ./state { SavedReport, State }
 import ./totals
 
@@ -85,8 +86,7 @@ pub fn the_totals_tell_nothing(
   now: Now,
   period: Period,
 ) -> ProofOnly<Bool> fails nothing {
-  proved require is_outsider(user.role)
-  proved require identical(one.shared, other.shared) and one.updated_on == other.updated_on
+  proved require is_outsider(user.role) and share_the_same(one, other)
   claim result
 
   first = reply_of(() => totals.of_period(user, one, now, period))

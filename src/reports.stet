@@ -9,6 +9,7 @@ import ./access
 import ./access { OpenedReport }
 import ./roles { Role }
 import ./sharing
+import ./sharing { is_updated, share_the_same }
 import ./state { SavedReport, State }
 
 pub data FiledReport { key id: Text, report: Report }
@@ -30,10 +31,20 @@ export mutation file(edit db: State, edit tx: Tx, report: Report) -> Text {
     is_saved_as(db, result, old tx.user_id, report) and changes_only(db, old db, result)
   }
 
+  // The tenth new report causes an update, and an earlier one doesn't.
+  claim if succeeds {
+    if old db.waiting.size() < 9 {
+      share_the_same(db, old db)
+    } else {
+      is_updated(db, old db, old tx.now)
+    }
+  }
+
   access.writer(tx).check_may_report()
   saved = checked(db, tx.now, report)
   id = tx.new_id()
   db.reports.insert(id, Private(tx.user_id, saved))
+  prove is_saved_as(db, id, tx.user_id, report)
   sharing.note_filed(edit db, id, tx.now)
   id
 }
@@ -47,6 +58,8 @@ export mutation correct(edit db: State, edit tx: Tx, id: Text, change: Edit<Repo
     is_saved_as(db, id, old tx.user_id, result) and changes_only(db, old db, id)
   }
 
+  claim share_the_same(db, old db)
+
   earlier = access.writer(tx).report_to_correct(db, id)
   saved = checked(db, tx.now, change.over(shown(earlier).report), kept: earlier.saved.obstacles)
   db.reports.put(id, Private(tx.user_id, saved))
@@ -58,6 +71,8 @@ export mutation delete(edit db: State, edit tx: Tx, seen: Seen<FiledReport>) {
   claim if succeeds {
     db.reports.row(seen.value.id) is none and changes_only(db, old db, seen.value.id)
   }
+
+  claim share_the_same(db, old db)
 
   id = seen.value.id
   seen.check_unchanged(shown(access.writer(tx).report(db, id)))

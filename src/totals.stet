@@ -14,6 +14,8 @@ import ../share/combinations { Combination, all_are_removed, are_sets, resolved_
 import ../share/period { Period }
 import ./access
 import ./access { Caller }
+import ./roles { Role }
+import ./sharing { is_up_to_date, share_the_same }
 import ./state { Attempt, SavedReport, State }
 
 pub data MonthTotal { month: time.YearMonth, attempts: Int }
@@ -35,6 +37,13 @@ pub data Totals {
 
 export query of_period(user: User, db: State, now: Now, period: Period) -> Totals {
   claim succeeds and result == count(db, access.reader(user), now, period)
+  claim succeeds
+    and result.freshness
+      == if user.role >= Role.coordinator.rank() {
+        :current(db.waiting.size())
+      } else {
+        :shared(db.updated_on)
+      }
 
   count(db, access.reader(user), now, period)
 }
@@ -80,15 +89,22 @@ pub fn count(db: State, caller: Caller, now: Moment, period: Period) -> Totals {
 
   month = time.date(now).year_month()
   if not caller.permissions().may_coordinate {
-    return totals_of(read_shared(db), :shared(db.updated_on), month, period)
+    shared = read_shared(db)
+    prove shared == counted
+    return totals_of(shared, :shared(db.updated_on), month, period)
   }
 
   all = read_all(db)
-  totals = totals_of(all.map(it => it.attempt()), :current(db.waiting.size()), month, period)
+  attempts = all.map(it => it.attempt())
+  prove attempts == counted
+  totals = totals_of(attempts, :current(db.waiting.size()), month, period)
   Totals { ..totals, parties: by_party_size(dated_since(all, totals.since)) }
 }
 
-spec fn attempts_in(db: State) -> [Attempt] { reports_in(db).map(it => it.attempt()) }
+// This doesn't call `attempt`, so that a slip there is caught.
+spec fn attempts_in(db: State) -> [Attempt] {
+  reports_in(db).map(it => Attempt { month: it.date.year_month(), obstacles: it.obstacles })
+}
 
 // Every saved report, without its id or its author.
 spec fn reports_in(db: State) -> [SavedReport] {
@@ -156,4 +172,38 @@ fn by_month(attempts: [Attempt], this_month: time.YearMonth) -> List<MonthTotal>
   // East of UTC, a new month has reports a few hours before the server reaches it.
   last = max(this_month, months.max() else this_month)
   first.through(last).map(month => MonthTotal { month, attempts: months.count(it => it == month) })
+}
+
+// ## Shared totals are exact
+
+// Until the next update, a worker or a manager gets the totals that a coordinator would get from
+// the reports as they stood at the last one, apart from the sizes of party. Nothing calls this.
+pub fn shared_totals_are_exact(
+  at_update: State,
+  later: State,
+  coordinator: User,
+  user: User,
+  now: Now,
+  period: Period,
+) -> ProofOnly<Bool> {
+  proved require is_up_to_date(at_update) and share_the_same(later, at_update)
+  proved require user.role < Role.coordinator.rank() <= coordinator.role
+  claim succeeds and result
+
+  proof same_attempts(at_update)
+  (exact, shared) =
+    (of_period(coordinator, at_update, now, period), of_period(user, later, now, period))
+  proof_only(shared == Totals { ..exact, freshness: :shared(at_update.updated_on), parties: none })
+}
+
+proof fn same_attempts(db: State) {
+  require is_up_to_date(db)
+
+  claim shared_in(db) == attempts_in(db)
+
+  same_members_sorted(
+    db.shared.entries().map(it => it.0),
+    db.reports.entries().map(it => it.0),
+    (a, b) => a < b,
+  )
 }

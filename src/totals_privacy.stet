@@ -4,7 +4,6 @@
 part of totals
 
 import ../share/report
-import ./roles { Role }
 
 spec fn months_and_sizes(reports: [SavedReport]) -> [(time.YearMonth, report.PartySize)] {
   reports.map(it => (it.date.year_month(), it.party_size))

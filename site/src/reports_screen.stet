@@ -129,7 +129,8 @@ view ReportButtons(listed: ListedReport) {
       aria-label="Delete {@which}"
       title="Delete"
       on.click={
-        detail = "It can't be brought back. If it's in the shared totals, the next update takes it out."
+        detail =
+          "It can't be brought back. If it's in the shared totals, the next update takes it out."
         if await dialog.confirm(
           "Delete {@which}?",
           detail: detail,
