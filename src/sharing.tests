@@ -179,6 +179,38 @@ test "both screens give the day of the last update, even for a period with no at
   })
 }
 
+// two_worlds compares replies, but not what's pushed to an open page.
+test "an open page is sent nothing about reports until the update" with test_tabs {
+  play(() => {
+    (_, ann, (mo, _)) = (coordinator_with_list(), joined("ann"), invited("mo", :manager))
+    filed = file_several(ann, 10, [1])
+    tab = mo.open_tab(each("/overview", "/what-if"))
+    wait(3s)
+    at_first = tab.received_text()
+    _ = ann.send(Server.reports.correct(filed[0].id, Edit.of(filed[0].report, report_of([2]))))
+    ann.send(Server.reports.delete(Seen.of(filed[1])))
+    _ = file_several(ann, 9, [3])
+    wait(3s)
+    expect tab.received_text() == at_first
+    _ = file_several(ann, 1, [3])
+    expect becomes_true(3s, () => tab.received_text() != at_first)
+  })
+}
+
+test "a coordinator who is made a manager gets the shared totals, even on an open page"
+    with test_tabs {
+  play(() => {
+    (admin, (cy, cy_id)) = (coordinator_with_list(), invited("cy", :coordinator))
+    _ = file_several(admin, 1, [1])
+    tab = cy.open_tab("/overview")
+    expect tab.texts(css(".stats dd"))[0] == "1 attempt"
+    admin.send(Server.people.set_role(cy_id, :manager))
+    _ = file_several(admin, 1, [2])
+    expect becomes_true(15s, () => tab.is_visible("No totals yet"))
+    expect not tab.received_text().contains(`"obstacles":[2]`)
+  })
+}
+
 test "an update is never said to be tomorrow's" with test_tabs {
   play(() => {
     (admin, _, tab) = (coordinator_with_list(), joined("ann"), open_blank_tab())
