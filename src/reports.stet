@@ -33,11 +33,7 @@ export mutation file(edit db: State, edit tx: Tx, report: Report) -> Text {
 
   // The tenth new report causes an update, and an earlier one doesn't.
   claim if succeeds {
-    if old db.waiting.size() < 9 {
-      share_the_same(db, old db)
-    } else {
-      is_updated(db, old db, old tx.now)
-    }
+    if old db.waiting.size() < 9 { share_the_same(db, old db) } else { is_updated(db, old tx.now) }
   }
 
   access.writer(tx).check_may_report()

@@ -7,7 +7,7 @@ import ./state { State, database, reports_per_update, shared_copy }
 
 // For a meeting, or after a mistake.
 export mutation update_now(_: Staff, edit db: State, edit tx: Tx) {
-  claim succeeds and is_updated(db, old db, old tx.now)
+  claim succeeds and is_updated(db, old tx.now)
 
   update(edit db, tx.now)
 }
@@ -20,7 +20,7 @@ pub fn share_earlier_reports() {
 }
 
 fn update_all(edit db: State, now: Moment) {
-  claim if old db.shared.size() == 0 { is_up_to_date(db) and db.all_are_tracked() }
+  claim if old db.shared.size() == 0 { db.all_are_tracked() and is_updated(db, now) }
 
   for id in db.reports.all().keys() { db.changed.put(id, ()) }
   prove every id: Text { db.reports.row(id) is none or db.changed.row(id) is not none }
@@ -29,7 +29,7 @@ fn update_all(edit db: State, now: Moment) {
 
 pub fn note_filed(edit db: State, id: Str, now: Moment) {
   claim identical(db.reports, old db.reports)
-  claim if old db.waiting.size() >= 9 { db.updated_on == time.date(now) and db.waiting.size() == 0 }
+  claim if old db.waiting.size() < 9 { share_the_same(db, old db) } else { is_updated(db, now) }
 
   db.changed.insert(id, ())
   db.waiting.insert(id, ())
@@ -77,16 +77,9 @@ fn update(edit db: State, now: Moment) {
 
 // ## What the claims mean
 
-// Whether the shared copies are just those of the reports that are on file.
-pub spec fn is_up_to_date(db: State) -> Bool {
-  every id: Text { db.shared.row(id) == db.reports.row(id).map(shared_copy) }
-}
-
 // Whether there has just been an update, so that the count to ten starts again.
-pub spec fn is_updated(db: State, before: State, now: Moment) -> Bool {
-  db.updated_on == time.date(now)
-    and db.waiting.size() == 0
-    and (not before.all_are_tracked() or is_up_to_date(db))
+pub spec fn is_updated(db: State, now: Moment) -> Bool {
+  db.updated_on == time.date(now) and db.waiting.size() == 0 and db.changed.size() == 0
 }
 
 pub spec fn share_the_same(one: State, other: State) -> Bool {

@@ -15,8 +15,8 @@ import ../share/period { Period }
 import ./access
 import ./access { Caller }
 import ./roles { Role }
-import ./sharing { is_up_to_date, share_the_same }
-import ./state { Attempt, SavedReport, State }
+import ./sharing { share_the_same }
+import ./state { Attempt, SavedReport, State, shared_copy }
 
 pub data MonthTotal { month: time.YearMonth, attempts: Int }
 
@@ -177,7 +177,8 @@ fn by_month(attempts: [Attempt], this_month: time.YearMonth) -> List<MonthTotal>
 // ## Shared totals are exact
 
 // Until the next update, a worker or a manager gets the totals that a coordinator would get from
-// the reports as they stood at the last one, apart from the sizes of party. Nothing calls this.
+// the reports as they stood at the last one, apart from the sizes of party. `State.rules` proves
+// that every update leaves such a State as `at_update`. Nothing calls this.
 pub fn shared_totals_are_exact(
   at_update: State,
   later: State,
@@ -186,7 +187,8 @@ pub fn shared_totals_are_exact(
   now: Now,
   period: Period,
 ) -> ProofOnly<Bool> {
-  proved require is_up_to_date(at_update) and share_the_same(later, at_update)
+  proved require at_update.all_are_tracked() and at_update.changed.size() == 0
+  proved require share_the_same(later, at_update)
   proved require user.role < Role.coordinator.rank() <= coordinator.role
   claim succeeds and result
 
@@ -197,9 +199,11 @@ pub fn shared_totals_are_exact(
 }
 
 proof fn same_attempts(db: State) {
-  require is_up_to_date(db)
+  require db.all_are_tracked() and db.changed.size() == 0
 
   claim shared_in(db) == attempts_in(db)
+
+  prove every id: Text { db.shared.row(id) == db.reports.row(id).map(shared_copy) }
 
   same_members_sorted(
     db.shared.entries().map(it => it.0),
