@@ -89,7 +89,6 @@ proof fn same_combinations(one: [Attempt], other: [Attempt]) {
 
   claim tally(one.map(it => it.obstacles)) == tally(other.map(it => it.obstacles))
 
-  permutation_map(one, other, it => it.obstacles)
   combinations.tally_ignores_order(one.map(it => it.obstacles), other.map(it => it.obstacles))
 }
 
@@ -97,8 +96,6 @@ proof fn same_months(one: [Attempt], other: [Attempt], this_month: time.YearMont
   require is_permutation(one, other)
 
   claim by_month(one, this_month) == by_month(other, this_month)
-
-  permutation_map(one, other, it => it.month)
 }
 
 proof fn same_parties(one: [SavedReport], other: [SavedReport], since: time.YearMonth?) {
@@ -107,6 +104,8 @@ proof fn same_parties(one: [SavedReport], other: [SavedReport], since: time.Year
   claim by_party_size(dated_since(one, since)) == by_party_size(dated_since(other, since))
 
   only_months_matter(one, since)
+
+  // The prover can do without this one, but the argument is the same for both lists.
   only_months_matter(other, since)
   same_sizes(dated_since(one, since), dated_since(other, since))
 }
