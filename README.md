@@ -2,6 +2,15 @@
 
 Outreach workers tally the obstacles behind each failed shelter placement, without names or notes. The app charts the commonest combinations, and shelter managers tick the obstacles that they might remove to see how many attempts that would have resolved. It also shows the best single change, the best pair, and the changes that help only if they're made together.
 
+## What the shared totals hide
+Totals that followed each report would give it away. So workers and managers see shared totals, which count the reports as they stood at the last update, and have nothing about a party's size. An update happens when ten new reports are on file, or when a coordinator asks for one on the overview. A coordinator's own totals are current.
+
+Ten reports can't hide everything, since anyone can compare the totals before and after an update.
+- **A rare combination can be recognized.** Small totals are exact, so a manager who knows of the only attempt that met Pets learns its other obstacles.
+- **A backdated or corrected report can stand out.** It may be the only one of the ten in its month or period. A correction or a deletion can show as a count that falls.
+- **A worker can subtract their own reports.** One who filed nine of the ten learns the other's month and obstacles, and they could file nine just to do so.
+- **A coordinator's update may take in just one report.** They're warned of that first.
+
 ## Starting it
 It's written in Stet, and needs Node 22.15 or later to build and test.
 
@@ -13,12 +22,19 @@ Open http://127.0.0.1:8081 and sign in with those, as the coordinator. List the 
     stet test --thorough --scripts    # runs every test, and the built server
     stet accept                       # records the saved types, after they change
 
-NOTES.md has the rules and the open questions. In the code, start with src/state.stet (what's saved), src/access.stet (who may open it) and share/combinations.stet (the counting). The screens are in site/src/.
+NOTES.md has the rules. In the code, start with src/state.stet (what's saved), src/access.stet (who may open it), src/sharing.stet (when the shared totals move) and share/combinations.stet (the counting). The screens are in site/src/.
 
 ## What's proved
-**The totals agree with the saved reports** (src/totals.stet). Each report in the period is one attempt, in the combination of exactly its obstacles, and the commonest is first. For any ticks, the number resolved is the one that you'd get by going through those reports one by one, where resolved means that every obstacle is removed. One that met "Something else" is never resolved, and another tick never lowers the count. Which months a period has is proved too, and so are the counts by party size and the count of each month that's charted. Which months are charted is only tested.
+**The totals agree with the saved reports** (src/totals.stet). That's the reports as they are for a coordinator, and as they stood at the last update for anyone else. Each report in the period is one attempt, in the combination of exactly its obstacles, and the commonest is first. For any ticks, the number resolved is the one that you'd get by going through those reports one by one, where resolved means that every obstacle is removed. One that met "Something else" is never resolved, and another tick never lowers the count. Which months a period has is proved too, and so are a coordinator's counts by party size and the count of each month that's charted. Which months are charted is only tested.
 
-**The suggestions are right for the totals** (share/changes.stet).
+**The shared totals are exact, and move by tens** (src/totals.stet, src/reports.stet, src/state.stet).
+- A worker or a manager gets the totals that a coordinator would get from the reports as they stood at the last update, apart from the sizes of party, and is told that update's day.
+- Filing the tenth new report causes an update, and so does a coordinator's request. Filing an earlier one doesn't, and nor does correcting or deleting one. The reports that count as new are just those that are on file and weren't at the last update.
+- No mutation can make an update that leaves a change out. Nor can one make an update with fewer than ten new reports, unless it's a coordinator's and changes no report. The one exception is for sharing an earlier release's reports, once. These cover mutations that are added later.
+
+These hold for a new network, and for an older one once its reports have been shared. That its first start shares them is only tested.
+
+**The suggestions are right for the totals** (share/changes.stet), whether those are current or shared.
 - No single change or pair resolves more than the one that's named, and that one resolves just what's stated. Every option that ties is given, and none twice. An obstacle that isn't offered to tick would have made no difference.
 - Each attempt is in the right one of an outcome's four parts. "Only by changes together" has just the resolved attempts that none of the ticked changes resolves alone.
 - A change's difference is the attempts that met that obstacle, and no other that's left.
@@ -26,11 +42,11 @@ NOTES.md has the rules and the open questions. In the code, start with src/state
 
 These stop at the functions that the page calls. That the screens pass them the right values and show their answers is only tested.
 
-**A worker or a manager learns nothing about anyone else's report, apart from the totals** (src/report_privacy.stet). Add, change or remove any of other people's reports, and they get the same answer or refusal when they list, open, file, correct or delete reports, or ask for their account or the obstacles. An author's list has all of their reports, and a coordinator's has everyone's, before it's filtered and paged. The proof names each of those calls, so it doesn't cover one that's added later. The compiler checks, of all code, that a report can be looked inside only by the function that opens it for its author or a coordinator, the one that counts the totals, and the State's rules. That check doesn't hide who filed a report.
+**A worker or a manager learns nothing about anyone else's report, apart from what an update shows** (src/report_privacy.stet). Add, change or remove any of other people's reports, and they get the same answer or refusal when they list, open, file, correct or delete reports, or ask for their account or the obstacles. Between two updates they get the same totals too, however many reports are waiting. An author's list has all of their reports, and a coordinator's has everyone's, before it's filtered and paged. The proof names each of those calls, so it doesn't cover one that's added later. The compiler checks, of all code, that a report can be looked inside only by the function that opens it for its author or a coordinator, the one that makes its shared copy, the one that counts the totals, and the State's rules. That goes for the copy too. That check doesn't hide who filed a report.
 
-**The totals leave out authors and days** (src/totals_privacy.stet). Two networks get the same totals if each month has the same combinations and the same sizes of party, whoever filed the reports, in whatever order, on whichever days, and whichever party met which obstacles. That hides a report only among others. If it's alone in its period, the totals show its obstacles and roughly its party's size, and someone who watches them change can see those of any new report, and when it was filed (see NOTES.md).
+**The totals leave out authors and days, and shared ones leave out parties** (src/totals_privacy.stet). Two networks that were updated on the same day get the same shared totals if each month then had the same combinations, whoever filed the reports, in whatever order, on whichever days, and whatever size each party was. A coordinator's totals also depend on each month's sizes of party and on how many reports are waiting, but not on which party met which obstacles.
 
-Neither privacy proof covers how long a reply takes, or a panic.
+Neither privacy proof covers how long a reply takes, or a panic. They also take a new report's id as given. The store makes that from the clock, and it shows that another id was made in the same millisecond, or before the clock was set back.
 
 **A report is saved as it was entered** (src/reports.stet). A worker's or a coordinator's new report is accepted if and only if it's valid, and is saved with its date, its party's size and every obstacle that was ticked. It has no other fields. Filing, correcting or deleting one changes no other. That a correction saves what was typed, and that allowed corrections and deletions go through, are only tested.
 
@@ -47,7 +63,8 @@ All of this rests on Stet's store and its sign-in, including that an export is t
 
 ## What's only tested
 - That every call refuses a stranger, apart from signing in or out and choosing a password by a mailed link, and that only a coordinator manages people. The test finds each call by itself.
-- That the bytes which are sent give nothing more away, on every route, including the spreadsheet. Tests play a scene twice, changing a report's author, its day, or which party met which obstacles, and compare all that an outsider is sent.
+- That the bytes which are sent give nothing more away, on every route, including the spreadsheet. Tests play a scene twice, changing a report's author, its day or its party's size, or filing, correcting or deleting one between updates, and compare all that an outsider is sent. Another checks that an open page is sent nothing between updates.
+- That a restart or a crash changes neither the shared totals nor the count to ten. A test draws reports, corrections, deletions, updates and restarts, and compares the shared totals with a model.
 - Everything on the screens and in the spreadsheet, including the counts by obstacle and the list's filters, order and pages. A test reads the whole of both screens of totals, and fails if they're called people or a figure isn't labeled as attempts.
 - That the report form keeps what was entered, and starts on today's date, through reloads and a device's sleep. A test draws those steps and compares the form with a model.
 - That a coordinator is shown each author's address, whatever they call themselves.
@@ -65,3 +82,5 @@ For a hosting service, run `stet release --verify --target x86_64-linux-gnu` and
 - DATA is the folder that it saves in, which has to be on a disk that lasts. It holds every report unencrypted. After the first start, set DATA_THERE=1, so that it won't start empty if that disk is missing. Back it up with `out/backup --from FOLDER --to NEW_FOLDER`, and never with cp.
 - ADMIN_EMAIL and ADMIN_PASSWORD add a coordinator. Use an address that's yours, since its mail can reset the password. If no coordinator can sign in, a new address adds another. Any coordinator can demote or disable the others.
 - SMTP is the mail relay's HOST:PORT, and SMTP_LOGIN is user:password@HOST if it needs a login. MAIL_FROM is the sender's address, and SITE_URL is where a mail's links lead.
+
+A release from before there were shared totals refuses data that has them, so take a backup before you upgrade from one.
