@@ -6,18 +6,19 @@ None.
 ## Rules that must always hold
 | | Outreach worker | Shelter manager | Coordinator |
 |-|-|-|-|
-| See totals, and try changes | shared totals | shared totals | current totals |
+| See the network's totals, and try changes | shared totals | shared totals | current totals |
+| Do that for one shelter | no | their own, shared | any, current |
 | Update the shared totals at will | no | no | yes |
 | See the chart of party sizes | no | no | yes |
 | File a report | yes | no | yes |
 | Open or delete a report | their own | only one that they filed in another role | all |
 | Correct a report | their own | only one that they filed in another role | their own |
-| Change the list of obstacles | no | no | yes |
-| Invite people, give roles, disable accounts | no | no | yes |
+| Change the lists of obstacles and shelters | no | no | yes |
+| Invite people, give roles and shelters, disable accounts | no | no | yes |
 
 1. Nobody sees anything until the coordinator has invited them.
 2. A report is open only to its author and the coordinator.
-3. A report holds a date, a party's size and obstacles. It has no place for a client's name or a note.
+3. A report holds a date, a party's size, obstacles and a shelter. It has no place for a client's name or a note.
 4. Nobody files a report in someone else's name, or changes what someone else reported.
 5. A report has at least one obstacle, has none twice, and has only ones from the list.
 6. No report is dated in the future.
@@ -27,25 +28,36 @@ None.
 10. Every total is labeled as attempts, and never as people. A report is one attempt, whatever the party's size.
 11. No total depends on who filed a report, on its day of the month, or on which party's size went with which obstacles. A worker's or a manager's totals don't depend on any party's size.
 12. Between two updates, nothing that a worker or a manager can see or ask for depends on what has happened to other people's reports in that time. README.md says what an update can give away.
-13. Shared totals are exactly the totals of the reports as they stood at the last update.
-14. Unless a coordinator asks for it, no update takes in fewer than ten new reports.
+13. A shelter's shared totals are exactly the totals of its reports as they stood at its last update.
+14. Unless a coordinator asks for it, an update takes in ten new reports of one shelter, and nothing of any other's.
+15. Only a coordinator and its own managers can get a shelter's totals. The network's shared totals never say which shelter an attempt was at.
+16. A shelter's totals count exactly its reports, and the network's are their sum, whether current or shared.
+17. Only the coordinator changes the list of shelters or who manages one, and no shelter is ever deleted.
+18. A report's shelter is on the list, was open when it was filed, and never changes.
+
+In these rules, "No particular shelter" counts as a shelter that's always open and has no managers.
 
 ## Other rules
 - A party has 1 to 30 people, and a report is from the year 2000 or later. Those limits catch slips of the finger.
 - A blank form is dated today, however long it has been open. One that's begun keeps its date until it's filed or is blank again.
 - An unfinished report or correction is kept on the device until it's saved, canceled or discarded, or its author signs out. It's erased if their session runs out, too. After a reload, a report from an earlier day waits for "Continue here".
 - The form offers dates up to the device's today. The server doesn't know the worker's time zone, so it accepts a date once that has come anywhere.
-- The shared totals are updated as soon as ten reports that were filed since the last update are on file, whoever filed them and whatever their dates. Corrections and deletions never cause an update, and are taken in by the next. Any update starts the count to ten again, and a restart changes nothing.
+- A shelter's shared totals are updated as soon as ten of its reports that were filed since its last update are on file, whoever filed them and whatever their dates. Corrections and deletions never cause an update, and are taken in by its next, so a closed shelter's wait for the coordinator. An update starts that shelter's count to ten again, and a restart changes nothing.
 - A network whose reports were saved before there were shared totals has them all shared when it next starts, which counts as that day's update.
-- Both screens give workers and managers the day of the last update, and say that totals move ten attempts at a time. Before the first update they show no figures. They never say how many reports are waiting.
-- A coordinator's overview says how many new attempts the others don't yet see. Its button updates the shared totals, even if none is new, after a warning that a small update can make a report recognizable.
+- Reports from before there were shelters belong to "No particular shelter", which keeps their shared totals, day of update and count to ten.
+- Until a shelter is listed, nothing mentions a choice of shelter but the coordinator's Shelters screen.
+- Both screens give workers and managers the day of the chosen shelter's last update, or for the network the latest of those, and say that totals move ten attempts at a time. Before the first such update they show no figures. They never say how many reports are waiting.
+- A coordinator's overview says how many new attempts the others don't yet see. Its button updates the shared totals, even if none is new, after a warning that a small update can make a report recognizable. Both go by the chosen shelter. On the whole network the button updates and dates every shelter, even one that's closed or has no reports.
 - The day of an update is by UTC, so it can be a day off the reader's own. Its time isn't kept, since that's when a report was filed.
-- The spreadsheet has the same totals as its reader's screens. Before the first update, a worker's or a manager's has only its headings.
+- The spreadsheet has the same totals as its reader's screens, and its heading says which they cover. Before the first update, a worker's or a manager's has only its headings.
 - The periods move with the calendar, and changes to the list of obstacles show at once, in shared totals too. Small totals are exact.
 - The form always has "Something else", for an obstacle that isn't on the list. Nobody can tick that as removed, so such an attempt is never resolved.
 - Totals cover the last 3 or 12 calendar months, including this one by UTC, or all time. There's no custom range, since two ranges a day apart would give away that day's reports.
 - The chart by month always covers the past year, whichever period is chosen.
-- Totals are for the whole network, since a report doesn't name a shelter.
+- An address that names no shelter shows a manager their own, and anyone else the whole network. So such a page follows a manager who is moved, and one whose address names their old shelter becomes a refusal. A choice is kept between the overview and What if, but not through other screens.
+- While any shelter is open, a report needs a pick. While none is, the form doesn't ask, and a report is for "No particular shelter". If an unfinished report's shelter is closed, it stays picked and is refused until the worker picks again.
+- Shelters are listed by name, which everyone who is signed in can read. A name has up to 100 characters, as a person's does, is unique as an obstacle's is, and can't be "Whole network" or "No particular shelter".
+- A manager can be given a closed shelter. They lose their shelter with their role, and keep it while they're disabled. Inviting someone again replaces their shelter, as it does their role.
 - A retired obstacle can't be added to a report, but a correction can keep it. It still blocks the attempts that met it, and can be ticked in any period that has one.
 - Renaming an obstacle renames it in earlier reports. No two have the same name, whatever their capitals, extra spaces or invisible characters.
 - A change that resolves nothing is never called the best, and nor is a pair that does no better than the best single change. In a tie, the first three are shown, with how many tied.
