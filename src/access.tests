@@ -11,6 +11,7 @@ import ./people { invited }
 import ./reports { FiledReport, file_report, report_of }
 import ./obstacles
 import ./sharing
+import ./shelters
 
 // This finds each export by itself, and fails if a user can see or change what's another's, or use
 // what's only for a coordinator.
@@ -20,6 +21,7 @@ test "each route keeps users apart" with scenarios {
     :shared("/_calls/account/join"),
     :shared("/_calls/reset/*"),
     :shared("/_calls/obstacles/list"),
+    :shared("/_calls/shelters/list"),
     :shared_reply("/_calls/totals/*"),
     :shared_reply("GET /attempts.csv"),
   ])
@@ -167,6 +169,7 @@ fn set_up_users(name: Str) -> Customer {
   (worker, signed_out, admin) = (joined(name), joined("old-{name}"), signed_in("admin"))
   expect signed_out.post("/_calls/sign_out", "").status() == 204
   admin.send(Server.obstacles.add_usual())
+  admin.send(Server.shelters.add("Shelter {admin.send(Server.shelters.list()).size + 1}"))
   (manager, _) = invited("manager-{name}", :manager)
   (leaver, leaver_id) = invited("left-{name}", :coordinator)
   for author in [copy worker, copy leaver] { _ = file_report(author, report_of([1, 2])) }
@@ -178,6 +181,7 @@ fn set_up_users(name: Str) -> Customer {
       "/_calls/people/*",
       "/_calls/sharing/*",
       "/_calls/obstacles/* except /_calls/obstacles/list",
+      "/_calls/shelters/* except /_calls/shelters/list",
     ],
     refused: [
       (anonymous(), "/_calls/* GET /attempts.csv except {open_to_strangers}"),

@@ -3,6 +3,7 @@ import calls { Edit }
 import unicode
 import server/backend { Staff, User }
 import ../share/obstacle { Obstacle, Wording, something_else }
+import ./spelling { as_read }
 import ./state { SavedObstacle, State }
 import ./usual_obstacles
 
@@ -78,20 +79,6 @@ fn append(edit db: State, wording: Wording) {
 
 fn find(db: State, id: Int) -> SavedObstacle {
   db.obstacles.get(id) else fail calls.not_found("That obstacle isn't on the list.")
-}
-
-// What a reader sees of a name, leaving out its capitals, extra spaces and invisible characters.
-fn as_read(name: Str) -> Text {
-  var visible = ""
-  for character in name.chars {
-    if character.is_space() {
-      visible.push(' ')
-    } else if not unicode.is_default_ignorable(character) {
-      visible.push_char(character)
-    }
-  }
-
-  unicode.name_key(visible.split(' ').list().filter(word => not word.is_empty()).join(" "))
 }
 
 // The State's index of names is less strict, so that rows which it has accepted always load.

@@ -9,6 +9,7 @@ import ./reports { file_report, report_of }
 import ./reset
 import ./roles { Role }
 import ./obstacles
+import ./shelters
 
 // Returns someone whom the coordinator has invited, and their account's id.
 pub fn invited(name: Str, role: Role = :worker) -> (TestClient, Text) {
@@ -89,7 +90,7 @@ test "each role starts on its own screen, and is offered only what it may use"
     expect tabs.map(tab => tab.texts(css("header nav a")).join(", ")) == [
       "New report, Reports, What if, Overview",
       "What if, Overview",
-      "New report, Reports, What if, Overview, Obstacles, People",
+      "New report, Reports, What if, Overview, Obstacles, Shelters, People",
     ]
   })
 }
@@ -116,6 +117,8 @@ test "every screen fits a phone and a laptop, with the widest names that are all
         name: letter.repeat(40),
         hint: letter.repeat(160),
       }))
+
+      admin.send(Server.shelters.add(letter.repeat(100)))
     }
 
     _ = file_report(admin, report_of([1]))
@@ -129,6 +132,7 @@ test "every screen fits a phone and a laptop, with the widest names that are all
       "reports",
       "reports/{id}",
       "obstacles",
+      "shelters",
       "people",
     ] {
       tab.visit("/{screen}")

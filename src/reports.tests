@@ -264,7 +264,7 @@ test "a link to someone else's report, or to a coordinator's screen, is refused 
     id = file_report(coordinator_with_list(), report_of([1]))
     tab = invited("mo", :manager).0.open_tab("/reports/{id}")
     expect tab.texts(css("h1")) == ["That report has been deleted, or isn't open to you."]
-    tab.visit(each("/obstacles", "/people"))
+    tab.visit(each("/obstacles", "/shelters", "/people"))
     expect tab.texts(css("h1")) == ["You don't have permission to do that."]
   })
 }

@@ -9,6 +9,7 @@ import ./report_list
 import ./reports
 import ./reset
 import ./sharing
+import ./shelters
 import ./spreadsheet
 import ./state { database }
 import ./totals
@@ -29,6 +30,7 @@ pub fn add(edit router: backend.Router) {
   reports.add_routes(edit router)
   reset.add_routes(edit router)
   sharing.add_routes(edit router)
+  shelters.add_routes(edit router)
   spreadsheet.add_routes(edit router)
   totals.add_routes(edit router)
   backend.add_sign_out(edit router, database)

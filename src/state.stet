@@ -8,6 +8,7 @@ import server/saved_state
 import server/store
 import ../share/obstacle { Wording, something_else }
 import ../share/report { ObstacleSet, PartySize, ReportDate, latest_today }
+import ../share/shelter { ShelterName }
 import ./roles { Role }
 
 // A form shows the message that follows each `where`.
@@ -22,6 +23,16 @@ pub data ObstacleIndexes { name: store.Index<Text> }
 pub ObstacleIndexes is store.Indexes<Int, SavedObstacle> {
   fn add_keys(edit self, _id: Int, obstacle: SavedObstacle) {
     @name.add_unique(unicode.name_key(obstacle.wording.name))
+  }
+}
+
+pub data SavedShelter { name: ShelterName, is_closed: Bool = false }
+
+pub data ShelterIndexes { name: store.Index<Text> }
+
+pub ShelterIndexes is store.Indexes<Int, SavedShelter> {
+  fn add_keys(edit self, _id: Int, saved: SavedShelter) {
+    @name.add_unique(unicode.name_key(saved.name))
   }
 }
 
@@ -54,6 +65,9 @@ pub type State {
 
   // By id, counting from 1.
   pub obstacles: store.Table<Int, SavedObstacle, store.InMemory, ObstacleIndexes> = store.Table(),
+
+  // By id, counting from 1.
+  pub shelters: store.Table<Int, SavedShelter, store.InMemory, ShelterIndexes> = store.Table(),
 
   // By id, in the order that they were filed. Each one's owner is its author.
   pub reports: store.Table<Text, Private<SavedReport>, store.InMemory, ReportIndexes> =
@@ -114,7 +128,7 @@ pub State is saved_state.Stored {
   // This runs after every change, whichever mutation, job or sign-up made it. If a rule is broken,
   // nothing is saved. Each `proved require` has `stet prove` show that no mutation breaks one.
   fn rules(before: State, after: State, edit tx: saved_state.Tx) {
-    State { names, obstacles, reports, shared, updated_on, changed, waiting } = after
+    State { names, obstacles, shelters, reports, shared, updated_on, changed, waiting } = after
     is_coordinator = tx.role >= Role.coordinator.rank()
 
     only_own_name = names.all_changes(before.names, (member_id, _, _) => member_id == tx.user_id)
@@ -129,6 +143,12 @@ pub State is saved_state.Stored {
     none_deleted = obstacles.all_changes(before.obstacles, (_, _, now) => now is not none)
     kept_none_deleted = tx.keeps_rule("an obstacle is never deleted", none_deleted)
     proved require kept_none_deleted
+
+    shelters_stay =
+      shelters.all_changes(before.shelters, (_, _, now) => is_coordinator and now is not none)
+    kept_shelters_stay =
+      tx.keeps_rule("only a coordinator changes a shelter, and none is deleted", shelters_stay)
+    proved require kept_shelters_stay
 
     only_authors_write = reports.all_changes(before.reports, (_, was, now) => match (was, now) {
       (none, some(filed)) => filed.owner == tx.user_id and tx.role != Role.manager.rank()

@@ -11,10 +11,13 @@ fn may_edit(before: State, user_id: Str, role: Role, make_edit: fn(edit State)) 
   tx.broken_rule is none
 }
 
-// A State with one obstacle and Ann's report "first", which is shared, and then some that aren't.
+// A State with one obstacle, an open shelter and a closed one. It has Ann's report "first", which
+// is shared, and then some that aren't.
 fn network(waiting_count: Int = 0) -> State {
   var db = State {}
   db.obstacles.insert(1, named("Pets"))
+  db.shelters.insert(1, SavedShelter { name: "North" })
+  db.shelters.insert(2, SavedShelter { name: "South", is_closed: true })
   file(edit db, "first")
   update(edit db)
   for i in 0..waiting_count { file(edit db, "{i}") }
@@ -69,6 +72,13 @@ test "only a coordinator changes the obstacles" {
 
 test "an obstacle is never deleted" {
   expect not is_allowed("cy", :coordinator, db => db.obstacles.remove(1))
+}
+
+test "only a coordinator changes a shelter, and none is deleted" {
+  (id, role, east) = (each(1, 3), each(Role.worker, Role.manager), SavedShelter { name: "East" })
+  expect is_allowed("cy", :coordinator, db => db.shelters.put(id, east))
+  expect not is_allowed("ann", role, db => db.shelters.put(id, east))
+  expect not is_allowed("cy", :coordinator, db => db.shelters.remove(1))
 }
 
 test "a report is filed in its author's own name, and not by a manager" {

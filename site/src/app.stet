@@ -11,6 +11,7 @@ import ./people_screen
 import ./report_screen
 import ./reports_screen
 import ./reset_screens
+import ./shelters_screen
 import ./welcome { Welcome }
 import ./what_if_screen
 

@@ -10,5 +10,5 @@ pub table role_title(role: Role) -> Str {
 pub table role_summary(role: Role) -> Str {
   :worker      => "Files reports, opens their own, and sees the totals."
   :manager     => "Sees the totals and tries changes, but can't open anyone else's report."
-  :coordinator => "Opens every report, keeps the list of obstacles, and can demote or disable anyone else."
+  :coordinator => "Opens every report, lists obstacles and shelters, and can demote or disable anyone else."
 }

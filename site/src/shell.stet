@@ -14,7 +14,9 @@ pub view Shell(children: view()) in Layout {
 
   <div class="shell">
     <header>
-      <a class="brand" href="/"><Icon name={icons.bed_single}/>"Opened a Bed"</a>
+      <a class="brand" href="/" aria-label="Opened a Bed">
+        <Icon name={icons.bed_single}/><span>"Opened a Bed"</span>
+      </a>
       <nav>
         if @me.permissions.may_report {
           <NavLink screen="report" icon={icons.circle_plus} label="New report"/>
@@ -24,6 +26,7 @@ pub view Shell(children: view()) in Layout {
         <NavLink screen="overview" icon={icons.chart_bar} label="Overview"/>
         if @me.permissions.may_coordinate {
           <NavLink screen="obstacles" icon={icons.construction} label="Obstacles"/>
+          <NavLink screen="shelters" icon={icons.house} label="Shelters"/>
           <NavLink screen="people" icon={icons.users} label="People"/>
         }
       </nav>

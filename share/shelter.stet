@@ -1,0 +1,16 @@
+// A shelter, as the server lists it and the page shows it.
+import unicode
+
+// A form shows the message that follows the `where`.
+pub type ShelterName = Text
+  where not unicode.trim(it).is_empty() and it.char_count() <= 100,
+    "Enter a name of up to 100 characters."
+
+// A closed shelter takes no new reports, but keeps its totals and its managers.
+pub data Shelter { key id: Int, name: ShelterName, is_closed: Bool = false }
+
+// Stands for a placement that failed at none of the listed shelters. It has totals and updates of
+// its own, is always open, and has no managers.
+pub const no_shelter: Shelter = Shelter { id: 0, name: "No particular shelter" }
+
+pub const whole_network = "Whole network"

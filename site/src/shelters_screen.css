@@ -1,0 +1,2 @@
+.words { flex: 1; min-width: 0; overflow-wrap: anywhere }
+.words b { font-weight: 600 }
