@@ -7,7 +7,7 @@ import ../share/report { Report }
 import ./account { joined, signed_in }
 import ./main { play }
 import ./obstacles { coordinator_with_list }
-import ./people { invited }
+import ./people { invited, move }
 import ./reports { FiledReport, file_report, report_of }
 import ./obstacles
 import ./sharing
@@ -169,8 +169,11 @@ fn set_up_users(name: Str) -> Customer {
   (worker, signed_out, admin) = (joined(name), joined("old-{name}"), signed_in("admin"))
   expect signed_out.post("/_calls/sign_out", "").status() == 204
   admin.send(Server.obstacles.add_usual())
-  admin.send(Server.shelters.add("Shelter {admin.send(Server.shelters.list()).size + 1}"))
-  (manager, _) = invited("manager-{name}", :manager)
+  shelter = admin.send(Server.shelters.list()).size + 1
+  admin.send(Server.shelters.add("New"))
+  _ = admin.send(Server.shelters.rename(shelter, Edit.of("New", "Shelter {shelter}")))
+  (manager, manager_id) = invited("manager-{name}", :manager)
+  move(admin, manager_id, none, shelter)
   (leaver, leaver_id) = invited("left-{name}", :coordinator)
   for author in [copy worker, copy leaver] { _ = file_report(author, report_of([1, 2])) }
   admin.send(Server.sharing.update_now())

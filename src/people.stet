@@ -3,6 +3,7 @@
 //
 // Nothing here sets a password or an address, since whoever can do that can sign in as anyone, and
 // read what's private to them. People choose their own passwords, by a link that's mailed to them.
+import calls { Edit }
 import server/backend { After, Staff, Tx }
 import server/members
 import server/password_reset
@@ -11,6 +12,7 @@ import ./account { UserName }
 import ./account_mail
 import ./roles
 import ./roles { Role }
+import ./shelters
 import ./state { database, State }
 
 // If the role went to whoever joined first, a stranger could take over a new server. If no
@@ -30,6 +32,7 @@ pub data Person {
   name: Text,
   email: Text,
   role: Role,
+  shelter: Int?,
   is_invited: Bool,
   is_disabled: Bool,
   may_change: Bool,
@@ -41,6 +44,7 @@ export query list(staff: Staff) -> List<Person> {
     name: account.name_of(database.state(), member.id),
     email: member.name,
     role: roles.with_rank(member.role),
+    shelter: database.state().managers.get(member.id),
     is_invited: member.invited,
     is_disabled: member.disabled,
     may_change: member.id != staff.id,
@@ -50,18 +54,25 @@ export query list(staff: Staff) -> List<Person> {
 // Adds a member, and mails them a link. Until they've used it, inviting them again sends a new one.
 // Checking the mail settings needs a port, which a transaction can't use. So this returns `After`,
 // and Invitation's `save` is the transaction.
-export mutation invite(_: Staff, name: UserName, email: Text, role: Role) -> After<Invitation, ()> {
+export mutation invite(
+  _: Staff,
+  name: UserName,
+  email: Text,
+  role: Role,
+  shelter: Int? = none,
+) -> After<Invitation, ()> {
   account_mail.check_can_send()
-  After(Invitation { name, email, role })
+  After(Invitation { name, email, role, shelter })
 }
 
-data Invitation { name: UserName, email: Text, role: Role }
+data Invitation { name: UserName, email: Text, role: Role, shelter: Int? }
 
 Invitation is backend.Change {
   fn save(self, staff: Staff, edit db: State, edit tx: Tx) {
     member = password_reset.invite(edit tx, @email, members.as_staff(staff), database)
     members.set_role(edit tx, member.id, @role.rank(), members.as_staff(staff), database)
     db.names.put(member.id, @name)
+    assign(edit db, member.id, @role, @shelter)
   }
 }
 
@@ -69,10 +80,38 @@ Invitation is backend.Change {
 export mutation withdraw(staff: Staff, edit db: State, edit tx: Tx, id: Text) {
   members.withdraw_invitation(edit tx, id, members.as_staff(staff), database)
   db.names.remove(id)
+  db.managers.remove(id)
 }
 
-export mutation set_role(staff: Staff, edit _db: State, edit tx: Tx, id: Text, role: Role) {
+export mutation set_role(staff: Staff, edit db: State, edit tx: Tx, id: Text, role: Role) {
   members.set_role(edit tx, id, role.rank(), members.as_staff(staff), database)
+  if role is not :manager { db.managers.remove(id) }
+}
+
+pub data Assignment { shelter: Int? }
+
+export mutation set_shelter(
+  _: Staff,
+  edit db: State,
+  edit tx: Tx,
+  id: Text,
+  change: Edit<Assignment>,
+) -> Assignment {
+  member = tx.members.get(id) else fail calls.not_found()
+  wanted = change.over(Assignment { shelter: db.managers.get(id) })
+  assign(edit db, id, roles.with_rank(member.role), wanted.shelter)
+  wanted
+}
+
+fn assign(edit db: State, user_id: Str, role: Role, shelter: Int?) {
+  id = shelter else {
+    db.managers.remove(user_id)
+    return
+  }
+
+  if role is not :manager { fail calls.invalid("Only a manager can have a shelter.") }
+  _ = shelters.find(db, id)
+  db.managers.put(user_id, id)
 }
 
 // For someone who has left. They're signed out and can't sign in, and their rows stay.

@@ -1,4 +1,4 @@
-import calls { Edit }
+import tasks
 import test_tabs { css }
 import server/scenarios { TestClient, anonymous, checkpoint }
 import ../share/obstacle { Wording }
@@ -9,12 +9,12 @@ import ./reports { file_report, report_of }
 import ./reset
 import ./roles { Role }
 import ./obstacles
-import ./shelters
+import ./shelters { coordinator_with_shelters, north, south }
 
 // Returns someone whom the coordinator has invited, and their account's id.
-pub fn invited(name: Str, role: Role = :worker) -> (TestClient, Text) {
+pub fn invited(name: Str, role: Role = :worker, shelter: Int? = none) -> (TestClient, Text) {
   (admin, since) = (signed_in("admin"), checkpoint())
-  admin.send(Server.people.invite(name, "{name}@example.com", role))
+  admin.send(Server.people.invite(name, "{name}@example.com", role, shelter: shelter))
   anonymous().send(Server.reset.set_password(mailed_code(name, since), "a-password"))
   (signed_in(name), id_of(admin, name))
 }
@@ -79,6 +79,90 @@ test "a coordinator can disable another, even the first, but not themselves" wit
     ann.send(Server.people.set_disabled(id_of(ann, "admin"), true))
     expect first.send(Server.people.list()) fails e and e.kind is :signed_out
     expect ann.send(Server.people.set_disabled(ann_id, true)) fails e and e.kind is :forbidden
+  })
+}
+
+pub fn move(caller: TestClient, manager_id: Str, was: Int?, now: Int?) {
+  change = Edit.of(Assignment { shelter: was }, Assignment { shelter: now })
+  _ = caller.send(Server.people.set_shelter(manager_id, change))
+}
+
+fn shelter_of(admin: TestClient, name: Str) -> Int? {
+  admin.send(Server.people.list()).first_where(it => it.name == name)?.shelter
+}
+
+test "a coordinator gives a manager a shelter when inviting them, and another or none later"
+    with scenarios, test_tabs {
+  play(() => {
+    admin = coordinator_with_shelters()
+    admin.send(Server.shelters.set_closed(south, true))
+    (_, office) = (invited("max", :manager, shelter: north), admin.open_tab("/people"))
+    office.click("Invite someone")
+    office.type("Their name", "mo")
+    office.type("Their email", "mo@example.com")
+    expect not office.is_visible("Their shelter")
+    office.click(css("input[value=manager]"))
+    office.type("Their shelter", "North")
+    office.click("Invite")
+    column = css("tbody tr > :nth-child(4)")
+    expect office.texts(column) == ["", "North", "North"]
+
+    for (choice, shown) in [("South (closed)", "South (closed)"), ("None", "")] {
+      for control in ["Change mo@example.com", "Choose their shelter"] { office.click(control) }
+      office.type("Their shelter", choice)
+      office.click("Save")
+      expect office.texts(column) == ["", "North", shown]
+    }
+  })
+}
+
+test "only a coordinator gives a shelter, only to a manager, and only from the list"
+    with scenarios {
+  play(() => {
+    (admin, (_, ann_id)) = (coordinator_with_shelters(), invited("ann"))
+    (mo, mo_id) = invited("mo", :manager, shelter: north)
+    expect move(mo, mo_id, north, south) fails e and e.kind is :forbidden
+    expect move(admin, mo_id, north, each(0, 3)) fails e and e.kind is :not_found
+    expect move(admin, mo_id, none, south) fails e and e.code == "changed_elsewhere"
+    expect move(admin, ann_id, none, south) fails e and e.kind is :invalid
+    expect invited("bo", :worker, shelter: north) fails e and e.kind is :invalid
+    expect admin.send(Server.people.list()).size == 3 and shelter_of(admin, "mo") == north
+  })
+}
+
+test "someone who stops being a manager loses their shelter" with scenarios {
+  play(() => {
+    (admin, role) = (coordinator_with_shelters(), each(Role.all))
+    admin.send(Server.people.invite("mo", "mo@example.com", :manager, shelter: north))
+    (id, is_invited_again) = (id_of(admin, "mo"), each(false, true))
+    admin.send(
+      if is_invited_again {
+        Server.people.invite("mo", "mo@example.com", role)
+      } else {
+        Server.people.set_role(id, role)
+      }
+    )
+
+    admin.send(Server.people.set_role(id, :manager))
+    expect shelter_of(admin, "mo")
+      == if role is :manager and not is_invited_again { north } else { none }
+  })
+}
+
+test "a manager who is moved and demoted at the same moment has no shelter" with scenarios {
+  play(() => {
+    (admin, (cy, _)) = (coordinator_with_shelters(), invited("cy", :coordinator))
+    (_, id) = invited("mo", :manager)
+    change = Edit.of(Assignment { shelter: none }, Assignment { shelter: north })
+    simulate(only: [], () => {
+      _ = tasks.map_index(2, i => if i == 0 {
+        admin.post_call(Server.people.set_shelter(id, change))
+      } else {
+        cy.post_call(Server.people.set_role(id, :worker))
+      })
+    })
+
+    expect shelter_of(admin, "mo") is none
   })
 }
 

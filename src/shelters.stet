@@ -43,7 +43,7 @@ export mutation set_closed(_: Staff, edit db: State, id: Int, is_closed: Bool) {
   db.shelters.put(id, SavedShelter { ..find(db, id), is_closed })
 }
 
-fn find(db: State, id: Int) -> SavedShelter {
+pub fn find(db: State, id: Int) -> SavedShelter {
   db.shelters.get(id) else fail calls.not_found("That shelter isn't on the list.")
 }
 

@@ -69,6 +69,9 @@ pub type State {
   // By id, counting from 1.
   pub shelters: store.Table<Int, SavedShelter, store.InMemory, ShelterIndexes> = store.Table(),
 
+  // The id of each manager's shelter, by user id. One who has none has no row.
+  pub managers: store.Table<Text, Int> = store.Table(),
+
   // By id, in the order that they were filed. Each one's owner is its author.
   pub reports: store.Table<Text, Private<SavedReport>, store.InMemory, ReportIndexes> =
     store.Table(),
@@ -128,7 +131,8 @@ pub State is saved_state.Stored {
   // This runs after every change, whichever mutation, job or sign-up made it. If a rule is broken,
   // nothing is saved. Each `proved require` has `stet prove` show that no mutation breaks one.
   fn rules(before: State, after: State, edit tx: saved_state.Tx) {
-    State { names, obstacles, shelters, reports, shared, updated_on, changed, waiting } = after
+    State { names, obstacles, shelters, managers, reports, shared, updated_on, changed, waiting } =
+      after
     is_coordinator = tx.role >= Role.coordinator.rank()
 
     only_own_name = names.all_changes(before.names, (member_id, _, _) => member_id == tx.user_id)
@@ -149,6 +153,14 @@ pub State is saved_state.Stored {
     kept_shelters_stay =
       tx.keeps_rule("only a coordinator changes a shelter, and none is deleted", shelters_stay)
     proved require kept_shelters_stay
+
+    are_given = managers.all_changes(before.managers, (_, _, now) => {
+      is_coordinator and (now is not some(id) or shelters.has(id))
+    })
+
+    kept_are_given =
+      tx.keeps_rule("only a coordinator gives a manager a shelter, from the list", are_given)
+    proved require kept_are_given
 
     only_authors_write = reports.all_changes(before.reports, (_, was, now) => match (was, now) {
       (none, some(filed)) => filed.owner == tx.user_id and tx.role != Role.manager.rank()

@@ -81,6 +81,12 @@ test "only a coordinator changes a shelter, and none is deleted" {
   expect not is_allowed("cy", :coordinator, db => db.shelters.remove(1))
 }
 
+test "only a coordinator gives a manager a shelter, from the list" {
+  expect is_allowed("cy", :coordinator, db => db.managers.put("mo", each(1, 2)))
+  expect not is_allowed("cy", :coordinator, db => db.managers.put("mo", each(0, 3)))
+  expect not is_allowed("mo", each(Role.worker, Role.manager), db => db.managers.put("mo", 1))
+}
+
 test "a report is filed in its author's own name, and not by a manager" {
   expect is_allowed(
     "bo",

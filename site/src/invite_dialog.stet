@@ -1,12 +1,16 @@
 // Inviting someone to the network.
 import widgets/dialog
 import widgets/toasts
+import ../../share/shelter { Shelter }
 import ../../src/people
 import ../../src/roles { Role }
 import ./layout { Field }
 import ./role_words { role_summary, role_title }
+import ./shelter_views { ShelterOptions }
 
-pub view InviteDialog(on.close) {
+pub view InviteDialog(shelters: List<Shelter>, on.close) {
+  var is_manager = false
+
   <dialog.Dialog aria-label="Invite someone" on.close={on.close()}>
     <h2>"Invite someone"</h2>
     // allow(unchecked-edit): The form only suggests a role, and shows nothing that's saved.
@@ -29,12 +33,22 @@ pub view InviteDialog(on.close) {
               value={role.name}
               aria-label={role_title(role)}
               checked={role is :worker}
+              on.change={@is_manager = role is :manager}
             />
             {role_title(role)}
             <small>{role_summary(role)}</small>
           </label>
         }
       </fieldset>
+      if @is_manager and not shelters.is_empty() {
+        <label>
+          "Their shelter"
+          <select name="shelter">
+            <option value="">"None"</option>
+            <ShelterOptions shelters={shelters}/>
+          </select>
+        </label>
+      }
       <footer>
         <button type="button" on.click={on.close()}>"Cancel"</button>
         <button class="primary">"Invite"</button>

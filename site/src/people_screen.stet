@@ -5,18 +5,22 @@ import icons { Icon }
 import extra/data_table
 import widgets/dialog
 import widgets/menus
+import ../../share/shelter { Shelter }
 import ../../src/people { Person }
 import ../../src/roles { Role }
+import ../../src/shelters
+import ./assignment_dialog { AssignmentDialog }
 import ./invite_dialog { InviteDialog }
 import ./role_words { role_summary, role_title }
 import ./shell { Shell }
+import ./shelter_views { label_of }
 
 // The table sorts and searches by the words that it shows.
-data PersonRow { person: Person, role: Text, status: Text }
+data PersonRow { person: Person, role: Text, shelter: Text, status: Text }
 
 PersonRow is fields.Fields
 
-fn row_for(person: Person) -> PersonRow {
+fn row_for(person: Person, listed: [Shelter]) -> PersonRow {
   status = if person.is_disabled {
     "Disabled"
   } else if person.is_invited {
@@ -25,25 +29,31 @@ fn row_for(person: Person) -> PersonRow {
     "Active"
   }
 
-  PersonRow { person, role: role_title(person.role), status }
+  theirs = listed.first_where(it => it.id == person.shelter).map(it => label_of(it))
+  PersonRow { person, role: role_title(person.role), shelter: theirs else "", status }
 }
 
 view PeopleScreen() at "/people" in Shell {
   live everyone = await Server.people.list()
+  live all_shelters = await Server.shelters.list()
+  live has_shelters = not @all_shelters.is_empty()
+  live assigned = @everyone.first_where(it => it.id == @assigned_id)
   live columns = [
     data_table.column("person.name", "Name"),
     data_table.column("person.email", "Email", cell_class: "wrap"),
     data_table.column("role", "Role"),
+    data_table.column("shelter", "Shelter", cell_class: "wrap"),
     data_table.column("status", "Status"),
     data_table.actions_column("Change"),
-  ]
+  ].filter(it => it.field != "shelter" or @has_shelters)
   live table = data_table.table(
-    @everyone.map(row_for),
+    @everyone.map(person => row_for(person, @all_shelters)),
     row => row.person.id,
     @columns,
     default_sort: "person.name",
   )
   var is_inviting = false
+  var assigned_id: Text? = none
 
   <title>"People"</title>
   <header>
@@ -60,7 +70,10 @@ view PeopleScreen() at "/people" in Shell {
       </button>
     </div>
   </header>
-  if @is_inviting { <InviteDialog on.close={@is_inviting = false}/> }
+  if @is_inviting { <InviteDialog shelters={@all_shelters} on.close={@is_inviting = false}/> }
+  if @assigned is some(manager) {
+    <AssignmentDialog manager={manager} shelters={@all_shelters} on.close={@assigned_id = none}/>
+  }
   <data_table.Table table={@table} label="People">
     view cell(row, field) {
       match field {
@@ -70,7 +83,7 @@ view PeopleScreen() at "/people" in Shell {
         >
           {row.status}
         </span>
-        "actions" => if row.person.may_change { <PersonMenu person={row.person}/> }
+        "actions" => if row.person.may_change { <PersonMenu person={row.person} has_shelters={@has_shelters} on.assign={@assigned_id = row.person.id}/> }
         else => "{@table.cell_text(row, field)}"
       }
     }
@@ -78,7 +91,7 @@ view PeopleScreen() at "/people" in Shell {
   <data_table.Footer table={@table}/>
 }
 
-view PersonMenu(person: Person) {
+view PersonMenu(person: Person, has_shelters: Bool, on.assign) {
   action give_role(role: Role) {
     skip if running
 
@@ -90,6 +103,9 @@ view PersonMenu(person: Person) {
 
   <menus.Menu class="ghost icon small" aria-label="Change {person.email}">
     view label() { <Icon name={icons.ellipsis}/> }
+    if has_shelters and person.role is :manager {
+      <menus.MenuItem on.click={on.assign()}>"Choose their shelter"</menus.MenuItem>
+    }
     for role in Role.all if role != person.role key role {
       <menus.MenuItem on.click={give_role(role)}>"Make {with_article(role)}"</menus.MenuItem>
     }

@@ -1,0 +1,35 @@
+// Giving a manager their shelter.
+import editing { Draft }
+import widgets/dialog
+import ../../share/shelter { Shelter }
+import ../../src/people { Assignment, Person }
+import ./shelter_views { ShelterOptions }
+
+pub view AssignmentDialog(manager: Person, shelters: List<Shelter>, on.close) {
+  var draft = Draft.of(Assignment { shelter: manager.shelter })
+
+  <dialog.Dialog aria-label="Choose their shelter" on.close={on.close()}>
+    <h2>"Choose their shelter"</h2>
+    <form
+      edits={edit @draft}
+      key={manager.id}
+      on.submit={
+        await Server.people.set_shelter(manager.id, form)
+        on.close()
+      }
+    >
+      <p class="muted">"{manager.email} will see its totals, as well as the whole network's."</p>
+      <label>
+        "Their shelter"
+        <select value={edit @draft.shelter}>
+          <option value="">"None"</option>
+          <ShelterOptions shelters={shelters}/>
+        </select>
+      </label>
+      <footer>
+        <button type="button" on.click={on.close()}>"Cancel"</button>
+        <button class="primary">"Save"</button>
+      </footer>
+    </form>
+  </dialog.Dialog>
+}
