@@ -14,3 +14,9 @@ pub data Shelter { key id: Int, name: ShelterName, is_closed: Bool = false }
 pub const no_shelter: Shelter = Shelter { id: 0, name: "No particular shelter" }
 
 pub const whole_network = "Whole network"
+
+// A shelter that has only just been added may not be in the page's list yet.
+pub fn name_of(listed: [Shelter], id: Int?) -> Text {
+  if id == no_shelter.id { return no_shelter.name }
+  listed.first_where(it => it.id == id)?.name else ""
+}

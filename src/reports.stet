@@ -5,6 +5,7 @@ import server/private_rows
 import server/private_rows { Private }
 import ../share/obstacle { something_else }
 import ../share/report { ObstacleSet, Report, latest_today }
+import ../share/shelter { no_shelter }
 import ./access
 import ./access { OpenedReport }
 import ./roles { Role }
@@ -24,7 +25,7 @@ export query my_latest(user: User, db: State) -> List<FiledReport> {
 export mutation file(edit db: State, edit tx: Tx, report: Report) -> Text {
   // A valid report is never refused, unless it's a manager's.
   claim if old tx.role == Role.worker.rank() or old tx.role == Role.coordinator.rank() {
-    succeeds == is_valid(old db, old tx.now, report, [])
+    succeeds == (is_valid(old db, old tx.now, report, []) and is_valid_pick(old db, report.shelter))
   }
 
   claim if succeeds {
@@ -37,6 +38,7 @@ export mutation file(edit db: State, edit tx: Tx, report: Report) -> Text {
   }
 
   access.writer(tx).check_may_report()
+  check_pick(db, report.shelter)
   saved = checked(db, tx.now, report)
   id = tx.new_id()
   db.reports.insert(id, Private(tx.user_id, saved))
@@ -57,7 +59,12 @@ export mutation correct(edit db: State, edit tx: Tx, id: Text, change: Edit<Repo
   claim share_the_same(db, old db)
 
   earlier = access.writer(tx).report_to_correct(db, id)
-  saved = checked(db, tx.now, change.over(shown(earlier).report), kept: earlier.saved.obstacles)
+  corrected = change.over(shown(earlier).report)
+  if corrected.shelter != earlier.saved.shelter {
+    fail calls.invalid("To change the shelter, delete this report and file it again.")
+  }
+
+  saved = checked(db, tx.now, corrected, kept: earlier.saved.obstacles)
   db.reports.put(id, Private(tx.user_id, saved))
   sharing.note_corrected(edit db, id)
   shown(OpenedReport { ..earlier, saved }).report
@@ -77,8 +84,27 @@ export mutation delete(edit db: State, edit tx: Tx, seen: Seen<FiledReport>) {
 }
 
 pub fn shown(opened: OpenedReport) -> FiledReport {
-  SavedReport { date, party_size, obstacles } = opened.saved
-  FiledReport { id: opened.id, report: Report { date, party_size, obstacles } }
+  SavedReport { date, party_size, obstacles, shelter } = opened.saved
+  FiledReport { id: opened.id, report: Report { date, party_size, obstacles, shelter } }
+}
+
+fn check_pick(db: State, pick: Int?) {
+  claim succeeds == is_valid_pick(db, pick)
+
+  id = pick else {
+    if db.shelters.all().values().all(it => it.is_closed) { return }
+    fail calls.invalid("Pick a shelter, or “{no_shelter.name}”.", field: "shelter")
+  }
+
+  if id == no_shelter.id { return }
+  picked =
+    db.shelters.get(id) else fail calls.invalid("That shelter isn't on the list.", field: "shelter")
+  if picked.is_closed {
+    fail calls.invalid(
+      "“{picked.name}” has been closed, and takes no new reports.",
+      field: "shelter",
+    )
+  }
 }
 
 // Turns what was entered into a report to save, or says what's wrong with it. The obstacles in
@@ -94,7 +120,8 @@ fn checked(db: State, now: Moment, report: Report, kept: [Int] = []) -> SavedRep
   obstacles = ObstacleSet.of(without_repeats(report.obstacles).sorted())
     else fail calls.invalid("Tick at least one obstacle.", field: "obstacles")
   for id in obstacles { check_is_offered(db, id, may_be_retired: kept.has(id)) }
-  SavedReport { date: report.date, party_size: report.party_size, obstacles }
+  shelter = report.shelter else no_shelter.id
+  SavedReport { date: report.date, party_size: report.party_size, obstacles, shelter }
 }
 
 fn without_repeats(ids: [Int]) -> List<Int> {
@@ -127,10 +154,18 @@ spec fn is_valid(db: State, now: Moment, report: Report, kept: [Int]) -> Bool {
   }
 }
 
+spec fn is_valid_pick(db: State, pick: Int?) -> Bool {
+  match pick {
+    some(id) => id == no_shelter.id or db.shelters.row(id)?.is_closed == false
+    none => every id: Int { db.shelters.row(id)?.is_closed != false }
+  }
+}
+
 // An obstacle that went missing would make the attempt look easier to resolve than it was.
 spec fn says_the_same(saved: SavedReport, report: Report) -> Bool {
   saved.date == report.date
     and saved.party_size == report.party_size
+    and saved.shelter == (report.shelter else no_shelter.id)
     and every id: Int { saved.obstacles.has(id) == report.obstacles.has(id) }
 }
 
@@ -144,11 +179,23 @@ spec fn changes_only(after: State, before: State, report_id: Str) -> Bool {
   after.reports.differs_only_at(before.reports, report_id)
     and identical(after.names, before.names)
     and identical(after.obstacles, before.obstacles)
+    and identical(after.shelters, before.shelters)
+    and identical(after.managers, before.managers)
 }
 
-// A report has no place for a name or a note, since there's nothing to it but these three fields.
+// A report has no place for a name or a note, since there's nothing to it but these four fields.
 pub proof fn holds_nothing_else(sent: Report, saved: SavedReport) {
-  claim sent == Report { date: sent.date, party_size: sent.party_size, obstacles: sent.obstacles }
-  claim saved
-    == SavedReport { date: saved.date, party_size: saved.party_size, obstacles: saved.obstacles }
+  claim sent == Report {
+    date: sent.date,
+    party_size: sent.party_size,
+    obstacles: sent.obstacles,
+    shelter: sent.shelter,
+  }
+
+  claim saved == SavedReport {
+    date: saved.date,
+    party_size: saved.party_size,
+    obstacles: saved.obstacles,
+    shelter: saved.shelter,
+  }
 }

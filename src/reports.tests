@@ -7,13 +7,19 @@ import ./main { play }
 import ./obstacles { coordinator_with_list }
 import ./people { invited }
 import ./roles { Role }
+import ./shelters { coordinator_with_shelters, north, south }
 import ./totals
 
 with scenarios
 
 // A scene starts on 2027-03-01, just after 09:00 UTC.
-pub fn report_of(obstacles: [Int], on: Str = "2027-03-01", party_size: Int = 1) -> Report {
-  Report { date: time.Date.parse(on) else panic("not a date"), party_size, obstacles }
+pub fn report_of(
+  obstacles: [Int],
+  on: Str = "2027-03-01",
+  party_size: Int = 1,
+  shelter: Int? = no_shelter.id,
+) -> Report {
+  Report { date: time.Date.parse(on) else panic("not a date"), party_size, obstacles, shelter }
 }
 
 pub fn file_report(worker: TestClient, report: Report) -> Text {
@@ -442,6 +448,7 @@ type FormStep =
   | toggle_pets
   | toggle_curfew
   | one_more
+  | toggle_north
   | yesterday
   | file_it
   | reload
@@ -453,7 +460,18 @@ type FormSteps = List<FormStep> where it.size <= 12
 
 fn on_form(tab: BrowserTab) -> Report {
   ticked = [(1, "Pets"), (2, "Curfew")].filter(it => tab.is_checked(it.1)).map(it => it.0)
-  report_of(ticked, on: tab.value("Date"), party_size: tab.value("Party size").to_int() else 0)
+  shelter = if tab.count(css("select")) == 0 {
+    no_shelter.id
+  } else {
+    tab.value(css("select")).to_int()
+  }
+
+  report_of(
+    ticked,
+    on: tab.value("Date"),
+    party_size: tab.value("Party size").to_int() else 0,
+    shelter: shelter,
+  )
 }
 
 test "a blank form is today's, and one that's begun holds what was entered until it's filed" (
@@ -461,7 +479,7 @@ test "a blank form is today's, and one that's begun holds what was entered until
 ) with test_tabs {
   set_time_limit(5m)
   play(() => {
-    (_, ann) = (coordinator_with_list(), joined("ann"))
+    (_, ann) = (coordinator_with_shelters(), joined("ann"))
     tab = ann.open_tab("/report")
     var today = report_of([]).date, begun_on = today, entered = Report { date: today }
     for step in steps {
@@ -475,12 +493,21 @@ test "a blank form is today's, and one that's begun holds what was entered until
           tab.click("One more")
           entered.party_size += 1
         }
+        :toggle_north => {
+          entered.shelter = if entered.shelter is none { north } else { none }
+          tab.type("Shelter", if entered.shelter is none { "" } else { "North" })
+        }
         :yesterday => {
           tab.click("Yesterday")
           entered.date = today.plus_days(-1) else panic("not a date")
         }
         :file_it => {
           if entered.obstacles.is_empty() { continue }
+          if entered.shelter is none {
+            tab.type("Shelter", no_shelter.name)
+            entered.shelter = no_shelter.id
+          }
+
           tab.click("File report")
           expect latest_of(ann)[0] == entered
           entered = Report { date: begun_on }
@@ -520,5 +547,77 @@ test "there's no form for a manager, or before there are obstacles" with test_ta
     expect worker.is_visible("Reporting can begin once the coordinator has listed the obstacles.")
     expect manager.is_visible("Only outreach workers and coordinators can file reports.")
     expect not manager.is_visible("New report")
+  })
+}
+
+// ## Shelters
+
+const prompt = "Where did the placement fail?"
+
+test "the worker has to pick a shelter for each report" with test_tabs {
+  play(() => {
+    (_, ann) = (coordinator_with_shelters(), joined("ann"))
+    tab = ann.open_tab("/report")
+    expect tab.texts(css("option")) == [prompt, "North", "South", "No particular shelter"]
+    expect tab.is_visible("File one report for each shelter that was tried.")
+    for control in ["Pets", "File report"] { tab.click(control) }
+    expect tab.is_visible("Pick a shelter, or “No particular shelter”.")
+    expect tab.is_checked("Pets") and latest_of(ann).is_empty()
+
+    (name, id) = each(("South", south), ("No particular shelter", 0))
+    tab.type("Shelter", name)
+    tab.reload()
+    tab.click("File report")
+    expect latest_of(ann) == [report_of([1], shelter: id)] and tab.value("Shelter") == ""
+  })
+}
+
+test "a report can't name an unlisted or a closed shelter, and needs no pick once all are closed" {
+  play(() => {
+    (admin, ann) = (coordinator_with_shelters(), joined("ann"))
+    admin.send(Server.shelters.set_closed(south, true))
+    for pick in [some(-1), some(3), some(south), none] {
+      expect file_report(ann, report_of([1], shelter: pick)) fails e and e.kind is :invalid
+    }
+
+    admin.send(Server.shelters.set_closed(north, true))
+    _ = file_report(ann, report_of([1], shelter: none))
+    expect latest_of(ann) == [report_of([1], shelter: no_shelter.id)]
+  })
+}
+
+test "a shelter that's closed while it's picked stays picked, even if it was the last"
+    with test_tabs {
+  play(() => {
+    (admin, ann) = (coordinator_with_shelters(), joined("ann"))
+    tab = ann.open_tab("/report")
+    tab.type("Shelter", "South")
+    tab.click("Pets")
+    for id in [north, south] { admin.send(Server.shelters.set_closed(id, true)) }
+    if each(true, false) { tab.reload() } else { wait(15s) }
+    expect tab.texts(css("option")) == [prompt, "South (closed)", "No particular shelter"]
+    tab.click("File report")
+    expect tab.is_visible("“South” has been closed, and takes no new reports.")
+    tab.type("Shelter", "No particular shelter")
+    tab.click("File report")
+    expect latest_of(ann) == [report_of([1])] and tab.count(css("select")) == 0
+  })
+}
+
+test "a closed shelter's report can be corrected, but not moved" with test_tabs {
+  play(() => {
+    (admin, ann, was) = (coordinator_with_shelters(), joined("ann"), report_of([1], shelter: south))
+    id = file_report(ann, was)
+    admin.send(Server.shelters.set_closed(south, true))
+    for shelter in [some(north), some(no_shelter.id), none] {
+      expect ann.send(Server.reports.correct(id, Edit.of(was, Report { ..was, shelter }))) fails e
+        and e.kind is :invalid
+    }
+
+    tab = ann.open_tab("/reports/{id}")
+    expect tab.texts(css(".shelter b")) == ["South"] and tab.count(css("select")) == 0
+    expect tab.is_visible("To change the shelter, delete this report and file it again.")
+    for control in ["Curfew", "Save"] { tab.click(control) }
+    expect latest_of(ann) == [report_of([1, 2], shelter: south)]
   })
 }

@@ -8,7 +8,7 @@ import server/saved_state
 import server/store
 import ../share/obstacle { Wording, something_else }
 import ../share/report { ObstacleSet, PartySize, ReportDate, latest_today }
-import ../share/shelter { ShelterName }
+import ../share/shelter { ShelterName, no_shelter }
 import ./roles { Role }
 
 // A form shows the message that follows each `where`.
@@ -36,7 +36,13 @@ pub ShelterIndexes is store.Indexes<Int, SavedShelter> {
   }
 }
 
-pub data SavedReport { date: ReportDate, party_size: PartySize, obstacles: ObstacleSet }
+// One from before there were shelters is read with the id of `no_shelter`.
+pub data SavedReport {
+  date: ReportDate,
+  party_size: PartySize,
+  obstacles: ObstacleSet,
+  shelter: Int = 0,
+}
 
 // All that a worker's or a manager's totals know of a report.
 pub data Attempt { month: time.YearMonth, obstacles: ObstacleSet }
@@ -47,8 +53,12 @@ pub fn SavedReport.attempt(self) -> Attempt {
 
 // The copy has no owner, and is private so that only the totals can look inside it.
 pub fn shared_copy(stored: Private<SavedReport>) -> Private<Attempt> {
-  report = stored.read(private_rows.read_as(stored.owner)) else panic("that's its owner")
-  Private("", report.attempt())
+  Private("", inside(stored).attempt())
+}
+
+// main.stet lists the functions that may reach this.
+pub fn inside<T: Copy>(stored: Private<T>) -> T {
+  stored.read(private_rows.read_as(stored.owner)) else panic("that's its owner")
 }
 
 pub const reports_per_update = 10
@@ -91,6 +101,8 @@ pub type State {
 }
 
 pub State is store.Tables
+
+pub fn State.has_shelter(self, id: Int) -> Bool { id == no_shelter.id or @shelters.has(id) }
 
 // Until the first update, every report is waiting, unless it was saved by a release that had no
 // shared totals.
@@ -184,6 +196,15 @@ pub State is saved_state.Stored {
     kept_not_in_future = tx.keeps_rule("no report is dated in the future", not_in_future)
     proved require kept_not_in_future
 
+    stay_put = reports.all_changes(before.reports, (_, was, now) => match (was, now) {
+      (none, some(filed)) => shelters.get(inside(filed).shelter)?.is_closed != true
+      (some(earlier), some(corrected)) => inside(earlier).shelter == inside(corrected).shelter
+      (_, none) => true
+    })
+
+    kept_stay_put = tx.keeps_rule("a report isn't filed for a closed shelter, or moved", stay_put)
+    proved require kept_stay_put
+
     are_tracked = reports.all_changes(before.reports, (id, _, _) => after.is_tracked(id))
       and shared.all_changes(before.shared, (id, _, _) => after.is_tracked(id))
       and changed.all_changes(before.changed, (id, _, _) => after.is_tracked(id))
@@ -211,8 +232,8 @@ pub State is saved_state.Stored {
     proved require kept_has_enough
   }
 
-  // A release also tests this on the rows that it starts with. No obstacle is ever deleted, so only
-  // a change to a report could break it.
+  // A release also tests this on the rows that it starts with. No obstacle or shelter is ever
+  // deleted, so only a change to a report could break it.
   fn invariants(before: State, after: State, edit checks: saved_state.Checks) {
     State { obstacles, reports, .. } = after
     are_listed = reports.all_new_values(
@@ -222,5 +243,13 @@ pub State is saved_state.Stored {
     )
     kept_are_listed = checks.keeps_rule("a report's obstacles are on the list", are_listed)
     proved require kept_are_listed
+
+    has_shelter = reports.all_new_values(
+      before.reports,
+      report => report.read(private_rows.read_as(report.owner))?.shelter,
+      picked => picked is some(id) and after.has_shelter(id),
+    )
+    kept_has_shelter = checks.keeps_rule("a report's shelter is on the list", has_shelter)
+    proved require kept_has_shelter
   }
 }

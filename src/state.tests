@@ -54,8 +54,18 @@ fn named(name: Str) -> SavedObstacle { SavedObstacle { wording: Wording { name }
 
 fn march(day: Int) -> time.Date { time.Date.of(2027, 3, day) else panic("not a day") }
 
-fn report_by(author_id: Str, day: Int = 1, obstacle: Int = 1) -> Private<SavedReport> {
-  Private(author_id, SavedReport { date: march(day), party_size: 1, obstacles: [obstacle] })
+fn report_by(
+  author_id: Str,
+  day: Int = 1,
+  obstacle: Int = 1,
+  shelter: Int = 0,
+) -> Private<SavedReport> {
+  Private(author_id, SavedReport {
+    date: march(day),
+    party_size: 1,
+    obstacles: [obstacle],
+    shelter,
+  })
 }
 
 test "only a coordinator sets someone else's name" {
@@ -118,6 +128,13 @@ test "no report is dated in the future" {
 test "a report's obstacles are on the list" {
   id = each("first", "new")
   expect not is_allowed("ann", :worker, db => db.reports.put(id, report_by("ann", obstacle: 2)))
+}
+
+test "a report is filed for an open shelter or for none, and stays there" {
+  shelter = each(0..=3)
+  report = report_by("ann", shelter: shelter)
+  expect is_allowed("ann", :worker, db => db.reports.put("new", report)) == (shelter <= 1)
+  expect is_allowed("ann", :worker, db => db.reports.put("first", report)) == (shelter == 0)
 }
 
 // ## Sharing

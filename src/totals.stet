@@ -16,7 +16,7 @@ import ./access
 import ./access { Caller }
 import ./roles { Role }
 import ./sharing { share_the_same }
-import ./state { Attempt, SavedReport, State, shared_copy }
+import ./state { Attempt, SavedReport, State, inside, shared_copy }
 
 pub data MonthTotal { month: time.YearMonth, attempts: Int }
 
@@ -125,10 +125,6 @@ fn read_shared(db: State) -> List<Attempt> {
   claim result == shared_in(db)
 
   db.shared.all().values().map(stored => inside(stored))
-}
-
-fn inside<T: Copy>(stored: Private<T>) -> T {
-  stored.read(private_rows.read_as(stored.owner)) else panic("that's its owner")
 }
 
 fn totals_of(

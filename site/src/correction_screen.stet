@@ -3,14 +3,17 @@ import drafts
 import editing { Draft }
 import router
 import widgets/toasts
+import ../../share/shelter
 import ../../src/obstacles
 import ../../src/reports
+import ../../src/shelters
 import ./report_fields { ReportFields }
 import ./shell { Shell }
 
 view CorrectionScreen(id: Text) at "/reports/{id}" in Shell {
   live filed = await Server.reports.to_correct(id)
   live all_obstacles = await Server.obstacles.list()
+  live all_shelters = await Server.shelters.list()
   var draft = Draft.of(@filed.report)
 
   <title>"Correct a report"</title>
@@ -25,6 +28,12 @@ view CorrectionScreen(id: Text) at "/reports/{id}" in Shell {
     }
   >
     <drafts.Autosave name="correction"/>
+    if not @all_shelters.is_empty() {
+      <p class="shelter">
+        "Shelter: " <b>{shelter.name_of(@all_shelters, @filed.report.shelter)}</b>
+        <small class="muted">"To change the shelter, delete this report and file it again."</small>
+      </p>
+    }
     <ReportFields draft={edit @draft} obstacles={@all_obstacles} saved={@filed.report.obstacles}/>
     <footer>
       <button

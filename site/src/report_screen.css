@@ -1,4 +1,5 @@
 .file { justify-self: start; min-height: 2.9rem; padding-inline: 2rem; font-size: 1.05rem }
+.shelter { max-width: 26rem }
 .latest small { margin-top: 0.3rem }
 
 @media (width < 40rem) {

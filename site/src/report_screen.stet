@@ -7,17 +7,21 @@ import time
 import widgets/toasts
 import ../../share/obstacle { Obstacle }
 import ../../share/report { Report }
+import ../../share/shelter { Shelter, no_shelter }
 import ../../src/account
 import ../../src/obstacles
 import ../../src/reports
+import ../../src/shelters
 import ./obstacle_views { ObstacleChips }
 import ./report_fields { ReportFields }
 import ./shell { Shell }
+import ./shelter_views { ShelterOptions }
 import ./today
 
 view ReportScreen() at "/report" in Shell {
   live me = await Server.account.me()
   live all_obstacles = await Server.obstacles.list()
+  live all_shelters = await Server.shelters.list()
   live latest = await Server.reports.my_latest()
   var begun_on = today.date
 
@@ -32,7 +36,7 @@ view ReportScreen() at "/report" in Shell {
     <p class="empty">"Reporting can begin once the coordinator has listed the obstacles."</p>
   } else {
     <div class="with-aside">
-      <ReportForm key="{@begun_on}" obstacles={@all_obstacles} begun_on={edit @begun_on}/>
+      <ReportForm key="{@begun_on}" obstacles={@all_obstacles} listed={@all_shelters} begun_on={edit @begun_on}/>
       <LatestReports latest={@latest} obstacles={@all_obstacles}/>
     </div>
   }
@@ -40,7 +44,7 @@ view ReportScreen() at "/report" in Shell {
 
 // A form that has been touched ignores a new preset, even if it's blank again, so each day has its
 // own ReportForm. The <form> keeps its key, so that an earlier day's draft can go back in it.
-view ReportForm(obstacles: List<Obstacle>, edit begun_on: time.Date) {
+view ReportForm(obstacles: List<Obstacle>, listed: List<Shelter>, edit begun_on: time.Date) {
   var draft = Draft<Report>.blank().preset((edit new) => new.date.set(@begun_on))
   live is_blank = @draft.value() == Report { date: @begun_on }
 
@@ -60,9 +64,28 @@ view ReportForm(obstacles: List<Obstacle>, edit begun_on: time.Date) {
     }
   >
     <drafts.Autosave name="report"/>
+    <ShelterField pick={edit @draft.shelter} listed={listed}/>
     <ReportFields draft={edit @draft} obstacles={obstacles}/>
     <button class="primary file"><Icon name={icons.check}/>"File report"</button>
   </form>
+}
+
+view ShelterField(edit pick: Draft<Int?>, listed: List<Shelter>) {
+  // A closed shelter is shown while it's picked, so that the report never goes elsewhere unseen.
+  live offered = listed.filter(it => not it.is_closed or "{it.id}" == @pick.text())
+
+  if not @offered.is_empty() or @pick.text() != "" {
+    <div class="shelter">
+      <label>
+        "Shelter"
+        <select value={edit @pick} aria-label="Shelter" aria-describedby="one-each">
+          <option value="">"Where did the placement fail?"</option>
+          <ShelterOptions shelters={@offered + [no_shelter]}/>
+        </select>
+        <small id="one-each">"File one report for each shelter that was tried."</small>
+      </label>
+    </div>
+  }
 }
 
 view LatestReports(latest: List<reports.FiledReport>, obstacles: List<Obstacle>) {
