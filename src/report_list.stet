@@ -55,9 +55,11 @@ export query addresses(user: User) -> List<Address> {
 fn filtered(all: [OpenedReport], query: Query) -> List<OpenedReport> {
   obstacle_ids = query.filter_values("obstacles").filter_map(text => text.to_int())
   author_ids = query.filter_values("author")
+  shelter_ids = query.filter_values("shelter").filter_map(text => text.to_int())
   all.filter(it => {
     (obstacle_ids.is_empty() or it.saved.obstacles.any(id => obstacle_ids.has(id)))
       and (author_ids.is_empty() or author_ids.has(it.author_id))
+      and (shelter_ids.is_empty() or shelter_ids.has(it.saved.shelter))
   })
 }
 

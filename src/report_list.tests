@@ -6,6 +6,7 @@ import ./main { play }
 import ./obstacles { coordinator_with_list }
 import ./people { invited }
 import ./reports { file_report, latest_of, report_of }
+import ./shelters { coordinator_with_shelters, north, south }
 
 with scenarios
 
@@ -86,6 +87,25 @@ test "reports are filtered by obstacle and by author, sorted, and paged" with te
 
     last = admin.send(Server.report_list.page(Query { page: 2, page_size: 2 })).page
     expect last.total == 3 and last.rows.map(it => it.filed.report.party_size) == [4]
+  })
+}
+
+test "both lists show each report's shelter, and the full one is filtered by it" with test_tabs {
+  play(() => {
+    (admin, ann) = (coordinator_with_shelters(), joined("ann"))
+    for i, id in [south, 0, north, south] {
+      _ = file_report(ann, report_of([1], party_size: i + 1, shelter: id))
+    }
+
+    admin.send(Server.shelters.set_closed(south, true))
+    names: List<Text> = ["South", "North", "No particular shelter", "South"]
+    expect ann.open_tab("/report").texts(css(".latest small + small")) == names
+    tab = (if each(true, false) { admin } else { ann }).open_tab("/reports")
+    expect column(tab, 2) == names
+    for control in ["Filter by Shelter", "South (closed)"] { tab.click(control) }
+    expect column(tab, 4) == ["4", "1"]
+    tab.visit("/reports?filter=shelter:0,shelter:{north}")
+    expect column(tab, 4) == ["3", "2"]
   })
 }
 

@@ -7,6 +7,7 @@ import time
 import widgets/toasts
 import ../../share/obstacle { Obstacle }
 import ../../share/report { Report }
+import ../../share/shelter
 import ../../share/shelter { Shelter, no_shelter }
 import ../../src/account
 import ../../src/obstacles
@@ -37,7 +38,7 @@ view ReportScreen() at "/report" in Shell {
   } else {
     <div class="with-aside">
       <ReportForm key="{@begun_on}" obstacles={@all_obstacles} listed={@all_shelters} begun_on={edit @begun_on}/>
-      <LatestReports latest={@latest} obstacles={@all_obstacles}/>
+      <LatestReports latest={@latest} obstacles={@all_obstacles} listed={@all_shelters}/>
     </div>
   }
 }
@@ -88,7 +89,7 @@ view ShelterField(edit pick: Draft<Int?>, listed: List<Shelter>) {
   }
 }
 
-view LatestReports(latest: List<reports.FiledReport>, obstacles: List<Obstacle>) {
+view LatestReports(latest: List<reports.FiledReport>, obstacles: List<Obstacle>, listed: List<Shelter>) {
   <aside class="card stack">
     <h2>"Your latest reports"</h2>
     if latest.is_empty() {
@@ -100,6 +101,7 @@ view LatestReports(latest: List<reports.FiledReport>, obstacles: List<Obstacle>)
           <div>
             <ObstacleChips ids={filed.report.obstacles} obstacles={obstacles}/>
             <small>"{locale.date(filed.report.date)} · Party of {filed.report.party_size}"</small>
+            if not listed.is_empty() { <small>{shelter.name_of(listed, filed.report.shelter)}</small> }
           </div>
           <a
             class="button ghost icon small"

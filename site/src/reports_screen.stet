@@ -6,12 +6,16 @@ import extra/data_table { Column, FilterOption, Query }
 import widgets/dialog
 import widgets/toasts
 import ../../share/obstacle { Obstacle, something_else }
+import ../../share/shelter
+import ../../share/shelter { Shelter, no_shelter }
 import ../../src/account
 import ../../src/obstacles
 import ../../src/report_list { Address, Author, ListedReport }
 import ../../src/reports
+import ../../src/shelters
 import ./obstacle_views { ObstacleChips }
 import ./shell { Shell }
+import ./shelter_views { label_of }
 
 view ReportsScreen(
   edit filter: Text = "",
@@ -21,6 +25,7 @@ view ReportsScreen(
 ) at "/reports" in Shell {
   live me = await Server.account.me()
   live all_obstacles = await Server.obstacles.list()
+  live all_shelters = await Server.shelters.list()
   live addresses = await Server.report_list.addresses()
   live found = await Server.report_list.page(Query {
     filter: @filter,
@@ -31,7 +36,7 @@ view ReportsScreen(
 
   live sees_all = @me.permissions.may_coordinate
   live title = if @sees_all { "All reports" } else { "Your reports" }
-  live columns = columns_for(@all_obstacles, @found.authors, @addresses, @sees_all)
+  live columns = columns_for(@all_obstacles, @all_shelters, @found.authors, @addresses, @sees_all)
   live query = Query { filter: @filter, sort: @sort, page: @page, page_size: @page_size }
   live table = data_table.table(
     @found.page.rows,
@@ -51,6 +56,7 @@ view ReportsScreen(
       <p>"Each is one attempt, and is open only to its author and the coordinator."</p>
     </hgroup>
     <div class="row">
+      if not @all_shelters.is_empty() { <data_table.Filter table={@table} field="shelter"/> }
       <data_table.Filter table={@table} field="obstacles"/>
       if @sees_all { <data_table.Filter table={@table} field="author"/> }
     </div>
@@ -59,6 +65,7 @@ view ReportsScreen(
     view cell(row, field) {
       match field {
         "date" => "{locale.date(row.filed.report.date)}"
+        "shelter" => "{shelter.name_of(@all_shelters, row.filed.report.shelter)}"
         "obstacles" => <ObstacleChips ids={row.filed.report.obstacles} obstacles={@all_obstacles}/>
         "party_size" => "{row.filed.report.party_size}"
         "author" => <span>
@@ -79,6 +86,7 @@ fn address_of(author: Author, addresses: [Address]) -> Text {
 
 fn columns_for(
   listed: [Obstacle],
+  all_shelters: [Shelter],
   authors: [Author],
   addresses: [Address],
   has_author: Bool,
@@ -101,6 +109,15 @@ fn columns_for(
     ),
     data_table.column("party_size", "Party size", numeric: true),
   ]
+  if not all_shelters.is_empty() {
+    options =
+      (all_shelters + [no_shelter]).map(it => FilterOption { value: "{it.id}", label: label_of(it) })
+    columns.insert(
+      1,
+      data_table.column("shelter", "Shelter", sortable: false, options: options, cell_class: "wrap"),
+    )
+  }
+
   if has_author {
     columns.push(data_table.column("author", "Filed by", sortable: false, options: author_options))
   }
