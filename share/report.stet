@@ -10,7 +10,12 @@ pub type PartySize = Int where 1 <= it <= max_party_size, "Enter a number from 1
 pub type ReportDate = time.Date where it.year >= 2000, "Check the year."
 
 // `obstacles` has the ids of the ones that are ticked, and `shelter` is none until one is picked.
-pub data Report { date: ReportDate, party_size: PartySize = 1, obstacles: List<Int> = [], shelter: Int? = none }
+pub data Report {
+  date: ReportDate,
+  party_size: PartySize = 1,
+  obstacles: List<Int> = [],
+  shelter: Int? = none,
+}
 
 // Obstacles' ids in ascending order, so that two reports with the same obstacles have equal lists.
 pub type ObstacleSet = List<Int> where not it.is_empty() and is_ascending(it)

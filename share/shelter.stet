@@ -20,3 +20,24 @@ pub fn name_of(listed: [Shelter], id: Int?) -> Text {
   if id == no_shelter.id { return no_shelter.name }
   listed.first_where(it => it.id == id)?.name else ""
 }
+
+// What some totals cover. An address has it as "all" or a shelter's id.
+pub type Scope = network | shelter(Int)
+
+pub fn Scope.covers(self, shelter_id: Int) -> Bool {
+  claim result == (self == :network or self == :shelter(shelter_id))
+
+  self is not :shelter(id) or id == shelter_id
+}
+
+pub Scope is Shown {
+  fn text(self) -> Text {
+    if self is :shelter(id) { "{id}" } else { "all" }
+  }
+}
+
+pub Scope is FromText {
+  fn read(text: Str) -> Scope? {
+    if text == "all" { Scope.network } else { Scope.shelter(try text.to_int()) }
+  }
+}

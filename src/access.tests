@@ -58,7 +58,7 @@ test "only its author and a coordinator can tell which day a report is from" wit
       () => post_report(ann, report_of([1], on: "2027-02-01")),
       () => post_report(ann, report_of([1], on: "2027-02-28")),
     )
-    admin.send(Server.sharing.update_now())
+    admin.send(Server.sharing.update_now(:network))
     file_and_correct(outsiders)
   })
 }
@@ -74,7 +74,7 @@ test "only its author and a coordinator can tell who filed a report" with scenar
       () => post_report(ann, report_of([1])),
       () => post_report(amy, report_of([1])),
     )
-    admin.send(Server.sharing.update_now())
+    admin.send(Server.sharing.update_now(:network))
     file_and_correct(outsiders)
   })
 }
@@ -95,7 +95,7 @@ test "nobody else can tell which party met which obstacles, or which came first"
         post_report(ann, report_of([1], party_size: 4))
       },
     )
-    admin.send(Server.sharing.update_now())
+    admin.send(Server.sharing.update_now(:network))
     file_and_correct(outsiders)
   })
 }
@@ -111,7 +111,7 @@ test "only its author and a coordinator can tell a party's size" with scenarios 
       () => post_report(ann, report_of([1], party_size: 1)),
       () => post_report(ann, report_of([1], party_size: size)),
     )
-    admin.send(Server.sharing.update_now())
+    admin.send(Server.sharing.update_now(:network))
     file_and_correct(outsiders)
   })
 }
@@ -176,7 +176,7 @@ fn set_up_users(name: Str) -> Customer {
   move(admin, manager_id, none, shelter)
   (leaver, leaver_id) = invited("left-{name}", :coordinator)
   for author in [copy worker, copy leaver] { _ = file_report(author, report_of([1, 2])) }
-  admin.send(Server.sharing.update_now())
+  admin.send(Server.sharing.update_now(:network))
   Customer {
     people: [worker, manager],
     staff: [copy admin],  // They may see every user's data.

@@ -27,7 +27,7 @@ import ./totals
 claim never uses private_rows.read_as except [
   access.Caller.open,
   totals.count,
-  state.shared_copy,
+  state.State.shared_copy,
   state.State.rules,
   state.State.invariants,
 ]

@@ -10,7 +10,7 @@ import ./access
 import ./access { OpenedReport }
 import ./roles { Role }
 import ./sharing
-import ./sharing { is_updated, share_the_same }
+import ./sharing { share_the_same, updates_at_ten }
 import ./state { SavedReport, State }
 
 pub data FiledReport { key id: Text, report: Report }
@@ -32,9 +32,8 @@ export mutation file(edit db: State, edit tx: Tx, report: Report) -> Text {
     is_saved_as(db, result, old tx.user_id, report) and changes_only(db, old db, result)
   }
 
-  // The tenth new report causes an update, and an earlier one doesn't.
   claim if succeeds {
-    if old db.waiting.size() < 9 { share_the_same(db, old db) } else { is_updated(db, old tx.now) }
+    updates_at_ten(db, old db, report.shelter else no_shelter.id, old tx.now)
   }
 
   access.writer(tx).check_may_report()
@@ -43,7 +42,7 @@ export mutation file(edit db: State, edit tx: Tx, report: Report) -> Text {
   id = tx.new_id()
   db.reports.insert(id, Private(tx.user_id, saved))
   prove is_saved_as(db, id, tx.user_id, report)
-  sharing.note_filed(edit db, id, tx.now)
+  sharing.note_filed(edit db, saved.shelter, id, tx.now)
   id
 }
 
@@ -66,7 +65,7 @@ export mutation correct(edit db: State, edit tx: Tx, id: Text, change: Edit<Repo
 
   saved = checked(db, tx.now, corrected, kept: earlier.saved.obstacles)
   db.reports.put(id, Private(tx.user_id, saved))
-  sharing.note_corrected(edit db, id)
+  sharing.note_corrected(edit db, saved.shelter, id)
   shown(OpenedReport { ..earlier, saved }).report
 }
 
@@ -78,9 +77,10 @@ export mutation delete(edit db: State, edit tx: Tx, seen: Seen<FiledReport>) {
   claim share_the_same(db, old db)
 
   id = seen.value.id
-  seen.check_unchanged(shown(access.writer(tx).report(db, id)))
+  opened = access.writer(tx).report(db, id)
+  seen.check_unchanged(shown(opened))
   db.reports.remove(id)
-  sharing.note_deleted(edit db, id)
+  sharing.note_deleted(edit db, opened.saved.shelter, id)
 }
 
 pub fn shown(opened: OpenedReport) -> FiledReport {

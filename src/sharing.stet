@@ -1,15 +1,28 @@
 // When workers' and managers' totals move. They count a copy of the reports that's updated by tens,
-// since totals that followed each report would give it away.
+// since totals that followed each report would give it away. Ten that were spread over several
+// shelters would hide little, so each shelter has its own count and its own updates.
 import time
 import server/backend { Staff, Tx }
 import server/rules
-import ./state { State, database, reports_per_update, shared_copy }
+import ../share/shelter { Scope, no_shelter }
+import ./shelters
+import ./state { SharingKey, State, database, reports_per_update }
 
 // For a meeting, or after a mistake.
-export mutation update_now(_: Staff, edit db: State, edit tx: Tx) {
-  claim succeeds and is_updated(db, old tx.now)
+export mutation update_now(_: Staff, edit db: State, edit tx: Tx, scope: Scope) {
+  claim succeeds == (scope is not :shelter(id) or old db.has_shelter(id))
+  claim every shelter: Int {
+    if scope.covers(shelter) and db.has_shelter(shelter) {
+      is_updated(db, shelter, old tx.now)
+    } else {
+      is_left_alone(db, old db, shelter)
+    }
+  }
 
-  update(edit db, tx.now)
+  shelters.check_exists(db, scope)
+  for shelter in db.shelter_ids() {
+    if scope.covers(shelter) { update(edit db, shelter, tx.now) }
+  }
 }
 
 // Run at each start. Reports from a release that had no shared totals were already in everyone's.
@@ -19,69 +32,92 @@ pub fn share_earlier_reports() {
   })
 }
 
+// That release had no shelters either.
 fn update_all(edit db: State, now: Moment) {
-  claim if old db.shared.size() == 0 { db.all_are_tracked() and is_updated(db, now) }
+  claim is_updated(db, no_shelter.id, now)
 
-  for id in db.reports.all().keys() { db.changed.put(id, ()) }
-  prove every id: Text { db.reports.row(id) is none or db.changed.row(id) is not none }
-  update(edit db, now)
+  for id in db.reports.all().keys() { db.changed.put((no_shelter.id, id), ()) }
+  update(edit db, no_shelter.id, now)
 }
 
-pub fn note_filed(edit db: State, id: Str, now: Moment) {
+pub fn note_filed(edit db: State, shelter: Int, id: Str, now: Moment) {
   claim identical(db.reports, old db.reports)
-  claim if old db.waiting.size() < 9 { share_the_same(db, old db) } else { is_updated(db, now) }
+  claim updates_at_ten(db, old db, shelter, now)
 
-  db.changed.insert(id, ())
-  db.waiting.insert(id, ())
-  if db.waiting.size() >= reports_per_update { update(edit db, now) }
+  db.changed.insert((shelter, id), ())
+  db.waiting.insert((shelter, id), ())
+  if db.waiting.count_under(shelter) >= reports_per_update { update(edit db, shelter, now) }
 }
 
-pub fn note_corrected(edit db: State, id: Str) { db.changed.put(id, ()) }
+pub fn note_corrected(edit db: State, shelter: Int, id: Str) { db.changed.put((shelter, id), ()) }
 
-pub fn note_deleted(edit db: State, id: Str) {
-  db.changed.put(id, ())
-  db.waiting.remove(id)
+pub fn note_deleted(edit db: State, shelter: Int, id: Str) {
+  db.changed.put((shelter, id), ())
+  db.waiting.remove((shelter, id))
 }
 
-fn update(edit db: State, now: Moment) {
-  claim every id: Text {
-    db.shared.row(id)
-      == if old db.changed.row(id) is none {
-        old db.shared.row(id)
+fn update(edit db: State, shelter: Int, now: Moment) {
+  claim every key: SharingKey {
+    db.shared.row(key)
+      == if key.0 != shelter or old db.changed.row(key) is none {
+        old db.shared.row(key)
       } else {
-        db.reports.row(id).map(shared_copy)
+        db.shared_copy(key)
       }
   }
 
-  ids = db.changed.all().keys()
-  for done, id in ids {
-    invariant every other: Text {
+  keys = db.changed.keys_in(:under(shelter))
+  for done, key in keys {
+    invariant every other: SharingKey {
       db.shared.row(other)
-        == if ids[..done].has(other) {
-          db.reports.row(other).map(shared_copy)
-        } else {
-          old db.shared.row(other)
-        }
+        == if keys[..done].has(other) { db.shared_copy(other) } else { old db.shared.row(other) }
     }
 
-    match db.reports.get(id) {
-      some(report) => db.shared.put(id, shared_copy(report))
-      none => db.shared.remove(id)
+    match db.shared_copy(key) {
+      some(attempt) => db.shared.put(key, attempt)
+      none => db.shared.remove(key)
     }
   }
 
-  db.changed.clear()
-  db.waiting.clear()
-  db.updated_on = time.date(now)
+  _ = db.changed.remove_range(:under(shelter))
+  _ = db.waiting.remove_range(:under(shelter))
+  db.updates.put(shelter, time.date(now))
 }
 
 // ## What the claims mean
 
-// Whether there has just been an update, so that the count to ten starts again.
-pub spec fn is_updated(db: State, now: Moment) -> Bool {
-  db.updated_on == time.date(now) and db.waiting.size() == 0 and db.changed.size() == 0
+// Whether the shelter has just been updated, so that its count to ten starts again.
+pub spec fn is_updated(db: State, shelter: Int, now: Moment) -> Bool {
+  db.updated_on(shelter) == time.date(now)
+    and db.waiting.count_under(shelter) == 0
+    and db.changed.count_under(shelter) == 0
+}
+
+// Whether the shelter has the same shared totals, and the same reports waiting for its next update.
+pub spec fn is_left_alone(after: State, before: State, shelter: Int) -> Bool {
+  share_the_same_at(after, before, shelter) and every key: SharingKey {
+    if key.0 == shelter {
+      after.waiting.row(key) == before.waiting.row(key)
+        and after.changed.row(key) == before.changed.row(key)
+    }
+  }
+}
+
+// A shelter's tenth new report updates it, and an earlier one doesn't. Neither touches another.
+pub spec fn updates_at_ten(after: State, before: State, shelter: Int, now: Moment) -> Bool {
+  is_tenth = before.waiting.count_under(shelter) >= 9
+  (if is_tenth { is_updated(after, shelter, now) } else { share_the_same(after, before) })
+    and every other: Int { other == shelter or is_left_alone(after, before, other) }
 }
 
 pub spec fn share_the_same(one: State, other: State) -> Bool {
-  identical(one.shared, other.shared) and one.updated_on == other.updated_on
+  identical(one.shared, other.shared)
+    and identical(one.updates, other.updates)
+    and one.earlier_update == other.earlier_update
+}
+
+pub spec fn share_the_same_at(one: State, other: State, shelter: Int) -> Bool {
+  one.updated_on(shelter) == other.updated_on(shelter) and every key: SharingKey {
+    if key.0 == shelter { one.shared.row(key) == other.shared.row(key) }
+  }
 }

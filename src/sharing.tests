@@ -5,7 +5,7 @@ import server/private_rows { Private }
 import server/saved_state
 import server/scenarios { TestClient, becomes_true, kill, move_clock, start, wait }
 import server/store
-import ../share/combinations { total }
+import ../share/combinations { Combination, total }
 import ../share/obstacle { Wording }
 import ../share/period { Period }
 import ../share/report { Report }
@@ -16,7 +16,8 @@ import ./obstacles { coordinator_with_list }
 import ./people { invited }
 import ./reports { FiledReport, file_report, latest_of, report_of }
 import ./roles { Role }
-import ./state { SavedObstacle, SavedReport, UserName }
+import ./shelters { coordinator_with_shelters, north, south }
+import ./state { Attempt, SavedObstacle, UserName }
 import ./totals { Totals }
 
 with scenarios
@@ -50,6 +51,25 @@ test "workers who file at the same moment cause one update, of exactly ten" {
     })
 
     expect attempts_for(mo) == 10 and totals_for(admin).freshness == :current(1)
+  })
+}
+
+test "reports for two shelters at the same moment update only the one that reaches ten" {
+  play(() => {
+    (admin, workers) = (coordinator_with_shelters(), ["ann", "bo", "cy"].map(name => joined(name)))
+    for id in [north, south, no_shelter.id] { _ = file_several(admin, 8, [id], shelter: id) }
+    simulate(only: [], () => {
+      _ = tasks.map_index(3, i => {
+        id = [north, south, north][i]
+        file_report(workers[i], report_of([id], shelter: id))
+      })
+    })
+
+    expect totals_for(workers[0]).combinations == [Combination { obstacles: [north], attempts: 10 }]
+    expect totals_for(admin).freshness == :current(17)
+    admin.send(Server.sharing.update_now(:shelter(south)))
+    expect attempts_for(workers[0]) == 19
+    expect admin.send(Server.sharing.update_now(:shelter(3))) fails e and e.kind is :not_found
   })
 }
 
@@ -123,7 +143,7 @@ test "shared totals are the coordinator's as they were at the last update" (step
           new_ids.retain(id => id != filed.id)
         }
         :ask_for_update => {
-          admin.send(Server.sharing.update_now())
+          admin.send(Server.sharing.update_now(:network))
           (expected, new_ids) = (as_shared(admin, today), [])
         }
         :restart_tomorrow => {
@@ -214,7 +234,7 @@ test "a coordinator who is made a manager gets the shared totals, even on an ope
 test "an update is never said to be tomorrow's" with test_tabs {
   play(() => {
     (admin, _, tab) = (coordinator_with_list(), joined("ann"), open_blank_tab())
-    admin.send(Server.sharing.update_now())
+    admin.send(Server.sharing.update_now(:network))
     tab.set_time_zone("Pacific/Honolulu")  // It's 23:00 on February 28 there.
     tab.visit("/overview")
     sign_in_by_form(tab, "ann", "a-password")
@@ -232,8 +252,13 @@ fn without_pets(reader: TestClient) -> Text {
   headline
 }
 
-fn file_several(worker: TestClient, count: Size, obstacle_ids: [Int]) -> List<FiledReport> {
-  report = report_of(obstacle_ids)
+fn file_several(
+  worker: TestClient,
+  count: Size,
+  obstacle_ids: [Int],
+  shelter: Int = no_shelter.id,
+) -> List<FiledReport> {
+  report = report_of(obstacle_ids, shelter: shelter)
   List.filled_by(count, _ => FiledReport { id: file_report(worker, report), report })
 }
 
@@ -292,7 +317,7 @@ test "a new network's shared totals move by tens, or when the coordinator asks" 
     // Only the coordinator can update sooner, and is warned first.
     _ = file_several(ann, 1, [children])
     for other in [copy mo, copy ann] {
-      expect other.send(Server.sharing.update_now()) fails e and e.kind is :forbidden
+      expect other.send(Server.sharing.update_now(:network)) fails e and e.kind is :forbidden
     }
 
     overview.reload()
@@ -323,7 +348,7 @@ test "a new network's shared totals move by tens, or when the coordinator asks" 
 type EarlierState {
   names: store.Table<Text, UserName> = store.Table(),
   obstacles: store.Table<Int, SavedObstacle> = store.Table(),
-  reports: store.Table<Text, Private<SavedReport>> = store.Table(),
+  reports: store.Table<Text, Private<ReportWithoutShelter>> = store.Table(),
 }
 
 EarlierState is store.Tables
@@ -338,7 +363,7 @@ fn save_three_reports() {
     earlier.change(rules.no_caller(), (db, tx) => {
       db.obstacles.insert(1, SavedObstacle { wording: Wording { name: "Pets" }, position: 1 })
       for party_size in 1..=3 {
-        saved = SavedReport { date: report_of([]).date, party_size, obstacles: [1] }
+        saved = ReportWithoutShelter { date: report_of([]).date, party_size, obstacles: [1] }
         db.reports.insert(tx.new_id(), Private("ann", saved))
       }
     })
@@ -367,4 +392,80 @@ test "a network that already has reports starts with them shared, just once" {
     expect attempts_for(admin) == 4 and totals_for(admin).freshness == :current(1)
     expect totals_for(admin).parties == totals.PartyTotals { one: 2, two: 1, three_or_more: 1 }
   })
+}
+
+// ## A network from before there were shelters
+
+data ReportWithoutShelter { date: time.Date, party_size: Int, obstacles: List<Int> }
+
+// The State as that release saved it.
+type StateWithoutShelters {
+  names: store.Table<Text, UserName> = store.Table(),
+  obstacles: store.Table<Int, SavedObstacle> = store.Table(),
+  reports: store.Table<Text, Private<ReportWithoutShelter>> = store.Table(),
+  shared: store.Table<Text, Private<Attempt>> = store.Table(),
+  updated_on: time.Date? = none,
+  changed: store.Table<Text, ()> = store.Table(),
+  waiting: store.Table<Text, ()> = store.Table(),
+}
+
+StateWithoutShelters is store.Tables
+
+StateWithoutShelters is saved_state.Stored {
+  fn rules(_before: StateWithoutShelters, _after: StateWithoutShelters, edit _tx: saved_state.Tx) {}
+}
+
+// Ten were shared as Pets on February 20, and the first has been corrected since. Three are
+// waiting.
+fn save_thirteen_reports() {
+  (earlier, date) =
+    (saved_state.Database<StateWithoutShelters>.new(), report_of([], on: "2027-02-20").date)
+  with saved_state.Store = earlier.open() {
+    earlier.change(rules.no_caller(), (db, tx) => {
+      db.obstacles.insert(1, SavedObstacle { wording: Wording { name: "Pets" }, position: 1 })
+      db.updated_on = date
+      for i in 0..13 {
+        (id, obstacle) = (tx.new_id(), if i == 0 { 0 } else { 1 })
+        saved = ReportWithoutShelter { date, party_size: 1, obstacles: [obstacle] }
+        db.reports.insert(id, Private("ann", saved))
+        if i == 0 or i >= 10 { db.changed.insert(id, ()) }
+        if i >= 10 {
+          db.waiting.insert(id, ())
+        } else {
+          db.shared.insert(id, Private("", Attempt { month: date.year_month(), obstacles: [1] }))
+        }
+      }
+    })
+  }
+}
+
+fn main_on_thirteen_reports() -> u8 {
+  if Env.get("IS_FIRST_START") == "yes" {
+    save_thirteen_reports() catch e { panic("{e}") }
+  }
+
+  main.main()
+}
+
+test "earlier reports are no particular shelter's, and keep their totals, day and count to ten" {
+  scenarios.run(
+    main_on_thirteen_reports,
+    settings: usual_settings() + ["IS_FIRST_START=yes"],
+    () => {
+      (admin, bo, (mo, _)) = (signed_in("admin"), joined("bo"), invited("mo", :manager))
+      at_first = totals_for(mo)
+      expect at_first.combinations == [Combination { obstacles: [1], attempts: 10 }]
+      expect at_first.freshness == :shared(time.Date.of(2027, 2, 20))
+
+      admin.send(Server.shelters.add("North"))
+      _ = file_several(bo, 7, [1], shelter: north)
+      _ = file_several(bo, 6, [1])
+      start(["IS_FIRST_START=no"])
+      expect totals_for(mo) == at_first
+      _ = file_several(bo, 1, [1])
+      expect totals_for(mo).combinations.map(it => it.attempts) == [19, 1]
+      expect totals_for(mo).freshness == :shared(time.Date.of(2027, 3, 1))
+      expect attempts_for(admin) == 27
+    },
+  )
 }

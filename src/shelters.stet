@@ -2,7 +2,7 @@
 import calls { Edit }
 import unicode
 import server/backend { Staff, User }
-import ../share/shelter { Shelter, ShelterName, no_shelter, whole_network }
+import ../share/shelter { Scope, Shelter, ShelterName, no_shelter, whole_network }
 import ./spelling { as_read }
 import ./state { SavedShelter, State }
 
@@ -45,6 +45,10 @@ export mutation set_closed(_: Staff, edit db: State, id: Int, is_closed: Bool) {
 
 pub fn find(db: State, id: Int) -> SavedShelter {
   db.shelters.get(id) else fail calls.not_found("That shelter isn't on the list.")
+}
+
+pub fn check_exists(db: State, scope: Scope) {
+  if scope is :shelter(id) and id != no_shelter.id { _ = find(db, id) }
 }
 
 fn check_name_is_free(db: State, id: Int, name: Str) {

@@ -51,11 +51,6 @@ pub fn SavedReport.attempt(self) -> Attempt {
   Attempt { month: @date.year_month(), obstacles: @obstacles }
 }
 
-// The copy has no owner, and is private so that only the totals can look inside it.
-pub fn shared_copy(stored: Private<SavedReport>) -> Private<Attempt> {
-  Private("", inside(stored).attempt())
-}
-
 // main.stet lists the functions that may reach this.
 pub fn inside<T: Copy>(stored: Private<T>) -> T {
   stored.read(private_rows.read_as(stored.owner)) else panic("that's its owner")
@@ -68,6 +63,9 @@ pub data ReportIndexes { author: store.Index<Text> }
 pub ReportIndexes is store.Indexes<Text, Private<SavedReport>> {
   fn add_keys(edit self, _id: Text, report: Private<SavedReport>) { @author.add(report.owner) }
 }
+
+// A shelter's id and a report's, so that each shelter's rows are next to each other.
+pub type SharingKey = (Int, Text)
 
 pub type State {
   // By user id. Show these to others, and not email addresses.
@@ -86,39 +84,77 @@ pub type State {
   pub reports: store.Table<Text, Private<SavedReport>, store.InMemory, ReportIndexes> =
     store.Table(),
 
-  // What the shared totals count: each report as it stood at the last update, by its id.
-  pub shared: store.Table<Text, Private<Attempt>> = store.Table(),
+  // What the shared totals count: each report as it stood at its shelter's last update.
+  pub shared: store.Table<SharingKey, Private<Attempt>> = store.Table(),
 
-  // The day of that update by UTC, or none before the first.
-  pub updated_on: time.Date? = none,
+  // The day of that update by UTC, by the shelter's id.
+  pub updates: store.Table<Int, time.Date> = store.Table(),
 
-  // The ids of the reports that have been filed, corrected or deleted since then, so that the next
-  // update needn't go through the rest.
-  pub changed: store.Table<Text, ()> = store.Table(),
+  // The day of the last update by a release that had no shelters.
+  pub earlier_update: time.Date? = none,
 
-  // The ids of those that have been filed since then, and are still on file.
-  pub waiting: store.Table<Text, ()> = store.Table(),
+  // The reports that have been filed, corrected or deleted since their shelter's last update, so
+  // that the next needn't go through the rest.
+  pub changed: store.Table<SharingKey, ()> = store.Table(),
+
+  // Those that have been filed since then, and are still on file.
+  pub waiting: store.Table<SharingKey, ()> = store.Table(),
 }
 
-pub State is store.Tables
+pub State is store.Tables {
+  earlier_update as "updated_on"
+  shared as store.key_version(2, by: at_no_shelter)
+  changed as store.key_version(2, by: at_no_shelter)
+  waiting as store.key_version(2, by: at_no_shelter)
+}
+
+// Before there were shelters, the key was just the report's id.
+fn at_no_shelter(report_id: Text) -> SharingKey? { (0, report_id) }
 
 pub fn State.has_shelter(self, id: Int) -> Bool { id == no_shelter.id or @shelters.has(id) }
+
+pub fn State.shelter_ids(self) -> List<Int> {
+  claim every id: Int { result.has(id) == @has_shelter(id) }
+
+  @shelters.all().keys() + [no_shelter.id]
+}
+
+// Returns none before the shelter's first update.
+pub fn State.updated_on(self, shelter: Int) -> time.Date? {
+  if shelter == no_shelter.id and not @updates.has(shelter) { return @earlier_update }
+  @updates.get(shelter)
+}
+
+// What an update would share of this report, or none if that shelter has no such report. The copy
+// has no owner, and is private so that only the totals can look inside it.
+pub fn State.shared_copy(self, key: SharingKey) -> Private<Attempt>? {
+  report = inside(try @reports.get(key.1))
+  if report.shelter == key.0 { Private("", report.attempt()) } else { none }
+}
 
 // Until the first update, every report is waiting, unless it was saved by a release that had no
 // shared totals.
 pub fn State.predates_sharing(self) -> Bool {
-  @updated_on is none and @waiting.size() == 0 and @reports.size() > 0
+  @earlier_update is none and @updates.size() == 0 and @waiting.size() == 0 and @reports.size() > 0
 }
 
-// Whether the next update would bring this report's shared copy up to date, and whether the report
-// counts toward that update exactly if it's new.
-fn State.is_tracked(self, id: Str) -> Bool {
-  (@changed.has(id) or @shared.get(id) == @reports.get(id).map(shared_copy))
-    and @waiting.has(id) == (@reports.has(id) and not @shared.has(id))
+// Whether the shelter's next update would bring this report's shared copy up to date, and whether
+// the report counts toward that update exactly if it's a new one of that shelter's.
+fn State.is_tracked(self, key: SharingKey) -> Bool {
+  current = @shared_copy(key)
+  (@changed.has(key) or @shared.get(key) == current)
+    and @waiting.has(key) == (current is not none and not @shared.has(key))
 }
 
 pub spec fn State.all_are_tracked(self) -> Bool {
-  every id: Text { @is_tracked(id) }
+  every key: SharingKey { @is_tracked(key) }
+}
+
+// Whether `rule` is true of each shelter whose shared totals or day have changed since `before`.
+fn State.all_updated(self, before: State, rule: fn(Int) -> Bool) -> Bool {
+  @shared.all_changes(before.shared, (key, _, _) => rule(key.0))
+    and @updates.all_changes(before.updates, (shelter, _, _) => rule(shelter))
+    and (@earlier_update == before.earlier_update or rule(no_shelter.id))
 }
 
 pub proof fn a_new_network_is_tracked() { claim State {}.all_are_tracked() }
@@ -143,8 +179,19 @@ pub State is saved_state.Stored {
   // This runs after every change, whichever mutation, job or sign-up made it. If a rule is broken,
   // nothing is saved. Each `proved require` has `stet prove` show that no mutation breaks one.
   fn rules(before: State, after: State, edit tx: saved_state.Tx) {
-    State { names, obstacles, shelters, managers, reports, shared, updated_on, changed, waiting } =
-      after
+    State {
+      names,
+      obstacles,
+      shelters,
+      managers,
+      reports,
+      shared,
+      updates: _,
+      earlier_update: _,
+      changed,
+      waiting,
+    } = after
+
     is_coordinator = tx.role >= Role.coordinator.rank()
 
     only_own_name = names.all_changes(before.names, (member_id, _, _) => member_id == tx.user_id)
@@ -205,29 +252,42 @@ pub State is saved_state.Stored {
     kept_stay_put = tx.keeps_rule("a report isn't filed for a closed shelter, or moved", stay_put)
     proved require kept_stay_put
 
-    are_tracked = reports.all_changes(before.reports, (id, _, _) => after.is_tracked(id))
-      and shared.all_changes(before.shared, (id, _, _) => after.is_tracked(id))
-      and changed.all_changes(before.changed, (id, _, _) => after.is_tracked(id))
-      and waiting.all_changes(before.waiting, (id, _, _) => after.is_tracked(id))
+    are_tracked = reports.all_changes(before.reports, (id, was, now) => {
+      (was is not some(earlier) or after.is_tracked((inside(earlier).shelter, id)))
+        and (now is not some(later) or after.is_tracked((inside(later).shelter, id)))
+    })
+      and shared.all_changes(before.shared, (key, _, _) => after.is_tracked(key))
+      and changed.all_changes(before.changed, (key, _, _) => after.is_tracked(key))
+      and waiting.all_changes(before.waiting, (key, _, _) => after.is_tracked(key))
     tx.guard_rule("each change to a report is kept for the next update", are_tracked)
     if not tx.skips_proof {
       proved require if before.all_are_tracked() { after.all_are_tracked() }
     }
 
-    is_update =
-      updated_on != before.updated_on or not shared.all_changes(before.shared, (_, _, _) => false)
-    is_whole = changed.size() == 0 and updated_on == time.date(tx.now)
+    is_whole = after.all_updated(before, shelter => {
+      changed.count_under(shelter) == 0 and after.updated_on(shelter) == time.date(tx.now)
+    })
+
     kept_is_whole =
-      tx.keeps_rule("an update takes in every change, and is dated", not is_update or is_whole)
+      tx.keeps_rule("an update takes in every change at its shelter, and is dated", is_whole)
     proved require kept_is_whole
 
+    filed_count = reports.size() - before.reports.size()
+    has_enough = after.all_updated(before, shelter => {
+      filed_count > 0
+        and before.waiting.count_under(shelter) + filed_count >= 10
+        and reports.all_changes(
+          before.reports,
+          (_, _, now) => now is some(filed) and inside(filed).shelter == shelter,
+        )
+    })
+
     // A coordinator who files, corrects or deletes a report isn't asking for an update.
-    has_enough = before.waiting.size() + reports.size() - before.reports.size() >= 10
     is_asked_for = (is_coordinator or before.predates_sharing())
       and reports.all_changes(before.reports, (_, _, _) => false)
     kept_has_enough = tx.keeps_rule(
-      "an update takes in ten new reports, unless a coordinator asks for it",
-      not is_update or has_enough or is_asked_for,
+      "only its own tenth new report updates a shelter, unless a coordinator asks",
+      has_enough or is_asked_for,
     )
     proved require kept_has_enough
   }

@@ -28,26 +28,32 @@ fn network(waiting_count: Int = 0) -> State {
 fn is_allowed(user_id: Str, role: Role, make_edit: fn(edit State)) -> Bool {
   may_edit(network(), user_id, role, db => {
     make_edit(edit db)
-    db.changed.put("first", ())
-    if db.reports.has("new") { track_new(edit db, "new") }
+    db.changed.put((0, "first"), ())
+    for (id, report) in db.reports.all().to_list() {
+      shelter = inside(report).shelter
+      if not db.shared.has((shelter, id)) { track_new(edit db, id, shelter: shelter) }
+    }
   })
 }
 
-fn track_new(edit db: State, id: Str) {
-  db.changed.put(id, ())
-  db.waiting.put(id, ())
+fn track_new(edit db: State, id: Str, shelter: Int = 0) {
+  db.changed.put((shelter, id), ())
+  db.waiting.put((shelter, id), ())
 }
 
-fn file(edit db: State, id: Str) {
-  db.reports.insert(id, report_by("ann"))
-  track_new(edit db, id)
+fn file(edit db: State, id: Str, shelter: Int = 0) {
+  db.reports.insert(id, report_by("ann", shelter: shelter))
+  track_new(edit db, id, shelter: shelter)
 }
 
-fn update(edit db: State) {
-  for (id, report) in db.reports.all().to_list() { db.shared.put(id, shared_copy(report)) }
-  db.changed.clear()
-  db.waiting.clear()
-  db.updated_on = march(1)
+fn update(edit db: State, shelter: Int = 0) {
+  for id in db.reports.all().keys() {
+    if db.shared_copy((shelter, id)) is some(attempt) { db.shared.put((shelter, id), attempt) }
+  }
+
+  _ = db.changed.remove_range(:under(shelter))
+  _ = db.waiting.remove_range(:under(shelter))
+  db.updates.put(shelter, march(1))
 }
 
 fn named(name: Str) -> SavedObstacle { SavedObstacle { wording: Wording { name }, position: 1 } }
@@ -150,13 +156,14 @@ test "each change to a report is kept for the next update" {
     it => it.reports.put("first", report_by("ann", obstacle: 0)),
   )
   expect not may_edit(db, "ann", :worker, it => it.reports.remove(each("first", "0")))
-  expect not may_edit(db, "ann", :coordinator, it => it.changed.remove("0"))
+  expect not may_edit(db, "ann", :coordinator, it => it.changed.remove((0, "0")))
 }
 
 test "only the new reports that are on file count toward an update" {
   db = network(waiting_count: 1)
   expect not may_edit(db, "ann", :coordinator, it => track_new(edit it, each("first", "missing")))
-  expect not may_edit(db, "ann", :coordinator, it => it.waiting.remove("0"))
+  expect not may_edit(db, "ann", :coordinator, it => it.waiting.remove((0, "0")))
+  expect not may_edit(db, "ann", :coordinator, it => track_new(edit it, "0", shelter: 1))
 }
 
 test "an update takes in every change as it is, and is dated" {
@@ -165,11 +172,11 @@ test "an update takes in every change as it is, and is dated" {
     update(edit db)
     match slip {
       1 => {
-        db.shared.remove("1")
+        db.shared.remove((0, "1"))
         track_new(edit db, "1")
       }
-      2 => db.shared.put("first", shared_copy(report_by("ann", obstacle: 0)))
-      3 => db.updated_on = march(2)
+      2 => db.shared.put((0, "first"), Private("", inside(report_by("ann", obstacle: 0)).attempt()))
+      3 => db.updates.put(0, march(2))
       else => {}
     }
   })
@@ -187,9 +194,23 @@ test "a new report causes an update only if it's the tenth, even if a coordinato
   expect is_accepted == (waiting_count == 9)
 }
 
+test "one shelter's reports don't count toward another's update, or cause one" {
+  (filed_at, updated) = (each(0, 1), each(0, 1))
+  is_accepted = may_edit(network(waiting_count: 9), "ann", :worker, db => {
+    file(edit db, "new", shelter: filed_at)
+    update(edit db, shelter: updated)
+  })
+
+  expect is_accepted == (filed_at == 0 and updated == 0)
+}
+
+test "the day of an earlier release's update can't be moved unasked" {
+  expect not may_edit(State {}, "ann", :worker, db => { db.earlier_update = march(1) })
+}
+
 test "only a coordinator can ask for an update, even one that only changes its day" {
   var db = network(waiting_count: each(0, 9))
-  db.updated_on = march(1).plus_days(-1)
+  db.updates.put(0, march(1).plus_days(-1) else panic("not a day"))
   expect may_edit(db, "cy", :coordinator, it => update(edit it))
   expect not may_edit(db, each("ann", ""), each(Role.worker, Role.manager), it => update(edit it))
 }

@@ -16,7 +16,7 @@ import ./access
 import ./access { Caller }
 import ./roles { Role }
 import ./sharing { share_the_same }
-import ./state { Attempt, SavedReport, State, inside, shared_copy }
+import ./state { Attempt, SavedReport, State, inside }
 
 pub data MonthTotal { month: time.YearMonth, attempts: Int }
 
@@ -42,7 +42,7 @@ export query of_period(user: User, db: State, now: Now, period: Period) -> Total
       == if user.role >= Role.coordinator.rank() {
         :current(db.waiting.size())
       } else {
-        :shared(db.updated_on)
+        :shared(last_update(db))
       }
 
   count(db, access.reader(user), now, period)
@@ -91,7 +91,7 @@ pub fn count(db: State, caller: Caller, now: Moment, period: Period) -> Totals {
   if not caller.permissions().may_coordinate {
     shared = read_shared(db)
     prove shared == counted
-    return totals_of(shared, :shared(db.updated_on), month, period)
+    return totals_of(shared, :shared(last_update(db)), month, period)
   }
 
   all = read_all(db)
@@ -99,6 +99,11 @@ pub fn count(db: State, caller: Caller, now: Moment, period: Period) -> Totals {
   prove attempts == counted
   totals = totals_of(attempts, :current(db.waiting.size()), month, period)
   Totals { ..totals, parties: by_party_size(dated_since(all, totals.since)) }
+}
+
+// The latest of the shelters' days.
+fn last_update(db: State) -> time.Date? {
+  db.shelter_ids().filter_map(id => db.updated_on(id)).max()
 }
 
 // This doesn't call `attempt`, so that a slip there is caught.
@@ -191,19 +196,13 @@ pub fn shared_totals_are_exact(
   proof same_attempts(at_update)
   (exact, shared) =
     (of_period(coordinator, at_update, now, period), of_period(user, later, now, period))
-  proof_only(shared == Totals { ..exact, freshness: :shared(at_update.updated_on), parties: none })
+  proof_only(
+    shared == Totals { ..exact, freshness: :shared(last_update(at_update)), parties: none }
+  )
 }
 
 proof fn same_attempts(db: State) {
   require db.all_are_tracked() and db.changed.size() == 0
 
   claim shared_in(db) == attempts_in(db)
-
-  prove every id: Text { db.shared.row(id) == db.reports.row(id).map(shared_copy) }
-
-  same_members_sorted(
-    db.shared.entries().map(it => it.0),
-    db.reports.entries().map(it => it.0),
-    (a, b) => a < b,
-  )
 }

@@ -28,7 +28,7 @@ test "a report is one attempt, whatever its party's size and whoever filed it" {
     (admin, ann, (mo, _)) = (coordinator_with_list(), joined("ann"), invited("mo", :manager))
     for size in [1, 2, 2, 3] { _ = file_report(ann, report_of([2, 1], party_size: size)) }
     _ = file_report(admin, report_of([3], party_size: 30))
-    admin.send(Server.sharing.update_now())
+    admin.send(Server.sharing.update_now(:network))
 
     totals = mo.send(Server.totals.of_period(:all_time))
     expect totals.combinations == [
@@ -153,7 +153,7 @@ pub fn busy_network() -> (TestClient, TestClient) {
     for _ in 0..times { _ = file_report(admin, report) }
   }
 
-  admin.send(Server.sharing.update_now())
+  admin.send(Server.sharing.update_now(:network))
   (admin, invited("mo", :manager).0)
 }
 
@@ -234,7 +234,7 @@ test "the overview follows the period, and new reports once they're shared" with
     expect tab.is_visible("10 attempts") and tab.count(css(".months .outside")) == 9
     _ = file_report(admin, report_of([1]))
     expect becomes_true(15s, () => admins_tab.is_visible("15 attempts"))
-    admin.send(Server.sharing.update_now())
+    admin.send(Server.sharing.update_now(:network))
     expect becomes_true(15s, () => tab.is_visible("11 attempts"))
   })
 }
@@ -437,7 +437,7 @@ test "a screen with no totals doesn't call them people either" with test_tabs {
     expect tab.texts(css("h2")) == ["No totals yet"]
     expect tab.has_text(css("main"), caution) and words_for_people_in(tab) == []
 
-    admin.send(Server.sharing.update_now())
+    admin.send(Server.sharing.update_now(:network))
     tab.reload()
     expect tab.texts(css("h2")) == ["No attempts in this period"]
     expect tab.has_text(css("main"), caution) and words_for_people_in(tab) == []

@@ -26,7 +26,7 @@ pub fn shared_totals_tell_no_more(
 ) -> ProofOnly<Bool> {
   proved require user.role < Role.coordinator.rank()
   proved require is_permutation(shared_in(one), shared_in(other))
-  proved require one.updated_on == other.updated_on
+  proved require last_update(one) == last_update(other)
   claim succeeds and result
 
   (first, second) = (of_period(user, one, now, period), of_period(user, other, now, period))

@@ -119,7 +119,7 @@ def main():
         with server(folder, "second@example.com"):
             totals = timed("totals/of_period", period="all_time")
             page = timed("report_list/page", query={})["page"]
-            timed("sharing/update_now")
+            timed("sharing/update_now", scope="all")
             check_none_is_slow(oversized_calls(page["rows"][0]["filed"]))
             sign_in_as_manager("first@example.com")
             shared = timed("totals/of_period", period="all_time")

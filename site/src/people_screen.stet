@@ -70,7 +70,9 @@ view PeopleScreen() at "/people" in Shell {
       </button>
     </div>
   </header>
-  if @is_inviting { <InviteDialog shelters={@all_shelters} on.close={@is_inviting = false}/> }
+  if @is_inviting {
+    <InviteDialog shelters={@all_shelters} on.close={@is_inviting = false}/>
+  }
   if @assigned is some(manager) {
     <AssignmentDialog manager={manager} shelters={@all_shelters} on.close={@assigned_id = none}/>
   }
@@ -83,7 +85,13 @@ view PeopleScreen() at "/people" in Shell {
         >
           {row.status}
         </span>
-        "actions" => if row.person.may_change { <PersonMenu person={row.person} has_shelters={@has_shelters} on.assign={@assigned_id = row.person.id}/> }
+        "actions" => if row.person.may_change {
+          <PersonMenu
+            person={row.person}
+            has_shelters={@has_shelters}
+            on.assign={@assigned_id = row.person.id}
+          />
+        }
         else => "{@table.cell_text(row, field)}"
       }
     }

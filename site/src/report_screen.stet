@@ -37,7 +37,12 @@ view ReportScreen() at "/report" in Shell {
     <p class="empty">"Reporting can begin once the coordinator has listed the obstacles."</p>
   } else {
     <div class="with-aside">
-      <ReportForm key="{@begun_on}" obstacles={@all_obstacles} listed={@all_shelters} begun_on={edit @begun_on}/>
+      <ReportForm
+        key="{@begun_on}"
+        obstacles={@all_obstacles}
+        listed={@all_shelters}
+        begun_on={edit @begun_on}
+      />
       <LatestReports latest={@latest} obstacles={@all_obstacles} listed={@all_shelters}/>
     </div>
   }
@@ -89,7 +94,11 @@ view ShelterField(edit pick: Draft<Int?>, listed: List<Shelter>) {
   }
 }
 
-view LatestReports(latest: List<reports.FiledReport>, obstacles: List<Obstacle>, listed: List<Shelter>) {
+view LatestReports(
+  latest: List<reports.FiledReport>,
+  obstacles: List<Obstacle>,
+  listed: List<Shelter>,
+) {
   <aside class="card stack">
     <h2>"Your latest reports"</h2>
     if latest.is_empty() {
@@ -101,7 +110,9 @@ view LatestReports(latest: List<reports.FiledReport>, obstacles: List<Obstacle>,
           <div>
             <ObstacleChips ids={filed.report.obstacles} obstacles={obstacles}/>
             <small>"{locale.date(filed.report.date)} · Party of {filed.report.party_size}"</small>
-            if not listed.is_empty() { <small>{shelter.name_of(listed, filed.report.shelter)}</small> }
+            if not listed.is_empty() {
+              <small>{shelter.name_of(listed, filed.report.shelter)}</small>
+            }
           </div>
           <a
             class="button ghost icon small"

@@ -110,11 +110,20 @@ fn columns_for(
     data_table.column("party_size", "Party size", numeric: true),
   ]
   if not all_shelters.is_empty() {
-    options =
-      (all_shelters + [no_shelter]).map(it => FilterOption { value: "{it.id}", label: label_of(it) })
+    options = (all_shelters + [no_shelter]).map(it => FilterOption {
+      value: "{it.id}",
+      label: label_of(it),
+    })
+
     columns.insert(
       1,
-      data_table.column("shelter", "Shelter", sortable: false, options: options, cell_class: "wrap"),
+      data_table.column(
+        "shelter",
+        "Shelter",
+        sortable: false,
+        options: options,
+        cell_class: "wrap",
+      ),
     )
   }
 

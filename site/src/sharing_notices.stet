@@ -43,7 +43,7 @@ pub view Unshared(count: Int) {
           detail: "A small update can make a report recognizable to workers and managers.",
           accept: "Update",
         ) {
-          await Server.sharing.update_now()
+          await Server.sharing.update_now(:network)
           toasts.show("The shared totals have been updated.")
         }
       }
