@@ -41,3 +41,9 @@ pub Scope is FromText {
     if text == "all" { Scope.network } else { Scope.shelter(try text.to_int()) }
   }
 }
+
+// Returns none until a shelter is listed, since there's then only one set of totals.
+pub fn Scope.title(self, listed: [Shelter]) -> Text? {
+  if listed.is_empty() { return none }
+  if self is :shelter(id) { name_of(listed, id) } else { Text(whole_network) }
+}

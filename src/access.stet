@@ -3,6 +3,7 @@
 import calls
 import server/backend { Tx, User }
 import server/private_rows { Private }
+import ../share/shelter { Scope }
 import ./roles
 import ./roles { Role }
 import ./state { SavedReport, State }
@@ -32,6 +33,24 @@ pub fn Caller.check_may_report(self) {
   if not @permissions().may_report {
     fail calls.forbidden("Only outreach workers and coordinators can file reports.")
   }
+}
+
+fn Caller.own_shelter(self, db: State) -> Int? {
+  if @role is :manager { db.managers.get(@id) } else { none }
+}
+
+pub fn Caller.may_see_totals(self, db: State, scope: Scope) -> Bool {
+  scope is not :shelter(id) or @role is :coordinator or @own_shelter(db) == id
+}
+
+// Which totals the caller gets. If they don't say, a manager gets their own shelter's.
+pub fn Caller.scope(self, db: State, wanted: Scope?) -> Scope {
+  scope = wanted else return if @own_shelter(db) is some(id) { :shelter(id) } else { :network }
+  if not @may_see_totals(db, scope) {
+    fail calls.forbidden("A shelter's totals are open only to its managers and the coordinator.")
+  }
+
+  scope
 }
 
 // Looks inside a report, if it's open to the caller.

@@ -9,6 +9,7 @@ import server/backend { Now, Tx, User }
 import server/private_rows { Private }
 import ../share/period { Period }
 import ../share/report { Report }
+import ../share/shelter { Scope }
 import ./access
 import ./access { are_latest_by, is_by }
 import ./account
@@ -18,14 +19,17 @@ import ./reports
 import ./reports { FiledReport }
 import ./roles { Role }
 import ./sharing { share_the_same }
+import ./shelters
 import ./state { SavedReport, State }
 import ./totals
 
-// Whether two States have the same names, obstacles and reports by this user. There may be any
-// number of other reports in each, by anyone and about anything, shared or waiting.
+// Whether two States have the same names, obstacles, shelters, managers and reports by this user.
+// Each may have any number of other reports, by anyone and about anything, shared or waiting.
 spec fn agree_for(user_id: Str, one: State, other: State) -> Bool {
   identical(one.names, other.names)
     and identical(one.obstacles, other.obstacles)
+    and identical(one.shelters, other.shelters)
+    and identical(one.managers, other.managers)
     and every id: Text {
       identical(own_row(one, user_id, id), own_row(other, user_id, id))
     }
@@ -78,19 +82,21 @@ pub fn the_list_tells_nothing(one: State, other: State, user: User, query: Query
   proof_only(identical(first, second))
 }
 
-// Only an update changes `shared` or `updated_on`, and the totals depend on nothing else.
+// Only an update changes what's shared, and the totals depend on no report but through that.
 pub fn the_totals_tell_nothing(
   one: State,
   other: State,
   user: User,
   now: Now,
   period: Period,
+  wanted: Scope?,
 ) -> ProofOnly<Bool> fails nothing {
   proved require is_outsider(user.role) and share_the_same(one, other)
+  proved require identical(one.shelters, other.shelters) and identical(one.managers, other.managers)
   claim result
 
-  first = reply_of(() => totals.of_period(user, one, now, period))
-  second = reply_of(() => totals.of_period(user, other, now, period))
+  first = reply_of(() => totals.of_period(user, one, now, period, wanted: wanted))
+  second = reply_of(() => totals.of_period(user, other, now, period, wanted: wanted))
   proof_only(identical(first, second))
 }
 
@@ -99,8 +105,8 @@ pub fn the_rest_tell_nothing(one: State, other: State, user: User) -> ProofOnly<
   proved require agree_for(user.id, one, other)
   claim result
 
-  first = reply_of(() => (account.me(user, one), obstacles.list(user, one)))
-  second = reply_of(() => (account.me(user, other), obstacles.list(user, other)))
+  first = reply_of(() => (account.me(user, one), obstacles.list(user, one), shelters.list(user, one), shelters.choices(user, one)))
+  second = reply_of(() => (account.me(user, other), obstacles.list(user, other), shelters.list(user, other), shelters.choices(user, other)))
   proof_only(identical(first, second))
 }
 

@@ -18,11 +18,13 @@ import ./reports { FiledReport, file_report, latest_of, report_of }
 import ./roles { Role }
 import ./shelters { coordinator_with_shelters, north, south }
 import ./state { Attempt, SavedObstacle, UserName }
-import ./totals { Totals }
+import ./totals { Freshness, Totals }
 
 with scenarios
 
-fn totals_for(reader: TestClient) -> Totals { reader.send(Server.totals.of_period(:all_time)) }
+fn totals_for(reader: TestClient, scope: Scope? = none) -> Totals {
+  reader.send(Server.totals.of_period(:all_time, wanted: scope))
+}
 
 fn attempts_for(reader: TestClient) -> Int { total(totals_for(reader).combinations) }
 
@@ -102,49 +104,64 @@ fn by_period(reader: TestClient) -> List<Int> {
 
 // `nth` counts back from the latest report, so that new and shared ones are both picked.
 type Step =
-  | file(count: Few, obstacle: ObstacleId, is_old: Bool)
+  | file(count: Few, obstacle: ObstacleId, is_old: Bool, shelter: ShelterId)
   | correct(nth: Few, obstacle: ObstacleId, is_old: Bool)
   | delete(nth: Few)
-  | ask_for_update
+  | ask_for_update(ShelterId?)
   | restart_tomorrow
 
 type Few = Int where 1 <= it <= 9
 type ObstacleId = Int where 0 <= it <= 3
+type ShelterId = Int where 0 <= it <= 2
 type Steps = List<Step> where it.size <= 12
 
-fn drawn_report(obstacle: ObstacleId, is_old: Bool) -> Report {
-  report_of([obstacle], on: if is_old { "2026-06-01" } else { "2027-03-01" })
+fn drawn_report(obstacle: ObstacleId, is_old: Bool, shelter: Int?) -> Report {
+  report_of([obstacle], on: if is_old { "2026-06-01" } else { "2027-03-01" }, shelter: shelter)
 }
 
-// The model remembers the coordinator's totals at each update, and which reports came after it.
-test "shared totals are the coordinator's as they were at the last update" (steps: Steps) {
+// For each shelter, the model remembers the coordinator's totals at its last update, and which of
+// its reports came after that. Each begins with seven, so that a few steps reach an update.
+test "a shelter's shared totals are the coordinator's as they were at its last update" (
+  steps: Steps,
+) {
   set_time_limit(5m)
   play(() => {
-    (admin, ann, (mo, _)) = (coordinator_with_list(), joined("ann"), invited("mo", :manager))
-    var on_file = List<FiledReport>(), new_ids = List<Text>(), today = report_of([]).date
-    var expected = as_shared(admin, none)
-    for step in steps {
+    (admin, ann) = (coordinator_with_shelters(), joined("ann"))
+    managers = [north, south].map(id => invited("mo{id}", :manager, shelter: id).0)
+    var on_file = List<FiledReport>(), today = report_of([]).date
+    var new_ids = List.filled(3, List<Text>()), latest: time.Date? = none
+    var expected = List.filled_by(3, id => as_shared(admin, id, none))
+    for step in [0, north, south].map(id => Step.file(7, id, false, id)) + steps {
       match step {
-        :file(count, obstacle, is_old) => for _ in 0..count {
-          report = drawn_report(obstacle, is_old)
+        :file(count, obstacle, is_old, shelter) => for _ in 0..count {
+          report = drawn_report(obstacle, is_old, shelter)
           id = file_report(ann, report)
           on_file.insert(0, FiledReport { id, report })
-          new_ids.push(id)
-          if new_ids.size == 10 { (expected, new_ids) = (as_shared(admin, today), []) }
+          new_ids[shelter].push(id)
+          if new_ids[shelter].size == 10 {
+            (expected[shelter], new_ids[shelter], latest) =
+              (as_shared(admin, shelter, today), [], today)
+          }
         }
         :correct(nth, obstacle, is_old) => if nth <= on_file.size {
           edit filed = on_file[nth - 1]
-          change = Edit.of(filed.report, drawn_report(obstacle, is_old))
+          change = Edit.of(filed.report, drawn_report(obstacle, is_old, filed.report.shelter))
           filed.report = ann.send(Server.reports.correct(filed.id, change))
         }
         :delete(nth) => if nth <= on_file.size {
           filed = on_file.remove(nth - 1)
           admin.send(Server.reports.delete(Seen.of(filed)))
-          new_ids.retain(id => id != filed.id)
+          for edit ids in new_ids { ids.retain(id => id != filed.id) }
         }
-        :ask_for_update => {
-          admin.send(Server.sharing.update_now(:network))
-          (expected, new_ids) = (as_shared(admin, today), [])
+        :ask_for_update(chosen) => {
+          admin.send(
+            Server.sharing.update_now(if chosen is some(id) { :shelter(id) } else { :network })
+          )
+          for id in 0..3 {
+            if chosen is none or chosen == id {
+              (expected[id], new_ids[id], latest) = (as_shared(admin, id, today), [], today)
+            }
+          }
         }
         :restart_tomorrow => {
           move_clock(24h)
@@ -153,14 +170,36 @@ test "shared totals are the coordinator's as they were at the last update" (step
         }
       }
 
-      expect totals_for(mo) == expected and totals_for(ann) == expected
-      expect totals_for(admin).freshness == :current(new_ids.size)
+      expect managers.map(it => totals_for(it)) == expected[1..]
+      current = List.filled_by(3, id => totals_for(admin, scope: Scope.shelter(id)))
+      expect current.map(it => it.freshness) == new_ids.map(ids => Freshness.current(ids.size))
+      expect_sum(totals_for(admin), current, :current(new_ids.sum(ids => ids.size)))
+      expect_sum(totals_for(ann), expected, :shared(latest))
+      expect totals_for(managers[0], scope: Scope.network) == totals_for(ann)
+      expect totals_for(ann).parties is none
     }
   })
 }
 
-fn as_shared(admin: TestClient, updated_on: time.Date?) -> Totals {
-  Totals { ..totals_for(admin), freshness: :shared(updated_on), parties: none }
+fn as_shared(admin: TestClient, shelter: Int, updated_on: time.Date?) -> Totals {
+  Totals {
+    ..totals_for(admin, scope: Scope.shelter(shelter)),
+    freshness: :shared(updated_on),
+    parties: none,
+  }
+}
+
+fn expect_sum(network: Totals, parts: [Totals], freshness: Freshness) {
+  expect network.freshness == freshness
+  expect spread_out(network).sorted() == parts.flat_map(it => spread_out(it)).sorted()
+  for i, month in network.last_year {
+    expect month.attempts == parts.sum(it => it.last_year[i].attempts)
+  }
+}
+
+// Each attempt's obstacles.
+fn spread_out(counts: Totals) -> List<List<Int>> {
+  counts.combinations.flat_map(it => List.filled(it.attempts, it.obstacles))
 }
 
 // ## What the screens say

@@ -3,6 +3,7 @@ import calls { Edit }
 import unicode
 import server/backend { Staff, User }
 import ../share/shelter { Scope, Shelter, ShelterName, no_shelter, whole_network }
+import ./access
 import ./spelling { as_read }
 import ./state { SavedShelter, State }
 
@@ -18,6 +19,13 @@ export query list(_user: User, db: State) -> List<Shelter> { by_name(db) }
 
 // The same list, for the screen that's refused to anyone but a coordinator.
 export query to_keep(_: Staff, db: State) -> List<Shelter> { by_name(db) }
+
+// Those whose totals the user can choose, besides the whole network's.
+export query choices(user: User, db: State) -> List<Shelter> {
+  if db.shelters.size() == 0 { return [] }
+  caller = access.reader(user)
+  (by_name(db) + [no_shelter]).filter(it => caller.may_see_totals(db, :shelter(it.id)))
+}
 
 export mutation add(_: Staff, edit db: State, name: ShelterName) {
   // None is ever deleted, so the next number is a new id.

@@ -1,6 +1,10 @@
 import test_tabs
 import server/scenarios { anonymous }
 import ./main { play }
+import ./people { invited }
+import ./reports { file_report, report_of }
+import ./sharing
+import ./shelters { coordinator_with_shelters, north, south }
 import ./totals { busy_network }
 
 test "the spreadsheet has the totals of the period that's shown" with scenarios, test_tabs {
@@ -17,4 +21,24 @@ test "the spreadsheet has the totals of the period that's shown" with scenarios,
     ]
     expect anonymous().get(address).status() == 401
   })
+}
+
+test "the spreadsheet has one shelter's totals or the network's, and says which" with scenarios {
+  play(() => {
+    (admin, (mo, _)) = (coordinator_with_shelters(), invited("mo", :manager, shelter: south))
+    for id in [north, north, south] { _ = file_report(admin, report_of([id], shelter: id)) }
+    expect mo.get("/attempts.csv").body.lines() == [headings("South")]
+    admin.send(Server.sharing.update_now(:network))
+    expect mo.get("/attempts.csv?shelter={south}").body.lines() == [headings("South"), "Curfew,1"]
+    expect mo.get("/attempts.csv?shelter=all").body.lines()
+      == [headings("Whole network"), "Pets,2", "Curfew,1"]
+    expect admin.get("/attempts.csv?shelter=0").body.lines() == [headings("No particular shelter")]
+    expect ["0", "1", "3", "x"].map(it => mo.get("/attempts.csv?shelter={it}").status())
+      == [403, 403, 403, 400]
+    expect admin.get("/attempts.csv?shelter=3").status() == 404
+  })
+}
+
+fn headings(title: Str) -> Text {
+  "Obstacles,Attempts in all: {title} (one person may appear repeatedly)"
 }

@@ -1,8 +1,8 @@
-// The totals. A coordinator's are current, and everyone else's count the reports as they stood at
-// the last update (sharing.stet). This is the only place where reports are read for someone who
-// can't open them, so what leaves here is only counts. totals_privacy.stet proves that they don't
-// depend on an author or a day of the month, and that only a coordinator's depend on a party's
-// size.
+// The totals of a shelter or of the whole network. A coordinator's are current, and everyone else's
+// count each shelter's reports as they stood at its last update (sharing.stet). This is the only
+// place where reports are read for someone who can't open them, so what leaves here is only counts.
+// totals_privacy.stet proves that they don't depend on an author or a day of the month, that the
+// network's don't depend on a shelter, and that only a coordinator's depend on a party's size.
 part totals_privacy
 
 import time
@@ -12,10 +12,12 @@ import server/private_rows { Private }
 import ../share/combinations
 import ../share/combinations { Combination, all_are_removed, are_sets, resolved_among, tally }
 import ../share/period { Period }
+import ../share/shelter { Scope }
 import ./access
 import ./access { Caller }
 import ./roles { Role }
-import ./sharing { share_the_same }
+import ./sharing { share_the_same_at }
+import ./shelters
 import ./state { Attempt, SavedReport, State, inside }
 
 pub data MonthTotal { month: time.YearMonth, attempts: Int }
@@ -28,6 +30,7 @@ pub type Freshness =
   | shared(updated_on: time.Date?)  // This is none before the first update.
 
 pub data Totals {
+  scope: Scope,
   freshness: Freshness,
   since: time.YearMonth?,  // The period's first month, or none for all time.
   combinations: List<Combination>,
@@ -35,22 +38,51 @@ pub data Totals {
   last_year: List<MonthTotal>,  // The last twelve months, whatever the period is.
 }
 
-export query of_period(user: User, db: State, now: Now, period: Period) -> Totals {
-  claim succeeds and result == count(db, access.reader(user), now, period)
-  claim succeeds
-    and result.freshness
-      == if user.role >= Role.coordinator.rank() {
-        :current(db.waiting.size())
-      } else {
-        :shared(last_update(db))
-      }
+export query of_period(
+  user: User,
+  db: State,
+  now: Now,
+  period: Period,
+  wanted: Scope? = none,
+) -> Totals {
+  spec is_coordinator = user.role >= Role.coordinator.rank()
+  spec own = if Role.manager.rank() <= user.role and not is_coordinator {
+    db.managers.row(user.id)
+  } else {
+    none
+  }
 
-  count(db, access.reader(user), now, period)
+  // A shelter's totals go to a coordinator and its own managers, and to nobody else.
+  claim if succeeds and result.scope is :shelter(id) { is_coordinator or own == id }
+  claim match wanted {
+    some(:network) => succeeds
+    some(:shelter(id)) => succeeds == (db.has_shelter(id) and (is_coordinator or own == id))
+    none => succeeds == (own is not some(id) or db.has_shelter(id))
+  }
+
+  claim if succeeds {
+    result.scope == (wanted else if own is some(id) { Scope.shelter(id) } else { Scope.network })
+      and result == count_in(db, result.scope, is_coordinator, now, period)
+  }
+
+  count(db, access.reader(user), now, period, wanted: wanted)
 }
 
-pub fn count(db: State, caller: Caller, now: Moment, period: Period) -> Totals {
+pub fn count(
+  db: State,
+  caller: Caller,
+  now: Moment,
+  period: Period,
+  wanted: Scope? = none,
+) -> Totals {
+  scope = caller.scope(db, wanted)
+  shelters.check_exists(db, scope)
+  count_in(db, scope, caller.permissions().may_coordinate, now, period)
+}
+
+fn count_in(db: State, scope: Scope, is_current: Bool, now: Moment, period: Period) -> Totals {
   spec this_month = time.date(now).year_month()
-  spec counted = if caller.permissions().may_coordinate { attempts_in(db) } else { shared_in(db) }
+  spec counted = if is_current { attempts_in(db, scope) } else { shared_in(db, scope) }
   spec reports = counted.filter(it => period.covers(it.month, this_month))
 
   // Each of the period's reports is one attempt, in the combination of just its obstacles.
@@ -71,9 +103,9 @@ pub fn count(db: State, caller: Caller, now: Moment, period: Period) -> Totals {
       == reports.count(it => all_are_removed(it.obstacles, removed))
   }
 
-  claim (result.parties is not none) == caller.permissions().may_coordinate
+  claim (result.parties is not none) == is_current
   claim if result.parties is some(parties) {
-    sized = reports_in(db).filter(it => period.covers(it.date.year_month(), this_month))
+    sized = reports_in(db, scope).filter(it => period.covers(it.date.year_month(), this_month))
     parties.one == sized.count(it => it.party_size == 1)
       and parties.two == sized.count(it => it.party_size == 2)
       and parties.one + parties.two + parties.three_or_more == reports.size
@@ -87,59 +119,73 @@ pub fn count(db: State, caller: Caller, now: Moment, period: Period) -> Totals {
     (result.since is not some(first) or month >= first) == period.covers(month, this_month)
   }
 
+  claim result.scope == scope
+  claim result.freshness
+    == if is_current { :current(waiting_in(db, scope)) } else { :shared(last_update(db, scope)) }
+
   month = time.date(now).year_month()
-  if not caller.permissions().may_coordinate {
-    shared = read_shared(db)
+  if not is_current {
+    shared = read_shared(db, scope)
     prove shared == counted
-    return totals_of(shared, :shared(last_update(db)), month, period)
+    return totals_of(shared, scope, :shared(last_update(db, scope)), month, period)
   }
 
-  all = read_all(db)
+  all = read_all(db, scope)
   attempts = all.map(it => it.attempt())
   prove attempts == counted
-  totals = totals_of(attempts, :current(db.waiting.size()), month, period)
+  totals = totals_of(attempts, scope, :current(waiting_in(db, scope)), month, period)
   Totals { ..totals, parties: by_party_size(dated_since(all, totals.since)) }
 }
 
-// The latest of the shelters' days.
-fn last_update(db: State) -> time.Date? {
-  db.shelter_ids().filter_map(id => db.updated_on(id)).max()
+fn waiting_in(db: State, scope: Scope) -> Int {
+  if scope is :shelter(id) { db.waiting.count_under(id) } else { db.waiting.size() }
+}
+
+fn last_update(db: State, scope: Scope) -> time.Date? {
+  if scope is :shelter(id) { return db.updated_on(id) }
+  db.shelter_ids().filter_map(it => db.updated_on(it)).max()
 }
 
 // This doesn't call `attempt`, so that a slip there is caught.
-spec fn attempts_in(db: State) -> [Attempt] {
-  reports_in(db).map(it => Attempt { month: it.date.year_month(), obstacles: it.obstacles })
+spec fn attempts_in(db: State, scope: Scope) -> [Attempt] {
+  reports_in(db, scope).map(it => Attempt { month: it.date.year_month(), obstacles: it.obstacles })
 }
 
-// Every saved report, without its id or its author.
-spec fn reports_in(db: State) -> [SavedReport] {
-  db.reports.entries().map(((_, stored)) => inside(stored))
+// The saved reports, without their ids or their authors.
+spec fn reports_in(db: State, scope: Scope) -> [SavedReport] {
+  db.reports.entries().map(((_, stored)) => inside(stored)).filter(it => scope.covers(it.shelter))
 }
 
-fn read_all(db: State) -> List<SavedReport> {
-  claim result == reports_in(db)
+fn read_all(db: State, scope: Scope) -> List<SavedReport> {
+  claim result == reports_in(db, scope)
 
-  db.reports.all().values().map(stored => inside(stored))
+  var reports = db.reports.all().values().map(stored => inside(stored))
+  reports.retain(it => scope.covers(it.shelter))
+  reports
 }
 
-spec fn shared_in(db: State) -> [Attempt] {
-  db.shared.entries().map(((_, stored)) => inside(stored))
+spec fn shared_in(db: State, scope: Scope) -> [Attempt] {
+  db.shared.entries().filter(((key, _)) => scope.covers(key.0)).map(((_, stored)) => inside(stored))
 }
 
-fn read_shared(db: State) -> List<Attempt> {
-  claim result == shared_in(db)
+fn read_shared(db: State, scope: Scope) -> List<Attempt> {
+  claim result == shared_in(db, scope)
 
-  db.shared.all().values().map(stored => inside(stored))
+  var rows = db.shared.all().to_list()
+  rows.retain(((key, _)) => scope.covers(key.0))
+  rows.map(((_, stored)) => inside(stored))
 }
 
 fn totals_of(
   all: [Attempt],
+  scope: Scope,
   freshness: Freshness,
   this_month: time.YearMonth,
   period: Period,
 ) -> Totals {
   since = period.first_month(this_month)
   Totals {
+    scope,
     freshness,
     since,
     combinations: tally(made_since(all, since).map(it => it.obstacles)),
@@ -177,32 +223,31 @@ fn by_month(attempts: [Attempt], this_month: time.YearMonth) -> List<MonthTotal>
 
 // ## Shared totals are exact
 
-// Until the next update, a worker or a manager gets the totals that a coordinator would get from
-// the reports as they stood at the last one, apart from the sizes of party. `State.rules` proves
-// that every update leaves such a State as `at_update`. Nothing calls this.
+// Until a shelter's next update, its shared totals are the ones that a coordinator would get from
+// its reports as they stood at the last, apart from the sizes of party. `State.rules` proves that
+// every update leaves such a State as `at_update`. Nothing calls this.
 pub fn shared_totals_are_exact(
   at_update: State,
   later: State,
-  coordinator: User,
-  user: User,
+  shelter: Int,
   now: Now,
   period: Period,
 ) -> ProofOnly<Bool> {
-  proved require at_update.all_are_tracked() and at_update.changed.size() == 0
-  proved require share_the_same(later, at_update)
-  proved require user.role < Role.coordinator.rank() <= coordinator.role
+  proved require at_update.all_are_tracked() and at_update.changed.count_under(shelter) == 0
+  proved require share_the_same_at(later, at_update, shelter)
   claim succeeds and result
 
-  proof same_attempts(at_update)
-  (exact, shared) =
-    (of_period(coordinator, at_update, now, period), of_period(user, later, now, period))
+  proof same_attempts(at_update, later, shelter)
+  exact = count_in(at_update, :shelter(shelter), true, now, period)
+  shared = count_in(later, :shelter(shelter), false, now, period)
   proof_only(
-    shared == Totals { ..exact, freshness: :shared(last_update(at_update)), parties: none }
+    shared == Totals { ..exact, freshness: :shared(at_update.updated_on(shelter)), parties: none }
   )
 }
 
-proof fn same_attempts(db: State) {
-  require db.all_are_tracked() and db.changed.size() == 0
+proof fn same_attempts(at_update: State, later: State, shelter: Int) {
+  require at_update.all_are_tracked() and at_update.changed.count_under(shelter) == 0
+  require share_the_same_at(later, at_update, shelter)
 
-  claim shared_in(db) == attempts_in(db)
+  claim shared_in(later, :shelter(shelter)) == attempts_in(at_update, :shelter(shelter))
 }

@@ -10,6 +10,7 @@ import ./obstacles { coordinator_with_list }
 import ./people { invited }
 import ./reports { FiledReport, file_report, report_of }
 import ./sharing
+import ./shelters { coordinator_with_shelters, north, south }
 
 with scenarios
 
@@ -39,6 +40,22 @@ test "a report is one attempt, whatever its party's size and whoever filed it" {
     expect admin.send(Server.totals.of_period(:all_time)).parties
       == PartyTotals { one: 1, two: 2, three_or_more: 2 }
     expect anonymous().send(Server.totals.of_period(:all_time)) fails e and e.kind is :signed_out
+  })
+}
+
+test "a shelter's totals are refused to all but a coordinator and its own managers" {
+  play(() => {
+    admin = coordinator_with_shelters()
+    (mo, max) = (invited("mo", :manager, shelter: north).0, invited("max", :manager).0)
+    readers = [admin, mo, max, joined("ann")]
+    statuses = readers.map(reader => [0, north, south, 3].map(id => {
+      reader.post_call(Server.totals.of_period(:all_time, wanted: Scope.shelter(id))).status()
+    }))
+
+    expect statuses
+      == [[200, 200, 200, 404], [403, 200, 403, 403], [403, 403, 403, 403], [403, 403, 403, 403]]
+    expect readers.map(it => it.send(Server.totals.of_period(:all_time)).scope)
+      == [:network, :shelter(north), :network, :network]
   })
 }
 

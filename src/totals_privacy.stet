@@ -14,28 +14,39 @@ spec fn have_same_sizes(one: [SavedReport], other: [SavedReport]) -> Bool {
   is_permutation(months_and_sizes(one), months_and_sizes(other))
 }
 
+spec fn may_choose(db: State, user: User, scope: Scope) -> Bool {
+  access.reader(user).may_see_totals(db, scope)
+    and (scope is not :shelter(id) or db.has_shelter(id))
+}
+
 // Two networks send a worker or a manager the same totals if they were updated on the same day, and
 // each month then had the same combinations in both. They may differ in anything else, including
-// the reports' authors, order and sizes of party.
+// the reports' authors, order and sizes of party, and for the whole network, their shelters.
 pub fn shared_totals_tell_no_more(
   one: State,
   other: State,
   user: User,
   now: Now,
   period: Period,
+  scope: Scope,
 ) -> ProofOnly<Bool> {
   proved require user.role < Role.coordinator.rank()
-  proved require is_permutation(shared_in(one), shared_in(other))
-  proved require last_update(one) == last_update(other)
+  proved require is_permutation(shared_in(one, scope), shared_in(other, scope))
+  proved require last_update(one, scope) == last_update(other, scope)
+  proved require may_choose(one, user, scope) and may_choose(other, user, scope)
   claim succeeds and result
 
-  (first, second) = (of_period(user, one, now, period), of_period(user, other, now, period))
+  (first, second) = (
+    of_period(user, one, now, period, wanted: scope),
+    of_period(user, other, now, period, wanted: scope),
+  )
   proof same_totals(
-    read_shared(one),
-    read_shared(other),
+    read_shared(one, scope),
+    read_shared(other, scope),
     first.freshness,
     time.date(now).year_month(),
     period,
+    scope,
   )
   proof_only(first == second)
 }
@@ -47,23 +58,29 @@ pub fn current_totals_tell_no_more(
   user: User,
   now: Now,
   period: Period,
+  scope: Scope,
 ) -> ProofOnly<Bool> {
   proved require user.role >= Role.coordinator.rank()
-  proved require is_permutation(attempts_in(one), attempts_in(other))
-  proved require have_same_sizes(reports_in(one), reports_in(other))
-  proved require one.waiting.size() == other.waiting.size()
+  proved require is_permutation(attempts_in(one, scope), attempts_in(other, scope))
+  proved require have_same_sizes(reports_in(one, scope), reports_in(other, scope))
+  proved require waiting_in(one, scope) == waiting_in(other, scope)
+  proved require may_choose(one, user, scope) and may_choose(other, user, scope)
   claim succeeds and result
 
-  (first, second) = (of_period(user, one, now, period), of_period(user, other, now, period))
+  (first, second) = (
+    of_period(user, one, now, period, wanted: scope),
+    of_period(user, other, now, period, wanted: scope),
+  )
   spec this_month = time.date(now).year_month()
   proof same_totals(
-    read_all(one).map(it => it.attempt()),
-    read_all(other).map(it => it.attempt()),
+    read_all(one, scope).map(it => it.attempt()),
+    read_all(other, scope).map(it => it.attempt()),
     first.freshness,
     this_month,
     period,
+    scope,
   )
-  proof same_parties(read_all(one), read_all(other), period.first_month(this_month))
+  proof same_parties(read_all(one, scope), read_all(other, scope), period.first_month(this_month))
   proof_only(first == second)
 }
 
@@ -73,11 +90,12 @@ proof fn same_totals(
   freshness: Freshness,
   this_month: time.YearMonth,
   period: Period,
+  scope: Scope,
 ) {
   require is_permutation(one, other)
 
-  claim totals_of(one, freshness, this_month, period)
-    == totals_of(other, freshness, this_month, period)
+  claim totals_of(one, scope, freshness, this_month, period)
+    == totals_of(other, scope, freshness, this_month, period)
 
   spec since = period.first_month(this_month)
   same_combinations(made_since(one, since), made_since(other, since))

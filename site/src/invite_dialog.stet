@@ -40,6 +40,7 @@ pub view InviteDialog(shelters: List<Shelter>, on.close) {
           </label>
         }
       </fieldset>
+      <input type="hidden" name="shelter"/>
       if @is_manager and not shelters.is_empty() {
         <label>
           "Their shelter"
