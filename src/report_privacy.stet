@@ -105,8 +105,22 @@ pub fn the_rest_tell_nothing(one: State, other: State, user: User) -> ProofOnly<
   proved require agree_for(user.id, one, other)
   claim result
 
-  first = reply_of(() => (account.me(user, one), obstacles.list(user, one), shelters.list(user, one), shelters.choices(user, one)))
-  second = reply_of(() => (account.me(user, other), obstacles.list(user, other), shelters.list(user, other), shelters.choices(user, other)))
+  first = reply_of(
+    () => (
+      account.me(user, one),
+      obstacles.list(user, one),
+      shelters.list(user, one),
+      shelters.choices(user, one),
+    )
+  )
+  second = reply_of(
+    () => (
+      account.me(user, other),
+      obstacles.list(user, other),
+      shelters.list(user, other),
+      shelters.choices(user, other),
+    )
+  )
   proof_only(identical(first, second))
 }
 

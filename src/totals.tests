@@ -1,13 +1,13 @@
 import calls { Edit, Seen }
 import test_tabs { BrowserTab, css }
 import server/saved_state
-import server/scenarios { TestClient, anonymous, becomes_true }
+import server/scenarios { TestClient, anonymous, becomes_true, wait }
 import ../share/obstacle { Wording }
 import ../share/report { PartySize }
 import ./account { joined, signed_in }
 import ./main { play }
 import ./obstacles { coordinator_with_list }
-import ./people { invited }
+import ./people { invited, move }
 import ./reports { FiledReport, file_report, report_of }
 import ./sharing
 import ./shelters { coordinator_with_shelters, north, south }
@@ -406,6 +406,117 @@ test "a large tie shows its first three options, and says how many there are" wi
     expect tab.texts(css(".best-single .chips")) == ["Pets", "Curfew", "Stairs"]
     expect tab.texts(css(".best-pair .chips"))
       == ["Pets + Curfew", "Pets + Stairs", "Pets + Transport"]
+  })
+}
+
+// ## Choosing a shelter
+
+// Returns the coordinator, who has shared these attempts:
+//   North                  3 Pets, and 1 Pets + Curfew
+//   South                  2 Stairs, and 2 Curfew in 2026
+//   No particular shelter  1 Something else
+fn network_of_shelters() -> TestClient {
+  admin = coordinator_with_shelters()
+  for (times, report) in [
+    (3, report_of([1], shelter: north)),
+    (1, report_of([1, 2], shelter: north)),
+    (2, report_of([3], party_size: 2, shelter: south)),
+    (2, report_of([2], on: "2026-12-31", shelter: south)),
+    (1, report_of([0])),
+  ] {
+    for _ in 0..times { _ = file_report(admin, report) }
+  }
+
+  admin.send(Server.sharing.update_now(:network))
+  admin
+}
+
+fn expect_all_cover(tab: BrowserTab, title: Str) {
+  expect tab.texts(css("main > header .covers")) == [title]
+  expect tab.texts(css(".covers")).all(it => it == title)
+  expect tab.count(css(".card .covers")) == tab.count(css(".card"))
+  expect words_for_people_in(tab) == []
+}
+
+test "a manager starts on their own shelter, and their choice is kept" with test_tabs {
+  play(() => {
+    (_, (mo, _)) = (network_of_shelters(), invited("mo", :manager, shelter: south))
+    tab = mo.open_tab("/")
+    expect tab.texts(css("option")) == ["Whole network", "South"] and tab.value("Totals for") == "2"
+    expect tab.texts(css(".best-single .chips")) == ["Curfew", "Stairs"]
+    expect_all_cover(tab, "South")
+
+    tab.type("Totals for", "Whole network")
+    expect tab.texts(css(".best-single .chips")) == ["Pets"]
+    tab.click("Overview")
+    tab.reload()
+    expect tab.address() == "/overview?shelter=all"
+      and tab.texts(css(".stats dd"))[0] == "9 attempts"
+    expect_all_cover(tab, "Whole network")
+
+    tab.type("Totals for", "South")
+    expect tab.attribute("Download as a spreadsheet", "href")
+      == "/attempts.csv?period=twelve_months&shelter=2"
+    tab.click("What if")
+    expect tab.address() == "/what-if?shelter=2"
+      and tab.texts(css(".headline")) == ["0 of 4 attempts"]
+  })
+}
+
+test "a coordinator starts on the network, and every chart follows their choice" with test_tabs {
+  play(() => {
+    tab = network_of_shelters().open_tab("/overview")
+    expect tab.texts(css(".scope option"))
+      == ["Whole network", "North", "South", "No particular shelter"]
+    expect_all_cover(tab, "Whole network")
+    tab.type("Totals for", "South")
+    expect_all_cover(tab, "South")
+    expect tab.texts(css(".combinations .chips, .each-obstacle .chips"))
+      == ["Curfew", "Stairs", "Curfew", "Stairs"]
+    expect tab.texts(css(".months b"))[8..] == ["2", "0", "0", "2"]
+    expect tab.texts(css(".parties .count")) == ["2 attempts", "2 attempts", "0 attempts"]
+    tab.type("Totals for", "No particular shelter")
+    expect tab.texts(css(".combinations .chips")) == ["Something else"]
+  })
+}
+
+pub const refusal = "A shelter's totals are open only to its managers and the coordinator."
+
+test "a worker, or a manager with no shelter, has only the network" with test_tabs {
+  play(() => {
+    (_, (mo, _)) = (network_of_shelters(), invited("mo", each(Role.worker, Role.manager)))
+    screen = each("/overview", "/what-if")
+    tab = mo.open_tab(screen)
+    expect tab.count(css("select")) == 0
+    expect_all_cover(tab, "Whole network")
+    for id in [0, north, 99] {
+      tab.visit("{screen}?shelter={id}")
+      expect tab.texts(css("main > * > *")) == [refusal, "Go to the first screen"]
+      tab.click("Overview")
+      expect_all_cover(tab, "Whole network")
+    }
+  })
+}
+
+test "a shelter's figures leave an open page when its manager is moved or demoted" with test_tabs {
+  play(() => {
+    (admin, (mo, mo_id)) = (network_of_shelters(), invited("mo", :manager, shelter: north))
+    screen = each("/overview", "/what-if")
+    (usual, linked) = (mo.open_tab(screen), mo.open_tab("{screen}?shelter={north}"))
+    wait(3s)
+    title = each("South", "Whole network")
+    if title == "South" {
+      move(admin, mo_id, north, south)
+    } else {
+      admin.send(Server.people.set_role(mo_id, :worker))
+    }
+
+    expect becomes_true(
+      3s,
+      () => linked.is_visible(refusal) and not usual.screen().contains("North"),
+    )
+    expect linked.count(css(".card, .stats")) == 0
+    expect_all_cover(usual, title)
   })
 }
 

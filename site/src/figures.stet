@@ -3,6 +3,7 @@
 import locale
 import time
 import ../../share/period { Period }
+import ./shelter_views { Covers }
 
 pub fn attempts(count: Int) -> Text { "{count.with_commas()} {attempt_noun(count)}" }
 
@@ -46,7 +47,7 @@ pub view Key(tone: Tone, label: Str) {
 }
 
 // The top of a screen of totals, which says what they cover.
-pub view TotalsHeader(title: Str, since: time.YearMonth?, edit period: Period) {
+pub view TotalsHeader(title: Str, covers: Text?, since: time.YearMonth?, edit period: Period) {
   live covered = match since {
     some(first) => "Since the start of {locale.month_name(first.month)} {first.year}"
     none => "Since reporting began"
@@ -55,6 +56,7 @@ pub view TotalsHeader(title: Str, since: time.YearMonth?, edit period: Period) {
   <title>{title}</title>
   <header>
     <hgroup>
+      <Covers title={covers}/>
       <h1>{title}</h1>
       <p>
         "{@covered}. Totals are attempts, and not people, since one person may appear repeatedly."

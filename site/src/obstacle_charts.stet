@@ -3,11 +3,17 @@ import ../../share/combinations { Combination, total }
 import ../../share/obstacle { Obstacle, something_else }
 import ./figures { Bar, Key, Part, Tone, attempts }
 import ./obstacle_views { ObstacleChips }
+import ./shelter_views { Covers }
 
 const rows_at_first = 8
 
 // `children` goes at the foot of the chart.
-pub view CombinationChart(counted: List<Combination>, obstacles: List<Obstacle>, children: view()) {
+pub view CombinationChart(
+  counted: List<Combination>,
+  obstacles: List<Obstacle>,
+  covers: Text?,
+  children: view(),
+) {
   var shows_all = false
   live shown =
     counted[..if @shows_all { counted.size } else { min(counted.size, rows_at_first) }].list()
@@ -15,6 +21,7 @@ pub view CombinationChart(counted: List<Combination>, obstacles: List<Obstacle>,
   <section class="card chart combinations">
     <header>
       <hgroup>
+        <Covers title={covers}/>
         <h2>"Commonest combinations"</h2>
         <p>"Each attempt is in one row, which has exactly the obstacles that it met."</p>
       </hgroup>
@@ -63,12 +70,13 @@ fn reaches(counted: [Combination], obstacles: [Obstacle]) -> List<Reach> {
     .sorted_by(it => -it.sum())
 }
 
-pub view ObstacleChart(counted: List<Combination>, obstacles: List<Obstacle>) {
+pub view ObstacleChart(counted: List<Combination>, obstacles: List<Obstacle>, covers: Text?) {
   live rows = reaches(counted, obstacles)
 
   <section class="card chart each-obstacle">
     <header>
       <hgroup>
+        <Covers title={covers}/>
         <h2>"Each obstacle"</h2>
         <p>"An attempt is counted under every obstacle that it met."</p>
       </hgroup>

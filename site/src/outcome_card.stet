@@ -1,8 +1,9 @@
 // What the ticked changes would have done for every attempt.
 import ../../share/changes { Outcome }
 import ./figures { Bar, Key, Part, Tone, attempts, share_of }
+import ./shelter_views { Covers }
 
-pub view OutcomeCard(outcome: Outcome, has_ticks: Bool) {
+pub view OutcomeCard(outcome: Outcome, has_ticks: Bool, covers: Text?) {
   live all = outcome.resolved() + outcome.still_blocked + outcome.unaffected
   live parts: List<Part> = [
     Part { tone: :alone, count: outcome.by_one_change },
@@ -13,6 +14,7 @@ pub view OutcomeCard(outcome: Outcome, has_ticks: Bool) {
 
   <aside class="card chart outcome" id="result" tabindex="-1" aria-label="Result">
     <div role="status">
+      <Covers title={covers}/>
       <p class="headline"><b>{outcome.resolved().with_commas()}</b> " of {attempts(@all)}"</p>
       <p class="muted verdict">
         if has_ticks {

@@ -1,3 +1,4 @@
+:global(.covers) + .stats { margin-top: 0.25rem }
 .columns { align-items: stretch }
 .side-charts { display: grid; grid-template-rows: 1fr; gap: 2rem }
 

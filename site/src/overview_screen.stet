@@ -1,25 +1,46 @@
-// What has stood in the way, across the whole network.
+// What has stood in the way, at one shelter or across the whole network.
 import ../../share/combinations { total }
 import ../../share/obstacle { something_else }
 import ../../share/period { Period }
+import ../../share/shelter { Scope }
 import ../../src/account
 import ../../src/obstacles
+import ../../src/shelters
 import ../../src/totals
 import ./figures { NoAttempts, TotalsHeader, attempts, share_of }
 import ./obstacle_charts { CombinationChart, ObstacleChart }
 import ./sharing_notices { LastUpdate, NotYetUpdated, Unshared }
 import ./shell { Shell }
+import ./shelter_views { Covers, ScopeChoice }
 import ./volume_charts { MonthChart, PartyChart }
 
-view OverviewScreen(edit period: Period = :twelve_months) at "/overview" in Shell {
+view OverviewScreen(
+  edit shelter: Scope? = none,
+  edit period: Period = :twelve_months,
+) at "/overview" in Shell {
   live me = await Server.account.me()
-  live counts = await Server.totals.of_period(@period)
+  live counts = await Server.totals.of_period(@period, wanted: @shelter)
+  live all_shelters = await Server.shelters.list()
+  live choices = await Server.shelters.choices()
   live all_obstacles = await Server.obstacles.list()
+  live covers = @counts.scope.title(@all_shelters)
   live counted = @counts.combinations
 
-  <TotalsHeader title="What stood in the way" since={@counts.since} period={edit @period}/>
+  <TotalsHeader
+    title="What stood in the way"
+    covers={@covers}
+    since={@counts.since}
+    period={edit @period}
+  />
+  <ScopeChoice
+    choices={@choices}
+    chosen={@shelter else @counts.scope}
+    on.change={@shelter = value}
+  />
   if @counts.freshness is :shared(some(day)) { <LastUpdate day={day}/> }
-  if @counts.freshness is :current(count) { <Unshared count={count}/> }
+  if @counts.freshness is :current(count) {
+    <Unshared count={count} scope={@counts.scope} covers={@covers}/>
+  }
   if @all_obstacles.is_empty() and @me.permissions.may_coordinate {
     <FirstSteps/>
   } else if @counts.freshness is :shared(none) {
@@ -31,6 +52,7 @@ view OverviewScreen(edit period: Period = :twelve_months) at "/overview" in Shel
     several = total(@counted.filter(it => it.obstacles.size > 1))
     unlisted = total(@counted.filter(it => it.obstacles.has(something_else.id)))
 
+    <Covers title={@covers}/>
     <dl class="stats">
       <div><dt>"Failed placements"</dt><dd>{attempts(all)}</dd></div>
       <div>
@@ -44,16 +66,16 @@ view OverviewScreen(edit period: Period = :twelve_months) at "/overview" in Shel
         <dd class="muted">"{share_of(unlisted, all)} of attempts"</dd>
       </div>
     </dl>
-    <CombinationChart counted={@counted} obstacles={@all_obstacles}>
-      <a href="/attempts.csv?period={@period.name}" download="attempts.csv">
+    <CombinationChart counted={@counted} obstacles={@all_obstacles} covers={@covers}>
+      <a href="/attempts.csv?period={@period.name}&shelter={@counts.scope}" download="attempts.csv">
         "Download as a spreadsheet"
       </a>
     </CombinationChart>
     <div class="columns">
-      <ObstacleChart counted={@counted} obstacles={@all_obstacles}/>
+      <ObstacleChart counted={@counted} obstacles={@all_obstacles} covers={@covers}/>
       <div class="side-charts">
-        <MonthChart months={@counts.last_year} since={@counts.since}/>
-        if @counts.parties is some(parties) { <PartyChart parties={parties}/> }
+        <MonthChart months={@counts.last_year} since={@counts.since} covers={@covers}/>
+        if @counts.parties is some(parties) { <PartyChart parties={parties} covers={@covers}/> }
       </div>
     </div>
   }

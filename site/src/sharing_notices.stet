@@ -3,8 +3,10 @@ import locale
 import time
 import widgets/dialog
 import widgets/toasts
+import ../../share/shelter { Scope }
 import ../../src/sharing
 import ./figures { attempt_noun }
+import ./shelter_views { Covers }
 import ./today
 
 const why = "Totals move ten attempts at a time, to keep reports private."
@@ -24,26 +26,34 @@ pub view LastUpdate(day: time.Date) {
 }
 
 // For a coordinator, whose own totals are current.
-pub view Unshared(count: Int) {
+pub view Unshared(count: Int, scope: Scope, covers: Text?) {
   live headline = if count == 0 {
     "No new attempts are waiting to be shared."
   } else {
     "Workers and managers don't yet see {count} new {attempt_noun(count)}."
   }
 
+  live reach = match covers {
+    none => ""
+    some(_) if scope is :network => "This updates every shelter, and “No particular shelter” too. "
+    some(name) => "This updates only “{name}”. "
+  }
+
   <div class="card unshared">
     <p>
+      <Covers title={covers}/>
       <b>{@headline}</b>
       " Shared totals move ten attempts at a time, and take in corrections and deletions then."
     </p>
     <button
       on.click={
+        warned_of = scope  // Another choice's totals may arrive while the question is open.
         if await dialog.confirm(
           "Update the shared totals now?",
-          detail: "A small update can make a report recognizable to workers and managers.",
+          detail: "{@reach}A small update can make a report recognizable to workers and managers.",
           accept: "Update",
         ) {
-          await Server.sharing.update_now(:network)
+          await Server.sharing.update_now(warned_of)
           toasts.show("The shared totals have been updated.")
         }
       }

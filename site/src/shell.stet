@@ -4,10 +4,20 @@ import drafts
 import icons { Icon }
 import router
 import ../../src/account
+import ../../src/shelters
 import ./layout { Layout }
 
 pub view Shell(children: view()) in Layout {
   live me = await Server.account.me()
+  live choices = await Server.shelters.choices()
+
+  // The links to the totals keep a choice of shelter, unless it would only be refused.
+  live asked = router.query("shelter")
+  live chosen = if @asked == "all" or @choices.any(it => @asked == "{it.id}") {
+    @asked
+  } else {
+    none
+  }
 
   // Shows what other people have done meanwhile.
   task live { await Server.follow_changes() }
@@ -22,8 +32,8 @@ pub view Shell(children: view()) in Layout {
           <NavLink screen="report" icon={icons.circle_plus} label="New report"/>
           <NavLink screen="reports" icon={icons.clipboard_list} label="Reports"/>
         }
-        <NavLink screen="what-if" icon={icons.door_open} label="What if"/>
-        <NavLink screen="overview" icon={icons.chart_bar} label="Overview"/>
+        <NavLink screen="what-if" icon={icons.door_open} label="What if" shelter={@chosen}/>
+        <NavLink screen="overview" icon={icons.chart_bar} label="Overview" shelter={@chosen}/>
         if @me.permissions.may_coordinate {
           <NavLink screen="obstacles" icon={icons.construction} label="Obstacles"/>
           <NavLink screen="shelters" icon={icons.house} label="Shelters"/>
@@ -65,8 +75,11 @@ view Home() at "/" in Shell {
   }
 }
 
-view NavLink(screen: Str, icon: icons.Drawing, label: Str) {
-  <a href="/{screen}" aria-current={if router.segments().first() == screen { "page" }}>
+view NavLink(screen: Str, icon: icons.Drawing, label: Str, shelter: Text? = none) {
+  <a
+    href={if shelter is some(id) { "/{screen}?shelter={id}" } else { "/{screen}" }}
+    aria-current={if router.segments().first() == screen { "page" }}
+  >
     <Icon name={icon}/>
     {label}
   </a>

@@ -6,18 +6,24 @@ import ../../share/obstacle
 import ../../share/obstacle { Obstacle }
 import ./figures { Bar, Key, Part, attempts }
 import ./obstacle_views { ObstacleChips }
+import ./shelter_views { Covers }
 
 const ties_shown = 3
 const partnerships_shown = 6
 
-pub view BestChanges(counted: List<Combination>, removable: List<Obstacle>, on.pick: List<Int>) {
+pub view BestChanges(
+  counted: List<Combination>,
+  removable: List<Obstacle>,
+  covers: Text?,
+  on.pick: List<Int>,
+) {
   live ids = removable.map(it => it.id)
   live single = changes.best_single(counted, @ids)
   live pair = changes.best_pair(counted, @ids)
 
   <div class="best-changes">
     <section class="card best best-single">
-      <h2>"Best single change"</h2>
+      <hgroup><Covers title={covers}/><h2>"Best single change"</h2></hgroup>
       if @single.options.is_empty() {
         <p class="muted">"No single change would have resolved any attempt."</p>
       } else {
@@ -25,7 +31,7 @@ pub view BestChanges(counted: List<Combination>, removable: List<Obstacle>, on.p
       }
     </section>
     <section class="card best best-pair">
-      <h2>"Best pair"</h2>
+      <hgroup><Covers title={covers}/><h2>"Best pair"</h2></hgroup>
       if @pair.options.is_empty() {
         <p class="muted">"No pair of changes would have resolved any attempt."</p>
       } else if @pair.attempts <= @single.attempts {
@@ -52,7 +58,12 @@ view BestOptions(best: Best, removable: List<Obstacle>, on.pick: List<Int>) {
   }
 }
 
-pub view Partnerships(counted: List<Combination>, removable: List<Obstacle>, on.pick: List<Int>) {
+pub view Partnerships(
+  counted: List<Combination>,
+  removable: List<Obstacle>,
+  covers: Text?,
+  on.pick: List<Int>,
+) {
   live all = changes.partnerships(counted, removable.map(it => it.id))
   live shown = @all[..min(@all.size, partnerships_shown)].list()
   live scale = @shown.map(it => it.apart + it.only_together).max() else 0
@@ -60,6 +71,7 @@ pub view Partnerships(counted: List<Combination>, removable: List<Obstacle>, on.
   <section class="card chart partnerships">
     <header>
       <hgroup>
+        <Covers title={covers}/>
         <h2>"Changes that need each other"</h2>
         <p>"The pairs that gain the most from being made together."</p>
       </hgroup>

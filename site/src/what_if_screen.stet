@@ -4,21 +4,28 @@ import ../../share/changes
 import ../../share/combinations { Combination }
 import ../../share/obstacle { Obstacle }
 import ../../share/period { Period }
+import ../../share/shelter { Scope }
 import ../../src/obstacles
+import ../../src/shelters
 import ../../src/totals
 import ./figures { NoAttempts, TotalsHeader, attempts }
 import ./obstacle_views { ObstacleTile }
 import ./outcome_card { OutcomeCard }
 import ./sharing_notices { LastUpdate, NotYetUpdated }
 import ./shell { Shell }
+import ./shelter_views { Covers, ScopeChoice }
 import ./suggestions { BestChanges, Partnerships }
 
 view WhatIfScreen(
+  edit shelter: Scope? = none,
   edit period: Period = :twelve_months,
   edit without: Text = "",
 ) at "/what-if" in Shell {
-  live counts = await Server.totals.of_period(@period)
+  live counts = await Server.totals.of_period(@period, wanted: @shelter)
+  live all_shelters = await Server.shelters.list()
+  live choices = await Server.shelters.choices()
   live all_obstacles = await Server.obstacles.list()
+  live covers = @counts.scope.title(@all_shelters)
   live counted = @counts.combinations
   live removable = changes.removable(@all_obstacles, @counted)
   live ids = @removable.map(it => it.id)
@@ -26,21 +33,42 @@ view WhatIfScreen(
 
   fn tick(chosen: List<Int>) { @without = chosen.sorted().map(id => "{id}").join(".") }
 
-  <TotalsHeader title="What would have opened a bed?" since={@counts.since} period={edit @period}/>
+  <TotalsHeader
+    title="What would have opened a bed?"
+    covers={@covers}
+    since={@counts.since}
+    period={edit @period}
+  />
+  <ScopeChoice
+    choices={@choices}
+    chosen={@shelter else @counts.scope}
+    on.change={@shelter = value}
+  />
   if @counts.freshness is :shared(some(day)) { <LastUpdate day={day}/> }
   if @counts.freshness is :shared(none) {
     <NotYetUpdated/>
   } else if @counted.is_empty() {
     <NoAttempts/>
   } else {
-    <BestChanges counted={@counted} removable={@removable} on.pick={tick(value)}/>
+    <BestChanges counted={@counted} removable={@removable} covers={@covers} on.pick={tick(value)}/>
     <div class="with-aside">
-      <Choices counted={@counted} removable={@removable} ticked={@ticked} on.change={tick(value)}/>
-      <OutcomeCard outcome={changes.outcome(@counted, @ticked)} has_ticks={not @ticked.is_empty()}/>
+      <Choices
+        counted={@counted}
+        removable={@removable}
+        ticked={@ticked}
+        covers={@covers}
+        on.change={tick(value)}
+      />
+      <OutcomeCard
+        outcome={changes.outcome(@counted, @ticked)}
+        has_ticks={not @ticked.is_empty()}
+        covers={@covers}
+      />
     </div>
     <Partnerships
       counted={@counted}
       removable={@removable}
+      covers={@covers}
       on.pick={
         tick(value)
         Window.focus("result")  // This brings the answer into view.
@@ -53,11 +81,15 @@ view Choices(
   counted: List<Combination>,
   removable: List<Obstacle>,
   ticked: List<Int>,
+  covers: Text?,
   on.change: List<Int>,
 ) {
   <div class="stack" role="group" aria-labelledby="choices">
     <div class="heading">
-      <h2 id="choices">"Tick the obstacles that you might remove"</h2>
+      <hgroup>
+        <Covers title={covers}/>
+        <h2 id="choices">"Tick the obstacles that you might remove"</h2>
+      </hgroup>
       <button class="ghost small" disabled={ticked.is_empty()} on.click={on.change([])}>
         "Clear"
       </button>
