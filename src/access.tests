@@ -22,7 +22,7 @@ test "each route keeps users apart" with scenarios {
     :shared("/_calls/reset/*"),
     :shared("/_calls/obstacles/list"),
     :shared("/_calls/shelters/list"),
-    :shared_reply("/_calls/totals/*"),
+    :shared_reply("/_calls/totals/of_period"),
     :shared_reply("GET /attempts.csv"),
   ])
 }
@@ -183,6 +183,7 @@ fn set_up_users(name: Str) -> Customer {
     staff_only: [
       "/_calls/people/*",
       "/_calls/sharing/*",
+      "/_calls/totals/by_shelter",
       "/_calls/obstacles/* except /_calls/obstacles/list",
       "/_calls/shelters/* except /_calls/shelters/list",
     ],

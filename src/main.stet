@@ -22,11 +22,12 @@ import ./state { database }
 import ./totals
 
 // Only these can look inside a saved report or its shared copy. The first is for its author or a
-// coordinator, the second gives only counts, the third gives a row that's private too, and the
+// coordinator, the next two give only counts, the fourth gives a row that's private too, and the
 // State's two accept or refuse a change.
 claim never uses private_rows.read_as except [
   access.Caller.open,
   totals.count,
+  totals.summarize,
   state.State.shared_copy,
   state.State.rules,
   state.State.invariants,

@@ -6,15 +6,18 @@
 part totals_privacy
 
 import time
-import server/backend { Now, User }
+import server/backend { Now, Staff, User }
 import server/private_rows
 import server/private_rows { Private }
+import ../share/changes
+import ../share/changes { Best }
 import ../share/combinations
 import ../share/combinations { Combination, all_are_removed, are_sets, resolved_among, tally }
 import ../share/period { Period }
 import ../share/shelter { Scope }
 import ./access
 import ./access { Caller }
+import ./obstacles
 import ./roles { Role }
 import ./sharing { share_the_same_at }
 import ./shelters
@@ -219,6 +222,25 @@ fn by_month(attempts: [Attempt], this_month: time.YearMonth) -> List<MonthTotal>
   // East of UTC, a new month has reports a few hours before the server reaches it.
   last = max(this_month, months.max() else this_month)
   first.through(last).map(month => MonthTotal { month, attempts: months.count(it => it == month) })
+}
+
+// ## The coordinator's table
+
+pub data ShelterSummary { shelter: Int, attempts: Int, best: Best, unshared: Int }
+
+export query by_shelter(staff: Staff, db: State, now: Now, period: Period) -> List<ShelterSummary> {
+  summarize(staff, db, now, period)
+}
+
+// This reads the reports once, and not once for each shelter.
+pub fn summarize(_: Staff, db: State, now: Moment, period: Period) -> List<ShelterSummary> {
+  in_period = dated_since(read_all(db, :network), period.first_month(time.date(now).year_month()))
+  obstacle_ids = obstacles.in_order(db).map(it => it.id)
+  db.shelter_ids().map(shelter => {
+    met = in_period.filter(it => it.shelter == shelter).map(it => it.obstacles)
+    best = changes.best_single(tally(met), obstacle_ids)
+    ShelterSummary { shelter, attempts: met.size, best, unshared: db.waiting.count_under(shelter) }
+  })
 }
 
 // ## Shared totals are exact

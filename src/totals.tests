@@ -480,6 +480,38 @@ test "a coordinator starts on the network, and every chart follows their choice"
   })
 }
 
+// Each row of the coordinator's table.
+pub fn shelter_rows(tab: BrowserTab) -> List<Text> {
+  List.filled_by(tab.count(css(".by-shelter tbody a")), i => {
+    tab.texts(css(".by-shelter tbody tr:has(a) > *"))[4 * i..4 * i + 4].join(" | ")
+  })
+}
+
+test "a coordinator's overview of the network has a row for each shelter" with test_tabs {
+  play(() => {
+    (admin, (mo, _)) = (network_of_shelters(), invited("mo", :manager, shelter: north))
+    _ = file_report(admin, report_of([1], on: "2020-01-01", shelter: north))
+    admin.send(Server.shelters.set_closed(south, true))
+    admin.send(Server.obstacles.set_retired(1, true))
+    tab = admin.open_tab("/overview?period=all_time")
+    expect shelter_rows(tab) == [
+      "North | 5 attempts | Pets resolves 4 attempts | 1 attempt",
+      "South (closed) | 4 attempts | Curfew Stairs resolves 2 attempts, in a tie of 2 | 0 attempts",
+      "No particular shelter | 1 attempt | None would help | 0 attempts",
+    ]
+
+    tab.click("3 months")
+    expect shelter_rows(tab)[..2] == [
+      "North | 4 attempts | Pets resolves 3 attempts | 1 attempt",
+      "South (closed) | 2 attempts | Stairs resolves 2 attempts | 0 attempts",
+    ]
+    tab.click(css("a", text: "South (closed)"))
+    expect tab.texts(css(".stats dd"))[0] == "2 attempts" and shelter_rows(tab) == []
+    expect mo.open_tab("/overview?shelter=all").count(css(".by-shelter")) == 0
+    expect mo.send(Server.totals.by_shelter(:all_time)) fails e and e.kind is :forbidden
+  })
+}
+
 pub const refusal = "A shelter's totals are open only to its managers and the coordinator."
 
 test "a worker, or a manager with no shelter, has only the network" with test_tabs {

@@ -11,6 +11,7 @@ import ./figures { NoAttempts, TotalsHeader, attempts, share_of }
 import ./obstacle_charts { CombinationChart, ObstacleChart }
 import ./sharing_notices { LastUpdate, NotYetUpdated, Unshared }
 import ./shell { Shell }
+import ./shelter_table { ShelterTable }
 import ./shelter_views { Covers, ScopeChoice }
 import ./volume_charts { MonthChart, PartyChart }
 
@@ -40,6 +41,9 @@ view OverviewScreen(
   if @counts.freshness is :shared(some(day)) { <LastUpdate day={day}/> }
   if @counts.freshness is :current(count) {
     <Unshared count={count} scope={@counts.scope} covers={@covers}/>
+    if @counts.scope is :network and not @choices.is_empty() {
+      <ShelterTable shelters={@choices} obstacles={@all_obstacles} period={@period}/>
+    }
   }
   if @all_obstacles.is_empty() and @me.permissions.may_coordinate {
     <FirstSteps/>

@@ -8,7 +8,7 @@ import ./figures { Bar, Key, Part, attempts }
 import ./obstacle_views { ObstacleChips }
 import ./shelter_views { Covers }
 
-const ties_shown = 3
+pub const ties_shown = 3
 const partnerships_shown = 6
 
 pub view BestChanges(
