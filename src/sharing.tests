@@ -18,7 +18,7 @@ import ./reports { FiledReport, file_report, latest_of, report_of }
 import ./roles { Role }
 import ./shelters { coordinator_with_shelters, north, south }
 import ./state { Attempt, SavedObstacle, UserName }
-import ./totals { Freshness, Totals }
+import ./totals { Freshness, Totals, shelter_rows }
 
 with scenarios
 
@@ -28,7 +28,7 @@ fn totals_for(reader: TestClient, scope: Scope? = none) -> Totals {
 
 fn attempts_for(reader: TestClient) -> Int { total(totals_for(reader).combinations) }
 
-fn restart() {
+pub fn restart() {
   kill()
   start([])
 }
@@ -281,17 +281,17 @@ test "an update is never said to be tomorrow's" with test_tabs {
   })
 }
 
-fn unshared_on(overview: BrowserTab) -> Text { overview.texts(css(".unshared b")).join("") }
+pub fn unshared_on(overview: BrowserTab) -> Text { overview.texts(css(".unshared b")).join("") }
 
 // What a fresh page says that ticking Pets resolves.
-fn without_pets(reader: TestClient) -> Text {
+pub fn without_pets(reader: TestClient) -> Text {
   tab = reader.open_tab("/what-if?without=1")
   headline = tab.texts(css(".headline")).join("")
   tab.close()
   headline
 }
 
-fn file_several(
+pub fn file_several(
   worker: TestClient,
   count: Size,
   obstacle_ids: [Int],
@@ -486,7 +486,8 @@ fn main_on_thirteen_reports() -> u8 {
   main.main()
 }
 
-test "earlier reports are no particular shelter's, and keep their totals, day and count to ten" {
+test "earlier reports are no particular shelter's, and keep their totals, day and count to ten"
+    with test_tabs {
   scenarios.run(
     main_on_thirteen_reports,
     settings: usual_settings() + ["IS_FIRST_START=yes"],
@@ -496,7 +497,21 @@ test "earlier reports are no particular shelter's, and keep their totals, day an
       expect at_first.combinations == [Combination { obstacles: [1], attempts: 10 }]
       expect at_first.freshness == :shared(time.Date.of(2027, 2, 20))
 
+      // Until a shelter is listed, nothing is new.
+      for reader in [copy bo, copy mo] {
+        for screen in ["/overview", "/what-if", "/report", "/reports"] {
+          tab = reader.open_tab(screen)
+          expect tab.count(css(".scope, .covers, .shelter")) == 0
+          expect not tab.screen().contains("Shelter")
+          tab.close()
+        }
+      }
+
       admin.send(Server.shelters.add("North"))
+      expect shelter_rows(admin.open_tab("/overview")) == [
+        "North | 0 attempts | None would help | 0 attempts",
+        "No particular shelter | 13 attempts | Pets resolves 12 attempts | 3 attempts",
+      ]
       _ = file_several(bo, 7, [1], shelter: north)
       _ = file_several(bo, 6, [1])
       start(["IS_FIRST_START=no"])

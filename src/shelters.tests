@@ -1,11 +1,16 @@
+import calls { Seen }
 import tasks
-import test_tabs { css }
-import server/scenarios { TestClient }
+import test_tabs { BrowserTab, css }
+import server/scenarios { TestClient, becomes_true }
 import ./account { joined, signed_in }
 import ./main { play }
 import ./obstacles { coordinator_with_list }
-import ./people { invited }
+import ./people { invited, move }
+import ./report_list
+import ./reports { file_report, report_of }
 import ./roles { Role }
+import ./sharing { file_several, restart, unshared_on, without_pets }
+import ./totals { refusal, shelter_rows }
 
 with scenarios
 
@@ -83,5 +88,132 @@ test "a worker or a manager can't change the list" {
 
     expect mo.send(Server.shelters.rename(north, Edit.of("North", "East"))) fails e
       and e.kind is :forbidden
+  })
+}
+
+// ## From a new network to a closed shelter
+
+// The best single change and the best pair, each with what it resolves.
+fn best_on(what_if: BrowserTab) -> List<Text> { what_if.texts(css(".best .score, .best .chips")) }
+
+fn update_on(overview: BrowserTab, warning: Str) {
+  expect unshared_on(overview) == "Workers and managers don't yet see 1 new attempt."
+  overview.click("Update shared totals")
+  expect overview.has_text(css("dialog"), warning)
+  overview.click("Update")
+}
+
+test "each manager gets the answers for their own shelter, ten attempts at a time" with test_tabs {
+  set_time_limit(2m)
+  play(() => {
+    (admin, ann) = (signed_in("admin"), joined("ann"))
+    admin.send(Server.obstacles.add_usual())
+    (pets, curfew, stairs, id_required, belongings, children, transport) = (1, 2, 3, 5, 7, 8, 9)
+    for name in ["North", "South"] { admin.send(Server.shelters.add(name)) }
+    (nora, nora_id) = invited("nora", :manager, shelter: north)
+    (sam, max) = (invited("sam", :manager, shelter: south).0, invited("max", :manager).0)
+
+    // A report needs a pick from the list, which only the coordinator keeps.
+    form = ann.open_tab("/report")
+    expect form.texts(css("option"))[1..] == ["North", "South", "No particular shelter"]
+    for control in ["Pets", "File report"] { form.click(control) }
+    expect form.value("Shelter") == ""
+      and form.is_checked("Pets")
+      and form.count(css(".field-error")) == 1
+    expect file_report(ann, report_of([pets], shelter: 3)) fails e and e.kind is :invalid
+    expect admin.send(Server.shelters.add(" north ")) fails e and e.kind is :invalid
+    expect nora.send(Server.shelters.add("East")) fails e and e.kind is :forbidden
+    expect move(nora, nora_id, north, south) fails e and e.kind is :forbidden
+
+    // Eighteen reports at two shelters share nothing, and North's tenth shares only North's.
+    only_pets = file_several(ann, 4, [pets], shelter: north)
+    _ = file_several(ann, 3, [pets, curfew], shelter: north)
+    _ = file_several(ann, 2, [stairs], shelter: north)
+    _ = file_several(ann, 6, [id_required], shelter: south)
+    _ = file_several(ann, 3, [pets], shelter: south)
+    overview = admin.open_tab("/overview")
+    expect overview.texts(css(".stats dd"))[0] == "18 attempts"
+    expect shelter_rows(overview)[..2] == [
+      "North | 9 attempts | Pets resolves 4 attempts | 9 attempts",
+      "South | 9 attempts | ID required resolves 6 attempts | 9 attempts",
+    ]
+    for reader in [copy ann, copy nora, copy sam, copy max] { expect without_pets(reader) == "" }
+
+    _ = file_several(ann, 1, [transport], shelter: north)
+    (noras, sams) = (nora.open_tab("/"), sam.open_tab("/"))
+    expect noras.texts(css(".outcome .covers, .headline")) == ["North", "0 of 10 attempts"]
+    expect best_on(noras) == ["Resolves 4 attempts", "Pets", "Resolves 7 attempts", "Pets + Curfew"]
+    expect sams.is_visible("No totals yet")
+    sams.type("Totals for", "Whole network")
+    expect sams.texts(css(".headline")) == ["0 of 10 attempts"]
+
+    // South's update doesn't take in North's deletion.
+    ann.send(Server.reports.delete(Seen.of(only_pets[0])))
+    restart()
+    _ = file_several(ann, 1, [id_required], shelter: south)
+    sams.visit("/what-if")
+    expect best_on(sams)[..2] == ["Resolves 7 attempts", "ID required"]
+    readers = [copy nora, copy sam, copy ann, copy admin]
+    expect readers.map(without_pets)
+      == ["4 of 10 attempts", "3 of 10 attempts", "7 of 20 attempts", "6 of 19 attempts"]
+    overview.reload()
+    expect shelter_rows(overview)[..2] == [
+      "North | 9 attempts | Pets resolves 3 attempts | 0 attempts",
+      "South | 10 attempts | ID required resolves 7 attempts | 0 attempts",
+    ]
+
+    // Only its own manager gets South's totals.
+    sams.click("Overview")
+    sheet = sams.attribute("Download as a spreadsheet", "href") else panic("there's no link")
+    expect sam.get(sheet).body.lines() == [
+      "Obstacles,Attempts since 2026-04-01: South (one person may appear repeatedly)",
+      `"ID required","7"`,
+      "Pets,3",
+    ]
+    for other in [copy nora, copy max, copy ann] {
+      expect other.open_tab("/overview?shelter={south}").is_visible(refusal)
+      expect other.send(Server.totals.of_period(:all_time, wanted: Scope.shelter(south))) fails e
+        and e.kind is :forbidden
+      expect other.get(sheet).status() == 403
+    }
+
+    // The coordinator's button goes by their choice.
+    _ = file_several(ann, 1, [children], shelter: north)
+    last = file_several(ann, 1, [belongings], shelter: south)[0]
+    overview.type("Totals for", "North")
+    update_on(overview, "This updates only “North”.")
+    expect readers.map(without_pets)[..3]
+      == ["3 of 10 attempts", "3 of 10 attempts", "6 of 20 attempts"]
+    overview.type("Totals for", "Whole network")
+    update_on(overview, "This updates every shelter")
+    expect readers.map(without_pets)[1..3] == ["3 of 11 attempts", "6 of 21 attempts"]
+
+    // A closed shelter takes no new reports, and keeps those that it has.
+    admin.send(Server.shelters.set_closed(south, true))
+    form.reload()
+    expect form.texts(css("option"))[1..] == ["North", "No particular shelter"]
+    expect file_report(ann, last.report) fails e and e.kind is :invalid
+    (corrected, moved) = (report_of([curfew], shelter: south), report_of([curfew], shelter: north))
+    expect ann.send(Server.reports.correct(last.id, Edit.of(last.report, corrected))) == corrected
+    expect ann.send(Server.reports.correct(last.id, Edit.of(corrected, moved))) fails e
+      and e.kind is :invalid
+    sams.reload()
+    expect sams.texts(css(".combinations .chips, .combinations .count"))
+      == ["ID required", "7 attempts", "Pets", "3 attempts", "Belongings", "1 attempt"]
+    expect admin.open_tab("/reports?filter=shelter:{south}").count(css("tbody tr")) == 11
+
+    // A manager's open page follows a move, and a change of role takes their shelter away.
+    noras.reload()
+    move(admin, nora_id, north, south)
+    expect becomes_true(
+      3s,
+      () => noras.texts(css(".outcome .covers, .headline")) == ["South", "0 of 11 attempts"],
+    )
+    for role in [Role.worker, Role.manager] { admin.send(Server.people.set_role(nora_id, role)) }
+    expect becomes_true(
+      3s,
+      () => noras.texts(css(".outcome .covers, .headline, select"))
+        == ["Whole network", "0 of 21 attempts"],
+    )
   })
 }
