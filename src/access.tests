@@ -11,7 +11,7 @@ import ./people { invited, move }
 import ./reports { FiledReport, file_report, report_of }
 import ./obstacles
 import ./sharing
-import ./shelters
+import ./shelters { coordinator_with_shelters, north, south }
 
 // This finds each export by itself, and fails if a user can see or change what's another's, or use
 // what's only for a coordinator.
@@ -22,6 +22,7 @@ test "each route keeps users apart" with scenarios {
     :shared("/_calls/reset/*"),
     :shared("/_calls/obstacles/list"),
     :shared("/_calls/shelters/list"),
+    :shared_input("POST /_calls/reports/file", "shelter"),  // Any worker may try any shelter.
     :shared_reply("/_calls/totals/of_period"),
     :shared_reply("GET /attempts.csv"),
   ])
@@ -116,6 +117,29 @@ test "only its author and a coordinator can tell a party's size" with scenarios 
   })
 }
 
+// With 10 reports their shelter is updated by itself, and with 1 the coordinator updates them all.
+test "nobody but its managers and a coordinator can tell which shelter a report was at"
+    with scenarios {
+  set_time_limit(5m)
+  count = each(1, 10)
+  two_worlds.run(
+    play,
+    worlds => {
+      (admin, ann) = (coordinator_with_shelters(), joined("ann"))
+      outsiders = everyone_else() + [invited("nora", :manager, shelter: north).0]
+      _ = worlds.secretly_either(
+        owner: ann,
+        outsiders: outsiders,
+        () => post_several(ann, count, report_of([1], shelter: south)),
+        () => post_several(ann, count, report_of([1])),
+      )
+      if count == 1 { admin.send(Server.sharing.update_now(:network)) }
+      file_and_correct(outsiders)
+    },
+    except: ["POST /_calls/reports/file"],
+  )
+}
+
 type Deed = files | corrects | deletes
 
 // With 1 report there has been no update. With 10, the one that's corrected or deleted has been
@@ -128,8 +152,10 @@ test "between updates, nobody else can tell that a report was filed, corrected o
   two_worlds.run(
     play,
     worlds => {
-      (_, ann, outsiders) = (coordinator_with_list(), joined("ann"), everyone_else())
-      (report, other) = (report_of([1]), report_of([2, 3], on: "2027-01-15"))
+      (_, ann) = (coordinator_with_shelters(), joined("ann"))
+      outsiders = everyone_else(shelter: north)
+      report = report_of([1], shelter: north)
+      other = report_of([2, 3], on: "2027-01-15", shelter: north)
       id = List.filled_by(earlier_count, _ => file_report(ann, report))[earlier_count - 1]
       _ = worlds.secretly(owner: ann, outsiders: outsiders, () => match deed {
         :files => post_report(ann, other)
@@ -144,10 +170,17 @@ test "between updates, nobody else can tell that a report was filed, corrected o
 }
 
 // Another worker, a manager and a stranger.
-fn everyone_else() -> List<TestClient> { [joined("bo"), invited("mo", :manager).0, anonymous()] }
+fn everyone_else(shelter: Int? = none) -> List<TestClient> {
+  [joined("bo"), invited("mo", :manager, shelter: shelter).0, anonymous()]
+}
 
 fn post_report(client: TestClient, report: Report) -> Reply {
   client.post_call(Server.reports.file(report))
+}
+
+fn post_several(client: TestClient, count: Int, report: Report) -> Reply {
+  for _ in 1..count { _ = post_report(client, report) }
+  post_report(client, report)
 }
 
 // The test can't make up the arguments for these two writes, so each scene has outsiders send them.
@@ -169,13 +202,19 @@ fn set_up_users(name: Str) -> Customer {
   (worker, signed_out, admin) = (joined(name), joined("old-{name}"), signed_in("admin"))
   expect signed_out.post("/_calls/sign_out", "").status() == 204
   admin.send(Server.obstacles.add_usual())
+
+  // The test's own calls may have retired these since the last set-up.
+  for id in [1, 2] { admin.send(Server.obstacles.set_retired(id, false)) }
   shelter = admin.send(Server.shelters.list()).size + 1
   admin.send(Server.shelters.add("New"))
   _ = admin.send(Server.shelters.rename(shelter, Edit.of("New", "Shelter {shelter}")))
   (manager, manager_id) = invited("manager-{name}", :manager)
   move(admin, manager_id, none, shelter)
   (leaver, leaver_id) = invited("left-{name}", :coordinator)
-  for author in [copy worker, copy leaver] { _ = file_report(author, report_of([1, 2])) }
+  for author in [copy worker, copy leaver] {
+    _ = file_report(author, report_of([1, 2], shelter: shelter))
+  }
+
   admin.send(Server.sharing.update_now(:network))
   Customer {
     people: [worker, manager],
@@ -185,7 +224,7 @@ fn set_up_users(name: Str) -> Customer {
       "/_calls/sharing/*",
       "/_calls/totals/by_shelter",
       "/_calls/obstacles/* except /_calls/obstacles/list",
-      "/_calls/shelters/* except /_calls/shelters/list",
+      "/_calls/shelters/* except /_calls/shelters/list /_calls/shelters/choices",
     ],
     refused: [
       (anonymous(), "/_calls/* GET /attempts.csv except {open_to_strangers}"),
