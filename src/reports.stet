@@ -11,7 +11,7 @@ import ./access { OpenedReport }
 import ./roles { Role }
 import ./sharing
 import ./sharing { share_the_same, updates_at_ten }
-import ./state { SavedReport, State }
+import ./state { SavedReport, State, inside }
 
 pub data FiledReport { key id: Text, report: Report }
 
@@ -34,6 +34,10 @@ export mutation file(edit db: State, edit tx: Tx, report: Report) -> Text {
 
   claim if succeeds {
     updates_at_ten(db, old db, report.shelter else no_shelter.id, old tx.now)
+  }
+
+  claim if succeeds and db.reports.row(result) is some(stored) {
+    inside(stored).obstacles.all(it => it == something_else.id or db.obstacles.has(it))
   }
 
   access.writer(tx).check_may_report()
@@ -112,6 +116,9 @@ fn check_pick(db: State, pick: Int?) {
 fn checked(db: State, now: Moment, report: Report, kept: [Int] = []) -> SavedReport {
   claim succeeds == is_valid(db, now, report, kept)
   claim if succeeds { says_the_same(result, report) }
+  claim if succeeds {
+    result.obstacles.all(it => it == something_else.id or db.obstacles.has(it))
+  }
 
   if report.date > latest_today(now) {
     fail calls.invalid("That date hasn't come yet.", field: "date")

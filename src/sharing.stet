@@ -20,7 +20,18 @@ export mutation update_now(_: Staff, edit db: State, edit tx: Tx, scope: Scope) 
   }
 
   shelters.check_exists(db, scope)
-  for shelter in db.shelter_ids() {
+  ids = db.shelter_ids()
+  for done, shelter in ids {
+    invariant every other: Int {
+      if scope.covers(other) and ids[..done].has(other) {
+        is_updated(db, other, tx.now)
+      } else {
+        is_left_alone(db, old db, other)
+      }
+    }
+
+    invariant if old db.all_are_tracked() { db.all_are_tracked() }
+
     if scope.covers(shelter) { update(edit db, shelter, tx.now) }
   }
 }
@@ -46,6 +57,7 @@ pub fn note_filed(edit db: State, shelter: Int, id: Str, now: Moment) {
 
   db.changed.insert((shelter, id), ())
   db.waiting.insert((shelter, id), ())
+  prove db.waiting.count_under(shelter) == old db.waiting.count_under(shelter) + 1
   if db.waiting.count_under(shelter) >= reports_per_update { update(edit db, shelter, now) }
 }
 
@@ -65,6 +77,10 @@ fn update(edit db: State, shelter: Int, now: Moment) {
         db.shared_copy(key)
       }
   }
+
+  claim is_updated(db, shelter, now)
+  claim every other: Int { other == shelter or is_left_alone(db, old db, other) }
+  claim if old db.all_are_tracked() { db.all_are_tracked() }
 
   keys = db.changed.keys_in(:under(shelter))
   for done, key in keys {
@@ -88,9 +104,9 @@ fn update(edit db: State, shelter: Int, now: Moment) {
 
 // Whether the shelter has just been updated, so that its count to ten starts again.
 pub spec fn is_updated(db: State, shelter: Int, now: Moment) -> Bool {
-  db.updated_on(shelter) == time.date(now)
-    and db.waiting.count_under(shelter) == 0
-    and db.changed.count_under(shelter) == 0
+  db.updated_on(shelter) == time.date(now) and every key: SharingKey {
+    if key.0 == shelter { db.waiting.row(key) is none and db.changed.row(key) is none }
+  }
 }
 
 // Whether the shelter has the same shared totals, and the same reports waiting for its next update.
@@ -105,7 +121,7 @@ pub spec fn is_left_alone(after: State, before: State, shelter: Int) -> Bool {
 
 // A shelter's tenth new report updates it, and an earlier one doesn't. Neither touches another.
 pub spec fn updates_at_ten(after: State, before: State, shelter: Int, now: Moment) -> Bool {
-  is_tenth = before.waiting.count_under(shelter) >= 9
+  is_tenth = before.waiting.count_in(:under(shelter)) >= 9
   (if is_tenth { is_updated(after, shelter, now) } else { share_the_same(after, before) })
     and every other: Int { other == shelter or is_left_alone(after, before, other) }
 }

@@ -41,6 +41,8 @@ export mutation rename(
   change: Edit<ShelterName>,
 ) -> ShelterName {
   saved = find(db, id)
+
+  // allow(slow-guard): A name has at most 100 characters.
   name: ShelterName = unicode.trim(change.over(saved.name))
   check_name_is_free(db, id, name)
   db.shelters.put(id, SavedShelter { ..saved, name })

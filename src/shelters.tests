@@ -6,7 +6,6 @@ import ./account { joined, signed_in }
 import ./main { play }
 import ./obstacles { coordinator_with_list }
 import ./people { invited, move }
-import ./report_list
 import ./reports { file_report, report_of }
 import ./roles { Role }
 import ./sharing { file_several, restart, unshared_on, without_pets }

@@ -115,6 +115,7 @@ pub fn State.has_shelter(self, id: Int) -> Bool { id == no_shelter.id or @shelte
 
 pub fn State.shelter_ids(self) -> List<Int> {
   claim every id: Int { result.has(id) == @has_shelter(id) }
+  claim if @shelters.row(no_shelter.id) is none { result.all_distinct(id => id) }
 
   @shelters.all().keys() + [no_shelter.id]
 }
@@ -140,7 +141,7 @@ pub fn State.predates_sharing(self) -> Bool {
 
 // Whether the shelter's next update would bring this report's shared copy up to date, and whether
 // the report counts toward that update exactly if it's a new one of that shelter's.
-fn State.is_tracked(self, key: SharingKey) -> Bool {
+pub fn State.is_tracked(self, key: SharingKey) -> Bool {
   current = @shared_copy(key)
   (@changed.has(key) or @shared.get(key) == current)
     and @waiting.has(key) == (current is not none and not @shared.has(key))
@@ -157,7 +158,17 @@ fn State.all_updated(self, before: State, rule: fn(Int) -> Bool) -> Bool {
     and (@earlier_update == before.earlier_update or rule(no_shelter.id))
 }
 
+// Whether each report, and each shared copy, is at just one of `shelter_ids`.
+pub spec fn State.all_have_shelters(self) -> Bool {
+  @shelters.row(no_shelter.id) is none
+    and (every id: Text {
+      @reports.row(id) is not some(stored) or @has_shelter(inside(stored).shelter)
+    })
+    and every key: SharingKey { @shared.row(key) is none or @has_shelter(key.0) }
+}
+
 pub proof fn a_new_network_is_tracked() { claim State {}.all_are_tracked() }
+pub proof fn a_new_network_has_shelters() { claim State {}.all_have_shelters() }
 
 pub const database = saved_state.Database<State>.new()
 
@@ -244,7 +255,8 @@ pub State is saved_state.Stored {
     proved require kept_not_in_future
 
     stay_put = reports.all_changes(before.reports, (_, was, now) => match (was, now) {
-      (none, some(filed)) => shelters.get(inside(filed).shelter)?.is_closed != true
+      (none, some(filed)) => inside(filed).shelter == no_shelter.id
+        or shelters.get(inside(filed).shelter)?.is_closed != true
       (some(earlier), some(corrected)) => inside(earlier).shelter == inside(corrected).shelter
       (_, none) => true
     })
@@ -262,6 +274,7 @@ pub State is saved_state.Stored {
     tx.guard_rule("each change to a report is kept for the next update", are_tracked)
     if not tx.skips_proof {
       proved require if before.all_are_tracked() { after.all_are_tracked() }
+      proved require if before.all_have_shelters() { after.all_have_shelters() }
     }
 
     is_whole = after.all_updated(before, shelter => {
@@ -295,7 +308,7 @@ pub State is saved_state.Stored {
   // A release also tests this on the rows that it starts with. No obstacle or shelter is ever
   // deleted, so only a change to a report could break it.
   fn invariants(before: State, after: State, edit checks: saved_state.Checks) {
-    State { obstacles, reports, .. } = after
+    State { obstacles, shelters, reports, shared, .. } = after
     are_listed = reports.all_new_values(
       before.reports,
       report => report.read(private_rows.read_as(report.owner))?.obstacles,
@@ -304,12 +317,20 @@ pub State is saved_state.Stored {
     kept_are_listed = checks.keeps_rule("a report's obstacles are on the list", are_listed)
     proved require kept_are_listed
 
-    has_shelter = reports.all_new_values(
-      before.reports,
-      report => report.read(private_rows.read_as(report.owner))?.shelter,
-      picked => picked is some(id) and after.has_shelter(id),
-    )
+    has_shelter = reports.all_changes(before.reports, (_, was, now) => {
+      now is not some(saved)
+        or after.has_shelter(inside(saved).shelter)
+        or (was is some(earlier) and inside(earlier).shelter == inside(saved).shelter)
+    })
+
     kept_has_shelter = checks.keeps_rule("a report's shelter is on the list", has_shelter)
     proved require kept_has_shelter
+
+    stay_listed = shelters.all_changes(
+      before.shelters,
+      (id, was, now) => now is not none and (was is not none or id != no_shelter.id),
+    ) and shared.all_changes(before.shared, (key, _, _) => after.has_shelter(key.0))
+    kept_stay_listed = checks.keeps_rule("all shared totals are a listed shelter's", stay_listed)
+    proved require kept_stay_listed
   }
 }

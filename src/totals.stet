@@ -3,6 +3,7 @@
 // place where reports are read for someone who can't open them, so what leaves here is only counts.
 // totals_privacy.stet proves that they don't depend on an author or a day of the month, that the
 // network's don't depend on a shelter, and that only a coordinator's depend on a party's size.
+part totals_exact
 part totals_privacy
 
 import time
@@ -21,7 +22,7 @@ import ./obstacles
 import ./roles { Role }
 import ./sharing { share_the_same_at }
 import ./shelters
-import ./state { Attempt, SavedReport, State, inside }
+import ./state { Attempt, SavedReport, SharingKey, State, inside }
 
 pub data MonthTotal { month: time.YearMonth, attempts: Int }
 
@@ -65,7 +66,7 @@ export query of_period(
 
   claim if succeeds {
     result.scope == (wanted else if own is some(id) { Scope.shelter(id) } else { Scope.network })
-      and result == count_in(db, result.scope, is_coordinator, now, period)
+      and result == count_scope(db, result.scope, is_coordinator, now, period)
   }
 
   count(db, access.reader(user), now, period, wanted: wanted)
@@ -80,10 +81,10 @@ pub fn count(
 ) -> Totals {
   scope = caller.scope(db, wanted)
   shelters.check_exists(db, scope)
-  count_in(db, scope, caller.permissions().may_coordinate, now, period)
+  count_scope(db, scope, caller.permissions().may_coordinate, now, period)
 }
 
-fn count_in(db: State, scope: Scope, is_current: Bool, now: Moment, period: Period) -> Totals {
+fn count_scope(db: State, scope: Scope, is_current: Bool, now: Moment, period: Period) -> Totals {
   spec this_month = time.date(now).year_month()
   spec counted = if is_current { attempts_in(db, scope) } else { shared_in(db, scope) }
   spec reports = counted.filter(it => period.covers(it.month, this_month))
@@ -145,6 +146,15 @@ fn waiting_in(db: State, scope: Scope) -> Int {
 }
 
 fn last_update(db: State, scope: Scope) -> time.Date? {
+  // The network's day is the latest of the shelters'.
+  claim every id: Int {
+    if scope.covers(id) and db.has_shelter(id) and db.updated_on(id) is some(day) {
+      result is some(latest) and day <= latest
+    }
+  }
+
+  claim result is none or any id: Int { scope.covers(id) and db.updated_on(id) == result }
+
   if scope is :shelter(id) { return db.updated_on(id) }
   db.shelter_ids().filter_map(it => db.updated_on(it)).max()
 }
@@ -163,6 +173,7 @@ fn read_all(db: State, scope: Scope) -> List<SavedReport> {
   claim result == reports_in(db, scope)
 
   var reports = db.reports.all().values().map(stored => inside(stored))
+  prove reports == db.reports.entries().map(((_, stored)) => inside(stored))
   reports.retain(it => scope.covers(it.shelter))
   reports
 }
@@ -186,6 +197,13 @@ fn totals_of(
   this_month: time.YearMonth,
   period: Period,
 ) -> Totals {
+  spec reports = all.filter(it => period.covers(it.month, this_month))
+  claim every it in result.combinations {
+    it.attempts == reports.count(report => report.obstacles == it.obstacles) > 0
+  }
+
+  claim are_sets(result.combinations)
+
   since = period.first_month(this_month)
   Totals {
     scope,
@@ -236,40 +254,30 @@ export query by_shelter(staff: Staff, db: State, now: Now, period: Period) -> Li
 pub fn summarize(_: Staff, db: State, now: Moment, period: Period) -> List<ShelterSummary> {
   in_period = dated_since(read_all(db, :network), period.first_month(time.date(now).year_month()))
   obstacle_ids = obstacles.in_order(db).map(it => it.id)
-  db.shelter_ids().map(shelter => {
-    met = in_period.filter(it => it.shelter == shelter).map(it => it.obstacles)
-    best = changes.best_single(tally(met), obstacle_ids)
-    ShelterSummary { shelter, attempts: met.size, best, unshared: db.waiting.count_under(shelter) }
-  })
+  db.shelter_ids().map(id => summary_of(id, in_period, obstacle_ids, db.waiting.count_under(id)))
 }
 
-// ## Shared totals are exact
-
-// Until a shelter's next update, its shared totals are the ones that a coordinator would get from
-// its reports as they stood at the last, apart from the sizes of party. `State.rules` proves that
-// every update leaves such a State as `at_update`. Nothing calls this.
-pub fn shared_totals_are_exact(
-  at_update: State,
-  later: State,
+fn summary_of(
   shelter: Int,
-  now: Now,
-  period: Period,
-) -> ProofOnly<Bool> {
-  proved require at_update.all_are_tracked() and at_update.changed.count_under(shelter) == 0
-  proved require share_the_same_at(later, at_update, shelter)
-  claim succeeds and result
+  reports: [SavedReport],
+  obstacle_ids: [Int],
+  unshared: Int,
+) -> ShelterSummary {
+  spec own = reports.filter(it => it.shelter == shelter)
+  claim result.attempts == own.size
+  claim every id in obstacle_ids {
+    own.count(it => all_are_removed(it.obstacles, [id])) <= result.best.attempts
+  }
 
-  proof same_attempts(at_update, later, shelter)
-  exact = count_in(at_update, :shelter(shelter), true, now, period)
-  shared = count_in(later, :shelter(shelter), false, now, period)
-  proof_only(
-    shared == Totals { ..exact, freshness: :shared(at_update.updated_on(shelter)), parties: none }
-  )
-}
+  claim every option in result.best.options {
+    own.count(it => all_are_removed(it.obstacles, option)) == result.best.attempts
+  }
 
-proof fn same_attempts(at_update: State, later: State, shelter: Int) {
-  require at_update.all_are_tracked() and at_update.changed.count_under(shelter) == 0
-  require share_the_same_at(later, at_update, shelter)
-
-  claim shared_in(later, :shelter(shelter)) == attempts_in(at_update, :shelter(shelter))
+  met = reports.filter(it => it.shelter == shelter).map(it => it.obstacles)
+  ShelterSummary {
+    shelter,
+    attempts: met.size,
+    best: changes.best_single(tally(met), obstacle_ids),
+    unshared,
+  }
 }
