@@ -206,12 +206,14 @@ test "every screen fits a phone and a laptop, with the widest names that are all
     }
 
     _ = file_report(admin, report_of([1]))
-    id = file_report(admin, report_of([1, 2]))
+    id = file_report(admin, report_of([1, 2], shelter: 1))
     tab = admin.open_tab("/")
     var too_wide = List<Text>()
     for screen in [
       "overview",
+      "overview?shelter=1",
       "what-if",
+      "what-if?shelter=1",
       "report",
       "reports",
       "reports/{id}",

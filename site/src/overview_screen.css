@@ -1,4 +1,3 @@
-:global(.covers) + .stats { margin-top: 0.25rem }
 .columns { align-items: stretch }
 .side-charts { display: grid; grid-template-rows: 1fr; gap: 2rem }
 

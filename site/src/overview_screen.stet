@@ -41,9 +41,6 @@ view OverviewScreen(
   if @counts.freshness is :shared(some(day)) { <LastUpdate day={day}/> }
   if @counts.freshness is :current(count) {
     <Unshared count={count} scope={@counts.scope} covers={@covers}/>
-    if @counts.scope is :network and not @choices.is_empty() {
-      <ShelterTable shelters={@choices} obstacles={@all_obstacles} period={@period}/>
-    }
   }
   if @all_obstacles.is_empty() and @me.permissions.may_coordinate {
     <FirstSteps/>
@@ -82,6 +79,10 @@ view OverviewScreen(
         if @counts.parties is some(parties) { <PartyChart parties={parties} covers={@covers}/> }
       </div>
     </div>
+  }
+
+  if @me.permissions.may_coordinate and @counts.scope is :network and not @choices.is_empty() {
+    <ShelterTable shelters={@choices} obstacles={@all_obstacles} period={@period}/>
   }
 }
 

@@ -26,7 +26,6 @@ pub view ShelterTable(shelters: List<Shelter>, obstacles: List<Obstacle>, period
     if @summaries is some(all) { rows_of(shelters, all) } else { none },
     row => "{row.summary.shelter}",
     @columns,
-    is_paged: false,
   )
 
   <div class="stack by-shelter">
@@ -34,7 +33,7 @@ pub view ShelterTable(shelters: List<Shelter>, obstacles: List<Obstacle>, period
     if @summaries.failure is some(failure) {
       <p class="alert danger">{failure.message}</p>
     } else {
-      <data_table.Table table={@table} label="Attempts by shelter" style.max-height="80vh">
+      <data_table.Table table={@table} label="Attempts by shelter">
         view cell(row, field) {
           match field {
             "name" => <a href="/overview?shelter={row.summary.shelter}&period={period.name}">
@@ -46,6 +45,7 @@ pub view ShelterTable(shelters: List<Shelter>, obstacles: List<Obstacle>, period
           }
         }
       </data_table.Table>
+      <data_table.Footer table={@table}/>
     }
   </div>
 }
