@@ -19,6 +19,7 @@ import uuid
 
 REPORTS = int(os.environ.get("REPORTS", 10_000))
 OBSTACLES = 30
+SHELTERS = 100
 PASSWORD = "a-long-password"
 
 browser = urllib.request.build_opener(
@@ -67,13 +68,19 @@ def wait_until_up():
 def made_up_report(chance):
     day = datetime.date.today() - datetime.timedelta(days=chance.randrange(1, 1500))
     obstacles = chance.sample(range(OBSTACLES + 1), chance.randint(1, 4))
-    return {"date": str(day), "party_size": chance.randint(1, 4), "obstacles": obstacles}
+    size, shelter = chance.randint(1, 4), chance.randint(0, SHELTERS)
+    return {"date": str(day), "party_size": size, "obstacles": obstacles, "shelter": shelter}
+
+
+def check_counts(totals, reports):
+    expected = collections.Counter(tuple(sorted(report["obstacles"])) for report in reports)
+    assert {tuple(it["obstacles"]): it["attempts"] for it in totals["combinations"]} == expected
 
 
 def oversized_calls(filed):
     """Each call whose lists or texts have no small limit, with those filled to a megabyte or so."""
     for part in ["search", "filter", "sort"]:
-        for item in ["obstacles:{}", "author:{}", "f{}:1", "-f{}", "f{} "]:
+        for item in ["obstacles:{}", "author:{}", "shelter:{}", "f{}:1", "-f{}", "f{} "]:
             for count in [1_200, 100_000]:
                 text = ",".join(item.format(number) for number in range(count))
                 yield "report_list/page", {"query": {part: text}}
@@ -100,6 +107,7 @@ def sign_in_as_manager(email):
     """Takes an account that's already there, since an invitation would need mail."""
     [account] = [it for it in call("people/list") if it["email"] == email]
     call("people/set_role", id=account["id"], role="manager")
+    call("people/set_shelter", id=account["id"], change={"was": {}, "now": {"shelter": 1}})
     call("account/sign_in", email=email, password=PASSWORD)
 
 
@@ -111,6 +119,8 @@ def main():
         with server(folder, "first@example.com"):
             for number in range(OBSTACLES):
                 call("obstacles/add", wording={"name": f"Obstacle {number}"})
+            for number in range(SHELTERS):
+                call("shelters/add", name=f"Shelter {number}".ljust(100, "w"))
 
         with server(folder, "second@example.com"):
             with concurrent.futures.ThreadPoolExecutor(16) as workers:
@@ -118,14 +128,21 @@ def main():
 
         with server(folder, "second@example.com"):
             totals = timed("totals/of_period", period="all_time")
+            table = timed("totals/by_shelter", period="all_time")
             page = timed("report_list/page", query={})["page"]
             timed("sharing/update_now", scope="all")
             check_none_is_slow(oversized_calls(page["rows"][0]["filed"]))
             sign_in_as_manager("first@example.com")
-            shared = timed("totals/of_period", period="all_time")
+            shared = timed("totals/of_period", period="all_time", wanted="all")
+            own = timed("totals/of_period", period="all_time")
+            sheet = browser.open(f"{os.environ['URL']}/attempts.csv?shelter=all", timeout=5).read()
 
-    expected = collections.Counter(tuple(sorted(report["obstacles"])) for report in reports)
-    assert {tuple(it["obstacles"]): it["attempts"] for it in totals["combinations"]} == expected
+    check_counts(totals, reports)
+    check_counts(own, [report for report in reports if report["shelter"] == 1])
+    filed = collections.Counter(report["shelter"] for report in reports)
+    rows = {it["shelter"]: (it["attempts"], it["unshared"]) for it in table}
+    assert rows == {it: (filed[it], filed[it] % 10) for it in range(SHELTERS + 1)}
+    assert len(sheet.splitlines()) == 1 + len(shared["combinations"])
     assert totals["parties"]["two"] == sum(report["party_size"] == 2 for report in reports)
     assert shared["combinations"] == totals["combinations"] and "parties" not in shared
     assert page["total"] == REPORTS
