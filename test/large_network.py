@@ -27,7 +27,7 @@ browser = urllib.request.build_opener(
 )
 
 
-def call(name, **arguments):
+def call(name, /, **arguments):
     headers = {"content-type": "application/json", "idempotency-key": str(uuid.uuid4())}
     address = f"{os.environ['URL']}/_calls/{name}"
     request = urllib.request.Request(address, json.dumps(arguments).encode(), headers)
