@@ -67,8 +67,8 @@ fieldset[name=code] { display: contents }
 /* On a phone a table's rows are cards, and a cell that wraps needs a line of its own. */
 td.wrap { flex-basis: 100%; grid-column: 1 / -1 }
 
-/* A report's shelter and obstacles fit a tablet only if they can be narrow. */
-td.wrap:has(+ .wrap), .wrap + td.wrap { min-width: 7rem }
+/* The reports fit a tablet only if the column of shelters can be narrow. */
+td.wrap:has(+ .wrap) { min-width: 6.5rem }
 
 /* The notice of an unfinished report. */
 .draft button + button { margin-inline-start: 0.5rem }
