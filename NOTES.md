@@ -1,7 +1,7 @@
 # Notes
 
 ## Open questions
-None.
+- **Should a worker be asked about a match that a colleague filed?** The ticket for the question counts any report that's on file. But a worker could then try dates, shelters, parties and obstacles, go back each time, and so read everyone's reports, even those that are waiting. That breaks rules 2, 11, 12 and 15, so a worker's question counts only their own reports, and a coordinator's counts everyone's. The cost is that two workers who file the same placement aren't asked.
 
 ## Rules that must always hold
 | | Outreach worker | Shelter manager | Coordinator |
@@ -34,6 +34,8 @@ None.
 16. A shelter's totals count exactly its reports, and the network's are their sum, whether current or shared.
 17. Only the coordinator changes the list of shelters or who manages one, and no shelter is ever deleted.
 18. A report's shelter is on the list, was open when it was filed, and never changes.
+19. A valid report can always be filed, and is filed once, as it was entered.
+20. Asking about a match, and going back, change no report, no total and no count to ten.
 
 In these rules, "No particular shelter" counts as a shelter that's always open and has no managers.
 
@@ -42,6 +44,8 @@ In these rules, "No particular shelter" counts as a shelter that's always open a
 - A blank form is dated today, however long it has been open. One that's begun keeps its date until it's filed or is blank again.
 - An unfinished report or correction is kept on the device until it's saved, canceled or discarded, or its author signs out. It's erased if their session runs out, too. After a reload, a report from an earlier day waits for "Continue here".
 - The form offers dates up to the device's today. The server doesn't know the worker's time zone, so it accepts a date once that has come anywhere.
+- "File report" asks first if the report is valid and has a match among those that are open to whoever files it. A match has the same date, shelter and party size and exactly the same obstacles, as it now stands, whether it's shared or waiting. A report that's sent again after a lost reply isn't a match for itself, and a correction never asks.
+- The question says how many attempts match, and tells a worker that only their own were checked. "File anyway" files the report if it's still valid, however many match by then. "Go back" and Escape leave the form as it was.
 - A shelter's shared totals are updated as soon as ten of its reports that were filed since its last update are on file, whoever filed them and whatever their dates. Corrections and deletions never cause an update, and are taken in by its next, so a closed shelter's wait for the coordinator. An update starts that shelter's count to ten again, and a restart changes nothing.
 - A network whose reports were saved before there were shared totals has them all shared when it next starts, which counts as that day's update.
 - Reports from before there were shelters belong to "No particular shelter", which keeps their shared totals, day of update and count to ten.
@@ -60,7 +64,8 @@ In these rules, "No particular shelter" counts as a shelter that's always open a
 - A manager can be given a closed shelter. They lose their shelter with their role, and keep it while they're disabled. Inviting someone again replaces their shelter, as it does their role.
 - A retired obstacle can't be added to a report, but a correction can keep it. It still blocks the attempts that met it, and can be ticked in any period that has one.
 - Renaming an obstacle renames it in earlier reports. No two have the same name, whatever their capitals, extra spaces or invisible characters.
-- A change that resolves nothing is never called the best, and nor is a pair that does no better than the best single change. In a tie, the first three are shown, with how many tied.
+- A change that resolves nothing is never called the best, and nor is a pair that does no better than the best single change. In a tie, the first three are shown, with how many tied. The coordinator's table has "or" between them.
+- On a phone, What if's floating total names the shelter or the whole network, once a shelter is listed.
 - A manager's ticks aren't saved, but are kept in the page's address, to bookmark or send.
 - Deleting a report can't be undone. If it was shared, its month and obstacles stay in the shared totals until the next update. Disabling an account leaves its reports in the totals.
 - People choose their own names, and two may have the same one. So a coordinator's list of reports also shows each author's email address, which can't be changed.
