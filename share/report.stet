@@ -17,6 +17,9 @@ pub data Report {
   shelter: Int? = none,
 }
 
+// The code of the reply that asks whether to file a report, since one like it is already on file.
+pub const matched_code = "already_on_file"
+
 // Obstacles' ids in ascending order, so that two reports with the same obstacles have equal lists.
 pub type ObstacleSet = List<Int> where not it.is_empty() and is_ascending(it)
 

@@ -78,6 +78,11 @@ pub fn Caller.open_reports(self, db: State) -> List<OpenedReport> {
   @find_each(db, if @role is :coordinator { db.reports.all().keys() } else { ids_by(db, @id) })
 }
 
+// Counting anyone else's would let a worker find out what's in them by guessing.
+pub fn Caller.count_matches(self, db: State, report: SavedReport) -> Int {
+  @open_reports(db).count(it => it.saved == report)
+}
+
 // Someone who may not open a report is told the same as if there were none.
 pub fn Caller.report(self, db: State, id: Str) -> OpenedReport {
   @find(db, id) else fail calls.not_found("That report has been deleted, or isn't open to you.")

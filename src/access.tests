@@ -23,6 +23,7 @@ test "each route keeps users apart" with scenarios {
     :shared("/_calls/obstacles/list"),
     :shared("/_calls/shelters/list"),
     :shared_input("POST /_calls/reports/file", "shelter"),  // Any worker may try any shelter.
+    :shared_input("POST /_calls/reports/file_unless_matched", "shelter"),
     :shared_reply("/_calls/totals/of_period"),
     :shared_reply("GET /attempts.csv"),
   ])
@@ -136,7 +137,7 @@ test "nobody but its managers and a coordinator can tell which shelter a report 
       if count == 1 { admin.send(Server.sharing.update_now(:network)) }
       file_and_correct(outsiders)
     },
-    except: ["POST /_calls/reports/file"],
+    except: ["POST /_calls/reports/file", "POST /_calls/reports/file_unless_matched"],
   )
 }
 
@@ -163,9 +164,10 @@ test "between updates, nobody else can tell that a report was filed, corrected o
         :deletes => ann.post_call(Server.reports.delete(Seen.of(FiledReport { id, report })))
       })
 
+      for guess in [copy report, copy other] { post_guess(outsiders, guess) }
       file_and_correct(outsiders)
     },
-    except: ["POST /_calls/reports/file"],
+    except: ["POST /_calls/reports/file", "POST /_calls/reports/file_unless_matched"],
   )
 }
 
@@ -183,8 +185,16 @@ fn post_several(client: TestClient, count: Int, report: Report) -> Reply {
   post_report(client, report)
 }
 
-// The test can't make up the arguments for these two writes, so each scene has outsiders send them.
+// A question about a match would tell them that they had guessed what's in someone's report.
+fn post_guess(outsiders: [TestClient], guess: Report) {
+  for outsider in outsiders {
+    _ = outsider.post_call(Server.reports.file_unless_matched(guess))
+  }
+}
+
+// The test can't make up the arguments for these writes, so each scene has outsiders send them.
 fn file_and_correct(outsiders: [TestClient]) {
+  post_guess(outsiders, report_of([1]))
   id = file_report(outsiders[0], report_of([1]))
   for outsider in outsiders {
     _ = post_report(outsider, report_of([1]))
@@ -215,6 +225,7 @@ fn set_up_users(name: Str) -> Customer {
     _ = file_report(author, report_of([1, 2], shelter: shelter))
   }
 
+  _ = worker.send(Server.reports.file_unless_matched(report_of([2], shelter: shelter)))
   admin.send(Server.sharing.update_now(:network))
   Customer {
     people: [worker, manager],
@@ -229,7 +240,7 @@ fn set_up_users(name: Str) -> Customer {
     refused: [
       (anonymous(), "/_calls/* GET /attempts.csv except {open_to_strangers}"),
       (signed_out, "/_calls/* GET /attempts.csv except {open_to_strangers}"),
-      (manager, "/_calls/reports/file"),
+      (manager, "/_calls/reports/file /_calls/reports/file_unless_matched"),
     ],
     leavers: [(leaver, admin.new_call(Server.people.set_disabled(leaver_id, true)))],
   }

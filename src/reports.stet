@@ -1,10 +1,10 @@
 // Reports of failed placements, one at a time. access.stet says who may open each.
-import calls { Edit, Seen }
+import calls { CallError, Edit, Seen }
 import server/backend { Tx, User }
 import server/private_rows
 import server/private_rows { Private }
 import ../share/obstacle { something_else }
-import ../share/report { ObstacleSet, Report, latest_today }
+import ../share/report { ObstacleSet, Report, latest_today, matched_code }
 import ../share/shelter { no_shelter }
 import ./access
 import ./access { OpenedReport }
@@ -48,6 +48,23 @@ export mutation file(edit db: State, edit tx: Tx, report: Report) -> Text {
   prove is_saved_as(db, id, tx.user_id, report)
   sharing.note_filed(edit db, saved.shelter, id, tx.now)
   id
+}
+
+// What "File report" calls, where "File anyway" calls `file`. Looking is part of the same change as
+// filing, so a call that's sent again gets its first answer, and doesn't find its own report.
+export mutation file_unless_matched(edit db: State, edit tx: Tx, report: Report) -> Text {
+  caller = access.writer(tx)
+  caller.check_may_report()
+  check_pick(db, report.shelter)
+  count = caller.count_matches(db, checked(db, tx.now, report))
+  if count > 0 { fail question(count) }
+  file(edit db, edit tx, report)
+}
+
+// This is a failure so that nothing is saved, and the page keeps its draft.
+fn question(count: Int) -> CallError {
+  subject = count.with_noun("attempt like this is", "attempts like this are")
+  calls.invalid("{subject} already on file").with_code(matched_code)
 }
 
 export query to_correct(user: User, db: State, id: Text) -> FiledReport {

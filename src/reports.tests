@@ -343,7 +343,10 @@ test "two failed placements that look the same are two reports" with test_tabs {
   play(() => {
     (_, ann) = (coordinator_with_list(), joined("ann"))
     tab = ann.open_tab("/report")
-    for control in ["Pets", "File report", "Pets", "File report"] { tab.click(control) }
+    for control in ["Pets", "File report", "Pets", "File report", "File anyway"] {
+      tab.click(control)
+    }
+
     expect latest_of(ann) == [report_of([1]), report_of([1])]
   })
 }
@@ -482,6 +485,7 @@ test "a blank form is today's, and one that's begun holds what was entered until
     (_, ann) = (coordinator_with_shelters(), joined("ann"))
     tab = ann.open_tab("/report")
     var today = report_of([]).date, begun_on = today, entered = Report { date: today }
+    var on_file = List<Report>()
     for step in steps {
       match step {
         :toggle_pets | :toggle_curfew => {
@@ -509,6 +513,8 @@ test "a blank form is today's, and one that's begun holds what was entered until
           }
 
           tab.click("File report")
+          if on_file.has(entered) { tab.click("File anyway") }
+          on_file.push(entered)
           expect latest_of(ann)[0] == entered
           entered = Report { date: begun_on }
         }
@@ -619,5 +625,161 @@ test "a closed shelter's report can be corrected, but not moved" with test_tabs 
     expect tab.is_visible("To change the shelter, delete this report and file it again.")
     for control in ["Curfew", "Save"] { tab.click(control) }
     expect latest_of(ann) == [report_of([1, 2], shelter: south)]
+  })
+}
+
+// ## Asking before a report is filed twice
+
+// Sends what "File report" does. Returns how many matches it was told of, or 0 if it was filed.
+fn offer(worker: TestClient, report: Report) -> Int {
+  _ = worker.send(Server.reports.file_unless_matched(report)) catch reply {
+    if reply.code != matched_code { fail reply }
+    return reply.message.cut(' ').0.to_int() else panic("it has no count")
+  }
+
+  0
+}
+
+fn question_on(tab: BrowserTab) -> Text { tab.texts(css("dialog h2")).join("") }
+
+test "a match has the same date, shelter and party size, and exactly the same obstacles" {
+  play(() => {
+    (_, ann) = (coordinator_with_shelters(), joined("ann"))
+    first = report_of([1, 2], on: "2019-03-01", shelter: north)
+    expect offer(ann, first) == 0
+    expect offer(ann, Report { ..first, obstacles: [2, 1, 2] }) == 1
+    for other in [
+      report_of([1, 2], on: "2019-03-02", shelter: north),
+      Report { ..first, shelter: south },
+      Report { ..first, shelter: no_shelter.id },
+      Report { ..first, party_size: 2 },
+      Report { ..first, obstacles: [1] },
+      Report { ..first, obstacles: [1, 3] },
+      Report { ..first, obstacles: [0, 1, 2] },
+    ] {
+      expect offer(ann, other) == 0 and latest_of(ann)[0] == other
+      expect offer(ann, other) == 1
+    }
+
+    expect offer(ann, first) == 1
+  })
+}
+
+test "a report with no pick matches one for no particular shelter" {
+  play(() => {
+    (_, ann) = (coordinator_with_list(), joined("ann"))
+    _ = file_report(ann, report_of([1], shelter: no_shelter.id))
+    expect offer(ann, report_of([1], shelter: none)) == 1
+  })
+}
+
+test "a worker is told only of their own matches, and a coordinator of everyone's" {
+  play(() => {
+    (admin, ann, (cy, cy_id)) =
+      (coordinator_with_list(), joined("ann"), invited("cy", :coordinator))
+    for author in [copy admin, copy admin, copy cy] { _ = file_report(author, report_of([1])) }
+    if each(true, false) { admin.send(Server.sharing.update_now(:network)) }
+    expect offer(ann, report_of([1])) == 0
+    expect offer(ann, report_of([1])) == 1 and offer(cy, report_of([1])) == 4
+
+    admin.send(Server.people.set_role(cy_id, :worker))
+    expect offer(cy, report_of([1])) == 1
+    admin.send(Server.people.set_role(cy_id, :manager))
+    expect offer(cy, report_of([1])) fails e and e.kind is :forbidden
+  })
+}
+
+test "a report that has a match but is no longer valid is refused, with no question" {
+  play(() => {
+    (admin, ann) = (coordinator_with_shelters(), joined("ann"))
+    (retired, closed) = (report_of([2]), report_of([1], shelter: south))
+    for report in [copy retired, copy closed, report_of([1])] { _ = file_report(ann, report) }
+    admin.send(Server.obstacles.set_retired(2, true))
+    admin.send(Server.shelters.set_closed(south, true))
+    expect offer(ann, retired) fails e and e.field == "obstacles"
+    expect offer(ann, closed) fails e and e.field == "shelter"
+    expect offer(ann, report_of([1], shelter: none)) fails e and e.field == "shelter"
+  })
+}
+
+test "of the same report from three devices at once, one is filed and the others are asked about" {
+  play(() => {
+    (_, ann) = (coordinator_with_list(), joined("ann"))
+    told = simulate(only: [], () => tasks.map_index(3, _ => offer(ann, report_of([1]))))
+    expect told.sorted() == [0, 1, 1] and latest_of(ann) == [report_of([1])]
+  })
+}
+
+test "a report that's sent again isn't its own match, even if the server crashes or its disk fails" {
+  play(() => {
+    (_, ann) = (coordinator_with_list(), joined("ann"))
+    same_call = ann.with_header("idempotency-key", "k1")
+    _ = simulate(() => same_call.post_call(Server.reports.file_unless_matched(report_of([1]))))
+    expect offer(same_call, report_of([1])) == 0 and latest_of(ann) == [report_of([1])]
+  })
+}
+
+// Ann's page, on which she has been asked about a second report of Pets at North.
+fn asked_about_pets(ann: TestClient) -> BrowserTab {
+  _ = file_report(ann, report_of([1], shelter: north))
+  tab = ann.open_tab("/report")
+  tab.type("Shelter", "North")
+  for control in ["Pets", "File report"] { tab.click(control) }
+  expect question_on(tab) == "1 attempt like this is already on file"
+  tab
+}
+
+test "going back leaves the form as it was, even after a reload, and the next press asks again"
+    with test_tabs {
+  play(() => {
+    (_, ann) = (coordinator_with_shelters(), joined("ann"))
+    tab = asked_about_pets(ann)
+    expect tab.has_text(css("dialog"), "Only your own reports were checked.")
+    if each(true, false) { tab.click("Go back") } else { tab.press("escape") }
+    expect tab.count(css("dialog, .form-error, .field-error")) == 0
+    expect not tab.is_visible("Your report has been filed.")
+    if each(true, false) { tab.reload() }
+    expect on_form(tab) == report_of([1], shelter: north) and latest_of(ann).size == 1
+
+    tab.click("File report")
+    expect question_on(tab) == "1 attempt like this is already on file"
+  })
+}
+
+test "a shelter that's closed while the question is open still refuses the report" with test_tabs {
+  play(() => {
+    (admin, ann) = (coordinator_with_shelters(), joined("ann"))
+    tab = asked_about_pets(ann)
+    admin.send(Server.shelters.set_closed(north, true))
+    tab.click("File anyway")
+    expect tab.texts(css(".field-error")) == ["“North” has been closed, and takes no new reports."]
+    expect on_form(tab) == report_of([1], shelter: north) and latest_of(ann).size == 1
+  })
+}
+
+test "a report that's filed anyway is filed once, whatever the network does" with test_tabs {
+  play(() => {
+    (_, ann) = (coordinator_with_shelters(), joined("ann"))
+    tab = asked_about_pets(ann)
+    tab.set_network(each(:lost_request(1), :lost_reply(1), :repeat(5s)))
+    tab.click("File anyway")
+    wait(45s)
+    expect latest_of(ann) == List.filled(2, report_of([1], shelter: north))
+    expect question_on(tab) == "" and not tab.is_checked("Pets")
+  })
+}
+
+test "a late copy of a press that was taken back files nothing, even once its match is deleted"
+    with test_tabs {
+  play(() => {
+    (_, ann, report) = (coordinator_with_list(), joined("ann"), report_of([1]))
+    (id, tab) = (file_report(ann, report), ann.open_tab("/report"))
+    tab.set_network(each(:late_request(20s), :repeat(20s)))
+    for control in ["Pets", "File report"] { tab.click(control) }
+    wait(4s)
+    tab.click("Go back")
+    ann.send(Server.reports.delete(Seen.of(FiledReport { id, report })))
+    wait(1m)
+    expect latest_of(ann).is_empty()
   })
 }

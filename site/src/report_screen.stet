@@ -4,9 +4,10 @@ import editing { Draft }
 import icons { Icon }
 import locale
 import time
+import widgets/dialog
 import widgets/toasts
 import ../../share/obstacle { Obstacle }
-import ../../share/report { Report }
+import ../../share/report { Report, matched_code }
 import ../../share/shelter
 import ../../share/shelter { Shelter, no_shelter }
 import ../../src/account
@@ -41,6 +42,7 @@ view ReportScreen() at "/report" in Shell {
         key="{@begun_on}"
         obstacles={@all_obstacles}
         listed={@all_shelters}
+        sees_all={@me.permissions.may_coordinate}
         begun_on={edit @begun_on}
       />
       <LatestReports latest={@latest} obstacles={@all_obstacles} listed={@all_shelters}/>
@@ -50,7 +52,12 @@ view ReportScreen() at "/report" in Shell {
 
 // A form that has been touched ignores a new preset, even if it's blank again, so each day has its
 // own ReportForm. The <form> keeps its key, so that an earlier day's draft can go back in it.
-view ReportForm(obstacles: List<Obstacle>, listed: List<Shelter>, edit begun_on: time.Date) {
+view ReportForm(
+  obstacles: List<Obstacle>,
+  listed: List<Shelter>,
+  sees_all: Bool,
+  edit begun_on: time.Date,
+) {
   var draft = Draft<Report>.blank().preset((edit new) => new.date.set(@begun_on))
   live is_blank = @draft.value() == Report { date: @begun_on }
 
@@ -64,7 +71,11 @@ view ReportForm(obstacles: List<Obstacle>, listed: List<Shelter>, edit begun_on:
     edits={edit @draft}
     key={0}
     on.submit={
-      _ = await Server.reports.file(form)
+      _ = await Server.reports.file_unless_matched(form) catch reply {
+        if reply.code != matched_code { fail reply }
+        if not await should_file_anyway(reply.message, sees_all) { return }
+        await Server.reports.file(form)
+      }
       form.reset()
       toasts.show("Your report has been filed.", kind: :success)
     }
@@ -74,6 +85,16 @@ view ReportForm(obstacles: List<Obstacle>, listed: List<Shelter>, edit begun_on:
     <ReportFields draft={edit @draft} obstacles={obstacles}/>
     <button class="primary file"><Icon name={icons.check}/>"File report"</button>
   </form>
+}
+
+fn should_file_anyway(question: Str, sees_all: Bool) -> Bool {
+  whose = if sees_all { "Everyone's" } else { "Only your own" }
+  await dialog.confirm(
+    question,
+    detail: "{whose} reports were checked. If this one is for another attempt, file it anyway.",
+    accept: "File anyway",
+    decline: "Go back",
+  )
 }
 
 view ShelterField(edit pick: Draft<Int?>, listed: List<Shelter>) {
