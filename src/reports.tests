@@ -783,3 +783,57 @@ test "a late copy of a press that was taken back files nothing, even once its ma
     expect latest_of(ann).is_empty()
   })
 }
+
+// Each reply is lost for so long that the page can't tell whether the report was filed.
+fn file_anyway_unheard(tab: BrowserTab) {
+  tab.set_network(:lost_reply(1_000))
+  tab.click("File anyway")
+  wait(2m)
+  expect tab.is_checked("Pets") and not tab.is_visible("Your report has been filed.")
+  tab.set_network(:ok)
+}
+
+test "a report that was filed anyway and is sent again by hand isn't asked about, but the next is"
+    with test_tabs {
+  play(() => {
+    (_, ann) = (coordinator_with_shelters(), joined("ann"))
+    tab = asked_about_pets(ann)
+    file_anyway_unheard(tab)
+    tab.click("File report")
+    expect question_on(tab) == "" and tab.is_visible("Your report has been filed.")
+    expect not tab.is_checked("Pets") and latest_of(ann).size == 2
+
+    tab.type("Shelter", "North")
+    for control in ["Pets", "File report"] { tab.click(control) }
+    expect question_on(tab) == "2 attempts like this are already on file"
+  })
+}
+
+test "an answer whose reply was lost doesn't stand for another report" with test_tabs {
+  play(() => {
+    (_, ann) = (coordinator_with_shelters(), joined("ann"))
+    _ = file_report(ann, report_of([1, 2], shelter: north))
+    tab = asked_about_pets(ann)
+    file_anyway_unheard(tab)
+    for control in ["Curfew", "File report"] { tab.click(control) }
+    expect tab.has_text(css("form"), "Your earlier try was saved")
+    tab.click("File report")
+    expect question_on(tab) == "1 attempt like this is already on file" and latest_of(ann).size == 3
+  })
+}
+
+test "a report whose reply is lost in a reload is filed once, and leaves a blank form"
+    with test_tabs {
+  play(() => {
+    (_, ann) = (coordinator_with_shelters(), joined("ann"))
+    (tab, has_match) = (asked_about_pets(ann), each(true, false))
+    if not has_match {
+      for control in ["Go back", "Curfew"] { tab.click(control) }
+    }
+
+    tab.set_network(:lost_reply(1_000))
+    tab.click(if has_match { "File anyway" } else { "File report" })
+    tab.reload()
+    expect question_on(tab) == "" and not tab.is_checked("Pets") and latest_of(ann).size == 2
+  })
+}

@@ -61,6 +61,16 @@ view ReportForm(
   var draft = Draft<Report>.blank().preset((edit new) => new.date.set(@begun_on))
   live is_blank = @draft.value() == Report { date: @begun_on }
 
+  // Whether "File anyway" has had no reply. The next press then repeats that call, which can't be
+  // saved twice, and doesn't look for matches, which might find this very report.
+  var may_be_filed = false
+
+  task ask_again_once_it_changes {
+    restart on @draft.value()
+
+    @may_be_filed = false
+  }
+
   task keep_a_blank_form_on_today {
     restart on today.date, @is_blank
 
@@ -71,11 +81,22 @@ view ReportForm(
     edits={edit @draft}
     key={0}
     on.submit={
-      _ = await Server.reports.file_unless_matched(form) catch reply {
-        if reply.code != matched_code { fail reply }
-        if not await should_file_anyway(reply.message, sees_all) { return }
-        await Server.reports.file(form)
+      var is_confirmed = @may_be_filed
+      if not is_confirmed {
+        _ = await Server.reports.file_unless_matched(form) catch reply {
+          if reply.code != matched_code { fail reply }
+          is_confirmed = await should_file_anyway(reply.message, sees_all)
+          if not is_confirmed { return }
+        }
       }
+
+      if is_confirmed {
+        _ = await Server.reports.file(form) catch failure {
+          if failure.kind is :uncertain { @may_be_filed = true }
+          fail failure
+        }
+      }
+
       form.reset()
       toasts.show("Your report has been filed.", kind: :success)
     }
