@@ -496,7 +496,7 @@ test "a coordinator's overview of the network has a row for each shelter" with t
     tab = admin.open_tab("/overview?period=all_time")
     expect shelter_rows(tab) == [
       "North | 5 attempts | Pets resolves 4 attempts | 1 attempt",
-      "South (closed) | 4 attempts | Curfew Stairs resolves 2 attempts, in a tie of 2 | 0 attempts",
+      "South (closed) | 4 attempts | Curfew or Stairs resolves 2 attempts, in a tie of 2 | 0 attempts",
       "No particular shelter | 1 attempt | None would help | 0 attempts",
     ]
 
@@ -509,6 +509,16 @@ test "a coordinator's overview of the network has a row for each shelter" with t
     expect tab.texts(css(".stats dd"))[0] == "2 attempts" and shelter_rows(tab) == []
     expect mo.open_tab("/overview?shelter=all").count(css(".by-shelter")) == 0
     expect mo.send(Server.totals.by_shelter(:all_time)) fails e and e.kind is :forbidden
+  })
+}
+
+test "the table has “or” between the first three of a tie" with test_tabs {
+  play(() => {
+    admin = coordinator_with_shelters()
+    admin.send(Server.obstacles.add(Wording { name: "Transport" }))
+    for id in 1..=4 { _ = file_report(admin, report_of([id], shelter: north)) }
+    expect shelter_rows(admin.open_tab("/overview"))[0]
+      == "North | 4 attempts | Pets or Curfew or Stairs resolves 1 attempt, in a tie of 4 | 4 attempts"
   })
 }
 

@@ -64,6 +64,7 @@ view BestChange(summary: ShelterSummary, obstacles: List<Obstacle>) {
 
   <span class="best-change">
     for i, option in @options if i < ties_shown key option {
+      if i > 0 { <span class="muted">"or "</span> }
       <ObstacleChips ids={option} obstacles={obstacles}/> " "
     }
     <span class="muted">
