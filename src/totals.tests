@@ -318,7 +318,7 @@ test "a manager ticks obstacles, and sees what they'd have resolved" with test_t
     tab.click("Curfew")
     expect tab.texts(css(".headline")) == ["4 of 14 attempts"]
     tab.resize(390, 800)
-    expect tab.has_text(css(".running-total"), "4 of 14 attempts resolved")
+    expect tab.texts(css(".running-total")) == ["4 of 14 attempts resolved"]
     tab.click("Clear")
     expect tab.texts(css(".headline")) == ["0 of 14 attempts"] and not tab.is_checked("Pets")
   })
@@ -460,6 +460,23 @@ test "a manager starts on their own shelter, and their choice is kept" with test
     tab.click("What if")
     expect tab.address() == "/what-if?shelter=2"
       and tab.texts(css(".headline")) == ["0 of 4 attempts"]
+  })
+}
+
+test "a phone's floating total says which totals it covers, and fits with the widest name"
+    with test_tabs {
+  play(() => {
+    (admin, (mo, _)) = (network_of_shelters(), invited("mo", :manager, shelter: north))
+    widest = "W".repeat(100)
+    _ = admin.send(Server.shelters.rename(north, Edit.of("North", widest)))
+    tab = mo.open_tab("/what-if?without=1")
+    tab.resize(360, 800)
+    expect tab.texts(css(".running-total")) == ["{widest} 3 of 4 attempts resolved"]
+    pill = tab.bounding_box(css(".running-total"))
+    expect pill.x >= 0 and pill.x + pill.width <= 360 and pill.height < 80
+
+    tab.type("Totals for", "Whole network")
+    expect tab.texts(css(".running-total")) == ["Whole network 3 of 9 attempts resolved"]
   })
 }
 

@@ -17,6 +17,7 @@ dd { margin: 0 }
     inset: auto auto 4.5rem 50%;
     z-index: 1;
     display: block;
+    max-width: calc(100% - 2rem);
     margin: 0;
     padding: 0.55rem 1.2rem;
     border-radius: 2rem;
@@ -24,8 +25,12 @@ dd { margin: 0 }
     box-shadow: 0 4px 16px rgb(0 0 0 / 25%);
     color: var(--primary-foreground);
     font-weight: 600;
+    text-align: center;
     white-space: nowrap;
     pointer-events: none;
     translate: -50%;
   }
+
+  /* A long name is cut short, so that it doesn't hide the boxes. */
+  .running-total :global(.covers) { overflow: hidden; color: inherit; font-weight: 500; text-overflow: ellipsis }
 }

@@ -41,6 +41,7 @@ pub view OutcomeCard(outcome: Outcome, has_ticks: Bool, covers: Text?) {
   // On a phone the card is below the boxes, so its figure also stays in view while they're ticked.
   if has_ticks {
     <p class="running-total" aria-hidden="true">
+      <Covers title={covers}/>
       "{outcome.resolved().with_commas()} of {attempts(@all)} resolved"
     </p>
   }
