@@ -1,14 +1,17 @@
 import tasks
 import test_tabs { BrowserTab, css, open_blank_tab }
 import time
+import extra/data_table
 import server/scenarios { Reply, TestClient, anonymous, kill, move_clock, start, wait }
-import ./account { joined, sign_in_by_form }
+import ./account { joined, sign_in_by_form, signed_in }
 import ./main { play }
 import ./obstacles { coordinator_with_list }
 import ./people { invited }
 import ./roles { Role }
+import ./sharing { restart }
 import ./shelters { coordinator_with_shelters, north, south }
-import ./totals
+import ./totals { shelter_rows }
+import ./report_list
 
 with scenarios
 
@@ -835,5 +838,130 @@ test "a report whose reply is lost in a reload is filed once, and leaves a blank
     tab.click(if has_match { "File anyway" } else { "File report" })
     tab.reload()
     expect question_on(tab) == "" and not tab.is_checked("Pets") and latest_of(ann).size == 2
+  })
+}
+
+// ## Catching up at the end of a shift
+
+fn enter(tab: BrowserTab, shelter: Str, controls: [Str]) {
+  tab.type("Shelter", shelter)
+  for control in controls { tab.click(control) }
+}
+
+fn is_blank(tab: BrowserTab) -> Bool {
+  on_form(tab) == report_of([], shelter: none) and tab.count(css("input:checked")) == 0
+}
+
+fn file_unasked(tab: BrowserTab, shelter: Str, controls: [Str]) {
+  enter(tab, shelter, controls)
+  tab.click("File report")
+  expect question_on(tab) == "" and is_blank(tab)
+}
+
+// Presses "File report", and gives this answer on being told of `count` matches.
+fn answer(tab: BrowserTab, count: Int, choice: Str) {
+  tab.click("File report")
+  subject = if count == 1 { "1 attempt like this is" } else { "{count} attempts like this are" }
+  expect question_on(tab) == "{subject} already on file"
+  tab.click(choice)
+}
+
+// The coordinator's total, and how many are waiting at North.
+fn figures_on(overview: BrowserTab) -> List<Text> {
+  overview.reload()
+  [overview.texts(css(".stats dd"))[0], overview.texts(css(".by-shelter tbody tr:has(a) > *"))[3]]
+}
+
+test "a worker is asked about each report that's already on file, and about no other"
+    with test_tabs {
+  set_time_limit(2m)
+  play(() => {
+    (admin, ann) = (signed_in("admin"), joined("ann"))
+    admin.send(Server.obstacles.add_usual())
+    for name in ["North", "South"] { admin.send(Server.shelters.add(name)) }
+    (nora, _) = invited("nora", :manager, shelter: north)
+    (form, overview) = (ann.open_tab("/report"), admin.open_tab("/overview"))
+    first = report_of([1, 2], shelter: north)
+
+    // Going back files nothing, whichever order the boxes were ticked in.
+    file_unasked(form, "North", ["Pets", "Curfew"])
+    enter(form, "North", ["Curfew", "Pets"])
+    answer(form, 1, "Go back")
+    expect on_form(form) == first and figures_on(overview) == ["1 attempt", "1 attempt"]
+
+    // Filing anyway adds a match.
+    answer(form, 1, "File anyway")
+    expect is_blank(form) and figures_on(overview) == ["2 attempts", "2 attempts"]
+    enter(form, "North", ["Pets", "Curfew"])
+    answer(form, 2, "Go back")
+
+    // A report that differs in any way takes one press. Pets and Curfew are still ticked at first.
+    file_unasked(form, "South", [])
+    file_unasked(form, no_shelter.name, ["Pets", "Curfew"])
+    file_unasked(form, "North", ["Pets", "Curfew", "Yesterday"])
+    file_unasked(form, "North", ["Pets", "Curfew", "One more"])
+    file_unasked(form, "North", ["Pets"])
+    file_unasked(form, "North", ["Pets", "Curfew", "Stairs"])
+    expect figures_on(overview) == ["8 attempts", "6 attempts"]
+
+    // Reports match as they now stand.
+    only_pets = ann.send(Server.reports.my_latest())[1]
+    form.visit("/reports/{only_pets.id}")
+    for control in ["Curfew", "Save"] { form.click(control) }
+    expect question_on(form) == "" and latest_of(ann)[1] == first
+    form.visit("/report")
+    enter(form, "North", ["Pets", "Curfew"])
+    answer(form, 3, "Go back")
+    listed = ann.send(Server.report_list.page(data_table.Query {})).page.rows.map(it => it.filed)
+    for filed in listed.filter(it => it.report == first)[1..] {
+      ann.send(Server.reports.delete(Seen.of(filed)))
+    }
+
+    answer(form, 1, "Go back")
+    expect figures_on(overview) == ["6 attempts", "4 attempts"]
+
+    // A question doesn't count toward ten, and shared reports still match after a restart.
+    file_unasked(form, "North", ["Pets", "Curfew", "Transport"])
+    for count in 1..=4 {
+      enter(form, "North", ["Transport"])
+      answer(form, count, "File anyway")
+    }
+
+    enter(form, "North", ["Transport"])
+    answer(form, 5, "Go back")
+    what_if = nora.open_tab("/what-if")
+    expect figures_on(overview)[1] == "9 attempts" and what_if.is_visible("No totals yet")
+    answer(form, 5, "File anyway")
+    what_if.reload()
+    expect what_if.texts(css(".headline, .best-single .score, .best-single .chips"))
+      == ["Resolves 6 attempts", "Transport", "0 of 10 attempts"]
+    restart()
+    enter(form, "North", ["Transport"])
+    answer(form, 6, "Go back")
+
+    // The coordinator is told of the worker's report, and a refusal comes before any question.
+    admins_form = admin.open_tab("/report")
+    enter(admins_form, "South", ["Pets", "Curfew"])
+    answer(admins_form, 1, "Go back")
+    enter(form, "South", ["Transport", "Pets", "Curfew"])
+    admin.send(Server.shelters.set_closed(south, true))
+    form.click("File report")
+    expect form.is_visible("“South” has been closed, and takes no new reports.")
+    expect question_on(form) == "" and figures_on(overview)[0] == "12 attempts"
+
+    // A report that's sent again isn't its own match.
+    enter(form, no_shelter.name, ["Pets", "Curfew", "Stairs"])
+    form.set_network(:lost_reply(1))
+    form.click("File report")
+    wait(45s)
+    expect question_on(form) == "" and is_blank(form) and figures_on(overview)[0] == "13 attempts"
+    file_unasked(form, no_shelter.name, ["Children"])
+    overview.reload()
+    expect shelter_rows(overview)[2]
+      == "No particular shelter | 3 attempts | Stairs or Children resolves 1 attempt, in a tie of 2 | 3 attempts"
+
+    what_if.resize(390, 800)
+    what_if.click("Transport")
+    expect what_if.texts(css(".running-total")) == ["North 6 of 10 attempts resolved"]
   })
 }
