@@ -77,6 +77,20 @@ def check_counts(totals, reports):
     assert {tuple(it["obstacles"]): it["attempts"] for it in totals["combinations"]} == expected
 
 
+def check_question(report, reports):
+    def facts(it):
+        return it | {"obstacles": sorted(it["obstacles"])}
+
+    count, started = [facts(it) for it in reports].count(facts(report)), time.monotonic()
+    try:
+        call("reports/file_unless_matched", report=report)
+    except urllib.error.HTTPError as refusal:
+        print(f"reports/file_unless_matched: {(time.monotonic() - started) * 1000:.0f} ms")
+        assert json.load(refusal)["message"].startswith(f"{count} attempt")
+    else:
+        raise SystemExit("A report that has a match was filed with no question.")
+
+
 def oversized_calls(filed):
     """Each call whose lists or texts have no small limit, with those filled to a megabyte or so."""
     for part in ["search", "filter", "sort"]:
@@ -90,6 +104,7 @@ def oversized_calls(filed):
         yield "reports/correct", {"id": filed["id"], "change": {"was": report, "now": report}}
         yield "reports/delete", {"seen": filed | {"report": report}}
         yield "reports/file", {"report": report}
+        yield "reports/file_unless_matched", {"report": report}
 
 
 def check_none_is_slow(calls):
@@ -127,6 +142,7 @@ def main():
                 list(workers.map(lambda report: call("reports/file", report=report), reports))
 
         with server(folder, "second@example.com"):
+            check_question(reports[0], reports)
             totals = timed("totals/of_period", period="all_time")
             table = timed("totals/by_shelter", period="all_time")
             page = timed("report_list/page", query={})["page"]
