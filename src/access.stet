@@ -6,7 +6,7 @@ import server/private_rows { Private }
 import ../share/shelter { Scope }
 import ./roles
 import ./roles { Role }
-import ./state { SavedReport, State }
+import ./state { SavedReport, State, inside }
 
 // Who is asking. Only this module can make one, so an export can't ask as someone else.
 pub check Caller { pub readonly id: Text, role: Role }
@@ -75,12 +75,34 @@ pub fn Caller.open_reports(self, db: State) -> List<OpenedReport> {
       == (is_by(db, @id, id) or (@role is :coordinator and db.reports.row(id) is not none))
   }
 
+  claim result.strictly_sorted((a, b) => a.id < b.id)
+  claim every it in result {
+    db.reports.row(it.id) is some(stored) and it.saved == inside(stored)
+  }
+
   @find_each(db, if @role is :coordinator { db.reports.all().keys() } else { ids_by(db, @id) })
 }
 
 // Counting anyone else's would let a worker find out what's in them by guessing.
 pub fn Caller.count_matches(self, db: State, report: SavedReport) -> Int {
-  @open_reports(db).count(it => it.saved == report)
+  spec matches = db.reports.entries().filter(((_, stored)) => {
+    (stored.owner == @id or @role is :coordinator) and inside(stored) == report
+  })
+
+  claim result == matches.size
+
+  opened = @open_reports(db)
+  spec found = opened.filter(it => it.saved == report)
+  prove every id: Text { found.map(it => it.id).has(id) == @is_match(db, id, report) }
+  prove every id: Text { matches.map(it => it.0).has(id) == @is_match(db, id, report) }
+  proof same_members_sorted(found.map(it => it.id), matches.map(it => it.0), (a, b) => a < b)
+  opened.count(it => it.saved == report)
+}
+
+spec fn Caller.is_match(self, db: State, id: Str, report: SavedReport) -> Bool {
+  db.reports.row(id) is some(stored)
+    and (stored.owner == @id or @role is :coordinator)
+    and inside(stored) == report
 }
 
 // Someone who may not open a report is told the same as if there were none.
@@ -102,6 +124,8 @@ pub fn Caller.report_to_correct(self, db: State, id: Str) -> OpenedReport {
 
 // Skips any report that isn't open to the caller.
 pub fn Caller.find_each(self, db: State, ids: [Text]) -> List<OpenedReport> {
+  claim if ids.strictly_sorted((a, b) => a < b) { result.strictly_sorted((a, b) => a.id < b.id) }
+
   ids.filter_map(id => @find(db, id))
 }
 

@@ -11,7 +11,7 @@ import ../share/period { Period }
 import ../share/report { Report }
 import ../share/shelter { Scope }
 import ./access
-import ./access { are_latest_by, is_by }
+import ./access { Caller, are_latest_by, is_by }
 import ./account
 import ./obstacles
 import ./report_list
@@ -76,7 +76,7 @@ pub fn the_list_tells_nothing(one: State, other: State, user: User, query: Query
   proved require is_outsider(user.role) and agree_for(user.id, one, other)
   claim result
 
-  proof same_open(one, other, user)
+  proof same_open(one, other, access.reader(user))
   first = reply_of(() => report_list.page(user, one, query))
   second = reply_of(() => report_list.page(user, other, query))
   proof_only(identical(first, second))
@@ -143,6 +143,24 @@ pub fn filing_tells_nothing(
   proof_only(identical(first, second) and agree_for(tx.user_id, one, other))
 }
 
+// Whether they're asked, and how many matches they're told of, is the same too.
+pub fn asking_tells_nothing(
+  edit one: State,
+  edit other: State,
+  edit tx: Tx,
+  edit same_tx: Tx,
+  report: Report,
+) -> ProofOnly<Bool> fails nothing {
+  proved require is_outsider(tx.role) and agree_for(tx.user_id, one, other)
+  proved require identical(tx, same_tx)
+  claim result
+
+  proof same_open(one, other, access.writer(tx))
+  first = reply_of(() => reports.file_unless_matched(edit one, edit tx, report))
+  second = reply_of(() => reports.file_unless_matched(edit other, edit same_tx, report))
+  proof_only(identical(first, second) and agree_for(tx.user_id, one, other))
+}
+
 pub fn correcting_tells_nothing(
   edit one: State,
   edit other: State,
@@ -178,13 +196,17 @@ pub fn deleting_tells_nothing(
 
 // ## Why the lists agree
 
-proof fn same_open(one: State, other: State, user: User) {
-  require is_outsider(user.role) and agree_for(user.id, one, other)
+proof fn same_open(one: State, other: State, caller: Caller) {
+  require not caller.permissions().may_coordinate and agree_for(caller.id, one, other)
 
-  claim identical(access.reader(user).open_reports(one), access.reader(user).open_reports(other))
+  claim identical(caller.open_reports(one), caller.open_reports(other))
 
-  same_members_sorted(access.ids_by(one, user.id), access.ids_by(other, user.id), (a, b) => a < b)
-  same_found(one, other, user, access.ids_by(one, user.id))
+  same_members_sorted(
+    access.ids_by(one, caller.id),
+    access.ids_by(other, caller.id),
+    (a, b) => a < b,
+  )
+  same_found(one, other, caller, access.ids_by(one, caller.id))
 }
 
 proof fn same_latest(one: State, other: State, user: User, limit: Size) {
@@ -208,21 +230,18 @@ proof fn same_latest(one: State, other: State, user: User, limit: Size) {
     is_by(one, user.id, ids[other_ids.size]) and not other_ids.has(ids[other_ids.size])
   }
 
-  same_found(one, other, user, ids)
+  same_found(one, other, access.reader(user), ids)
 }
 
-proof fn same_found(one: State, other: State, user: User, ids: [Text]) {
-  require agree_for(user.id, one, other)
-  require every id in ids { is_by(one, user.id, id) }
+proof fn same_found(one: State, other: State, caller: Caller, ids: [Text]) {
+  require agree_for(caller.id, one, other)
+  require every id in ids { is_by(one, caller.id, id) }
 
-  claim identical(
-    access.reader(user).find_each(one, ids),
-    access.reader(user).find_each(other, ids),
-  )
+  claim identical(caller.find_each(one, ids), caller.find_each(other, ids))
 
   prove every id in ids { identical(one.reports.row(id), other.reports.row(id)) }
 
-  if ids.size > 0 { same_found(one, other, user, ids[..ids.size - 1]) }
+  if ids.size > 0 { same_found(one, other, caller, ids[..ids.size - 1]) }
 }
 
 // Two lists of someone's latest reports begin with the same `count` ids.

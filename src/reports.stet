@@ -43,22 +43,59 @@ export mutation file(edit db: State, edit tx: Tx, report: Report) -> Text {
   access.writer(tx).check_may_report()
   check_pick(db, report.shelter)
   saved = checked(db, tx.now, report)
-  id = tx.new_id()
-  db.reports.insert(id, Private(tx.user_id, saved))
-  prove is_saved_as(db, id, tx.user_id, report)
-  sharing.note_filed(edit db, saved.shelter, id, tx.now)
-  id
+  add(edit db, edit tx, saved)
 }
 
 // What "File report" calls, where "File anyway" calls `file`. Looking is part of the same change as
 // filing, so a call that's sent again gets its first answer, and doesn't find its own report.
 export mutation file_unless_matched(edit db: State, edit tx: Tx, report: Report) -> Text {
+  spec may_file = (old tx.role == Role.worker.rank() or old tx.role == Role.coordinator.rank())
+    and is_valid(old db, old tx.now, report, [])
+    and is_valid_pick(old db, report.shelter)
+  spec matches = matches_for(old db, old tx.user_id, old tx.role, report)
+
+  // A valid report is filed at once if it has no match. If it has, they're told how many.
+  claim if may_file { succeeds == (matches == 0) }
+  claim if may_file and fails {
+    fails CallError(e) and Int.of(matches) is some(count) and e == question(count)
+  }
+
+  claim if fails CallError(e) and e.code == matched_code {
+    is_valid(old db, old tx.now, report, []) and is_valid_pick(old db, report.shelter)
+  }
+
+  // Asking changes nothing, and filing does what `file` does.
+  claim if fails { identical(db, old db) }
+  claim if succeeds {
+    is_saved_as(db, result, old tx.user_id, report) and changes_only(db, old db, result)
+  }
+
+  claim if succeeds {
+    updates_at_ten(db, old db, report.shelter else no_shelter.id, old tx.now)
+  }
+
+  claim if succeeds and db.reports.row(result) is some(stored) {
+    inside(stored).obstacles.all(it => it == something_else.id or db.obstacles.has(it))
+  }
+
   caller = access.writer(tx)
   caller.check_may_report()
   check_pick(db, report.shelter)
-  count = caller.count_matches(db, checked(db, tx.now, report))
+  saved = checked(db, tx.now, report)
+  count = caller.count_matches(db, saved)
+  proof matches_are_equal(db, tx.user_id, tx.role, report, saved)
   if count > 0 { fail question(count) }
-  file(edit db, edit tx, report)
+  add(edit db, edit tx, saved)
+}
+
+fn add(edit db: State, edit tx: Tx, saved: SavedReport) -> Text {
+  claim db.reports.row(result) == Private(old tx.user_id, saved)
+  claim updates_at_ten(db, old db, saved.shelter, old tx.now)
+
+  id = tx.new_id()
+  db.reports.insert(id, Private(tx.user_id, saved))
+  sharing.note_filed(edit db, saved.shelter, id, tx.now)
+  id
 }
 
 // This is a failure so that nothing is saved, and the page keeps its draft.
@@ -111,6 +148,7 @@ pub fn shown(opened: OpenedReport) -> FiledReport {
 
 fn check_pick(db: State, pick: Int?) {
   claim succeeds == is_valid_pick(db, pick)
+  claim if fails e { e.code is none }
 
   id = pick else {
     if db.shelters.all().values().all(it => it.is_closed) { return }
@@ -132,6 +170,7 @@ fn check_pick(db: State, pick: Int?) {
 // `kept` were already in the report, so they may stay even if they've been retired.
 fn checked(db: State, now: Moment, report: Report, kept: [Int] = []) -> SavedReport {
   claim succeeds == is_valid(db, now, report, kept)
+  claim if fails e { e.code is none }
   claim if succeeds { says_the_same(result, report) }
   claim if succeeds {
     result.obstacles.all(it => it == something_else.id or db.obstacles.has(it))
@@ -191,6 +230,39 @@ spec fn says_the_same(saved: SavedReport, report: Report) -> Bool {
     and saved.party_size == report.party_size
     and saved.shelter == (report.shelter else no_shelter.id)
     and every id: Int { saved.obstacles.has(id) == report.obstacles.has(id) }
+}
+
+// This doesn't ask access.stet, or a mistake there would change the rule along with the code.
+spec fn matches_for(db: State, user_id: Str, rank: Int, report: Report) -> Int {
+  db.reports.entries().count(((_, stored)) => {
+    (stored.owner == user_id or rank >= Role.coordinator.rank())
+      and says_the_same(inside(stored), report)
+  })
+}
+
+// Saved obstacles are in order, so the same ones make an equal list.
+proof fn matches_are_equal(db: State, user_id: Str, rank: Int, report: Report, saved: SavedReport) {
+  require says_the_same(saved, report)
+
+  claim matches_for(db, user_id, rank, report) == db.reports.entries().count(((_, stored)) => {
+    (stored.owner == user_id or rank >= Role.coordinator.rank()) and inside(stored) == saved
+  })
+
+  prove every row in db.reports.entries() {
+    says_the_same(inside(row.1), report) == (inside(row.1) == saved)
+  } by {
+    says_it_once(inside(row.1), saved, report)
+  }
+}
+
+proof fn says_it_once(one: SavedReport, other: SavedReport, report: Report) {
+  require says_the_same(other, report)
+
+  claim says_the_same(one, report) == (one == other)
+
+  if says_the_same(one, report) {
+    same_members_sorted(one.obstacles, other.obstacles, (a, b) => a < b)
+  }
 }
 
 spec fn is_saved_as(db: State, id: Str, author_id: Str, report: Report) -> Bool {
