@@ -3,10 +3,11 @@
 // shelters would hide little, so each shelter has its own count and its own updates.
 import time
 import server/backend { Staff, Tx }
+import server/private_rows { Private }
 import server/rules
 import ../share/shelter { Scope, no_shelter }
 import ./shelters
-import ./state { SharingKey, State, database, reports_per_update }
+import ./state { SharingKey, State, database, inside, reports_per_update }
 
 // For a meeting, or after a mistake.
 export mutation update_now(_: Staff, edit db: State, edit tx: Tx, scope: Scope) {
@@ -38,17 +39,31 @@ export mutation update_now(_: Staff, edit db: State, edit tx: Tx, scope: Scope) 
 
 // Run at each start. Reports from a release that had no shared totals were already in everyone's.
 pub fn share_earlier_reports() {
-  database.change(rules.no_caller(), (db, tx) => {
-    if db.predates_sharing() { update_all(edit db, tx.now) }
-  })
+  database.change(rules.no_caller(), (db, tx) => share_if_earlier(edit db, tx.now))
 }
 
-// That release had no shelters either.
-fn update_all(edit db: State, now: Moment) {
-  claim is_updated(db, no_shelter.id, now)
+fn share_if_earlier(edit db: State, now: Moment) {
+  // None of that release's reports is left out, and nothing else is shared.
+  claim if is_from_before_sharing(old db) {
+    every id: Text {
+      db.shared.row((no_shelter.id, id))
+        == (old db.reports.row(id)).map(stored => Private("", inside(stored).attempt()))
+    }
+  }
 
+  // The proofs that shared totals are exact, and that they add up, start from these.
+  claim if is_from_before_sharing(old db) { db.all_are_tracked() and db.all_have_shelters() }
+  claim if old db.predates_sharing() { is_updated(db, no_shelter.id, now) }
+  claim identical(db.reports, old db.reports)
+
+  if not db.predates_sharing() { return }
   for id in db.reports.all().keys() { db.changed.put((no_shelter.id, id), ()) }
   update(edit db, no_shelter.id, now)
+  prove if is_from_before_sharing(old db) {
+    every key: SharingKey {
+      db.waiting.row(key) is none and db.shared.row(key) == db.shared_copy(key)
+    }
+  }
 }
 
 pub fn note_filed(edit db: State, shelter: Int, id: Str, now: Moment) {
@@ -101,6 +116,15 @@ fn update(edit db: State, shelter: Int, now: Moment) {
 }
 
 // ## What the claims mean
+
+// What a release that had no shared totals saved, as this one reads it. It had no shelters either.
+// This doesn't call `predates_sharing`, so that a slip there is caught.
+spec fn is_from_before_sharing(db: State) -> Bool {
+  identical(db, State { names: db.names, obstacles: db.obstacles, reports: db.reports })
+    and every id: Text {
+      db.reports.row(id) is not some(stored) or inside(stored).shelter == no_shelter.id
+    }
+}
 
 // Whether the shelter has just been updated, so that its count to ten starts again.
 pub spec fn is_updated(db: State, shelter: Int, now: Moment) -> Bool {
