@@ -2,6 +2,8 @@
 
 Outreach workers tally the obstacles behind each failed shelter placement, without names or notes. The app charts the commonest combinations, and shelter managers tick the obstacles that they might remove to see how many attempts that would have resolved. It also shows the best single change, the best pair, and the changes that help only if they're made together. Each report names a shelter, so a manager gets those answers for their own, as well as for the whole network.
 
+If a report with the same date, shelter, party size and obstacles is already on file, "File report" asks before it files another. A coordinator is asked about anyone's, but a worker only about their own, since they could otherwise read a colleague's reports by guessing.
+
 ## What the shared totals hide
 Totals that followed each report would give it away. So workers and managers see shared totals, which count each shelter's reports as they stood at its last update, and have nothing about a party's size. A shelter is updated when ten new reports of its own are on file, or when a coordinator asks on the overview. "No particular shelter" counts as one, and the network's totals are the sum of them all. A coordinator's own totals are current.
 
@@ -38,7 +40,9 @@ NOTES.md has the rules. In the code, start with src/state.stet (what's saved), s
 - Filing its tenth new report updates it. Filing an earlier one doesn't, and nor does correcting or deleting one. A coordinator's request updates just the shelter that they chose, or all of them for the network. Neither kind of update touches another shelter's totals, day or count to ten. The reports that count as new are just those of its own that are on file and weren't at its last update.
 - No mutation can make an update that leaves out one of that shelter's changes. Nor can one update a shelter with fewer than ten new reports of its own, or two shelters at once, unless it's a coordinator's and changes no report. The one exception is for sharing an earlier release's reports, once. These cover mutations that are added later.
 
-These and the sum hold for a new network, and for an older one once it has been upgraded. That its first start gives its reports, shared totals, day and count to "No particular shelter", or shares them if it had no shared totals, is only tested.
+These and the sum hold for a new network, and for an older one once it has been upgraded.
+
+**Upgrading a network from before shared totals leaves none of its reports out of them** (src/sharing.stet). However many it has, each is shared with its own month and obstacles, none is changed, and nothing else is shared. That's proved of the change that the server makes as it starts. That it makes that change, and reads the old rows as "No particular shelter"'s, is only tested. So is that a network which had shared totals but no shelters keeps its totals, day and count to ten.
 
 **The suggestions are right for the totals** (share/changes.stet), whether those are current or shared, and a shelter's or the network's.
 - No single change or pair resolves more than the one that's named, and that one resolves just what's stated. Every option that ties is given, and none twice. An obstacle that isn't offered to tick would have made no difference.
@@ -48,13 +52,15 @@ These and the sum hold for a new network, and for an older one once it has been 
 
 These stop at the functions that the page calls. That the screens pass them the right values and show their answers is only tested. In the coordinator's table, a row's attempts and best change are proved for the reports and obstacles that it's given. Gathering those, and its waiting count, are only tested.
 
-**A worker or a manager learns nothing about anyone else's report, apart from what an update shows** (src/report_privacy.stet). Add, change or remove any of other people's reports, and they get the same answer or refusal when they list, open, file, correct or delete reports, or ask for their account, the obstacles or the shelters. Between two updates they get the same totals too, however many reports are waiting. An author's list has all of their reports, and a coordinator's has everyone's, before it's filtered and paged. The proof names each of those calls, so it doesn't cover one that's added later. The compiler checks, of all code, that a report can be looked inside only by the function that opens it for its author or a coordinator, the one that makes its shared copy, the two that count the totals, and the State's rules. That goes for the copy too. That check doesn't hide who filed a report, or its shelter.
+**A worker or a manager learns nothing about anyone else's report, apart from what an update shows** (src/report_privacy.stet). Add, change or remove any of other people's reports, and they get the same answer or refusal when they list, open, file, correct or delete reports, or ask for their account, the obstacles or the shelters. That includes whether they're asked about a match, and how many they're told of. Between two updates they get the same totals too, however many reports are waiting. An author's list has all of their reports, and a coordinator's has everyone's, before it's filtered and paged. The proof names each of those calls, so it doesn't cover one that's added later. The compiler checks, of all code, that a report can be looked inside only by the function that opens it for its author or a coordinator, the one that makes its shared copy, the two that count the totals, and the State's rules. That goes for the copy too. That check doesn't hide who filed a report, or its shelter.
 
 **The totals leave out authors and days, and shared ones leave out parties** (src/totals_privacy.stet). Two networks that were updated on the same day get the same shared totals if each month then had the same combinations, whoever filed the reports, in whatever order, on whichever days, and whatever size each party was. For the whole network, that's also whichever shelter each attempt was at. A coordinator's totals also depend on each month's sizes of party and on how many reports are waiting, but not on which party met which obstacles.
 
 Neither privacy proof covers how long a reply takes, or a panic. They also take a new report's id as given. The store makes that from the clock, and it shows that another id was made in the same millisecond, or before the clock was set back.
 
-**A report is saved as it was entered** (src/reports.stet). A worker's or a coordinator's new report is accepted if and only if it's valid, and is saved with its date, its party's size, its shelter and every obstacle that was ticked. It's valid without a pick only while no shelter is open. It has no other fields. Filing, correcting or deleting one changes no other. That a correction saves what was typed, and that allowed corrections and deletions go through, are only tested.
+**A report is saved as it was entered** (src/reports.stet). A worker's or a coordinator's new report is accepted by "File anyway" if and only if it's valid, and is saved with its date, its party's size, its shelter and every obstacle that was ticked. It's valid without a pick only while no shelter is open. It has no other fields. Filing, correcting or deleting one changes no other. That a correction saves what was typed, and that allowed corrections and deletions go through, are only tested.
+
+**The question comes just when there's a match, and changes nothing** (src/reports.stet). "File report" saves a valid report in the same way if it has no match, and it counts toward ten as usual. Otherwise it asks, with exactly the number of matches among a worker's own reports, or among everyone's for a coordinator. An invalid report is refused with no question. Asking leaves all of the reports, totals and counts to ten as they were. That's proved of the server's two calls. The question's words, that each button makes the right call, and that "Go back" makes none, are only tested.
 
 **No mutation can** (src/state.stet) file a report under someone else's account or as a manager, change another person's report, or delete it unless they're a coordinator. Nor can one save an obstacle or a shelter that isn't listed, or a date that hasn't begun anywhere by the server's clock. None can file a report for a closed shelter, or move one to another. Only a coordinator changes the lists, a manager's shelter or someone else's name, and no obstacle or shelter is ever deleted. These cover mutations that are added later, and none may skip the proof. They don't cover rows that another release saved.
 
@@ -74,6 +80,7 @@ All of this rests on Stet's store and its sign-in, including that an export is t
 - That someone who stops being a manager loses their shelter for good, and that an open page follows a move.
 - Everything on the screens and in the spreadsheet, including the counts by obstacle and the list's filters, order and pages. A test reads the whole of both screens of totals, and fails if they're called people or a figure isn't labeled as attempts.
 - That the report form keeps what was entered, and starts on today's date, through reloads and a device's sleep. A test draws those steps and compares the form with a model.
+- That a report which is sent again, after a lost reply, a crash or a reload, is filed once and isn't a match for itself.
 - That a coordinator is shown each author's address, whatever they call themselves.
 - Invitations and roles, screens that are out of date, people who act at once, lost replies and crashes. test/large_network.py runs the built server with 10,000 reports at 100 shelters, and times it on the largest requests.
 
