@@ -772,6 +772,29 @@ test "a report that's filed anyway is filed once, whatever the network does" wit
   })
 }
 
+test "a question that's lost on its way is still asked, and can be answered" with test_tabs {
+  play(() => {
+    admin = coordinator_with_list()
+    _ = file_report(joined("ann"), report_of([1]))
+    (tab, is_long_outage) = (admin.open_tab("/report"), each(true, false))
+    tab.set_network(:lost_reply(if is_long_outage { 1_000 } else { 1 }))
+    for control in ["Pets", "File report"] { tab.click(control) }
+    wait(2m)
+    tab.set_network(:ok)
+    if is_long_outage {
+      // The page canceled the unanswered call, and says so first, as for any that saved nothing.
+      tab.click("File report")
+      expect tab.is_visible("That didn't get through, and wasn't saved. Please try again.")
+      tab.click("File report")
+    }
+
+    expect question_on(tab) == "1 attempt like this is already on file"
+    expect tab.has_text(css("dialog"), "Everyone's reports were checked.")
+    tab.click("File anyway")
+    expect latest_of(admin) == [report_of([1])] and not tab.is_checked("Pets")
+  })
+}
+
 test "a late copy of a press that was taken back files nothing, even once its match is deleted"
     with test_tabs {
   play(() => {
