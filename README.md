@@ -10,7 +10,8 @@ Totals that followed each report would give it away. So workers and managers see
 Ten reports can't hide everything, since anyone can compare the totals before and after an update.
 - **A rare combination can be recognized.** Small totals are exact, so a manager who knows of the only attempt that met Pets learns its other obstacles.
 - **A backdated or corrected report can stand out.** It may be the only one of the ten in its month or period. A correction or a deletion can show as a count that falls.
-- **A worker can subtract their own reports.** One who filed nine of the ten learns the other's month and obstacles, and they could file nine just to do so.
+- **An open page shows an update within seconds,** and so shows when the tenth report was filed. Whoever filed it also knows which shelter all ten were at.
+- **A worker can subtract their own reports.** One who filed nine of the ten learns the other's month, obstacles and shelter. They could file nine just to do so, delete them, and do it again.
 - **A coordinator's update may take in just one report.** They're warned of that first.
 - **A quiet shelter waits longer for its update,** since only its own reports count toward its ten.
 - **A manager can subtract their own shelter from the network,** which may leave just one other.
@@ -29,44 +30,64 @@ Open http://127.0.0.1:8081 and sign in with those, as the coordinator. List the 
 NOTES.md has the rules. In the code, start with src/state.stet (what's saved), src/access.stet (who may open it), src/sharing.stet (when the shared totals move) and share/combinations.stet (the counting). The screens are in site/src/.
 
 ## What's proved
-**The totals agree with the saved reports** (src/totals.stet). That's exactly the chosen shelter's reports, or all of them for the network. They're counted as they are for a coordinator, and as they stood at their shelter's last update for anyone else. Each report in the period is one attempt, in the combination of exactly its obstacles, and the commonest is first. For any ticks, the number resolved is the one that you'd get by going through those reports one by one, where resolved means that every obstacle is removed. One that met "Something else" is never resolved, and another tick never lowers the count. Which months a period has is proved too, and so are a coordinator's counts by party size and the count of each month that's charted. Which months are charted is only tested.
+The proofs cover the server's calls, and the functions that work out the suggestions. **Everything on the screens and in the spreadsheet is only tested,** including that the form sends what was entered, and sends it once. REVIEWS.md has cases where it doesn't. The proofs also rest on Stet's store and its sign-in, including that the server is told the real caller and their role.
 
-**Only a coordinator and its own managers get a shelter's totals** (src/totals.stet), and they're never refused. Everyone who is signed in can get the network's, and a manager who doesn't choose gets their own shelter's. That's proved of the call that the screens make. That the spreadsheet goes by the same check is only tested.
+### Totals
+**The totals agree with the saved reports** (src/totals.stet).
+- They count exactly the chosen shelter's reports in the period, or every shelter's for the network. A coordinator's are current. Anyone else's count each report as it stood at its shelter's last update.
+- Each report is one attempt, in the combination of exactly its obstacles, and the commonest combination is first.
+- Whatever is ticked, an attempt is resolved just when all of its obstacles are removed. One that met "Something else" never is, and another tick never lowers the count.
+- Each period has the right months. A coordinator's counts by party size are right, and so is each month's count in the chart. Which months are charted is only tested.
 
-**The network's totals are the sum of the shelters'** (src/totals_exact.stet), whether current or shared, for any way of counting attempts. Its day of update is the latest of theirs.
+**A shelter's totals go only to that shelter's managers and to coordinators** (src/totals.stet), who are never refused. Everyone who is signed in can get the network's, and a manager who doesn't choose gets their own shelter's. People can still work some out from the network's, as "What the shared totals hide" says.
 
-**A shelter's shared totals are exact, and move by tens** (src/totals_exact.stet, src/reports.stet, src/sharing.stet, src/state.stet).
-- They're the totals that a coordinator would get from its reports as they stood at its last update, apart from the sizes of party, and have that update's day.
-- Filing its tenth new report updates it. Filing an earlier one doesn't, and nor does correcting or deleting one. A coordinator's request updates just the shelter that they chose, or all of them for the network. Neither kind of update touches another shelter's totals, day or count to ten. The reports that count as new are just those of its own that are on file and weren't at its last update.
-- No mutation can make an update that leaves out one of that shelter's changes. Nor can one update a shelter with fewer than ten new reports of its own, or two shelters at once, unless it's a coordinator's and changes no report. The one exception is for sharing an earlier release's reports, once. These cover mutations that are added later.
+**The network's totals are the sum of the shelters'** (src/totals_exact.stet), whether they're current or shared. Its day of update is the latest of theirs.
 
-These and the sum hold for a new network, and for an older one once it has been upgraded.
-
-**Upgrading a network from before shared totals leaves none of its reports out of them** (src/sharing.stet). However many it has, each is shared with its own month and obstacles, none is changed, and nothing else is shared. That's proved of the change that the server makes as it starts. That it makes that change, and reads the old rows as "No particular shelter"'s, is only tested. So is that a network which had shared totals but no shelters keeps its totals, day and count to ten.
-
-**The suggestions are right for the totals** (share/changes.stet), whether those are current or shared, and a shelter's or the network's.
-- No single change or pair resolves more than the one that's named, and that one resolves just what's stated. Every option that ties is given, and none twice. An obstacle that isn't offered to tick would have made no difference.
-- Each attempt is in the right one of an outcome's four parts. "Only by changes together" has just the resolved attempts that none of the ticked changes resolves alone.
-- A change's difference is the attempts that met that obstacle, and no other that's left.
+**The suggestions are right for whichever totals they're given** (share/changes.stet).
+- No single change resolves more than the best single change, and no pair more than the best pair. Each resolves just the number that's given. Every tie is found, and none twice.
+- An obstacle that isn't offered to tick would have made no difference.
+- The result puts each attempt in the right one of its four parts. "Only by changes together" has just the resolved attempts that no ticked change resolves alone.
+- The number beside an obstacle is the attempts that met it, and met no other that's left unticked.
 - The pairs that need each other are exactly those that resolve more together than apart, with the right figures and the greatest gain first.
 
-These stop at the functions that the page calls. That the screens pass them the right values and show their answers is only tested. In the coordinator's table, a row's attempts and best change are proved for the reports and obstacles that it's given. Gathering those, and its waiting count, are only tested.
+In the coordinator's table of shelters, it's proved that a row counts just its shelter's reports, and that no single change beats one that it names. That it names one whenever one would help is only tested. So are the period, the obstacles that it tries, and the waiting count.
 
-**A worker or a manager learns nothing about anyone else's report, apart from what an update shows** (src/report_privacy.stet). Add, change or remove any of other people's reports, and they get the same answer or refusal when they list, open, file, correct or delete reports, or ask for their account, the obstacles or the shelters. That includes whether they're asked about a match, and how many they're told of. Between two updates they get the same totals too, however many reports are waiting. An author's list has all of their reports, and a coordinator's has everyone's, before it's filtered and paged. The proof names each of those calls, so it doesn't cover one that's added later. The compiler checks, of all code, that a report can be looked inside only by the function that opens it for its author or a coordinator, the one that makes its shared copy, the two that count the totals, and the State's rules. That goes for the copy too. That check doesn't hide who filed a report, or its shelter.
+### Updates
+**A shelter's shared totals are exact, and move by tens** (src/totals_exact.stet, src/reports.stet, src/sharing.stet, src/state.stet).
+- They're the totals that a coordinator would get from its reports as they stood at its last update, without the sizes of party, and they have that update's day.
+- Filing its tenth new report updates it. Filing an earlier one doesn't, and nor does correcting or deleting one. A report is new if it's on file and wasn't at the last update.
+- A coordinator's request updates just the shelter that they chose, or all of them for the network.
+- Updating one shelter leaves every other's totals, day and count to ten alone.
 
-**The totals leave out authors and days, and shared ones leave out parties** (src/totals_privacy.stet). Two networks that were updated on the same day get the same shared totals if each month then had the same combinations, whoever filed the reports, in whatever order, on whichever days, and whatever size each party was. For the whole network, that's also whichever shelter each attempt was at. A coordinator's totals also depend on each month's sizes of party and on how many reports are waiting, but not on which party met which obstacles.
+**Upgrading a network from before shared totals leaves none of its reports out of them** (src/sharing.stet). Each is shared with its own month and obstacles, none is changed, and nothing else is shared. The sum and the rules above then hold, as they do for a new network.
 
-Neither privacy proof covers how long a reply takes, or a panic. They also take a new report's id as given. The store makes that from the clock, and it shows that another id was made in the same millisecond, or before the clock was set back.
+The rest of upgrading is only tested: that the server does it on its first start and never again, that old reports become "No particular shelter"'s, and that a network which had shared totals but no shelters keeps its totals, day and count to ten.
 
-**A report is saved as it was entered** (src/reports.stet). A worker's or a coordinator's new report is accepted by "File anyway" if and only if it's valid, and is saved with its date, its party's size, its shelter and every obstacle that was ticked. It's valid without a pick only while no shelter is open. It has no other fields. Filing, correcting or deleting one changes no other. That a correction saves what was typed, and that allowed corrections and deletions go through, are only tested.
+### Reports
+**A report is saved as it was sent** (src/reports.stet), with its date, its party's size, its shelter and every obstacle. It has no other fields. "File anyway" accepts a worker's or a coordinator's report just when it's valid, and a valid one needs a choice of shelter while any is open. Filing, correcting or deleting one changes no other. That a correction saves what was sent, and that allowed corrections and deletions go through, are only tested.
 
-**The question comes just when there's a match, and changes nothing** (src/reports.stet). "File report" saves a valid report in the same way if it has no match, and it counts toward ten as usual. Otherwise it asks, with exactly the number of matches among a worker's own reports, or among everyone's for a coordinator. An invalid report is refused with no question. Asking leaves all of the reports, totals and counts to ten as they were. That's proved of the server's two calls. The question's words, that each button makes the right call, and that "Go back" makes none, are only tested.
+**"File report" files a valid report if it has no match, and otherwise asks** (src/reports.stet).
+- It counts exactly the matches among a worker's own reports, or among everyone's for a coordinator. The question's wording, including the number that it shows, is only tested.
+- Asking changes no report, no total and no count to ten. Filing counts toward ten as usual.
+- An invalid report never brings the question. That "File report" refuses one with a retired obstacle, or with no choice of shelter, is only tested.
 
-**No mutation can** (src/state.stet) file a report under someone else's account or as a manager, change another person's report, or delete it unless they're a coordinator. Nor can one save an obstacle or a shelter that isn't listed, or a date that hasn't begun anywhere by the server's clock. None can file a report for a closed shelter, or move one to another. Only a coordinator changes the lists, a manager's shelter or someone else's name, and no obstacle or shelter is ever deleted. These cover mutations that are added later, and none may skip the proof. They don't cover rows that another release saved.
+**No change to the saved data can break these rules** (src/state.stet). That includes changes that are added later, but not what another release saved.
+- Nobody files a report under someone else's account or as a manager, or changes another person's. Only its author or a coordinator deletes one.
+- A report has only listed obstacles and a listed shelter, and a date that has begun somewhere by the server's clock. It's never filed for a closed shelter, or moved to another.
+- Only a coordinator changes the lists, a manager's shelter or someone else's name. No obstacle or shelter is ever deleted.
+- An update takes in every change to its shelter's reports. It needs ten new reports of that shelter's own, and updates no other, unless a coordinator asks for it or it's the upgrade above.
 
-**Nobody joins by themselves** (src/account.stet). The call to join refuses everyone, and the compiler checks that nothing else uses server/backend's two ways to sign up.
+### Privacy
+**A worker or a manager learns nothing about anyone else's report, apart from what an update shows** (src/report_privacy.stet).
+- Whatever other people's reports are, they get the same answer or refusal when they list, open, file, correct or delete reports, or ask for their account, the obstacles or the shelters. That includes the question about a match.
+- Between two updates they get the same totals, however many reports are waiting.
+- That proof names each call, so it doesn't cover one that's added later. But the compiler checks, of all code, that a report or its shared copy is read only by the six functions that src/main.stet lists. That check doesn't hide who filed a report, or its shelter.
 
-All of this rests on Stet's store and its sign-in, including that an export is told the real caller and their role.
+**The totals leave out authors and days, and shared ones leave out parties** (src/totals_privacy.stet). Shared totals depend only on each month's combinations and the day of the last update. They don't depend on who filed the reports, in what order or on which days, or on any party's size, and the network's don't depend on which shelter an attempt was at. A coordinator's totals also depend on each month's sizes of party and on how many reports are waiting, but not on which party met which obstacles.
+
+Neither proof covers when an update happens, how long a reply takes, or a panic. Nor do they cover a new report's id. The store makes that from the clock, so it shows if another id was made in the same millisecond, or before the clock was set back.
+
+**Nobody joins by themselves** (src/account.stet). The call to join refuses everyone, and the compiler checks that no other code signs someone up.
 
 ## What's checked as it runs
 - A report has at least one obstacle and none twice, a party of 1 to 30, and a year from 2000. Those are in its types.
@@ -78,9 +99,9 @@ All of this rests on Stet's store and its sign-in, including that an export is t
 - That the bytes which are sent give nothing more away, on every route, including the spreadsheet. Tests play a scene twice, changing a report's author, its day, its shelter or its party's size, or filing, correcting or deleting one between updates, and compare all that an outsider is sent. Another checks that an open page is sent nothing between updates.
 - That a restart or a crash changes neither the shared totals nor the count to ten. A test draws reports, corrections, deletions, updates and restarts, and compares each shelter's shared totals with a model.
 - That someone who stops being a manager loses their shelter for good, and that an open page follows a move.
-- Everything on the screens and in the spreadsheet, including the counts by obstacle and the list's filters, order and pages. A test reads the whole of both screens of totals, and fails if they're called people or a figure isn't labeled as attempts.
-- That the report form keeps what was entered, and starts on today's date, through reloads and a device's sleep. A test draws those steps and compares the form with a model.
-- That a report which is sent again, after a lost reply, a crash or a reload, is filed once and isn't a match for itself.
+- Everything on the screens and in the spreadsheet, including the counts by obstacle, that the list has all of someone's reports, and its filters, order and pages. A test reads the whole of both screens of totals, and fails if they're called people or a figure isn't labeled as attempts.
+- That the report form keeps what was entered, and starts on today's date, through reloads and a device's sleep. A test draws those steps and compares the form with a model. It misses a wrong date after "Yesterday", which is in REVIEWS.md.
+- That a report which is sent again, after a lost reply, a crash or a reload, is filed once and isn't a match for itself. The tests miss two cases after "File anyway", which are in REVIEWS.md.
 - That a coordinator is shown each author's address, whatever they call themselves.
 - Invitations and roles, screens that are out of date, people who act at once, lost replies and crashes. test/large_network.py runs the built server with 10,000 reports at 100 shelters, and times it on the largest requests.
 
