@@ -1,5 +1,28 @@
 # Reviews
 
+## 2027-01-09, of bcba500
+This is a second look at the code that the review below covers, so that one's bugs still stand.
+
+**What I tried.** In Chromium, with the built server: pages and drafts left open through an upgrade from each of the last two releases; two tabs on plain http; a closed browser and a changed password; double clicks; five locales, dark mode, print and narrow phones; and 50,000 reports with 60 obstacles. In scenes: earlier days' drafts, leaving a screen in mid-save, a shared device, What if while offline, deleting from a list that's moving, and disabled or repeated invitations. By calls: two coordinators demoting each other at once, a log cut short, two servers on one folder, and whether a manager learns anything from a reply's timing, from the live updates or by guessing at a coordinator's cached reply. I saw no saved report lost, no miscounted total and no new leak. I couldn't try `out/backup`, since the tool that writes it isn't installed here.
+
+### Bugs
+**1. A form that's been emptied can keep an old date, and the next report is saved with it.** This doesn't need "Yesterday", unlike bug 1 below.
+- Input: on March 1 a worker opens /report, ticks Pets and leaves the page open. On March 2 they press "Today", and then untick Pets. On March 4 they tick Stairs and press "File report".
+- Right answer: the report is dated March 4. "A blank form is dated today, however long it has been open. One that's begun keeps its date until it's filed or is blank again" (NOTES.md). If they untick Pets without pressing "Today", the date does move on.
+- What it did: on March 4 the empty form still had March 2, with no notice, and the report was saved with that.
+- Another way there: on March 2 they reload, press "Continue here" and untick Pets. The empty form then keeps March 1, through reloads and later days, and a report that's entered on March 5 is saved with that. It does say "You typed this earlier". The form's test counts a continued report's date as chosen, so this way may be deliberate, but NOTES.md doesn't say so.
+
+I saw both in scenes and in Chromium. A wrong date also hides a match, and can put the attempt in the wrong month.
+
+### For the owner to decide
+- **Signing out with no signal erases a report that couldn't be sent, without asking.** A worker who is offline presses "File report", is told a minute later that the server can't be reached, and presses "Sign out" to hand over the phone. The report is gone, and their next sign-in says only "Your last change may not have been saved before you left". A session also runs out 30 days after its sign-in, even in daily use, and a reload then erases an unfinished report. NOTES.md names both erasures.
+- **A disabled coordinator's invitations still work.** Cy invites a second address of their own as a coordinator, and is then disabled. The link still sets a password, and Cy is a coordinator again. People does list the invitation, but doesn't say who sent it.
+- **A page that was open before the last release files duplicates with no question,** and doesn't ask to be reloaded. One from before shelters is refused until it's reloaded, and keeps its draft.
+
+### Too small to count
+- On a phone 320 pixels wide, the overview is 344 wide. On one of 390, the figures in the chart by month run together once they have four digits.
+- On plain http, a new tab takes over the first tab's unfinished report, with a notice, and leaves that form blank.
+
 ## 2027-01-09, of ad6dd6c
 **What I tried.** In scenes: the question and the form through outages, reloads, midnight, two tabs, an ended session and the farthest time zones; corrections that clash; invitations; odd addresses; and long names on a phone. With the built server: a stranger and each role, odd names in the spreadsheet, one report from 16 callers at once, a kill among 3,000 reports that were then all sent again, and upgrades of 1,203 reports from before shared totals and from before shelters. I saw no lost report, no miscounted total, and no reply with someone else's report in it.
 
