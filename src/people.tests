@@ -1,6 +1,6 @@
 import tasks
 import test_tabs { css }
-import server/scenarios { TestClient, anonymous, checkpoint }
+import server/scenarios { TestClient, anonymous, checkpoint, wait }
 import ../share/obstacle { Wording }
 import ./account { mailed_code, signed_in }
 import ./main { play }
@@ -9,6 +9,7 @@ import ./reports { file_report, report_of }
 import ./reset
 import ./roles { Role }
 import ./obstacles
+import ./sharing { restart }
 import ./shelters { coordinator_with_shelters, north, south }
 
 // Returns someone whom the coordinator has invited, and their account's id.
@@ -229,5 +230,76 @@ test "every screen fits a phone and a laptop, with the widest names that are all
     }
 
     expect too_wide == []
+  })
+}
+
+// ## When a coordinator leaves
+
+// Returns the code in the link that they're mailed.
+fn send_invitation(sender: TestClient, name: Str, role: Role = :worker) -> Text {
+  since = checkpoint()
+  sender.send(Server.people.invite(name, "{name}@example.com", role))
+  mailed_code(name, since)
+}
+
+// Returns whether the link let them choose a password.
+fn accept(code: Str) -> Bool {
+  anonymous().send(Server.reset.set_password(code, "a-password")) catch refusal {
+    expect refusal.code == "bad-link"
+    return false
+  }
+
+  true
+}
+
+fn names_on_list(admin: TestClient) -> List<Text> {
+  admin.send(Server.people.list()).map(it => it.name).sorted()
+}
+
+const notices = "[data-kind=warning]"
+
+test "disabling a coordinator withdraws the invitations that they were the last to send"
+    with scenarios, test_tabs {
+  play(() => {
+    (admin, (cy, cy_id)) = (signed_in("admin"), invited("cy", :coordinator))
+    (a, c) = (send_invitation(cy, "a", :coordinator), send_invitation(cy, "c", :manager))
+    expect accept(send_invitation(cy, "b"))
+    _ = send_invitation(cy, "d")
+    (d, e) = (send_invitation(admin, "d"), send_invitation(admin, "e"))
+    restart()
+
+    office = admin.open_tab("/people")
+    for control in ["Change cy@example.com", "Disable"] { office.click(control) }
+    expect not accept(a) and not accept(c)
+    since = checkpoint()
+    for name in ["a", "c", "b"] {
+      anonymous().send(Server.reset.send_link("{name}@example.com"))
+    }
+
+    wait(1m)
+    expect since.outgoing_calls("MAIL").size == 1 and mailed_code("b", since) != ""
+    expect office.has_text(
+      css(notices),
+      "2 invitations from cy were withdrawn: a@example.com, c@example.com",
+    )
+    expect office.texts(css("tbody tr > :nth-child(1)")) == ["b", "Coordinator", "cy", "d", "e"]
+    expect signed_in("b").send(Server.account.me()).name == "b" and accept(d) and accept(e)
+
+    admin.send(Server.people.set_disabled(cy_id, false))
+    expect not accept(a) and not accept(c)
+    expect names_on_list(admin) == ["Coordinator", "b", "cy", "d", "e"]
+    expect accept(send_invitation(admin, "a"))
+  })
+}
+
+test "a coordinator who is given another role loses their invitations too"
+    with scenarios, test_tabs {
+  play(() => {
+    code = send_invitation(invited("cy", :coordinator).0, "a", :coordinator)
+    office = signed_in("admin").open_tab("/people")
+    choice = each("Make an outreach worker", "Make a shelter manager")
+    for control in ["Change cy@example.com", choice, "Change role"] { office.click(control) }
+    expect not accept(code)
+    expect office.has_text(css(notices), "1 invitation from cy was withdrawn: a@example.com")
   })
 }
