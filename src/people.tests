@@ -1,6 +1,6 @@
 import tasks
 import test_tabs { css }
-import server/scenarios { TestClient, anonymous, checkpoint, wait }
+import server/scenarios { TestClient, anonymous, checkpoint, move_clock, wait }
 import ../share/obstacle { Wording }
 import ./account { mailed_code, signed_in }
 import ./main { play }
@@ -252,6 +252,15 @@ fn accept(code: Str) -> Bool {
   true
 }
 
+// Returns the code that they're mailed on saying that they've forgotten their password, if any.
+fn ask_for_link(name: Str) -> Text? {
+  move_clock(11m)  // Nobody is mailed twice in ten minutes.
+  since = checkpoint()
+  anonymous().send(Server.reset.send_link("{name}@example.com"))
+  wait(30s)
+  if since.outgoing_calls("MAIL").is_empty() { none } else { mailed_code(name, since) }
+}
+
 fn names_on_list(admin: TestClient) -> List<Text> {
   admin.send(Server.people.list()).map(it => it.name).sorted()
 }
@@ -271,13 +280,7 @@ test "disabling a coordinator withdraws the invitations that they were the last 
     office = admin.open_tab("/people")
     for control in ["Change cy@example.com", "Disable"] { office.click(control) }
     expect not accept(a) and not accept(c)
-    since = checkpoint()
-    for name in ["a", "c", "b"] {
-      anonymous().send(Server.reset.send_link("{name}@example.com"))
-    }
-
-    wait(1m)
-    expect since.outgoing_calls("MAIL").size == 1 and mailed_code("b", since) != ""
+    expect ask_for_link("a") is none and ask_for_link("c") is none and ask_for_link("b") is not none
     expect office.has_text(
       css(notices),
       "2 invitations from cy were withdrawn: a@example.com, c@example.com",
@@ -301,5 +304,99 @@ test "a coordinator who is given another role loses their invitations too"
     for control in ["Change cy@example.com", choice, "Change role"] { office.click(control) }
     expect not accept(code)
     expect office.has_text(css(notices), "1 invitation from cy was withdrawn: a@example.com")
+  })
+}
+
+type Sender = cy | di
+type Invitee = ann | bo | ed | flo
+
+type StaffStep =
+  | invite(Sender, Invitee, Role)
+  | accept(Invitee)
+  | withdraw(Invitee)
+  | suspend(Invitee, Bool)
+  | disable(Sender, Bool)
+  | give_role(Sender, Role)
+
+// Returns whether they could choose a password, by a link that they have or one that they ask for.
+fn gets_in(name: Str, codes: [Text]) -> Bool {
+  if codes.any(code => accept(code)) { return true }
+  ask_for_link(name) is some(code) and accept(code)
+}
+
+test "an invitation lets someone in just while its sender has stayed an enabled coordinator" (
+  steps: [StaffStep; 20],
+) with scenarios {
+  set_time_limit(5m)
+  play(() => {
+    admin = signed_in("admin")
+    ids = Map.of(Sender.all, it => (it, invited(it.name, :coordinator).1))
+    var disabled = Set<Sender>(), demoted = Set<Sender>(), suspended = Set<Invitee>()
+    var waiting = Map<Invitee, Sender>(), members = Set<Invitee>()
+    var codes = Map<Invitee, List<Text>>()
+    first_steps: List<StaffStep> = [:invite(:cy, :ann, :coordinator), :invite(:di, :bo, :worker)]
+    for step in first_steps + steps {
+      match step {
+        :invite(sender, invitee, role) => {
+          if disabled.has(sender) or demoted.has(sender) { continue }
+          if members.has(invitee) or suspended.has(invitee) { continue }
+          code = send_invitation(signed_in(sender.name), invitee.name, role)
+          codes.get_or_insert(invitee, []).push(code)
+          waiting[invitee] = sender
+        }
+        :accept(invitee) => {
+          if not waiting.has(invitee) or suspended.has(invitee) { continue }
+          expect gets_in(invitee.name, codes.get(invitee) else [])
+          _ = waiting.swap_remove(invitee)
+          members.add(invitee)
+        }
+        :withdraw(invitee) => {
+          if waiting.swap_remove(invitee) is none { continue }
+          admin.send(Server.people.withdraw(id_of(admin, invitee.name)))
+        }
+        :suspend(invitee, is_disabled) => {
+          if not waiting.has(invitee) { continue }
+          admin.send(Server.people.set_disabled(id_of(admin, invitee.name), is_disabled))
+          if is_disabled { suspended.add(invitee) } else { suspended.swap_remove(invitee) }
+        }
+        :disable(sender, is_disabled) => {
+          admin.send(Server.people.set_disabled(ids[sender], is_disabled))
+          if is_disabled { disabled.add(sender) } else { disabled.swap_remove(sender) }
+        }
+        :give_role(sender, role) => {
+          admin.send(Server.people.set_role(ids[sender], role))
+          if role is :coordinator { demoted.swap_remove(sender) } else { demoted.add(sender) }
+        }
+      }
+
+      waiting.retain((_, sender) => not disabled.has(sender) and not demoted.has(sender))
+      suspended = Set.of(Invitee.all.filter(it => suspended.has(it) and waiting.has(it)))
+    }
+
+    for invitee in Invitee.all {
+      expect names_on_list(admin).has(invitee.name)
+        == (members.has(invitee) or waiting.has(invitee))
+      if members.has(invitee) {
+        expect signed_in(invitee.name).send(Server.account.me()).name == invitee.name
+      } else {
+        expect gets_in(invitee.name, codes.get(invitee) else [])
+          == (waiting.has(invitee) and not suspended.has(invitee))
+      }
+    }
+  })
+}
+
+test "an invitation that's sent just as its sender leaves lets nobody in" with scenarios {
+  play(() => {
+    (admin, (cy, cy_id)) = (signed_in("admin"), invited("cy", :coordinator))
+    removal = each(Server.people.set_disabled(cy_id, true), Server.people.set_role(cy_id, :worker))
+    invitation = Server.people.invite("ann", "ann@example.com", :coordinator)
+    simulate(only: [], () => {
+      _ = tasks.map_index(2, i => {
+        if i == 0 { cy.post_call(invitation) } else { admin.post_call(removal) }
+      })
+    })
+
+    expect not gets_in("ann", []) and names_on_list(admin) == ["Coordinator", "cy"]
   })
 }
