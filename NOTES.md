@@ -36,6 +36,7 @@
 18. A report's shelter is on the list, was open when it was filed, and never changes.
 19. A valid report can always be filed, and is filed once, as it was entered.
 20. Asking about a match, and going back, change no report, no total and no count to ten.
+21. No invitation lets anyone in once its sender has stopped being an enabled coordinator, apart from those sent before senders were saved.
 
 In these rules, "No particular shelter" counts as a shelter that's always open and has no managers.
 
@@ -61,6 +62,7 @@ In these rules, "No particular shelter" counts as a shelter that's always open a
 - An address that names no shelter shows a manager their own, and anyone else the whole network. So such a page follows a manager who is moved, and one whose address names their old shelter becomes a refusal. A choice is kept between the overview and What if, but not through other screens.
 - While any shelter is open, a report needs a pick. While none is, the form doesn't ask, and a report is for "No particular shelter". If an unfinished report's shelter is closed, it stays picked and is refused until the worker picks again.
 - Shelters are listed by name, which everyone who is signed in can read. A name has up to 100 characters, as a person's does, is unique as an obstacle's is, and can't be "Whole network" or "No particular shelter".
+- An invitation's sender is whoever sent it last. When they're disabled or lose the role, it's withdrawn for good, even if it has expired or its invitee is disabled. Whoever did that is shown the addresses, until they dismiss the notice.
 - A manager can be given a closed shelter. They lose their shelter with their role, and keep it while they're disabled. Inviting someone again replaces their shelter, as it does their role.
 - A retired obstacle can't be added to a report, but a correction can keep it. It still blocks the attempts that met it, and can be ticked in any period that has one.
 - Renaming an obstacle renames it in earlier reports. No two have the same name, whatever their capitals, extra spaces or invisible characters.

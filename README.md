@@ -16,6 +16,11 @@ Ten reports can't hide everything, since anyone can compare the totals before an
 - **A quiet shelter waits longer for its update,** since only its own reports count toward its ten.
 - **A manager can subtract their own shelter from the network,** which may leave just one other.
 
+## When a coordinator leaves
+A coordinator could invite a second address of their own. So disabling one, or giving them another role, withdraws every unaccepted invitation that they were the last to send, and tells whoever did it which addresses those were. Two kinds stay, so look through People for anyone whom you don't know.
+- **An account that has been accepted stays,** whoever invited it, and keeps its role.
+- **An invitation from before this app saved each one's sender stays,** unless it has been sent again since. Its link lasts a week, and it can be withdrawn by hand.
+
 ## Starting it
 It's written in Stet, and needs Node 22.15 or later to build and test.
 
@@ -92,12 +97,14 @@ Neither proof covers when an update happens, how long a reply takes, or a panic.
 ## What's checked as it runs
 - A report has at least one obstacle and none twice, a party of 1 to 30, and a year from 2000. Those are in its types.
 - No two obstacles have the same name, and nor do two shelters, by a unique index. That extra spaces or invisible characters don't make a name new is only tested.
+- Each new invitation has its sender on record until it's accepted or withdrawn, and no change may leave one waiting whose sender isn't an enabled coordinator (src/state.stet).
 - The State's rules are also checked at every change. A new release checks that the saved reports' obstacles and shelters are listed.
 
 ## What's only tested
 - That every call refuses a stranger, apart from signing in or out and choosing a password by a mailed link, and that only a coordinator manages people. The test finds each call by itself.
 - That the bytes which are sent give nothing more away, on every route, including the spreadsheet. Tests play a scene twice, changing a report's author, its day, its shelter or its party's size, or filing, correcting or deleting one between updates, and compare all that an outsider is sent. Another checks that an open page is sent nothing between updates.
 - That a restart or a crash changes neither the shared totals nor the count to ten. A test draws reports, corrections, deletions, updates and restarts, and compares each shelter's shared totals with a model.
+- That a withdrawn invitation's links are dead, that no other is withdrawn, and that the right addresses are shown. A test draws invitations and changes of staff, and compares who can get in with a model.
 - That someone who stops being a manager loses their shelter for good, and that an open page follows a move.
 - Everything on the screens and in the spreadsheet, including the counts by obstacle, that the list has all of someone's reports, and its filters, order and pages. A test reads the whole of both screens of totals, and fails if they're called people or a figure isn't labeled as attempts.
 - That the report form keeps what was entered, and starts on today's date, through reloads and a device's sleep. A test draws those steps and compares the form with a model. It misses a wrong date after "Yesterday", which is in REVIEWS.md.
@@ -118,4 +125,4 @@ For a hosting service, run `stet release --verify --target x86_64-linux-gnu` and
 - ADMIN_EMAIL and ADMIN_PASSWORD add a coordinator. Use an address that's yours, since its mail can reset the password. If no coordinator can sign in, a new address adds another. Any coordinator can demote or disable the others.
 - SMTP is the mail relay's HOST:PORT, and SMTP_LOGIN is user:password@HOST if it needs a login. MAIL_FROM is the sender's address, and SITE_URL is where a mail's links lead.
 
-A release from before there were shelters refuses data that this one has opened, so take a backup before you upgrade from one.
+A release from before there were shelters refuses data that this one has opened, and one from before invitations' senders were saved refuses data that has any. So take a backup before you upgrade from one.

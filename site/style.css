@@ -72,3 +72,6 @@ td.wrap:has(+ .wrap) { min-width: 6.5rem }
 
 /* The notice of an unfinished report. */
 .draft button + button { margin-inline-start: 0.5rem }
+
+/* The list of withdrawn invitations may be long, and so may an address. */
+.toast[data-kind=warning] { align-items: start; max-height: 50dvh; overflow-y: auto; overflow-wrap: anywhere }

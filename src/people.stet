@@ -72,20 +72,47 @@ Invitation is backend.Change {
     member = password_reset.invite(edit tx, @email, members.as_staff(staff), database)
     members.set_role(edit tx, member.id, @role.rank(), members.as_staff(staff), database)
     db.names.put(member.id, @name)
+    db.senders.put(member.id, tx.user_id)
     assign(edit db, member.id, @role, @shelter)
   }
 }
 
 // Removes someone who hasn't accepted, which ends their link and frees their address.
 export mutation withdraw(staff: Staff, edit db: State, edit tx: Tx, id: Text) {
+  remove_invitee(staff, edit db, edit tx, id)
+}
+
+fn remove_invitee(staff: Staff, edit db: State, edit tx: Tx, id: Str) {
   members.withdraw_invitation(edit tx, id, members.as_staff(staff), database)
   db.names.remove(id)
   db.managers.remove(id)
+  db.senders.remove(id)
 }
 
-export mutation set_role(staff: Staff, edit db: State, edit tx: Tx, id: Text, role: Role) {
+// For a coordinator who leaves, since any address that they invited may be their own. Returns those
+// addresses.
+fn withdraw_all_from(staff: Staff, edit db: State, edit tx: Tx, sender_id: Str) -> List<Text> {
+  var addresses = List<Text>()
+  for (id, sender) in db.senders.all().to_list() {
+    if sender != sender_id { continue }
+    addresses.push((tx.members.get(id) else panic("an invitee is a member")).name)
+    remove_invitee(staff, edit db, edit tx, id)
+  }
+
+  addresses.sorted()
+}
+
+// Returns the addresses whose invitations were withdrawn, as `set_disabled` does.
+export mutation set_role(
+  staff: Staff,
+  edit db: State,
+  edit tx: Tx,
+  id: Text,
+  role: Role,
+) -> List<Text> {
   members.set_role(edit tx, id, role.rank(), members.as_staff(staff), database)
   if role is not :manager { db.managers.remove(id) }
+  if role is :coordinator { [] } else { withdraw_all_from(staff, edit db, edit tx, id) }
 }
 
 pub data Assignment { shelter: Int? }
@@ -114,17 +141,20 @@ fn assign(edit db: State, user_id: Str, role: Role, shelter: Int?) {
   db.managers.put(user_id, id)
 }
 
-// For someone who has left. They're signed out and can't sign in, and their rows stay.
+// For someone who has left. They're signed out and can't sign in, and their rows stay. Returns
+// the addresses whose invitations were withdrawn.
 export mutation set_disabled(
   staff: Staff,
-  edit _db: State,
+  edit db: State,
   edit tx: Tx,
   id: Text,
   is_disabled: Bool,
-) {
+) -> List<Text> {
   if is_disabled {
     members.disable(edit tx, id, members.as_staff(staff), database)
+    withdraw_all_from(staff, edit db, edit tx, id)
   } else {
     members.enable(edit tx, id, members.as_staff(staff), database)
+    []
   }
 }

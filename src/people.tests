@@ -1,9 +1,12 @@
 import tasks
 import test_tabs { css }
+import server/rules
+import server/saved_state
 import server/scenarios { TestClient, anonymous, checkpoint, move_clock, wait }
+import server/store
 import ../share/obstacle { Wording }
 import ./account { mailed_code, signed_in }
-import ./main { play }
+import ./main { play, usual_settings }
 import ./people
 import ./reports { file_report, report_of }
 import ./reset
@@ -64,8 +67,9 @@ test "an invitation that's withdrawn no longer works" with scenarios, test_tabs 
 test "a worker or a manager can't invite anyone, give a role or disable anyone" with scenarios {
   play(() => {
     ((ann, ann_id), (_, bo_id)) = (invited("ann", each(Role.worker, Role.manager)), invited("bo"))
+    expect ann.send(Server.people.invite("cy", "cy@example.com", :worker)) fails e
+      and e.kind is :forbidden
     for call in [
-      Server.people.invite("cy", "cy@example.com", :worker),
       Server.people.set_role(ann_id, :coordinator),
       Server.people.set_disabled(bo_id, true),
     ] {
@@ -77,7 +81,7 @@ test "a worker or a manager can't invite anyone, give a role or disable anyone" 
 test "a coordinator can disable another, even the first, but not themselves" with scenarios {
   play(() => {
     ((ann, ann_id), first) = (invited("ann", :coordinator), signed_in("admin"))
-    ann.send(Server.people.set_disabled(id_of(ann, "admin"), true))
+    _ = ann.send(Server.people.set_disabled(id_of(ann, "admin"), true))
     expect first.send(Server.people.list()) fails e and e.kind is :signed_out
     expect ann.send(Server.people.set_disabled(ann_id, true)) fails e and e.kind is :forbidden
   })
@@ -136,15 +140,13 @@ test "someone who stops being a manager loses their shelter" with scenarios {
     (admin, role) = (coordinator_with_shelters(), each(Role.all))
     admin.send(Server.people.invite("mo", "mo@example.com", :manager, shelter: north))
     (id, is_invited_again) = (id_of(admin, "mo"), each(false, true))
-    admin.send(
-      if is_invited_again {
-        Server.people.invite("mo", "mo@example.com", role)
-      } else {
-        Server.people.set_role(id, role)
-      }
-    )
+    if is_invited_again {
+      admin.send(Server.people.invite("mo", "mo@example.com", role))
+    } else {
+      _ = admin.send(Server.people.set_role(id, role))
+    }
 
-    admin.send(Server.people.set_role(id, :manager))
+    _ = admin.send(Server.people.set_role(id, :manager))
     expect shelter_of(admin, "mo")
       == if role is :manager and not is_invited_again { north } else { none }
   })
@@ -288,7 +290,7 @@ test "disabling a coordinator withdraws the invitations that they were the last 
     expect office.texts(css("tbody tr > :nth-child(1)")) == ["b", "Coordinator", "cy", "d", "e"]
     expect signed_in("b").send(Server.account.me()).name == "b" and accept(d) and accept(e)
 
-    admin.send(Server.people.set_disabled(cy_id, false))
+    _ = admin.send(Server.people.set_disabled(cy_id, false))
     expect not accept(a) and not accept(c)
     expect names_on_list(admin) == ["Coordinator", "b", "cy", "d", "e"]
     expect accept(send_invitation(admin, "a"))
@@ -304,6 +306,78 @@ test "a coordinator who is given another role loses their invitations too"
     for control in ["Change cy@example.com", choice, "Change role"] { office.click(control) }
     expect not accept(code)
     expect office.has_text(css(notices), "1 invitation from cy was withdrawn: a@example.com")
+  })
+}
+
+test "a coordinator is told what was withdrawn even if the first reply is lost, and not if nothing was"
+    with scenarios, test_tabs {
+  play(() => {
+    (_, (cy, _)) = (invited("bo", :coordinator), invited("cy", :coordinator))
+    _ = send_invitation(cy, "a")
+    office = signed_in("admin").open_tab("/people")
+    for control in ["Change bo@example.com", "Disable"] { office.click(control) }
+    expect office.count(css(notices)) == 0
+    office.set_network(:lost_reply(1))
+    for control in ["Change cy@example.com", "Disable"] { office.click(control) }
+    wait(1m)
+    expect office.has_text(css(notices), "1 invitation from cy was withdrawn: a@example.com")
+  })
+}
+
+test "a long list of withdrawn invitations fits a phone" with scenarios, test_tabs {
+  play(() => {
+    (cy, _) = invited("cy", :coordinator)
+    for i in 0..20 {
+      cy.send(Server.people.invite("x", "{"w".repeat(60)}{i}@example.com", :worker))
+    }
+
+    office = signed_in("admin").open_tab("/people")
+    office.resize(360, 700)
+    for control in ["Change cy@example.com", "Disable"] { office.click(control) }
+    wait(1s)
+    expect office.bounding_box(css(notices)).height <= 350
+    expect not office.overflows_horizontally(css(notices))
+    office.click(css("{notices} button"))
+  })
+}
+
+// The part of the State that matters here, as a release that kept no senders saved it.
+type StateWithoutSenders { names: store.Table<Text, UserName> = store.Table() }
+
+StateWithoutSenders is store.Tables
+
+StateWithoutSenders is saved_state.Stored {
+  keeps_members = true
+  keeps_jobs = true
+
+  fn rules(_before: StateWithoutSenders, _after: StateWithoutSenders, edit _tx: saved_state.Tx) {}
+}
+
+fn save_two_invitations() {
+  earlier = saved_state.Database<StateWithoutSenders>.new()
+  with saved_state.Store = earlier.open(state.store_options) {
+    earlier.change(rules.no_caller(), (db, tx) => {
+      for name in ["a", "b"] {
+        member =
+          password_reset.invite(edit tx, "{name}@example.com", members.allowed_by_app(), earlier)
+        db.names.put(member.id, name)
+      }
+    })
+  }
+}
+
+fn main_on_two_invitations() -> u8 {
+  save_two_invitations() catch e { panic("{e}") }
+  main.main()
+}
+
+test "an invitation from before senders were saved stays, unless it has been sent again"
+    with scenarios {
+  scenarios.run(main_on_two_invitations, settings: usual_settings(), () => {
+    (cy, _) = invited("cy", :coordinator)
+    again = send_invitation(signed_in("admin"), "b")
+    expect cy.send(Server.people.set_disabled(id_of(cy, "admin"), true)) == ["b@example.com"]
+    expect gets_in("a", []) and not gets_in("b", [again])
   })
 }
 
@@ -336,6 +410,7 @@ test "an invitation lets someone in just while its sender has stayed an enabled 
     var codes = Map<Invitee, List<Text>>()
     first_steps: List<StaffStep> = [:invite(:cy, :ann, :coordinator), :invite(:di, :bo, :worker)]
     for step in first_steps + steps {
+      var told = List<Text>()
       match step {
         :invite(sender, invitee, role) => {
           if disabled.has(sender) or demoted.has(sender) { continue }
@@ -356,20 +431,25 @@ test "an invitation lets someone in just while its sender has stayed an enabled 
         }
         :suspend(invitee, is_disabled) => {
           if not waiting.has(invitee) { continue }
-          admin.send(Server.people.set_disabled(id_of(admin, invitee.name), is_disabled))
+          _ = admin.send(Server.people.set_disabled(id_of(admin, invitee.name), is_disabled))
           if is_disabled { suspended.add(invitee) } else { suspended.swap_remove(invitee) }
         }
         :disable(sender, is_disabled) => {
-          admin.send(Server.people.set_disabled(ids[sender], is_disabled))
+          told = admin.send(Server.people.set_disabled(ids[sender], is_disabled))
           if is_disabled { disabled.add(sender) } else { disabled.swap_remove(sender) }
         }
         :give_role(sender, role) => {
-          admin.send(Server.people.set_role(ids[sender], role))
+          told = admin.send(Server.people.set_role(ids[sender], role))
           if role is :coordinator { demoted.swap_remove(sender) } else { demoted.add(sender) }
         }
       }
 
-      waiting.retain((_, sender) => not disabled.has(sender) and not demoted.has(sender))
+      ended = Invitee.all.filter(it => {
+        waiting.get(it) is some(sender) and (disabled.has(sender) or demoted.has(sender))
+      })
+
+      expect told == ended.map(it => "{it.name}@example.com")
+      waiting.retain((invitee, _) => not ended.has(invitee))
       suspended = Set.of(Invitee.all.filter(it => suspended.has(it) and waiting.has(it)))
     }
 

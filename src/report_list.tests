@@ -153,7 +153,7 @@ test "a coordinator who becomes a manager keeps only their own reports" with tes
     _ = file_report(cy, report_of([1]))
     tab = cy.open_tab("/reports")
     expect column(tab, 1).size == 4
-    admin.send(Server.people.set_role(cy_id, :manager))
+    _ = admin.send(Server.people.set_role(cy_id, :manager))
     expect cy.send(Server.report_list.page(Query {})).page.total == 1
     expect becomes_true(15s, () => column(tab, 1) == ["Mar 1, 2027"])
   })

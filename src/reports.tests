@@ -685,9 +685,9 @@ test "a worker is told only of their own matches, and a coordinator of everyone'
     expect offer(ann, report_of([1])) == 0
     expect offer(ann, report_of([1])) == 1 and offer(cy, report_of([1])) == 4
 
-    admin.send(Server.people.set_role(cy_id, :worker))
+    _ = admin.send(Server.people.set_role(cy_id, :worker))
     expect offer(cy, report_of([1])) == 1
-    admin.send(Server.people.set_role(cy_id, :manager))
+    _ = admin.send(Server.people.set_role(cy_id, :manager))
     expect offer(cy, report_of([1])) fails e and e.kind is :forbidden
   })
 }

@@ -263,7 +263,7 @@ test "a coordinator who is made a manager gets the shared totals, even on an ope
     _ = file_several(admin, 1, [1])
     tab = cy.open_tab("/overview")
     expect tab.texts(css(".stats dd"))[0] == "1 attempt"
-    admin.send(Server.people.set_role(cy_id, :manager))
+    _ = admin.send(Server.people.set_role(cy_id, :manager))
     _ = file_several(admin, 1, [2])
     expect becomes_true(15s, () => tab.is_visible("No totals yet"))
     expect not tab.received_text().contains(`"obstacles":[2]`)

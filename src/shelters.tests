@@ -208,7 +208,10 @@ test "each manager gets the answers for their own shelter, ten attempts at a tim
       3s,
       () => noras.texts(css(".outcome .covers, .headline")) == ["South", "0 of 11 attempts"],
     )
-    for role in [Role.worker, Role.manager] { admin.send(Server.people.set_role(nora_id, role)) }
+    for role in [Role.worker, Role.manager] {
+      _ = admin.send(Server.people.set_role(nora_id, role))
+    }
+
     expect becomes_true(
       3s,
       () => noras.texts(css(".outcome .covers, .headline, select"))

@@ -71,6 +71,10 @@ pub type State {
   // By user id. Show these to others, and not email addresses.
   pub names: store.Table<Text, UserName> = store.Table(),
 
+  // The id of whoever last sent each invitation that's waiting, by the invitee's id. One that was
+  // sent by a release that didn't save this has no row.
+  pub senders: store.Table<Text, Text> = store.Table(),
+
   // By id, counting from 1.
   pub obstacles: store.Table<Int, SavedObstacle, store.InMemory, ObstacleIndexes> = store.Table(),
 
@@ -192,6 +196,7 @@ pub State is saved_state.Stored {
   fn rules(before: State, after: State, edit tx: saved_state.Tx) {
     State {
       names,
+      senders,
       obstacles,
       shelters,
       managers,
@@ -209,6 +214,25 @@ pub State is saved_state.Stored {
     kept_only_own_name =
       tx.keeps_rule("only a coordinator sets someone else's name", only_own_name or is_coordinator)
     proved require kept_only_own_name
+
+    has_sender = names.all_changes(before.names, (id, _, _) => {
+      tx.members.get(id)?.invited != true or senders.has(id)
+    })
+      and senders.all_changes(before.senders, (id, _, now) => match now {
+        some(sender) => sender == tx.user_id and is_coordinator
+        none => tx.members.get(id)?.invited != true
+      })
+
+    tx.guard_rule("an invitation's sender is on record for as long as it waits", has_sender)
+
+    // Nobody else can disable a coordinator or take their role, so other changes skip this walk.
+    senders_remain = not is_coordinator or senders.all().values().all(id => {
+      tx.members.get(id) is some(sender)
+        and not sender.disabled
+        and sender.role >= Role.coordinator.rank()
+    })
+
+    tx.guard_rule("an invitation's sender is still an enabled coordinator", senders_remain)
 
     by_coordinator = obstacles.all_changes(before.obstacles, (_, _, _) => is_coordinator)
     kept_by_coordinator = tx.keeps_rule("only a coordinator changes the obstacles", by_coordinator)

@@ -2,6 +2,7 @@
 // would notice if a rule were weakened or removed.
 
 import time
+import server/password_reset
 
 // Returns whether the rules let this user make this edit, as 2027-03-01 begins in UTC.
 fn may_edit(before: State, user_id: Str, role: Role, make_edit: fn(edit State)) -> Bool {
@@ -141,6 +142,59 @@ test "a report is filed for an open shelter or for none, and stays there" {
   report = report_by("ann", shelter: shelter)
   expect is_allowed("ann", :worker, db => db.reports.put("new", report)) == (shelter <= 1)
   expect is_allowed("ann", :worker, db => db.reports.put("first", report)) == (shelter == 0)
+}
+
+// ## Invitations
+
+data Ids { cy: Text, di: Text, ann: Text, bo: Text }
+
+// Returns whether the rules let a coordinator make this edit. Cy and Di are coordinators, and Ann's
+// invitation is from Cy. Bo has just been added, and the State has nothing about him yet.
+fn may_coordinate(make_edit: fn(edit State, edit saved_state.Tx, Ids)) -> Bool {
+  var tx = saved_state.fake_tx("admin", march(1).start_of_day(), Role.coordinator.rank())
+  ids = Ids {
+    cy: add_member(edit tx, "cy", :coordinator),
+    di: add_member(edit tx, "di", :coordinator),
+    ann: add_member(edit tx, "ann", :worker),
+    bo: add_member(edit tx, "bo", :worker),
+  }
+
+  var before = State {}
+  before.senders.put(ids.ann, ids.cy)
+  var after = copy before
+  make_edit(edit after, edit tx, ids)
+  saved_state.run_rules(before, after, edit tx)
+  tx.broken_rule is none
+}
+
+fn add_member(edit tx: saved_state.Tx, name: Str, role: Role) -> Text {
+  id = password_reset.invite(edit tx, "{name}@example.com", members.allowed_by_app(), database).id
+  members.set_role(edit tx, id, role.rank(), members.allowed_by_app(), database)
+  id
+}
+
+test "an invitation's sender is on record for as long as it waits" {
+  expect not may_coordinate((db, _, ids) => db.names.put(ids.bo, "Bo"))
+  expect not may_coordinate((db, _, ids) => db.senders.put(ids.ann, ids.di))
+  expect not may_coordinate((db, _, ids) => db.senders.remove(ids.ann))
+  expect may_coordinate((db, tx, ids) => {
+    members.withdraw_invitation(edit tx, ids.ann, members.allowed_by_app(), database)
+    db.senders.remove(ids.ann)
+  })
+}
+
+test "an invitation's sender is still an enabled coordinator" {
+  (is_sender, way) = (each(true, false), each(0..3))
+  is_accepted = may_coordinate((_, tx, ids) => {
+    (id, permission) = (if is_sender { ids.cy } else { ids.di }, members.allowed_by_app())
+    match way {
+      0 => members.disable(edit tx, id, permission, database)
+      1 => members.set_role(edit tx, id, Role.manager.rank(), permission, database)
+      else => members.remove_account(edit tx, id, permission, database)
+    }
+  })
+
+  expect is_accepted == not is_sender
 }
 
 // ## Sharing

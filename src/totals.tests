@@ -143,7 +143,7 @@ test "the totals follow corrections and deletions, and keep retired obstacles an
     _ = ann.send(Server.reports.correct(corrected, Edit.of(report, report_of([2]))))
     ann.send(Server.reports.delete(Seen.of(FiledReport { id: deleted, report })))
     admin.send(Server.obstacles.set_retired(2, true))
-    admin.send(Server.people.set_disabled(ann_id, true))
+    _ = admin.send(Server.people.set_disabled(ann_id, true))
     expect admin.send(Server.totals.of_period(:all_time)).combinations
       == [Combination { obstacles: [2], attempts: 1 }]
   })
@@ -567,7 +567,7 @@ test "a shelter's figures leave an open page when its manager is moved or demote
     if title == "South" {
       move(admin, mo_id, north, south)
     } else {
-      admin.send(Server.people.set_role(mo_id, :worker))
+      _ = admin.send(Server.people.set_role(mo_id, :worker))
     }
 
     expect becomes_true(

@@ -5,6 +5,7 @@ import icons { Icon }
 import extra/data_table
 import widgets/dialog
 import widgets/menus
+import widgets/toasts
 import ../../share/shelter { Shelter }
 import ../../src/people { Person }
 import ../../src/roles { Role }
@@ -105,8 +106,14 @@ view PersonMenu(person: Person, has_shelters: Bool, on.assign) {
 
     question = "Make {person.name} {with_article(role)}?"
     if await dialog.confirm(question, detail: role_summary(role), accept: "Change role") {
-      await Server.people.set_role(person.id, role)
+      tell_of_withdrawals(person.name, await Server.people.set_role(person.id, role))
     }
+  }
+
+  action set_disabled(is_disabled: Bool) {
+    queue if running
+
+    tell_of_withdrawals(person.name, await Server.people.set_disabled(person.id, is_disabled))
   }
 
   <menus.Menu class="ghost icon small" aria-label="Change {person.email}">
@@ -117,7 +124,7 @@ view PersonMenu(person: Person, has_shelters: Bool, on.assign) {
     for role in Role.all if role != person.role key role {
       <menus.MenuItem on.click={give_role(role)}>"Make {with_article(role)}"</menus.MenuItem>
     }
-    <menus.MenuItem on.click={Server.people.set_disabled(person.id, not person.is_disabled)}>
+    <menus.MenuItem on.click={set_disabled(not person.is_disabled)}>
       if person.is_disabled { "Enable" } else { "Disable" }
     </menus.MenuItem>
     if person.is_invited {
@@ -126,6 +133,14 @@ view PersonMenu(person: Person, has_shelters: Bool, on.assign) {
       </menus.MenuItem>
     }
   </menus.Menu>
+}
+
+// This stays until it's dismissed, since some of those people may need inviting again.
+fn tell_of_withdrawals(sender: Str, addresses: [Text]) {
+  if addresses.is_empty() { return }
+  subject =
+    addresses.size.with_noun("invitation from {sender} was", "invitations from {sender} were")
+  toasts.show("{subject} withdrawn: {addresses.join(", ")}", kind: :warning, duration: 0s)
 }
 
 fn with_article(role: Role) -> Text {
