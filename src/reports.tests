@@ -439,6 +439,72 @@ test "ticks from yesterday don't come back under today's date" with test_tabs {
   })
 }
 
+// The phone sleeps until the next day.
+fn next_day(tab: BrowserTab) {
+  sleep_for(1, tab)
+  wait(1s)
+}
+
+test "yesterday's date stays when it's the day on which the page was opened" with test_tabs {
+  play(() => {
+    (_, ann) = (coordinator_with_shelters(), joined("ann"))
+    tab = ann.open_tab("/report")
+    tab.click("Yesterday")
+    next_day(tab)
+    expect tab.value("Date") == "2027-02-28"
+    if each(true, false) { tab.click("Yesterday") } else { tab.type("Date", "2027-03-01") }
+    wait(1s)
+    expect tab.value("Date") == "2027-03-01" and not tab.screen().contains("This page has changed")
+    if each(false, true) { tab.reload() }
+    file_at_north(tab, ["Curfew"])
+    expect latest_of(ann) == [report_of([2], on: "2027-03-01", shelter: north)]
+    expect on_form(tab) == report_of([], on: "2027-03-02", shelter: none)
+  })
+}
+
+fn file_at_north(tab: BrowserTab, controls: [Str]) {
+  enter(tab, "North", controls)
+  tab.click("File report")
+}
+
+test "an emptied form keeps an earlier date that was picked, and no other" with test_tabs {
+  play(() => {
+    (_, ann) = (coordinator_with_shelters(), joined("ann"))
+    tab = ann.open_tab("/report")
+    tab.click("Pets")
+    next_day(tab)
+    for control in ["Yesterday", "Pets"] { tab.click(control) }
+    expect tab.value("Date") == "2027-03-01"
+
+    for control in ["Pets", "Today", "Pets"] { tab.click(control) }
+    sleep_for(2, tab)
+    expect tab.value("Date") == "2027-03-04"
+
+    tab.click("Stairs")
+    next_day(tab)
+    file_at_north(tab, [])
+    expect latest_of(ann) == [report_of([3], on: "2027-03-04", shelter: north)]
+
+    tab.click("Pets")
+    next_day(tab)
+    tab.click("Pets")
+    expect tab.value("Date") == "2027-03-06"
+  })
+}
+
+test "a form that was given today's date and then emptied moves on with the days" with test_tabs {
+  play(() => {
+    (_, ann) = (coordinator_with_shelters(), joined("ann"))
+    tab = ann.open_tab("/report")
+    tab.click("Pets")
+    next_day(tab)
+    for control in ["Today", "Pets"] { tab.click(control) }
+    sleep_for(2, tab)
+    file_at_north(tab, ["Stairs"])
+    expect latest_of(ann) == [report_of([3], on: "2027-03-04", shelter: north)]
+  })
+}
+
 test "signing out takes an unfiled report off the device" with test_tabs {
   play(() => {
     (_, ann) = (coordinator_with_list(), joined("ann"))
