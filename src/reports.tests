@@ -516,13 +516,19 @@ test "signing out takes an unfiled report off the device" with test_tabs {
   })
 }
 
+type DaysAgo = Int where 0 <= it <= 2
+
 type FormStep =
   | toggle_pets
   | toggle_curfew
   | one_more
   | toggle_north
+  | today
   | yesterday
+  | type_date(DaysAgo)
+  | take_all_back  // Everything but the date is undone by hand.
   | file_it
+  | discard
   | reload
   | leave_and_go_back
   | sleep_hidden
@@ -546,72 +552,114 @@ fn on_form(tab: BrowserTab) -> Report {
   )
 }
 
-test "a blank form is today's, and one that's begun holds what was entered until it's filed" (
+// Takes the steps on the form and in a model, and compares the two after each.
+fn check_form(steps: [FormStep]) {
+  (_, ann) = (coordinator_with_shelters(), joined("ann"))
+  tab = ann.open_tab("/report")
+  var today = report_of([]).date, begun_on = today, entered = Report { date: today }
+  var is_date_picked = false, on_file = List<Report>()
+  for step in steps {
+    match step {
+      :toggle_pets | :toggle_curfew => {
+        (name, id) = if step is :toggle_pets { ("Pets", 1) } else { ("Curfew", 2) }
+        tab.click(name)
+        entered.obstacles = [1, 2].filter(it => entered.obstacles.has(it) != (it == id))
+      }
+      :one_more => {
+        tab.click("One more")
+        entered.party_size += 1
+      }
+      :toggle_north => {
+        entered.shelter = if entered.shelter is none { north } else { none }
+        tab.type("Shelter", if entered.shelter is none { "" } else { "North" })
+      }
+      :today | :yesterday => {
+        tab.click(if step is :today { "Today" } else { "Yesterday" })
+        is_date_picked = step is :yesterday
+        entered.date = days_after(today, if is_date_picked { -1 } else { 0 })
+      }
+      :type_date(days_ago) => {
+        entered.date = days_after(today, -days_ago)
+        is_date_picked = days_ago > 0
+        tab.type("Date", "{entered.date}")
+      }
+      :take_all_back => {
+        for id in entered.obstacles {
+          tab.click(if id == 1 { "Pets" } else { "Curfew" })
+        }
+
+        for _ in 1..entered.party_size { tab.click("One fewer") }
+        tab.type("Shelter", "")
+        entered = Report { date: entered.date }
+      }
+      :file_it => {
+        if entered.obstacles.is_empty() { continue }
+        if entered.shelter is none {
+          tab.type("Shelter", no_shelter.name)
+          entered.shelter = no_shelter.id
+        }
+
+        tab.click("File report")
+        if on_file.has(entered) { tab.click("File anyway") }
+        on_file.push(entered)
+        expect latest_of(ann)[0] == entered
+        (entered, is_date_picked) = (Report { date: today }, false)
+      }
+      :discard => {
+        if not tab.is_visible("Discard") { continue }
+        tab.click("Discard")
+        (entered, is_date_picked) = (Report { date: today }, false)
+      }
+      :reload | :leave_and_go_back => {
+        if step is :reload {
+          tab.reload()
+        } else {
+          tab.click("Overview")
+          tab.back()
+        }
+
+        // A report from an earlier day is taken up with its date, which then counts as picked.
+        expect tab.is_visible("Continue here") == (begun_on != today)
+        if begun_on != today { tab.click("Continue here") }
+        (begun_on, is_date_picked) = (today, entered.date < today)
+      }
+      :sleep_hidden | :sleep_showing => {
+        if step is :sleep_hidden { sleep_for(1, tab) } else { move_clock(24h) }
+        today = days_after(today, 1)
+      }
+    }
+
+    if entered == Report { date: entered.date } {
+      begun_on = today
+      if not is_date_picked { entered.date = today }
+    }
+
+    wait(1s)
+    expect on_form(tab) == entered
+  }
+}
+
+fn days_after(day: time.Date, days: Int) -> time.Date {
+  day.plus_days(days) else panic("not a date")
+}
+
+test "an empty form is today's unless an earlier date is picked, and a begun one holds what was entered" (
   steps: FormSteps,
 ) with test_tabs {
   set_time_limit(5m)
+  play(() => check_form(steps))
+}
+
+// Drawn steps seldom empty a form on a later day, so this tries each way of doing that.
+test "however a form is begun, dated and emptied over several days, it has the right date"
+    with test_tabs {
+  set_time_limit(5m)
+  begun: FormStep = each(:toggle_pets, :yesterday)
+  dated: FormStep = each(:toggle_north, :today, :yesterday, :type_date(1), :reload)
+  ended: FormStep = each(:take_all_back, :file_it, :discard)
+  then: FormStep = each(:sleep_showing, :reload)
   play(() => {
-    (_, ann) = (coordinator_with_shelters(), joined("ann"))
-    tab = ann.open_tab("/report")
-    var today = report_of([]).date, begun_on = today, entered = Report { date: today }
-    var on_file = List<Report>()
-    for step in steps {
-      match step {
-        :toggle_pets | :toggle_curfew => {
-          (name, id) = if step is :toggle_pets { ("Pets", 1) } else { ("Curfew", 2) }
-          tab.click(name)
-          entered.obstacles = [1, 2].filter(it => entered.obstacles.has(it) != (it == id))
-        }
-        :one_more => {
-          tab.click("One more")
-          entered.party_size += 1
-        }
-        :toggle_north => {
-          entered.shelter = if entered.shelter is none { north } else { none }
-          tab.type("Shelter", if entered.shelter is none { "" } else { "North" })
-        }
-        :yesterday => {
-          tab.click("Yesterday")
-          entered.date = today.plus_days(-1) else panic("not a date")
-        }
-        :file_it => {
-          if entered.obstacles.is_empty() { continue }
-          if entered.shelter is none {
-            tab.type("Shelter", no_shelter.name)
-            entered.shelter = no_shelter.id
-          }
-
-          tab.click("File report")
-          if on_file.has(entered) { tab.click("File anyway") }
-          on_file.push(entered)
-          expect latest_of(ann)[0] == entered
-          entered = Report { date: begun_on }
-        }
-        :reload | :leave_and_go_back => {
-          if step is :reload {
-            tab.reload()
-          } else {
-            tab.click("Overview")
-            tab.back()
-          }
-
-          // A report from an earlier day is taken up with its date, which then counts as chosen.
-          if begun_on != today { tab.click("Continue here") }
-          begun_on = today
-        }
-        :sleep_hidden | :sleep_showing => {
-          if step is :sleep_hidden { sleep_for(2, tab) } else { move_clock(48h) }
-          today = today.plus_days(2) else panic("not a date")
-        }
-      }
-
-      if entered == Report { date: begun_on } {
-        (begun_on, entered) = (today, Report { date: today })
-      }
-
-      wait(1s)
-      expect on_form(tab) == entered
-    }
+    check_form([begun, :sleep_hidden, dated, ended, then, :sleep_hidden, :toggle_curfew, :file_it])
   })
 }
 
