@@ -37,12 +37,13 @@
 19. A valid report can always be filed, and is filed once, as it was entered.
 20. Asking about a match, and going back, change no report, no total and no count to ten.
 21. No invitation lets anyone in once its sender has stopped being an enabled coordinator, apart from those sent before senders were saved.
+22. A report is saved with the date that the form showed, and an earlier date that the worker picked never changes by itself.
 
 In these rules, "No particular shelter" counts as a shelter that's always open and has no managers.
 
 ## Other rules
 - A party has 1 to 30 people, and a report is from the year 2000 or later. Those limits catch slips of the finger.
-- A blank form is dated today, however long it has been open. One that's begun keeps its date until it's filed or is blank again.
+- An earlier date that the worker picks stays until they change it, or the report is filed or discarded. Continuing an earlier day's report counts as picking its date. Any other empty form is dated today, however long it has been open, though a date that's typed wrong stays for that day, to be mended. One that's begun keeps its date until it's filed or is empty again.
 - An unfinished report or correction is kept on the device until it's saved, canceled or discarded, or its author signs out. It's erased if their session runs out, too. After a reload, a report from an earlier day waits for "Continue here".
 - The form offers dates up to the device's today. The server doesn't know the worker's time zone, so it accepts a date once that has come anywhere.
 - "File report" asks first if the report is valid and has a match among those that are open to whoever files it. A match has the same date, shelter and party size and exactly the same obstacles, as it now stands, whether it's shared or waiting. A report that's sent again after a lost reply isn't a match for itself, and a correction never asks.

@@ -107,7 +107,7 @@ Neither proof covers when an update happens, how long a reply takes, or a panic.
 - That a withdrawn invitation's links are dead, that no other is withdrawn, and that the right addresses are shown. A test draws invitations and changes of staff, and compares who can get in with a model.
 - That someone who stops being a manager loses their shelter for good, and that an open page follows a move.
 - Everything on the screens and in the spreadsheet, including the counts by obstacle, that the list has all of someone's reports, and its filters, order and pages. A test reads the whole of both screens of totals, and fails if they're called people or a figure isn't labeled as attempts.
-- That the report form keeps what was entered, and starts on today's date, through reloads and a device's sleep. A test draws those steps and compares the form with a model. It misses a wrong date after "Yesterday", which is in REVIEWS.md.
+- That the report form keeps what was entered, including a picked date, and is otherwise on today's date while it's empty, through reloads and a device's sleep. A test draws those steps and compares the form with a model.
 - That a report which is sent again, after a lost reply, a crash or a reload, is filed once and isn't a match for itself. The tests miss two cases after "File anyway", which are in REVIEWS.md.
 - That a coordinator is shown each author's address, whatever they call themselves.
 - Invitations and roles, screens that are out of date, people who act at once, lost replies and crashes. test/large_network.py runs the built server with 10,000 reports at 100 shelters, and times it on the largest requests.

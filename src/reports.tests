@@ -505,6 +505,36 @@ test "a form that was given today's date and then emptied moves on with the days
   })
 }
 
+test "a date that's in the future or half typed doesn't outlast the day on an empty form"
+    with test_tabs {
+  play(() => {
+    (_, ann, typed) = (coordinator_with_list(), joined("ann"), each("2027-03-03", "0202-03-01", ""))
+    tab = ann.open_tab("/report")
+    tab.type("Date", typed)
+    wait(1m)
+    expect tab.value("Date") == typed
+    sleep_for(4, tab)
+    expect tab.value("Date") == "2027-03-05"
+  })
+}
+
+test "a new day leaves an earlier day's report waiting, beside a picked date" with test_tabs {
+  play(() => {
+    (_, ann) = (coordinator_with_list(), joined("ann"))
+    tab = ann.open_tab("/report")
+    tab.click("Pets")
+    next_day(tab)
+    tab.reload()
+    tab.type("Date", "2027-02-20")
+    next_day(tab)
+    expect on_form(tab) == report_of([], on: "2027-02-20")
+      and tab.texts(css("#notices")).join("") == ""
+    tab.click("Today")
+    tab.click("Continue here")
+    expect on_form(tab) == report_of([1], on: "2027-03-01")
+  })
+}
+
 test "signing out takes an unfiled report off the device" with test_tabs {
   play(() => {
     (_, ann) = (coordinator_with_list(), joined("ann"))
@@ -608,6 +638,7 @@ fn check_form(steps: [FormStep]) {
       :discard => {
         if not tab.is_visible("Discard") { continue }
         tab.click("Discard")
+        if tab.is_visible("Discard them all") { tab.click("Discard them all") }
         (entered, is_date_picked) = (Report { date: today }, false)
       }
       :reload | :leave_and_go_back => {

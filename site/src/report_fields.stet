@@ -7,14 +7,20 @@ import ./obstacle_views { ObstacleTile }
 import ./today
 
 // `saved` has the obstacles that the report already has, if it's being corrected.
-pub view ReportFields(edit draft: Draft<Report>, obstacles: List<Obstacle>, saved: List<Int> = []) {
+// `on.pick_date` is called even if they pick the date that the form already has.
+pub view ReportFields(
+  edit draft: Draft<Report>,
+  obstacles: List<Obstacle>,
+  saved: List<Int> = [],
+  on.pick_date,
+) {
   // A retired obstacle is shown while it's ticked or saved, so that it's never sent or dropped
   // unseen.
   live ticked = (@draft.obstacles.value() else []) + saved
   live offered = obstacles.filter(it => not it.is_retired or @ticked.has(it.id)) + [something_else]
 
   <div class="basics">
-    <DateField date={edit @draft.date}/>
+    <DateField date={edit @draft.date} on.pick={on.pick_date()}/>
     <PartySizeField size={edit @draft.party_size}/>
   </div>
   <fieldset name="obstacles">
@@ -35,15 +41,25 @@ pub view ReportFields(edit draft: Draft<Report>, obstacles: List<Obstacle>, save
   </fieldset>
 }
 
-view DateField(edit date: Draft<ReportDate>) {
+view DateField(edit date: Draft<ReportDate>, on.pick) {
   <div class="field-with-buttons">
     <div>
-      <label>"Date" <input type="date" value={edit @date} max={today.date} required/></label>
+      <label>
+        "Date"
+        <input type="date" value={edit @date} max={today.date} required on.input={on.pick()}/>
+      </label>
     </div>
     <div class="segmented">
       for days_ago, label in ["Today", "Yesterday"] key days_ago {
         day = ReportDate.of(today.date.plus_days(-days_ago) else continue) else continue
-        <button type="button" aria-pressed={@date.value() == day} on.click={@date.set(day)}>
+        <button
+          type="button"
+          aria-pressed={@date.value() == day}
+          on.click={
+            @date.set(day)
+            on.pick()
+          }
+        >
           {label}
         </button>
       }

@@ -1,9 +1,9 @@
 // Where a worker reports a failed placement, often on a phone and in a hurry.
+import browser
 import drafts
 import editing { Draft }
 import icons { Icon }
 import locale
-import time
 import widgets/dialog
 import widgets/toasts
 import ../../share/obstacle { Obstacle }
@@ -25,7 +25,6 @@ view ReportScreen() at "/report" in Shell {
   live all_obstacles = await Server.obstacles.list()
   live all_shelters = await Server.shelters.list()
   live latest = await Server.reports.my_latest()
-  var begun_on = today.date
 
   <title>"Report a failed placement"</title>
   <hgroup>
@@ -39,27 +38,22 @@ view ReportScreen() at "/report" in Shell {
   } else {
     <div class="with-aside">
       <ReportForm
-        key="{@begun_on}"
         obstacles={@all_obstacles}
         listed={@all_shelters}
         sees_all={@me.permissions.may_coordinate}
-        begun_on={edit @begun_on}
       />
       <LatestReports latest={@latest} obstacles={@all_obstacles} listed={@all_shelters}/>
     </div>
   }
 }
 
-// A form that has been touched ignores a new preset, even if it's blank again, so each day has its
-// own ReportForm. The <form> keeps its key, so that an earlier day's draft can go back in it.
-view ReportForm(
-  obstacles: List<Obstacle>,
-  listed: List<Shelter>,
-  sees_all: Bool,
-  edit begun_on: time.Date,
-) {
-  var draft = Draft<Report>.blank().preset((edit new) => new.date.set(@begun_on))
-  live is_blank = @draft.value() == Report { date: @begun_on }
+view ReportForm(obstacles: List<Obstacle>, listed: List<Shelter>, sees_all: Bool) {
+  var draft = Draft<Report>.blank().preset((edit new) => new.date.set(today.date))
+  var begun_on = today.date
+  var is_date_picked = false
+  live is_empty = @draft.obstacles.value() == some([])
+    and @draft.party_size.value() == 1
+    and @draft.shelter.text() == ""
 
   // Whether "File anyway" has had no reply. The next press then repeats that call, which can't be
   // saved twice, and doesn't look for matches, which might find this very report.
@@ -71,15 +65,35 @@ view ReportForm(
     @may_be_filed = false
   }
 
-  task keep_a_blank_form_on_today {
-    restart on today.date, @is_blank
+  fn note_date() {
+    @is_date_picked = @draft.date.value() is some(date) and date < today.date
+  }
 
-    if @is_blank { @begun_on = today.date }
+  // "Continue here" and "Discard" change the date without running a handler.
+  task follow_the_date {
+    restart on @draft.date.text()
+
+    note_date()
+  }
+
+  // A form that has been touched ignores a new preset until it's reset. A picked date goes back in
+  // as an edit, since only edits are kept through a reload.
+  fn start_each_day_afresh(element: HTMLFormElement) {
+    loop {
+      await until @is_empty and @begun_on != today.date
+      await next_draw()  // so that `follow_the_date` has seen whatever emptied the form
+      picked = if @is_date_picked { @draft.date.value() } else { none }
+      @begun_on = today.date
+      await element.reset()
+      await next_draw()
+      if picked is some(date) { @draft.date.set(date) }
+    }
   }
 
   <form
     edits={edit @draft}
     key={0}
+    on.mount={await start_each_day_afresh(element)}
     on.submit={
       var is_confirmed = @may_be_filed
       if not is_confirmed {
@@ -103,7 +117,7 @@ view ReportForm(
   >
     <drafts.Autosave name="report"/>
     <ShelterField pick={edit @draft.shelter} listed={listed}/>
-    <ReportFields draft={edit @draft} obstacles={obstacles}/>
+    <ReportFields draft={edit @draft} obstacles={obstacles} on.pick_date={note_date()}/>
     <button class="primary file"><Icon name={icons.check}/>"File report"</button>
   </form>
 }
