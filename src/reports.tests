@@ -980,6 +980,37 @@ test "a report that was filed anyway and is sent again by hand isn't asked about
   })
 }
 
+test "a report that was filed anyway still counts as filed after a tick is taken back"
+    with test_tabs {
+  play(() => {
+    (_, ann) = (coordinator_with_shelters(), joined("ann"))
+    tab = asked_about_pets(ann)
+    file_anyway_unheard(tab)
+    for control in ["Curfew", "Curfew", "File report"] { tab.click(control) }
+    expect question_on(tab) == "" and is_blank(tab) and latest_of(ann).size == 2
+
+    file_at_north(tab, ["Pets"])
+    expect question_on(tab) == "2 attempts like this are already on file"
+  })
+}
+
+// Presses "File report", and goes back from any question.
+fn press_and_go_back(tab: BrowserTab) {
+  tab.click("File report")
+  if question_on(tab) != "" { tab.click("Go back") }
+}
+
+test "a report that was filed anyway isn't filed again a day later" with test_tabs {
+  play(() => {
+    (_, ann) = (coordinator_with_shelters(), joined("ann"))
+    tab = asked_about_pets(ann)
+    file_anyway_unheard(tab)
+    next_day(tab)
+    for _ in 0..3 { press_and_go_back(tab) }
+    expect latest_of(ann).size == 2
+  })
+}
+
 test "an answer whose reply was lost doesn't stand for another report" with test_tabs {
   play(() => {
     (_, ann) = (coordinator_with_shelters(), joined("ann"))
