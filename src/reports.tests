@@ -1024,6 +1024,74 @@ test "an answer whose reply was lost doesn't stand for another report" with test
   })
 }
 
+// What a worker might do next, if they aren't told whether their report was filed. None changes
+// what the form says in the end.
+type Aftermath =
+  | tick_and_untick
+  | untick_and_tick
+  | press_with_a_mistake
+  | press_unheard
+  | press_with_another_tick
+  | reload
+  | sleep_a_day
+
+fn go_through(tab: BrowserTab, step: Aftermath) {
+  match step {
+    :tick_and_untick => for _ in 0..2 { tab.click("Stairs") }
+    :untick_and_tick => for _ in 0..2 { tab.click("Pets") }
+    :press_with_a_mistake => {
+      tab.type("Party size", "0")
+      tab.click("File report")
+      tab.type("Party size", "1")
+    }
+    :press_unheard => {
+      tab.set_network(:lost_reply(1_000))
+      press_and_go_back(tab)
+      wait(2m)
+      tab.set_network(:ok)
+    }
+    :press_with_another_tick => {
+      tab.click("Stairs")
+      press_and_go_back(tab)
+      tab.click("Stairs")
+    }
+    :reload => {
+      tab.reload()
+      if tab.is_visible("Continue here") { tab.click("Continue here") }
+    }
+    :sleep_a_day => next_day(tab)
+  }
+}
+
+test "whatever follows a lost reply, the report is filed once, and isn't soon a match for itself"
+    with test_tabs {
+  set_time_limit(5m)
+  (has_match, steps) = (each(true, false), [each(Aftermath.all), each(Aftermath.all)])
+  play(() => {
+    (_, ann, report) = (coordinator_with_list(), joined("ann"), report_of([1, 2]))
+    if has_match { _ = file_report(ann, report) }
+    tab = ann.open_tab("/report")
+    for control in ["Pets", "Curfew"] { tab.click(control) }
+    if has_match { tab.click("File report") }
+    tab.set_network(:lost_reply(1_000))
+    tab.click(if has_match { "File anyway" } else { "File report" })
+    wait(2m)
+    tab.set_network(:ok)
+    for step in steps {
+      if tab.is_checked("Curfew") { go_through(tab, step) }
+    }
+
+    // After either of those they're told to check, and may then be asked.
+    if not steps.any(it => it is :sleep_a_day | :press_with_another_tick) {
+      tab.click("File report")
+      expect question_on(tab) == "" and on_form(tab) == report_of([])
+    }
+
+    for _ in 0..3 { press_and_go_back(tab) }
+    expect latest_of(ann).count(it => it == report) == if has_match { 2 } else { 1 }
+  })
+}
+
 test "a report whose reply is lost in a reload is filed once, and leaves a blank form"
     with test_tabs {
   play(() => {
