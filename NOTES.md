@@ -34,7 +34,7 @@
 16. A shelter's totals count exactly its reports, and the network's are their sum, whether current or shared.
 17. Only the coordinator changes the list of shelters or who manages one, and no shelter is ever deleted.
 18. A report's shelter is on the list, was open when it was filed, and never changes.
-19. A valid report can always be filed, and is filed once, as it was entered.
+19. A valid report can always be filed, and is filed once, as it was entered, whichever reply is lost. One "File anyway" never files two.
 20. Asking about a match, and going back, change no report, no total and no count to ten.
 21. No invitation lets anyone in once its sender has stopped being an enabled coordinator, apart from those sent before senders were saved.
 22. A report is saved with the date that the form showed, and an earlier date that the worker picked never changes by itself.
@@ -46,7 +46,8 @@ In these rules, "No particular shelter" counts as a shelter that's always open a
 - An earlier date that the worker picks stays until they change it, or the report is filed or discarded. Continuing an earlier day's report counts as picking its date. Any other empty form is dated today, however long it has been open, though a date that's typed wrong stays for that day, to be mended. One that's begun keeps its date until it's filed or is empty again.
 - An unfinished report or correction is kept on the device until it's saved, canceled or discarded, or its author signs out. It's erased if their session runs out, too. After a reload, a report from an earlier day waits for "Continue here".
 - The form offers dates up to the device's today. The server doesn't know the worker's time zone, so it accepts a date once that has come anywhere.
-- "File report" asks first if the report is valid and has a match among those that are open to whoever files it. A match has the same date, shelter and party size and exactly the same obstacles, as it now stands, whether it's shared or waiting. A report that's sent again after a lost reply isn't a match for itself, and a correction never asks.
+- "File report" asks first if the report is valid and has a match among those that are open to whoever files it. A match has the same date, shelter and party size and exactly the same obstacles, as it now stands, whether it's shared or waiting. A correction never asks.
+- A report that's sent again after a lost reply counts as filed and isn't a match for itself, even if the form was changed and changed back. But if it differs, or 23 hours have passed, that press only tells them to check. The next is then a new report, and is asked about if it has a match.
 - The question says how many attempts match, and tells a worker that only their own were checked. "File anyway" files the report if it's still valid, however many match by then. "Go back" and Escape leave the form as it was.
 - A shelter's shared totals are updated as soon as ten of its reports that were filed since its last update are on file, whoever filed them and whatever their dates. Corrections and deletions never cause an update, and are taken in by its next, so a closed shelter's wait for the coordinator. An update starts that shelter's count to ten again, and a restart changes nothing.
 - A network whose reports were saved before there were shared totals has them all shared when it next starts, which counts as that day's update.

@@ -35,7 +35,7 @@ Open http://127.0.0.1:8081 and sign in with those, as the coordinator. List the 
 NOTES.md has the rules. In the code, start with src/state.stet (what's saved), src/access.stet (who may open it), src/sharing.stet (when the shared totals move) and share/combinations.stet (the counting). The screens are in site/src/.
 
 ## What's proved
-The proofs cover the server's calls, and the functions that work out the suggestions. **Everything on the screens and in the spreadsheet is only tested,** including that the form sends what was entered, and sends it once. REVIEWS.md has cases where it doesn't. The proofs also rest on Stet's store and its sign-in, including that the server is told the real caller and their role.
+The proofs cover the server's calls, and the functions that work out the suggestions. **Everything on the screens and in the spreadsheet is only tested,** including that the form sends what was entered, and sends it once. The proofs also rest on Stet's store and its sign-in, including that the server is told the real caller and their role.
 
 ### Totals
 **The totals agree with the saved reports** (src/totals.stet).
@@ -108,7 +108,7 @@ Neither proof covers when an update happens, how long a reply takes, or a panic.
 - That someone who stops being a manager loses their shelter for good, and that an open page follows a move.
 - Everything on the screens and in the spreadsheet, including the counts by obstacle, that the list has all of someone's reports, and its filters, order and pages. A test reads the whole of both screens of totals, and fails if they're called people or a figure isn't labeled as attempts.
 - That the report form keeps what was entered, including a picked date, and is otherwise on today's date while it's empty, through reloads and a device's sleep. A test draws those steps and compares the form with a model.
-- That a report which is sent again, after a lost reply, a crash or a reload, is filed once and isn't a match for itself. The tests miss two cases after "File anyway", which are in REVIEWS.md.
+- That a report which is sent again, after a lost reply, a crash or a reload, is filed once and isn't a match for itself. A test tries each pair of things that a worker might do in between. After 23 hours the page can't tell whether it was filed, so it says to check, and then asks if there's a match.
 - That a coordinator is shown each author's address, whatever they call themselves.
 - Invitations and roles, screens that are out of date, people who act at once, lost replies and crashes. test/large_network.py runs the built server with 10,000 reports at 100 shelters, and times it on the largest requests.
 

@@ -19,6 +19,11 @@ pub view ReportFields(
   live ticked = (@draft.obstacles.value() else []) + saved
   live offered = obstacles.filter(it => not it.is_retired or @ticked.has(it.id)) + [something_else]
 
+  // The page only knows a report that's sent again if it's exactly the same.
+  fn sort_ticks() {
+    if @draft.obstacles.value() is some(ids) { @draft.obstacles.set(ids.sorted()) }
+  }
+
   <div class="basics">
     <DateField date={edit @draft.date} on.pick={on.pick_date()}/>
     <PartySizeField size={edit @draft.party_size}/>
@@ -34,6 +39,7 @@ pub view ReportFields(
             aria-label={obstacle.wording.name}
             value={obstacle.id}
             checked={edit @draft.obstacles}
+            on.change={sort_ticks()}
           />
         </ObstacleTile>
       }

@@ -55,15 +55,11 @@ view ReportForm(obstacles: List<Obstacle>, listed: List<Shelter>, sees_all: Bool
     and @draft.party_size.value() == 1
     and @draft.shelter.text() == ""
 
-  // Whether "File anyway" has had no reply. The next press then repeats that call, which can't be
-  // saved twice, and doesn't look for matches, which might find this very report.
-  var may_be_filed = false
-
-  task ask_again_once_it_changes {
-    restart on @draft.value()
-
-    @may_be_filed = false
-  }
+  // The report, if the last call was "File anyway" and had no reply. A press that sends the same
+  // report repeats that call, and doesn't look for matches, which might find this very report. The
+  // page then makes sure that it's saved once, or else stops the press and says to check. After
+  // that, the same call would be a new report, so any answer at all ends this.
+  var unanswered: Report? = none
 
   fn note_date() {
     @is_date_picked = @draft.date.value() is some(date) and date < today.date
@@ -94,10 +90,12 @@ view ReportForm(obstacles: List<Obstacle>, listed: List<Shelter>, sees_all: Bool
     edits={edit @draft}
     key={0}
     on.mount={await start_each_day_afresh(element)}
+    on.reset={@unanswered = none}
     on.submit={
-      var is_confirmed = @may_be_filed
+      var is_confirmed = @unanswered is some(report) and @draft.value() == report
       if not is_confirmed {
         _ = await Server.reports.file_unless_matched(form) catch reply {
+          @unanswered = none
           if reply.code != matched_code { fail reply }
           is_confirmed = await should_file_anyway(reply.message, sees_all)
           if not is_confirmed { return }
@@ -106,7 +104,7 @@ view ReportForm(obstacles: List<Obstacle>, listed: List<Shelter>, sees_all: Bool
 
       if is_confirmed {
         _ = await Server.reports.file(form) catch failure {
-          if failure.kind is :uncertain { @may_be_filed = true }
+          @unanswered = if failure.kind is :uncertain { @draft.value() } else { none }
           fail failure
         }
       }
