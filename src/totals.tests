@@ -660,3 +660,34 @@ test "each figure stands beside the words that say what it is" with test_tabs {
     expect tab.texts(css(".outcome dd")) == ["5 attempts", "2 attempts", "5 attempts", "2 attempts"]
   })
 }
+
+// ## Retired obstacles
+
+// North has 5 of Pets, 3 of Pets and Curfew, and 2 of Stairs. Returns the coordinator and its
+// manager.
+fn ten_at_north() -> (TestClient, TestClient) {
+  (admin, ann) = (coordinator_with_shelters(), joined("ann"))
+  reports: List<(Int, List<Int>)> = [(5, [1]), (3, [1, 2]), (2, [3])]
+  for (count, ids) in reports {
+    for _ in 0..count { _ = file_report(ann, report_of(ids, shelter: north)) }
+  }
+
+  (admin, invited("nora", :manager, shelter: north).0)
+}
+
+test "a retired obstacle is marked where it's recommended, until it's brought back" with test_tabs {
+  play(() => {
+    (admin, nora) = ten_at_north()
+    (what_if, overview) = (nora.open_tab("/what-if"), admin.open_tab("/overview"))
+    for is_retired in [true, false] {
+      admin.send(Server.obstacles.set_retired(1, is_retired))
+      wait(15s)
+      pets = if is_retired { "Pets Retired" } else { "Pets" }
+      expect what_if.texts(css(".best .score")) == ["Resolves 5 attempts", "Resolves 8 attempts"]
+      expect what_if.texts(css(".best .chips")) == [pets, "{pets} + Curfew"]
+      expect what_if.texts(css(".partnerships .chips")) == ["{pets} + Curfew"]
+      expect shelter_rows(overview)[0]
+        == "North | 10 attempts | {pets} resolves 5 attempts | 0 attempts"
+    }
+  })
+}
