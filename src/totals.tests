@@ -691,3 +691,25 @@ test "a retired obstacle is marked where it's recommended, until it's brought ba
     }
   })
 }
+
+// This reads all of What if, so it also covers a recommendation that's added later.
+test "whichever obstacles are retired, just those are marked in every recommendation"
+    with test_tabs {
+  set_time_limit(2m)
+  retired = ["Pets", "Curfew", "Stairs"].filter(_ => each(false, true))
+  play(() => {
+    (admin, nora) = ten_at_north()
+    for id in 2..=3 { _ = file_report(admin, report_of([id], shelter: south)) }  // a tie
+    for obstacle in admin.send(Server.obstacles.list()) {
+      admin.send(Server.obstacles.set_retired(obstacle.id, retired.has(obstacle.wording.name)))
+    }
+
+    shown = nora.open_tab("/what-if").texts(css(".obstacle-chip"))
+      + admin.open_tab("/overview").texts(css(".by-shelter .obstacle-chip"))
+    expect shown.size == 8
+    for text in shown {
+      (name, mark) = text.cut(' ')
+      expect (mark else "") == if retired.has(name) { "Retired" } else { "" }
+    }
+  })
+}
