@@ -66,7 +66,7 @@ In these rules, "No particular shelter" counts as a shelter that's always open a
 - Shelters are listed by name, which everyone who is signed in can read. A name has up to 100 characters, as a person's does, is unique as an obstacle's is, and can't be "Whole network" or "No particular shelter".
 - An invitation's sender is whoever sent it last. When they're disabled or lose the role, it's withdrawn for good, even if it has expired or its invitee is disabled. Whoever did that is shown the addresses, until they dismiss the notice.
 - A manager can be given a closed shelter. They lose their shelter with their role, and keep it while they're disabled. Inviting someone again replaces their shelter, as it does their role.
-- A retired obstacle can't be added to a report, but a correction can keep it. It still blocks the attempts that met it, and can be ticked in any period that has one.
+- A retired obstacle can't be added to a report, but a correction can keep it. It still blocks the attempts that met it, and can be ticked in any period that has one. It's marked "Retired" there, and wherever it's recommended, with the same figures.
 - Renaming an obstacle renames it in earlier reports. No two have the same name, whatever their capitals, extra spaces or invisible characters.
 - A change that resolves nothing is never called the best, and nor is a pair that does no better than the best single change. In a tie, the first three are shown, with how many tied. The coordinator's table has "or" between them.
 - On a phone, What if's floating total names the shelter or the whole network, once a shelter is listed.

@@ -512,14 +512,14 @@ test "a coordinator's overview of the network has a row for each shelter" with t
     admin.send(Server.obstacles.set_retired(1, true))
     tab = admin.open_tab("/overview?period=all_time")
     expect shelter_rows(tab) == [
-      "North | 5 attempts | Pets resolves 4 attempts | 1 attempt",
+      "North | 5 attempts | Pets Retired resolves 4 attempts | 1 attempt",
       "South (closed) | 4 attempts | Curfew or Stairs resolves 2 attempts, in a tie of 2 | 0 attempts",
       "No particular shelter | 1 attempt | None would help | 0 attempts",
     ]
 
     tab.click("3 months")
     expect shelter_rows(tab)[..2] == [
-      "North | 4 attempts | Pets resolves 3 attempts | 1 attempt",
+      "North | 4 attempts | Pets Retired resolves 3 attempts | 1 attempt",
       "South (closed) | 2 attempts | Stairs resolves 2 attempts | 0 attempts",
     ]
     tab.click(css("a", text: "South (closed)"))

@@ -36,3 +36,4 @@
   overflow-wrap: anywhere;
 }
 .obstacle-chip :global(svg) { flex: none; color: var(--primary-text) }
+.obstacle-chip .badge { flex: none; padding-block: 0; background: var(--card); font-size: 0.85em }

@@ -65,7 +65,7 @@ view BestChange(summary: ShelterSummary, obstacles: List<Obstacle>) {
   <span class="best-change">
     for i, option in @options if i < ties_shown key option {
       if i > 0 { <span class="muted">"or "</span> }
-      <ObstacleChips ids={option} obstacles={obstacles}/> " "
+      <ObstacleChips ids={option} obstacles={obstacles} is_advice/> " "
     }
     <span class="muted">
       if @options.is_empty() {

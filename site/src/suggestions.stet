@@ -52,7 +52,7 @@ view BestOptions(best: Best, removable: List<Obstacle>, on.pick: List<Int>) {
   </p>
   for option in @shown key option {
     <div class="option">
-      <ObstacleChips ids={option} obstacles={removable}/>
+      <ObstacleChips ids={option} obstacles={removable} is_advice/>
       <TryButton ids={option} removable={removable} on.pick={on.pick(option)}/>
     </div>
   }
@@ -86,7 +86,7 @@ pub view Partnerships(
     <ol class="bars">
       for pair in @shown key pair.ids {
         <li>
-          <ObstacleChips ids={pair.ids} obstacles={removable}/>
+          <ObstacleChips ids={pair.ids} obstacles={removable} is_advice/>
           <Bar
             parts={[
               Part { tone: :together, count: pair.only_together },
