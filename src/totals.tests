@@ -713,3 +713,15 @@ test "whichever obstacles are retired, just those are marked in every recommenda
     }
   })
 }
+
+test "a shelter's long name leaves the table's figures in view on a laptop" with test_tabs {
+  play(() => {
+    admin = coordinator_with_shelters()
+    admin.send(Server.shelters.add("W".repeat(100)))
+    if each(false, true) { _ = file_report(admin, report_of([1], shelter: 3)) }
+    tab = admin.open_tab("/overview")
+    tab.resize(1280, 800)
+    last = tab.bounding_box(css(".by-shelter thead th", text: "Waiting to be shared"))
+    expect last.x + last.width <= 1280
+  })
+}
