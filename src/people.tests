@@ -210,6 +210,11 @@ test "every screen fits a phone and a laptop, with the widest names that are all
 
     _ = file_report(admin, report_of([1]))
     id = file_report(admin, report_of([1, 2], shelter: 1))
+    _ = file_report(admin, report_of([2], shelter: 1))
+    admin.send(Server.obstacles.set_retired(2, true))
+    admin.send(
+      Server.people.invite("M".repeat(100), "{"m".repeat(64)}@example.com", :manager, shelter: 1)
+    )
     tab = admin.open_tab("/")
     var too_wide = List<Text>()
     for screen in [
@@ -228,6 +233,12 @@ test "every screen fits a phone and a laptop, with the widest names that are all
       for width in [360, 1280] {
         tab.resize(width, 800)
         if tab.overflows_horizontally(css("main")) { too_wide.push("{screen} at {width}") }
+
+        // A table that's too wide scrolls in a box of its own.
+        table_box = css("main :has(> table)")
+        if tab.count(table_box) > 0 and tab.overflows_horizontally(table_box) {
+          too_wide.push("the table of {screen} at {width}")
+        }
       }
     }
 
