@@ -70,6 +70,13 @@ td.wrap { flex-basis: 100%; grid-column: 1 / -1 }
 /* The reports fit a tablet only if the column of shelters can be narrow. */
 td.wrap:has(+ .wrap) { min-width: 6.5rem }
 
+/* A name may be one long word, which would push the other columns out of view. On a tablet this
+   would break ordinary names too, so a table that's too wide scrolls there. */
+@media (width >= 60rem) {
+  td.wrap, td.person { white-space: normal; overflow-wrap: anywhere }
+  td.person { min-width: 10rem }
+}
+
 /* The notice of an unfinished report. */
 .draft button + button { margin-inline-start: 0.5rem }
 

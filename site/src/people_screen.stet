@@ -40,7 +40,7 @@ view PeopleScreen() at "/people" in Shell {
   live has_shelters = not @all_shelters.is_empty()
   live assigned = @everyone.first_where(it => it.id == @assigned_id)
   live columns = [
-    data_table.column("person.name", "Name"),
+    data_table.column("person.name", "Name", cell_class: "person"),
     data_table.column("person.email", "Email", cell_class: "wrap"),
     data_table.column("role", "Role"),
     data_table.column("shelter", "Shelter", cell_class: "wrap"),

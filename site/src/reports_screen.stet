@@ -128,7 +128,15 @@ fn columns_for(
   }
 
   if has_author {
-    columns.push(data_table.column("author", "Filed by", sortable: false, options: author_options))
+    columns.push(
+      data_table.column(
+        "author",
+        "Filed by",
+        sortable: false,
+        options: author_options,
+        cell_class: "person",
+      )
+    )
   }
 
   columns.push(data_table.actions_column("Correct or delete", width: 96))
