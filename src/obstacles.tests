@@ -74,6 +74,14 @@ test "the list stays in the order that it's given, and a new obstacle goes last"
   })
 }
 
+test "an obstacle that's moved to just before itself stays where it is" {
+  play(() => {
+    admin = coordinator_with_list()
+    admin.send(Server.obstacles.move(2, 2))
+    expect names(admin) == ["Pets", "Curfew", "Stairs"]
+  })
+}
+
 test "a coordinator moves an obstacle on the page" with test_tabs {
   play(() => {
     admin = coordinator_with_list()
