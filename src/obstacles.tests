@@ -82,6 +82,19 @@ test "an obstacle that's moved to just before itself stays where it is" {
   })
 }
 
+test "every move puts an obstacle just where it was asked to, and moves no other" {
+  play(() => {
+    admin = coordinator_with_list()
+    admin.send(Server.obstacles.move(3, 1))  // so that no obstacle's id is its position
+    (was, id, before) = ([3, 1, 2], each(1..=3), each(none, some(1), some(2), some(3)))
+    admin.send(Server.obstacles.move(id, before))
+    now = admin.send(Server.obstacles.list()).map(it => it.id)
+    expect now.filter(it => it != id) == was.filter(it => it != id)
+    at = now.find(id) else panic("it has left the list")
+    expect if before == id { was.find(id) == at } else { now.get(at + 1) == before }
+  })
+}
+
 test "a coordinator moves an obstacle on the page" with test_tabs {
   play(() => {
     admin = coordinator_with_list()
