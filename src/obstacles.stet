@@ -63,8 +63,9 @@ export mutation set_retired(_: Staff, edit db: State, id: Int, is_retired: Bool)
 
 // Puts an obstacle just before another, or last if that's none.
 export mutation move(_: Staff, edit db: State, id: Int, before: Int?) {
-  var ids = in_order(db).map(it => it.id).filter(other => other != id)
-  ids.insert(ids.find_where(other => other == before) else ids.size, id)
+  listed = in_order(db).map(it => it.id)
+  at = listed.find_where(other => other == before) else listed.size
+  ids = listed[..at].filter(it => it != id) + [id] + listed[at..].filter(it => it != id)
   for index, moved_id in ids {
     db.obstacles.put(moved_id, SavedObstacle { ..find(db, moved_id), position: index + 1 })
   }
