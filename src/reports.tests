@@ -894,6 +894,27 @@ test "going back leaves the form as it was, even after a reload, and the next pr
   })
 }
 
+const filed_notice = "Your report has been filed."
+
+test "the last report's notice isn't shown with the question about the next" with test_tabs {
+  play(() => {
+    (_, ann) = (coordinator_with_shelters(), joined("ann"))
+    tab = ann.open_tab("/report")
+    entries: List<(Int, List<Text>)> = [(5, ["Pets"]), (3, ["Pets", "Curfew"]), (2, ["Stairs"])]
+    for (count, ticks) in entries {
+      for i in 0..count {
+        file_at_north(tab, ticks.map(it => it[..]))
+        if i > 0 {
+          expect question_on(tab) != "" and not tab.is_visible(filed_notice)
+          tab.click("File anyway")
+        }
+
+        expect tab.is_visible(filed_notice)
+      }
+    }
+  })
+}
+
 test "a shelter that's closed while the question is open still refuses the report" with test_tabs {
   play(() => {
     (admin, ann) = (coordinator_with_shelters(), joined("ann"))
