@@ -667,6 +667,7 @@ fn check_form(steps: [FormStep]) {
 
     wait(1s)
     expect on_form(tab) == entered
+    expect entered == Report { date: entered.date } or not tab.is_visible(filed_notice)
   }
 }
 
@@ -912,6 +913,36 @@ test "the last report's notice isn't shown with the question about the next" wit
         expect tab.is_visible(filed_notice)
       }
     }
+  })
+}
+
+test "the notice never shows beside a report that isn't filed, whatever becomes of that"
+    with test_tabs {
+  play(() => {
+    (_, ann) = (coordinator_with_shelters(), joined("ann"))
+    tab = ann.open_tab("/report")
+    file_at_north(tab, ["Pets"])
+    if each(false, true) {
+      tab.click("Overview")
+      expect tab.is_visible(filed_notice)
+      tab.back()
+    }
+
+    expect tab.is_visible(filed_notice)
+
+    // The next is asked about, is refused or never arrives.
+    shelter = each("North", "", "South")
+    enter(tab, shelter, ["Pets"])
+    always(
+      () => not tab.is_visible(filed_notice),
+      () => {
+        if shelter == "South" { tab.set_network(:lost_request(1_000)) }
+        tab.click("File report")
+        wait(10s)
+      },
+    )
+
+    expect latest_of(ann).size == 1
   })
 }
 
