@@ -49,6 +49,7 @@ In these rules, "No particular shelter" counts as a shelter that's always open a
 - "File report" asks first if the report is valid and has a match among those that are open to whoever files it. A match has the same date, shelter and party size and exactly the same obstacles, as it now stands, whether it's shared or waiting. A correction never asks.
 - A report that's sent again after a lost reply counts as filed and isn't a match for itself, even if the form was changed and changed back. But if it differs, or 23 hours have passed, that press only tells them to check. The next is then a new report, and is asked about if it has a match.
 - The question says how many attempts match, and tells a worker that only their own were checked. "File anyway" files the report if it's still valid, however many match by then. "Go back" and Escape leave the form as it was.
+- "Your report has been filed." goes as soon as the next report is begun.
 - A shelter's shared totals are updated as soon as ten of its reports that were filed since its last update are on file, whoever filed them and whatever their dates. Corrections and deletions never cause an update, and are taken in by its next, so a closed shelter's wait for the coordinator. An update starts that shelter's count to ten again, and a restart changes nothing.
 - A network whose reports were saved before there were shared totals has them all shared when it next starts, which counts as that day's update.
 - Reports from before there were shelters belong to "No particular shelter", which keeps their shared totals, day of update and count to ten.

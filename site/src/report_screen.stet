@@ -61,6 +61,13 @@ view ReportForm(obstacles: List<Obstacle>, listed: List<Shelter>, sees_all: Bool
   // that, the same call would be a new report, so any answer at all ends this.
   var unanswered: Report? = none
 
+  // The last report's notice could be taken for this one's.
+  task take_down_the_notice {
+    run while not @is_empty
+
+    say_filed.stop()
+  }
+
   fn note_date() {
     @is_date_picked = @draft.date.value() is some(date) and date < today.date
   }
@@ -110,7 +117,7 @@ view ReportForm(obstacles: List<Obstacle>, listed: List<Shelter>, sees_all: Bool
       }
 
       form.reset()
-      toasts.show("Your report has been filed.", kind: :success)
+      say_filed()
     }
   >
     <drafts.Autosave name="report"/>
@@ -118,6 +125,18 @@ view ReportForm(obstacles: List<Obstacle>, listed: List<Shelter>, sees_all: Bool
     <ReportFields draft={edit @draft} obstacles={obstacles} on.pick_date={note_date()}/>
     <button class="primary file"><Icon name={icons.check}/>"File report"</button>
   </form>
+}
+
+// This outlasts the form, and so is outside it. Only a toast that has a button can be taken down.
+action say_filed() {
+  restart if running
+
+  _ = await toasts.show_with_button(
+    "Your report has been filed.",
+    "OK",
+    kind: :success,
+    duration: 5s,
+  )
 }
 
 fn should_file_anyway(question: Str, sees_all: Bool) -> Bool {
