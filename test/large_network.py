@@ -1,7 +1,7 @@
 #!/usr/bin/env python3
 """Files several years of a large network's reports with the built server, restarts it, and compares
 its current and shared totals with ones that are counted here. It also sends the largest arguments
-that fit."""
+that fit, and removes a coordinator who has sent many invitations."""
 import collections
 import concurrent.futures
 import contextlib
@@ -20,6 +20,7 @@ import uuid
 REPORTS = int(os.environ.get("REPORTS", 10_000))
 OBSTACLES = 30
 SHELTERS = 100
+INVITATIONS = int(os.environ.get("INVITATIONS", 500))
 PASSWORD = "a-long-password"
 
 browser = urllib.request.build_opener(
@@ -45,6 +46,8 @@ def timed(name, **arguments):
 @contextlib.contextmanager
 def server(folder, coordinator):
     settings = {"DATA": folder, "ADMIN_EMAIL": coordinator, "ADMIN_PASSWORD": PASSWORD}
+    # Nothing listens there, so the invitations are saved and never mailed.
+    settings |= {"SMTP": "127.0.0.1:9", "MAIL_FROM": coordinator, "SITE_URL": os.environ["URL"]}
     process = subprocess.Popen(
         [os.environ["PROGRAM"]], env=os.environ | settings, stderr=subprocess.DEVNULL
     )
@@ -118,6 +121,17 @@ def check_none_is_slow(calls):
         assert status in (200, 400) and seconds < 5, f"{name} gave {status} after {seconds:.0f} s"
 
 
+def check_withdrawal(leaver, coordinator):
+    addresses = sorted(f"{number}@example.com" for number in range(INVITATIONS))
+    call("account/sign_in", email=leaver, password=PASSWORD)
+    for address in addresses:
+        call("people/invite", name="Someone", email=address, role="coordinator")
+    call("account/sign_in", email=coordinator, password=PASSWORD)
+    [account] = [it for it in timed("people/list") if it["email"] == leaver]
+    assert timed("people/set_role", id=account["id"], role="worker") == addresses
+    assert len(call("people/list")) == 2
+
+
 def sign_in_as_manager(email):
     """Takes an account that's already there, since an invitation would need mail."""
     [account] = [it for it in call("people/list") if it["email"] == email]
@@ -148,6 +162,7 @@ def main():
             page = timed("report_list/page", query={})["page"]
             timed("sharing/update_now", scope="all")
             check_none_is_slow(oversized_calls(page["rows"][0]["filed"]))
+            check_withdrawal("first@example.com", "second@example.com")
             sign_in_as_manager("first@example.com")
             shared = timed("totals/of_period", period="all_time", wanted="all")
             own = timed("totals/of_period", period="all_time")
