@@ -1,8 +1,5 @@
 # Notes
 
-## Open questions
-- **Should a worker be asked about a match that a colleague filed?** The ticket for the question counts any report that's on file. But a worker could then try dates, shelters, parties and obstacles, go back each time, and so read everyone's reports, even those that are waiting. That breaks rules 2, 11, 12 and 15, so a worker's question counts only their own reports, and a coordinator's counts everyone's. The cost is that two workers who file the same placement aren't asked.
-
 ## Rules that must always hold
 | | Outreach worker | Shelter manager | Coordinator |
 |-|-|-|-|

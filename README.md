@@ -110,7 +110,7 @@ Neither proof covers when an update happens, how long a reply takes, or a panic.
 - That the report form keeps what was entered, including a picked date, and is otherwise on today's date while it's empty, through reloads and a device's sleep. A test draws those steps and compares the form with a model.
 - That a report which is sent again, after a lost reply, a crash or a reload, is filed once and isn't a match for itself. A test tries each pair of things that a worker might do in between. After 23 hours the page can't tell whether it was filed, so it says to check, and then asks if there's a match.
 - That a coordinator is shown each author's address, whatever they call themselves.
-- Invitations and roles, screens that are out of date, people who act at once, lost replies and crashes. test/large_network.py runs the built server with 10,000 reports at 100 shelters, and times it on the largest requests.
+- Invitations and roles, screens that are out of date, people who act at once, lost replies and crashes. test/large_network.py runs the built server with 10,000 reports at 100 shelters, and times it on the largest requests. It also removes a coordinator who has sent 500 invitations.
 
 ## Stet's parts
 The page uses the starter's look, data_table, sortable, drafts, dialog, toasts, menus, avatar and icons. Obstacles are checkboxes and not a combobox's MultiSelect, so that a worker sees every one and misses none. A shelter is picked from a plain select and not a combobox, since there are few and a phone's own picker needs no typing. The period is a row of buttons and not tabs, since it filters one screen. The charts are lists of bars, since there's no part for charts.

@@ -1,4 +1,5 @@
 # Reviews
+Each review describes the commit that it names. The bugs in the two below have since been fixed, and so have a disabled coordinator's invitations and a shelter's long name.
 
 ## 2027-01-09, of bcba500
 This is a second look at the code that the review below covers, so that one's bugs still stand.
