@@ -63,6 +63,7 @@ In these rules, "No particular shelter" counts as a shelter that's always open a
 - While any shelter is open, a report needs a pick. While none is, the form doesn't ask, and a report is for "No particular shelter". If an unfinished report's shelter is closed, it stays picked and is refused until the worker picks again.
 - Shelters are listed by name, which everyone who is signed in can read. A name has up to 100 characters, as a person's does, is unique as an obstacle's is, and can't be "Whole network" or "No particular shelter".
 - An invitation's sender is whoever sent it last. When they're disabled or lose the role, it's withdrawn for good, even if it has expired or its invitee is disabled. Whoever did that is shown the addresses, until they dismiss the notice.
+- Disabling someone who hasn't accepted ends their link. Once they're enabled, they need inviting again.
 - A manager can be given a closed shelter. They lose their shelter with their role, and keep it while they're disabled. Inviting someone again replaces their shelter, as it does their role.
 - A retired obstacle can't be added to a report, but a correction can keep it. It still blocks the attempts that met it, and can be ticked in any period that has one. It's marked "Retired" there, and wherever it's recommended, with the same figures.
 - Renaming an obstacle renames it in earlier reports. No two have the same name, whatever their capitals, extra spaces or invisible characters.

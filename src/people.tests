@@ -419,6 +419,9 @@ test "an invitation lets someone in just while its sender has stayed an enabled 
     var disabled = Set<Sender>(), demoted = Set<Sender>(), suspended = Set<Invitee>()
     var waiting = Map<Invitee, Sender>(), members = Set<Invitee>()
     var codes = Map<Invitee, List<Text>>()
+
+    // Disabling an invitee ends their link, even once they're enabled, until they're invited again.
+    var has_link = Set<Invitee>()
     first_steps: List<StaffStep> = [:invite(:cy, :ann, :coordinator), :invite(:di, :bo, :worker)]
     for step in first_steps + steps {
       var told = List<Text>()
@@ -429,9 +432,10 @@ test "an invitation lets someone in just while its sender has stayed an enabled 
           code = send_invitation(signed_in(sender.name), invitee.name, role)
           codes.get_or_insert(invitee, []).push(code)
           waiting[invitee] = sender
+          has_link.add(invitee)
         }
         :accept(invitee) => {
-          if not waiting.has(invitee) or suspended.has(invitee) { continue }
+          if not waiting.has(invitee) or not has_link.has(invitee) { continue }
           expect gets_in(invitee.name, codes.get(invitee) else [])
           _ = waiting.swap_remove(invitee)
           members.add(invitee)
@@ -444,6 +448,7 @@ test "an invitation lets someone in just while its sender has stayed an enabled 
           if not waiting.has(invitee) { continue }
           _ = admin.send(Server.people.set_disabled(id_of(admin, invitee.name), is_disabled))
           if is_disabled { suspended.add(invitee) } else { suspended.swap_remove(invitee) }
+          if is_disabled { has_link.swap_remove(invitee) }
         }
         :disable(sender, is_disabled) => {
           told = admin.send(Server.people.set_disabled(ids[sender], is_disabled))
@@ -471,7 +476,7 @@ test "an invitation lets someone in just while its sender has stayed an enabled 
         expect signed_in(invitee.name).send(Server.account.me()).name == invitee.name
       } else {
         expect gets_in(invitee.name, codes.get(invitee) else [])
-          == (waiting.has(invitee) and not suspended.has(invitee))
+          == (waiting.has(invitee) and has_link.has(invitee))
       }
     }
   })
