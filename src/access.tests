@@ -4,14 +4,15 @@ import server/request_search
 import server/scenarios { Reply, TestClient, anonymous }
 import server/two_worlds
 import ../share/report { Report }
-import ./account { joined, signed_in }
 import ./main { play }
-import ./obstacles { coordinator_with_list }
-import ./people { invited, move }
-import ./reports { FiledReport, file_report, report_of }
 import ./obstacles
+import ./people
+import ./reports { FiledReport }
 import ./sharing
-import ./shelters { coordinator_with_shelters, north, south }
+import ./shelters
+import ./helpers/accounts { invited, joined, move_manager, signed_in }
+import ./helpers/filing { file_report, report_of }
+import ./helpers/networks { coordinator_with_list, coordinator_with_shelters, north, south }
 
 // This finds each export by itself, and fails if a user can see or change what's another's, or use
 // what's only for a coordinator.
@@ -219,7 +220,7 @@ fn set_up_users(name: Str) -> Customer {
   admin.send(Server.shelters.add("New"))
   _ = admin.send(Server.shelters.rename(shelter, Edit.of("New", "Shelter {shelter}")))
   (manager, manager_id) = invited("manager-{name}", :manager)
-  move(admin, manager_id, none, shelter)
+  move_manager(admin, manager_id, none, shelter)
   (leaver, leaver_id) = invited("left-{name}", :coordinator)
   for author in [copy worker, copy leaver] {
     _ = file_report(author, report_of([1, 2], shelter: shelter))

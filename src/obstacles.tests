@@ -1,22 +1,15 @@
 import test_tabs { css }
 import server/scenarios { TestClient, anonymous }
 import ../share/obstacle { ObstacleName }
-import ./account { joined, signed_in }
 import ./main { play }
-import ./people { invited }
 import ./roles { Role }
+import ./helpers/accounts { invited, joined, signed_in }
+import ./helpers/networks { coordinator_with_list }
 
 with scenarios
 
 fn names(reader: TestClient) -> List<Text> {
   reader.send(Server.obstacles.list()).map(it => it.wording.name)
-}
-
-// The coordinator, who has listed Pets, Curfew and Stairs. Their ids are 1, 2 and 3.
-pub fn coordinator_with_list() -> TestClient {
-  admin = signed_in("admin")
-  for name in ["Pets", "Curfew", "Stairs"] { admin.send(Server.obstacles.add(Wording { name })) }
-  admin
 }
 
 test "a coordinator adds an obstacle, and everyone who's signed in can read it" with test_tabs {

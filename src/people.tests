@@ -5,28 +5,14 @@ import server/saved_state
 import server/scenarios { TestClient, anonymous, checkpoint, move_clock, wait }
 import server/store
 import ../share/obstacle { Wording }
-import ./account { mailed_code, signed_in }
-import ./main { play, usual_settings }
+import ./main { play, restart, usual_settings }
+import ./obstacles
 import ./people
-import ./reports { file_report, report_of }
 import ./reset
 import ./roles { Role }
-import ./obstacles
-import ./sharing { restart }
-import ./shelters { coordinator_with_shelters, north, south }
-
-// Returns someone whom the coordinator has invited, and their account's id.
-pub fn invited(name: Str, role: Role = :worker, shelter: Int? = none) -> (TestClient, Text) {
-  (admin, since) = (signed_in("admin"), checkpoint())
-  admin.send(Server.people.invite(name, "{name}@example.com", role, shelter: shelter))
-  anonymous().send(Server.reset.set_password(mailed_code(name, since), "a-password"))
-  (signed_in(name), id_of(admin, name))
-}
-
-fn id_of(staff: TestClient, name: Str) -> Text {
-  everyone = staff.send(Server.people.list())
-  copy (everyone.first_where(it => it.email == "{name}@example.com") else panic("not listed")).id
-}
+import ./helpers/accounts { id_of, invited, mailed_code, move_manager, signed_in }
+import ./helpers/filing { file_report, report_of }
+import ./helpers/networks { coordinator_with_shelters, north, south }
 
 test "a coordinator invites another, demotes them, and disables them" with scenarios, test_tabs {
   play(() => {
@@ -87,11 +73,6 @@ test "a coordinator can disable another, even the first, but not themselves" wit
   })
 }
 
-pub fn move(caller: TestClient, manager_id: Str, was: Int?, now: Int?) {
-  change = Edit.of(Assignment { shelter: was }, Assignment { shelter: now })
-  _ = caller.send(Server.people.set_shelter(manager_id, change))
-}
-
 fn shelter_of(admin: TestClient, name: Str) -> Int? {
   admin.send(Server.people.list()).first_where(it => it.name == name)?.shelter
 }
@@ -126,10 +107,10 @@ test "only a coordinator gives a shelter, only to a manager, and only from the l
   play(() => {
     (admin, (_, ann_id)) = (coordinator_with_shelters(), invited("ann"))
     (mo, mo_id) = invited("mo", :manager, shelter: north)
-    expect move(mo, mo_id, north, south) fails e and e.kind is :forbidden
-    expect move(admin, mo_id, north, each(0, 3)) fails e and e.kind is :not_found
-    expect move(admin, mo_id, none, south) fails e and e.code == "changed_elsewhere"
-    expect move(admin, ann_id, none, south) fails e and e.kind is :invalid
+    expect move_manager(mo, mo_id, north, south) fails e and e.kind is :forbidden
+    expect move_manager(admin, mo_id, north, each(0, 3)) fails e and e.kind is :not_found
+    expect move_manager(admin, mo_id, none, south) fails e and e.code == "changed_elsewhere"
+    expect move_manager(admin, ann_id, none, south) fails e and e.kind is :invalid
     expect invited("bo", :worker, shelter: north) fails e and e.kind is :invalid
     expect admin.send(Server.people.list()).size == 3 and shelter_of(admin, "mo") == north
   })

@@ -1,12 +1,13 @@
 import calls { Edit }
 import test_tabs { BrowserTab, css }
 import server/scenarios { TestClient, becomes_true }
-import ./account { UserName, joined, signed_in }
+import ./account { UserName }
 import ./main { play }
-import ./obstacles { coordinator_with_list }
-import ./people { invited }
-import ./reports { file_report, latest_of, report_of }
-import ./shelters { coordinator_with_shelters, north, south }
+import ./people
+import ./shelters
+import ./helpers/accounts { invited, joined, signed_in }
+import ./helpers/filing { file_report, latest_of, report_of }
+import ./helpers/networks { coordinator_with_list, coordinator_with_shelters, north, south }
 
 with scenarios
 

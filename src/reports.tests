@@ -3,35 +3,19 @@ import test_tabs { BrowserTab, css, open_blank_tab }
 import time
 import extra/data_table
 import server/scenarios { Reply, TestClient, anonymous, kill, move_clock, start, wait }
-import ./account { joined, sign_in_by_form, signed_in }
-import ./main { play }
-import ./obstacles { coordinator_with_list }
-import ./people { invited }
-import ./roles { Role }
-import ./sharing { restart }
-import ./shelters { coordinator_with_shelters, north, south }
-import ./totals { shelter_rows }
+import ./main { play, restart }
+import ./obstacles
+import ./people
 import ./report_list
+import ./roles { Role }
+import ./shelters
+import ./totals
+import ./helpers/accounts { invited, joined, sign_in_by_form, signed_in }
+import ./helpers/filing { file_report, latest_of, report_of }
+import ./helpers/networks { coordinator_with_list, coordinator_with_shelters, north, south }
+import ./helpers/readings { shelter_rows }
 
 with scenarios
-
-// A scene starts on 2027-03-01, just after 09:00 UTC.
-pub fn report_of(
-  obstacles: [Int],
-  on: Str = "2027-03-01",
-  party_size: Int = 1,
-  shelter: Int? = no_shelter.id,
-) -> Report {
-  Report { date: time.Date.parse(on) else panic("not a date"), party_size, obstacles, shelter }
-}
-
-pub fn file_report(worker: TestClient, report: Report) -> Text {
-  worker.send(Server.reports.file(report))
-}
-
-pub fn latest_of(worker: TestClient) -> List<Report> {
-  worker.send(Server.reports.my_latest()).map(it => it.report)
-}
 
 test "a report keeps each obstacle once, whatever order they were ticked in" {
   play(() => {

@@ -1,37 +1,27 @@
 import calls { Edit, Seen }
 import tasks
-import test_tabs { BrowserTab, css, open_blank_tab }
+import test_tabs { css, open_blank_tab }
 import server/private_rows { Private }
 import server/saved_state
-import server/scenarios { TestClient, becomes_true, kill, move_clock, start, wait }
+import server/scenarios { TestClient, becomes_true, move_clock, start, wait }
 import server/store
 import ../share/combinations { Combination, total }
 import ../share/obstacle { Wording }
 import ../share/period { Period }
 import ../share/report { Report }
-import ./account { joined, sign_in_by_form, signed_in }
-import ./main
-import ./main { play, usual_settings }
-import ./obstacles { coordinator_with_list }
-import ./people { invited }
-import ./reports { FiledReport, file_report, latest_of, report_of }
+import ./main { play, restart, usual_settings }
+import ./obstacles
+import ./people
+import ./reports { FiledReport }
 import ./roles { Role }
-import ./shelters { coordinator_with_shelters, north, south }
 import ./state { Attempt, SavedObstacle, UserName }
-import ./totals { Freshness, Totals, shelter_rows }
+import ./totals { Freshness, Totals }
+import ./helpers/accounts { invited, joined, sign_in_by_form, signed_in }
+import ./helpers/filing { file_report, file_several, latest_of, report_of }
+import ./helpers/networks { coordinator_with_list, coordinator_with_shelters, north, south }
+import ./helpers/readings { attempts_for, shelter_rows, totals_for, unshared_on, without_pets }
 
 with scenarios
-
-fn totals_for(reader: TestClient, scope: Scope? = none) -> Totals {
-  reader.send(Server.totals.of_period(:all_time, wanted: scope))
-}
-
-fn attempts_for(reader: TestClient) -> Int { total(totals_for(reader).combinations) }
-
-pub fn restart() {
-  kill()
-  start([])
-}
 
 test "a restart before the first update shares nothing" {
   play(() => {
@@ -279,26 +269,6 @@ test "an update is never said to be tomorrow's" with test_tabs {
     sign_in_by_form(tab, "ann", "a-password")
     expect tab.texts(css(".last-update")) == ["Last updated today. {why}"]
   })
-}
-
-pub fn unshared_on(overview: BrowserTab) -> Text { overview.texts(css(".unshared b")).join("") }
-
-// What a fresh page says that ticking Pets resolves.
-pub fn without_pets(reader: TestClient) -> Text {
-  tab = reader.open_tab("/what-if?without=1")
-  headline = tab.texts(css(".headline")).join("")
-  tab.close()
-  headline
-}
-
-pub fn file_several(
-  worker: TestClient,
-  count: Size,
-  obstacle_ids: [Int],
-  shelter: Int = no_shelter.id,
-) -> List<FiledReport> {
-  report = report_of(obstacle_ids, shelter: shelter)
-  List.filled_by(count, _ => FiledReport { id: file_report(worker, report), report })
 }
 
 test "a new network's shared totals move by tens, or when the coordinator asks" with test_tabs {

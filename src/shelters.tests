@@ -1,27 +1,19 @@
 import calls { Seen }
 import tasks
 import test_tabs { BrowserTab, css }
-import server/scenarios { TestClient, becomes_true }
-import ./account { joined, signed_in }
-import ./main { play }
-import ./obstacles { coordinator_with_list }
-import ./people { invited, move }
-import ./reports { file_report, report_of }
+import server/scenarios { becomes_true }
+import ./main { play, restart }
+import ./obstacles
+import ./people
+import ./reports
 import ./roles { Role }
-import ./sharing { file_several, restart, unshared_on, without_pets }
-import ./totals { refusal, shelter_rows }
+import ./totals
+import ./helpers/accounts { invited, joined, move_manager, signed_in }
+import ./helpers/filing { file_report, file_several, report_of }
+import ./helpers/networks { coordinator_with_shelters, north, south }
+import ./helpers/readings { shelter_rows, totals_refusal, unshared_on, without_pets }
 
 with scenarios
-
-pub const north = 1
-pub const south = 2
-
-// The coordinator, who has listed North and South, as well as Pets, Curfew and Stairs.
-pub fn coordinator_with_shelters() -> TestClient {
-  admin = coordinator_with_list()
-  for name in ["North", "South"] { admin.send(Server.shelters.add(name)) }
-  admin
-}
 
 test "a coordinator adds shelters, and renames, closes and reopens one" with test_tabs {
   play(() => {
@@ -122,7 +114,7 @@ test "each manager gets the answers for their own shelter, ten attempts at a tim
     expect file_report(ann, report_of([pets], shelter: 3)) fails e and e.kind is :invalid
     expect admin.send(Server.shelters.add(" north ")) fails e and e.kind is :invalid
     expect nora.send(Server.shelters.add("East")) fails e and e.kind is :forbidden
-    expect move(nora, nora_id, north, south) fails e and e.kind is :forbidden
+    expect move_manager(nora, nora_id, north, south) fails e and e.kind is :forbidden
 
     // Eighteen reports at two shelters share nothing, and North's tenth shares only North's.
     only_pets = file_several(ann, 4, [pets], shelter: north)
@@ -170,7 +162,7 @@ test "each manager gets the answers for their own shelter, ten attempts at a tim
       "Pets,3",
     ]
     for other in [copy nora, copy max, copy ann] {
-      expect other.open_tab("/overview?shelter={south}").is_visible(refusal)
+      expect other.open_tab("/overview?shelter={south}").is_visible(totals_refusal)
       expect other.send(Server.totals.of_period(:all_time, wanted: Scope.shelter(south))) fails e
         and e.kind is :forbidden
       expect other.get(sheet).status() == 403
@@ -203,7 +195,7 @@ test "each manager gets the answers for their own shelter, ten attempts at a tim
 
     // A manager's open page follows a move, and a change of role takes their shelter away.
     noras.reload()
-    move(admin, nora_id, north, south)
+    move_manager(admin, nora_id, north, south)
     expect becomes_true(
       3s,
       () => noras.texts(css(".outcome .covers, .headline")) == ["South", "0 of 11 attempts"],

@@ -1,11 +1,10 @@
 import test_tabs
 import server/scenarios { anonymous }
 import ./main { play }
-import ./people { invited }
-import ./reports { file_report, report_of }
 import ./sharing
-import ./shelters { coordinator_with_shelters, north, south }
-import ./totals { busy_network }
+import ./helpers/accounts { invited }
+import ./helpers/filing { file_report, report_of }
+import ./helpers/networks { busy_network, coordinator_with_shelters, north, south }
 
 test "the spreadsheet has the totals of the period that's shown" with scenarios, test_tabs {
   play(() => {

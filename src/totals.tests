@@ -4,13 +4,16 @@ import server/saved_state
 import server/scenarios { TestClient, anonymous, becomes_true, wait }
 import ../share/obstacle { Wording }
 import ../share/report { PartySize }
-import ./account { joined, signed_in }
 import ./main { play }
-import ./obstacles { coordinator_with_list }
-import ./people { invited, move }
-import ./reports { FiledReport, file_report, report_of }
+import ./people
+import ./reports { FiledReport }
 import ./sharing
-import ./shelters { coordinator_with_shelters, north, south }
+import ./helpers/accounts { invited, joined, move_manager, signed_in }
+import ./helpers/filing { file_report, report_of }
+import ./helpers/networks {
+  busy_network, coordinator_with_list, coordinator_with_shelters, network_of_shelters, north, south,
+}
+import ./helpers/readings { shelter_rows, totals_refusal }
 
 with scenarios
 
@@ -150,29 +153,6 @@ test "the totals follow corrections and deletions, and keep retired obstacles an
 }
 
 // ## The overview
-
-// Returns the coordinator and a manager, in a network that has these 14 attempts:
-//   5  Curfew + Stairs        2 by parties of two
-//   4  Pets                   all in 2026
-//   2  Pets + Curfew          both by parties of five
-//   2  Stairs + Something else
-//   1  Curfew
-pub fn busy_network() -> (TestClient, TestClient) {
-  admin = coordinator_with_list()
-  for (times, report) in [
-    (1, report_of([2])),
-    (2, report_of([0, 3], on: "2027-02-01")),
-    (2, report_of([1, 2], on: "2027-02-01", party_size: 5)),
-    (4, report_of([1], on: "2026-12-31")),
-    (3, report_of([2, 3], on: "2027-02-28")),
-    (2, report_of([2, 3], on: "2027-02-28", party_size: 2)),
-  ] {
-    for _ in 0..times { _ = file_report(admin, report) }
-  }
-
-  admin.send(Server.sharing.update_now(:network))
-  (admin, invited("mo", :manager).0)
-}
 
 // The tone and the length of each part of a bar.
 fn bar_in(tab: BrowserTab, place: Str) -> List<Text> {
@@ -411,26 +391,6 @@ test "a large tie shows its first three options, and says how many there are" wi
 
 // ## Choosing a shelter
 
-// Returns the coordinator, who has shared these attempts:
-//   North                  3 Pets, and 1 Pets + Curfew
-//   South                  2 Stairs, and 2 Curfew in 2026
-//   No particular shelter  1 Something else
-fn network_of_shelters() -> TestClient {
-  admin = coordinator_with_shelters()
-  for (times, report) in [
-    (3, report_of([1], shelter: north)),
-    (1, report_of([1, 2], shelter: north)),
-    (2, report_of([3], party_size: 2, shelter: south)),
-    (2, report_of([2], on: "2026-12-31", shelter: south)),
-    (1, report_of([0])),
-  ] {
-    for _ in 0..times { _ = file_report(admin, report) }
-  }
-
-  admin.send(Server.sharing.update_now(:network))
-  admin
-}
-
 fn expect_all_cover(tab: BrowserTab, title: Str) {
   expect tab.texts(css("main > header .covers")) == [title]
   expect tab.texts(css(".covers")).all(it => it == title)
@@ -497,13 +457,6 @@ test "a coordinator starts on the network, and every chart follows their choice"
   })
 }
 
-// Each row of the coordinator's table.
-pub fn shelter_rows(tab: BrowserTab) -> List<Text> {
-  List.filled_by(tab.count(css(".by-shelter tbody a")), i => {
-    tab.texts(css(".by-shelter tbody tr:has(a) > *"))[4 * i..4 * i + 4].join(" | ")
-  })
-}
-
 test "a coordinator's overview of the network has a row for each shelter" with test_tabs {
   play(() => {
     (admin, (mo, _)) = (network_of_shelters(), invited("mo", :manager, shelter: north))
@@ -539,8 +492,6 @@ test "the table has “or” between the first three of a tie" with test_tabs {
   })
 }
 
-pub const refusal = "A shelter's totals are open only to its managers and the coordinator."
-
 test "a worker, or a manager with no shelter, has only the network" with test_tabs {
   play(() => {
     (_, (mo, _)) = (network_of_shelters(), invited("mo", each(Role.worker, Role.manager)))
@@ -550,7 +501,7 @@ test "a worker, or a manager with no shelter, has only the network" with test_ta
     expect_all_cover(tab, "Whole network")
     for id in [0, north, 99] {
       tab.visit("{screen}?shelter={id}")
-      expect tab.texts(css("main > * > *")) == [refusal, "Go to the first screen"]
+      expect tab.texts(css("main > * > *")) == [totals_refusal, "Go to the first screen"]
       tab.click("Overview")
       expect_all_cover(tab, "Whole network")
     }
@@ -565,14 +516,14 @@ test "a shelter's figures leave an open page when its manager is moved or demote
     wait(3s)
     title = each("South", "Whole network")
     if title == "South" {
-      move(admin, mo_id, north, south)
+      move_manager(admin, mo_id, north, south)
     } else {
       _ = admin.send(Server.people.set_role(mo_id, :worker))
     }
 
     expect becomes_true(
       3s,
-      () => linked.is_visible(refusal) and not usual.screen().contains("North"),
+      () => linked.is_visible(totals_refusal) and not usual.screen().contains("North"),
     )
     expect linked.count(css(".card, .stats")) == 0
     expect_all_cover(usual, title)

@@ -1,0 +1,68 @@
+// The networks that scenes begin with.
+import server/scenarios { TestClient }
+import ../../share/obstacle { Wording }
+import ../obstacles
+import ../sharing
+import ../shelters
+import ./accounts { invited, signed_in }
+import ./filing { file_report, report_of }
+
+// The coordinator, who has listed Pets, Curfew and Stairs. Their ids are 1, 2 and 3.
+pub fn coordinator_with_list() -> TestClient {
+  admin = signed_in("admin")
+  for name in ["Pets", "Curfew", "Stairs"] { admin.send(Server.obstacles.add(Wording { name })) }
+  admin
+}
+
+pub const north = 1
+pub const south = 2
+
+// The coordinator, who has listed North and South, as well as Pets, Curfew and Stairs.
+pub fn coordinator_with_shelters() -> TestClient {
+  admin = coordinator_with_list()
+  for name in ["North", "South"] { admin.send(Server.shelters.add(name)) }
+  admin
+}
+
+// Returns the coordinator and a manager, in a network that has these 14 attempts:
+//   5  Curfew + Stairs        2 by parties of two
+//   4  Pets                   all in 2026
+//   2  Pets + Curfew          both by parties of five
+//   2  Stairs + Something else
+//   1  Curfew
+pub fn busy_network() -> (TestClient, TestClient) {
+  admin = coordinator_with_list()
+  for (times, report) in [
+    (1, report_of([2])),
+    (2, report_of([0, 3], on: "2027-02-01")),
+    (2, report_of([1, 2], on: "2027-02-01", party_size: 5)),
+    (4, report_of([1], on: "2026-12-31")),
+    (3, report_of([2, 3], on: "2027-02-28")),
+    (2, report_of([2, 3], on: "2027-02-28", party_size: 2)),
+  ] {
+    for _ in 0..times { _ = file_report(admin, report) }
+  }
+
+  admin.send(Server.sharing.update_now(:network))
+  (admin, invited("mo", :manager).0)
+}
+
+// Returns the coordinator, who has shared these attempts:
+//   North                  3 Pets, and 1 Pets + Curfew
+//   South                  2 Stairs, and 2 Curfew in 2026
+//   No particular shelter  1 Something else
+pub fn network_of_shelters() -> TestClient {
+  admin = coordinator_with_shelters()
+  for (times, report) in [
+    (3, report_of([1], shelter: north)),
+    (1, report_of([1, 2], shelter: north)),
+    (2, report_of([3], party_size: 2, shelter: south)),
+    (2, report_of([2], on: "2026-12-31", shelter: south)),
+    (1, report_of([0])),
+  ] {
+    for _ in 0..times { _ = file_report(admin, report) }
+  }
+
+  admin.send(Server.sharing.update_now(:network))
+  admin
+}
