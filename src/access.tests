@@ -11,7 +11,7 @@ import ./reports { FiledReport }
 import ./sharing
 import ./shelters
 import ./helpers/accounts { invited, joined, move_manager, signed_in }
-import ./helpers/filing { file_report, report_of }
+import ./helpers/filing { file_report, file_several, report_of }
 import ./helpers/networks { coordinator_with_list, coordinator_with_shelters, north, south }
 
 // This finds each export by itself, and fails if a user can see or change what's another's, or use
@@ -158,7 +158,7 @@ test "between updates, nobody else can tell that a report was filed, corrected o
       outsiders = everyone_else(shelter: north)
       report = report_of([1], shelter: north)
       other = report_of([2, 3], on: "2027-01-15", shelter: north)
-      id = List.filled_by(earlier_count, _ => file_report(ann, report))[earlier_count - 1]
+      id = copy file_several(ann, earlier_count, report)[earlier_count - 1].id
       _ = worlds.secretly(owner: ann, outsiders: outsiders, () => match deed {
         :files => post_report(ann, other)
         :corrects => ann.post_call(Server.reports.correct(id, Edit.of(report, other)))

@@ -12,6 +12,9 @@ import ./shelters
 import ./totals
 import ./helpers/accounts { invited, joined, sign_in_by_form, signed_in }
 import ./helpers/filing { file_report, latest_of, report_of }
+import ./helpers/form {
+  asked_about_pets, enter, filed_notice, is_blank, next_day, on_form, question_on, sleep_for,
+}
 import ./helpers/networks { coordinator_with_list, coordinator_with_shelters, north, south }
 import ./helpers/readings { shelter_rows }
 
@@ -319,7 +322,7 @@ test "a report that's sent again by hand after a long outage is filed once" with
     tab.set_network(each(:offline, :lost_reply(1_000)))
     tab.click("File report")
     wait(2m)
-    expect tab.is_checked("Pets") and not tab.is_visible("Your report has been filed.")
+    expect tab.is_checked("Pets") and not tab.is_visible(filed_notice)
     tab.set_network(:ok)
     tab.click("File report")
     expect latest_of(ann) == [report_of([1])] and not tab.is_checked("Pets")
@@ -369,13 +372,6 @@ test "the form's date is the worker's own, even on a page that's left open overn
   })
 }
 
-// The date moves on, but no timer runs.
-fn sleep_for(days: Int, tab: BrowserTab) {
-  tab.hide()
-  move_clock(24h * days)
-  tab.show()
-}
-
 test "a report is dated today on a phone that has just woken" with test_tabs {
   play(() => {
     (_, ann) = (coordinator_with_list(), joined("ann"))
@@ -423,12 +419,6 @@ test "ticks from yesterday don't come back under today's date" with test_tabs {
   })
 }
 
-// The phone sleeps until the next day.
-fn next_day(tab: BrowserTab) {
-  sleep_for(1, tab)
-  wait(1s)
-}
-
 test "yesterday's date stays when it's the day on which the page was opened" with test_tabs {
   play(() => {
     (_, ann) = (coordinator_with_shelters(), joined("ann"))
@@ -440,15 +430,10 @@ test "yesterday's date stays when it's the day on which the page was opened" wit
     wait(1s)
     expect tab.value("Date") == "2027-03-01" and not tab.screen().contains("This page has changed")
     if each(false, true) { tab.reload() }
-    file_at_north(tab, ["Curfew"])
+    enter(tab, "North", ["Curfew", "File report"])
     expect latest_of(ann) == [report_of([2], on: "2027-03-01", shelter: north)]
     expect on_form(tab) == report_of([], on: "2027-03-02", shelter: none)
   })
-}
-
-fn file_at_north(tab: BrowserTab, controls: [Str]) {
-  enter(tab, "North", controls)
-  tab.click("File report")
 }
 
 test "an emptied form keeps an earlier date that was picked, and no other" with test_tabs {
@@ -466,7 +451,7 @@ test "an emptied form keeps an earlier date that was picked, and no other" with 
 
     tab.click("Stairs")
     next_day(tab)
-    file_at_north(tab, [])
+    enter(tab, "North", ["File report"])
     expect latest_of(ann) == [report_of([3], on: "2027-03-04", shelter: north)]
 
     tab.click("Pets")
@@ -484,7 +469,7 @@ test "a form that was given today's date and then emptied moves on with the days
     next_day(tab)
     for control in ["Today", "Pets"] { tab.click(control) }
     sleep_for(2, tab)
-    file_at_north(tab, ["Stairs"])
+    enter(tab, "North", ["Stairs", "File report"])
     expect latest_of(ann) == [report_of([3], on: "2027-03-04", shelter: north)]
   })
 }
@@ -549,22 +534,6 @@ type FormStep =
   | sleep_showing  // A laptop's lid is closed, and the tab is never told.
 
 type FormSteps = List<FormStep> where it.size <= 12
-
-fn on_form(tab: BrowserTab) -> Report {
-  ticked = [(1, "Pets"), (2, "Curfew")].filter(it => tab.is_checked(it.1)).map(it => it.0)
-  shelter = if tab.count(css("select")) == 0 {
-    no_shelter.id
-  } else {
-    tab.value(css("select")).to_int()
-  }
-
-  report_of(
-    ticked,
-    on: tab.value("Date"),
-    party_size: tab.value("Party size").to_int() else 0,
-    shelter: shelter,
-  )
-}
 
 // Takes the steps on the form and in a model, and compares the two after each.
 fn check_form(steps: [FormStep]) {
@@ -730,15 +699,13 @@ test "a shelter that's closed while it's picked stays picked, even if it was the
   play(() => {
     (admin, ann) = (coordinator_with_shelters(), joined("ann"))
     tab = ann.open_tab("/report")
-    tab.type("Shelter", "South")
-    tab.click("Pets")
+    enter(tab, "South", ["Pets"])
     for id in [north, south] { admin.send(Server.shelters.set_closed(id, true)) }
     if each(true, false) { tab.reload() } else { wait(15s) }
     expect tab.texts(css("option")) == [prompt, "South (closed)", "No particular shelter"]
     tab.click("File report")
     expect tab.is_visible("“South” has been closed, and takes no new reports.")
-    tab.type("Shelter", "No particular shelter")
-    tab.click("File report")
+    enter(tab, "No particular shelter", ["File report"])
     expect latest_of(ann) == [report_of([1])] and tab.count(css("select")) == 0
   })
 }
@@ -772,8 +739,6 @@ fn offer(worker: TestClient, report: Report) -> Int {
 
   0
 }
-
-fn question_on(tab: BrowserTab) -> Text { tab.texts(css("dialog h2")).join("") }
 
 test "a match has the same date, shelter and party size, and exactly the same obstacles" {
   play(() => {
@@ -852,16 +817,6 @@ test "a report that's sent again isn't its own match, even if the server crashes
   })
 }
 
-// Ann's page, on which she has been asked about a second report of Pets at North.
-fn asked_about_pets(ann: TestClient) -> BrowserTab {
-  _ = file_report(ann, report_of([1], shelter: north))
-  tab = ann.open_tab("/report")
-  tab.type("Shelter", "North")
-  for control in ["Pets", "File report"] { tab.click(control) }
-  expect question_on(tab) == "1 attempt like this is already on file"
-  tab
-}
-
 test "going back leaves the form as it was, even after a reload, and the next press asks again"
     with test_tabs {
   play(() => {
@@ -870,7 +825,7 @@ test "going back leaves the form as it was, even after a reload, and the next pr
     expect tab.has_text(css("dialog"), "Only your own reports were checked.")
     if each(true, false) { tab.click("Go back") } else { tab.press("escape") }
     expect tab.count(css("dialog, .form-error, .field-error")) == 0
-    expect not tab.is_visible("Your report has been filed.")
+    expect not tab.is_visible(filed_notice)
     if each(true, false) { tab.reload() }
     expect on_form(tab) == report_of([1], shelter: north) and latest_of(ann).size == 1
 
@@ -879,8 +834,6 @@ test "going back leaves the form as it was, even after a reload, and the next pr
   })
 }
 
-const filed_notice = "Your report has been filed."
-
 test "the last report's notice isn't shown with the question about the next" with test_tabs {
   play(() => {
     (_, ann) = (coordinator_with_shelters(), joined("ann"))
@@ -888,7 +841,8 @@ test "the last report's notice isn't shown with the question about the next" wit
     entries: List<(Int, List<Text>)> = [(5, ["Pets"]), (3, ["Pets", "Curfew"]), (2, ["Stairs"])]
     for (count, ticks) in entries {
       for i in 0..count {
-        file_at_north(tab, ticks.map(it => it[..]))
+        enter(tab, "North", ticks.map(it => it[..]))
+        tab.click("File report")
         if i > 0 {
           expect question_on(tab) != "" and not tab.is_visible(filed_notice)
           tab.click("File anyway")
@@ -905,7 +859,7 @@ test "the notice never shows beside a report that isn't filed, whatever becomes 
   play(() => {
     (_, ann) = (coordinator_with_shelters(), joined("ann"))
     tab = ann.open_tab("/report")
-    file_at_north(tab, ["Pets"])
+    enter(tab, "North", ["Pets", "File report"])
     if each(false, true) {
       tab.click("Overview")
       expect tab.is_visible(filed_notice)
@@ -996,7 +950,7 @@ fn file_anyway_unheard(tab: BrowserTab) {
   tab.set_network(:lost_reply(1_000))
   tab.click("File anyway")
   wait(2m)
-  expect tab.is_checked("Pets") and not tab.is_visible("Your report has been filed.")
+  expect tab.is_checked("Pets") and not tab.is_visible(filed_notice)
   tab.set_network(:ok)
 }
 
@@ -1007,11 +961,10 @@ test "a report that was filed anyway and is sent again by hand isn't asked about
     tab = asked_about_pets(ann)
     file_anyway_unheard(tab)
     tab.click("File report")
-    expect question_on(tab) == "" and tab.is_visible("Your report has been filed.")
+    expect question_on(tab) == "" and tab.is_visible(filed_notice)
     expect not tab.is_checked("Pets") and latest_of(ann).size == 2
 
-    tab.type("Shelter", "North")
-    for control in ["Pets", "File report"] { tab.click(control) }
+    enter(tab, "North", ["Pets", "File report"])
     expect question_on(tab) == "2 attempts like this are already on file"
   })
 }
@@ -1025,7 +978,7 @@ test "a report that was filed anyway still counts as filed after a tick is taken
     for control in ["Curfew", "Curfew", "File report"] { tab.click(control) }
     expect question_on(tab) == "" and is_blank(tab) and latest_of(ann).size == 2
 
-    file_at_north(tab, ["Pets"])
+    enter(tab, "North", ["Pets", "File report"])
     expect question_on(tab) == "2 attempts like this are already on file"
   })
 }
@@ -1146,17 +1099,8 @@ test "a report whose reply is lost in a reload is filed once, and leaves a blank
 
 // ## Catching up at the end of a shift
 
-fn enter(tab: BrowserTab, shelter: Str, controls: [Str]) {
-  tab.type("Shelter", shelter)
-  for control in controls { tab.click(control) }
-}
-
-fn is_blank(tab: BrowserTab) -> Bool {
-  on_form(tab) == report_of([], shelter: none) and tab.count(css("input:checked")) == 0
-}
-
-fn file_unasked(tab: BrowserTab, shelter: Str, controls: [Str]) {
-  enter(tab, shelter, controls)
+// Presses "File report", and expects that one press to file it.
+fn expect_no_question(tab: BrowserTab) {
   tab.click("File report")
   expect question_on(tab) == "" and is_blank(tab)
 }
@@ -1187,7 +1131,8 @@ test "a worker is asked about each report that's already on file, and about no o
     first = report_of([1, 2], shelter: north)
 
     // Going back files nothing, whichever order the boxes were ticked in.
-    file_unasked(form, "North", ["Pets", "Curfew"])
+    enter(form, "North", ["Pets", "Curfew"])
+    expect_no_question(form)
     enter(form, "North", ["Curfew", "Pets"])
     answer(form, 1, "Go back")
     expect on_form(form) == first and figures_on(overview) == ["1 attempt", "1 attempt"]
@@ -1199,12 +1144,18 @@ test "a worker is asked about each report that's already on file, and about no o
     answer(form, 2, "Go back")
 
     // A report that differs in any way takes one press. Pets and Curfew are still ticked at first.
-    file_unasked(form, "South", [])
-    file_unasked(form, no_shelter.name, ["Pets", "Curfew"])
-    file_unasked(form, "North", ["Pets", "Curfew", "Yesterday"])
-    file_unasked(form, "North", ["Pets", "Curfew", "One more"])
-    file_unasked(form, "North", ["Pets"])
-    file_unasked(form, "North", ["Pets", "Curfew", "Stairs"])
+    enter(form, "South", [])
+    expect_no_question(form)
+    enter(form, no_shelter.name, ["Pets", "Curfew"])
+    expect_no_question(form)
+    enter(form, "North", ["Pets", "Curfew", "Yesterday"])
+    expect_no_question(form)
+    enter(form, "North", ["Pets", "Curfew", "One more"])
+    expect_no_question(form)
+    enter(form, "North", ["Pets"])
+    expect_no_question(form)
+    enter(form, "North", ["Pets", "Curfew", "Stairs"])
+    expect_no_question(form)
     expect figures_on(overview) == ["8 attempts", "6 attempts"]
 
     // Reports match as they now stand.
@@ -1224,7 +1175,8 @@ test "a worker is asked about each report that's already on file, and about no o
     expect figures_on(overview) == ["6 attempts", "4 attempts"]
 
     // A question doesn't count toward ten, and shared reports still match after a restart.
-    file_unasked(form, "North", ["Pets", "Curfew", "Transport"])
+    enter(form, "North", ["Pets", "Curfew", "Transport"])
+    expect_no_question(form)
     for count in 1..=4 {
       enter(form, "North", ["Transport"])
       answer(form, count, "File anyway")
@@ -1258,7 +1210,8 @@ test "a worker is asked about each report that's already on file, and about no o
     form.click("File report")
     wait(45s)
     expect question_on(form) == "" and is_blank(form) and figures_on(overview)[0] == "13 attempts"
-    file_unasked(form, no_shelter.name, ["Children"])
+    enter(form, no_shelter.name, ["Children"])
+    expect_no_question(form)
     overview.reload()
     expect shelter_rows(overview)[2]
       == "No particular shelter | 3 attempts | Stairs or Children resolves 1 attempt, in a tie of 2 | 3 attempts"

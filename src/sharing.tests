@@ -26,7 +26,7 @@ with scenarios
 test "a restart before the first update shares nothing" {
   play(() => {
     (admin, ann, (mo, _)) = (coordinator_with_list(), joined("ann"), invited("mo", :manager))
-    for _ in 0..3 { _ = file_report(ann, report_of([1])) }
+    _ = file_several(ann, 3, report_of([1]))
     restart()
     expect attempts_for(mo) == 0 and totals_for(mo).freshness == :shared(none)
     expect totals_for(admin).freshness == :current(3)
@@ -37,7 +37,7 @@ test "workers who file at the same moment cause one update, of exactly ten" {
   play(() => {
     (admin, (mo, _)) = (coordinator_with_list(), invited("mo", :manager))
     workers = ["ann", "bo", "cy"].map(name => joined(name))
-    _ = file_several(admin, 8, [1])
+    _ = file_several(admin, 8, report_of([1]))
     simulate(only: [], () => {
       _ = tasks.map_index(3, i => file_report(workers[i], report_of([2])))
     })
@@ -49,7 +49,10 @@ test "workers who file at the same moment cause one update, of exactly ten" {
 test "reports for two shelters at the same moment update only the one that reaches ten" {
   play(() => {
     (admin, workers) = (coordinator_with_shelters(), ["ann", "bo", "cy"].map(name => joined(name)))
-    for id in [north, south, no_shelter.id] { _ = file_several(admin, 8, [id], shelter: id) }
+    for id in [north, south, no_shelter.id] {
+      _ = file_several(admin, 8, report_of([id], shelter: id))
+    }
+
     simulate(only: [], () => {
       _ = tasks.map_index(3, i => {
         id = [north, south, north][i]
@@ -68,7 +71,7 @@ test "reports for two shelters at the same moment update only the one that reach
 test "the tenth report and its update are saved together, whatever fails" {
   play(() => {
     (admin, ann, (mo, _)) = (coordinator_with_list(), joined("ann"), invited("mo", :manager))
-    _ = file_several(ann, 9, [1])
+    _ = file_several(ann, 9, report_of([1]))
     _ = simulate(() => ann.post_call(Server.reports.file(report_of([1]))))
     seen = (attempts_for(admin), attempts_for(mo))
     expect seen == (9, 0) or seen == (10, 10)
@@ -78,9 +81,7 @@ test "the tenth report and its update are saved together, whatever fails" {
 test "the periods of shared totals move with the calendar, with no update" {
   play(() => {
     (_, ann, (mo, _)) = (coordinator_with_list(), joined("ann"), invited("mo", :manager))
-    for day in ["2026-04-30", "2027-01-31"] {
-      for _ in 0..5 { _ = file_report(ann, report_of([1], on: day)) }
-    }
+    for day in ["2026-04-30", "2027-01-31"] { _ = file_several(ann, 5, report_of([1], on: day)) }
 
     expect by_period(mo) == [5, 10, 10]
     move_clock(24h * 31)
@@ -207,7 +208,7 @@ test "before the first update both screens say why they have no figures, however
     expect tab.count(css(".stats, .chart, .best, .tile")) == 0
 
     at_first = tab.screen()
-    for _ in 0..9 { _ = file_report(ann, report_of([1])) }
+    _ = file_several(ann, 9, report_of([1]))
     tab.reload()
     expect tab.screen() == at_first
   })
@@ -218,7 +219,7 @@ test "both screens give the day of the last update, even for a period with no at
   play(() => {
     (admin, ann, (mo, _)) = (coordinator_with_list(), joined("ann"), invited("mo", :manager))
     (screen, date) = (each("/overview", "/what-if"), each("2027-02-01", "2020-02-01"))
-    for _ in 0..10 { _ = file_report(ann, report_of([1], on: date)) }
+    _ = file_several(ann, 10, report_of([1], on: date))
     expect mo.open_tab(screen).texts(css(".last-update")) == ["Last updated today. {why}"]
     expect admin.open_tab(screen).count(css(".last-update")) == 0
 
@@ -232,16 +233,16 @@ test "both screens give the day of the last update, even for a period with no at
 test "an open page is sent nothing about reports until the update" with test_tabs {
   play(() => {
     (_, ann, (mo, _)) = (coordinator_with_list(), joined("ann"), invited("mo", :manager))
-    filed = file_several(ann, 10, [1])
+    filed = file_several(ann, 10, report_of([1]))
     tab = mo.open_tab(each("/overview", "/what-if"))
     wait(3s)
     at_first = tab.received_text()
     _ = ann.send(Server.reports.correct(filed[0].id, Edit.of(filed[0].report, report_of([2]))))
     ann.send(Server.reports.delete(Seen.of(filed[1])))
-    _ = file_several(ann, 9, [3])
+    _ = file_several(ann, 9, report_of([3]))
     wait(3s)
     expect tab.received_text() == at_first
-    _ = file_several(ann, 1, [3])
+    _ = file_several(ann, 1, report_of([3]))
     expect becomes_true(3s, () => tab.received_text() != at_first)
   })
 }
@@ -250,11 +251,11 @@ test "a coordinator who is made a manager gets the shared totals, even on an ope
     with test_tabs {
   play(() => {
     (admin, (cy, cy_id)) = (coordinator_with_list(), invited("cy", :coordinator))
-    _ = file_several(admin, 1, [1])
+    _ = file_several(admin, 1, report_of([1]))
     tab = cy.open_tab("/overview")
     expect tab.texts(css(".stats dd"))[0] == "1 attempt"
     _ = admin.send(Server.people.set_role(cy_id, :manager))
-    _ = file_several(admin, 1, [2])
+    _ = file_several(admin, 1, report_of([2]))
     expect becomes_true(15s, () => tab.is_visible("No totals yet"))
     expect not tab.received_text().contains(`"obstacles":[2]`)
   })
@@ -289,12 +290,12 @@ test "a new network's shared totals move by tens, or when the coordinator asks" 
     expect what_if.is_visible("No totals yet") and anns.is_visible("No totals yet")
 
     // The tenth causes an update, which open pages follow.
-    only_pets = file_several(ann, 4, [pets])
-    _ = file_several(ann, 3, [pets, curfew])
-    only_stairs = file_several(ann, 1, [stairs])
+    only_pets = file_several(ann, 4, report_of([pets]))
+    _ = file_several(ann, 3, report_of([pets, curfew]))
+    only_stairs = file_several(ann, 1, report_of([stairs]))
     wait(5s)
     expect what_if.is_visible("No totals yet")
-    _ = file_several(ann, 1, [stairs])
+    _ = file_several(ann, 1, report_of([stairs]))
     expect becomes_true(5s, () => what_if.texts(css(".headline")) == ["0 of 10 attempts"])
     expect what_if.has_text(css(".last-update"), "Last updated today.")
     wait(1s)
@@ -311,20 +312,20 @@ test "a new network's shared totals move by tens, or when the coordinator asks" 
     expect without_pets(mo) == "4 of 10 attempts" and without_pets(ann) == "4 of 10 attempts"
 
     // A new report that's deleted again doesn't count, and a restart changes nothing.
-    ann.send(Server.reports.delete(Seen.of(file_several(ann, 9, [transport])[0])))
-    _ = file_several(ann, 1, [transport])
+    ann.send(Server.reports.delete(Seen.of(file_several(ann, 9, report_of([transport]))[0])))
+    _ = file_several(ann, 1, report_of([transport]))
     restart()
     expect without_pets(mo) == "4 of 10 attempts"
     overview.reload()
     expect unshared_on(overview) == "Workers and managers don't yet see 9 new attempts."
-    _ = file_several(ann, 1, [transport])
+    _ = file_several(ann, 1, report_of([transport]))
     what_if.reload()
     expect what_if.texts(css(".headline")) == ["3 of 19 attempts"]
     expect what_if.texts(css(".best-single .chips")) == ["Transport"]
     expect what_if.texts(css(".best-single .score")) == ["Resolves 10 attempts"]
 
     // Only the coordinator can update sooner, and is warned first.
-    _ = file_several(ann, 1, [children])
+    _ = file_several(ann, 1, report_of([children]))
     for other in [copy mo, copy ann] {
       expect other.send(Server.sharing.update_now(:network)) fails e and e.kind is :forbidden
     }
@@ -482,11 +483,11 @@ test "earlier reports are no particular shelter's, and keep their totals, day an
         "North | 0 attempts | None would help | 0 attempts",
         "No particular shelter | 13 attempts | Pets resolves 12 attempts | 3 attempts",
       ]
-      _ = file_several(bo, 7, [1], shelter: north)
-      _ = file_several(bo, 6, [1])
+      _ = file_several(bo, 7, report_of([1], shelter: north))
+      _ = file_several(bo, 6, report_of([1]))
       start(["IS_FIRST_START=no"])
       expect totals_for(mo) == at_first
-      _ = file_several(bo, 1, [1])
+      _ = file_several(bo, 1, report_of([1]))
       expect totals_for(mo).combinations.map(it => it.attempts) == [19, 1]
       expect totals_for(mo).freshness == :shared(time.Date.of(2027, 3, 1))
       expect attempts_for(admin) == 27

@@ -117,11 +117,11 @@ test "each manager gets the answers for their own shelter, ten attempts at a tim
     expect move_manager(nora, nora_id, north, south) fails e and e.kind is :forbidden
 
     // Eighteen reports at two shelters share nothing, and North's tenth shares only North's.
-    only_pets = file_several(ann, 4, [pets], shelter: north)
-    _ = file_several(ann, 3, [pets, curfew], shelter: north)
-    _ = file_several(ann, 2, [stairs], shelter: north)
-    _ = file_several(ann, 6, [id_required], shelter: south)
-    _ = file_several(ann, 3, [pets], shelter: south)
+    only_pets = file_several(ann, 4, report_of([pets], shelter: north))
+    _ = file_several(ann, 3, report_of([pets, curfew], shelter: north))
+    _ = file_several(ann, 2, report_of([stairs], shelter: north))
+    _ = file_several(ann, 6, report_of([id_required], shelter: south))
+    _ = file_several(ann, 3, report_of([pets], shelter: south))
     overview = admin.open_tab("/overview")
     expect overview.texts(css(".stats dd"))[0] == "18 attempts"
     expect shelter_rows(overview)[..2] == [
@@ -130,7 +130,7 @@ test "each manager gets the answers for their own shelter, ten attempts at a tim
     ]
     for reader in [copy ann, copy nora, copy sam, copy max] { expect without_pets(reader) == "" }
 
-    _ = file_several(ann, 1, [transport], shelter: north)
+    _ = file_several(ann, 1, report_of([transport], shelter: north))
     (noras, sams) = (nora.open_tab("/"), sam.open_tab("/"))
     expect noras.texts(css(".outcome .covers, .headline")) == ["North", "0 of 10 attempts"]
     expect best_on(noras) == ["Resolves 4 attempts", "Pets", "Resolves 7 attempts", "Pets + Curfew"]
@@ -141,7 +141,7 @@ test "each manager gets the answers for their own shelter, ten attempts at a tim
     // South's update doesn't take in North's deletion.
     ann.send(Server.reports.delete(Seen.of(only_pets[0])))
     restart()
-    _ = file_several(ann, 1, [id_required], shelter: south)
+    _ = file_several(ann, 1, report_of([id_required], shelter: south))
     sams.visit("/what-if")
     expect best_on(sams)[..2] == ["Resolves 7 attempts", "ID required"]
     readers = [copy nora, copy sam, copy ann, copy admin]
@@ -169,8 +169,8 @@ test "each manager gets the answers for their own shelter, ten attempts at a tim
     }
 
     // The coordinator's button goes by their choice.
-    _ = file_several(ann, 1, [children], shelter: north)
-    last = file_several(ann, 1, [belongings], shelter: south)[0]
+    _ = file_several(ann, 1, report_of([children], shelter: north))
+    last = file_several(ann, 1, report_of([belongings], shelter: south))[0]
     overview.type("Totals for", "North")
     update_on(overview, "This updates only “North”.")
     expect readers.map(without_pets)[..3]

@@ -1,7 +1,7 @@
 import calls { Edit, Seen }
 import test_tabs { BrowserTab, css }
 import server/saved_state
-import server/scenarios { TestClient, anonymous, becomes_true, wait }
+import server/scenarios { anonymous, becomes_true, wait }
 import ../share/obstacle { Wording }
 import ../share/report { PartySize }
 import ./main { play }
@@ -9,9 +9,10 @@ import ./people
 import ./reports { FiledReport }
 import ./sharing
 import ./helpers/accounts { invited, joined, move_manager, signed_in }
-import ./helpers/filing { file_report, report_of }
+import ./helpers/filing { file_report, file_several, report_of }
 import ./helpers/networks {
   busy_network, coordinator_with_list, coordinator_with_shelters, network_of_shelters, north, south,
+  ten_at_north,
 }
 import ./helpers/readings { shelter_rows, totals_refusal }
 
@@ -203,7 +204,7 @@ test "a report that's alone in its period doesn't give away its party's size" wi
   play(() => {
     (_, ann, (mo, _)) = (coordinator_with_list(), joined("ann"), invited("mo", :manager))
     _ = file_report(ann, report_of([1, 2, 3], party_size: 2))
-    for _ in 0..9 { _ = file_report(ann, report_of([1], on: "2026-06-01")) }
+    _ = file_several(ann, 9, report_of([1], on: "2026-06-01"))
     tab = mo.open_tab("/overview?period=three_months")
     expect tab.texts(css(".stats dd"))[0] == "1 attempt"
     expect tab.texts(css(".parties .count")) == []
@@ -613,18 +614,6 @@ test "each figure stands beside the words that say what it is" with test_tabs {
 }
 
 // ## Retired obstacles
-
-// North has 5 of Pets, 3 of Pets and Curfew, and 2 of Stairs. Returns the coordinator and its
-// manager.
-fn ten_at_north() -> (TestClient, TestClient) {
-  (admin, ann) = (coordinator_with_shelters(), joined("ann"))
-  reports: List<(Int, List<Int>)> = [(5, [1]), (3, [1, 2]), (2, [3])]
-  for (count, ids) in reports {
-    for _ in 0..count { _ = file_report(ann, report_of(ids, shelter: north)) }
-  }
-
-  (admin, invited("nora", :manager, shelter: north).0)
-}
 
 test "a retired obstacle is marked where it's recommended, until it's brought back" with test_tabs {
   play(() => {

@@ -19,13 +19,7 @@ pub fn file_report(worker: TestClient, report: Report) -> Text {
   worker.send(Server.reports.file(report))
 }
 
-pub fn file_several(
-  worker: TestClient,
-  count: Size,
-  obstacle_ids: [Int],
-  shelter: Int = no_shelter.id,
-) -> List<FiledReport> {
-  report = report_of(obstacle_ids, shelter: shelter)
+pub fn file_several(worker: TestClient, count: Size, report: Report) -> List<FiledReport> {
   List.filled_by(count, _ => FiledReport { id: file_report(worker, report), report })
 }
 

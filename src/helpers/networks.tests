@@ -4,8 +4,8 @@ import ../../share/obstacle { Wording }
 import ../obstacles
 import ../sharing
 import ../shelters
-import ./accounts { invited, signed_in }
-import ./filing { file_report, report_of }
+import ./accounts { invited, joined, signed_in }
+import ./filing { file_several, report_of }
 
 // The coordinator, who has listed Pets, Curfew and Stairs. Their ids are 1, 2 and 3.
 pub fn coordinator_with_list() -> TestClient {
@@ -32,17 +32,12 @@ pub fn coordinator_with_shelters() -> TestClient {
 //   1  Curfew
 pub fn busy_network() -> (TestClient, TestClient) {
   admin = coordinator_with_list()
-  for (times, report) in [
-    (1, report_of([2])),
-    (2, report_of([0, 3], on: "2027-02-01")),
-    (2, report_of([1, 2], on: "2027-02-01", party_size: 5)),
-    (4, report_of([1], on: "2026-12-31")),
-    (3, report_of([2, 3], on: "2027-02-28")),
-    (2, report_of([2, 3], on: "2027-02-28", party_size: 2)),
-  ] {
-    for _ in 0..times { _ = file_report(admin, report) }
-  }
-
+  _ = file_several(admin, 1, report_of([2]))
+  _ = file_several(admin, 2, report_of([0, 3], on: "2027-02-01"))
+  _ = file_several(admin, 2, report_of([1, 2], on: "2027-02-01", party_size: 5))
+  _ = file_several(admin, 4, report_of([1], on: "2026-12-31"))
+  _ = file_several(admin, 3, report_of([2, 3], on: "2027-02-28"))
+  _ = file_several(admin, 2, report_of([2, 3], on: "2027-02-28", party_size: 2))
   admin.send(Server.sharing.update_now(:network))
   (admin, invited("mo", :manager).0)
 }
@@ -53,16 +48,21 @@ pub fn busy_network() -> (TestClient, TestClient) {
 //   No particular shelter  1 Something else
 pub fn network_of_shelters() -> TestClient {
   admin = coordinator_with_shelters()
-  for (times, report) in [
-    (3, report_of([1], shelter: north)),
-    (1, report_of([1, 2], shelter: north)),
-    (2, report_of([3], party_size: 2, shelter: south)),
-    (2, report_of([2], on: "2026-12-31", shelter: south)),
-    (1, report_of([0])),
-  ] {
-    for _ in 0..times { _ = file_report(admin, report) }
-  }
-
+  _ = file_several(admin, 3, report_of([1], shelter: north))
+  _ = file_several(admin, 1, report_of([1, 2], shelter: north))
+  _ = file_several(admin, 2, report_of([3], party_size: 2, shelter: south))
+  _ = file_several(admin, 2, report_of([2], on: "2026-12-31", shelter: south))
+  _ = file_several(admin, 1, report_of([0]))
   admin.send(Server.sharing.update_now(:network))
   admin
+}
+
+// North has 5 of Pets, 3 of Pets and Curfew, and 2 of Stairs. Returns the coordinator and its
+// manager.
+pub fn ten_at_north() -> (TestClient, TestClient) {
+  (admin, ann) = (coordinator_with_shelters(), joined("ann"))
+  _ = file_several(ann, 5, report_of([1], shelter: north))
+  _ = file_several(ann, 3, report_of([1, 2], shelter: north))
+  _ = file_several(ann, 2, report_of([3], shelter: north))
+  (admin, invited("nora", :manager, shelter: north).0)
 }
