@@ -29,3 +29,11 @@ pub fn shelter_rows(tab: BrowserTab) -> List<Text> {
 }
 
 pub const totals_refusal = "A shelter's totals are open only to its managers and the coordinator."
+
+// The tone and the length of each part of a bar.
+pub fn bar_in(tab: BrowserTab, place: Str) -> List<Text> {
+  List.filled_by(tab.count(css("{place} .bar span")), i => {
+    part = css("{place} .bar span:nth-child({i + 1})")
+    "{tab.attribute(part, "class") else ""} {tab.attribute(part, "style") else ""}"
+  })
+}
