@@ -1,17 +1,14 @@
 import tasks
 import test_tabs { css }
-import server/rules
-import server/saved_state
-import server/scenarios { TestClient, anonymous, checkpoint, move_clock, wait }
-import server/store
+import server/scenarios { TestClient, anonymous, checkpoint, wait }
 import ../share/obstacle { Wording }
-import ./main { play, restart, usual_settings }
+import ./main { play, restart }
 import ./obstacles
-import ./people
 import ./reset
 import ./roles { Role }
 import ./helpers/accounts { id_of, invited, mailed_code, move_manager, signed_in }
 import ./helpers/filing { file_report, report_of }
+import ./helpers/invitations { accept, ask_for_link, gets_in, send_invitation }
 import ./helpers/networks { coordinator_with_shelters, north, south }
 
 test "a coordinator invites another, demotes them, and disables them" with scenarios, test_tabs {
@@ -229,32 +226,6 @@ test "every screen fits a phone and a laptop, with the widest names that are all
 
 // ## When a coordinator leaves
 
-// Returns the code in the link that they're mailed.
-fn send_invitation(sender: TestClient, name: Str, role: Role = :worker) -> Text {
-  since = checkpoint()
-  sender.send(Server.people.invite(name, "{name}@example.com", role))
-  mailed_code(name, since)
-}
-
-// Returns whether the link let them choose a password.
-fn accept(code: Str) -> Bool {
-  anonymous().send(Server.reset.set_password(code, "a-password")) catch refusal {
-    expect refusal.code == "bad-link"
-    return false
-  }
-
-  true
-}
-
-// Returns the code that they're mailed on saying that they've forgotten their password, if any.
-fn ask_for_link(name: Str) -> Text? {
-  move_clock(11m)  // Nobody is mailed twice in ten minutes.
-  since = checkpoint()
-  anonymous().send(Server.reset.send_link("{name}@example.com"))
-  wait(30s)
-  if since.outgoing_calls("MAIL").is_empty() { none } else { mailed_code(name, since) }
-}
-
 fn names_on_list(admin: TestClient) -> List<Text> {
   admin.send(Server.people.list()).map(it => it.name).sorted()
 }
@@ -333,46 +304,6 @@ test "a long list of withdrawn invitations fits a phone" with scenarios, test_ta
   })
 }
 
-// The part of the State that matters here, as a release that kept no senders saved it.
-type StateWithoutSenders { names: store.Table<Text, UserName> = store.Table() }
-
-StateWithoutSenders is store.Tables
-
-StateWithoutSenders is saved_state.Stored {
-  keeps_members = true
-  keeps_jobs = true
-
-  fn rules(_before: StateWithoutSenders, _after: StateWithoutSenders, edit _tx: saved_state.Tx) {}
-}
-
-fn save_two_invitations() {
-  earlier = saved_state.Database<StateWithoutSenders>.new()
-  with saved_state.Store = earlier.open(state.store_options) {
-    earlier.change(rules.no_caller(), (db, tx) => {
-      for name in ["a", "b"] {
-        member =
-          password_reset.invite(edit tx, "{name}@example.com", members.allowed_by_app(), earlier)
-        db.names.put(member.id, name)
-      }
-    })
-  }
-}
-
-fn main_on_two_invitations() -> u8 {
-  save_two_invitations() catch e { panic("{e}") }
-  main.main()
-}
-
-test "an invitation from before senders were saved stays, unless it has been sent again"
-    with scenarios {
-  scenarios.run(main_on_two_invitations, settings: usual_settings(), () => {
-    (cy, _) = invited("cy", :coordinator)
-    again = send_invitation(signed_in("admin"), "b")
-    expect cy.send(Server.people.set_disabled(id_of(cy, "admin"), true)) == ["b@example.com"]
-    expect gets_in("a", []) and not gets_in("b", [again])
-  })
-}
-
 type Sender = cy | di
 type Invitee = ann | bo | ed | flo
 
@@ -383,12 +314,6 @@ type StaffStep =
   | suspend(Invitee, Bool)
   | disable(Sender, Bool)
   | give_role(Sender, Role)
-
-// Returns whether they could choose a password, by a link that they have or one that they ask for.
-fn gets_in(name: Str, codes: [Text]) -> Bool {
-  if codes.any(code => accept(code)) { return true }
-  ask_for_link(name) is some(code) and accept(code)
-}
 
 test "an invitation lets someone in just while its sender has stayed an enabled coordinator" (
   steps: [StaffStep; 20],

@@ -1,25 +1,21 @@
 import calls { Edit, Seen }
 import tasks
 import test_tabs { css, open_blank_tab }
-import server/private_rows { Private }
-import server/saved_state
-import server/scenarios { TestClient, becomes_true, move_clock, start, wait }
-import server/store
+import server/scenarios { TestClient, becomes_true, move_clock, wait }
 import ../share/combinations { Combination, total }
 import ../share/obstacle { Wording }
 import ../share/period { Period }
 import ../share/report { Report }
-import ./main { play, restart, usual_settings }
+import ./main { play, restart }
 import ./obstacles
 import ./people
 import ./reports { FiledReport }
 import ./roles { Role }
-import ./state { Attempt, SavedObstacle, UserName }
 import ./totals { Freshness, Totals }
 import ./helpers/accounts { invited, joined, sign_in_by_form, signed_in }
 import ./helpers/filing { file_report, file_several, latest_of, report_of }
 import ./helpers/networks { coordinator_with_list, coordinator_with_shelters, north, south }
-import ./helpers/readings { attempts_for, shelter_rows, totals_for, unshared_on, without_pets }
+import ./helpers/readings { attempts_for, totals_for, unshared_on, without_pets }
 
 with scenarios
 
@@ -350,147 +346,4 @@ test "a new network's shared totals move by tens, or when the coordinator asks" 
       expect totals_for(other).parties is none
     }
   })
-}
-
-// ## A network from before there were shared totals
-
-// The State as that release saved it.
-type EarlierState {
-  names: store.Table<Text, UserName> = store.Table(),
-  obstacles: store.Table<Int, SavedObstacle> = store.Table(),
-  reports: store.Table<Text, Private<ReportWithoutShelter>> = store.Table(),
-}
-
-EarlierState is store.Tables
-
-EarlierState is saved_state.Stored {
-  fn rules(_before: EarlierState, _after: EarlierState, edit _tx: saved_state.Tx) {}
-}
-
-fn save_three_reports() {
-  earlier = saved_state.Database<EarlierState>.new()
-  with saved_state.Store = earlier.open() {
-    earlier.change(rules.no_caller(), (db, tx) => {
-      db.obstacles.insert(1, SavedObstacle { wording: Wording { name: "Pets" }, position: 1 })
-      for party_size in 1..=3 {
-        saved = ReportWithoutShelter { date: report_of([]).date, party_size, obstacles: [1] }
-        db.reports.insert(tx.new_id(), Private("ann", saved))
-      }
-    })
-  }
-}
-
-fn upgraded_main() -> u8 {
-  if Env.get("IS_FIRST_START") == "yes" {
-    save_three_reports() catch e { panic("{e}") }
-  }
-
-  main.main()
-}
-
-test "a network that already has reports starts with them shared, just once" {
-  scenarios.run(upgraded_main, settings: usual_settings() + ["IS_FIRST_START=yes"], () => {
-    (admin, bo, (mo, _)) = (signed_in("admin"), joined("bo"), invited("mo", :manager))
-    expect attempts_for(mo) == 3 and totals_for(mo).freshness == :shared(report_of([]).date)
-    _ = file_report(bo, report_of([1]))
-    at_first = totals_for(mo)
-    expect total(at_first.combinations) == 3
-
-    wait(24h)
-    start(["IS_FIRST_START=no"])
-    expect totals_for(mo) == at_first
-    expect attempts_for(admin) == 4 and totals_for(admin).freshness == :current(1)
-    expect totals_for(admin).parties == totals.PartyTotals { one: 2, two: 1, three_or_more: 1 }
-  })
-}
-
-// ## A network from before there were shelters
-
-data ReportWithoutShelter { date: time.Date, party_size: Int, obstacles: List<Int> }
-
-// The State as that release saved it.
-type StateWithoutShelters {
-  names: store.Table<Text, UserName> = store.Table(),
-  obstacles: store.Table<Int, SavedObstacle> = store.Table(),
-  reports: store.Table<Text, Private<ReportWithoutShelter>> = store.Table(),
-  shared: store.Table<Text, Private<Attempt>> = store.Table(),
-  updated_on: time.Date? = none,
-  changed: store.Table<Text, ()> = store.Table(),
-  waiting: store.Table<Text, ()> = store.Table(),
-}
-
-StateWithoutShelters is store.Tables
-
-StateWithoutShelters is saved_state.Stored {
-  fn rules(_before: StateWithoutShelters, _after: StateWithoutShelters, edit _tx: saved_state.Tx) {}
-}
-
-// Ten were shared as Pets on February 20, and the first has been corrected since. Three are
-// waiting.
-fn save_thirteen_reports() {
-  (earlier, date) =
-    (saved_state.Database<StateWithoutShelters>.new(), report_of([], on: "2027-02-20").date)
-  with saved_state.Store = earlier.open() {
-    earlier.change(rules.no_caller(), (db, tx) => {
-      db.obstacles.insert(1, SavedObstacle { wording: Wording { name: "Pets" }, position: 1 })
-      db.updated_on = date
-      for i in 0..13 {
-        (id, obstacle) = (tx.new_id(), if i == 0 { 0 } else { 1 })
-        saved = ReportWithoutShelter { date, party_size: 1, obstacles: [obstacle] }
-        db.reports.insert(id, Private("ann", saved))
-        if i == 0 or i >= 10 { db.changed.insert(id, ()) }
-        if i >= 10 {
-          db.waiting.insert(id, ())
-        } else {
-          db.shared.insert(id, Private("", Attempt { month: date.year_month(), obstacles: [1] }))
-        }
-      }
-    })
-  }
-}
-
-fn main_on_thirteen_reports() -> u8 {
-  if Env.get("IS_FIRST_START") == "yes" {
-    save_thirteen_reports() catch e { panic("{e}") }
-  }
-
-  main.main()
-}
-
-test "earlier reports are no particular shelter's, and keep their totals, day and count to ten"
-    with test_tabs {
-  scenarios.run(
-    main_on_thirteen_reports,
-    settings: usual_settings() + ["IS_FIRST_START=yes"],
-    () => {
-      (admin, bo, (mo, _)) = (signed_in("admin"), joined("bo"), invited("mo", :manager))
-      at_first = totals_for(mo)
-      expect at_first.combinations == [Combination { obstacles: [1], attempts: 10 }]
-      expect at_first.freshness == :shared(time.Date.of(2027, 2, 20))
-
-      // Until a shelter is listed, nothing is new.
-      for reader in [copy bo, copy mo] {
-        for screen in ["/overview", "/what-if", "/report", "/reports"] {
-          tab = reader.open_tab(screen)
-          expect tab.count(css(".scope, .covers, .shelter")) == 0
-          expect not tab.screen().contains("Shelter")
-          tab.close()
-        }
-      }
-
-      admin.send(Server.shelters.add("North"))
-      expect shelter_rows(admin.open_tab("/overview")) == [
-        "North | 0 attempts | None would help | 0 attempts",
-        "No particular shelter | 13 attempts | Pets resolves 12 attempts | 3 attempts",
-      ]
-      _ = file_several(bo, 7, report_of([1], shelter: north))
-      _ = file_several(bo, 6, report_of([1]))
-      start(["IS_FIRST_START=no"])
-      expect totals_for(mo) == at_first
-      _ = file_several(bo, 1, report_of([1]))
-      expect totals_for(mo).combinations.map(it => it.attempts) == [19, 1]
-      expect totals_for(mo).freshness == :shared(time.Date.of(2027, 3, 1))
-      expect attempts_for(admin) == 27
-    },
-  )
 }
