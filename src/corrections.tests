@@ -2,19 +2,22 @@
 import calls { Edit, Seen }
 import tasks
 import test_tabs { css }
-import server/scenarios
+import server/scenarios { wait }
 import ../share/report { Report }
 import ../share/shelter { no_shelter }
 import ./main { play }
 import ./obstacles
+import ./people
 import ./reports { FiledReport }
 import ./roles { Role }
 import ./shelters
 import ./totals
-import ./helpers/accounts { invited, joined }
+import ./helpers/accounts { id_of, invited, joined }
 import ./helpers/filing { file_report, latest_of, report_of }
-import ./helpers/form { on_form }
-import ./helpers/networks { coordinator_with_list, coordinator_with_shelters, north, south }
+import ./helpers/form { on_form, sleep_for }
+import ./helpers/networks {
+  coordinator_with_list, coordinator_with_shelters, north, south, usual_network,
+}
 
 with scenarios
 
@@ -162,6 +165,32 @@ test "a closed shelter's report can be corrected, but not moved" with test_tabs 
     expect tab.is_visible("To change the shelter, delete this report and file it again.")
     for control in ["Curfew", "Save"] { tab.click(control) }
     expect latest_of(ann) == [report_of([1, 2], shelter: south)]
+  })
+}
+
+test "a correction keeps its date, even if it's left for days with nothing ticked" with test_tabs {
+  play(() => {
+    (_, ann, _) = usual_network()
+    tab = ann.open_tab("/reports/{file_report(ann, report_of([1], shelter: north))}")
+    tab.click("Pets")
+    sleep_for(2, tab)
+    wait(1s)
+    expect tab.value("Date") == "2027-03-01"
+    for control in ["Curfew", "Save"] { tab.click(control) }
+    expect latest_of(ann) == [report_of([2], on: "2027-03-01", shelter: north)]
+  })
+}
+
+test "a worker who is made a manager can still correct their report, by its address"
+    with test_tabs {
+  play(() => {
+    (admin, ann, _) = usual_network()
+    id = file_report(ann, report_of([1], shelter: north))
+    _ = admin.send(Server.people.set_role(id_of(admin, "ann"), :manager))
+    tab = ann.open_tab("/reports/{id}")
+    expect tab.texts(css("header nav a")) == ["What if", "Overview"]
+    for control in ["Curfew", "Save"] { tab.click(control) }
+    expect latest_of(ann) == [report_of([1, 2], shelter: north)]
   })
 }
 

@@ -13,10 +13,12 @@ import ./report_list
 import ./reports
 import ./sharing
 import ./shelters
-import ./helpers/accounts { invited, joined, signed_in }
+import ./helpers/accounts { invited, joined }
 import ./helpers/filing { file_report, latest_of, report_of }
 import ./helpers/form { asked_about_pets, enter, filed_notice, is_blank, on_form, question_on }
-import ./helpers/networks { coordinator_with_list, coordinator_with_shelters, north, south }
+import ./helpers/networks {
+  coordinator_with_list, coordinator_with_shelters, north, south, usual_network,
+}
 import ./helpers/readings { shelter_rows }
 
 with scenarios
@@ -176,10 +178,7 @@ test "a worker is asked about each report that's already on file, and about no o
     with test_tabs {
   set_time_limit(2m)
   play(() => {
-    (admin, ann) = (signed_in("admin"), joined("ann"))
-    admin.send(Server.obstacles.add_usual())
-    for name in ["North", "South"] { admin.send(Server.shelters.add(name)) }
-    (nora, _) = invited("nora", :manager, shelter: north)
+    (admin, ann, nora) = usual_network()
     (form, overview) = (ann.open_tab("/report"), admin.open_tab("/overview"))
     first = report_of([1, 2], shelter: north)
 

@@ -9,7 +9,7 @@ import ./roles { Role }
 import ./helpers/accounts { id_of, invited, mailed_code, move_manager, signed_in }
 import ./helpers/filing { file_report, report_of }
 import ./helpers/invitations { accept, ask_for_link, gets_in, send_invitation }
-import ./helpers/networks { coordinator_with_shelters, north, south }
+import ./helpers/networks { coordinator_with_shelters, north, south, usual_network }
 
 test "a coordinator invites another, demotes them, and disables them" with scenarios, test_tabs {
   play(() => {
@@ -127,6 +127,18 @@ test "someone who stops being a manager loses their shelter" with scenarios {
     _ = admin.send(Server.people.set_role(id, :manager))
     expect shelter_of(admin, "mo")
       == if role is :manager and not is_invited_again { north } else { none }
+  })
+}
+
+test "a manager keeps their shelter while they're disabled" with scenarios, test_tabs {
+  play(() => {
+    (admin, _, _) = usual_network()
+    for is_disabled in [true, false] {
+      _ = admin.send(Server.people.set_disabled(id_of(admin, "nora"), is_disabled))
+    }
+
+    tab = signed_in("nora").open_tab("/")
+    expect tab.address() == "/what-if" and tab.value("Totals for") == "{north}"
   })
 }
 

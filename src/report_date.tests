@@ -8,7 +8,7 @@ import ./main { play }
 import ./helpers/accounts { joined, sign_in_by_form }
 import ./helpers/filing { latest_of, report_of }
 import ./helpers/form { enter, filed_notice, next_day, on_form, sleep_for }
-import ./helpers/networks { coordinator_with_list, coordinator_with_shelters, north }
+import ./helpers/networks { coordinator_with_list, coordinator_with_shelters, north, usual_network }
 
 with scenarios
 
@@ -143,6 +143,25 @@ test "a new day leaves an earlier day's report waiting, beside a picked date" wi
     tab.click("Today")
     tab.click("Continue here")
     expect on_form(tab) == report_of([1], on: "2027-03-01")
+  })
+}
+
+test "a cleared party size holds the day, and a picked date outlasts a shelter that's taken back"
+    with test_tabs {
+  play(() => {
+    tab = usual_network().1.open_tab("/report")
+    tab.type("Party size", "")
+    next_day(tab)
+    expect tab.value("Date") == "2027-03-01"
+    tab.type("Party size", "1")
+    expect tab.value("Date") == "2027-03-02"
+
+    tab.click("Yesterday")
+    tab.type("Shelter", "North")
+    sleep_for(2, tab)
+    tab.type("Shelter", "")
+    wait(1s)
+    expect on_form(tab) == report_of([], on: "2027-03-01", shelter: none)
   })
 }
 

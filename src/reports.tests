@@ -6,7 +6,10 @@ import ./obstacles
 import ./shelters
 import ./helpers/accounts { invited, joined }
 import ./helpers/filing { file_report, latest_of, report_of }
-import ./helpers/networks { coordinator_with_list, coordinator_with_shelters, north, south }
+import ./helpers/networks {
+  coordinator_with_list, coordinator_with_shelters, north, south, usual_network,
+}
+import ./helpers/readings { attempts_for }
 
 with scenarios
 
@@ -92,6 +95,31 @@ test "a manager or a stranger can't file a report, and a coordinator can" {
     expect file_report(mo, report_of([1])) fails e and e.kind is :forbidden
     expect file_report(anonymous(), report_of([1])) fails e and e.kind is :signed_out
     _ = file_report(admin, report_of([1]))
+  })
+}
+
+test "both calls refuse a report for its author's role, then its shelter, its date and its obstacles" {
+  play(() => {
+    (admin, ann, nora) = usual_network()
+    admin.send(Server.shelters.set_closed(south, true))
+    admin.send(Server.obstacles.set_retired(2, true))
+    all_wrong = report_of([2], on: "2027-03-05", shelter: south)
+    for (author, report, message) in [
+      (nora, copy all_wrong, "Only outreach workers and coordinators can file reports."),
+      (copy ann, copy all_wrong, "“South” has been closed, and takes no new reports."),
+      (copy ann, Report { ..all_wrong, shelter: north }, "That date hasn't come yet."),
+      (
+        ann,
+        report_of([2], shelter: north),
+        "“Curfew” has been retired. Untick it, and tick what fits best.",
+      ),
+    ] {
+      for call in [Server.reports.file_unless_matched(report), Server.reports.file(report)] {
+        expect author.send(call) fails e and e.message == message
+      }
+    }
+
+    expect attempts_for(admin) == 0
   })
 }
 

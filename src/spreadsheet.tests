@@ -4,7 +4,8 @@ import ./main { play }
 import ./sharing
 import ./helpers/accounts { invited }
 import ./helpers/filing { file_report, report_of }
-import ./helpers/networks { busy_network, coordinator_with_shelters, north, south }
+import ./helpers/networks { busy_network, coordinator_with_shelters, north, south, usual_network }
+import ./helpers/readings { totals_refusal }
 
 test "the spreadsheet has the totals of the period that's shown" with scenarios, test_tabs {
   play(() => {
@@ -40,4 +41,19 @@ test "the spreadsheet has one shelter's totals or the network's, and says which"
 
 fn headings(title: Str) -> Text {
   "Obstacles,Attempts in all: {title} (one person may appear repeatedly)"
+}
+
+test "a refusal says why, and only a coordinator learns that a shelter isn't listed"
+    with scenarios {
+  play(() => {
+    (admin, _, nora) = usual_network()
+    for id in [south, 3] {
+      refused = nora.get("/attempts.csv?shelter={id}")
+      expect refused.status() == 403 and refused.text_at("error") == totals_refusal
+    }
+
+    unlisted = admin.get("/attempts.csv?shelter=3")
+    expect unlisted.status() == 404
+      and unlisted.text_at("error") == "That shelter isn't on the list."
+  })
 }

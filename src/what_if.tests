@@ -1,15 +1,17 @@
 // What if.
 import calls { Edit }
 import test_tabs { css }
-import server/scenarios
+import server/scenarios { TestClient }
 import ../share/obstacle { Wording }
 import ./main { play }
 import ./obstacles
 import ./shelters
 import ./helpers/accounts { invited }
-import ./helpers/filing { file_report, report_of }
-import ./helpers/networks { busy_network, coordinator_with_list, network_of_shelters, north }
-import ./helpers/readings { bar_in }
+import ./helpers/filing { file_report, file_several, report_of }
+import ./helpers/networks {
+  busy_network, coordinator_with_list, network_of_shelters, north, usual_network,
+}
+import ./helpers/readings { bar_in, unshared_on }
 
 with scenarios
 
@@ -117,6 +119,35 @@ test "the pairs that need each other are listed by what they gain" with test_tab
       == ["tone-together width: 71.4%;", "tone-alone width: 14.3%;"]
     tab.click("Try Curfew and Stairs")
     expect tab.texts(css(".headline")) == ["6 of 14 attempts"]
+  })
+}
+
+test "the first six pairs that need each other are listed, from each reader's own totals"
+    with test_tabs {
+  play(() => {
+    (admin, ann, nora) = usual_network()
+    for id in 2..=8 {
+      _ = file_several(ann, 9 - id, report_of([1, id], shelter: north))
+    }
+
+    others = ["Curfew", "Stairs", "Couples separated", "ID required", "Sobriety rule", "Belongings"]
+    readers: List<(TestClient, List<Int>)> = [
+      (copy admin, [7, 6, 5, 4, 3, 2]),
+      (nora, [7, 6, 5, 2]),
+    ]
+    for (reader, gains) in readers {
+      tab = reader.open_tab("/what-if")
+      expect tab.texts(css(".partnerships .chips")) == others[..gains.size].map(it => "Pets + {it}")
+      expect tab.texts(css(".partnerships .count"))
+        == gains.map(it => "{it} attempts only by both {it} attempts in all")
+      expect tab.is_visible("No single change would have resolved any attempt.")
+      expect tab.texts(css(".best .score, .best .chips"))
+        == ["Resolves 7 attempts", "Pets + Curfew"]
+      expect tab.count(css(".unshared")) == 0
+    }
+
+    expect unshared_on(admin.open_tab("/overview"))
+      == "Workers and managers don't yet see 8 new attempts."
   })
 }
 

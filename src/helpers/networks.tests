@@ -24,6 +24,15 @@ pub fn coordinator_with_shelters() -> TestClient {
   admin
 }
 
+// Has the usual obstacles, whose first three are those above, and North and South. Returns the
+// coordinator, a worker who is "ann", and North's manager, who is "nora".
+pub fn usual_network() -> (TestClient, TestClient, TestClient) {
+  (admin, ann) = (signed_in("admin"), joined("ann"))
+  admin.send(Server.obstacles.add_usual())
+  for name in ["North", "South"] { admin.send(Server.shelters.add(name)) }
+  (admin, ann, invited("nora", :manager, shelter: north).0)
+}
+
 // Returns the coordinator and a manager, in a network that has these 14 attempts:
 //   5  Curfew + Stairs        2 by parties of two
 //   4  Pets                   all in 2026
