@@ -28,21 +28,9 @@ export mutation file(edit db: State, edit tx: Tx, report: Report) -> Text {
     succeeds == (is_valid(old db, old tx.now, report, []) and is_valid_pick(old db, report.shelter))
   }
 
-  claim if succeeds {
-    is_saved_as(db, result, old tx.user_id, report) and changes_only(db, old db, result)
-  }
+  claim if succeeds { is_filed(db, old db, old tx, report, result) }
 
-  claim if succeeds {
-    updates_at_ten(db, old db, report.shelter else no_shelter.id, old tx.now)
-  }
-
-  claim if succeeds and db.reports.row(result) is some(stored) {
-    inside(stored).obstacles.all(it => it == something_else.id or db.obstacles.has(it))
-  }
-
-  access.writer(tx).check_may_report()
-  check_pick(db, report.shelter)
-  saved = checked(db, tx.now, report)
+  saved = checked_as_new(db, tx, report)
   add(edit db, edit tx, saved)
 }
 
@@ -66,30 +54,27 @@ export mutation file_unless_matched(edit db: State, edit tx: Tx, report: Report)
 
   // Asking changes nothing, and filing does what `file` does.
   claim if fails { identical(db, old db) }
-  claim if succeeds {
-    is_saved_as(db, result, old tx.user_id, report) and changes_only(db, old db, result)
-  }
+  claim if succeeds { is_filed(db, old db, old tx, report, result) }
 
-  claim if succeeds {
-    updates_at_ten(db, old db, report.shelter else no_shelter.id, old tx.now)
-  }
-
-  claim if succeeds and db.reports.row(result) is some(stored) {
-    inside(stored).obstacles.all(it => it == something_else.id or db.obstacles.has(it))
-  }
-
-  caller = access.writer(tx)
-  caller.check_may_report()
-  check_pick(db, report.shelter)
-  saved = checked(db, tx.now, report)
-  count = caller.count_matches(db, saved)
+  saved = checked_as_new(db, tx, report)
+  count = access.writer(tx).count_matches(db, saved)
   proof matches_are_equal(db, tx.user_id, tx.role, report, saved)
   if count > 0 { fail question(count) }
-  add(edit db, edit tx, saved)
+  id = add(edit db, edit tx, saved)
+  prove is_saved_as(db, id, old tx.user_id, report)
+  id
+}
+
+// Every check on a new report goes here, so that both calls make it, and in the same order.
+fn checked_as_new(db: State, tx: Tx, report: Report) -> SavedReport {
+  access.writer(tx).check_may_report()
+  check_pick(db, report.shelter)
+  checked(db, tx.now, report)
 }
 
 fn add(edit db: State, edit tx: Tx, saved: SavedReport) -> Text {
   claim db.reports.row(result) == Private(old tx.user_id, saved)
+  claim changes_only(db, old db, result)
   claim updates_at_ten(db, old db, saved.shelter, old tx.now)
 
   id = tx.new_id()
@@ -209,6 +194,16 @@ fn check_is_offered(db: State, id: Int, may_be_retired: Bool) {
 }
 
 // ## What the claims mean
+
+// What either call has done if it succeeds. The report is saved as it was sent, no other has
+// changed, it counts toward its shelter's ten, and its obstacles are on the list.
+spec fn is_filed(after: State, before: State, tx: Tx, report: Report, id: Str) -> Bool {
+  is_saved_as(after, id, tx.user_id, report)
+    and changes_only(after, before, id)
+    and updates_at_ten(after, before, report.shelter else no_shelter.id, tx.now)
+    and after.reports.row(id) is some(stored)
+    and inside(stored).obstacles.all(it => it == something_else.id or after.obstacles.has(it))
+}
 
 spec fn is_valid(db: State, now: Moment, report: Report, kept: [Int]) -> Bool {
   report.date <= latest_today(now) and report.obstacles.size > 0 and every id in report.obstacles {
