@@ -43,13 +43,13 @@ pub fn Caller.may_see_totals(self, db: State, scope: Scope) -> Bool {
   scope is not :shelter(id) or @role is :coordinator or @own_shelter(db) == id
 }
 
+pub const totals_refusal: Literal =
+  "A shelter's totals are open only to its managers and the coordinator."
+
 // Which totals the caller gets. If they don't say, a manager gets their own shelter's.
 pub fn Caller.scope(self, db: State, wanted: Scope?) -> Scope {
   scope = wanted else return if @own_shelter(db) is some(id) { :shelter(id) } else { :network }
-  if not @may_see_totals(db, scope) {
-    fail calls.forbidden("A shelter's totals are open only to its managers and the coordinator.")
-  }
-
+  if not @may_see_totals(db, scope) { fail calls.forbidden(totals_refusal) }
   scope
 }
 

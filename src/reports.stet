@@ -11,6 +11,7 @@ import ./access { OpenedReport }
 import ./roles { Role }
 import ./sharing
 import ./sharing { share_the_same, updates_at_ten }
+import ./shelters
 import ./state { SavedReport, State, inside }
 
 pub data FiledReport { key id: Text, report: Report }
@@ -141,8 +142,7 @@ fn check_pick(db: State, pick: Int?) {
   }
 
   if id == no_shelter.id { return }
-  picked =
-    db.shelters.get(id) else fail calls.invalid("That shelter isn't on the list.", field: "shelter")
+  picked = db.shelters.get(id) else fail calls.invalid(shelters.not_listed, field: "shelter")
   if picked.is_closed {
     fail calls.invalid(
       "“{picked.name}” has been closed, and takes no new reports.",

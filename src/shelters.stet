@@ -53,8 +53,10 @@ export mutation set_closed(_: Staff, edit db: State, id: Int, is_closed: Bool) {
   db.shelters.put(id, SavedShelter { ..find(db, id), is_closed })
 }
 
+pub const not_listed: Literal = "That shelter isn't on the list."
+
 pub fn find(db: State, id: Int) -> SavedShelter {
-  db.shelters.get(id) else fail calls.not_found("That shelter isn't on the list.")
+  db.shelters.get(id) else fail calls.not_found(not_listed)
 }
 
 pub fn check_exists(db: State, scope: Scope) {

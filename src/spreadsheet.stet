@@ -33,8 +33,9 @@ fn download(user: User, request: Request, wanted: Wanted) -> http.Response {
       wanted.period,
       wanted: wanted.shelter,
     ) catch refusal {
-      if refusal.kind is :not_found { fail error.not_found("That shelter isn't on the list.") }
-      fail error.forbidden("A shelter's totals are open only to its managers and the coordinator.")
+      // A plain route can't fail as a call does, so it gives the same words in an Error.
+      if refusal.kind is :not_found { fail error.not_found("{shelters.not_listed}") }
+      fail error.forbidden("{access.totals_refusal}")
     }
 
     title = counts.scope.title(shelters.by_name(db))
