@@ -21,7 +21,6 @@ test "signing in takes the right password, which its owner can change" with scen
   })
 }
 
-// These don't read `anyone_may_join`, so that they fail if it's ever turned on.
 test "a stranger can't join, or get a code or a link by mail" with scenarios {
   play(() => {
     (stranger, since) = (anonymous(), checkpoint())
@@ -31,6 +30,11 @@ test "a stranger can't join, or get a code or a link by mail" with scenarios {
         Server.account.join("Eve", "eve@example.com", "a-password", code)
       ) fails e and e.message == "You need an invitation to join."
     }
+
+    fields = `{"name":"Eve","email":"eve@example.com","password":"a-password"}`
+    by_hand = stranger.post("/_calls/account/join", fields)
+    expect by_hand.status() == 403
+      and by_hand.text_at("message") == "You need an invitation to join."
 
     stranger.send(Server.reset.send_link("eve@example.com"))
     wait(1m)

@@ -13,7 +13,6 @@ import server/http
 import server/private_rows
 import server/saved_state
 import ./access
-import ./account
 import ./people
 import ./report_privacy  // so that it's proved
 import ./routes
@@ -33,8 +32,8 @@ claim never uses private_rows.read_as except [
   state.State.invariants,
 ]
 
-// No export signs someone up. `account.join` has the code to, and is proved never to reach it.
-claim never uses backend.sign_up_with_code except [account.join]
+// No export signs someone up, since the coordinator invites everyone.
+claim never uses backend.sign_up_with_code
 claim never uses backend.sign_up
 
 fn main() {
