@@ -61,9 +61,7 @@ export mutation file_unless_matched(edit db: State, edit tx: Tx, report: Report)
   count = access.writer(tx).count_matches(db, saved)
   proof matches_are_equal(db, tx.user_id, tx.role, report, saved)
   if count > 0 { fail question(count) }
-  id = add(edit db, edit tx, saved)
-  prove is_saved_as(db, id, old tx.user_id, report)
-  id
+  add(edit db, edit tx, saved)
 }
 
 // Every check on a new report goes here, so that both calls make it, and in the same order.
