@@ -7,7 +7,10 @@ import server/private_rows { Private }
 import server/rules
 import ../share/shelter { Scope, no_shelter }
 import ./shelters
-import ./state { SharingKey, State, database, inside, reports_per_update }
+import ./state { SharingKey, State, database, inside }
+
+// The State's rules and `updates_at_ten` don't read this, so that they catch a slip in it.
+const reports_per_update = 10
 
 // For a meeting, or after a mistake.
 export mutation update_now(_: Staff, edit db: State, edit tx: Tx, scope: Scope) {

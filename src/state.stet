@@ -56,8 +56,6 @@ pub fn inside<T: Copy>(stored: Private<T>) -> T {
   stored.read(private_rows.read_as(stored.owner)) else panic("that's its owner")
 }
 
-pub const reports_per_update = 10
-
 pub data ReportIndexes { author: store.Index<Text> }
 
 pub ReportIndexes is store.Indexes<Text, Private<SavedReport>> {
@@ -191,142 +189,37 @@ pub State is saved_state.Stored {
   keeps_jobs = true
   staff_role = Role.coordinator.rank()  // The lowest rank for an export that takes `Staff`.
 
-  // This runs after every change, whichever mutation or job made it. If a rule is broken,
-  // nothing is saved. Each `proved require` has `stet prove` show that no mutation breaks one.
+  // This runs after every change, whichever mutation or job made it. If a rule is broken, nothing
+  // is saved. The mutations make the same checks first, on purpose, so as to refuse in their own
+  // words. Each `proved require` has `stet prove` show that no mutation breaks that rule.
   fn rules(before: State, after: State, edit tx: saved_state.Tx) {
+    // A new table won't compile until it's listed here, so that its rules aren't forgotten.
     State {
-      names,
-      senders,
-      obstacles,
-      shelters,
-      managers,
-      reports,
-      shared,
+      names: _,
+      senders: _,
+      obstacles: _,
+      shelters: _,
+      managers: _,
+      reports: _,
+      shared: _,
       updates: _,
       earlier_update: _,
-      changed,
-      waiting,
+      changed: _,
+      waiting: _,
     } = after
 
-    is_coordinator = tx.role >= Role.coordinator.rank()
+    rules_for_names(before, after, edit tx)
+    rules_for_invitations(before, after, edit tx)
+    rules_for_lists(before, after, edit tx)
+    rules_for_reports(before, after, edit tx)
+    rules_for_updates(before, after, edit tx)
 
-    only_own_name = names.all_changes(before.names, (member_id, _, _) => member_id == tx.user_id)
-    kept_only_own_name =
-      tx.keeps_rule("only a coordinator sets someone else's name", only_own_name or is_coordinator)
-    proved require kept_only_own_name
-
-    has_sender = names.all_changes(before.names, (id, _, _) => {
-      tx.members.get(id)?.invited != true or senders.has(id)
-    })
-      and senders.all_changes(before.senders, (id, _, now) => match now {
-        some(sender) => sender == tx.user_id and is_coordinator
-        none => tx.members.get(id)?.invited != true
-      })
-
-    tx.guard_rule("an invitation's sender is on record for as long as it waits", has_sender)
-
-    // Nobody else can disable a coordinator or take their role, so other changes skip this walk.
-    senders_remain = not is_coordinator or senders.all().values().all(id => {
-      tx.members.get(id) is some(sender)
-        and not sender.disabled
-        and sender.role >= Role.coordinator.rank()
-    })
-
-    tx.guard_rule("an invitation's sender is still an enabled coordinator", senders_remain)
-
-    by_coordinator = obstacles.all_changes(before.obstacles, (_, _, _) => is_coordinator)
-    kept_by_coordinator = tx.keeps_rule("only a coordinator changes the obstacles", by_coordinator)
-    proved require kept_by_coordinator
-
-    none_deleted = obstacles.all_changes(before.obstacles, (_, _, now) => now is not none)
-    kept_none_deleted = tx.keeps_rule("an obstacle is never deleted", none_deleted)
-    proved require kept_none_deleted
-
-    shelters_stay =
-      shelters.all_changes(before.shelters, (_, _, now) => is_coordinator and now is not none)
-    kept_shelters_stay =
-      tx.keeps_rule("only a coordinator changes a shelter, and none is deleted", shelters_stay)
-    proved require kept_shelters_stay
-
-    are_given = managers.all_changes(before.managers, (_, _, now) => {
-      is_coordinator and (now is not some(id) or shelters.has(id))
-    })
-
-    kept_are_given =
-      tx.keeps_rule("only a coordinator gives a manager a shelter, from the list", are_given)
-    proved require kept_are_given
-
-    only_authors_write = reports.all_changes(before.reports, (_, was, now) => match (was, now) {
-      (none, some(filed)) => filed.owner == tx.user_id and tx.role != Role.manager.rank()
-      (some(earlier), some(corrected)) =>
-        earlier.owner == tx.user_id and corrected.owner == tx.user_id
-      (some(deleted), none) => deleted.owner == tx.user_id or is_coordinator
-      (none, none) => true
-    })
-
-    kept_only_authors_write = tx.keeps_rule(
-      "only its author writes a report, and only they or a coordinator delete it",
-      only_authors_write,
-    )
-    proved require kept_only_authors_write
-
-    not_in_future = reports.all_new_values(
-      before.reports,
-      report => report.read(private_rows.read_as(report.owner))?.date,
-      date => date is some(day) and day <= latest_today(tx.now),
-    )
-    kept_not_in_future = tx.keeps_rule("no report is dated in the future", not_in_future)
-    proved require kept_not_in_future
-
-    stay_put = reports.all_changes(before.reports, (_, was, now) => match (was, now) {
-      (none, some(filed)) => inside(filed).shelter == no_shelter.id
-        or shelters.get(inside(filed).shelter)?.is_closed != true
-      (some(earlier), some(corrected)) => inside(earlier).shelter == inside(corrected).shelter
-      (_, none) => true
-    })
-
-    kept_stay_put = tx.keeps_rule("a report isn't filed for a closed shelter, or moved", stay_put)
-    proved require kept_stay_put
-
-    are_tracked = reports.all_changes(before.reports, (id, was, now) => {
-      (was is not some(earlier) or after.is_tracked((inside(earlier).shelter, id)))
-        and (now is not some(later) or after.is_tracked((inside(later).shelter, id)))
-    })
-      and shared.all_changes(before.shared, (key, _, _) => after.is_tracked(key))
-      and changed.all_changes(before.changed, (key, _, _) => after.is_tracked(key))
-      and waiting.all_changes(before.waiting, (key, _, _) => after.is_tracked(key))
-    tx.guard_rule("each change to a report is kept for the next update", are_tracked)
+    // The proofs about totals rest on these. Keep a `proved require` here, since only a function
+    // that has one of its own passes on those of the functions above to each mutation.
     if not tx.skips_proof {
       proved require if before.all_are_tracked() { after.all_are_tracked() }
       proved require if before.all_have_shelters() { after.all_have_shelters() }
     }
-
-    is_whole = after.all_updated(before, shelter => {
-      changed.count_under(shelter) == 0 and after.updated_on(shelter) == time.date(tx.now)
-    })
-
-    kept_is_whole =
-      tx.keeps_rule("an update takes in every change at its shelter, and is dated", is_whole)
-    proved require kept_is_whole
-
-    filed_count = reports.size() - before.reports.size()
-    has_enough = after.all_updated(before, shelter => {
-      filed_count > 0
-        and before.waiting.count_under(shelter) + filed_count >= 10
-        and reports.all_changes(
-          before.reports,
-          (_, _, now) => now is some(filed) and inside(filed).shelter == shelter,
-        )
-    })
-
-    // A coordinator who files, corrects or deletes a report isn't asking for an update.
-    is_asked_for = (is_coordinator or before.predates_sharing())
-      and reports.all_changes(before.reports, (_, _, _) => false)
-    kept_has_enough = tx.keeps_rule(
-      "only its own tenth new report updates a shelter, unless a coordinator asks",
-      has_enough or is_asked_for,
-    )
-    proved require kept_has_enough
   }
 
   // A release also tests this on the rows that it starts with. No obstacle or shelter is ever
@@ -335,8 +228,8 @@ pub State is saved_state.Stored {
     State { obstacles, shelters, reports, shared, .. } = after
     are_listed = reports.all_new_values(
       before.reports,
-      report => report.read(private_rows.read_as(report.owner))?.obstacles,
-      ticked => ticked is some(ids) and ids.all(id => id == something_else.id or obstacles.has(id)),
+      report => inside(report).obstacles,
+      ids => ids.all(id => id == something_else.id or obstacles.has(id)),
     )
     kept_are_listed = checks.keeps_rule("a report's obstacles are on the list", are_listed)
     proved require kept_are_listed
@@ -350,6 +243,8 @@ pub State is saved_state.Stored {
     kept_has_shelter = checks.keeps_rule("a report's shelter is on the list", has_shelter)
     proved require kept_has_shelter
 
+    // This repeats on purpose that no shelter is deleted, as `rules_for_lists` has it, since a
+    // start runs only the invariants.
     stay_listed = shelters.all_changes(
       before.shelters,
       (id, was, now) => now is not none and (was is not none or id != no_shelter.id),
@@ -357,4 +252,145 @@ pub State is saved_state.Stored {
     kept_stay_listed = checks.keeps_rule("all shared totals are a listed shelter's", stay_listed)
     proved require kept_stay_listed
   }
+}
+
+// ## Each subject's rules
+
+// This doesn't ask access.stet, or a mistake there would change the rules along with the code.
+fn is_coordinator(tx: saved_state.Tx) -> Bool { tx.role >= Role.coordinator.rank() }
+
+fn rules_for_names(before: State, after: State, edit tx: saved_state.Tx) {
+  State { names, .. } = after
+  only_own_name = names.all_changes(before.names, (member_id, _, _) => member_id == tx.user_id)
+  kept_only_own_name = tx.keeps_rule(
+    "only a coordinator sets someone else's name",
+    only_own_name or is_coordinator(tx),
+  )
+  proved require kept_only_own_name
+}
+
+fn rules_for_invitations(before: State, after: State, edit tx: saved_state.Tx) {
+  State { names, senders, .. } = after
+  has_sender = names.all_changes(before.names, (id, _, _) => {
+    tx.members.get(id)?.invited != true or senders.has(id)
+  })
+    and senders.all_changes(before.senders, (id, _, now) => match now {
+      some(sender) => sender == tx.user_id and is_coordinator(tx)
+      none => tx.members.get(id)?.invited != true
+    })
+
+  tx.guard_rule("an invitation's sender is on record for as long as it waits", has_sender)
+
+  // Nobody else can disable a coordinator or take their role, so other changes skip this walk.
+  senders_remain = not is_coordinator(tx) or senders.all().values().all(id => {
+    tx.members.get(id) is some(sender)
+      and not sender.disabled
+      and sender.role >= Role.coordinator.rank()
+  })
+
+  tx.guard_rule("an invitation's sender is still an enabled coordinator", senders_remain)
+}
+
+// The obstacles, the shelters, and who manages each.
+fn rules_for_lists(before: State, after: State, edit tx: saved_state.Tx) {
+  State { obstacles, shelters, managers, .. } = after
+  by_coordinator = obstacles.all_changes(before.obstacles, (_, _, _) => is_coordinator(tx))
+  kept_by_coordinator = tx.keeps_rule("only a coordinator changes the obstacles", by_coordinator)
+  proved require kept_by_coordinator
+
+  none_deleted = obstacles.all_changes(before.obstacles, (_, _, now) => now is not none)
+  kept_none_deleted = tx.keeps_rule("an obstacle is never deleted", none_deleted)
+  proved require kept_none_deleted
+
+  shelters_stay =
+    shelters.all_changes(before.shelters, (_, _, now) => is_coordinator(tx) and now is not none)
+  kept_shelters_stay =
+    tx.keeps_rule("only a coordinator changes a shelter, and none is deleted", shelters_stay)
+  proved require kept_shelters_stay
+
+  are_given = managers.all_changes(before.managers, (_, _, now) => {
+    is_coordinator(tx) and (now is not some(id) or shelters.has(id))
+  })
+
+  kept_are_given =
+    tx.keeps_rule("only a coordinator gives a manager a shelter, from the list", are_given)
+  proved require kept_are_given
+}
+
+// `invariants` adds that a report's obstacles and its shelter are listed.
+fn rules_for_reports(before: State, after: State, edit tx: saved_state.Tx) {
+  State { shelters, reports, .. } = after
+  only_authors_write = reports.all_changes(before.reports, (_, was, now) => match (was, now) {
+    (none, some(filed)) => filed.owner == tx.user_id and tx.role != Role.manager.rank()
+    (some(earlier), some(corrected)) =>
+      earlier.owner == tx.user_id and corrected.owner == tx.user_id
+    (some(deleted), none) => deleted.owner == tx.user_id or is_coordinator(tx)
+    (none, none) => true
+  })
+
+  kept_only_authors_write = tx.keeps_rule(
+    "only its author writes a report, and only they or a coordinator delete it",
+    only_authors_write,
+  )
+  proved require kept_only_authors_write
+
+  not_in_future = reports.all_new_values(
+    before.reports,
+    report => inside(report).date,
+    date => date <= latest_today(tx.now),
+  )
+  kept_not_in_future = tx.keeps_rule("no report is dated in the future", not_in_future)
+  proved require kept_not_in_future
+
+  stay_put = reports.all_changes(before.reports, (_, was, now) => match (was, now) {
+    (none, some(filed)) => inside(filed).shelter == no_shelter.id
+      or shelters.get(inside(filed).shelter)?.is_closed != true
+    (some(earlier), some(corrected)) => inside(earlier).shelter == inside(corrected).shelter
+    (_, none) => true
+  })
+
+  kept_stay_put = tx.keeps_rule("a report isn't filed for a closed shelter, or moved", stay_put)
+  proved require kept_stay_put
+}
+
+// When the shared totals may move, and what they then take in.
+fn rules_for_updates(before: State, after: State, edit tx: saved_state.Tx) {
+  State { reports, shared, changed, waiting, .. } = after
+  are_tracked = reports.all_changes(before.reports, (id, was, now) => {
+    (was is not some(earlier) or after.is_tracked((inside(earlier).shelter, id)))
+      and (now is not some(later) or after.is_tracked((inside(later).shelter, id)))
+  })
+    and shared.all_changes(before.shared, (key, _, _) => after.is_tracked(key))
+    and changed.all_changes(before.changed, (key, _, _) => after.is_tracked(key))
+    and waiting.all_changes(before.waiting, (key, _, _) => after.is_tracked(key))
+  tx.guard_rule("each change to a report is kept for the next update", are_tracked)
+
+  is_whole = after.all_updated(before, shelter => {
+    changed.count_under(shelter) == 0 and after.updated_on(shelter) == time.date(tx.now)
+  })
+
+  kept_is_whole =
+    tx.keeps_rule("an update takes in every change at its shelter, and is dated", is_whole)
+  proved require kept_is_whole
+
+  // The 10 is written out on purpose. This rule checks sharing.stet, and if it read
+  // `reports_per_update` from there, one slip would change both.
+  filed_count = reports.size() - before.reports.size()
+  has_enough = after.all_updated(before, shelter => {
+    filed_count > 0
+      and before.waiting.count_under(shelter) + filed_count >= 10
+      and reports.all_changes(
+        before.reports,
+        (_, _, now) => now is some(filed) and inside(filed).shelter == shelter,
+      )
+  })
+
+  // A coordinator who files, corrects or deletes a report isn't asking for an update.
+  is_asked_for = (is_coordinator(tx) or before.predates_sharing())
+    and reports.all_changes(before.reports, (_, _, _) => false)
+  kept_has_enough = tx.keeps_rule(
+    "only its own tenth new report updates a shelter, unless a coordinator asks",
+    has_enough or is_asked_for,
+  )
+  proved require kept_has_enough
 }
