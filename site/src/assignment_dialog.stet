@@ -1,15 +1,14 @@
 // Giving a manager their shelter.
 import editing { Draft }
-import widgets/dialog
 import ../../share/shelter { Shelter }
 import ../../src/people { Assignment, Person }
+import ./form_dialog { DialogFooter, FormDialog }
 import ./shelter_views { ShelterOptions }
 
 pub view AssignmentDialog(manager: Person, shelters: List<Shelter>, on.close) {
   var draft = Draft.of(Assignment { shelter: manager.shelter })
 
-  <dialog.Dialog aria-label="Choose their shelter" on.close={on.close()}>
-    <h2>"Choose their shelter"</h2>
+  <FormDialog title="Choose their shelter" on.close={on.close()}>
     <form
       edits={edit @draft}
       key={manager.id}
@@ -26,10 +25,7 @@ pub view AssignmentDialog(manager: Person, shelters: List<Shelter>, on.close) {
           <ShelterOptions shelters={shelters}/>
         </select>
       </label>
-      <footer>
-        <button type="button" on.click={on.close()}>"Cancel"</button>
-        <button class="primary">"Save"</button>
-      </footer>
+      <DialogFooter submit="Save" on.cancel={on.close()}/>
     </form>
-  </dialog.Dialog>
+  </FormDialog>
 }

@@ -1,9 +1,9 @@
 // Inviting someone to the network.
-import widgets/dialog
 import widgets/toasts
 import ../../share/shelter { Shelter }
 import ../../src/people
 import ../../src/roles { Role }
+import ./form_dialog { DialogFooter, FormDialog }
 import ./layout { Field }
 import ./role_words { role_summary, role_title }
 import ./shelter_views { ShelterOptions }
@@ -11,8 +11,7 @@ import ./shelter_views { ShelterOptions }
 pub view InviteDialog(shelters: List<Shelter>, on.close) {
   var is_manager = false
 
-  <dialog.Dialog aria-label="Invite someone" on.close={on.close()}>
-    <h2>"Invite someone"</h2>
+  <FormDialog title="Invite someone" on.close={on.close()}>
     // allow(unchecked-edit): The form only suggests a role, and shows nothing that's saved.
     <form
       on.submit={
@@ -50,10 +49,7 @@ pub view InviteDialog(shelters: List<Shelter>, on.close) {
           </select>
         </label>
       }
-      <footer>
-        <button type="button" on.click={on.close()}>"Cancel"</button>
-        <button class="primary">"Invite"</button>
-      </footer>
+      <DialogFooter submit="Invite" on.cancel={on.close()}/>
     </form>
-  </dialog.Dialog>
+  </FormDialog>
 }

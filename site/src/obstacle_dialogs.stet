@@ -1,16 +1,15 @@
 // The dialogs that add an obstacle and reword one.
 import editing { Draft }
-import widgets/dialog
 import ../../share/obstacle { Obstacle, Symbol, Wording }
 import ../../src/obstacles
+import ./form_dialog { DialogFooter, FormDialog }
 import ./layout { Field }
 import ./symbols { SymbolIcon }
 
 pub view NewObstacle(on.close) {
   var draft = Draft<Wording>.blank()
 
-  <dialog.Dialog aria-label="Add an obstacle" on.close={on.close()}>
-    <h2>"Add an obstacle"</h2>
+  <FormDialog title="Add an obstacle" on.close={on.close()}>
     <form
       edits={edit @draft}
       key={0}
@@ -20,19 +19,15 @@ pub view NewObstacle(on.close) {
       }
     >
       <WordingFields wording={edit @draft}/>
-      <footer>
-        <button type="button" on.click={on.close()}>"Cancel"</button>
-        <button class="primary">"Add"</button>
-      </footer>
+      <DialogFooter submit="Add" on.cancel={on.close()}/>
     </form>
-  </dialog.Dialog>
+  </FormDialog>
 }
 
 pub view EditObstacle(obstacle: Obstacle, on.close) {
   var draft = Draft.of(obstacle.wording)
 
-  <dialog.Dialog aria-label="Edit an obstacle" on.close={on.close()}>
-    <h2>"Edit an obstacle"</h2>
+  <FormDialog title="Edit an obstacle" on.close={on.close()}>
     <form
       edits={edit @draft}
       key={obstacle.id}
@@ -45,12 +40,9 @@ pub view EditObstacle(obstacle: Obstacle, on.close) {
         "Earlier reports will show the new name too. If its meaning has changed, retire it and add another."
       </p>
       <WordingFields wording={edit @draft}/>
-      <footer>
-        <button type="button" on.click={on.close()}>"Cancel"</button>
-        <button class="primary">"Save"</button>
-      </footer>
+      <DialogFooter submit="Save" on.cancel={on.close()}/>
     </form>
-  </dialog.Dialog>
+  </FormDialog>
 }
 
 view WordingFields(edit wording: Draft<Wording>) {

@@ -1,9 +1,9 @@
 // Where a coordinator keeps the list of shelters.
 import editing { Draft }
 import icons { Icon }
-import widgets/dialog
 import ../../share/shelter { Shelter }
 import ../../src/shelters
+import ./form_dialog { DialogFooter, FormDialog }
 import ./layout { Field }
 import ./shell { Shell }
 
@@ -65,8 +65,7 @@ view ShelterRow(shown: Shelter, on.rename) {
 }
 
 view NewShelter(on.close) {
-  <dialog.Dialog aria-label="Add a shelter" on.close={on.close()}>
-    <h2>"Add a shelter"</h2>
+  <FormDialog title="Add a shelter" on.close={on.close()}>
     <form
       on.submit={
         await Server.shelters.add(form)
@@ -74,19 +73,15 @@ view NewShelter(on.close) {
       }
     >
       <Field label="Name" name="name" required autofocus autocomplete="off"/>
-      <footer>
-        <button type="button" on.click={on.close()}>"Cancel"</button>
-        <button class="primary">"Add"</button>
-      </footer>
+      <DialogFooter submit="Add" on.cancel={on.close()}/>
     </form>
-  </dialog.Dialog>
+  </FormDialog>
 }
 
 view RenameShelter(shown: Shelter, on.close) {
   var draft = Draft.of(shown.name)
 
-  <dialog.Dialog aria-label="Rename a shelter" on.close={on.close()}>
-    <h2>"Rename a shelter"</h2>
+  <FormDialog title="Rename a shelter" on.close={on.close()}>
     <form
       edits={edit @draft}
       key={shown.id}
@@ -97,10 +92,7 @@ view RenameShelter(shown: Shelter, on.close) {
     >
       <p class="muted">"Earlier reports will show the new name too."</p>
       <Field label="Name" value={edit @draft} required autofocus autocomplete="off"/>
-      <footer>
-        <button type="button" on.click={on.close()}>"Cancel"</button>
-        <button class="primary">"Save"</button>
-      </footer>
+      <DialogFooter submit="Save" on.cancel={on.close()}/>
     </form>
-  </dialog.Dialog>
+  </FormDialog>
 }
