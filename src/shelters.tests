@@ -132,7 +132,7 @@ test "each manager gets the answers for their own shelter, ten attempts at a tim
 
     _ = file_several(ann, 1, report_of([transport], shelter: north))
     (noras, sams) = (nora.open_tab("/"), sam.open_tab("/"))
-    expect noras.texts(css(".outcome .covers, .headline")) == ["North", "0 of 10 attempts"]
+    expect noras.texts(css(".outcome .scope-title, .headline")) == ["North", "0 of 10 attempts"]
     expect best_on(noras) == ["Resolves 4 attempts", "Pets", "Resolves 7 attempts", "Pets + Curfew"]
     expect sams.is_visible("No totals yet")
     sams.type("Totals for", "Whole network")
@@ -198,7 +198,7 @@ test "each manager gets the answers for their own shelter, ten attempts at a tim
     move_manager(admin, nora_id, north, south)
     expect becomes_true(
       3s,
-      () => noras.texts(css(".outcome .covers, .headline")) == ["South", "0 of 11 attempts"],
+      () => noras.texts(css(".outcome .scope-title, .headline")) == ["South", "0 of 11 attempts"],
     )
     for role in [Role.worker, Role.manager] {
       _ = admin.send(Server.people.set_role(nora_id, role))
@@ -206,7 +206,7 @@ test "each manager gets the answers for their own shelter, ten attempts at a tim
 
     expect becomes_true(
       3s,
-      () => noras.texts(css(".outcome .covers, .headline, select"))
+      () => noras.texts(css(".outcome .scope-title, .headline, select"))
         == ["Whole network", "0 of 21 attempts"],
     )
   })

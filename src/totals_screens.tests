@@ -17,10 +17,10 @@ with scenarios
 
 // ## Choosing a shelter
 
-fn expect_all_cover(tab: BrowserTab, title: Str) {
-  expect tab.texts(css("main > header .covers")) == [title]
-  expect tab.texts(css(".covers")).all(it => it == title)
-  expect tab.count(css(".card .covers")) == tab.count(css(".card"))
+fn expect_all_titled(tab: BrowserTab, title: Str) {
+  expect tab.texts(css("main > header .scope-title")) == [title]
+  expect tab.texts(css(".scope-title")).all(it => it == title)
+  expect tab.count(css(".card .scope-title")) == tab.count(css(".card"))
   expect words_for_people_in(tab) == []
 }
 
@@ -30,7 +30,7 @@ test "a manager starts on their own shelter, and their choice is kept" with test
     tab = mo.open_tab("/")
     expect tab.texts(css("option")) == ["Whole network", "South"] and tab.value("Totals for") == "2"
     expect tab.texts(css(".best-single .chips")) == ["Curfew", "Stairs"]
-    expect_all_cover(tab, "South")
+    expect_all_titled(tab, "South")
 
     tab.type("Totals for", "Whole network")
     expect tab.texts(css(".best-single .chips")) == ["Pets"]
@@ -38,7 +38,7 @@ test "a manager starts on their own shelter, and their choice is kept" with test
     tab.reload()
     expect tab.address() == "/overview?shelter=all"
       and tab.texts(css(".stats dd"))[0] == "9 attempts"
-    expect_all_cover(tab, "Whole network")
+    expect_all_titled(tab, "Whole network")
 
     tab.type("Totals for", "South")
     expect tab.attribute("Download as a spreadsheet", "href")
@@ -54,9 +54,9 @@ test "a coordinator starts on the network, and every chart follows their choice"
     tab = network_of_shelters().open_tab("/overview")
     expect tab.texts(css(".scope option"))
       == ["Whole network", "North", "South", "No particular shelter"]
-    expect_all_cover(tab, "Whole network")
+    expect_all_titled(tab, "Whole network")
     tab.type("Totals for", "South")
-    expect_all_cover(tab, "South")
+    expect_all_titled(tab, "South")
     expect tab.texts(css(".combinations .chips, .each-obstacle .chips"))
       == ["Curfew", "Stairs", "Curfew", "Stairs"]
     expect tab.texts(css(".months b"))[8..] == ["2", "0", "0", "2"]
@@ -72,12 +72,12 @@ test "a worker, or a manager with no shelter, has only the network" with test_ta
     screen = each("/overview", "/what-if")
     tab = mo.open_tab(screen)
     expect tab.count(css("select")) == 0
-    expect_all_cover(tab, "Whole network")
+    expect_all_titled(tab, "Whole network")
     for id in [0, north, 99] {
       tab.visit("{screen}?shelter={id}")
       expect tab.texts(css("main > * > *")) == [totals_refusal, "Go to the first screen"]
       tab.click("Overview")
-      expect_all_cover(tab, "Whole network")
+      expect_all_titled(tab, "Whole network")
     }
   })
 }
@@ -100,7 +100,7 @@ test "a shelter's figures leave an open page when its manager is moved or demote
       () => linked.is_visible(totals_refusal) and not usual.screen().contains("North"),
     )
     expect linked.count(css(".card, .stats")) == 0
-    expect_all_cover(usual, title)
+    expect_all_titled(usual, title)
   })
 }
 

@@ -148,7 +148,7 @@ test "earlier reports are no particular shelter's, and keep their totals, day an
       for reader in [copy bo, copy mo] {
         for screen in ["/overview", "/what-if", "/report", "/reports"] {
           tab = reader.open_tab(screen)
-          expect tab.count(css(".scope, .covers, .shelter")) == 0
+          expect tab.count(css(".scope, .scope-title, .shelter")) == 0
           expect not tab.screen().contains("Shelter")
           tab.close()
         }

@@ -3,7 +3,7 @@
 import locale
 import time
 import ../../share/period { Period }
-import ./shelter_views { Covers }
+import ./shelter_views { ScopeTitle }
 
 pub fn attempts(count: Int) -> Text { "{count.with_commas()} {attempt_noun(count)}" }
 
@@ -47,7 +47,7 @@ pub view Key(tone: Tone, label: Str) {
 }
 
 // The top of a screen of totals, which says what they cover.
-pub view TotalsHeader(title: Str, covers: Text?, since: time.YearMonth?, edit period: Period) {
+pub view TotalsHeader(title: Str, scope_title: Text?, since: time.YearMonth?, edit period: Period) {
   live covered = match since {
     some(first) => "Since the start of {locale.month_name(first.month)} {first.year}"
     none => "Since reporting began"
@@ -56,7 +56,7 @@ pub view TotalsHeader(title: Str, covers: Text?, since: time.YearMonth?, edit pe
   <title>{title}</title>
   <header>
     <hgroup>
-      <Covers title={covers}/>
+      <ScopeTitle title={scope_title}/>
       <h1>{title}</h1>
       <p>
         "{@covered}. Totals are attempts, and not people, since one person may appear repeatedly."

@@ -3,7 +3,7 @@ import ../../share/combinations { Combination, total }
 import ../../share/obstacle { Obstacle, something_else }
 import ./figures { Bar, Key, Part, Tone, attempts }
 import ./obstacle_views { ObstacleChips }
-import ./shelter_views { Covers }
+import ./shelter_views { ScopeTitle }
 
 const rows_at_first = 8
 
@@ -11,7 +11,7 @@ const rows_at_first = 8
 pub view CombinationChart(
   counted: List<Combination>,
   obstacles: List<Obstacle>,
-  covers: Text?,
+  scope_title: Text?,
   children: view(),
 ) {
   var shows_all = false
@@ -21,7 +21,7 @@ pub view CombinationChart(
   <section class="card chart combinations">
     <header>
       <hgroup>
-        <Covers title={covers}/>
+        <ScopeTitle title={scope_title}/>
         <h2>"Commonest combinations"</h2>
         <p>"Each attempt is in one row, which has exactly the obstacles that it met."</p>
       </hgroup>
@@ -70,13 +70,13 @@ fn reaches(counted: [Combination], obstacles: [Obstacle]) -> List<Reach> {
     .sorted_by(it => -it.sum())
 }
 
-pub view ObstacleChart(counted: List<Combination>, obstacles: List<Obstacle>, covers: Text?) {
+pub view ObstacleChart(counted: List<Combination>, obstacles: List<Obstacle>, scope_title: Text?) {
   live rows = reaches(counted, obstacles)
 
   <section class="card chart each-obstacle">
     <header>
       <hgroup>
-        <Covers title={covers}/>
+        <ScopeTitle title={scope_title}/>
         <h2>"Each obstacle"</h2>
         <p>"An attempt is counted under every obstacle that it met."</p>
       </hgroup>

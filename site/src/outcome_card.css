@@ -32,5 +32,5 @@ dd { margin: 0 }
   }
 
   /* A long name is cut short, so that it doesn't hide the boxes. */
-  .running-total :global(.covers) { overflow: hidden; color: inherit; font-weight: 500; text-overflow: ellipsis }
+  .running-total :global(.scope-title) { overflow: hidden; color: inherit; font-weight: 500; text-overflow: ellipsis }
 }

@@ -1,9 +1,9 @@
 // What the ticked changes would have done for every attempt.
 import ../../share/changes { Outcome }
 import ./figures { Bar, Key, Part, Tone, attempts, share_of }
-import ./shelter_views { Covers }
+import ./shelter_views { ScopeTitle }
 
-pub view OutcomeCard(outcome: Outcome, has_ticks: Bool, covers: Text?) {
+pub view OutcomeCard(outcome: Outcome, has_ticks: Bool, scope_title: Text?) {
   live all = outcome.resolved() + outcome.still_blocked + outcome.unaffected
   live parts: List<Part> = [
     Part { tone: :alone, count: outcome.by_one_change },
@@ -14,7 +14,7 @@ pub view OutcomeCard(outcome: Outcome, has_ticks: Bool, covers: Text?) {
 
   <aside class="card chart outcome" id="result" tabindex="-1" aria-label="Result">
     <div role="status">
-      <Covers title={covers}/>
+      <ScopeTitle title={scope_title}/>
       <p class="headline"><b>{outcome.resolved().with_commas()}</b> " of {attempts(@all)}"</p>
       <p class="muted verdict">
         if has_ticks {
@@ -41,7 +41,7 @@ pub view OutcomeCard(outcome: Outcome, has_ticks: Bool, covers: Text?) {
   // On a phone the card is below the boxes, so its figure also stays in view while they're ticked.
   if has_ticks {
     <p class="running-total" aria-hidden="true">
-      <Covers title={covers}/>
+      <ScopeTitle title={scope_title}/>
       "{outcome.resolved().with_commas()} of {attempts(@all)} resolved"
     </p>
   }

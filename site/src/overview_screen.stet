@@ -12,7 +12,7 @@ import ./obstacle_charts { CombinationChart, ObstacleChart }
 import ./sharing_notices { LastUpdate, NotYetUpdated, Unshared }
 import ./shell { Shell }
 import ./shelter_table { ShelterTable }
-import ./shelter_views { Covers, ScopeChoice }
+import ./shelter_views { ScopeTitle, ScopeChoice }
 import ./volume_charts { MonthChart, PartyChart }
 
 view OverviewScreen(
@@ -24,12 +24,12 @@ view OverviewScreen(
   live all_shelters = await Server.shelters.list()
   live choices = await Server.shelters.choices()
   live all_obstacles = await Server.obstacles.list()
-  live covers = @counts.scope.title(@all_shelters)
+  live scope_title = @counts.scope.title(@all_shelters)
   live counted = @counts.combinations
 
   <TotalsHeader
     title="What stood in the way"
-    covers={@covers}
+    scope_title={@scope_title}
     since={@counts.since}
     period={edit @period}
   />
@@ -40,7 +40,7 @@ view OverviewScreen(
   />
   if @counts.freshness is :shared(some(day)) { <LastUpdate day={day}/> }
   if @counts.freshness is :current(count) {
-    <Unshared count={count} scope={@counts.scope} covers={@covers}/>
+    <Unshared count={count} scope={@counts.scope} scope_title={@scope_title}/>
   }
   if @all_obstacles.is_empty() and @me.permissions.may_coordinate {
     <FirstSteps/>
@@ -53,7 +53,7 @@ view OverviewScreen(
     several = total(@counted.filter(it => it.obstacles.size > 1))
     unlisted = total(@counted.filter(it => it.obstacles.has(something_else.id)))
 
-    <Covers title={@covers}/>
+    <ScopeTitle title={@scope_title}/>
     <dl class="stats">
       <div><dt>"Failed placements"</dt><dd>{attempts(all)}</dd></div>
       <div>
@@ -67,16 +67,18 @@ view OverviewScreen(
         <dd class="muted">"{share_of(unlisted, all)} of attempts"</dd>
       </div>
     </dl>
-    <CombinationChart counted={@counted} obstacles={@all_obstacles} covers={@covers}>
+    <CombinationChart counted={@counted} obstacles={@all_obstacles} scope_title={@scope_title}>
       <a href="/attempts.csv?period={@period.name}&shelter={@counts.scope}" download="attempts.csv">
         "Download as a spreadsheet"
       </a>
     </CombinationChart>
     <div class="columns">
-      <ObstacleChart counted={@counted} obstacles={@all_obstacles} covers={@covers}/>
+      <ObstacleChart counted={@counted} obstacles={@all_obstacles} scope_title={@scope_title}/>
       <div class="side-charts">
-        <MonthChart months={@counts.last_year} since={@counts.since} covers={@covers}/>
-        if @counts.parties is some(parties) { <PartyChart parties={parties} covers={@covers}/> }
+        <MonthChart months={@counts.last_year} since={@counts.since} scope_title={@scope_title}/>
+        if @counts.parties is some(parties) {
+          <PartyChart parties={parties} scope_title={@scope_title}/>
+        }
       </div>
     </div>
   }

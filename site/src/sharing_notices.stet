@@ -6,7 +6,7 @@ import widgets/toasts
 import ../../share/shelter { Scope }
 import ../../src/sharing
 import ./figures { attempt_noun }
-import ./shelter_views { Covers }
+import ./shelter_views { ScopeTitle }
 import ./today
 
 const why = "Totals move ten attempts at a time, to keep reports private."
@@ -26,14 +26,14 @@ pub view LastUpdate(day: time.Date) {
 }
 
 // For a coordinator, whose own totals are current.
-pub view Unshared(count: Int, scope: Scope, covers: Text?) {
+pub view Unshared(count: Int, scope: Scope, scope_title: Text?) {
   live headline = if count == 0 {
     "No new attempts are waiting to be shared."
   } else {
     "Workers and managers don't yet see {count} new {attempt_noun(count)}."
   }
 
-  live reach = match covers {
+  live reach = match scope_title {
     none => ""
     some(_) if scope is :network => "This updates every shelter, and “No particular shelter” too. "
     some(name) => "This updates only “{name}”. "
@@ -41,7 +41,7 @@ pub view Unshared(count: Int, scope: Scope, covers: Text?) {
 
   <div class="card unshared">
     <p>
-      <Covers title={covers}/>
+      <ScopeTitle title={scope_title}/>
       <b>{@headline}</b>
       " Shared totals move ten attempts at a time, and take in corrections and deletions then."
     </p>

@@ -26,6 +26,6 @@ pub view ScopeChoice(choices: List<Shelter>, chosen: Scope, on.change: Scope) {
 }
 
 // Says whose totals a figure is from, since the choice may have scrolled out of view.
-pub view Covers(title: Text?) {
-  if title is some(name) { <small class="covers">{name}</small> }
+pub view ScopeTitle(title: Text?) {
+  if title is some(name) { <small class="scope-title">{name}</small> }
 }

@@ -6,7 +6,7 @@ import ../../share/obstacle
 import ../../share/obstacle { Obstacle }
 import ./figures { Bar, Key, Part, attempts }
 import ./obstacle_views { ObstacleChips }
-import ./shelter_views { Covers }
+import ./shelter_views { ScopeTitle }
 
 pub const ties_shown = 3
 const partnerships_shown = 6
@@ -14,7 +14,7 @@ const partnerships_shown = 6
 pub view BestChanges(
   counted: List<Combination>,
   removable: List<Obstacle>,
-  covers: Text?,
+  scope_title: Text?,
   on.pick: List<Int>,
 ) {
   live ids = removable.map(it => it.id)
@@ -23,7 +23,7 @@ pub view BestChanges(
 
   <div class="best-changes">
     <section class="card best best-single">
-      <hgroup><Covers title={covers}/><h2>"Best single change"</h2></hgroup>
+      <hgroup><ScopeTitle title={scope_title}/><h2>"Best single change"</h2></hgroup>
       if @single.options.is_empty() {
         <p class="muted">"No single change would have resolved any attempt."</p>
       } else {
@@ -31,7 +31,7 @@ pub view BestChanges(
       }
     </section>
     <section class="card best best-pair">
-      <hgroup><Covers title={covers}/><h2>"Best pair"</h2></hgroup>
+      <hgroup><ScopeTitle title={scope_title}/><h2>"Best pair"</h2></hgroup>
       if @pair.options.is_empty() {
         <p class="muted">"No pair of changes would have resolved any attempt."</p>
       } else if @pair.attempts <= @single.attempts {
@@ -61,7 +61,7 @@ view BestOptions(best: Best, removable: List<Obstacle>, on.pick: List<Int>) {
 pub view Partnerships(
   counted: List<Combination>,
   removable: List<Obstacle>,
-  covers: Text?,
+  scope_title: Text?,
   on.pick: List<Int>,
 ) {
   live all = changes.partnerships(counted, removable.map(it => it.id))
@@ -71,7 +71,7 @@ pub view Partnerships(
   <section class="card chart partnerships">
     <header>
       <hgroup>
-        <Covers title={covers}/>
+        <ScopeTitle title={scope_title}/>
         <h2>"Changes that need each other"</h2>
         <p>"The pairs that gain the most from being made together."</p>
       </hgroup>

@@ -3,14 +3,14 @@ import locale
 import time
 import ../../src/totals { MonthTotal, PartyTotals }
 import ./figures { Bar, Part, attempts, length }
-import ./shelter_views { Covers }
+import ./shelter_views { ScopeTitle }
 
-pub view MonthChart(months: List<MonthTotal>, since: time.YearMonth?, covers: Text?) {
+pub view MonthChart(months: List<MonthTotal>, since: time.YearMonth?, scope_title: Text?) {
   live busiest = months.map(it => it.attempts).max() else 0
 
   <section class="card chart by-month">
     <hgroup>
-      <Covers title={covers}/>
+      <ScopeTitle title={scope_title}/>
       <h2>"Attempts by month"</h2>
       <p>"The past year, whichever period is chosen."</p>
     </hgroup>
@@ -30,7 +30,7 @@ pub view MonthChart(months: List<MonthTotal>, since: time.YearMonth?, covers: Te
   </section>
 }
 
-pub view PartyChart(parties: PartyTotals, covers: Text?) {
+pub view PartyChart(parties: PartyTotals, scope_title: Text?) {
   live rows = [
     ("Party of 1", parties.one),
     ("Party of 2", parties.two),
@@ -38,7 +38,7 @@ pub view PartyChart(parties: PartyTotals, covers: Text?) {
   ]
 
   <section class="card chart parties">
-    <hgroup><Covers title={covers}/><h2>"Attempts by party size"</h2></hgroup>
+    <hgroup><ScopeTitle title={scope_title}/><h2>"Attempts by party size"</h2></hgroup>
     <ol class="bars">
       for (label, count) in @rows key label {
         <li>

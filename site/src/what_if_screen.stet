@@ -13,7 +13,7 @@ import ./obstacle_views { ObstacleTile }
 import ./outcome_card { OutcomeCard }
 import ./sharing_notices { LastUpdate, NotYetUpdated }
 import ./shell { Shell }
-import ./shelter_views { Covers, ScopeChoice }
+import ./shelter_views { ScopeTitle, ScopeChoice }
 import ./suggestions { BestChanges, Partnerships }
 
 view WhatIfScreen(
@@ -25,7 +25,7 @@ view WhatIfScreen(
   live all_shelters = await Server.shelters.list()
   live choices = await Server.shelters.choices()
   live all_obstacles = await Server.obstacles.list()
-  live covers = @counts.scope.title(@all_shelters)
+  live scope_title = @counts.scope.title(@all_shelters)
   live counted = @counts.combinations
   live removable = changes.removable(@all_obstacles, @counted)
   live ids = @removable.map(it => it.id)
@@ -35,7 +35,7 @@ view WhatIfScreen(
 
   <TotalsHeader
     title="What would have opened a bed?"
-    covers={@covers}
+    scope_title={@scope_title}
     since={@counts.since}
     period={edit @period}
   />
@@ -50,25 +50,30 @@ view WhatIfScreen(
   } else if @counted.is_empty() {
     <NoAttempts/>
   } else {
-    <BestChanges counted={@counted} removable={@removable} covers={@covers} on.pick={tick(value)}/>
+    <BestChanges
+      counted={@counted}
+      removable={@removable}
+      scope_title={@scope_title}
+      on.pick={tick(value)}
+    />
     <div class="with-aside">
       <Choices
         counted={@counted}
         removable={@removable}
         ticked={@ticked}
-        covers={@covers}
+        scope_title={@scope_title}
         on.change={tick(value)}
       />
       <OutcomeCard
         outcome={changes.outcome(@counted, @ticked)}
         has_ticks={not @ticked.is_empty()}
-        covers={@covers}
+        scope_title={@scope_title}
       />
     </div>
     <Partnerships
       counted={@counted}
       removable={@removable}
-      covers={@covers}
+      scope_title={@scope_title}
       on.pick={
         tick(value)
         Window.focus("result")  // This brings the answer into view.
@@ -81,13 +86,13 @@ view Choices(
   counted: List<Combination>,
   removable: List<Obstacle>,
   ticked: List<Int>,
-  covers: Text?,
+  scope_title: Text?,
   on.change: List<Int>,
 ) {
   <div class="stack" role="group" aria-labelledby="choices">
     <div class="heading">
       <hgroup>
-        <Covers title={covers}/>
+        <ScopeTitle title={scope_title}/>
         <h2 id="choices">"Tick the obstacles that you might remove"</h2>
       </hgroup>
       <button class="ghost small" disabled={ticked.is_empty()} on.click={on.change([])}>
