@@ -1,9 +1,5 @@
 // How totals are worded and drawn. Every count on a screen goes through `attempts` or sits under a
 // heading that says "attempts", since one person may be in many reports.
-import locale
-import time
-import ../../share/period { Period }
-import ./shelter_views { ScopeTitle }
 
 pub fn attempts(count: Int) -> Text { "{count.with_commas()} {attempt_noun(count)}" }
 
@@ -44,35 +40,4 @@ pub fn length(count: Int, scale: Int) -> F64 {
 
 pub view Key(tone: Tone, label: Str) {
   <span class="key"><span class="swatch tone-{tone.name}"></span>{label}</span>
-}
-
-// The top of a screen of totals, which says what they cover.
-pub view TotalsHeader(title: Str, scope_title: Text?, since: time.YearMonth?, edit period: Period) {
-  live covered = match since {
-    some(first) => "Since the start of {locale.month_name(first.month)} {first.year}"
-    none => "Since reporting began"
-  }
-
-  <title>{title}</title>
-  <header>
-    <hgroup>
-      <ScopeTitle title={scope_title}/>
-      <h1>{title}</h1>
-      <p>
-        "{@covered}. Totals are attempts, and not people, since one person may appear repeatedly."
-      </p>
-    </hgroup>
-    <div class="segmented" role="group" aria-label="Period">
-      for choice in Period.all key choice {
-        <button aria-pressed={choice == @period} on.click={@period = choice}>{choice.label}</button>
-      }
-    </div>
-  </header>
-}
-
-pub view NoAttempts() {
-  <div class="empty">
-    <h2>"No attempts in this period"</h2>
-    <p>"Totals appear here as outreach workers report failed placements."</p>
-  </div>
 }

@@ -7,12 +7,13 @@ import ../../src/account
 import ../../src/obstacles
 import ../../src/shelters
 import ../../src/totals
-import ./figures { NoAttempts, TotalsHeader, attempts, share_of }
+import ./figures { attempts, share_of }
 import ./obstacle_charts { CombinationChart, ObstacleChart }
-import ./sharing_notices { LastUpdate, NotYetUpdated, Unshared }
+import ./sharing_notices { Unshared }
 import ./shell { Shell }
 import ./shelter_table { ShelterTable }
-import ./shelter_views { ScopeTitle, ScopeChoice }
+import ./shelter_views { ScopeTitle }
+import ./totals_frame { IfAnyAttempts, TotalsHeader }
 import ./volume_charts { MonthChart, PartyChart }
 
 view OverviewScreen(
@@ -29,58 +30,55 @@ view OverviewScreen(
 
   <TotalsHeader
     title="What stood in the way"
+    counts={@counts}
     scope_title={@scope_title}
-    since={@counts.since}
+    choices={@choices}
+    shelter={edit @shelter}
     period={edit @period}
   />
-  <ScopeChoice
-    choices={@choices}
-    chosen={@shelter else @counts.scope}
-    on.change={@shelter = value}
-  />
-  if @counts.freshness is :shared(some(day)) { <LastUpdate day={day}/> }
   if @counts.freshness is :current(count) {
     <Unshared count={count} scope={@counts.scope} scope_title={@scope_title}/>
   }
   if @all_obstacles.is_empty() and @me.permissions.may_coordinate {
     <FirstSteps/>
-  } else if @counts.freshness is :shared(none) {
-    <NotYetUpdated/>
-  } else if @counted.is_empty() {
-    <NoAttempts/>
   } else {
-    all = total(@counted)
-    several = total(@counted.filter(it => it.obstacles.size > 1))
-    unlisted = total(@counted.filter(it => it.obstacles.has(something_else.id)))
+    <IfAnyAttempts counts={@counts}>
+      all = total(@counted)
+      several = total(@counted.filter(it => it.obstacles.size > 1))
+      unlisted = total(@counted.filter(it => it.obstacles.has(something_else.id)))
 
-    <ScopeTitle title={@scope_title}/>
-    <dl class="stats">
-      <div><dt>"Failed placements"</dt><dd>{attempts(all)}</dd></div>
-      <div>
-        <dt>"Met more than one obstacle"</dt>
-        <dd>{attempts(several)}</dd>
-        <dd class="muted">"{share_of(several, all)} of attempts"</dd>
+      <ScopeTitle title={@scope_title}/>
+      <dl class="stats">
+        <div><dt>"Failed placements"</dt><dd>{attempts(all)}</dd></div>
+        <div>
+          <dt>"Met more than one obstacle"</dt>
+          <dd>{attempts(several)}</dd>
+          <dd class="muted">"{share_of(several, all)} of attempts"</dd>
+        </div>
+        <div>
+          <dt>"Met an obstacle that isn't listed"</dt>
+          <dd>{attempts(unlisted)}</dd>
+          <dd class="muted">"{share_of(unlisted, all)} of attempts"</dd>
+        </div>
+      </dl>
+      <CombinationChart counted={@counted} obstacles={@all_obstacles} scope_title={@scope_title}>
+        <a
+          href="/attempts.csv?period={@period.name}&shelter={@counts.scope}"
+          download="attempts.csv"
+        >
+          "Download as a spreadsheet"
+        </a>
+      </CombinationChart>
+      <div class="columns">
+        <ObstacleChart counted={@counted} obstacles={@all_obstacles} scope_title={@scope_title}/>
+        <div class="side-charts">
+          <MonthChart months={@counts.last_year} since={@counts.since} scope_title={@scope_title}/>
+          if @counts.parties is some(parties) {
+            <PartyChart parties={parties} scope_title={@scope_title}/>
+          }
+        </div>
       </div>
-      <div>
-        <dt>"Met an obstacle that isn't listed"</dt>
-        <dd>{attempts(unlisted)}</dd>
-        <dd class="muted">"{share_of(unlisted, all)} of attempts"</dd>
-      </div>
-    </dl>
-    <CombinationChart counted={@counted} obstacles={@all_obstacles} scope_title={@scope_title}>
-      <a href="/attempts.csv?period={@period.name}&shelter={@counts.scope}" download="attempts.csv">
-        "Download as a spreadsheet"
-      </a>
-    </CombinationChart>
-    <div class="columns">
-      <ObstacleChart counted={@counted} obstacles={@all_obstacles} scope_title={@scope_title}/>
-      <div class="side-charts">
-        <MonthChart months={@counts.last_year} since={@counts.since} scope_title={@scope_title}/>
-        if @counts.parties is some(parties) {
-          <PartyChart parties={parties} scope_title={@scope_title}/>
-        }
-      </div>
-    </div>
+    </IfAnyAttempts>
   }
 
   if @me.permissions.may_coordinate and @counts.scope is :network and not @choices.is_empty() {

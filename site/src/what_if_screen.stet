@@ -8,13 +8,13 @@ import ../../share/shelter { Scope }
 import ../../src/obstacles
 import ../../src/shelters
 import ../../src/totals
-import ./figures { NoAttempts, TotalsHeader, attempts }
+import ./figures { attempts }
 import ./obstacle_views { ObstacleTile }
 import ./outcome_card { OutcomeCard }
-import ./sharing_notices { LastUpdate, NotYetUpdated }
 import ./shell { Shell }
-import ./shelter_views { ScopeTitle, ScopeChoice }
+import ./shelter_views { ScopeTitle }
 import ./suggestions { BestChanges, Partnerships }
+import ./totals_frame { IfAnyAttempts, TotalsHeader }
 
 view WhatIfScreen(
   edit shelter: Scope? = none,
@@ -35,21 +35,13 @@ view WhatIfScreen(
 
   <TotalsHeader
     title="What would have opened a bed?"
+    counts={@counts}
     scope_title={@scope_title}
-    since={@counts.since}
+    choices={@choices}
+    shelter={edit @shelter}
     period={edit @period}
   />
-  <ScopeChoice
-    choices={@choices}
-    chosen={@shelter else @counts.scope}
-    on.change={@shelter = value}
-  />
-  if @counts.freshness is :shared(some(day)) { <LastUpdate day={day}/> }
-  if @counts.freshness is :shared(none) {
-    <NotYetUpdated/>
-  } else if @counted.is_empty() {
-    <NoAttempts/>
-  } else {
+  <IfAnyAttempts counts={@counts}>
     <BestChanges
       counted={@counted}
       removable={@removable}
@@ -79,7 +71,7 @@ view WhatIfScreen(
         Window.focus("result")  // This brings the answer into view.
       }
     />
-  }
+  </IfAnyAttempts>
 }
 
 view Choices(
