@@ -7,7 +7,7 @@ import ../../share/shelter
 import ../../src/obstacles
 import ../../src/reports
 import ../../src/shelters
-import ./report_fields { ReportFields }
+import ./report_fields { DateField, ReportFields }
 import ./shell { Shell }
 
 view CorrectionScreen(id: Text) at "/reports/{id}" in Shell {
@@ -34,7 +34,9 @@ view CorrectionScreen(id: Text) at "/reports/{id}" in Shell {
         <small class="muted">"To change the shelter, delete this report and file it again."</small>
       </p>
     }
-    <ReportFields draft={edit @draft} obstacles={@all_obstacles} saved={@filed.report.obstacles}/>
+    <ReportFields draft={edit @draft} obstacles={@all_obstacles} saved={@filed.report.obstacles}>
+      view date_field() { <DateField date={edit @draft.date}/> }
+    </ReportFields>
     <footer>
       <button
         type="button"

@@ -6,13 +6,18 @@ import ../../share/report { PartySize, Report, ReportDate }
 import ./obstacle_views { ObstacleTile }
 import ./today
 
+// Whether nothing has been entered, apart from a date.
+pub fn is_empty(draft: Draft<Report>) -> Bool {
+  draft.obstacles.value() == some([]) and draft.party_size.value() == 1 and draft.shelter.text() == ""
+}
+
 // `saved` has the obstacles that the report already has, if it's being corrected.
-// `on.pick_date` is called even if they pick the date that the form already has.
+// `date_field` is the caller's, since only a new report's date follows the calendar.
 pub view ReportFields(
   edit draft: Draft<Report>,
   obstacles: List<Obstacle>,
+  date_field: view(),
   saved: List<Int> = [],
-  on.pick_date,
 ) {
   // A retired obstacle is shown while it's ticked or saved, so that it's never sent or dropped
   // unseen.
@@ -25,7 +30,7 @@ pub view ReportFields(
   }
 
   <div class="basics">
-    <DateField date={edit @draft.date} on.pick={on.pick_date()}/>
+    date_field()
     <PartySizeField size={edit @draft.party_size}/>
   </div>
   <fieldset name="obstacles">
@@ -47,12 +52,13 @@ pub view ReportFields(
   </fieldset>
 }
 
-view DateField(edit date: Draft<ReportDate>, on.pick) {
+// `on.pick` is called even if they pick the date that the form already has.
+pub view DateField(edit date: Draft<ReportDate>, on.pick, ...input) {
   <div class="field-with-buttons">
     <div>
       <label>
         "Date"
-        <input type="date" value={edit @date} max={today.date} required on.input={on.pick()}/>
+        <input type="date" value={edit @date} max={today.date} required on.input={on.pick()} .../>
       </label>
     </div>
     <div class="segmented">

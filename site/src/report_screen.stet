@@ -1,5 +1,4 @@
 // Where a worker reports a failed placement, often on a phone and in a hurry.
-import browser
 import drafts
 import editing { Draft }
 import icons { Icon }
@@ -15,7 +14,8 @@ import ../../src/obstacles
 import ../../src/reports
 import ../../src/shelters
 import ./obstacle_views { ObstacleChips }
-import ./report_fields { ReportFields }
+import ./report_date { NewReportDate }
+import ./report_fields { ReportFields, is_empty }
 import ./shell { Shell }
 import ./shelter_views { ShelterOptions }
 import ./today
@@ -49,11 +49,6 @@ view ReportScreen() at "/report" in Shell {
 
 view ReportForm(obstacles: List<Obstacle>, listed: List<Shelter>, sees_all: Bool) {
   var draft = Draft<Report>.blank().preset((edit new) => new.date.set(today.date))
-  var begun_on = today.date
-  var is_date_picked = false
-  live is_empty = @draft.obstacles.value() == some([])
-    and @draft.party_size.value() == 1
-    and @draft.shelter.text() == ""
 
   // The report, if the last call was "File anyway" and had no reply. A press that sends the same
   // report repeats that call, and doesn't look for matches, which might find this very report. The
@@ -63,40 +58,14 @@ view ReportForm(obstacles: List<Obstacle>, listed: List<Shelter>, sees_all: Bool
 
   // The last report's notice could be taken for this one's.
   task take_down_the_notice {
-    run while not @is_empty
+    run while not is_empty(@draft)
 
     say_filed.stop()
-  }
-
-  fn note_date() {
-    @is_date_picked = @draft.date.value() is some(date) and date < today.date
-  }
-
-  // "Continue here" and "Discard" change the date without running a handler.
-  task follow_the_date {
-    restart on @draft.date.text()
-
-    note_date()
-  }
-
-  // A form that has been touched ignores a new preset until it's reset. A picked date goes back in
-  // as an edit, since only edits are kept through a reload.
-  fn start_each_day_afresh(element: HTMLFormElement) {
-    loop {
-      await until @is_empty and @begun_on != today.date
-      await next_draw()  // so that `follow_the_date` has seen whatever emptied the form
-      picked = if @is_date_picked { @draft.date.value() } else { none }
-      @begun_on = today.date
-      await element.reset()
-      await next_draw()
-      if picked is some(date) { @draft.date.set(date) }
-    }
   }
 
   <form
     edits={edit @draft}
     key={0}
-    on.mount={await start_each_day_afresh(element)}
     on.reset={@unanswered = none}
     on.submit={
       var is_confirmed = @unanswered is some(report) and @draft.value() == report
@@ -122,7 +91,9 @@ view ReportForm(obstacles: List<Obstacle>, listed: List<Shelter>, sees_all: Bool
   >
     <drafts.Autosave name="report"/>
     <ShelterField pick={edit @draft.shelter} listed={listed}/>
-    <ReportFields draft={edit @draft} obstacles={obstacles} on.pick_date={note_date()}/>
+    <ReportFields draft={edit @draft} obstacles={obstacles}>
+      view date_field() { <NewReportDate draft={edit @draft}/> }
+    </ReportFields>
     <button class="primary file"><Icon name={icons.check}/>"File report"</button>
   </form>
 }
