@@ -11,7 +11,9 @@ pub view NewReportDate(edit draft: Draft<Report>) {
   var begun_on = today.date
   var is_picked = false
 
-  fn note_pick() { @is_picked = @draft.date.value() is some(date) and date < today.date }
+  fn note_pick() {
+    @is_picked = @draft.date.value() is some(date) and date < today.date
+  }
 
   // "Continue here" and "Discard" change the date without going through the field.
   task follow_the_draft {

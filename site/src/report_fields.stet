@@ -8,7 +8,9 @@ import ./today
 
 // Whether nothing has been entered, apart from a date.
 pub fn is_empty(draft: Draft<Report>) -> Bool {
-  draft.obstacles.value() == some([]) and draft.party_size.value() == 1 and draft.shelter.text() == ""
+  draft.obstacles.value() == some([])
+    and draft.party_size.value() == 1
+    and draft.shelter.text() == ""
 }
 
 // `saved` has the obstacles that the report already has, if it's being corrected.

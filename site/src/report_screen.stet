@@ -4,7 +4,6 @@ import editing { Draft }
 import icons { Icon }
 import locale
 import widgets/dialog
-import widgets/toasts
 import ../../share/obstacle { Obstacle }
 import ../../share/report { Report, matched_code }
 import ../../share/shelter
@@ -13,6 +12,9 @@ import ../../src/account
 import ../../src/obstacles
 import ../../src/reports
 import ../../src/shelters
+import ./filed_notice
+import ./filed_notice { TakeDownFiledNotice }
+import ./lost_reply { lost_reply }
 import ./obstacle_views { ObstacleChips }
 import ./report_date { NewReportDate }
 import ./report_fields { ReportFields, is_empty }
@@ -49,44 +51,27 @@ view ReportScreen() at "/report" in Shell {
 
 view ReportForm(obstacles: List<Obstacle>, listed: List<Shelter>, sees_all: Bool) {
   var draft = Draft<Report>.blank().preset((edit new) => new.date.set(today.date))
+  live lost = lost_reply()
 
-  // The report, if the last call was "File anyway" and had no reply. A press that sends the same
-  // report repeats that call, and doesn't look for matches, which might find this very report. The
-  // page then makes sure that it's saved once, or else stops the press and says to check. After
-  // that, the same call would be a new report, so any answer at all ends this.
-  var unanswered: Report? = none
-
-  // The last report's notice could be taken for this one's.
-  task take_down_the_notice {
-    run while not is_empty(@draft)
-
-    say_filed.stop()
-  }
-
+  // Only this handler can pass `form` to a call, which is what has a draft saved just once.
   <form
     edits={edit @draft}
     key={0}
-    on.reset={@unanswered = none}
+    on.reset={@lost.forget()}
     on.submit={
-      var is_confirmed = @unanswered is some(report) and @draft.value() == report
-      if not is_confirmed {
+      if @lost.is_for(@draft.value()) {
+        _ = await Server.reports.file(form) catch e { fail @lost.note(@draft.value(), e) }
+      } else {
         _ = await Server.reports.file_unless_matched(form) catch reply {
-          @unanswered = none
+          @lost.forget()
           if reply.code != matched_code { fail reply }
-          is_confirmed = await should_file_anyway(reply.message, sees_all)
-          if not is_confirmed { return }
-        }
-      }
-
-      if is_confirmed {
-        _ = await Server.reports.file(form) catch failure {
-          @unanswered = if failure.kind is :uncertain { @draft.value() } else { none }
-          fail failure
+          if not await should_file_anyway(reply.message, sees_all) { return }
+          await Server.reports.file(form) catch e { fail @lost.note(@draft.value(), e) }
         }
       }
 
       form.reset()
-      say_filed()
+      filed_notice.show()
     }
   >
     <drafts.Autosave name="report"/>
@@ -96,18 +81,7 @@ view ReportForm(obstacles: List<Obstacle>, listed: List<Shelter>, sees_all: Bool
     </ReportFields>
     <button class="primary file"><Icon name={icons.check}/>"File report"</button>
   </form>
-}
-
-// This outlasts the form, and so is outside it. Only a toast that has a button can be taken down.
-action say_filed() {
-  restart if running
-
-  _ = await toasts.show_with_button(
-    "Your report has been filed.",
-    "OK",
-    kind: :success,
-    duration: 5s,
-  )
+  <TakeDownFiledNotice is_next_begun={not is_empty(@draft)}/>
 }
 
 fn should_file_anyway(question: Str, sees_all: Bool) -> Bool {
